@@ -1,0 +1,60 @@
+// Days are plain numbers, so that the day before or after is just one less or one more.
+import time { Date }
+
+// Counted from January 1, 1970.
+pub type Day = Int
+
+// Both ends are included.
+pub data Period { first: Day, last: Day }
+
+// A date that comes round every year. In a common year, February 29 falls on the 28th.
+pub data YearlyDate { month: time.Month, day: time.Day }
+
+pub fn to_date(day: Day) -> Date { Date.from_day_number(day) }
+
+pub fn Period.has(self, day: Day) -> Bool { @first <= day <= @last }
+
+pub fn Period.length(self) -> Int { @last - @first + 1 }
+
+pub Period is Shown {
+  fn text(self) -> Text { "{to_date(@first)} to {to_date(@last)}" }
+}
+
+// Splits the period at the start of each calendar month.
+pub fn Period.months(self) -> List<Period> {
+  to_date(@first).year_month().through(to_date(@last).year_month()).map(month => Period {
+    first: max(@first, month.first_day().day_number()),
+    last: min(@last, month.last_day().day_number()),
+  })
+}
+
+pub fn anniversary_of(day: Day) -> YearlyDate {
+  date = to_date(day)
+  YearlyDate { month: date.month, day: date.day }
+}
+
+// Returns none outside the calendar's years, 0 to 9999.
+pub fn YearlyDate.in_year(self, year: Int) -> Day? {
+  (try Date.of(year, @month, 1)).with_day(@day).day_number()
+}
+
+pub fn YearlyDate.next_after(self, day: Day) -> Day? {
+  year = to_date(day).year
+  this_year = try @in_year(year)
+  if this_year > day { this_year } else { @in_year(year + 1) }
+}
+
+pub fn months_after(day: Day, months: Int) -> Day? {
+  (try to_date(day).plus_months(months)).day_number()
+}
+
+pub fn month_start_on_or_after(day: Day) -> Day {
+  date = to_date(day)
+  if date.day == 1 { day } else { date.year_month().last_day().day_number() + 1 }
+}
+
+pub fn sorted_once_each(take days: List<Day>) -> List<Day> {
+  days.sort()
+  days.dedup()
+  days
+}

@@ -1,0 +1,53 @@
+// When a worker's yearly step falls due.
+import ./calendar { Day, YearlyDate }
+
+pub type Timing =
+  | anniversary
+  | month_start  // the first of the month on or after the anniversary
+  | fixed(YearlyDate)
+
+// A step is only given to someone who has spent `wait_months` on the one before.
+pub data Schedule { timing: Timing, wait_months: Size = 0 }
+
+// Where a worker is in the wait for their next step.
+pub data StepClock { anniversary: YearlyDate, on_step_since: Day }
+
+pub fn clock_started_on(day: Day) -> StepClock {
+  StepClock { anniversary: calendar.anniversary_of(day), on_step_since: day }
+}
+
+// The first date after `day` on which this worker is considered for a step.
+pub fn Schedule.next_date(self, clock: StepClock, day: Day) -> Day? {
+  after = max(day, clock.on_step_since)
+  match @timing {
+    :anniversary => clock.anniversary.next_after(after)
+    :fixed(date) => date.next_after(after)
+    :month_start => next_month_start(clock, after)
+  }
+}
+
+// An anniversary that has already earned a step under earlier terms doesn't earn a second one.
+fn next_month_start(clock: StepClock, after: Day) -> Day? {
+  this_month_start = after - calendar.to_date(after).day + 1
+  anniversary = try clock.anniversary.next_after(max(this_month_start, clock.on_step_since))
+  calendar.month_start_on_or_after(anniversary)
+}
+
+pub fn Schedule.has_waited(self, clock: StepClock, day: Day) -> Bool {
+  calendar.months_after(clock.on_step_since, @wait_months) is some(ready) and ready <= day
+}
+
+// The days on which a worker would have earned steps, on a scale that has no top.
+pub fn Schedule.steps_earned(self, hired: Day, before: Day) -> List<Day> {
+  var earned = List<Day>(), clock = clock_started_on(hired), day = hired
+  while @next_date(clock, day) is some(due) and due < before {
+    if @has_waited(clock, due) {
+      earned.push(due)
+      clock.on_step_since = due
+    }
+
+    day = due
+  }
+
+  earned
+}
