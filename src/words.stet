@@ -107,6 +107,13 @@ pub fn Words.date(edit self) -> Day {
   @parse("a date such as 2027-07-01", word => time.Date.read(word)).day_number()
 }
 
+// A date outside the term is probably a typing slip, and its clause would go unchecked.
+pub fn Words.date_in(edit self, term: Period) -> Day {
+  day = @date()
+  if not term.has(day) { fail @clause.problem("the date is outside the term, {term}") }
+  day
+}
+
 pub fn Words.period(edit self) -> Period {
   first = @date()
   @demand("to")
