@@ -4,6 +4,9 @@ import time { Date }
 // Counted from January 1, 1970.
 pub type Day = Int
 
+// The calendar runs from the year 0 to 9999.
+pub const all_months = 10_000 * 12
+
 // Both ends are included.
 pub data Period { first: Day, last: Day }
 
@@ -33,7 +36,7 @@ pub fn anniversary_of(day: Day) -> YearlyDate {
   YearlyDate { month: date.month, day: date.day }
 }
 
-// Returns none outside the calendar's years, 0 to 9999.
+// Returns none outside the calendar's years.
 pub fn YearlyDate.in_year(self, year: Int) -> Day? {
   (try Date.of(year, @month, 1)).with_day(@day).day_number()
 }

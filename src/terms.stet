@@ -2,7 +2,8 @@
 import ./calendar { Day, Period }
 import ./clauses { Clause, ClauseId }
 import ./money { Increase, Rate, Rounding }
-import ./placement { Scale, Step }
+import ./placement { Placement, Scale, Step }
+import ./steps { Schedule }
 
 // A position in an agreement's list of grades.
 pub type GradeId = Int
@@ -33,7 +34,16 @@ pub data Terms {
 }
 
 // All that decides a base rate.
-pub data BaseRules { rounding: Stated<Rounding>, order: Stated<List<Event>>, grades: List<Grade> }
+pub data BaseRules {
+  rounding: Stated<Rounding>,
+  order: Stated<List<Event>>,
+  grades: List<Grade>,
+  step_rules: List<Stated<StepRule>>,
+  freezes: List<Stated<Period>>,
+  hiring: List<Stated<HiringRule>>,  // by date
+  promotions: List<Stated<Transfer>>,
+  moves: List<Stated<Transfer>>,  // from the current terms' grades to these
+}
 
 pub data Grade {
   name: Text,
@@ -44,6 +54,37 @@ pub data Grade {
 
 // `scale` is the grade's scale after this raise.
 pub data Raise { day: Day, clause: ClauseId, scale: Scale }
+
+// A rule with no hours covers everyone who has no rule of their own.
+pub data StepRule { hours: Hours?, schedule: Schedule }
+
+pub data HiringRule { since: Day, grade: GradeId, step: Step }
+
+// A promotion or a move.
+pub data Transfer {
+  old_grade: GradeId,
+  new_grade: GradeId,
+  placement: Placement,
+  resets_anniversary: Bool = false,
+  protects_pay: Bool = false,  // the old rate is kept until the scale catches up
+}
+
+pub fn BaseRules.schedule_for(self, hours: Hours) -> Stated<Schedule> {
+  rule = @step_rules.first_where(rule => rule.value.hours == hours)
+    else @step_rules.first_where(rule => rule.value.hours is none)
+    else panic("the reader insists on a rule for everyone")
+  Stated { value: rule.value.schedule, clause: rule.clause }
+}
+
+pub fn BaseRules.freeze_on(self, day: Day) -> ClauseId? {
+  @freezes.first_where(freeze => freeze.value.has(day))?.clause
+}
+
+pub fn BaseRules.starting_step(self, grade: GradeId, day: Day) -> Stated<Step> {
+  rule = @hiring.last_where(rule => rule.value.grade == grade and rule.value.since <= day)
+    else return Stated { value: 0, clause: @grades[grade].clause }
+  Stated { value: rule.value.step, clause: rule.clause }
+}
 
 pub fn BaseRules.grade_names(self) -> List<Text> { @grades.map(grade => grade.name) }
 

@@ -2,16 +2,33 @@
 import ./calendar { Day, Period }
 import ./clauses { Clause, Problem, Source }
 import ./money { Direction, Increase, Rate, Rounding }
-import ./terms { BaseRules, Basis, Event, Grade, GradeId, Hours, Stated, Terms }
+import ./placement
+import ./steps { Schedule, Timing }
+import ./terms {
+  BaseRules, Basis, Event, Grade, GradeId, HiringRule, Hours, Stated, StepRule, Terms, Transfer,
+}
 import ./words { Words }
 
 // The word that a clause begins with.
-type Keyword = term | pay | hours | round | order | grade | raise
+type Keyword =
+  | term
+  | pay
+  | hours
+  | round
+  | order
+  | grade
+  | raise
+  | steps
+  | freeze
+  | hire
+  | promote
+  | move
 
 // Clauses can come in any order, so they're read a keyword at a time.
 type Document { source: Source, clauses: List<Clause> }
 
-pub fn read_terms(text: Str, source: Source) -> Terms {
+// An offer's moves start from `current_grades`.
+pub fn read_terms(text: Str, source: Source, current_grades: [Grade] = []) -> Terms {
   document = Document(text, source)
   term = document.one(:term, (edit words) => words.period())
   basis = document.one(:pay, read_basis)
@@ -19,7 +36,17 @@ pub fn read_terms(text: Str, source: Source) -> Terms {
   rounding = document.one(:round, read_rounding)
   order = document.one(:order, read_order)
   grades = read_grades(document, term.value, rounding.value)
-  rules = BaseRules { rounding, order, grades }
+  rules = BaseRules {
+    rounding,
+    order,
+    grades,
+    step_rules: read_step_rules(document, hours.value),
+    freezes: document.many(:freeze, read_freeze),
+    hiring: read_hiring_rules(document, term.value, grades),
+    promotions: read_promotions(document, grades),
+    moves: read_moves(document, current_grades, grades),
+  }
+
   Terms { clauses: document.clauses, term, basis, hours, rules }
 }
 
@@ -165,4 +192,115 @@ fn read_raise(edit words: Words, term: Period, names: [Text]) -> RaiseClause {
   increase = words.increase()
   words.demand("on")
   RaiseClause { increase, day: words.date_in(term), grades: words.scope(names) }
+}
+
+fn read_step_rules(document: Document, listed_hours: [Hours]) -> List<Stated<StepRule>> {
+  rules = document.many(:steps, (edit words) => read_step_rule(edit words, listed_hours))
+  refuse_repeats(rules, (a, b) => a.hours == b.hours)
+  if not rules.any(rule => rule.value.hours is none) {
+    fail document.missing(`"steps" clause that covers all hours`)
+  }
+
+  rules
+}
+
+fn read_step_rule(edit words: Words, listed_hours: [Hours]) -> StepRule {
+  var schedule = Schedule { timing: read_timing(edit words) }
+  if words.accept("after") {
+    schedule.wait_months = words.number_up_to(calendar.all_months, "a number of months")
+    words.demand("months")
+  }
+
+  if not words.accept("for") { return StepRule { hours: none, schedule } }
+  hours = read_hours(edit words)
+  words.demand("hours")
+  if not listed_hours.has(hours) {
+    fail words.clause.problem(`those aren't in the "hours" clause`)
+  }
+
+  StepRule { hours, schedule }
+}
+
+fn read_timing(edit words: Words) -> Timing {
+  words.demand("on")
+  if words.accept("anniversary") { return :anniversary }
+  if words.accept("first of month") { return :month_start }
+  date = words.yearly_date()
+    else fail words.expected(`"anniversary", "first of month" or a date such as "July 1"`)
+  :fixed(date)
+}
+
+fn read_freeze(edit words: Words) -> Period {
+  words.demand("steps")
+  words.period()
+}
+
+fn read_grade_name(edit words: Words, grades: [Grade]) -> GradeId {
+  words.known_name(grades.map(grade => grade.name))
+}
+
+fn read_hiring_rules(
+  document: Document,
+  term: Period,
+  grades: [Grade],
+) -> List<Stated<HiringRule>> {
+  rules = document.many(:hire, (edit words) => {
+    grade = read_grade_name(edit words, grades)
+    words.demand("at step")
+    step = placement.read_step(edit words, grades[grade].printed.size)
+    since = if words.accept("from") { words.date_in(term) } else { term.first }
+    HiringRule { since, grade, step }
+  })
+
+  refuse_repeats(rules, (a, b) => a.grade == b.grade and a.since == b.since)
+  rules.sorted_by(rule => rule.value.since)
+}
+
+fn read_promotions(document: Document, grades: [Grade]) -> List<Stated<Transfer>> {
+  promotions = document.many(:promote, (edit words) => {
+    transfer = read_transfer(edit words, grades, grades)
+    if transfer.old_grade == transfer.new_grade {
+      fail words.clause.problem("a promotion has to be to another grade")
+    }
+
+    transfer
+  })
+
+  refuse_repeats(promotions, (a, b) => a.old_grade == b.old_grade and a.new_grade == b.new_grade)
+  promotions
+}
+
+fn read_moves(
+  document: Document,
+  current_grades: [Grade],
+  grades: [Grade],
+) -> List<Stated<Transfer>> {
+  moves = document.many(:move, (edit words) => {
+    if document.source is :current { fail words.clause.problem("only the offer can move workers") }
+    read_transfer(edit words, current_grades, grades)
+  })
+
+  refuse_repeats(moves, (a, b) => a.old_grade == b.old_grade)
+  moves
+}
+
+fn read_transfer(edit words: Words, old_grades: [Grade], new_grades: [Grade]) -> Transfer {
+  old_grade = read_grade_name(edit words, old_grades)
+  words.demand("to")
+  new_grade = read_grade_name(edit words, new_grades)
+  words.demand(":")
+  old_steps = old_grades[old_grade].printed.size
+  rule = placement.read_placement(edit words, old_steps, new_grades[new_grade].printed.size)
+  var transfer = Transfer { old_grade, new_grade, placement: rule }
+  while words.accept(",") {
+    if words.accept("reset anniversary") {
+      transfer.resets_anniversary = true
+    } else if words.accept("protect pay") {
+      transfer.protects_pay = true
+    } else {
+      fail words.expected(`"reset anniversary" or "protect pay"`)
+    }
+  }
+
+  transfer
 }

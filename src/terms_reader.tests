@@ -8,6 +8,7 @@ const plain = """
   order raise, step, promotion
   grade Clerk: 20.00 20.20
   grade Lead: 30.00
+  steps on anniversary
 
   """
 
@@ -58,4 +59,42 @@ test "what isn't understood is refused" {
     == "1: this takes a rate in Clerk below a cent or above a billion"
   expect refusal("grade CLERK: 1\n{plain}") == "7: line 1 already settles this"
   expect refusal(plain.replace("37.5", "10")) == "3: list full-time hours first"
+}
+
+test "part-time workers can have their own step rule" {
+  rules = read_terms(plain + "steps on first of month after 24 months for 20 hours", :current).rules
+  expect rules.schedule_for(3750).value == Schedule { timing: :anniversary }
+  expect rules.schedule_for(2000).value == Schedule { timing: :month_start, wait_months: 24 }
+}
+
+test "the latest hiring rule applies" {
+  text = plain + "hire Clerk at step 1 from 2028-01-01\nhire Clerk at step 2"
+  rules = read_terms(text, :offer).rules
+  expect rules.starting_step(0, on("2027-12-31")).value == 1
+  expect rules.starting_step(0, on("2028-01-01")).value == 0
+  expect rules.starting_step(1, on("2027-12-31")).value == 0
+}
+
+test "a move starts from one of the current grades" {
+  current = read_terms(plain + "grade Typist: 19 20 21", :current).rules.grades
+  move = "move Typist to Clerk: steps 1 1 2, protect pay, reset anniversary"
+  expect read_terms(plain + move, :offer, current).rules.moves[0].value == Transfer {
+    old_grade: 2,
+    new_grade: 0,
+    placement: :by_table([0, 0, 1]),
+    resets_anniversary: true,
+    protects_pay: true,
+  }
+}
+
+test "career rules that make no sense are refused" {
+  expect refusal("steps on July 1\n{plain}") == "9: line 1 already settles this"
+  expect refusal("steps on June 31\n{plain}") == `1: expected a day of that month, but found "31"`
+  expect refusal("steps on July 1 for 9 hours\n{plain}") == `1: those aren't in the "hours" clause`
+  expect refusal(plain.replace("steps", "#"))
+    == `0: there's no "steps" clause that covers all hours`
+  expect refusal("move Clerk to Lead: step 1\n{plain}") == "1: only the offer can move workers"
+  expect refusal("promote Lead to Lead: step 1\n{plain}")
+    == "1: a promotion has to be to another grade"
+  expect refusal("hire Lead at step 2\n{plain}") == `1: expected a step from 1 to 1, but found "2"`
 }
