@@ -7,3 +7,16 @@ pub fn on(date: Text) -> Day {
 }
 
 pub fn between(first: Text, last: Text) -> Period { Period { first: on(first), last: on(last) } }
+
+// Terms with no traps in them, for tests to add to.
+pub const fair_offer = """
+  [term] term 2027-07-01 to 2029-06-30
+  [pay] pay hourly
+  [hours] hours 40, 20
+  [round] round half up to 0.01
+  [order] order raise, step, promotion
+  [steps] steps on anniversary
+  [clerk] grade Clerk: 20.00 21.00 22.00
+  [lead] grade Lead: 21.50 22.50 23.50
+
+  """
