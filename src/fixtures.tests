@@ -20,3 +20,6 @@ pub const fair_offer = """
   [lead] grade Lead: 21.50 22.50 23.50
 
   """
+
+// The same terms, for the two years before.
+pub const current_terms: Text = fair_offer.replace("2027-07-01 to 2029", "2025-07-01 to 2027")

@@ -1,0 +1,89 @@
+// The current terms and the offer side by side, and how their grades correspond.
+import ./calendar { Period }
+import ./clauses { Clause, ClauseId, Problem }
+import ./terms { Grade, GradeId, Stated, Terms, Transfer }
+import ./terms_reader { read_terms }
+
+pub type Bargain {
+  pub readonly current: Terms,
+  pub readonly offer: Terms,
+  pub readonly moves: List<Stated<Transfer>>,  // one for each current grade
+}
+
+// The grade that a job has under each set of terms. One that the offer creates has no current
+// grade.
+pub data Job { current_grade: GradeId?, offer_grade: GradeId }
+
+pub fn Bargain.new(current_text: Str, offer_text: Str) -> Bargain {
+  current = read_terms(current_text, :current)
+  offer = read_terms(offer_text, :offer, current.rules.grades)
+  refuse_mismatch(current, offer)
+  var moves = List<Stated<Transfer>>()
+  for id, grade in current.rules.grades { moves.push(find_move(offer, id, grade)) }
+  Bargain { current, offer, moves }
+}
+
+// Rates can only be compared if they pay for the same work.
+fn refuse_mismatch(current: Terms, offer: Terms) {
+  if offer.basis.value != current.basis.value {
+    fail offer.basis.clause.problem("pay is {current.basis.value.name} in the current terms")
+  }
+
+  if offer.hours.value.sorted() != current.hours.value.sorted() {
+    fail offer.hours.clause.problem("the hours have to be the same as in the current terms")
+  }
+
+  if offer.term.value.first <= current.term.value.first {
+    fail offer.term.clause.problem("the offer has to start later than the current terms did")
+  }
+}
+
+// With no move clause, workers keep their step in the grade of the same name.
+fn find_move(offer: Terms, old_grade: GradeId, grade: Grade) -> Stated<Transfer> {
+  if offer.rules.moves.first_where(move => move.value.old_grade == old_grade) is some(move) {
+    return move
+  }
+
+  for new_grade, offered in offer.rules.grades {
+    if offered.name.equals_no_case_ascii(grade.name) and offered.top_step() >= grade.top_step() {
+      return same_step(old_grade, new_grade, offered.clause)
+    }
+  }
+
+  message =
+    "the offer drops {grade.name} or some of its steps, so it needs a \"move\" clause for it"
+  fail Problem { source: :offer, line_number: none, message }
+}
+
+pub fn same_step(old_grade: GradeId, new_grade: GradeId, clause: ClauseId) -> Stated<Transfer> {
+  Stated { value: Transfer { old_grade, new_grade, placement: :same_step }, clause }
+}
+
+// Careers are followed for as long as the offer runs.
+pub fn Bargain.period(self) -> Period { @offer.term.value }
+
+pub fn Bargain.jobs_in(self, offer_grade: GradeId) -> List<Job> {
+  moves = @moves.filter(move => move.value.new_grade == offer_grade)
+  if moves.is_empty() { return [Job { current_grade: none, offer_grade }] }
+  moves.map(move => Job { current_grade: move.value.old_grade, offer_grade })
+}
+
+pub fn Bargain.offered_promotion(self, job: Job, target: GradeId) -> Stated<Transfer>? {
+  @offer.rules.promotions.first_where(rule => {
+    rule.value.old_grade == job.offer_grade and rule.value.new_grade == target
+  })
+}
+
+// Today's rule for the promotion that would take this job to the offer's grade `target`.
+pub fn Bargain.current_promotion(self, job: Job, target: GradeId) -> Stated<Transfer>? {
+  @current.rules.promotions.first_where(rule => {
+    rule.value.old_grade == job.current_grade
+      and @moves[rule.value.new_grade].value.new_grade == target
+  })
+}
+
+pub fn Bargain.clause(self, id: ClauseId) -> read Clause {
+  agreement = if id.source is :current { @current } else { @offer }
+  agreement.clauses.first_where(clause => clause.id == id)
+    else panic("it's in one of the agreements")
+}

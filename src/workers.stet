@@ -1,0 +1,75 @@
+// An invented worker, and their career under each set of terms.
+import ./bargain { Bargain, Job, same_step }
+import ./calendar { Day, Period }
+import ./career { Career }
+import ./placement { Step }
+import ./progression { Arrival, Incumbent, Plan, Promotion }
+import ./steps { StepClock }
+import ./terms { GradeId, Hours, Stated, Transfer }
+
+pub data Worker {
+  job: Job,
+  step: Step?,  // on the current scale on the eve of the offer, or none for a later hire
+  hired: Day,
+  hours: Hours,
+  promoted: Promoted? = none,
+}
+
+// `grade` is one of the offer's.
+pub data Promoted { day: Day, grade: GradeId }
+
+pub data Outlook {
+  worker: Worker,
+  offer: Career,
+  current: Career?,  // none if the job or the promotion doesn't exist today
+}
+
+pub fn Worker.outlook(self, deal: Bargain) -> Outlook {
+  Outlook { worker: self, offer: @under_offer(deal), current: @under_current_terms(deal) }
+}
+
+fn Worker.under_offer(self, deal: Bargain) -> Career {
+  var plan = @plan(deal, @job.offer_grade, @job.current_grade.map(grade => deal.moves[grade]))
+  if @promoted is some(promoted) {
+    rule = deal.offered_promotion(@job, promoted.grade) else panic("the offer has this promotion")
+    plan.promotion = Promotion { day: promoted.day, rule }
+  }
+
+  progression.follow(deal.offer.rules, plan)
+}
+
+fn Worker.under_current_terms(self, deal: Bargain) -> Career? {
+  grade = try @job.current_grade
+  var plan = @plan(deal, grade, same_step(grade, grade, deal.current.rules.grades[grade].clause))
+  if @promoted is some(promoted) {
+    rule = try deal.current_promotion(@job, promoted.grade)
+    plan.promotion = Promotion { day: promoted.day, rule }
+  }
+
+  progression.follow(deal.current.rules, plan)
+}
+
+fn Worker.plan(self, deal: Bargain, grade: GradeId, move: Stated<Transfer>?) -> Plan {
+  arrival = if @step is some(step) {
+    Arrival.incumbent(@as_incumbent(deal, step, move else panic("an incumbent's job exists today")))
+  } else {
+    Arrival.new_hire(grade)
+  }
+
+  Plan { period: @employed(deal), arrival, hours: @hours, promotion: none }
+}
+
+fn Worker.as_incumbent(self, deal: Bargain, step: Step, move: Stated<Transfer>) -> Incumbent {
+  start = deal.period().first
+  grade = deal.current.rules.grades[move.value.old_grade]
+  var earned = deal.current.rules.schedule_for(@hours).value.steps_earned(@hired, start)
+  if step == grade.top_step() { earned.truncate(step) }
+  on_step_since = earned.last() else @hired
+  clock = StepClock { anniversary: calendar.anniversary_of(@hired), on_step_since }
+  Incumbent { step, rate: grade.scale_on(start - 1)[step], clock, move }
+}
+
+// The part of the offer's term for which they're employed.
+pub fn Worker.employed(self, deal: Bargain) -> Period {
+  Period { first: max(@hired, deal.period().first), last: deal.period().last }
+}

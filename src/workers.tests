@@ -1,0 +1,36 @@
+import ./fixtures { current_terms, fair_offer, on }
+
+fn clerk(step: Step, hired: Text) -> Worker {
+  Worker { job: Job { current_grade: 0, offer_grade: 0 }, step, hired: on(hired), hours: 4000 }
+}
+
+test "both careers start from today's rate, with its earlier raises" {
+  deal = Bargain(current_terms + "raise 0.40 on 2026-07-01", fair_offer)
+  outlook = clerk(1, "2026-03-15").outlook(deal)
+  current = try outlook.current
+  expect outlook.offer.opening_rate == 2140 and current.opening_rate == 2140
+  expect outlook.offer.entries.map(entry => entry.rate) == [2100, 2200]
+  expect current.entries.map(entry => entry.rate) == [2140, 2240]
+}
+
+test "years at the top count toward a step that the offer adds" {
+  offer =
+    fair_offer.replace("22.00", "22.00 23.00").replace("anniversary", "July 1 after 12 months")
+  deal = Bargain(current_terms, offer)
+  expect clerk(2, "2015-03-15").outlook(deal).offer.rate_on(on("2027-07-01")) == 2300
+  expect clerk(2, "2025-03-15").outlook(deal).offer.rate_on(on("2027-07-01")) == 2200
+}
+
+test "a promotion is compared with today's, through a renamed grade" {
+  offer = fair_offer.replace("Lead", "Chief")
+    + "move Lead to Chief: same step\npromote Clerk to Chief: step 1"
+  worker = Worker {
+    ..clerk(2, "2015-03-15"),
+    promoted: Promoted { day: on("2028-01-01"), grade: 1 },
+  }
+
+  outlook = worker.outlook(Bargain(current_terms + "promote Clerk to Lead: same step", offer))
+  expect outlook.offer.rate_on(on("2028-01-01")) == 2150
+  expect outlook.current?.rate_on(on("2028-01-01")) == 2350
+  expect worker.outlook(Bargain(current_terms, offer)).current is none
+}
