@@ -1,7 +1,7 @@
 // One agreement's terms, as they stand once its file has been read.
 import ./calendar { Day, Period }
 import ./clauses { Clause, ClauseId }
-import ./money { Increase, Rate, Rounding }
+import ./money { Increase, Millionths, Rate, Rounding }
 import ./placement { Placement, Scale, Step }
 import ./steps { Schedule }
 
@@ -31,9 +31,17 @@ pub data Terms {
   basis: Stated<Basis>,
   hours: Stated<List<Hours>>,  // full time comes first
   rules: BaseRules,
+  bonuses: List<Stated<Bonus>>,
 }
 
-// All that decides a base rate.
+pub data Bonus { amount: BonusAmount, day: Day, grades: List<GradeId> }
+
+pub type BonusAmount =
+  | flat(Int)
+  | prorated(Int)        // by hours
+  | percent(Millionths)  // of a year's base pay
+
+// All that decides a base rate. Careers are worked out from this alone, so keep bonuses out of it.
 pub data BaseRules {
   rounding: Stated<Rounding>,
   order: Stated<List<Event>>,
@@ -68,6 +76,8 @@ pub data Transfer {
   resets_anniversary: Bool = false,
   protects_pay: Bool = false,  // the old rate is kept until the scale catches up
 }
+
+pub fn Terms.full_time(self) -> Hours { @hours.value[0] }
 
 pub fn BaseRules.schedule_for(self, hours: Hours) -> Stated<Schedule> {
   rule = @step_rules.first_where(rule => rule.value.hours == hours)

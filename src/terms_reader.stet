@@ -5,7 +5,8 @@ import ./money { Direction, Increase, Rate, Rounding }
 import ./placement
 import ./steps { Schedule, Timing }
 import ./terms {
-  BaseRules, Basis, Event, Grade, GradeId, HiringRule, Hours, Stated, StepRule, Terms, Transfer,
+  BaseRules, Basis, Bonus, BonusAmount, Event, Grade, GradeId, HiringRule, Hours, Stated, StepRule,
+  Terms, Transfer,
 }
 import ./words { Words }
 
@@ -23,6 +24,7 @@ type Keyword =
   | hire
   | promote
   | move
+  | bonus
 
 // Clauses can come in any order, so they're read a keyword at a time.
 type Document { source: Source, clauses: List<Clause> }
@@ -47,7 +49,9 @@ pub fn read_terms(text: Str, source: Source, current_grades: [Grade] = []) -> Te
     moves: read_moves(document, current_grades, grades),
   }
 
-  Terms { clauses: document.clauses, term, basis, hours, rules }
+  bonuses =
+    document.many(:bonus, (edit words) => read_bonus(edit words, term.value, rules.grade_names()))
+  Terms { clauses: document.clauses, term, basis, hours, rules, bonuses }
 }
 
 fn Document.new(text: Str, source: Source) -> Document {
@@ -303,4 +307,14 @@ fn read_transfer(edit words: Words, old_grades: [Grade], new_grades: [Grade]) ->
   }
 
   transfer
+}
+
+fn read_bonus(edit words: Words, term: Period, names: [Text]) -> Bonus {
+  amount: BonusAmount = match words.gain() {
+    :percent(millionths) => :percent(millionths)
+    :flat(cents) => if words.accept("prorated") { :prorated(cents) } else { :flat(cents) }
+  }
+
+  words.demand("on")
+  Bonus { amount, day: words.date_in(term), grades: words.scope(names) }
 }
