@@ -5,14 +5,7 @@ import ./money { Rate }
 import ./placement { Step }
 import ./terms { GradeId }
 
-pub table Cause | phrase: Str {
-  hired         | "hired"
-  moved         | "placed"
-  raised        | "raise"
-  stepped       | "step"
-  held_back     | "no step"
-  promoted      | "promoted"
-}
+pub type Cause = hired | moved | raised | stepped | held_back | promoted
 
 // Something that a clause did to the worker, and where that left them.
 pub data Entry { day: Day, cause: Cause, clause: ClauseId, grade: GradeId, step: Step, rate: Rate }

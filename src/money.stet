@@ -76,11 +76,12 @@ pub fn increased(rate: Rate, increase: Increase, rounding: Rounding) -> Int {
 }
 
 // As in 1,234.50.
-pub fn show_cents(cents: Int) -> Text { Amount.units(cents).text().with_commas() }
-
-// As in +0.25 or -3.00.
-pub fn show_difference(cents: Int) -> Text {
-  if cents > 0 { "+{show_cents(cents)}" } else { show_cents(cents) }
+pub fn show_cents(cents: i128) -> Text {
+  if cents < 0 { return "-{show_cents(-cents)}" }
+  "{cents / 100}.{Int(cents % 100).zero_pad(2)}".with_commas()
 }
 
-type Amount = Decimal(2)
+// As in +0.25 or -3.00.
+pub fn show_difference(cents: i128) -> Text {
+  if cents > 0 { "+{show_cents(cents)}" } else { show_cents(cents) }
+}

@@ -1,10 +1,11 @@
 // Turns a career's rates into a month's pay. Bonuses are only worked out here, from the finished
 // career, so they can't find their way into a base rate.
 import time
-import ./calendar { Period }
+import ./calendar { Day, Period }
 import ./career { Career }
+import ./clauses { ClauseId }
 import ./money { Rate }
-import ./terms { BonusAmount, Hours, Stated, Terms }
+import ./terms { BonusAmount, Hours, Terms }
 
 const weeks_per_year = 52
 
@@ -32,21 +33,16 @@ pub fn base_pay(agreement: Terms, history: Career, hours: Hours, month: Period) 
   to_cents(agreement, rate_days, share.numerator, denominator)
 }
 
-// The amount of each bonus that the worker gets in this month.
-pub fn bonuses(
-  agreement: Terms,
-  history: Career,
-  hours: Hours,
-  month: Period,
-) -> List<Stated<Int>> {
+pub data Payment { day: Day, cents: Int, clause: ClauseId }
+
+// A bonus goes to those who are in one of its grades on its day.
+pub fn bonuses(agreement: Terms, history: Career, hours: Hours, period: Period) -> List<Payment> {
   agreement.bonuses.filter_map(stated => {
     bonus = stated.value
     entry = try history.entry_on(bonus.day)
-    if not month.has(bonus.day) or not bonus.grades.has(entry.grade) { return none }
-    Stated {
-      value: bonus_amount(agreement, bonus.amount, entry.rate, hours),
-      clause: stated.clause,
-    }
+    if not period.has(bonus.day) or not bonus.grades.has(entry.grade) { return none }
+    cents = bonus_amount(agreement, bonus.amount, entry.rate, hours)
+    Payment { day: bonus.day, cents, clause: stated.clause }
   })
 }
 

@@ -17,7 +17,7 @@ fn first_months(deal: Bargain, hired: Text, hours: Hours) -> List<(Int, Int)> {
     .map(
       month => (
         base_pay(deal.offer, history, hours, month),
-        bonuses(deal.offer, history, hours, month).sum(bonus => bonus.value),
+        bonuses(deal.offer, history, hours, month).sum(bonus => bonus.cents),
       )
     )
 }

@@ -6,7 +6,7 @@ fn rules_of(text: Text) -> BaseRules {
 }
 
 fn outline(history: Career) -> List<Text> {
-  history.entries.map(entry => "{calendar.to_date(entry.day)} {entry.cause.phrase} {entry.rate}")
+  history.entries.map(entry => "{calendar.to_date(entry.day)} {entry.cause.name} {entry.rate}")
 }
 
 // Follows a Clerk on 20.00 who was hired on 2027-03-15.
@@ -23,19 +23,19 @@ fn clerk(text: Text, move: Text = "same step", promoted: Text? = none) -> List<T
 
 test "a frozen step is lost, and not made up later" {
   expect clerk(fair_offer + "freeze steps 2027-07-01 to 2028-03-15\nraise 10% on 2029-06-30") == [
-    "2027-07-01 placed 2000",
-    "2028-03-15 no step 2000",
-    "2029-03-15 step 2100",
-    "2029-06-30 raise 2310",
+    "2027-07-01 moved 2000",
+    "2028-03-15 held_back 2000",
+    "2029-03-15 stepped 2100",
+    "2029-06-30 raised 2310",
   ]
 }
 
 test "the order decides whether a step on the day of a promotion is kept" {
   text = fair_offer + "promote Clerk to Lead: same step, reset anniversary"
   expect clerk(text, promoted: "2028-03-15")[1..]
-    == ["2028-03-15 step 2100", "2028-03-15 promoted 2250", "2029-03-15 step 2350"]
+    == ["2028-03-15 stepped 2100", "2028-03-15 promoted 2250", "2029-03-15 stepped 2350"]
   expect clerk(text.replace("step, promotion", "promotion, step"), promoted: "2028-03-15")[1..]
-    == ["2028-03-15 promoted 2150", "2029-03-15 step 2250"]
+    == ["2028-03-15 promoted 2150", "2029-03-15 stepped 2250"]
 }
 
 test "every order of a day's events is followed" {
@@ -61,15 +61,15 @@ test "a promotion lands on a scale that has had its own raises" {
 test "a move that comes after the first raise can swallow it" {
   text = fair_offer.replace("Clerk: 20.00", "Clerk: 19.00 20.00") + "raise 1.00 on 2027-07-01"
   expect clerk(text, "equal or higher rate")[..2]
-    == ["2027-07-01 placed 2000", "2027-07-01 raise 2100"]
+    == ["2027-07-01 moved 2000", "2027-07-01 raised 2100"]
   expect clerk(text.replace("raise, step", "raise, move, step"), "equal or higher rate")[..2]
-    == ["2027-07-01 placed 2000", "2028-03-15 step 2100"]
+    == ["2027-07-01 moved 2000", "2028-03-15 stepped 2100"]
 }
 
 test "protected pay stands still until the scale passes it" {
   text = fair_offer.replace("Clerk: 20.00", "Clerk: 18.00") + "raise 1.00 on 2028-01-01"
   expect clerk(text, "same step, protect pay")[..3]
-    == ["2027-07-01 placed 2000", "2028-01-01 raise 2000", "2028-03-15 step 2200"]
+    == ["2027-07-01 moved 2000", "2028-01-01 raised 2000", "2028-03-15 stepped 2200"]
 }
 
 test "a new hire gets that day's raise once, and stops at the top" {
@@ -80,5 +80,5 @@ test "a new hire gets that day's raise once, and stops at the top" {
     arrival: :new_hire(0),
     hours: 4000,
     promotion: none,
-  })) == ["2027-07-01 hired 2200", "2028-07-01 step 2300"]
+  })) == ["2027-07-01 hired 2200", "2028-07-01 stepped 2300"]
 }

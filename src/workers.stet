@@ -73,3 +73,20 @@ fn Worker.as_incumbent(self, deal: Bargain, step: Step, move: Stated<Transfer>) 
 pub fn Worker.employed(self, deal: Bargain) -> Period {
   Period { first: max(@hired, deal.period().first), last: deal.period().last }
 }
+
+pub fn Worker.describe(self, deal: Bargain) -> Text {
+  grade = if @job.current_grade is some(id) {
+    deal.current.rules.grades[id].name
+  } else {
+    deal.offer.rules.grades[@job.offer_grade].name
+  }
+
+  position = if @step is some(step) { "{grade} step {step + 1}" } else { "New {grade}" }
+  var text = "{position}, hired {calendar.to_date(@hired)}, {terms.show_hours(@hours)} hours a week"
+  if @promoted is some(promoted) {
+    new_grade = deal.offer.rules.grades[promoted.grade].name
+    text += ", promoted to {new_grade} on {calendar.to_date(promoted.day)}"
+  }
+
+  text
+}

@@ -1,0 +1,170 @@
+// The table that compares two careers month by month.
+import unicode { Align }
+import ./bargain { Bargain }
+import ./calendar { Day, Period }
+import ./career { Career, Entry }
+import ./clauses { ClauseId }
+import ./money { Rate, show_cents, show_difference }
+import ./payroll
+import ./terms { Hours, Terms }
+import ./workers { Outlook }
+
+pub data Column { title: Text, agreement: read Terms, career: Career }
+
+// With two columns, the difference is the first less the second.
+pub data Comparison { columns: List<Column>, hours: Hours, period: Period }
+
+pub type Detail = every_month | merge_quiet_months
+
+// One or more months that each pay the same.
+data Row { months: Period, rates: List<Rate?>, pay: List<Int>, changes: List<Text> }
+
+data Change { day: Day, description: Text, clause: ClauseId }
+
+pub fn against_current_terms(deal: Bargain, outlook: Outlook) -> Comparison {
+  from deal
+
+  var columns: List<Column> = [
+    Column { title: "Offer", agreement: deal.offer, career: outlook.offer },
+  ]
+  if outlook.current is some(current) {
+    columns.push(Column { title: "Current", agreement: deal.current, career: current })
+  }
+
+  Comparison { columns, hours: outlook.worker.hours, period: outlook.worker.employed(deal) }
+}
+
+pub fn Comparison.render(self, deal: Bargain, detail: Detail) -> Text {
+  titles = @columns.map(column => column.title)
+  var pay_headings: List<Text> = titles.map(_ => "base pay")
+  if titles.size == 2 { pay_headings.push("Difference") }
+  no_rates = blanks(titles.size)
+  var lines: List<List<Text>> = [
+    cells("", titles, titles, ""),
+    cells("Month", titles.map(_ => Text("rate")), pay_headings, "What happened"),
+  ]
+
+  for row in @rows(deal, detail) {
+    lines.push(row.cells())
+    for index, change in row.changes {
+      if index > 0 {
+        lines.push(cells("", no_rates, blanks(pay_headings.size), change))
+      }
+    }
+  }
+
+  totals = @columns.map(column => @total_base_pay(column))
+  lines.push(cells("Total base pay", no_rates, amounts(totals), ""))
+  bonuses = @columns.map(column => @total_bonuses(column))
+  if bonuses.any(total => total > 0) {
+    lines.push(cells("One-time bonuses", no_rates, amounts(bonuses), ""))
+  }
+
+  var alignments = List.filled(1 + titles.size + pay_headings.size, Align.right)
+  alignments[0] = :left
+  unicode.format_table(lines, alignments)
+}
+
+fn Comparison.rows(self, deal: Bargain, detail: Detail) -> List<Row> {
+  var rows = List<Row>()
+  for month in @period.months() {
+    row = Row {
+      months: month,
+      rates: @columns.map(column => column.career.rate_on(month.last)),
+      pay: @columns.map(column => @base_pay(column, month)),
+      changes: @changes(deal, month),
+    }
+
+    if detail is :merge_quiet_months
+        and edit rows.last() is some(previous)
+        and row.repeats(previous) {
+      previous.months.last = month.last
+    } else {
+      rows.push(row)
+    }
+  }
+
+  rows
+}
+
+fn Row.repeats(self, previous: Row) -> Bool {
+  @changes.is_empty() and @rates == previous.rates and @pay == previous.pay
+}
+
+fn Comparison.changes(self, deal: Bargain, month: Period) -> List<Text> {
+  all = @columns.flat_map(column => column.changes(@hours, month)).sorted_by(change => change.day)
+  all.map(
+    change => "{calendar.to_date(change.day)} {change.description} [{deal.clause(change.clause).label}]"
+  )
+}
+
+fn Column.changes(self, hours: Hours, month: Period) -> List<Change> {
+  var changes = List<Change>()
+  for entry in @career.entries {
+    // Someone who just stays on their step is "moved" by the grade's own clause.
+    stays_put =
+      entry.cause is :moved and entry.clause == @agreement.rules.grades[entry.grade].clause
+    if month.has(entry.day) and not stays_put {
+      changes.push(Change {
+        day: entry.day,
+        description: "{@title}: {@describe(entry)}",
+        clause: entry.clause,
+      })
+    }
+  }
+
+  for bonus in payroll.bonuses(@agreement, @career, hours, month) {
+    description = "{@title}: bonus of {show_cents(bonus.cents)}"
+    changes.push(Change { day: bonus.day, description, clause: bonus.clause })
+  }
+
+  changes
+}
+
+fn Column.describe(self, entry: Entry) -> Text {
+  position = "{@agreement.rules.grades[entry.grade].name} step {entry.step + 1}"
+  match entry.cause {
+    :hired => "hired on {position}"
+    :moved => "moved to {position}"
+    :promoted => "promoted to {position}"
+    :stepped => "step {entry.step + 1}"
+    :held_back => "no step"
+    :raised => "raise"
+  }
+}
+
+fn Comparison.base_pay(self, column: Column, month: Period) -> Int {
+  payroll.base_pay(column.agreement, column.career, @hours, month)
+}
+
+fn Comparison.total_base_pay(self, column: Column) -> i128 {
+  @period.months().sum(month => i128(@base_pay(column, month)))
+}
+
+fn Comparison.total_bonuses(self, column: Column) -> i128 {
+  payroll.bonuses(column.agreement, column.career, @hours, @period).sum(bonus => i128(bonus.cents))
+}
+
+fn Row.cells(self) -> List<Text> {
+  first = calendar.to_date(@months.first).year_month()
+  last = calendar.to_date(@months.last).year_month()
+  label = if first == last { "{first}" } else { "{first} to {last}, each" }
+  rates = @rates.map(rate => rate.map(cents => show_cents(cents)) else "-")
+  cells(label, rates, amounts(@pay.map(cents => i128(cents))), @changes.first() else "")
+}
+
+fn amounts(pay: [i128]) -> List<Text> {
+  var shown = pay.map(cents => show_cents(cents))
+  if pay is [first, second] { shown.push(show_difference(first - second)) }
+  shown
+}
+
+fn cells(label: Str, rates: [Text], pay: [Text], change: Str) -> List<Text> {
+  var all: List<Text> = [label]
+  all.extend(rates)
+  all.extend(pay)
+  if not change.is_empty() { all.push(change) }
+  all
+}
+
+fn blanks(count: Size) -> List<Text> { List.filled_by(count, _ => "") }

@@ -1,0 +1,94 @@
+// The `follow` command, which compares the two sets of terms for a worker whom the user describes.
+import cli
+import time { Date }
+import ./bargain { Bargain, Job }
+import ./comparison
+import ./placement { Step }
+import ./terms { GradeId, Hours, Terms }
+import ./workers { Promoted, Worker }
+
+pub type WeeklyHours = Decimal(2)
+
+pub data Member {
+  grade: Text,          // their grade today, or a new one in the offer
+  hired: Date,          // the day that they were hired, or that their anniversary was last reset
+  step: Int?,           // their step on the eve of the offer, unless they're hired later
+  hours: WeeklyHours?,  // their weekly hours, if not full time
+  promoted: Date?,      // the day of a promotion
+  to: Text?,            // the offer's grade that they're promoted to
+} where (promoted is none) == (to is none), "--promoted and --to go together"
+
+pub Member is cli.Cli { grade as "--grade GRADE", to as "--to GRADE" }
+
+pub data BadMember { message: Text }
+
+pub fn Member.report(self, deal: Bargain) -> Text {
+  worker = @worker(deal)
+  months = comparison.against_current_terms(deal, worker.outlook(deal))
+  note = if months.columns.size == 1 { "The current terms have no such career.\n" } else { "" }
+  "{worker.describe(deal)}\n{note}\n{months.render(deal, :every_month)}"
+}
+
+fn Member.worker(self, deal: Bargain) -> Worker {
+  if @hired.day_number() > deal.period().last { fail bad("--hired is after the offer ends") }
+  job = @job(deal)
+  Worker {
+    job,
+    step: @checked_step(deal, job),
+    hired: @hired.day_number(),
+    hours: @checked_hours(deal.offer),
+    promoted: @promotion(deal, job),
+  }
+}
+
+fn Member.job(self, deal: Bargain) -> Job {
+  if find_grade(deal.current, @grade) is some(grade) {
+    return Job { current_grade: grade, offer_grade: deal.moves[grade].value.new_grade }
+  }
+
+  grade = find_grade(deal.offer, @grade) else fail bad("neither agreement has the grade {@grade}")
+  [job] = deal.jobs_in(grade) else fail bad("several grades become {@grade}, so name today's")
+  job
+}
+
+fn Member.checked_step(self, deal: Bargain, job: Job) -> Step? {
+  if @hired.day_number() >= deal.period().first {
+    if @step is not none {
+      fail bad("the agreements set a new hire's step, so leave out --step")
+    }
+
+    return none
+  }
+
+  grade = job.current_grade else fail bad("{@grade} doesn't exist before the offer starts")
+  count = deal.current.rules.grades[grade].printed.size
+  if @step is some(step) and 1 <= step <= count { return step - 1 }
+  fail bad("someone who's already employed needs a --step from 1 to {count}")
+}
+
+fn Member.checked_hours(self, offer: Terms) -> Hours {
+  wanted = @hours else return offer.full_time()
+  offer.hours.value.first_where(hours => hours == wanted.units)
+    else fail bad("--hours has to be one that the agreements list")
+}
+
+fn Member.promotion(self, deal: Bargain, job: Job) -> Promoted? {
+  day = (try @promoted).day_number()
+  name = try @to
+  if not deal.period().has(day) or day <= @hired.day_number() {
+    fail bad("--promoted has to be after --hired, and within {deal.period()}")
+  }
+
+  grade = find_grade(deal.offer, name) else fail bad("the offer has no grade {name}")
+  if deal.offered_promotion(job, grade) is none {
+    fail bad("the offer has no promotion from {@grade} to {name}")
+  }
+
+  Promoted { day, grade }
+}
+
+fn find_grade(agreement: Terms, name: Str) -> GradeId? {
+  agreement.rules.grades.find_where(grade => grade.name.equals_no_case_ascii(name))
+}
+
+fn bad(message: Str) -> BadMember { BadMember { message } }
