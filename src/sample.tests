@@ -1,0 +1,43 @@
+import ./clauses { Problem }
+import ./fixtures { current_terms, fair_offer, on }
+
+test "every grade, step and set of hours is tried, whatever the step rule" {
+  rule = each("anniversary", "first of month", "July 1", "June 30", "February 29")
+  wait = each("", " after 6 months", " after 30 months")
+  start = each("2027-07-01", "2028-02-29", "2028-03-01", "2028-01-01")
+  deal = Bargain(
+    current_terms.replace("anniversary", "{rule}{wait}"),
+    fair_offer.replace("2027-07-01", start),
+  )
+
+  var tried = Set<(Int, Int, Int)>()
+  for cohort in cohorts(deal) {
+    all = cohort.subjects(deal).map(subject => subject.outlook.worker)
+    for worker in all {
+      step = worker.step else continue
+      tried.add((try worker.job.current_grade, step, worker.hours))
+      expect not all.any(
+        other => other.hired > worker.hired and other.step is some(higher) and higher > step
+      )
+    }
+  }
+
+  expect tried.size == 2 * 3 * 2
+}
+
+test "promotions are tried around each raise and each of the worker's steps" {
+  offer = fair_offer + "raise 1% on 2028-05-17\npromote Clerk to Lead: step 1"
+  subjects = Cohort { grade: 1, hours: 4000 }.subjects(Bargain(current_terms, offer))
+  all = subjects.map(subject => subject.outlook.worker)
+  for date in ["2028-05-16", "2028-05-17", "2028-05-18", "2028-02-29", "2028-03-02", "2029-06-01"] {
+    expect all.any(worker => worker.hired == on("2027-03-01") and worker.promoted?.day == on(date))
+  }
+
+  expect all.any(worker => worker.hired == on("2026-05-18"))
+  expect Set.of(all).size == all.size
+}
+
+test "a top step that nobody could have reached is refused" {
+  deal = Bargain(current_terms.replace("anniversary", "anniversary after 99999 months"), fair_offer)
+  expect Cohort { grade: 0, hours: 4000 }.subjects(deal) fails Problem { line_number: 6, .. }
+}
