@@ -3,7 +3,7 @@ import ./calendar { Day }
 import ./clauses { ClauseId }
 import ./money { Rate }
 import ./placement { Step }
-import ./terms { GradeId }
+import ./terms { BaseRules, GradeId }
 
 pub type Cause = hired | moved | raised | stepped | held_back | promoted
 
@@ -15,10 +15,34 @@ pub data Career {
   entries: List<Entry>,  // in the order that they happened
 }
 
+// Someone who just stays on their step is "moved" by the grade's own clause, which doesn't count.
+pub fn Entry.changes_grade(self, rules: BaseRules) -> Bool {
+  @cause is :promoted or (@cause is :moved and @clause != rules.grades[@grade].clause)
+}
+
 // A day is paid at the rate that it ends with.
 pub fn Career.entry_on(self, day: Day) -> Entry? { @entries.last_where(entry => entry.day <= day) }
 
 // Returns none before the worker is hired.
 pub fn Career.rate_on(self, day: Day) -> Rate? {
   if @entry_on(day) is some(entry) { entry.rate } else { @opening_rate }
+}
+
+// Like `entry_on`, for a day of the offer on which the worker is known to be employed.
+pub fn Career.position_on(self, day: Day) -> Entry {
+  @entry_on(day) else panic("the worker is employed on this day")
+}
+
+pub fn Career.entries_on(self, day: Day) -> List<Entry> {
+  @entries.filter(entry => entry.day == day)
+}
+
+// The last day before anything more happens, or `limit` if that's sooner.
+pub fn Career.steady_until(self, day: Day, limit: Day) -> Day {
+  var last = limit
+  for entry in @entries {
+    if day < entry.day <= last { last = entry.day - 1 }
+  }
+
+  last
 }

@@ -101,9 +101,7 @@ fn Comparison.changes(self, deal: Bargain, month: Period) -> List<Text> {
 fn Column.changes(self, hours: Hours, month: Period) -> List<Change> {
   var changes = List<Change>()
   for entry in @career.entries {
-    // Someone who just stays on their step is "moved" by the grade's own clause.
-    stays_put =
-      entry.cause is :moved and entry.clause == @agreement.rules.grades[entry.grade].clause
+    stays_put = entry.cause is :moved and not entry.changes_grade(@agreement.rules)
     if month.has(entry.day) and not stays_put {
       changes.push(Change {
         day: entry.day,

@@ -1,0 +1,70 @@
+// Picks out the clauses that are responsible for a spell of low pay.
+import ./calendar { Day, Period }
+import ./career { Career, Entry }
+import ./clauses { ClauseId }
+import ./spells { Benchmark, gap_on }
+import ./terms { BaseRules, Hours }
+
+// `history` is a career under `rules` that's below the benchmark throughout `spell`.
+pub fn responsible(
+  rules: BaseRules,
+  history: Career,
+  hours: Hours,
+  benchmark: Benchmark,
+  spell: Period,
+) -> Set<ClauseId> {
+  so_far = history.entries.filter(entry => entry.day <= spell.last)
+  var blamed = Set.of(setbacks(rules, so_far))
+  blamed.add(rules.grades[history.position_on(spell.first).grade].clause)
+
+  // Whatever ends the spell came too late.
+  blamed.extend(history.entries_on(spell.last + 1).map(entry => entry.clause))
+
+  match benchmark {
+    :fixed(_) => blamed.extend(history.entries_on(spell.first).map(entry => entry.clause))
+    :career(other) => for entry in widening_entries(history, other, spell.last) {
+      blamed.add(entry.clause)
+      if entry.cause is :stepped { blamed.add(rules.schedule_for(hours).clause) }
+    }
+  }
+
+  blamed
+}
+
+// The clauses that chose the worker's step or denied them one, whose effects last.
+fn setbacks(rules: BaseRules, entries: [Entry]) -> List<ClauseId> {
+  var found = List<ClauseId>()
+  for entry in entries {
+    if entry.cause is :raised | :stepped { continue }
+    found.push(entry.clause)
+    if order_matters(rules, entries, entry) { found.push(rules.order.clause) }
+  }
+
+  found
+}
+
+// Whether a change of grade shares its day with a raise or a step.
+fn order_matters(rules: BaseRules, entries: [Entry], entry: Entry) -> Bool {
+  entry.changes_grade(rules)
+    and (entries.any(other => other.day == entry.day and other.cause is :raised | :stepped)
+      or rules.grades[entry.grade].raises.any(raise => raise.day == entry.day))
+}
+
+// What happened to either worker on the days that `low` lost ground, apart from raises both got.
+fn widening_entries(low: Career, high: Career, last: Day) -> List<Entry> {
+  (low.entries + high.entries).filter(entry => {
+    entry.day <= last
+      and loses_ground(low, high, entry.day)
+      and not (got_raise(low, entry.clause) and got_raise(high, entry.clause))
+  })
+}
+
+fn loses_ground(low: Career, high: Career, day: Day) -> Bool {
+  gap = gap_on(low, :career(high), day) else return false
+  gap_before = gap_on(low, :career(high), day - 1) else return true  // One of them was just hired.
+  gap > gap_before
+}
+
+fn got_raise(history: Career, clause: ClauseId) -> Bool {
+  history.entries.any(entry => entry.cause is :raised and entry.clause == clause)
+}

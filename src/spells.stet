@@ -1,0 +1,46 @@
+// Finds the stretches of time in which a worker is paid less than they should be.
+import ./calendar { Day, Period }
+import ./career { Career }
+
+// What a worker's base rate is measured against.
+pub type Benchmark = career(read Career) | fixed(Int)
+
+// A run of days on which the rate is below the benchmark. `shortfall` adds up each day's gap.
+pub data Spell { period: Period, shortfall: i128 }
+
+pub fn Benchmark.rate_on(self, day: Day) -> Int? {
+  match self {
+    :career(other) => Int(try other.rate_on(day))
+    :fixed(rate) => rate
+  }
+}
+
+// How far the rate is below the benchmark, or none if either worker hasn't been hired yet.
+pub fn gap_on(history: Career, benchmark: Benchmark, day: Day) -> Int? {
+  (try benchmark.rate_on(day)) - (try history.rate_on(day))
+}
+
+pub fn spells_below(history: Career, benchmark: Benchmark, within: Period) -> List<Spell> {
+  var found = List<Spell>(), day = within.first
+  while day <= within.last {
+    var last = history.steady_until(day, within.last)
+    if benchmark is :career(other) { last = other.steady_until(day, last) }
+    if gap_on(history, benchmark, day) is some(gap) and gap > 0 {
+      add_days(edit found, Period { first: day, last }, gap)
+    }
+
+    day = last + 1
+  }
+
+  found
+}
+
+fn add_days(edit found: List<Spell>, period: Period, gap: Int) {
+  shortfall = i128(gap) * period.length()
+  if edit found.last() is some(previous) and previous.period.last + 1 == period.first {
+    previous.period.last = period.last
+    previous.shortfall += shortfall
+  } else {
+    found.push(Spell { period, shortfall })
+  }
+}
