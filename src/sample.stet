@@ -1,7 +1,8 @@
 // Invents the workers to follow. Traps gather around the dates that the agreements name, so the
 // sample has each of those, the days on either side, and the first of every month.
 import ./bargain { Bargain, Job }
-import ./calendar { Day, YearlyDate }
+import ./calendar { Day, Period, YearlyDate }
+import ./career { Entry }
 import ./terms { GradeId, Hours, Terms }
 import ./workers { Outlook, Promoted, Worker }
 
@@ -13,6 +14,17 @@ pub data Cohort { grade: GradeId, hours: Hours }
 
 // For a promoted worker, `if_not_promoted` is what staying put would have brought.
 pub data Subject { outlook: Outlook, if_not_promoted: Frozen<Outlook>? = none }
+
+// The hire, move or promotion that brings them into their cohort's grade.
+pub fn Subject.arrival(self) -> Entry {
+  entries = @outlook.offer.entries
+  entries.first_where(entry => entry.cause is :promoted) else entries[0]
+}
+
+// The time before a promotion isn't checked again, since it's that of the worker who stays put.
+pub fn Subject.time_in_grade(self, deal: Bargain) -> Period {
+  Period { first: @arrival().day, last: deal.period().last }
+}
 
 pub fn cohorts(deal: Bargain) -> List<Cohort> {
   var all = List<Cohort>()

@@ -1,0 +1,29 @@
+// Follows the whole sample through the offer, and gathers the traps.
+import parallel
+import ./bargain { Bargain }
+import ./findings { Tally, Trap }
+import ./losses { find_losses }
+import ./sample { Cohort }
+
+pub data Audit { careers: Int, traps: List<Trap> }
+
+pub fn Audit.new(deal: Bargain) -> Audit {
+  var tally = Tally(), careers = 0
+  for part in parallel.map(sample.cohorts(deal), cohort => audit_cohort(deal, cohort)) {
+    careers += part.careers
+    for trap in part.traps { tally.merge(trap) }
+  }
+
+  Audit { careers, traps: tally.sorted() }
+}
+
+// Cohorts share no workers, so only a few have to be in memory at once.
+fn audit_cohort(deal: Bargain, cohort: Cohort) -> Audit {
+  subjects = cohort.subjects(deal)
+  var tally = Tally()
+  for subject in subjects {
+    for finding in find_losses(deal, subject) { tally.add(finding) }
+  }
+
+  Audit { careers: subjects.size, traps: tally.sorted() }
+}

@@ -1,0 +1,49 @@
+import ./findings { Finding, Kind }
+import ./fixtures { between, current_terms, fair_offer }
+
+fn examples(kind: Kind, offer: Text, current: Text = current_terms) -> List<Finding> {
+  Audit(Bargain(current, offer)).traps
+    .map(trap => trap.example)
+    .filter(found => found.trap.kind == kind)
+}
+
+test "a fair offer has no traps" {
+  offer = fair_offer + "raise 3% on 2027-07-01\npromote Clerk to Lead: same step"
+  expect Audit(Bargain(current_terms, offer)).traps.is_empty()
+}
+
+test "a cut of one cent on one step is found, however large the bonus" {
+  offer = fair_offer.replace("23.50", "23.49") + "bonus 90000 on 2027-07-01"
+  [cut] = examples(:pay_cut, offer) else panic("there's one cut")
+  expect (cut.trap.grade, cut.worker.step, cut.paid, cut.due) == (1, 2, 2349, 2350)
+  expect cut.spell.period == between("2027-07-01", "2029-06-30")
+}
+
+test "a lower scale that's made good on the same day isn't a cut" {
+  offer = fair_offer.replace("23.50", "23.49") + "raise 0.01 on 2027-07-01"
+  expect examples(:pay_cut, offer).is_empty()
+}
+
+test "a freeze cuts nobody's rate, but leaves them behind the current terms" {
+  offer = fair_offer + "freeze steps 2028-04-10 to 2028-04-10"
+  expect examples(:pay_cut, offer).is_empty()
+  expect examples(:behind_current, offer).map(found => found.spell.period)
+    == List.filled(2, between("2028-04-10", "2029-06-30"))
+}
+
+test "a promotion that raises pay can still lose money by resetting the anniversary" {
+  rule = "promote Clerk to Lead: next higher rate"
+  expect examples(:losing_promotion, fair_offer + rule).is_empty()
+
+  resetting = "{rule}, reset anniversary"
+  [loss] = examples(:losing_promotion, fair_offer + resetting) else panic("there's one trap")
+  expect (loss.paid, loss.due, loss.happens_today) == (2150, 2200, false)
+
+  // The worst day for it is the eve of a step. Several anniversaries tie, and January 1 is first.
+  expect loss.spell.period == between("2028-01-01", "2028-12-30")
+  expect examples(
+    :losing_promotion,
+    fair_offer + resetting,
+    current_terms + resetting,
+  )[0].happens_today
+}

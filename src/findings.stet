@@ -1,0 +1,61 @@
+// What goes wrong for sample workers. Many meet the same trap, so findings are grouped by cause.
+import ./clauses { ClauseId }
+import ./money { Rate }
+import ./spells { Spell }
+import ./terms { GradeId }
+import ./workers { Worker }
+
+pub table Kind     | title: Str {
+  pay_cut          | "Pay cut"
+  losing_promotion | "Promotion loses money"
+  behind_current   | "Less than current terms"
+}
+
+// `root` is the clause that took the worker into the trap, and `grade` is one of the offer's.
+pub data TrapId { kind: Kind, grade: GradeId, root: ClauseId }
+
+// One worker's spell of low pay. On its first day they get `paid`, and are compared with `due`.
+pub data Finding {
+  trap: TrapId,
+  worker: Worker,
+  spell: Spell,
+  paid: Rate,
+  due: Int,
+  clauses: Set<ClauseId>,
+  happens_today: Bool = false,  // the current terms do the same to this worker
+}
+
+// `clauses` has all that were blamed in any of its careers.
+pub data Trap { example: Finding, careers: Int, clauses: Set<ClauseId> }
+
+pub type Tally { traps: Map<TrapId, Trap> = Map(), counted: Set<(TrapId, Worker)> = Set() }
+
+pub fn Tally.new() -> Tally { Tally {} }
+
+pub fn Tally.add(edit self, take finding: Finding) {
+  is_first = not @counted.has((finding.trap, finding.worker))
+  @counted.add((finding.trap, finding.worker))
+  @merge(Trap { clauses: finding.clauses, careers: if is_first { 1 } else { 0 }, example: finding })
+}
+
+// Adds what was found among other workers.
+pub fn Tally.merge(edit self, take trap: Trap) {
+  id = trap.example.trap
+  if edit @traps.get(id) is some(known) {
+    known.careers += trap.careers
+    known.clauses.add_all(trap.clauses)
+    if trap.example.severity() > known.example.severity() { known.example = trap.example }
+  } else {
+    @traps[id] = trap
+  }
+}
+
+// The best example is one that the offer itself brings about, and then the one that costs most.
+fn Finding.severity(self) -> (Bool, i128) { (not @happens_today, @spell.shortfall * @worker.hours) }
+
+pub fn Tally.sorted(self) -> List<Trap> {
+  @traps.values().sorted_by(trap => {
+    id = trap.example.trap
+    (Int(id.kind), trap.example.happens_today, id.grade, id.root.line_number)
+  })
+}

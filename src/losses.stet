@@ -1,0 +1,79 @@
+// The traps that show in a single career.
+import ./bargain { Bargain }
+import ./blame
+import ./calendar { Day, Period }
+import ./career { Career }
+import ./clauses { ClauseId }
+import ./findings { Finding, Kind, TrapId }
+import ./sample { Subject }
+import ./spells { Benchmark, Spell, spells_below }
+
+pub fn find_losses(deal: Bargain, subject: Subject) -> List<Finding> {
+  pay_cuts(deal, subject) + promotion_losses(deal, subject) + behind_current(deal, subject)
+}
+
+// Describes a spell in which the subject's pay under the offer is below the benchmark.
+pub fn finding(
+  deal: Bargain,
+  subject: Subject,
+  kind: Kind,
+  benchmark: Benchmark,
+  spell: Spell,
+) -> Finding {
+  history = subject.outlook.offer
+  worker = subject.outlook.worker
+  arrival = subject.arrival()
+  Finding {
+    trap: TrapId { kind, grade: arrival.grade, root: arrival.clause },
+    worker,
+    spell,
+    paid: history.position_on(spell.period.first).rate,
+    due: benchmark.rate_on(spell.period.first) else panic("a spell compares two rates"),
+    clauses: blame.responsible(deal.offer.rules, history, worker.hours, benchmark, spell.period),
+  }
+}
+
+fn pay_cuts(deal: Bargain, subject: Subject) -> List<Finding> {
+  history = subject.outlook.offer
+  period = subject.time_in_grade(deal)
+  cut_days(history, period).map(day => {
+    old_rate = history.rate_on(day - 1) else panic("a cut is from an earlier rate")
+    spell = spells_below(history, :fixed(old_rate), Period { first: day, last: period.last })[0]
+    var cut = finding(deal, subject, :pay_cut, :fixed(old_rate), spell)
+    cut.trap.root = first_to_cut(history, day, old_rate)
+    cut.happens_today =
+      subject.outlook.current is some(today) and not cut_days(today, period).is_empty()
+    cut
+  })
+}
+
+// The days that are paid at a lower rate than the day before.
+fn cut_days(history: Career, period: Period) -> List<Day> {
+  calendar.sorted_once_each(history.entries.map(entry => entry.day).filter(day => {
+    period.has(day)
+      and history.rate_on(day - 1) is some(before)
+      and history.position_on(day).rate < before
+  }))
+}
+
+fn first_to_cut(history: Career, day: Day, old_rate: Int) -> ClauseId {
+  history.entries.first_where(entry => entry.day == day and entry.rate < old_rate)?.clause
+    else panic("the rate fell on this day")
+}
+
+fn promotion_losses(deal: Bargain, subject: Subject) -> List<Finding> {
+  staying = subject.if_not_promoted else return []
+  period = subject.time_in_grade(deal)
+  spells_below(subject.outlook.offer, :career(staying.offer), period).map(spell => Finding {
+    ..finding(deal, subject, :losing_promotion, :career(staying.offer), spell),
+    happens_today: subject.outlook.current is some(promoted)
+      and staying.current is some(stayed)
+      and not spells_below(promoted, :career(stayed), period).is_empty(),
+  })
+}
+
+fn behind_current(deal: Bargain, subject: Subject) -> List<Finding> {
+  today = subject.outlook.current else return []
+  spells_below(subject.outlook.offer, :career(today), subject.time_in_grade(deal))
+    .map(spell => finding(deal, subject, :behind_current, :career(today), spell))
+}
