@@ -62,6 +62,10 @@ pub fn same_step(old_grade: GradeId, new_grade: GradeId, clause: ClauseId) -> St
 // Careers are followed for as long as the offer runs.
 pub fn Bargain.period(self) -> Period { @offer.term.value }
 
+pub fn Bargain.job_of(self, current_grade: GradeId) -> Job {
+  Job { current_grade, offer_grade: @moves[current_grade].value.new_grade }
+}
+
 pub fn Bargain.jobs_in(self, offer_grade: GradeId) -> List<Job> {
   moves = @moves.filter(move => move.value.new_grade == offer_grade)
   if moves.is_empty() { return [Job { current_grade: none, offer_grade }] }
@@ -78,8 +82,18 @@ pub fn Bargain.offered_promotion(self, job: Job, target: GradeId) -> Stated<Tran
 pub fn Bargain.current_promotion(self, job: Job, target: GradeId) -> Stated<Transfer>? {
   @current.rules.promotions.first_where(rule => {
     rule.value.old_grade == job.current_grade
-      and @moves[rule.value.new_grade].value.new_grade == target
+      and @job_of(rule.value.new_grade).offer_grade == target
   })
+}
+
+// Today's promotions that have no counterpart in the offer.
+pub fn Bargain.dropped_promotions(self) -> List<ClauseId> {
+  dropped = @current.rules.promotions.filter(rule => {
+    target = @job_of(rule.value.new_grade).offer_grade
+    @offered_promotion(@job_of(rule.value.old_grade), target) is none
+  })
+
+  dropped.map(rule => rule.clause)
 }
 
 pub fn Bargain.clause(self, id: ClauseId) -> read Clause {

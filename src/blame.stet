@@ -17,17 +17,15 @@ pub fn responsible(
   var blamed = Set.of(setbacks(rules, so_far))
   blamed.add(rules.grades[history.position_on(spell.first).grade].clause)
 
-  // Whatever ends the spell came too late.
-  blamed.extend(history.entries_on(spell.last + 1).map(entry => entry.clause))
-
-  match benchmark {
-    :fixed(_) => blamed.extend(history.entries_on(spell.first).map(entry => entry.clause))
-    :career(other) => for entry in widening_entries(history, other, spell.last) {
-      blamed.add(entry.clause)
-      if entry.cause is :stepped { blamed.add(rules.schedule_for(hours).clause) }
-    }
+  // When a worker is waiting for what someone else already has, whatever ends the wait came late.
+  late = history.entries_on(spell.last + 1)
+  entries = match benchmark {
+    :old_rate(_) => history.entries_on(spell.first)
+    :career(other) => widening_entries(history, other, spell.last) + late
   }
 
+  blamed.extend(entries.map(entry => entry.clause))
+  if entries.any(entry => entry.cause is :stepped) { blamed.add(rules.schedule_for(hours).clause) }
   blamed
 }
 

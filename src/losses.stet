@@ -38,8 +38,8 @@ fn pay_cuts(deal: Bargain, subject: Subject) -> List<Finding> {
   period = subject.time_in_grade(deal)
   cut_days(history, period).map(day => {
     old_rate = history.rate_on(day - 1) else panic("a cut is from an earlier rate")
-    spell = spells_below(history, :fixed(old_rate), Period { first: day, last: period.last })[0]
-    var cut = finding(deal, subject, :pay_cut, :fixed(old_rate), spell)
+    spell = spells_below(history, :old_rate(old_rate), Period { first: day, last: period.last })[0]
+    var cut = finding(deal, subject, :pay_cut, :old_rate(old_rate), spell)
     cut.trap.root = first_to_cut(history, day, old_rate)
     cut.happens_today =
       subject.outlook.current is some(today) and not cut_days(today, period).is_empty()

@@ -2,18 +2,27 @@
 import cli
 import io
 import system
+import ./audit { Audit }
 import ./bargain { Bargain }
 import ./clauses { Problem }
 import ./member { BadMember, Member }
+import ./report
 
 // Finds the traps in a pay offer.
 type Command =
+  | check(current: cli.File, offer: cli.File, Check)    // follow sample careers, and report traps
   | follow(current: cli.File, offer: cli.File, Member)  // compare one worker's pay, month by month
 
+data Check {
+  summary: Bool,  // list the traps without their details
+}
+
+Check is cli.Cli
 Command is cli.Cli
 
 table Outcome | code: u8 {
   done        | 0
+  traps_found | 1
   bad_input   | 2
   output_lost | 3
 }
@@ -36,6 +45,13 @@ fn read_bargain(current: cli.File, offer: cli.File) -> Bargain {
   }
 }
 
+fn check(deal: Bargain, options: Check) -> Answer {
+  results = Audit(deal)
+  var text = report.summary(deal, results)
+  if not options.summary { text += report.details(deal, results) }
+  Answer { text, outcome: if results.traps.is_empty() { :done } else { :traps_found } }
+}
+
 fn follow(deal: Bargain, person: Member) -> Answer {
   text = person.report(deal) catch BadMember(e) { fail BadInput { message: e.message } }
   Answer { text, outcome: :done }
@@ -43,6 +59,11 @@ fn follow(deal: Bargain, person: Member) -> Answer {
 
 fn run(command: Command) -> Answer {
   match command {
+    :check(current, offer, options) => {
+      check(read_bargain(current, offer), options) catch Problem(problem) {
+        fail located(problem, current)
+      }
+    }
     :follow(current, offer, person) => follow(read_bargain(current, offer), person)
   }
 }

@@ -77,3 +77,56 @@ test "a mistake names its file and line" with scenarios {
     expect run_command("follow now lost {worker}") == refused("lost: no such file or folder")
   })
 }
+
+test "a fair offer passes, and a promotion that it drops is named" with scenarios {
+  files: List<(Text, Text)> = [
+    ("now", current_terms + "[9] promote Clerk to Lead: step 1"),
+    ("offer", short_offer),
+  ]
+  scenarios.run(main, autostart: false, files: files.map(file => (file.0[..], file.1[..])), () => {
+    expect run_command("check now offer") == CommandResult {
+      stdout: """
+        Followed 244 sample careers from 2027-07-01 to 2027-10-31.
+        Not followed, since the offer has no such promotion:
+          current [9] promote Clerk to Lead: step 1
+
+        Found no traps.
+
+        """,
+    }
+  })
+}
+
+test "a trap comes with its clauses and its months" with scenarios {
+  with_offer(
+    short_offer + "[7] raise 1.00 on 2027-07-01\n[8] raise -1% on 2027-10-01 for Lead",
+    () => {
+      result = run_command("check now offer")
+      expect result.exit_code == 1
+      expect result.stdout == """
+        Followed 284 sample careers from 2027-07-01 to 2027-10-31.
+
+        Found 1 trap:
+              Trap     Grade  Clause  Careers
+          1.  Pay cut  Lead   [8]         134
+
+        Trap 1: Pay cut (Lead)
+          Worker: Lead step 3, hired 2025-01-01, 40 hours a week
+          On 2027-10-01 they get 24.26 an hour, down from 24.50 the day before.
+          They stay behind through the end of the offer.
+
+          Clauses responsible:
+            offer [lead] grade Lead: 21.50 22.50 23.50
+            offer [8] raise -1% on 2027-10-01 for Lead
+
+                                    Offer  Current      Offer    Current
+          Month                      rate     rate   base pay   base pay  Difference  What happened
+          2027-07 to 2027-09, each  24.50    23.50   4,246.67   4,073.33     +173.34  2027-07-01 Offer: raise [7]
+          2027-10                   24.26    23.50   4,205.07   4,073.33     +131.74  2027-10-01 Offer: raise [8]
+          Total base pay                            16,945.08  16,293.32     +651.76
+
+        """
+      expect run_command("check now offer --summary").stdout.lines() == result.stdout.lines()[..5]
+    },
+  )
+}

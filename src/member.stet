@@ -42,9 +42,7 @@ fn Member.worker(self, deal: Bargain) -> Worker {
 }
 
 fn Member.job(self, deal: Bargain) -> Job {
-  if find_grade(deal.current, @grade) is some(grade) {
-    return Job { current_grade: grade, offer_grade: deal.moves[grade].value.new_grade }
-  }
+  if find_grade(deal.current, @grade) is some(grade) { return deal.job_of(grade) }
 
   grade = find_grade(deal.offer, @grade) else fail bad("neither agreement has the grade {@grade}")
   [job] = deal.jobs_in(grade) else fail bad("several grades become {@grade}, so name today's")

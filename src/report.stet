@@ -1,0 +1,121 @@
+// Words an audit for the bargaining committee.
+import unicode
+import ./audit { Audit }
+import ./bargain { Bargain }
+import ./calendar
+import ./clauses { ClauseId }
+import ./comparison { Column, Comparison }
+import ./findings { Finding, Trap }
+import ./money { show_cents }
+import ./workers { Worker }
+
+pub fn summary(deal: Bargain, results: Audit) -> Text {
+  var text = "Followed {results.careers.with_commas()} sample careers from {deal.period()}.\n"
+  text += unmatched_promotions(deal)
+  if results.traps.is_empty() { return "{text}\nFound no traps.\n" }
+  var rows: List<List<Text>> = [["", "Trap", "Grade", "Clause", "Careers"]]
+  for index, trap in results.traps { rows.push(summary_row(deal, index + 1, trap)) }
+  text += "\nFound {results.traps.size.with_noun("trap", "traps")}:\n"
+  text + indented(unicode.format_table(rows, [:right, :left, :left, :left, :right]))
+}
+
+fn summary_row(deal: Bargain, number: Int, trap: Trap) -> List<Text> {
+  id = trap.example.trap
+  var row: List<Text> = [
+    "{number}.",
+    id.kind.title,
+    deal.offer.rules.grades[id.grade].name,
+    "[{deal.clause(id.root).label}]",
+    trap.careers.with_commas(),
+  ]
+
+  if trap.example.happens_today { row.push("also under current terms") }
+  row
+}
+
+fn unmatched_promotions(deal: Bargain) -> Text {
+  citations(deal, "Not followed, since the offer has no such promotion:", deal.dropped_promotions())
+}
+
+pub fn details(deal: Bargain, results: Audit) -> Text {
+  var text = ""
+  for index, trap in results.traps {
+    id = trap.example.trap
+    text += "\nTrap {index + 1}: {id.kind.title} ({deal.offer.rules.grades[id.grade].name})\n"
+    text += indented(explain(deal, trap))
+  }
+
+  text
+}
+
+fn explain(deal: Bargain, trap: Trap) -> Text {
+  example = trap.example
+  var text = "Worker: {example.worker.describe(deal)}\n"
+  text += what_happens(deal, example)
+  if example.happens_today { text += "The current terms have this trap for them too.\n" }
+  text += "\n" + citations(deal, "Clauses responsible:", example.clauses.keys())
+  text += citations(
+    deal,
+    "In other careers, also:",
+    trap.clauses.difference(example.clauses).keys(),
+  )
+  text + "\n" + months(deal, example).render(deal, :merge_quiet_months)
+}
+
+fn what_happens(deal: Bargain, found: Finding) -> Text {
+  day = calendar.to_date(found.spell.period.first)
+  paid = "{show_cents(found.paid)} {deal.offer.basis.value.unit}"
+  due = show_cents(found.due)
+  contrast = match found.trap.kind {
+    :pay_cut => "down from {due} the day before"
+    :losing_promotion => "but would get {due} without the promotion"
+    :behind_current => "but would get {due} under the current terms"
+  }
+
+  last = found.spell.period.last
+  until = if last == deal.period().last {
+    "the end of the offer"
+  } else {
+    "{calendar.to_date(last)}"
+  }
+
+  "On {day} they get {paid}, {contrast}.\nThey stay behind through {until}.\n"
+}
+
+fn months(deal: Bargain, found: Finding) -> Comparison {
+  from deal
+
+  worker = found.worker
+  match found.trap.kind {
+    :pay_cut | :behind_current => comparison.against_current_terms(deal, worker.outlook(deal))
+    :losing_promotion =>
+      both_under_offer(deal, "Promoted", worker, "Stayed", Worker { ..worker, promoted: none })
+  }
+}
+
+fn both_under_offer(
+  deal: Bargain,
+  title: Str,
+  worker: Worker,
+  other_title: Str,
+  other: Worker,
+) -> Comparison {
+  from deal
+
+  columns: List<Column> = [
+    Column { title, agreement: deal.offer, career: worker.outlook(deal).offer },
+    Column { title: other_title, agreement: deal.offer, career: other.outlook(deal).offer },
+  ]
+
+  Comparison { columns, hours: worker.hours, period: other.employed(deal) }
+}
+
+fn citations(deal: Bargain, heading: Str, ids: [ClauseId]) -> Text {
+  if ids.is_empty() { return "" }
+  ordered = ids.sorted_by(id => (id.source is :current, id.line_number))
+  "{heading}\n" + indented(ordered.map(id => deal.clause(id).citation()).join("\n"))
+}
+
+fn indented(text: Str) -> Text {
+  text.lines().map(line => if line.is_empty() { Text("\n") } else { "  {line}\n" }).join("")
+}
