@@ -2,7 +2,8 @@
 
 ## Open questions about the spec
 - **What is overtaking?** Taken as: a later hire starts to be paid more than an earlier one, on a day
-  when they share a grade and hours. Someone who was already paid more hasn't overtaken anyone.
+  when they share a grade and hours. Someone who was already paid more hasn't overtaken anyone, and
+  nor has someone who was in the grade first and pulls ahead from equal pay.
 - **What is a pay cut?** Both readings are reported, apart: a base rate that falls, and a base rate
   below what the current terms would have paid on that day.
 - **When does a promotion lose money?** Taken as: on any day it pays less than staying put would have,

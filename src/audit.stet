@@ -3,6 +3,7 @@ import parallel
 import ./bargain { Bargain }
 import ./findings { Tally, Trap }
 import ./losses { find_losses }
+import ./overtaking { find_overtaking }
 import ./sample { Cohort }
 
 pub data Audit { careers: Int, traps: List<Trap> }
@@ -25,5 +26,6 @@ fn audit_cohort(deal: Bargain, cohort: Cohort) -> Audit {
     for finding in find_losses(deal, subject) { tally.add(finding) }
   }
 
+  for finding in find_overtaking(deal, subjects) { tally.add(finding) }
   Audit { careers: subjects.size, traps: tally.sorted() }
 }

@@ -1,5 +1,5 @@
 import ./findings { Finding, Kind }
-import ./fixtures { between, current_terms, fair_offer }
+import ./fixtures { between, current_terms, fair_offer, on }
 
 fn examples(kind: Kind, offer: Text, current: Text = current_terms) -> List<Finding> {
   Audit(Bargain(current, offer)).traps
@@ -46,4 +46,33 @@ test "a promotion that raises pay can still lose money by resetting the annivers
     fair_offer + resetting,
     current_terms + resetting,
   )[0].happens_today
+}
+
+test "hiring above the first step passes those who are already there" {
+  offer = fair_offer + "hire Lead at step 2 from 2028-02-10"
+  passed = examples(:overtaking, offer)
+  expect passed.all(found => found.trap.grade == 1 and not found.happens_today)
+  by_hiring = try passed.first_where(found => found.trap.root.line_number == 9)
+  expect (by_hiring.worker.hired, by_hiring.junior?.hired)
+    == (on("2028-02-09"), some(on("2028-02-10")))
+
+  // The senior draws level on their first anniversary.
+  expect by_hiring.spell.period == between("2028-02-10", "2029-02-08")
+}
+
+test "a freeze lets someone who was hired a day later slip past" {
+  passed = examples(:overtaking, fair_offer + "freeze steps 2028-04-10 to 2028-04-10")
+  expect passed.map(found => found.trap.grade) == [0, 1]
+}
+
+test "overtaking that happens today is marked" {
+  rule = "hire Lead at step 3"
+  passed = examples(:overtaking, fair_offer + rule, current_terms + rule)
+  expect passed.map(found => found.happens_today) == [true]
+}
+
+test "passing someone with other hours, or in another grade, isn't overtaking" {
+  // Full-time Clerks pass part-time ones, and new Leads pass Clerks.
+  slow = "steps on anniversary after 24 months for 20 hours"
+  expect examples(:overtaking, fair_offer + slow, current_terms + slow).is_empty()
 }

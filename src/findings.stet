@@ -8,6 +8,7 @@ import ./workers { Worker }
 pub table Kind     | title: Str {
   pay_cut          | "Pay cut"
   losing_promotion | "Promotion loses money"
+  overtaking       | "Newer hire overtakes"
   behind_current   | "Less than current terms"
 }
 
@@ -18,6 +19,7 @@ pub data TrapId { kind: Kind, grade: GradeId, root: ClauseId }
 pub data Finding {
   trap: TrapId,
   worker: Worker,
+  junior: Worker? = none,  // who overtakes them
   spell: Spell,
   paid: Rate,
   due: Int,

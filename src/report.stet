@@ -51,6 +51,7 @@ pub fn details(deal: Bargain, results: Audit) -> Text {
 fn explain(deal: Bargain, trap: Trap) -> Text {
   example = trap.example
   var text = "Worker: {example.worker.describe(deal)}\n"
+  if example.junior is some(junior) { text += "Newer hire: {junior.describe(deal)}\n" }
   text += what_happens(deal, example)
   if example.happens_today { text += "The current terms have this trap for them too.\n" }
   text += "\n" + citations(deal, "Clauses responsible:", example.clauses.keys())
@@ -69,6 +70,7 @@ fn what_happens(deal: Bargain, found: Finding) -> Text {
   contrast = match found.trap.kind {
     :pay_cut => "down from {due} the day before"
     :losing_promotion => "but would get {due} without the promotion"
+    :overtaking => "but the newer hire gets {due}"
     :behind_current => "but would get {due} under the current terms"
   }
 
@@ -87,6 +89,10 @@ fn months(deal: Bargain, found: Finding) -> Comparison {
 
   worker = found.worker
   match found.trap.kind {
+    :overtaking => {
+      junior = found.junior else panic("it takes two to overtake")
+      both_under_offer(deal, "Senior", worker, "Junior", junior)
+    }
     :pay_cut | :behind_current => comparison.against_current_terms(deal, worker.outlook(deal))
     :losing_promotion =>
       both_under_offer(deal, "Promoted", worker, "Stayed", Worker { ..worker, promoted: none })

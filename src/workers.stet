@@ -74,6 +74,11 @@ pub fn Worker.employed(self, deal: Bargain) -> Period {
   Period { first: max(@hired, deal.period().first), last: deal.period().last }
 }
 
+// When they took the job that they have on this day.
+pub fn Worker.joined_grade_by(self, day: Day) -> Day {
+  if @promoted is some(promoted) and promoted.day <= day { promoted.day } else { @hired }
+}
+
 pub fn Worker.describe(self, deal: Bargain) -> Text {
   grade = if @job.current_grade is some(id) {
     deal.current.rules.grades[id].name

@@ -1,0 +1,95 @@
+// Finds the workers in a cohort who are overtaken by newer hires.
+import ./bargain { Bargain }
+import ./calendar { Day, Period }
+import ./career { Career }
+import ./clauses { ClauseId }
+import ./findings { Finding }
+import ./losses
+import ./sample { Subject }
+import ./seniority { Passing, Standing }
+import ./spells { spells_below }
+import ./workers { Outlook, Worker }
+
+// A worker may be passed again and again for one reason. That gives one finding: the first that the
+// current terms wouldn't also give, or failing that, the first of all.
+pub fn find_overtaking(deal: Bargain, subjects: [Subject]) -> List<Finding> {
+  var found = Map<(Size, ClauseId), Finding>()
+  for day in eventful_days(subjects) {
+    for passing in seniority.passings(standings_on(day, subjects)) {
+      key = (passing.senior.subject, root_clause(deal, passing))
+      if found.get(key) is some(known) and not known.happens_today { continue }
+      senior = subjects[passing.senior.subject]
+      junior = subjects[passing.junior.subject].outlook
+      happens_today = overtakes_today(junior, senior.outlook)
+      if happens_today and found.has(key) { continue }
+      found[key] = Finding { ..describe(deal, senior, junior, day, key.1), happens_today }
+    }
+  }
+
+  found.values()
+}
+
+fn eventful_days(subjects: [Subject]) -> List<Day> {
+  var days = Set<Day>()
+  for subject in subjects {
+    for entry in subject.outlook.offer.entries { days.add(entry.day) }
+  }
+
+  days.keys().sorted()
+}
+
+fn standings_on(day: Day, subjects: [Subject]) -> List<Standing> {
+  var all = List<Standing>()
+  for index, subject in subjects {
+    if subject.arrival().day > day { continue }
+    all.push(standing(index, subject.outlook.worker, subject.outlook.offer, day))
+  }
+
+  all
+}
+
+fn standing(subject: Size, worker: Worker, history: Career, day: Day) -> Standing {
+  position = history.position_on(day)
+  placing = history.entries.last_where(
+    entry => entry.day == day and entry.cause is not :raised | :held_back
+  )
+  Standing {
+    subject,
+    grade: position.grade,
+    hours: worker.hours,
+    hired: worker.hired,
+    joined_grade: worker.joined_grade_by(day),
+    rate: position.rate,
+    rate_before: history.rate_on(day - 1),
+    placed_by: placing?.clause,
+  }
+}
+
+// If neither changed step, then a raise took the scale past someone's protected pay.
+fn root_clause(deal: Bargain, passing: Passing) -> ClauseId {
+  passing.junior.placed_by
+    else passing.senior.placed_by
+    else deal.offer.rules.grades[passing.senior.grade].clause
+}
+
+// Whether the junior would overtake the senior at any time under the current terms.
+fn overtakes_today(junior: Outlook, senior: Outlook) -> Bool {
+  junior_career = junior.current else return false
+  senior_career = senior.current else return false
+  (junior_career.entries + senior_career.entries).any(entry => {
+    entry.day >= junior.worker.hired
+      and seniority.overtakes(
+        standing(0, junior.worker, junior_career, entry.day),
+        standing(1, senior.worker, senior_career, entry.day),
+      )
+  })
+}
+
+fn describe(deal: Bargain, senior: Subject, junior: Outlook, day: Day, root: ClauseId) -> Finding {
+  rest = Period { first: day, last: deal.period().last }
+  spell = spells_below(senior.outlook.offer, :career(junior.offer), rest)[0]
+  var finding = losses.finding(deal, senior, :overtaking, :career(junior.offer), spell)
+  finding.trap.root = root
+  finding.junior = junior.worker
+  finding
+}

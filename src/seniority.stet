@@ -1,0 +1,104 @@
+// Who overtakes whom on one day.
+import ./calendar { Day }
+import ./clauses { ClauseId }
+import ./money { Rate }
+import ./terms { GradeId, Hours }
+
+// Where one worker stands at the end of the day.
+pub data Standing {
+  subject: Size,  // a position in the caller's list
+  grade: GradeId,
+  hours: Hours,
+  hired: Day,
+  joined_grade: Day,
+  rate: Rate,
+  rate_before: Rate?,    // on the day before, or none for someone who's hired today
+  placed_by: ClauseId?,  // the clause that put them on their step, if that happened today
+}
+
+pub data Passing { junior: Standing, senior: Standing }
+
+pub fn overtakes(junior: Standing, senior: Standing) -> Bool {
+  // A newer hire who goes from behind to ahead is never excused, nor is one who's hired ahead.
+  claim if is_inversion(junior, senior) and senior.rate_before is some(senior_before) {
+    result or (junior.rate_before is some(junior_before) and junior_before >= senior_before)
+  }
+
+  junior.rate > senior.rate
+    and junior.hired > senior.hired
+    and junior.grade == senior.grade
+    and junior.hours == senior.hours
+    and not was_ahead(junior, senior)
+}
+
+// On equal pay, whoever reached the grade first is ahead. Otherwise everyone who's promoted to a
+// colleague's step would be "overtaken" on that colleague's next anniversary.
+fn was_ahead(junior: Standing, senior: Standing) -> Bool {
+  junior_rate = junior.rate_before else return false
+  senior_rate = senior.rate_before else return true
+  junior_rate > senior_rate
+    or (junior_rate == senior_rate and junior.joined_grade < senior.joined_grade)
+}
+
+spec fn is_inversion(junior: Standing, senior: Standing) -> Bool {
+  junior.grade == senior.grade
+    and junior.hours == senior.hours
+    and senior.hired < junior.hired
+    and senior.rate < junior.rate
+}
+
+// Comparing every pair would be too slow. Workers whose day was the same differ only in service, so
+// only the newest of them are tried as the junior.
+pub fn passings(standings: [Standing]) -> List<Passing> {
+  // Only a newer hire on higher pay, in the same grade with the same hours, is reported.
+  claim every passing in result { is_inversion(passing.junior, passing.senior) }
+
+  // Nobody who is overtaken is missed.
+  claim every senior in standings {
+    every junior in standings {
+      if overtakes(junior, senior) {
+        any passing in result { passing.senior == senior }
+      }
+    }
+  }
+
+  newest = newest_of_each_kind(standings)
+  var found = List<Passing>()
+  for senior in standings {
+    for junior in newest {
+      if overtakes(junior, senior) { found.push(Passing { junior, senior }) }
+    }
+  }
+
+  found
+}
+
+fn newest_of_each_kind(standings: [Standing]) -> List<Standing> {
+  claim every standing in standings {
+    any kept in result { stands_for(kept, standing) }
+  }
+
+  var newest = List<Standing>()
+  for standing in standings {
+    if newest.any(kept => stands_for(kept, standing)) { continue }
+    newest.retain(kept => not stands_for(standing, kept))
+    newest.push(standing)
+  }
+
+  newest
+}
+
+// If so, `newer` overtakes everyone that `other` does.
+fn stands_for(newer: Standing, other: Standing) -> Bool {
+  had_same_day(newer, other)
+    and newer.hired >= other.hired
+    and newer.joined_grade >= other.joined_grade
+}
+
+fn had_same_day(a: Standing, b: Standing) -> Bool {
+  a.rate == b.rate
+    and a.rate_before == b.rate_before
+    and a.placed_by == b.placed_by
+    and a.grade == b.grade
+    and a.hours == b.hours
+}

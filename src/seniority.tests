@@ -1,0 +1,30 @@
+const senior = Standing {
+  subject: 0,
+  grade: 0,
+  hours: 4000,
+  hired: 10,
+  joined_grade: 50,
+  rate: 2100,
+  rate_before: 2100,
+  placed_by: none,
+}
+
+const junior = Standing { ..senior, subject: 1, hired: 11, rate: 2101 }
+
+test "overtaking takes a later hire, more pay, and the same grade and hours" {
+  expect passings([senior, junior]) == [Passing { junior, senior }]
+  other = each(
+    Standing { ..junior, hired: 10 },
+    Standing { ..junior, rate: 2100 },
+    Standing { ..junior, grade: 1 },
+    Standing { ..junior, hours: 3750 },
+    Standing { ..junior, rate_before: 2101 },
+  )
+
+  expect passings([senior, other]).is_empty()
+}
+
+test "someone who was in the grade first only overtakes from behind" {
+  expect not overtakes(Standing { ..junior, joined_grade: 49 }, senior)
+  expect overtakes(Standing { ..junior, joined_grade: 49, rate_before: 2099 }, senior)
+}
