@@ -21,9 +21,11 @@ pub fn responsible(
   late = history.entries_on(spell.last + 1)
   entries = match benchmark {
     :old_rate(_) => history.entries_on(spell.first)
+    :promised(_) => so_far + late
     :career(other) => widening_entries(history, other, spell.last) + late
   }
 
+  if benchmark is :promised(_) { blamed.add(rules.rounding.clause) }
   blamed.extend(entries.map(entry => entry.clause))
   if entries.any(entry => entry.cause is :stepped) { blamed.add(rules.schedule_for(hours).clause) }
   blamed

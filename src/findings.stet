@@ -10,10 +10,12 @@ pub table Kind     | title: Str {
   losing_promotion | "Promotion loses money"
   overtaking       | "Newer hire overtakes"
   behind_current   | "Less than current terms"
+  below_guarantee  | "Less than guaranteed"
+  small_promotion  | "Promotion gains too little"
 }
 
 // `root` is the clause that took the worker into the trap, and `grade` is one of the offer's.
-pub data TrapId { kind: Kind, grade: GradeId, root: ClauseId }
+pub data TrapId { kind: Kind, grade: GradeId, root: ClauseId, guarantee: ClauseId? = none }
 
 // One worker's spell of low pay. On its first day they get `paid`, and are compared with `due`.
 pub data Finding {

@@ -5,13 +5,14 @@ import system
 import ./audit { Audit }
 import ./bargain { Bargain }
 import ./clauses { Problem }
+import ./guarantees { Guarantee, read_guarantees }
 import ./member { BadMember, Member }
 import ./report
 
 // Finds the traps in a pay offer.
 type Command =
-  | check(current: cli.File, offer: cli.File, Check)    // follow sample careers, and report traps
-  | follow(current: cli.File, offer: cli.File, Member)  // compare one worker's pay, month by month
+  | check(current: cli.File, offer: cli.File, guarantees: cli.File?, Check)  // find the traps
+  | follow(current: cli.File, offer: cli.File, Member)                       // show one career
 
 data Check {
   summary: Bool,  // list the traps without their details
@@ -45,10 +46,17 @@ fn read_bargain(current: cli.File, offer: cli.File) -> Bargain {
   }
 }
 
-fn check(deal: Bargain, options: Check) -> Answer {
-  results = Audit(deal)
-  var text = report.summary(deal, results)
-  if not options.summary { text += report.details(deal, results) }
+fn read_promised(file: cli.File?, deal: Bargain) -> List<Guarantee> {
+  named = file else return []
+  read_guarantees(read_file(named), deal) catch Problem(problem) { fail located(problem, named) }
+}
+
+fn check(current: cli.File, offer: cli.File, promises: cli.File?, options: Check) -> Answer {
+  deal = read_bargain(current, offer)
+  promised = read_promised(promises, deal)
+  results = Audit(deal, promised) catch problem { fail located(problem, current) }
+  var text = report.summary(deal, results) + report.verdicts(results, promised)
+  if not options.summary { text += report.details(deal, results, promised) }
   Answer { text, outcome: if results.traps.is_empty() { :done } else { :traps_found } }
 }
 
@@ -59,11 +67,7 @@ fn follow(deal: Bargain, person: Member) -> Answer {
 
 fn run(command: Command) -> Answer {
   match command {
-    :check(current, offer, options) => {
-      check(read_bargain(current, offer), options) catch Problem(problem) {
-        fail located(problem, current)
-      }
-    }
+    :check(current, offer, promises, options) => check(current, offer, promises, options)
     :follow(current, offer, person) => follow(read_bargain(current, offer), person)
   }
 }

@@ -130,3 +130,24 @@ test "a trap comes with its clauses and its months" with scenarios {
     },
   )
 }
+
+test "each guarantee gets a verdict" with scenarios {
+  with_offer(short_offer + "promote Clerk to Lead: same step", () => {
+    scenarios.write_file("promises", "[A] no pay cuts\n[B] promotion gains at least 7%")
+    result = run_command("check now offer promises")
+    expect result.exit_code == 1
+    expect result.stdout.contains("""
+      Guarantees, in the sample careers:
+        kept    [A] no pay cuts
+        BROKEN  [B] promotion gains at least 7%  see trap 1
+
+      Trap 1: Promotion gains too little (Lead)
+        Breaks guarantee [B] promotion gains at least 7%
+      """)
+    expect result.stdout.contains("takes them to 23.50 an hour, but 23.54 was guaranteed.")
+
+    scenarios.write_file("promises", "no pay cuts for Cook")
+    expect run_command("check now offer promises")
+      == refused(`promises:1: expected a grade (Clerk, Lead), but found "Cook"`)
+  })
+}

@@ -6,6 +6,7 @@ import ./calendar
 import ./clauses { ClauseId }
 import ./comparison { Column, Comparison }
 import ./findings { Finding, Trap }
+import ./guarantees { Guarantee }
 import ./money { show_cents }
 import ./workers { Worker }
 
@@ -37,11 +38,33 @@ fn unmatched_promotions(deal: Bargain) -> Text {
   citations(deal, "Not followed, since the offer has no such promotion:", deal.dropped_promotions())
 }
 
-pub fn details(deal: Bargain, results: Audit) -> Text {
+pub fn verdicts(results: Audit, promised: [Guarantee]) -> Text {
+  if promised.is_empty() { return "" }
+  rows = promised.map(guarantee => verdict_row(results, guarantee))
+  "\nGuarantees, in the sample careers:\n" + indented(unicode.format_table(rows, []))
+}
+
+fn verdict_row(results: Audit, guarantee: Guarantee) -> List<Text> {
+  var numbers = List<Text>()
+  for index, trap in results.traps {
+    if guarantee.is_broken_by(trap.example.trap) { numbers.push("{index + 1}") }
+  }
+
+  wording = "[{guarantee.clause.label}] {guarantee.clause.wording}"
+  if numbers.is_empty() { return ["kept", wording] }
+  noun = if numbers.size == 1 { "trap" } else { "traps" }
+  ["BROKEN", wording, "see {noun} {numbers.join(", ")}"]
+}
+
+pub fn details(deal: Bargain, results: Audit, promised: [Guarantee]) -> Text {
   var text = ""
   for index, trap in results.traps {
     id = trap.example.trap
     text += "\nTrap {index + 1}: {id.kind.title} ({deal.offer.rules.grades[id.grade].name})\n"
+    for guarantee in promised {
+      if guarantee.is_broken_by(id) { text += indented("Breaks {guarantee.clause.citation()}") }
+    }
+
     text += indented(explain(deal, trap))
   }
 
@@ -72,6 +95,8 @@ fn what_happens(deal: Bargain, found: Finding) -> Text {
     :losing_promotion => "but would get {due} without the promotion"
     :overtaking => "but the newer hire gets {due}"
     :behind_current => "but would get {due} under the current terms"
+    :below_guarantee => "but were guaranteed a base rate of {due}"
+    :small_promotion => return "The promotion takes them to {paid}, but {due} was guaranteed.\n"
   }
 
   last = found.spell.period.last
@@ -93,8 +118,9 @@ fn months(deal: Bargain, found: Finding) -> Comparison {
       junior = found.junior else panic("it takes two to overtake")
       both_under_offer(deal, "Senior", worker, "Junior", junior)
     }
-    :pay_cut | :behind_current => comparison.against_current_terms(deal, worker.outlook(deal))
-    :losing_promotion =>
+    :pay_cut | :behind_current | :below_guarantee =>
+      comparison.against_current_terms(deal, worker.outlook(deal))
+    :losing_promotion | :small_promotion =>
       both_under_offer(deal, "Promoted", worker, "Stayed", Worker { ..worker, promoted: none })
   }
 }

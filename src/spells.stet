@@ -3,7 +3,7 @@ import ./calendar { Day, Period }
 import ./career { Career }
 
 // What a worker's base rate is measured against.
-pub type Benchmark = career(read Career) | old_rate(Int)
+pub type Benchmark = career(read Career) | old_rate(Int) | promised(Int)
 
 // A run of days on which the rate is below the benchmark. `shortfall` adds up each day's gap.
 pub data Spell { period: Period, shortfall: i128 }
@@ -11,7 +11,7 @@ pub data Spell { period: Period, shortfall: i128 }
 pub fn Benchmark.rate_on(self, day: Day) -> Int? {
   match self {
     :career(other) => Int(try other.rate_on(day))
-    :old_rate(rate) => rate
+    :old_rate(rate) | :promised(rate) => rate
   }
 }
 

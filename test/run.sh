@@ -24,6 +24,11 @@ expect_exit 0 "$PROGRAM" follow "$examples/current.txt" "$examples/offer.txt" \
   --grade Clerk --step 4 --hired 2024-03-01 --promoted 2028-02-01 --to Technician
 expect_text out 'promoted to Technician step 1 [15.2]'
 
+expect_exit 1 "$PROGRAM" check "$examples/current.txt" "$examples/offer.txt" "$examples/guarantees.txt"
+expect_text out 'BROKEN  [Letter 1] no pay cuts'
+expect_text out 'kept    [Letter 3] minimum rate'
+expect_text out 'On 2027-10-01 they get 19.31 an hour, but were guaranteed a base rate of 19.49.'
+
 expect_exit 2 "$PROGRAM" follow missing missing --grade Clerk --hired 2024-03-01
 expect_text err 'no such file or folder'
 

@@ -1,0 +1,72 @@
+// The promises that were made to the committee, and the file that lists them.
+import ./bargain { Bargain }
+import ./calendar { Day, Period }
+import ./clauses { Clause, Problem }
+import ./findings { Kind, TrapId }
+import ./money { Increase, Rate, exactly_increased, hundred_percent }
+import ./terms { GradeId }
+import ./words { Words }
+
+// `grades` are the offer's.
+pub data Guarantee { clause: Clause, promise: Promise, grades: List<GradeId> }
+
+pub type Promise =
+  | free_of(Kind)
+  | raise_by(Increase, Day)  // over the rate on the eve of the offer
+  | minimum_from(Rate, Day)
+  | promotion_gain(Increase)
+
+pub fn Guarantee.is_broken_by(self, trap: TrapId) -> Bool {
+  if @promise is :free_of(kind) { return trap.kind == kind and @grades.has(trap.grade) }
+  trap.guarantee == @clause.id
+}
+
+// The lowest rate that keeps a promised increase. The offer's own rounding has no say in this,
+// since coarse rounding could otherwise wipe out the promise.
+pub fn promised_rate(rate: Rate, increase: Increase) -> Int {
+  // Less than a cent of the promise is ever forgiven.
+  claim if exactly_increased(rate, increase) >= 0 {
+    0 <= exactly_increased(rate, increase) - result * hundred_percent < hundred_percent
+  }
+
+  money.increased(rate, increase, money.Rounding { direction: :down, unit: 1 })
+}
+
+pub fn read_guarantees(text: Str, deal: Bargain) -> List<Guarantee> {
+  all = clauses.split(text, :guarantee).map(clause => {
+    var words = Words(clause)
+    promise = read_promise(edit words, deal.period())
+    grades = words.scope(deal.offer.rules.grade_names())
+    words.finish()
+    Guarantee { clause, promise, grades }
+  })
+
+  if all.is_empty() {
+    fail Problem { source: :guarantee, line_number: none, message: "there are no guarantees in it" }
+  }
+
+  all
+}
+
+fn read_promise(edit words: Words, term: Period) -> Promise {
+  if words.accept("no pay cuts") { return :free_of(:pay_cut) }
+  if words.accept("no losing promotions") { return :free_of(:losing_promotion) }
+  if words.accept("no overtaking") { return :free_of(:overtaking) }
+  if words.accept("no less than current terms") { return :free_of(:behind_current) }
+  if words.accept("promotion gains at least") { return :promotion_gain(words.gain()) }
+  if words.accept("raise of at least") {
+    increase = words.gain()
+    words.demand("by")
+    return :raise_by(increase, words.date_in(term))
+  }
+
+  if words.accept("minimum rate") {
+    rate = words.amount()
+    return :minimum_from(rate, if words.accept("from") { words.date_in(term) } else { term.first })
+  }
+
+  fail words.expected(
+    `"no pay cuts", "no losing promotions", "no overtaking", "no less than current terms", `
+      + `"promotion gains at least", "raise of at least" or "minimum rate"`
+  )
+}

@@ -1,0 +1,45 @@
+// Checks a career against the guarantees that name an amount.
+import ./bargain { Bargain }
+import ./calendar { Day, Period }
+import ./findings { Finding }
+import ./guarantees { Guarantee, promised_rate }
+import ./losses
+import ./money { Increase }
+import ./sample { Subject }
+import ./spells { Spell, spells_below }
+
+pub fn find_shortfalls(deal: Bargain, subject: Subject, guarantee: Guarantee) -> List<Finding> {
+  if not guarantee.grades.has(subject.arrival().grade) { return [] }
+  var found: List<Finding> = match guarantee.promise {
+    :free_of(_) => []  // These are settled by the traps that are found anyway.
+    :minimum_from(rate, day) => below(deal, subject, rate, day)
+    :promotion_gain(increase) => small_promotion(deal, subject, increase)
+    :raise_by(increase, day) => {
+      opening_rate = subject.outlook.offer.opening_rate else return []
+      below(deal, subject, promised_rate(opening_rate, increase), day)
+    }
+  }
+
+  for edit finding in found { finding.trap.guarantee = guarantee.clause.id }
+  found
+}
+
+fn below(deal: Bargain, subject: Subject, due: Int, since: Day) -> List<Finding> {
+  in_grade = subject.time_in_grade(deal)
+  period = Period { first: max(since, in_grade.first), last: in_grade.last }
+  spells_below(subject.outlook.offer, :promised(due), period)
+    .map(spell => losses.finding(deal, subject, :below_guarantee, :promised(due), spell))
+}
+
+// Only the promotion itself counts, and not a raise or a step that falls on the same day.
+fn small_promotion(deal: Bargain, subject: Subject, increase: Increase) -> List<Finding> {
+  entries = subject.outlook.offer.entries
+  index = entries.find_where(entry => entry.cause is :promoted) else return []
+  promotion = entries[index]
+  due = promised_rate(entries[index - 1].rate, increase)
+  if promotion.rate >= due { return [] }
+  period = Period { first: promotion.day, last: promotion.day }
+  spell = Spell { period, shortfall: due - promotion.rate }
+  finding = losses.finding(deal, subject, :small_promotion, :promised(due), spell)
+  [Finding { ..finding, paid: promotion.rate }]
+}
