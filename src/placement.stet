@@ -37,13 +37,15 @@ pub fn Placement.new_step(self, step: Step, rate: Rate, scale: Scale, rounding: 
   }
 }
 
-// The first step that pays at least `wanted`, or the top one if none does.
+// The first step that pays at least `wanted`, or the best-paid one if none does.
 fn first_step_paying(scale: Scale, wanted: Int) -> Step {
   claim result < scale.size
-  claim scale[result] >= wanted or result == scale.size - 1
+  claim scale[result] >= wanted or every rate in scale { rate < wanted and rate <= scale[result] }
   claim every step in 0..result { scale[step] < wanted }
 
-  scale.find_where(rate => rate >= wanted) else (scale.size - 1)
+  scale.find_where(rate => rate >= wanted)
+    else scale.find_max_by(rate => rate)
+    else panic("a scale isn't empty")
 }
 
 // A tie goes to the higher rate.

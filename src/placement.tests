@@ -34,3 +34,8 @@ test "rounding can't turn a minimum increase into a cut" {
 test "a step that doesn't exist, or a short table, is refused" {
   expect lands_on(each("step 4", "step 0", "steps 1 2 3", "wherever"), 0, 2000) fails Problem { .. }
 }
+
+test "with no higher rate to go to, a top step that pays less is passed over" {
+  expect Placement.next_higher_rate.new_step(0, 2, [2, 1], Rounding { direction: :up, unit: 1 })
+    == 0
+}
