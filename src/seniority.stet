@@ -47,6 +47,14 @@ spec fn is_inversion(junior: Standing, senior: Standing) -> Bool {
     and senior.rate < junior.rate
 }
 
+spec fn is_listed_if_passed(senior: Standing, juniors: [Standing], listed: [Passing]) -> Bool {
+  every junior in juniors {
+    if overtakes(junior, senior) {
+      any passing in listed { passing.senior == senior }
+    }
+  }
+}
+
 // Comparing every pair would be too slow. Workers whose day was the same differ only in service, so
 // only the newest of them are tried as the junior.
 pub fn passings(standings: [Standing]) -> List<Passing> {
@@ -54,18 +62,17 @@ pub fn passings(standings: [Standing]) -> List<Passing> {
   claim every passing in result { is_inversion(passing.junior, passing.senior) }
 
   // Nobody who is overtaken is missed.
-  claim every senior in standings {
-    every junior in standings {
-      if overtakes(junior, senior) {
-        any passing in result { passing.senior == senior }
-      }
-    }
-  }
+  claim every senior in standings { is_listed_if_passed(senior, standings, result) }
 
   newest = newest_of_each_kind(standings)
   var found = List<Passing>()
-  for senior in standings {
-    for junior in newest {
+  for done, senior in standings {
+    invariant every earlier in standings[..done] { is_listed_if_passed(earlier, newest, found) }
+
+    for tried, junior in newest {
+      invariant every earlier in standings[..done] { is_listed_if_passed(earlier, newest, found) }
+      invariant is_listed_if_passed(senior, newest[..tried], found)
+
       if overtakes(junior, senior) { found.push(Passing { junior, senior }) }
     }
   }
