@@ -14,49 +14,42 @@ pub fn responsible(
   spell: Period,
 ) -> Set<ClauseId> {
   so_far = history.entries.filter(entry => entry.day <= spell.last)
-  var blamed = Set.of(setbacks(rules, so_far))
-  blamed.add(rules.grades[history.position_on(spell.first).grade].clause)
 
-  // When a worker is waiting for what someone else already has, whatever ends the wait came late.
+  // When a worker is waiting for what they're due, whatever ends the wait came late.
   late = history.entries_on(spell.last + 1)
-  entries = match benchmark {
+  causes = match benchmark {
     :old_rate(_) => history.entries_on(spell.first)
     :promised(_) => so_far + late
-    :career(other) => widening_entries(history, other, spell.last) + late
+    :career(other) => (widening_entries(history, other, spell.last) + late).filter(
+      entry => not (got_raise(history, entry.clause) and got_raise(other, entry.clause))
+    )
   }
 
+  // Being placed on a step, or denied one, has a lasting effect.
+  lasting = so_far.filter(entry => entry.cause is not :raised | :stepped)
+  var blamed = Set.of((lasting + causes).map(entry => entry.clause))
+  blamed.add(rules.grades[history.position_on(spell.first).grade].clause)
   if benchmark is :promised(_) { blamed.add(rules.rounding.clause) }
-  blamed.extend(entries.map(entry => entry.clause))
-  if entries.any(entry => entry.cause is :stepped) { blamed.add(rules.schedule_for(hours).clause) }
-  blamed
-}
-
-// The clauses that chose the worker's step or denied them one, whose effects last.
-fn setbacks(rules: BaseRules, entries: [Entry]) -> List<ClauseId> {
-  var found = List<ClauseId>()
-  for entry in entries {
-    if entry.cause is :raised | :stepped { continue }
-    found.push(entry.clause)
-    if order_matters(rules, entries, entry) { found.push(rules.order.clause) }
+  if causes.any(entry => entry.cause is :stepped) { blamed.add(rules.schedule_for(hours).clause) }
+  if lasting.any(entry => order_matters(rules, so_far + causes, entry)) {
+    blamed.add(rules.order.clause)
   }
 
-  found
+  blamed
 }
 
 // Whether a change of grade shares its day with a raise or a step.
 fn order_matters(rules: BaseRules, entries: [Entry], entry: Entry) -> Bool {
-  entry.changes_grade(rules)
-    and (entries.any(other => other.day == entry.day and other.cause is :raised | :stepped)
-      or rules.grades[entry.grade].raises.any(raise => raise.day == entry.day))
+  if not entry.changes_grade(rules) { return false }
+  entries.any(other => other.day == entry.day and other.cause is :raised | :stepped)
+    or rules.grades[entry.grade].raises.any(raise => raise.day == entry.day)
 }
 
-// What happened to either worker on the days that `low` lost ground, apart from raises both got.
+// What happened to either worker on the days that `low` lost ground.
 fn widening_entries(low: Career, high: Career, last: Day) -> List<Entry> {
-  (low.entries + high.entries).filter(entry => {
-    entry.day <= last
-      and loses_ground(low, high, entry.day)
-      and not (got_raise(low, entry.clause) and got_raise(high, entry.clause))
-  })
+  (low.entries + high.entries).filter(
+    entry => entry.day <= last and loses_ground(low, high, entry.day)
+  )
 }
 
 fn loses_ground(low: Career, high: Career, day: Day) -> Bool {

@@ -1,6 +1,6 @@
 import ./bargain { Bargain, Job }
 import ./fixtures { current_terms, fair_offer, on }
-import ./workers { Worker }
+import ./workers { Promoted, Worker }
 
 // Why a Clerk on step 1 first falls behind the current terms.
 fn blamed(current: Text, offer: Text) -> List<Text> {
@@ -29,4 +29,16 @@ test "a move on the day of a raise brings in the order" {
   offer = fair_offer.replace("20.00", "19.00").replace("raise, step", "raise, move, step")
     + "[move] move Clerk to Clerk: step 1\nraise 1% on 2027-07-01"
   expect blamed(current_terms, offer).has(each("offer move", "offer order"))
+}
+
+test "the order is blamed when a promotion cancels that day's step" {
+  offer = fair_offer.replace("step, promotion", "promotion, step")
+  deal = Bargain(current_terms, offer + "promote Clerk to Lead: step 1, reset anniversary")
+  worker = Worker { job: deal.job_of(0), step: 1, hired: on("2026-03-15"), hours: 4000 }
+  promoted = Worker { ..worker, promoted: Promoted { day: on("2028-03-15"), grade: 1 } }
+  low = promoted.outlook(deal).offer
+  high = worker.outlook(deal).offer
+  spell = spells.spells_below(low, :career(high), deal.period())[0]
+  rules = deal.offer.rules
+  expect responsible(rules, low, 4000, :career(high), spell.period).has(rules.order.clause)
 }
