@@ -91,11 +91,21 @@ fn Row.repeats(self, previous: Row) -> Bool {
   @changes.is_empty() and @rates == previous.rates and @pay == previous.pay
 }
 
+// What happens alike in both columns is listed once.
 fn Comparison.changes(self, deal: Bargain, month: Period) -> List<Text> {
-  all = @columns.flat_map(column => column.changes(@hours, month)).sorted_by(change => change.day)
-  all.map(
-    change => "{calendar.to_date(change.day)} {change.description} [{deal.clause(change.clause).label}]"
-  )
+  by_column = @columns.map(column => column.changes(@hours, month))
+  var lines = List<(Day, Text)>()
+  for index, column in @columns {
+    for change in by_column[index] {
+      is_shared = by_column.count(changes => changes.has(change)) > 1
+      if is_shared and index > 0 { continue }
+      who = if is_shared { "Both" } else { column.title }
+      label = deal.clause(change.clause).label
+      lines.push((change.day, "{who}: {change.description} [{label}]"))
+    }
+  }
+
+  lines.sorted_by(line => line.0).map(((day, text)) => "{calendar.to_date(day)} {text}")
 }
 
 fn Column.changes(self, hours: Hours, month: Period) -> List<Change> {
@@ -103,16 +113,12 @@ fn Column.changes(self, hours: Hours, month: Period) -> List<Change> {
   for entry in @career.entries {
     stays_put = entry.cause is :moved and not entry.changes_grade(@agreement.rules)
     if month.has(entry.day) and not stays_put {
-      changes.push(Change {
-        day: entry.day,
-        description: "{@title}: {@describe(entry)}",
-        clause: entry.clause,
-      })
+      changes.push(Change { day: entry.day, description: @describe(entry), clause: entry.clause })
     }
   }
 
   for bonus in payroll.bonuses(@agreement, @career, hours, month) {
-    description = "{@title}: bonus of {show_cents(bonus.cents)}"
+    description = "bonus of {show_cents(bonus.cents)}"
     changes.push(Change { day: bonus.day, description, clause: bonus.clause })
   }
 

@@ -25,6 +25,7 @@ expect_exit 0 "$PROGRAM" follow "$examples/current.txt" "$examples/offer.txt" \
 expect_text out 'promoted to Technician step 1 [15.2]'
 
 expect_exit 1 "$PROGRAM" check "$examples/current.txt" "$examples/offer.txt" "$examples/guarantees.txt"
+expect_text out '2027-10-01 Both: raise [13.1]'
 expect_text out 'BROKEN  [Letter 1] no pay cuts'
 expect_text out 'kept    [Letter 3] minimum rate'
 expect_text out 'On 2027-10-01 they get 19.31 an hour, but were guaranteed a base rate of 19.49.'
