@@ -18,3 +18,27 @@
 5. Every grade and step is tried, and no trap that a sample career meets goes unreported.
 6. Every trap comes with its monthly comparison and the clauses responsible.
 7. A line that the checker doesn't understand is refused, never skipped or guessed at.
+
+## Other rules
+- Anniversaries, hires and promotions are tried on the first of each month, and on and either side of
+  each date on which a term, raise, freeze, hiring rule or common step starts, or a freeze lifts.
+  Promotions are also tried on and around the worker's own steps.
+- An invented worker's service is what today's step rule needs to take them from step 1 to their step.
+  The top step also has someone with ten years more.
+- Findings with the same kind, grade and leading clause are one trap. Its example is the costliest
+  that was examined, preferring one that the current terms wouldn't also give.
+- "Also under current terms" is said of the example. Such a trap still breaks a guarantee.
+- A guarantee that no sample career touches, such as one on promotions in an offer with none, is kept.
+- A promise that's missed by less than a cent is kept. The offer's own rounding excuses no more.
+- A day is paid at the rate that it ends with. A month is a twelfth of a 52-week year, shared equally
+  among its days, and rounded once to the cent in the agreement's direction. Tables show the rate at
+  the month's end, and `check` folds months that pay the same into one row.
+- A February 29 anniversary falls on the 28th in other years. Nobody steps up on the day they're hired.
+- If no step pays what a placement looks for, the worker gets the best-paid one. `same step` stops at
+  the top, and a tie for `nearest rate` goes to the higher.
+- A job or a promotion that only the offer has isn't compared with the current terms. A promotion that
+  only the current terms have is named in the report, and isn't followed.
+- Raises, bonuses, hiring rules and guarantees have to be dated within their term. For a backdated
+  offer, start the term on the backdated day. Back pay isn't worked out.
+- So that the arithmetic stays exact, an amount is at most a billion, and a percentage is from -100%
+  to 100,000% with up to four decimal places.
