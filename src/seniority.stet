@@ -67,8 +67,6 @@ pub fn passings(standings: [Standing]) -> List<Passing> {
   newest = newest_of_each_kind(standings)
   var found = List<Passing>()
   for done, senior in standings {
-    invariant every earlier in standings[..done] { is_listed_if_passed(earlier, newest, found) }
-
     for tried, junior in newest {
       invariant every earlier in standings[..done] { is_listed_if_passed(earlier, newest, found) }
       invariant is_listed_if_passed(senior, newest[..tried], found)
