@@ -31,9 +31,8 @@ pub fn responsible(
   blamed.add(rules.grades[history.position_on(spell.first).grade].clause)
   if benchmark is :promised(_) { blamed.add(rules.rounding.clause) }
   if causes.any(entry => entry.cause is :stepped) { blamed.add(rules.schedule_for(hours).clause) }
-  if lasting.any(entry => order_matters(rules, so_far + causes, entry)) {
-    blamed.add(rules.order.clause)
-  }
+  involved = so_far + causes
+  if lasting.any(entry => order_matters(rules, involved, entry)) { blamed.add(rules.order.clause) }
 
   blamed
 }
