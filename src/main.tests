@@ -151,3 +151,137 @@ test "each guarantee gets a verdict" with scenarios {
       == refused(`promises:1: expected a grade (Clerk, Lead), but found "Cook"`)
   })
 }
+
+fn clerk_terms(term: Str, rates: Str, step_rule: Str) -> Text {
+  """
+    term {term}
+    pay hourly
+    hours 40
+    round half up to 0.01
+    order raise, step, promotion
+    grade Clerk: {rates}
+    steps on {step_rule}
+    """
+}
+
+fn with_clerks(rates: Str, rule: Str, new_rates: Str, new_rule: Str, scene: fn()) {
+  now = clerk_terms("2024-07-01 to 2027-06-30", rates, rule)
+  offer = clerk_terms("2027-07-01 to 2030-06-30", new_rates, new_rule)
+  scenarios.run(
+    main,
+    autostart: false,
+    files: [("now", now), ("offer", offer), ("promises", "no overtaking")],
+    scene,
+  )
+}
+
+const biennial = "anniversary after 24 months"
+
+// What `follow` shows the offer paying in each month to the Clerk whom a report names in this role.
+fn followed_pay(printed: Str, role: Str) -> (Text, List<Int>)? {
+  line = try printed.lines().first_where(line => line.starts_with("  {role}: Clerk step "))
+  words = line.replace(",", "").cut(':').1?.words().list() else return none
+  options = "--grade Clerk --step {words[2]} --hired {words[4]}"
+  rows =
+    run_command("follow now offer {options}").stdout.lines().filter(row => row.starts_with("20"))
+  (
+    words[4],
+    rows.filter_map(row => (try row.words().get(3)).replace(",", "").replace(".", "").to_int()),
+  )
+}
+
+test "a new top step lets a newer hire overtake, as follow shows" with scenarios {
+  (rates, rule, new_rates, new_rule) = each(
+    ("20.00 21.00 22.00", biennial, "20.00 21.00 22.00 23.00", biennial),
+    (
+      "20.00 21.00 22.00",
+      "anniversary after 36 months",
+      "20.00 21.00 22.00 23.00",
+      "anniversary after 36 months",
+    ),
+    ("20.00", "anniversary", "20.00 21.00", biennial),
+  )
+
+  with_clerks(rates, rule, new_rates, new_rule, () => {
+    result = run_command("check now offer promises")
+    expect result.exit_code == 1
+    expect result.stdout.contains("BROKEN  [line 1] no overtaking  see trap")
+    expect result.stdout.contains("Trap 1: Newer hire overtakes (Clerk)")
+    expect result.stdout.contains("offer [line 6] grade Clerk: {new_rates}")
+    expect result.stdout.contains("offer [line 7] steps on {new_rule}")
+    expect result.stdout.contains("Total base pay")
+
+    (senior_hired, senior_pay) = followed_pay(result.stdout, "Worker") else panic("it's named")
+    (junior_hired, junior_pay) = followed_pay(result.stdout, "Newer hire") else panic("it's named")
+    expect senior_hired < junior_hired
+    expect senior_pay.size == 36 and junior_pay.size == 36
+    expect List.filled_by(36, month => junior_pay[month] - senior_pay[month]).any(gap => gap > 0)
+  })
+}
+
+test "nobody overtakes without a new step, or if everyone steps on one date" with scenarios {
+  (rule, new_rates) =
+    each((biennial, "20.00 21.00 22.00"), ("July 1 after 24 months", "20.00 21.00 22.00 23.00"))
+  with_clerks("20.00 21.00 22.00", rule, new_rates, rule, () => {
+    result = run_command("check now offer promises")
+    expect result.exit_code == 0
+    expect result.stdout.contains("kept  [line 1] no overtaking")
+  })
+}
+
+test "follow gives a new top step on the first anniversary after the wait" with scenarios {
+  rates = "20.00 21.00 22.00"
+  with_clerks(rates, biennial, "{rates} 23.00", biennial, () => {
+    scenarios.write_file(
+      "offer",
+      clerk_terms("2027-07-01 to 2028-06-30", "{rates} 23.00", biennial),
+    )
+    expect run_command("follow now offer --grade Clerk --step 3 --hired 2012-06-01")
+      == CommandResult {
+        stdout: """
+          Clerk step 3, hired 2012-06-01, 40 hours a week
+
+                          Offer  Current      Offer    Current
+          Month            rate     rate   base pay   base pay  Difference  What happened
+          2027-07         22.00    22.00   3,813.33   3,813.33        0.00
+          2027-08         22.00    22.00   3,813.33   3,813.33        0.00
+          2027-09         22.00    22.00   3,813.33   3,813.33        0.00
+          2027-10         22.00    22.00   3,813.33   3,813.33        0.00
+          2027-11         22.00    22.00   3,813.33   3,813.33        0.00
+          2027-12         22.00    22.00   3,813.33   3,813.33        0.00
+          2028-01         22.00    22.00   3,813.33   3,813.33        0.00
+          2028-02         22.00    22.00   3,813.33   3,813.33        0.00
+          2028-03         22.00    22.00   3,813.33   3,813.33        0.00
+          2028-04         22.00    22.00   3,813.33   3,813.33        0.00
+          2028-05         22.00    22.00   3,813.33   3,813.33        0.00
+          2028-06         23.00    22.00   3,986.67   3,813.33     +173.34  2028-06-01 Offer: step 4 [line 7]
+          Total base pay                  45,933.30  45,759.96     +173.34
+
+          """,
+      }
+
+    expect run_command("follow now offer --grade Clerk --step 3 --hired 2019-08-01")
+      == CommandResult {
+        stdout: """
+          Clerk step 3, hired 2019-08-01, 40 hours a week
+
+                          Offer  Current      Offer    Current
+          Month            rate     rate   base pay   base pay  Difference  What happened
+          2027-07         22.00    22.00   3,813.33   3,813.33        0.00
+          2027-08         23.00    22.00   3,986.67   3,813.33     +173.34  2027-08-01 Offer: step 4 [line 7]
+          2027-09         23.00    22.00   3,986.67   3,813.33     +173.34
+          2027-10         23.00    22.00   3,986.67   3,813.33     +173.34
+          2027-11         23.00    22.00   3,986.67   3,813.33     +173.34
+          2027-12         23.00    22.00   3,986.67   3,813.33     +173.34
+          2028-01         23.00    22.00   3,986.67   3,813.33     +173.34
+          2028-02         23.00    22.00   3,986.67   3,813.33     +173.34
+          2028-03         23.00    22.00   3,986.67   3,813.33     +173.34
+          2028-04         23.00    22.00   3,986.67   3,813.33     +173.34
+          2028-05         23.00    22.00   3,986.67   3,813.33     +173.34
+          2028-06         23.00    22.00   3,986.67   3,813.33     +173.34
+          Total base pay                  47,666.70  45,759.96   +1,906.74
+
+          """,
+      }
+  })
+}
