@@ -3,11 +3,13 @@
 import ./bargain { Bargain, Job }
 import ./calendar { Day, Period, YearlyDate }
 import ./career { Entry }
+import ./steps { StepClock }
 import ./terms { GradeId, Hours, Terms }
 import ./workers { Outlook, Promoted, Worker }
 
-// The top step gets someone who has just reached it, and someone who has been there this long.
-const veteran_years = 10
+// Among those whose waits are long over, every anniversary needs both an earlier and a later hire.
+// It can take 12 years to find two February 29s, and the rest allows for parts of a year.
+const spare_years = 15
 
 // Everyone who spends time in one of the offer's grades, with the same hours.
 pub data Cohort { grade: GradeId, hours: Hours }
@@ -63,33 +65,67 @@ fn unpromoted(deal: Bargain, grade: GradeId, hours: Hours) -> List<Worker> {
   Set.of(all).keys()
 }
 
-// One worker for each year of service, on the step that today's rule would have taken them to. So
-// on the eve of the offer, nobody is on a higher step than a longer-serving colleague.
+// A worker for each year of service, on the step that today's rule would have taken them to. So on
+// the eve of the offer, nobody is on a higher step than a longer-serving colleague.
 fn incumbents(deal: Bargain, job: Job, hours: Hours, anniversary: YearlyDate) -> List<Worker> {
-  top = deal.current.rules.grades[job.current_grade else return []].top_step()
+  grade = deal.current.rules.grades[job.current_grade else return []]
+  top = grade.top_step()
   schedule = deal.current.rules.schedule_for(hours)
-  too_slow = schedule.clause.problem("nobody can have served long enough to reach the top step")
   start = deal.period().first
-  var found = List<Worker>(), year = Int(calendar.to_date(start).year)
-  while found.last()?.step != top {
-    hired = anniversary.in_year(year) else fail too_slow
-    if hired < start {
-      step = min(schedule.value.steps_earned(hired, start).size, top)
-      found.push(Worker { job, step, hired, hours })
-    }
-
-    year -= 1
+  var climbing = List<Worker>(), at_top = List<Worker>()
+  for service in 0..=longest_service(deal, hours) {
+    hired = anniversary.in_year(calendar.to_date(start).year - service) else break
+    if hired >= start { continue }
+    step = schedule.value.steps_earned(hired, start, top).size
+    worker = Worker { job, step, hired, hours }
+    if step < top { climbing.push(worker) } else { at_top.push(worker) }
   }
 
-  veteran_hired = anniversary.in_year(year + 1 - veteran_years) else fail too_slow
-  found.push(Worker { job, step: top, hired: veteran_hired, hours })
-  found
+  if at_top.is_empty() {
+    fail schedule.clause.problem("nobody can have served long enough to reach the top step")
+  }
+
+  groups = at_top.group_by(worker => prospects(deal, worker.opening_clock(deal, grade), hours))
+  climbing + groups.values().flat_map(alike => newest_and_oldest(alike))
+}
+
+// Of workers who are paid alike, the newest overtakes anyone that the others do, and the
+// longest-serving is overtaken whenever the others are. `alike` is in order of service.
+fn newest_and_oldest(alike: [Worker]) -> List<Worker> {
+  if alike is [newest, .., oldest] { [newest, oldest] } else { copy alike }
+}
+
+// Enough years to climb today's longest scale and then sit out any wait, after which more service
+// changes nobody's pay. It's the same for every grade, since moves and promotions mix them.
+fn longest_service(deal: Bargain, hours: Hours) -> Int {
+  today = deal.current.rules.schedule_for(hours).value.years_per_step()
+  offered = deal.offer.rules.schedule_for(hours).value.years_per_step()
+  steps = deal.current.rules.grades.map(grade => grade.top_step()).max()
+    else panic("the reader insists on a grade")
+  steps * today + max(today, offered) + spare_years
+}
+
+// All that service decides about the pay of someone on a given step, under either set of terms.
+data Prospects { anniversary: YearlyDate, offered_step: Day?, current_step: Day? }
+
+fn prospects(deal: Bargain, clock: StepClock, hours: Hours) -> Prospects {
+  Prospects {
+    anniversary: clock.anniversary,
+    offered_step: deal.offer.rules.schedule_for(hours).value.first_step_in(clock, deal.period()),
+    current_step: deal.current.rules.schedule_for(hours).value.first_step_in(clock, deal.period()),
+  }
 }
 
 fn anniversaries(deal: Bargain) -> List<YearlyDate> {
   var all = List.filled_by(12, index => YearlyDate { month: index + 1, day: 1 })
   for day in sampled_days(deal) { _ = all.push_unique(calendar.anniversary_of(day)) }
   _ = all.push_unique(calendar.anniversary_of(deal.period().first - 1))
+
+  // February 29 brings in hires on the 28th in common years, so they're tried in leap years too.
+  if all.has(YearlyDate { month: 2, day: 29 }) {
+    _ = all.push_unique(YearlyDate { month: 2, day: 28 })
+  }
+
   all
 }
 

@@ -41,3 +41,28 @@ test "a top step that nobody could have reached is refused" {
   deal = Bargain(current_terms.replace("anniversary", "anniversary after 99999 months"), fair_offer)
   expect Cohort { grade: 0, hours: 4000 }.subjects(deal) fails Problem { line_number: 6, .. }
 }
+
+fn top_step_hires(deal: Bargain, hours: Hours = 4000) -> List<Text> {
+  incumbents(deal, deal.job_of(0), hours, YearlyDate { month: 3, day: 1 })
+    .filter(worker => worker.step == 2)
+    .map(worker => "{calendar.to_date(worker.hired)}")
+}
+
+test "the top step has the newest and the longest-serving of those whose waits end together" {
+  expect top_step_hires(Bargain(current_terms, fair_offer)) == ["2025-03-01", "2009-03-01"]
+
+  slow = fair_offer + "steps on anniversary after 36 months for 20 hours"
+  expect top_step_hires(Bargain(current_terms, slow), 2000)
+    == ["2025-03-01", "2024-03-01", "2023-03-01", "2007-03-01"]
+
+  // This wait is longer than the calendar, so it ends for nobody.
+  endless = fair_offer.replace("anniversary", "anniversary after 99999 months")
+  expect top_step_hires(Bargain(current_terms, endless)) == ["2025-03-01", "0000-03-01"]
+}
+
+test "February 28 is tried in leap years, whenever February 29 is tried" {
+  deal = Bargain(current_terms, fair_offer + "raise 1% on 2028-03-01")
+  hires = unpromoted(deal, 0, 4000).map(worker => worker.hired)
+  expect ["2024-02-29", "2025-02-28"].all(date => hires.has(on(date)))
+  expect anniversaries(deal).has(calendar.anniversary_of(on("2024-02-28")))
+}

@@ -1,5 +1,5 @@
 // When a worker's yearly step falls due.
-import ./calendar { Day, YearlyDate }
+import ./calendar { Day, Period, YearlyDate }
 
 pub type Timing =
   | anniversary
@@ -37,10 +37,24 @@ pub fn Schedule.has_waited(self, clock: StepClock, day: Day) -> Bool {
   calendar.months_after(clock.on_step_since, @wait_months) is some(ready) and ready <= day
 }
 
-// The days on which a worker would have earned steps, on a scale that has no top.
-pub fn Schedule.steps_earned(self, hired: Day, before: Day) -> List<Day> {
+// The first day of the period on which this worker is considered for a step and has waited for it.
+pub fn Schedule.first_step_in(self, clock: StepClock, period: Period) -> Day? {
+  var day = period.first - 1
+  while @next_date(clock, day) is some(due) and due <= period.last {
+    if @has_waited(clock, due) { return due }
+    day = due
+  }
+
+  none
+}
+
+// Step dates come once a year, so the wait is rounded up.
+pub fn Schedule.years_per_step(self) -> Int { max(1, @wait_months.ceil_div(12)) }
+
+// The days on which a worker would have earned steps, stopping at the top if the scale has one.
+pub fn Schedule.steps_earned(self, hired: Day, before: Day, top: Int? = none) -> List<Day> {
   var earned = List<Day>(), clock = clock_started_on(hired), day = hired
-  while @next_date(clock, day) is some(due) and due < before {
+  while earned.size != top and @next_date(clock, day) is some(due) and due < before {
     if @has_waited(clock, due) {
       earned.push(due)
       clock.on_step_since = due

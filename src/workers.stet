@@ -5,7 +5,7 @@ import ./career { Career }
 import ./placement { Step }
 import ./progression { Arrival, Incumbent, Plan, Promotion }
 import ./steps { StepClock }
-import ./terms { GradeId, Hours, Stated, Transfer }
+import ./terms { Grade, GradeId, Hours, Stated, Transfer }
 
 pub data Worker {
   job: Job,
@@ -60,13 +60,17 @@ fn Worker.plan(self, deal: Bargain, grade: GradeId, move: Stated<Transfer>?) -> 
 }
 
 fn Worker.as_incumbent(self, deal: Bargain, step: Step, move: Stated<Transfer>) -> Incumbent {
-  start = deal.period().first
   grade = deal.current.rules.grades[move.value.old_grade]
-  var earned = deal.current.rules.schedule_for(@hours).value.steps_earned(@hired, start)
-  if step == grade.top_step() { earned.truncate(step) }
-  on_step_since = earned.last() else @hired
-  clock = StepClock { anniversary: calendar.anniversary_of(@hired), on_step_since }
-  Incumbent { step, rate: grade.scale_on(start - 1)[step], clock, move }
+  rate = grade.scale_on(deal.period().first - 1)[step]
+  Incumbent { step, rate, clock: @opening_clock(deal, grade), move }
+}
+
+// Their wait for a step on the eve of the offer. `grade` is the one that they have today.
+pub fn Worker.opening_clock(self, deal: Bargain, grade: Grade) -> StepClock {
+  schedule = deal.current.rules.schedule_for(@hours).value
+  top = if @step == grade.top_step() { @step } else { none }
+  on_step_since = schedule.steps_earned(@hired, deal.period().first, top).last() else @hired
+  StepClock { anniversary: calendar.anniversary_of(@hired), on_step_since }
 }
 
 // The part of the offer's term for which they're employed.
