@@ -8,6 +8,9 @@
   below what the current terms would have paid on that day.
 - **When does a promotion lose money?** Taken as: on any day it pays less than staying put would have,
   even if it pays more in the end.
+- **Who is on the top step today?** Taken as: those whom today's step rule took there from step 1.
+  `follow` also accepts someone who got there sooner, and they can overtake even when everyone steps
+  on July 1. `check` doesn't try them, since such an offer is meant to pass.
 - **What do the current terms pay after they expire?** Taken as: their last scale, with yearly steps.
 
 ## Rules that must always hold
@@ -18,13 +21,19 @@
 5. Every grade and step is tried, and no trap that a sample career meets goes unreported.
 6. Every trap comes with its monthly comparison and the clauses responsible.
 7. A line that the checker doesn't understand is refused, never skipped or guessed at.
+8. If I'm on the top step today and another top-step worker overtakes me, overtaking is reported in
+   our grade, however long either of us has served, for the anniversaries that are tried.
+9. Every overtaking that's reported is one that `follow` shows for those two workers.
 
 ## Other rules
 - Anniversaries, hires and promotions are tried on the first of each month, and on and either side of
   each date on which a term, raise, freeze, hiring rule or common step starts, or a freeze lifts.
-  Promotions are also tried on and around the worker's own steps.
-- An invented worker's service is what today's step rule needs to take them from step 1 to their step.
-  The top step also has someone with ten years more.
+  Promotions are also tried on and around the worker's own steps. Wherever February 29 is tried as an
+  anniversary, so is the 28th.
+- Time on today's top step counts toward the wait for a step that the offer adds.
+- The longest service that's tried is 15 years more than it takes to climb today's longest scale and
+  sit out the longer of the two waits. No service is too long to count, so a wait of decades can give
+  an example who was hired a lifetime ago.
 - Findings with the same kind, grade and leading clause are one trap. Its example is the costliest
   that was examined, preferring one that the current terms wouldn't also give.
 - "Also under current terms" is said of the example. Such a trap still breaks a guarantee.

@@ -89,7 +89,21 @@ A raise, a bonus or a guarantee can end with `for Clerk, Technician` to cover ju
 
 **Only tested:** reading the files, step dates, the order of a day's events, monthly pay, that bonuses
 change no finding, that every grade and step is sampled, finding the other traps, the verdicts and the
-choice of clauses. Rates and traps are also compared with a separate day-by-day model.
+choice of clauses. Rates and traps are also compared with a separate day-by-day model. That the sample
+stands for every length of service is tested against a workforce hired in every year since 1910.
 
-The careers are a sample, with at most one promotion each, so "kept" means that none of them broke the
-guarantee. [NOTES.md](NOTES.md) says how they're chosen, and has the finer rules.
+**Lengths of service.** Today's workers are on the step that today's rule would have taken them to from
+step 1. For each anniversary that's tried, there's one for every year of service below the top step.
+On the top step, service matters until the wait for another step is over. So it's tried from those who
+have just arrived to well past that point, and where several years of service give the same pay, the
+newest and the longest-serving are followed. If one top-step worker overtakes another, that's reported
+however long either has served.
+
+**"Kept"** means that no sample career broke the guarantee. The sample leaves out:
+- anniversaries, hires and promotions on other days than the first of a month, or on and next to a date
+  that the agreements name (promotions are also tried around the worker's own steps)
+- people whose step today doesn't match their service, as when they were hired above step 1, were
+  promoted or lost a step to a freeze before the offer starts
+- a second promotion, a change of hours, and anything after the offer ends
+
+`follow` can show a worker with any hire date and step. [NOTES.md](NOTES.md) has the finer rules.
