@@ -285,3 +285,25 @@ test "follow gives a new top step on the first anniversary after the wait" with 
       }
   })
 }
+
+test "follow shows overtaking in a new grade that takes an old one's name" with scenarios {
+  with_offer(
+    short_offer + "move Clerk to Lead: same step\nhire Clerk at step 2 from 2027-10-01",
+    () => {
+      expect run_command("check now offer").stdout.contains("""
+        Trap 1: Newer hire overtakes (Clerk)
+          Worker: New Clerk, hired 2027-07-01, 40 hours a week
+          Newer hire: New Clerk, hired 2027-10-01, 40 hours a week
+          On 2027-10-01 they get 20.00 an hour, but the newer hire gets 21.00.
+        """)
+      senior = run_command("follow now offer --grade Clerk --offered --hired 2027-07-01")
+      junior = run_command("follow now offer --grade Clerk --offered --hired 2027-10-01")
+      expect senior.stdout.contains("2027-10         20.00")
+      expect junior.stdout.contains("2027-10         21.00")
+
+      // Without the option, it's still the job that has that name today.
+      today = run_command("follow now offer --grade Clerk --hired 2027-10-01")
+      expect today.stdout.contains("Offer: hired on Lead step 1")
+    },
+  )
+}
