@@ -33,6 +33,9 @@ To see every month for a worker of your own choosing:
     tmp/paytraps follow examples/current.txt examples/offer.txt \
       --grade Clerk --step 4 --hired 2024-03-01 --promoted 2028-02-01 --to Technician
 
+`--grade` is the name that the job has today, if it has one. If the offer gives that name to a new
+job, add `--offered` to follow someone who's hired into the new one.
+
 The exit code is 0 if no trap was found, 1 if any was, 2 for a mistake in the input, and 3 if the
 output was lost. A five-year offer with 15 grades of 10 steps takes about 3 seconds. Time and memory
 grow steeply with the term, so give an open-ended offer the end date that you want to look as far as.
@@ -88,9 +91,10 @@ A raise, a bonus or a guarantee can end with `for Clerk, Technician` to cover ju
 - The rate that a promised increase calls for is less than a cent below the exact promise.
 
 **Only tested:** reading the files, step dates, the order of a day's events, monthly pay, that bonuses
-change no finding, that every grade and step is sampled, finding the other traps, the verdicts and the
-choice of clauses. Rates and traps are also compared with a separate day-by-day model. That the sample
-stands for every length of service is tested against a workforce hired in every year since 1910.
+change no finding, that every grade and step is sampled, finding the other traps, the verdicts, the
+choice of clauses, and that `follow` can show every sample worker. Rates and traps are also compared
+with a separate day-by-day model. That the sample stands for every length of service is tested against
+a workforce hired in every year since 1910.
 
 **Lengths of service.** Today's workers are on the step that today's rule would have taken them to from
 step 1. For each anniversary that's tried, there's one for every year of service below the top step.

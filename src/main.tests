@@ -44,6 +44,7 @@ test "follow says when there's nothing to compare with" with scenarios {
 test "follow refuses a worker who can't exist" with scenarios {
   (options, message) = each(
     ("Cook --hired 2027-08-01", "neither agreement has the grade Cook"),
+    ("Cook --offered --hired 2027-08-01", "the offer has no grade Cook"),
     ("Clerk --hired 2030-01-01", "--hired is after the offer ends"),
     (
       "Clerk --hired 2020-01-01 --step 4",

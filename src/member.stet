@@ -11,6 +11,7 @@ pub type WeeklyHours = Decimal(2)
 
 pub data Member {
   grade: Text,          // their grade today, or a new one in the offer
+  offered: Bool,        // GRADE is the offer's, even if another job has that name today
   hired: Date,          // the day that they were hired, or that their anniversary was last reset
   step: Int?,           // their step on the eve of the offer, unless they're hired later
   hours: WeeklyHours?,  // their weekly hours, if not full time
@@ -42,9 +43,10 @@ fn Member.worker(self, deal: Bargain) -> Worker {
 }
 
 fn Member.job(self, deal: Bargain) -> Job {
-  if find_grade(deal.current, @grade) is some(grade) { return deal.job_of(grade) }
+  if not @offered and find_grade(deal.current, @grade) is some(grade) { return deal.job_of(grade) }
 
-  grade = find_grade(deal.offer, @grade) else fail bad("neither agreement has the grade {@grade}")
+  lacking = if @offered { "the offer has no" } else { "neither agreement has the" }
+  grade = find_grade(deal.offer, @grade) else fail bad("{lacking} grade {@grade}")
   [job] = deal.jobs_in(grade) else fail bad("several grades become {@grade}, so name today's")
   job
 }
