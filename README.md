@@ -100,8 +100,8 @@ a workforce hired in every year since 1910.
 step 1. For each anniversary that's tried, there's one for every year of service below the top step.
 On the top step, service matters until the wait for another step is over. So it's tried from those who
 have just arrived to well past that point, and where several years of service give the same pay, the
-newest and the longest-serving are followed. If one top-step worker overtakes another, that's reported
-however long either has served.
+newest and the longest-serving are followed. If one such top-step worker overtakes another, overtaking
+is reported in that grade, however long either has served.
 
 **"Kept"** means that no sample career broke the guarantee. The sample leaves out:
 - anniversaries, hires and promotions on other days than the first of a month, or on and next to a date
