@@ -11,6 +11,8 @@
 - **Who is on the top step today?** Taken as: those whom today's step rule took there from step 1.
   `follow` also accepts someone who got there sooner, and they can overtake even when everyone steps
   on July 1. `check` doesn't try them, since such an offer is meant to pass.
+- **Does rounding apply to `at least 4% more`?** Taken as: the agreement's rounding can push up the
+  rate that's looked for, but can't take a cent or more off it.
 - **What do the current terms pay after they expire?** Taken as: their last scale, with yearly steps.
 
 ## Rules that must always hold

@@ -3,7 +3,7 @@ import ./bargain { Bargain }
 import ./calendar { Day, Period }
 import ./clauses { Clause, Problem }
 import ./findings { Kind, TrapId }
-import ./money { Increase, Rate, exactly_increased, hundred_percent }
+import ./money { Increase, Rate }
 import ./terms { GradeId }
 import ./words { Words }
 
@@ -19,17 +19,6 @@ pub type Promise =
 pub fn Guarantee.is_broken_by(self, trap: TrapId) -> Bool {
   if @promise is :free_of(kind) { return trap.kind == kind and @grades.has(trap.grade) }
   trap.guarantee == @clause.id
-}
-
-// The lowest rate that keeps a promised increase. The offer's own rounding has no say in this,
-// since coarse rounding could otherwise wipe out the promise.
-pub fn promised_rate(rate: Rate, increase: Increase) -> Int {
-  // Less than a cent of the promise is ever forgiven.
-  claim if exactly_increased(rate, increase) >= 0 {
-    0 <= exactly_increased(rate, increase) - result * hundred_percent < hundred_percent
-  }
-
-  money.increased(rate, increase, money.Rounding { direction: :down, unit: 1 })
 }
 
 pub fn read_guarantees(text: Str, deal: Bargain) -> List<Guarantee> {

@@ -75,6 +75,17 @@ pub fn increased(rate: Rate, increase: Increase, rounding: Rounding) -> Int {
   units * rounding.unit
 }
 
+// The lowest rate that keeps a promised increase. The offer's own rounding has no say in this,
+// since coarse rounding could otherwise wipe out the promise.
+pub fn promised_rate(rate: Rate, increase: Increase) -> Int {
+  // Less than a cent of the promise is ever forgiven.
+  claim if exactly_increased(rate, increase) >= 0 {
+    0 <= exactly_increased(rate, increase) - result * hundred_percent < hundred_percent
+  }
+
+  increased(rate, increase, Rounding { direction: :down, unit: 1 })
+}
+
 // As in 1,234.50.
 pub fn show_cents(cents: i128) -> Text {
   if cents < 0 { return "-{show_cents(-cents)}" }

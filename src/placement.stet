@@ -1,5 +1,5 @@
 // Which step a worker lands on when they change grade.
-import ./money { Increase, Rate, Rounding }
+import ./money { Increase, Rate, Rounding, exactly_increased, hundred_percent }
 import ./words { Words }
 
 // Steps are counted from 0 here, and from 1 in files and reports.
@@ -25,6 +25,13 @@ pub fn Placement.new_step(self, step: Step, rate: Rate, scale: Scale, rounding: 
     }
   }
 
+  // `at least … more` gains that much if any step does, however coarse the agreement's rounding.
+  claim if self is :at_least(increase) {
+    every other in scale {
+      if gains(rate, other, increase) { gains(rate, scale[result], increase) }
+    }
+  }
+
   match self {
     :same_step => min(step, scale.size - 1)
     :fixed_step(chosen) => chosen
@@ -32,9 +39,16 @@ pub fn Placement.new_step(self, step: Step, rate: Rate, scale: Scale, rounding: 
     :next_higher_rate => first_step_paying(scale, rate + 1)
     :equal_or_higher_rate => first_step_paying(scale, rate)
     :nearest_rate => nearest_step(scale, rate)
-    :at_least(increase) =>
-      first_step_paying(scale, max(rate, money.increased(rate, increase, rounding)))
+    :at_least(increase) => {
+      rounded = money.increased(rate, increase, rounding)
+      first_step_paying(scale, max(rate, max(rounded, money.promised_rate(rate, increase))))
+    }
   }
+}
+
+// Rates are whole cents, so a gain that's less than a cent short counts.
+spec fn gains(before: Int, after: Int, increase: Increase) -> Bool {
+  exactly_increased(before, increase) - after * hundred_percent < hundred_percent
 }
 
 // The first step that pays at least `wanted`, or the best-paid one if none does.

@@ -31,6 +31,11 @@ test "rounding can't turn a minimum increase into a cut" {
   expect lands_on("at least 1% more", 0, 2010, unit: 100) == 2100
 }
 
+test "coarse rounding can't take away a minimum increase" {
+  // To the nearest 1.00, both of these round back to 20.00.
+  expect lands_on(each("at least 0.40 more", "at least 2% more"), 0, 2000, unit: 100) == 2100
+}
+
 test "a step that doesn't exist, or a short table, is refused" {
   expect lands_on(each("step 4", "step 0", "steps 1 2 3", "wherever"), 0, 2000) fails Problem { .. }
 }

@@ -2,9 +2,9 @@
 import ./bargain { Bargain }
 import ./calendar { Day, Period }
 import ./findings { Finding }
-import ./guarantees { Guarantee, promised_rate }
+import ./guarantees { Guarantee }
 import ./losses
-import ./money { Increase }
+import ./money { Increase, promised_rate }
 import ./sample { Subject }
 import ./spells { Spell, spells_below }
 
