@@ -32,6 +32,34 @@ pub fn Placement.new_step(self, step: Step, rate: Rate, scale: Scale, rounding: 
     }
   }
 
+  // `next higher rate` is strictly higher if any step is.
+  claim if self is :next_higher_rate {
+    every other in scale {
+      if other > rate { scale[result] > rate }
+    }
+  }
+
+  // Nobody is placed past a step that would have done.
+  claim every passed in scale[..min(result, scale.size)] {
+    match self {
+      :next_higher_rate => passed <= rate
+      :equal_or_higher_rate => passed < rate
+      :at_least(increase) => passed < rate
+        or not gains(rate, passed, increase)
+        or passed < money.increased(rate, increase, rounding)
+      else => true
+    }
+  }
+
+  // `nearest rate` is the nearest, and the higher of two that are as near.
+  claim if self is :nearest_rate {
+    every other in scale {
+      distance = (scale[result] - rate).abs()
+      distance < (other - rate).abs()
+        or (distance == (other - rate).abs() and scale[result] >= other)
+    }
+  }
+
   match self {
     :same_step => min(step, scale.size - 1)
     :fixed_step(chosen) => chosen
