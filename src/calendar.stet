@@ -15,6 +15,11 @@ pub data YearlyDate { month: time.Month, day: time.Day }
 
 pub fn to_date(day: Day) -> Date { Date.from_day_number(day) }
 
+pub fn days_in_month_of(day: Day) -> Int {
+  date = to_date(day)
+  time.days_in_month(date.year, date.month)
+}
+
 pub fn Period.has(self, day: Day) -> Bool { @first <= day <= @last }
 
 pub fn Period.length(self) -> Int { @last - @first + 1 }

@@ -23,8 +23,16 @@ pub fn Entry.changes_grade(self, rules: BaseRules) -> Bool {
 // A day is paid at the rate that it ends with.
 pub fn Career.entry_on(self, day: Day) -> Entry? { @entries.last_where(entry => entry.day <= day) }
 
+// The rate after the last thing that happened on or before this day.
+pub spec fn Career.closing_rate(self, day: Int) -> Rate? {
+  latest = @entries.find_last_where(entry => entry.day <= day) else return @opening_rate
+  @entries[latest].rate
+}
+
 // Returns none before the worker is hired.
 pub fn Career.rate_on(self, day: Day) -> Rate? {
+  claim result == @closing_rate(day)
+
   if @entry_on(day) is some(entry) { entry.rate } else { @opening_rate }
 }
 

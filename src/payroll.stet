@@ -1,10 +1,9 @@
 // Turns a career's rates into a month's pay. Bonuses are only worked out here, from the finished
 // career, so they can't find their way into a base rate.
-import time
 import ./calendar { Day, Period }
 import ./career { Career }
 import ./clauses { ClauseId }
-import ./money { Rate }
+import ./money { Rate, is_rounded }
 import ./terms { BonusAmount, Hours, Terms }
 
 const weeks_per_year = 52
@@ -20,17 +19,62 @@ fn yearly_share(agreement: Terms, hours: Hours) -> YearlyShare {
   }
 }
 
+// The rates of the days before `end`, added up. A day before the worker is hired counts as 0.
+pub spec fn sum_of_rates(history: Career, first: Int, end: Int) -> Int {
+  range_list(first, end).sum(day => history.closing_rate(day) else 0)
+}
+
+// Whether `cents` is the rounded pay for a month of `days` days, whose rates add up to `sum`.
+pub spec fn is_pay_for(cents: Int, agreement: Terms, hours: Hours, sum: Int, days: Int) -> Bool {
+  full_time = agreement.hours.value[0]
+  direction = agreement.rules.rounding.value.direction
+  match agreement.basis.value {
+    :hourly => is_rounded(cents, sum * hours * 52, days * 100 * 12, direction)
+    :monthly => is_rounded(cents, sum * hours, days * full_time, direction)
+    :yearly => is_rounded(cents, sum * hours, days * full_time * 12, direction)
+  }
+}
+
 // A month is a twelfth of a year, shared equally among its days. The sum is rounded once.
 pub fn base_pay(agreement: Terms, history: Career, hours: Hours, month: Period) -> Int {
+  spec sum = sum_of_rates(history, month.first, month.last + 1)
+  claim is_pay_for(result, agreement, hours, sum, calendar.days_in_month_of(month.first))
+
   var rate_days = 0
-  for day in month.first..=month.last {
+  for day in month.first..month.last + 1 {
+    invariant rate_days == sum_of_rates(history, month.first, day)
+
     if history.rate_on(day) is some(rate) { rate_days += rate }
   }
 
-  date = calendar.to_date(month.first)
   share = yearly_share(agreement, hours)
-  denominator = share.denominator * 12 * time.days_in_month(date.year, date.month)
+  denominator = share.denominator * 12 * calendar.days_in_month_of(month.first)
   to_cents(agreement, rate_days, share.numerator, denominator)
+}
+
+// Nobody gains or loses by the length of a month: a steady full-time monthly salary is paid
+// exactly.
+pub proof fn steady_salary_is_paid_exactly(
+  agreement: Terms,
+  history: Career,
+  month: Period,
+  rate: Rate,
+) {
+  require agreement.basis.value is :monthly
+  require month.last - month.first + 1 == calendar.days_in_month_of(month.first)
+  require every day in month.first..=month.last { history.closing_rate(day) == rate }
+
+  claim if base_pay(agreement, history, agreement.full_time(), month) returns pay { pay == rate }
+
+  steady_sum(history, month.first, month.last + 1, rate)
+}
+
+proof fn steady_sum(history: Career, first: Int, end: Int, rate: Rate) {
+  require first <= end, every day in first..end { history.closing_rate(day) == rate }
+  claim sum_of_rates(history, first, end) == (end - first) * rate
+  decreases end - first
+
+  if first < end { steady_sum(history, first, end - 1, rate) }
 }
 
 pub data Payment { day: Day, cents: Int, clause: ClauseId }

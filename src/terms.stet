@@ -12,6 +12,9 @@ pub type GradeId = Int
 pub const max_hours = 168 * 100
 pub type Hours = Int where 1 <= it <= max_hours
 
+// Full time comes first.
+pub type HoursList = List<Hours> where it.size > 0
+
 // What a rate pays for.
 pub table Basis | unit: Str {
   hourly        | "an hour"
@@ -29,7 +32,7 @@ pub data Terms {
   clauses: List<Clause>,
   term: Stated<Period>,
   basis: Stated<Basis>,
-  hours: Stated<List<Hours>>,  // full time comes first
+  hours: Stated<HoursList>,
   rules: BaseRules,
   bonuses: List<Stated<Bonus>>,
 }

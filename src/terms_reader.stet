@@ -5,8 +5,8 @@ import ./money { Direction, Increase, Rate, Rounding }
 import ./placement
 import ./steps { Schedule, Timing }
 import ./terms {
-  BaseRules, Basis, Bonus, BonusAmount, Event, Grade, GradeId, HiringRule, Hours, Stated, StepRule,
-  Terms, Transfer,
+  BaseRules, Basis, Bonus, BonusAmount, Event, Grade, GradeId, HiringRule, Hours, HoursList, Stated,
+  StepRule, Terms, Transfer,
 }
 import ./words { Words }
 
@@ -119,7 +119,7 @@ fn read_hours(edit words: Words) -> Hours {
   words.hundredths_up_to(terms.max_hours, "the hours in a week, such as 37.5")
 }
 
-fn read_hours_list(edit words: Words) -> List<Hours> {
+fn read_hours_list(edit words: Words) -> HoursList {
   var all: List<Hours> = [read_hours(edit words)]
   while words.accept(",") { _ = all.push_unique(read_hours(edit words)) }
   if all.any(hours => hours > all[0]) { fail words.clause.problem("list full-time hours first") }
