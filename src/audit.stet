@@ -1,6 +1,6 @@
 // Follows the whole sample through the offer, and gathers the traps.
 import parallel
-import ./bargain { Bargain }
+import ./bargain { Bargain, differ_only_in_bonuses }
 import ./findings { Tally, Trap }
 import ./guarantees { Guarantee }
 import ./losses { find_losses }
@@ -11,8 +11,22 @@ import ./shortfalls { find_shortfalls }
 pub data Audit { careers: Int, traps: List<Trap> }
 
 pub fn Audit.new(deal: Bargain, promised: [Guarantee] = []) -> Audit {
+  merged(audit_cohorts(deal, promised))
+}
+
+fn audit_cohorts(deal: Bargain, promised: [Guarantee]) -> List<Audit> {
+  claim if succeeds {
+    result.size == sample.cohorts(deal).size and every at, cohort in sample.cohorts(deal) {
+      audit_cohort(deal, promised, cohort) returns part and identical(result[at], part)
+    }
+  }
+
+  parallel.map(sample.cohorts(deal), cohort => audit_cohort(deal, promised, cohort))
+}
+
+fn merged(parts: [Audit]) -> Audit {
   var tally = Tally(), careers = 0
-  for part in parallel.map(sample.cohorts(deal), cohort => audit_cohort(deal, promised, cohort)) {
+  for part in parts {
     careers += part.careers
     for trap in part.traps { tally.merge(trap) }
   }
@@ -33,4 +47,18 @@ fn audit_cohort(deal: Bargain, promised: [Guarantee], cohort: Cohort) -> Audit {
 
   for finding in find_overtaking(deal, subjects) { tally.add(finding) }
   Audit { careers: subjects.size, traps: tally.sorted() }
+}
+
+// No bonus can hide a trap, keep a promise or change anything else that's found.
+pub proof fn bonuses_change_no_finding(a: Bargain, b: Bargain, promised: [Guarantee]) {
+  require differ_only_in_bonuses(a, b)
+
+  claim if Audit(a, promised) returns plain {
+    if Audit(b, promised) returns sweetened { identical(plain, sweetened) }
+  }
+
+  prove sample.cohorts(a) == sample.cohorts(b)
+  prove if audit_cohorts(a, promised) returns plain {
+    if audit_cohorts(b, promised) returns sweetened { identical(plain, sweetened) }
+  }
 }

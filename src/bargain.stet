@@ -59,6 +59,13 @@ pub fn same_step(old_grade: GradeId, new_grade: GradeId, clause: ClauseId) -> St
   Stated { value: Transfer { old_grade, new_grade, placement: :same_step }, clause }
 }
 
+// A bonus clause adds to the bonuses, and to the clauses that can be cited.
+pub spec fn differ_only_in_bonuses(a: Bargain, b: Bargain) -> Bool {
+  a.current == Terms { ..b.current, bonuses: a.current.bonuses, clauses: a.current.clauses }
+    and a.offer == Terms { ..b.offer, bonuses: a.offer.bonuses, clauses: a.offer.clauses }
+    and a.moves == b.moves
+}
+
 // Careers are followed for as long as the offer runs.
 pub fn Bargain.period(self) -> Period { @offer.term.value }
 

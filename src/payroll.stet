@@ -4,7 +4,7 @@ import ./calendar { Day, Period }
 import ./career { Career }
 import ./clauses { ClauseId }
 import ./money { Rate, is_rounded }
-import ./terms { BonusAmount, Hours, Terms }
+import ./terms { Bonus, BonusAmount, Hours, Stated, Terms }
 
 const weeks_per_year = 52
 
@@ -75,6 +75,18 @@ proof fn steady_sum(history: Career, first: Int, end: Int, rate: Rate) {
   decreases end - first
 
   if first < end { steady_sum(history, first, end - 1, rate) }
+}
+
+// No bonus is part of a month's base pay.
+pub proof fn bonuses_change_no_base_pay(
+  agreement: Terms,
+  others: List<Stated<Bonus>>,
+  history: Career,
+  hours: Hours,
+  month: Period,
+) {
+  claim base_pay(Terms { ..agreement, bonuses: others }, history, hours, month)
+    == base_pay(agreement, history, hours, month)
 }
 
 pub data Payment { day: Day, cents: Int, clause: ClauseId }

@@ -1,5 +1,5 @@
 // An invented worker, and their career under each set of terms.
-import ./bargain { Bargain, Job, same_step }
+import ./bargain { Bargain, Job, differ_only_in_bonuses, same_step }
 import ./calendar { Day, Period }
 import ./career { Career }
 import ./placement { Step }
@@ -26,6 +26,13 @@ pub data Outlook {
 
 pub fn Worker.outlook(self, deal: Bargain) -> Outlook {
   Outlook { worker: self, offer: @under_offer(deal), current: @under_current_terms(deal) }
+}
+
+// No bonus changes anyone's base rate, on any day, under either set of terms.
+pub proof fn bonuses_change_no_rate(a: Bargain, b: Bargain, worker: Worker) {
+  require differ_only_in_bonuses(a, b)
+
+  claim worker.outlook(a) == worker.outlook(b)
 }
 
 fn Worker.under_offer(self, deal: Bargain) -> Career {
