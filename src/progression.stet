@@ -5,7 +5,7 @@ import ./clauses { ClauseId }
 import ./money { Rate }
 import ./placement { Step }
 import ./steps { Schedule, StepClock }
-import ./terms { BaseRules, GradeId, Hours, Stated, Transfer }
+import ./terms { BaseRules, GradeId, Event, Hours, Order, Stated, Transfer }
 
 // Someone who's already employed, and the move that brings them under these rules.
 pub data Incumbent { step: Step, rate: Rate, clock: StepClock, move: Stated<Transfer> }
@@ -17,10 +17,48 @@ pub data Promotion { day: Day, rule: Stated<Transfer> }
 // The worker arrives on the period's first day.
 pub data Plan { period: Period, arrival: Arrival, hours: Hours, promotion: Promotion? }
 
+// A cause's place in the agreement's order of a day's events. Being hired comes before them all.
+pub spec fn turn_of(order: Order, cause: Cause) -> Int {
+  event: Event = match cause {
+    :hired => return -1
+    :moved => :move
+    :raised => :raise
+    :stepped | :held_back => :step
+    :promoted => :promotion
+  }
+
+  if order[0] == event {
+    0
+  } else if order[1] == event {
+    1
+  } else if order[2] == event {
+    2
+  } else {
+    3
+  }
+}
+
+pub spec fn comes_by(order: Order, entry: Entry, day: Int, turn: Int) -> Bool {
+  entry.day < day or (entry.day == day and turn_of(order, entry.cause) <= turn)
+}
+
+pub spec fn is_in_order(order: Order, entries: [Entry]) -> Bool {
+  every at, later in entries {
+    every earlier in entries[..at] {
+      comes_by(order, earlier, later.day, turn_of(order, later.cause))
+    }
+  }
+}
+
 pub fn follow(rules: BaseRules, plan: Plan) -> Career {
+  // Things happen by date, and on one day in the order that the agreement says.
+  claim is_in_order(rules.order.value, result.entries)
+
   var walk = Walk(rules, plan)
   walk.apply_todays_events()
   while walk.next_eventful_day() is some(day) and day <= plan.period.last {
+    invariant walk.rules == rules and walk.has_reached(3)
+
     walk.today = day
     walk.raised_through = day - 1
     walk.apply_todays_events()
@@ -77,8 +115,18 @@ fn Walk.new(rules: BaseRules, plan: Plan) -> Walk {
   }
 }
 
+// All so far is in order, and nothing is later than this turn of today's.
+spec fn Walk.has_reached(self, turn: Int) -> Bool {
+  is_in_order(@rules.order.value, @career.entries)
+    and every entry in @career.entries { comes_by(@rules.order.value, entry, @today, turn) }
+}
+
 fn Walk.apply_todays_events(edit self) {
-  for event in @rules.order.value {
+  claim if (old self).has_reached(-1) { @has_reached(3) }
+
+  for turn, event in @rules.order.value {
+    invariant if (old self).has_reached(-1) { @has_reached(turn - 1) }
+
     match event {
       :move => if @plan.arrival is :incumbent(worker) and @today == @plan.period.first {
         @transfer(:moved, worker.move)
@@ -93,6 +141,8 @@ fn Walk.apply_todays_events(edit self) {
 }
 
 fn Walk.next_eventful_day(self) -> Day? {
+  claim if result is some(day) { day > @today }
+
   next_raise = @rules.grades[@grade].raises.first_where(raise => raise.day > @today)?.day
   next_step = @schedule.value.next_date(@clock, @today)
   [next_raise, next_step, @plan.promotion?.day]
@@ -102,9 +152,14 @@ fn Walk.next_eventful_day(self) -> Day? {
 }
 
 fn Walk.apply_raises(edit self) {
+  spec turn = turn_of((old @rules).order.value, :raised)
+  claim if (old self).has_reached(turn) { @has_reached(turn) }
+
   // Someone who arrives after today's raises joins a scale that already has them.
   if @raised_through < @today and not @career.entries.is_empty() {
     for raise in @rules.grades[@grade].raises {
+      invariant if (old self).has_reached(turn) { @has_reached(turn) }
+
       if raise.day == @today { @record(:raised, raise.clause, raise.scale[@step]) }
     }
   }
@@ -140,6 +195,9 @@ fn Walk.transfer(edit self, cause: Cause, stated: Stated<Transfer>) {
 fn Walk.scale_rate(self) -> Rate { @rules.grades[@grade].scale_on(@raised_through)[@step] }
 
 fn Walk.record(edit self, cause: Cause, clause: ClauseId, scale_rate: Rate) {
+  spec turn = turn_of((old @rules).order.value, cause)
+  claim if (old self).has_reached(turn) { @has_reached(turn) }
+
   if @protected_rate is some(kept) and kept <= scale_rate { @protected_rate = none }
   rate = @protected_rate else scale_rate
   @career.entries.push(Entry { day: @today, cause, clause, grade: @grade, step: @step, rate })

@@ -25,6 +25,10 @@ pub table Basis | unit: Str {
 // The things that can change a worker's pay on one day. A move puts them on the offer's scale.
 pub type Event = move | raise | step | promotion
 
+// Each event, once, in the order that they happen on one day.
+pub type Order = List<Event>
+  where it.size == 4 and it.has(:move) and it.has(:raise) and it.has(:step) and it.has(:promotion)
+
 // A value, with the clause that states it.
 pub data Stated<T> { value: T, clause: ClauseId }
 
@@ -47,7 +51,7 @@ pub type BonusAmount =
 // All that decides a base rate. Careers are worked out from this alone, so keep bonuses out of it.
 pub data BaseRules {
   rounding: Stated<Rounding>,
-  order: Stated<List<Event>>,
+  order: Stated<Order>,
   grades: List<Grade>,
   step_rules: List<Stated<StepRule>>,
   freezes: List<Stated<Period>>,

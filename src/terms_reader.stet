@@ -5,8 +5,8 @@ import ./money { Direction, Increase, Rate, Rounding }
 import ./placement
 import ./steps { Schedule, Timing }
 import ./terms {
-  BaseRules, Basis, Bonus, BonusAmount, Event, Grade, GradeId, HiringRule, Hours, HoursList, Stated,
-  StepRule, Terms, Transfer,
+  BaseRules, Basis, Bonus, BonusAmount, Event, Grade, GradeId, HiringRule, Hours, HoursList, Order,
+  Stated, StepRule, Terms, Transfer,
 }
 import ./words { Words }
 
@@ -144,7 +144,7 @@ fn read_event(edit words: Words) -> Event {
   fail words.expected("raise, step, promotion or move")
 }
 
-fn read_order(edit words: Words) -> List<Event> {
+fn read_order(edit words: Words) -> Order {
   var order: List<Event> = [read_event(edit words)]
   while words.accept(",") { order.push(read_event(edit words)) }
   if not order.has(:move) {
