@@ -3,7 +3,7 @@ import ./calendar { Day, Period }
 import ./career { Career, Cause, Entry }
 import ./clauses { ClauseId }
 import ./money { Rate }
-import ./placement { Step }
+import ./placement { Scale, Step }
 import ./steps { Schedule, StepClock }
 import ./terms { BaseRules, GradeId, Event, Hours, Order, Stated, Transfer }
 
@@ -17,47 +17,25 @@ pub data Promotion { day: Day, rule: Stated<Transfer> }
 // The worker arrives on the period's first day.
 pub data Plan { period: Period, arrival: Arrival, hours: Hours, promotion: Promotion? }
 
-// A cause's place in the agreement's order of a day's events. Being hired comes before them all.
-pub spec fn turn_of(order: Order, cause: Cause) -> Int {
-  event: Event = match cause {
-    :hired => return -1
-    :moved => :move
-    :raised => :raise
-    :stepped | :held_back => :step
-    :promoted => :promotion
-  }
-
-  if order[0] == event {
-    0
-  } else if order[1] == event {
-    1
-  } else if order[2] == event {
-    2
-  } else {
-    3
-  }
-}
-
-pub spec fn comes_by(order: Order, entry: Entry, day: Int, turn: Int) -> Bool {
-  entry.day < day or (entry.day == day and turn_of(order, entry.cause) <= turn)
-}
-
-pub spec fn is_in_order(order: Order, entries: [Entry]) -> Bool {
-  every at, later in entries {
-    every earlier in entries[..at] {
-      comes_by(order, earlier, later.day, turn_of(order, later.cause))
-    }
-  }
-}
-
 pub fn follow(rules: BaseRules, plan: Plan) -> Career {
   // Things happen by date, and on one day in the order that the agreement says.
   claim is_in_order(rules.order.value, result.entries)
+
+  // A step, a move or a promotion is paid from a scale that has that day's raises only if the
+  // agreement puts raises first.
+  claim every entry in result.entries { is_paid_in_turn(rules, plan, entry) }
+
+  // A promotion is never left out, whatever else happens that day.
+  claim if plan.promotion is some(promotion) and plan.period.has(promotion.day) {
+    is_promoted(result.entries, promotion)
+  }
 
   var walk = Walk(rules, plan)
   walk.apply_todays_events()
   while walk.next_eventful_day() is some(day) and day <= plan.period.last {
     invariant walk.rules == rules and walk.has_reached(3)
+    invariant walk.plan == plan and walk.today >= plan.period.first and walk.pays_in_turn(4)
+    invariant walk.has_promoted_by(4)
 
     walk.today = day
     walk.raised_through = day - 1
@@ -115,17 +93,15 @@ fn Walk.new(rules: BaseRules, plan: Plan) -> Walk {
   }
 }
 
-// All so far is in order, and nothing is later than this turn of today's.
-spec fn Walk.has_reached(self, turn: Int) -> Bool {
-  is_in_order(@rules.order.value, @career.entries)
-    and every entry in @career.entries { comes_by(@rules.order.value, entry, @today, turn) }
-}
-
 fn Walk.apply_todays_events(edit self) {
+  claim if (old self).pays_in_turn(0) { @pays_in_turn(4) }
+  claim if (old self).has_promoted_by(0) { @has_promoted_by(4) }
   claim if (old self).has_reached(-1) { @has_reached(3) }
 
   for turn, event in @rules.order.value {
     invariant if (old self).has_reached(-1) { @has_reached(turn - 1) }
+    invariant if (old self).pays_in_turn(0) { @pays_in_turn(turn) }
+    invariant if (old self).has_promoted_by(0) { @has_promoted_by(turn) }
 
     match event {
       :move => if @plan.arrival is :incumbent(worker) and @today == @plan.period.first {
@@ -142,6 +118,9 @@ fn Walk.apply_todays_events(edit self) {
 
 fn Walk.next_eventful_day(self) -> Day? {
   claim if result is some(day) { day > @today }
+  claim if @plan.promotion is some(promotion) and promotion.day > @today {
+    result is some(day) and day <= promotion.day
+  }
 
   next_raise = @rules.grades[@grade].raises.first_where(raise => raise.day > @today)?.day
   next_step = @schedule.value.next_date(@clock, @today)
@@ -153,12 +132,15 @@ fn Walk.next_eventful_day(self) -> Day? {
 
 fn Walk.apply_raises(edit self) {
   spec turn = turn_of((old @rules).order.value, :raised)
+  claim if (old self).pays_in_turn(turn) { @pays_in_turn(turn + 1) }
+  claim @career.entries.starts_with(old @career.entries)
   claim if (old self).has_reached(turn) { @has_reached(turn) }
 
   // Someone who arrives after today's raises joins a scale that already has them.
   if @raised_through < @today and not @career.entries.is_empty() {
     for raise in @rules.grades[@grade].raises {
       invariant if (old self).has_reached(turn) { @has_reached(turn) }
+      invariant if (old self).pays_in_turn(turn) { @pays_in_turn(turn) }
 
       if raise.day == @today { @record(:raised, raise.clause, raise.scale[@step]) }
     }
@@ -201,4 +183,104 @@ fn Walk.record(edit self, cause: Cause, clause: ClauseId, scale_rate: Rate) {
   if @protected_rate is some(kept) and kept <= scale_rate { @protected_rate = none }
   rate = @protected_rate else scale_rate
   @career.entries.push(Entry { day: @today, cause, clause, grade: @grade, step: @step, rate })
+}
+
+// The rest of this file defines the terms that the claims use.
+
+// A cause's place in the agreement's order of a day's events. Being hired comes before them all.
+pub spec fn turn_of(order: Order, cause: Cause) -> Int {
+  event: Event = match cause {
+    :hired => return -1
+    :moved => :move
+    :raised => :raise
+    :stepped | :held_back => :step
+    :promoted => :promotion
+  }
+
+  if order[0] == event {
+    0
+  } else if order[1] == event {
+    1
+  } else if order[2] == event {
+    2
+  } else {
+    3
+  }
+}
+
+pub spec fn comes_by(order: Order, entry: Entry, day: Int, turn: Int) -> Bool {
+  entry.day < day or (entry.day == day and turn_of(order, entry.cause) <= turn)
+}
+
+pub spec fn is_in_order(order: Order, entries: [Entry]) -> Bool {
+  every at, later in entries {
+    every earlier in entries[..at] {
+      comes_by(order, earlier, later.day, turn_of(order, later.cause))
+    }
+  }
+}
+
+// The last day whose raises are in the scale at this turn of `day`. A new hire starts with that
+// day's, whatever the order.
+pub spec fn raised_by(order: Order, plan: Plan, day: Int, turn: Int) -> Int {
+  is_hired_today = plan.arrival is :new_hire(_) and day == plan.period.first
+  if is_hired_today or turn_of(order, :raised) < turn { day } else { day - 1 }
+}
+
+pub spec fn protects_pay(plan: Plan) -> Bool {
+  (plan.arrival is :incumbent(worker) and worker.move.value.protects_pay)
+    or (plan.promotion is some(promotion) and promotion.rule.value.protects_pay)
+}
+
+// A rate is the scale's, unless it's a higher one that a move or a promotion protects.
+pub spec fn is_on_scale(plan: Plan, entry: Entry, scale: Scale) -> Bool {
+  scale.get(entry.step) is some(rate)
+    and (entry.rate == rate or (protects_pay(plan) and entry.rate > rate))
+}
+
+pub spec fn is_paid_in_turn(rules: BaseRules, plan: Plan, entry: Entry) -> Bool {
+  grade = rules.grades.get(entry.grade) else return false
+  if entry.cause is :raised {
+    return any raise in grade.raises {
+      raise.day == entry.day
+        and raise.clause == entry.clause
+        and is_on_scale(plan, entry, raise.scale)
+    }
+  }
+
+  order = rules.order.value
+  is_on_scale(
+    plan,
+    entry,
+    grade.scale_through(raised_by(order, plan, entry.day, turn_of(order, entry.cause))),
+  )
+}
+
+// All so far is in order, and nothing is later than this turn of today's.
+spec fn Walk.has_reached(self, turn: Int) -> Bool {
+  is_in_order(@rules.order.value, @career.entries)
+    and every entry in @career.entries { comes_by(@rules.order.value, entry, @today, turn) }
+}
+
+// All so far was paid in turn, and the scale is the one for this turn of today's.
+spec fn Walk.pays_in_turn(self, turn: Int) -> Bool {
+  @raised_through == raised_by(@rules.order.value, @plan, @today, turn)
+    and (@protected_rate is none or protects_pay(@plan))
+    and every entry in @career.entries { is_paid_in_turn(@rules, @plan, entry) }
+}
+
+// The planned promotion has happened, if it was due by this turn of today's.
+spec fn Walk.has_promoted_by(self, turn: Int) -> Bool {
+  promotion = @plan.promotion else return true
+  is_due = promotion.day < @today
+    or (promotion.day == @today and turn_of(@rules.order.value, :promoted) < turn)
+  promotion.day < @plan.period.first or not is_due or is_promoted(@career.entries, promotion)
+}
+
+pub spec fn is_promoted(entries: [Entry], promotion: Promotion) -> Bool {
+  any entry in entries {
+    entry.cause is :promoted
+      and entry.day == promotion.day
+      and entry.grade == promotion.rule.value.new_grade
+  }
 }

@@ -107,8 +107,15 @@ pub fn BaseRules.grade_names(self) -> List<Text> { @grades.map(grade => grade.na
 
 pub fn Grade.top_step(self) -> Step { @printed.size - 1 }
 
+pub spec fn Grade.scale_through(self, day: Int) -> Scale {
+  latest = @raises.find_last_where(raise => raise.day <= day) else return @printed
+  @raises[latest].scale
+}
+
 // The scale once all raises up to and including that day's have been applied.
 pub fn Grade.scale_on(self, day: Day) -> read Scale {
+  claim result == @scale_through(day)
+
   if @raises.last_where(raise => raise.day <= day) is some(latest) {
     latest.scale
   } else {
@@ -125,6 +132,14 @@ pub fn Grade.add_raise(
   clause: ClauseId,
 ) {
   require every earlier in @raises { earlier.day <= day }
+
+  // Every step gets the raise, on top of all the earlier ones.
+  claim if succeeds {
+    before = (old self).scale_through(day)
+    after = @scale_through(day)
+    after.size == before.size
+      and every step, rate in before { after[step] == money.increased(rate, increase, rounding) }
+  }
 
   var scale = List<Rate>()
   for rate in @scale_on(day) {
