@@ -1,0 +1,183 @@
+// Invents agreements and guarantees for tests, as plain data and as the files that say the same.
+// It uses none of the program's types, so that a model can be built on it.
+import random { Rng }
+import time { Date }
+import ./fixtures { on }
+
+pub const grade_names: List<Text> = ["Clerk", "Lead"]
+
+pub type Gain = tenths_of_percent(Int) | cents(Int)
+pub data Raise { day: Int, gain: Gain, only_clerks: Bool }
+
+pub type Landing =
+  | same_step
+  | on_step(Int)
+  | by_table(List<Int>)
+  | next_higher
+  | equal_or_higher
+  | nearest
+  | at_least(Gain)
+
+// A change of grade.
+pub data Change { landing: Landing, resets: Bool, protects: Bool }
+
+pub data Rules {
+  first: Int,
+  last: Int,
+  basis: Text,
+  rounding: Text,
+  unit: Int,
+  order: List<Text>,
+  scales: List<List<Int>>,
+  raises: List<Raise>,
+  steps_in_january: Bool,
+  frozen_until: Int,
+  hiring_step: Int,   // for a Lead
+  promotion: Change,  // from Clerk to Lead
+}
+
+pub data Promises {
+  raise: Gain,
+  raise_by: Int,
+  minimum: Int,
+  minimum_from: Int,
+  promotion_gain: Gain,
+}
+
+pub data Case { current: Rules, offer: Rules, promises: Promises }
+
+fn pick<T: Copy>(edit rng: Rng, choices: [T]) -> T {
+  rng.choice(choices) else panic("there are choices")
+}
+
+// Round amounts are common, so that rates often tie and halves of a cent come up.
+fn invent_gain(edit rng: Rng) -> Gain {
+  match rng.below(4) {
+    0 => :tenths_of_percent(rng.below(70))
+    1 => :tenths_of_percent(25 * rng.below(3))
+    2 => :cents(rng.below(150))
+    else => :cents(50 * rng.below(3))
+  }
+}
+
+fn invent_change(edit rng: Rng) -> Change {
+  landing: Landing = match rng.below(8) {
+    0 => :same_step
+    1 => :on_step(rng.below(3))
+    2 => :by_table([rng.below(2), rng.below(3), 2])
+    3 => :next_higher
+    4 => :equal_or_higher
+    5 => :nearest
+    else => :at_least(invent_gain(edit rng))
+  }
+
+  Change { landing, resets: rng.below(2) == 0, protects: rng.below(2) == 0 }
+}
+
+fn invent_rules(edit rng: Rng, first: Int, last: Int, basis: Text) -> Rules {
+  var rules = Rules {
+    first,
+    last,
+    basis,
+    rounding: pick<Text>(edit rng, ["half up", "half even", "down", "up"]),
+    unit: pick(edit rng, [1, 1, 1, 5, 100]),
+    order: ["raise", "step", "promotion"],
+    scales: [[2000, 2100, 2200], [2150, 2250, 2350]],
+    raises: [],
+    steps_in_january: rng.below(3) == 0,
+    frozen_until: first - 200 + rng.below(400),
+    hiring_step: rng.below(2),
+    promotion: invent_change(edit rng),
+  }
+
+  rng.shuffle(edit rules.order)
+  spread = pick(edit rng, [1, 10, 50])
+  for edit scale in rules.scales {
+    for edit rate in scale { rate += spread * rng.between(-50 / spread, 50 / spread) }
+  }
+
+  for _ in 0..rng.below(4) {
+    gain = if rng.below(8) == 0 { Gain.tenths_of_percent(-10) } else { invent_gain(edit rng) }
+    day = first + 184 * rng.below(3)
+    rules.raises.push(Raise { day, gain, only_clerks: rng.below(2) == 0 })
+  }
+
+  rules
+}
+
+pub fn Case.new(edit rng: Rng) -> Case {
+  start = on("2027-07-01")
+  basis = pick<Text>(edit rng, ["hourly", "monthly", "yearly"])
+  var current = invent_rules(edit rng, start - 730, start - 1, basis)
+  current.raises.truncate(1)
+  current.frozen_until = 0
+  offer = invent_rules(edit rng, start, start + 457, basis)
+  promises = Promises {
+    raise: invent_gain(edit rng),
+    raise_by: rng.between(offer.first, offer.last),
+    minimum: 1950 + 50 * rng.below(6),
+    minimum_from: rng.between(offer.first, offer.last),
+    promotion_gain: invent_gain(edit rng),
+  }
+
+  Case { current, offer, promises }
+}
+
+fn date(day: Int) -> Date { Date.from_day_number(day) }
+
+fn amount(cents: Int) -> Text { "{cents / 100}.{(cents % 100).zero_pad(2)}" }
+
+fn Gain.wording(self) -> Text {
+  match self {
+    :tenths_of_percent(tenths) => "{(F64(tenths) / 10.0).to_fixed(1)}%"
+    :cents(cents) => amount(cents)
+  }
+}
+
+fn Change.wording(self) -> Text {
+  var text: Text = match @landing {
+    :same_step => "same step"
+    :on_step(step) => "step {step + 1}"
+    :by_table(steps) => "steps {steps.map(step => "{step + 1}").join(" ")}"
+    :next_higher => "next higher rate"
+    :equal_or_higher => "equal or higher rate"
+    :nearest => "nearest rate"
+    :at_least(gain) => "at least {gain.wording()} more"
+  }
+
+  if @resets { text += ", reset anniversary" }
+  if @protects { text += ", protect pay" }
+  text
+}
+
+pub fn Rules.file(self) -> Text {
+  var text = """
+    term {date(@first)} to {date(@last)}
+    pay {@basis}
+    hours 40, 20
+    round {@rounding} to {amount(@unit)}
+    order {@order.join(", ")}
+    steps on {if @steps_in_january { "January 1" } else { "anniversary" }}
+    freeze steps 1960-01-01 to {date(@frozen_until)}
+    hire Lead at step {@hiring_step + 1}
+    promote Clerk to Lead: {@promotion.wording()}
+    """
+  for grade, scale in @scales {
+    text += "\ngrade {grade_names[grade]}: {scale.map(rate => amount(rate)).join(" ")}"
+  }
+
+  for raise in @raises {
+    text += "\nraise {raise.gain.wording()} on {date(raise.day)}"
+    if raise.only_clerks { text += " for Clerk" }
+  }
+
+  text
+}
+
+pub fn Promises.file(self) -> Text {
+  """
+    raise of at least {@raise.wording()} by {date(@raise_by)}
+    minimum rate {amount(@minimum)} from {date(@minimum_from)}
+    promotion gains at least {@promotion_gain.wording()}
+    """
+}
