@@ -4,7 +4,8 @@ import random { Rng }
 import time { Date }
 import ./fixtures { on }
 
-pub const grade_names: List<Text> = ["Clerk", "Lead"]
+// Only the current terms have Pages.
+const grade_names: List<Text> = ["Clerk", "Lead", "Page"]
 
 pub type Gain = tenths_of_percent(Int) | cents(Int)
 pub data Raise { day: Int, gain: Gain, only_clerks: Bool }
@@ -21,6 +22,9 @@ pub type Landing =
 // A change of grade.
 pub data Change { landing: Landing, resets: Bool, protects: Bool }
 
+pub type Timing = anniversary | first_of_month | every_year(month: Int, day: Int)
+pub data StepRule { timing: Timing, wait_months: Int }
+
 pub data Rules {
   first: Int,
   last: Int,
@@ -30,10 +34,14 @@ pub data Rules {
   order: List<Text>,
   scales: List<List<Int>>,
   raises: List<Raise>,
-  steps_in_january: Bool,
-  frozen_until: Int,
-  hiring_step: Int,   // for a Lead
-  promotion: Change,  // from Clerk to Lead
+  steps: StepRule,
+  part_time_steps: StepRule?,
+  freeze: (Int, Int)?,
+  hiring_step: Int,  // for a Lead who's hired from `hiring_from` on
+  hiring_from: Int,
+  promotion: Change,          // from Clerk to Lead
+  page_move: Change? = none,  // to Clerk
+  lead_move: Change? = none,  // to the offer's scale for Leads
 }
 
 pub data Promises {
@@ -46,7 +54,7 @@ pub data Promises {
 
 pub data Case { current: Rules, offer: Rules, promises: Promises }
 
-fn pick<T: Copy>(edit rng: Rng, choices: [T]) -> T {
+pub fn pick<T: Copy>(edit rng: Rng, choices: [T]) -> T {
   rng.choice(choices) else panic("there are choices")
 }
 
@@ -74,7 +82,28 @@ fn invent_change(edit rng: Rng) -> Change {
   Change { landing, resets: rng.below(2) == 0, protects: rng.below(2) == 0 }
 }
 
+// Events often share a day, and are otherwise on any day at all.
+fn invent_day(edit rng: Rng, first: Int, last: Int) -> Int {
+  match rng.below(4) {
+    0 => first
+    1 => first + 184 * rng.below(3)
+    else => rng.between(first, last)
+  }
+}
+
+fn invent_step_rule(edit rng: Rng) -> StepRule {
+  timing: Timing = match rng.below(7) {
+    0 | 1 | 2 => :anniversary
+    3 | 4 => :first_of_month
+    5 => pick<Timing>(edit rng, [:every_year(1, 1), :every_year(7, 1), :every_year(2, 29)])
+    else => :every_year(rng.between(1, 12), rng.between(1, 28))
+  }
+
+  StepRule { timing, wait_months: pick(edit rng, [0, 0, 0, 0, 3, 6, 12, 12, 13, 18, 24]) }
+}
+
 fn invent_rules(edit rng: Rng, first: Int, last: Int, basis: Text) -> Rules {
+  frozen_from = invent_day(edit rng, first, last) - 200 * rng.below(2)
   var rules = Rules {
     first,
     last,
@@ -84,9 +113,11 @@ fn invent_rules(edit rng: Rng, first: Int, last: Int, basis: Text) -> Rules {
     order: ["raise", "step", "promotion"],
     scales: [[2000, 2100, 2200], [2150, 2250, 2350]],
     raises: [],
-    steps_in_january: rng.below(3) == 0,
-    frozen_until: first - 200 + rng.below(400),
+    steps: invent_step_rule(edit rng),
+    part_time_steps: if rng.below(2) == 0 { invent_step_rule(edit rng) } else { none },
+    freeze: if rng.below(2) == 0 { (frozen_from, frozen_from + rng.below(400)) } else { none },
     hiring_step: rng.below(2),
+    hiring_from: invent_day(edit rng, first, last),
     promotion: invent_change(edit rng),
   }
 
@@ -98,20 +129,29 @@ fn invent_rules(edit rng: Rng, first: Int, last: Int, basis: Text) -> Rules {
 
   for _ in 0..rng.below(4) {
     gain = if rng.below(8) == 0 { Gain.tenths_of_percent(-10) } else { invent_gain(edit rng) }
-    day = first + 184 * rng.below(3)
+    day = invent_day(edit rng, first, last)
     rules.raises.push(Raise { day, gain, only_clerks: rng.below(2) == 0 })
   }
 
   rules
 }
 
+// The offer runs for 15 months, which take in a February 29.
 pub fn Case.new(edit rng: Rng) -> Case {
-  start = on("2027-07-01")
+  start = on("2027-07-01") + if rng.below(3) == 0 { rng.below(244) } else { 0 }
   basis = pick<Text>(edit rng, ["hourly", "monthly", "yearly"])
-  var current = invent_rules(edit rng, start - 730, start - 1, basis)
+
+  // The current terms may still have raises to come when the offer replaces them.
+  var current = invent_rules(edit rng, start - 730, start - 1 + 200 * rng.below(2), basis)
   current.raises.truncate(1)
-  current.frozen_until = 0
-  offer = invent_rules(edit rng, start, start + 457, basis)
+  current.scales.push([1900, 2000, 2150])
+
+  var offer = invent_rules(edit rng, start, start + 457, basis)
+  offer.page_move = invent_change(edit rng)
+  if rng.below(2) == 0 { offer.lead_move = invent_change(edit rng) }
+  if rng.below(3) == 0 { offer.scales[1].push(2450) }
+  offer.order.insert(if offer.order[0] == "raise" { rng.below(2) } else { 0 }, "move")
+
   promises = Promises {
     raise: invent_gain(edit rng),
     raise_by: rng.between(offer.first, offer.last),
@@ -150,6 +190,17 @@ fn Change.wording(self) -> Text {
   text
 }
 
+fn StepRule.wording(self) -> Text {
+  months = "January February March April May June July August September October November December"
+  timing: Text = match @timing {
+    :anniversary => "anniversary"
+    :first_of_month => "first of month"
+    :every_year(month, day) => "{months.words().list()[month - 1]} {day}"
+  }
+
+  "steps on {timing}" + if @wait_months > 0 { " after {@wait_months} months" } else { "" }
+}
+
 pub fn Rules.file(self) -> Text {
   var text = """
     term {date(@first)} to {date(@last)}
@@ -157,11 +208,14 @@ pub fn Rules.file(self) -> Text {
     hours 40, 20
     round {@rounding} to {amount(@unit)}
     order {@order.join(", ")}
-    steps on {if @steps_in_january { "January 1" } else { "anniversary" }}
-    freeze steps 1960-01-01 to {date(@frozen_until)}
-    hire Lead at step {@hiring_step + 1}
+    {@steps.wording()}
+    hire Lead at step {@hiring_step + 1} from {date(@hiring_from)}
     promote Clerk to Lead: {@promotion.wording()}
     """
+  if @part_time_steps is some(rule) { text += "\n{rule.wording()} for 20 hours" }
+  if @freeze is some((first, last)) { text += "\nfreeze steps {date(first)} to {date(last)}" }
+  if @page_move is some(move) { text += "\nmove Page to Clerk: {move.wording()}" }
+  if @lead_move is some(move) { text += "\nmove Lead to Lead: {move.wording()}" }
   for grade, scale in @scales {
     text += "\ngrade {grade_names[grade]}: {scale.map(rate => amount(rate)).join(" ")}"
   }

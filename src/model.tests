@@ -6,7 +6,7 @@ import ./audit { Audit }
 import ./bargain { Bargain }
 import ./findings { Kind }
 import ./guarantees { read_guarantees }
-import ./invented { Case, Change, Gain, Rules }
+import ./invented { Case, Change, Gain, Rules, StepRule, pick }
 import ./losses { find_losses }
 import ./overtaking { find_overtaking }
 import ./sample { Cohort }
@@ -78,11 +78,71 @@ fn Rules.new_step(self, change: Change, step: Int, rate: Int, scale: [Int]) -> I
   scale.find(wanted.first() else scale.sorted()[scale.size - 1]) else panic("it's on the scale")
 }
 
-fn Rules.is_step_day(self, day: Int, since: Int) -> Bool {
+fn Rules.step_rule(self, hours: Int) -> StepRule {
+  if hours == 2000 { @part_time_steps else @steps } else { @steps }
+}
+
+// A day that the month lacks falls on its last.
+fn day_in(year: Int, month: Int, day: Int) -> Int {
+  date = Date.of(year, month, min(day, time.days_in_month(year, month))) else panic("it's a date")
+  date.day_number()
+}
+
+// `began` is the day of their hire or of a reset, and `since` is that or their latest step.
+data Wait { began: Int, since: Int }
+
+fn StepRule.gives_step(self, wait: Wait, day: Int) -> Bool {
   today = Date.from_day_number(day)
-  began = Date.from_day_number(since)
-  if @steps_in_january { return today.month == 1 and today.day == 1 }
-  today.month == began.month and today.day == began.day
+  began = Date.from_day_number(wait.began)
+  is_due = match @timing {
+    :anniversary => day == day_in(today.year, began.month, began.day)
+    :every_year(month, day_of_month) => day == day_in(today.year, month, day_of_month)
+    :first_of_month => {
+      eve = Date.from_day_number(day - 1)
+      anniversary =
+        day_in(if began.day == 1 { today.year } else { eve.year }, began.month, began.day)
+      today.day == 1 and max(wait.since, day - eve.day) < anniversary <= day
+    }
+  }
+
+  if not is_due or day <= wait.since { return false }
+  since = Date.from_day_number(wait.since)
+  months = since.month - 1 + @wait_months
+  day >= day_in(since.year + months / 12, months % 12 + 1, since.day)
+}
+
+// The days on which today's rule gave someone a step, before the offer.
+fn Case.past_steps(self, grade: Int, hired: Int, hours: Int) -> List<Int> {
+  rule = @current.step_rule(hours)
+  var days = List<Int>()
+  for day in hired..@offer.first {
+    if days.size == @current.scales[grade].size - 1 { break }
+    if rule.gives_step(Wait { began: hired, since: days.last() else hired }, day) { days.push(day) }
+  }
+
+  days
+}
+
+data Position { grade: Int, step: Int, rate: Int, wait: Wait, floor: Int = 0 }
+
+fn Position.change_grade(edit self, rules: Rules, change: Change, scale: [Int], day: Int) {
+  @step = rules.new_step(change, @step, @rate, scale)
+  @floor = if change.protects { @rate } else { 0 }
+  if change.resets { @wait = Wait { began: day, since: day } }
+}
+
+// Where they stand on the eve of the offer, or will start when they're hired.
+fn Case.opening(self, rules: Rules, worker: Worker) -> Position {
+  grade = worker.job.current_grade else panic("every job exists today")
+  wait = Wait { began: worker.hired, since: worker.hired }
+  if worker.step is some(step) {
+    since = @past_steps(grade, worker.hired, worker.hours).last() else worker.hired
+    rate = @current.scales_before(@offer.first)[grade][step]
+    return Position { grade, step, rate, wait: Wait { ..wait, since } }
+  }
+
+  step = if grade == 1 and worker.hired >= rules.hiring_from { rules.hiring_step } else { 0 }
+  Position { grade: grade % rules.scales.size, step, rate: 0, wait }
 }
 
 data Pay {
@@ -92,46 +152,52 @@ data Pay {
 
 fn Case.pay(self, rules: Rules, worker: Worker) -> Pay {
   start = @offer.first
-  var scales = rules.scales_before(start), grade = worker.job.offer_grade, since = worker.hired
-  var step: Int = worker.step else (if grade == 1 { rules.hiring_step } else { 0 }), floor = 0
-  var pay = Pay {
-    rates: [if worker.hired < start { @current.scales_before(start)[grade][step] } else { 0 }],
-  }
-
+  rule = rules.step_rule(worker.hours)
+  var scales = rules.scales_before(start), at = @opening(rules, worker)
+  var pay = Pay { rates: [at.rate] }
+  var awaits_move = worker.step is not none and rules.order.has("move")
   for day in start..=@offer.last {
+    is_frozen = rules.freeze is some((first, last)) and first <= day <= last
     for event in rules.order {
-      if event == "raise" { rules.raise_scales(edit scales, day) }
-      if event == "step"
-          and day > max(since, rules.frozen_until)
-          and rules.is_step_day(day, since) {
-        step = min(step + 1, 2)
+      is_promotion = event == "promotion" and worker.promoted?.day == day
+      if event == "raise" {
+        rules.raise_scales(edit scales, day)
+      } else if event == "move" and awaits_move {
+        move = [none, rules.lead_move, rules.page_move][at.grade]
+        at.grade %= 2
+        if move is some(change) { at.change_grade(rules, change, scales[at.grade], day) }
+        awaits_move = false
+      } else if event == "step" and not is_frozen and at.step + 1 < scales[at.grade].size {
+        if rule.gives_step(at.wait, day) {
+          at.step += 1
+          at.wait.since = day
+        }
+      } else if is_promotion {
+        at.grade = 1
+        at.change_grade(rules, rules.promotion, scales[1], day)
       }
 
-      if event == "promotion" and worker.promoted?.day == day {
-        before = scales[0][step]
-        grade = 1
-        step = rules.new_step(rules.promotion, step, before, scales[1])
-        if rules.promotion.resets { since = day }
-        if rules.promotion.protects { floor = before }
-        pay.promotion = (before, max(floor, scales[1][step]))
-      }
-
-      if scales[grade][step] >= floor { floor = 0 }
+      if awaits_move or day < worker.hired { continue }
+      if scales[at.grade][at.step] >= at.floor { at.floor = 0 }
+      before = replace(edit at.rate, max(at.floor, scales[at.grade][at.step]))
+      if is_promotion { pay.promotion = (before, at.rate) }
     }
 
-    pay.rates.push(if day < worker.hired { 0 } else { max(floor, scales[grade][step]) })
+    pay.rates.push(at.rate)
   }
 
   pay
 }
 
-data Modeled { worker: Worker, offer: Pay, current: Pay, staying: Pay, joined: Int }
+data Modeled { worker: Worker, offer: Pay, current: Pay?, staying: Pay, joined: Int }
 
 fn Modeled.new(case: Case, worker: Worker) -> Modeled {
+  // Only the offer promotes Pages, once they're Clerks.
+  is_promoted_page = worker.job.current_grade == 2 and worker.promoted is not none
   Modeled {
     worker,
     offer: case.pay(case.offer, worker),
-    current: case.pay(case.current, worker),
+    current: if is_promoted_page { none } else { case.pay(case.current, worker) },
     staying: case.pay(case.offer, Worker { ..worker, promoted: none }),
     joined: worker.promoted?.day else worker.hired,
   }
@@ -145,7 +211,10 @@ fn Modeled.traps(self, case: Case, colleagues: [Modeled]) -> Set<(Kind, Int?)> {
   for day in max(case.offer.first, @joined)..=case.offer.last {
     at = day - case.offer.first + 1
     if rates[at] < rates[at - 1] { kinds.add((:pay_cut, none)) }
-    if rates[at] < @current.rates[at] { kinds.add((:behind_current, none)) }
+    if @current is some(today) and rates[at] < today.rates[at] {
+      kinds.add((:behind_current, none))
+    }
+
     if rates[at] < @staying.rates[at] { kinds.add((:losing_promotion, none)) }
     if colleagues.any(other => other.joined <= day and @is_passed_by(other, at)) {
       kinds.add((:overtaking, none))
@@ -179,11 +248,12 @@ fn Modeled.is_passed_by(self, other: Modeled, at: Int) -> Bool {
 
 test "rates and traps match the model's" {
   set_time_limit(120s)
-  var rng = random.new(each(0..40))
+  var rng = random.new(each(0..200))
   case = Case(edit rng)
   deal = Bargain(case.current.file(), case.offer.file())
   promised = read_guarantees(case.promises.file(), deal)
-  subjects = rng.sample(Cohort { grade: each(0, 1), hours: 4000 }.subjects(deal), 60)
+  cohort = Cohort { grade: each(0, 1), hours: pick(edit rng, [4000, 2000]) }
+  subjects = rng.sample(cohort.subjects(deal), 60)
   modeled = subjects.map(subject => Modeled(case, subject.outlook.worker))
   passed = find_overtaking(deal, subjects)
   for index, subject in subjects {
@@ -191,7 +261,7 @@ test "rates and traps match the model's" {
     for at, rate in expected.offer.rates {
       day = case.offer.first - 1 + at
       expect (subject.outlook.offer.rate_on(day) else 0) == rate
-      expect (subject.outlook.current?.rate_on(day) else 0) == expected.current.rates[at]
+      expect (subject.outlook.current?.rate_on(day) else 0) == (expected.current?.rates[at] else 0)
     }
 
     found = find_losses(deal, subject)
@@ -212,7 +282,8 @@ test "bonuses change no finding" {
   current = case.current.file()
   offer = case.offer.file()
   plain = Bargain(current, offer)
-  sweetened = Bargain(current, "{offer}\nbonus 5000 on 2027-07-01\nbonus 9% on 2028-01-01")
+  signing = Date.from_day_number(case.offer.first)
+  sweetened = Bargain(current, "{offer}\nbonus 5000 on {signing}\nbonus 9% on 2028-03-01")
   promised = read_guarantees(case.promises.file(), plain)
   expect Audit(plain, promised) == Audit(sweetened, promised)
 }
