@@ -33,6 +33,8 @@
   Promotions are also tried on and around the worker's own steps. Wherever February 29 is tried as an
   anniversary, so is the 28th.
 - Time on today's top step counts toward the wait for a step that the offer adds.
+- In `follow`, someone below the top step is taken to have last stepped on the latest day that today's
+  rule gave a step, even if their service would have taken them higher.
 - The longest service that's tried is 15 years more than it takes to climb today's longest scale and
   sit out the longer of the two waits. No service is too long to count, so a wait of decades can give
   an example who was hired a lifetime ago.

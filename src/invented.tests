@@ -5,7 +5,7 @@ import time { Date }
 import ./fixtures { on }
 
 // Only the current terms have Pages.
-const grade_names: List<Text> = ["Clerk", "Lead", "Page"]
+pub const grade_names: List<Text> = ["Clerk", "Lead", "Page"]
 
 pub type Gain = tenths_of_percent(Int) | cents(Int)
 pub data Raise { day: Int, gain: Gain, only_clerks: Bool }

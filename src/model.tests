@@ -1,17 +1,21 @@
-// Compares the checker with a slow model, on generated offers. The model pays each sample worker a
-// day at a time, and tries every pair for overtaking. It shares no pay logic with the program.
-import random
+// Compares the checker with a slow model, on generated offers. The model pays each worker a day at
+// a time, and tries every pair for overtaking. It shares no pay logic with the program.
+import random { Rng }
 import time { Date }
 import ./audit { Audit }
-import ./bargain { Bargain }
+import ./bargain { Bargain, Job }
 import ./findings { Kind }
 import ./guarantees { read_guarantees }
-import ./invented { Case, Change, Gain, Rules, StepRule, pick }
+import ./invented { Case, Change, Gain, Rules, StepRule, grade_names, pick }
 import ./losses { find_losses }
 import ./overtaking { find_overtaking }
-import ./sample { Cohort }
+import ./member { Member }
+import ./sample { Cohort, Subject }
 import ./shortfalls { find_shortfalls }
-import ./workers { Worker }
+import ./workers { Promoted, Worker }
+
+// Each of today's scales has three steps.
+const top_step = 2
 
 fn rounded(numerator: Int, denominator: Int, direction: Str) -> Int {
   whole = numerator / denominator
@@ -111,12 +115,11 @@ fn StepRule.gives_step(self, wait: Wait, day: Int) -> Bool {
   day >= day_in(since.year + months / 12, months % 12 + 1, since.day)
 }
 
-// The days on which today's rule gave someone a step, before the offer.
-fn Case.past_steps(self, grade: Int, hired: Int, hours: Int) -> List<Int> {
+// The days before the offer on which today's rule gave a step, if the scale had no top.
+fn Case.past_steps(self, hired: Int, hours: Int) -> List<Int> {
   rule = @current.step_rule(hours)
   var days = List<Int>()
   for day in hired..@offer.first {
-    if days.size == @current.scales[grade].size - 1 { break }
     if rule.gives_step(Wait { began: hired, since: days.last() else hired }, day) { days.push(day) }
   }
 
@@ -136,7 +139,9 @@ fn Case.opening(self, rules: Rules, worker: Worker) -> Position {
   grade = worker.job.current_grade else panic("every job exists today")
   wait = Wait { began: worker.hired, since: worker.hired }
   if worker.step is some(step) {
-    since = @past_steps(grade, worker.hired, worker.hours).last() else worker.hired
+    var earned = @past_steps(worker.hired, worker.hours)
+    if step == top_step { earned.truncate(top_step) }
+    since = earned.last() else worker.hired
     rate = @current.scales_before(@offer.first)[grade][step]
     return Position { grade, step, rate, wait: Wait { ..wait, since } }
   }
@@ -246,14 +251,8 @@ fn Modeled.is_passed_by(self, other: Modeled, at: Int) -> Bool {
     and (lead > 0 or (lead == 0 and @joined <= other.joined))
 }
 
-test "rates and traps match the model's" {
-  set_time_limit(120s)
-  var rng = random.new(each(0..200))
-  case = Case(edit rng)
-  deal = Bargain(case.current.file(), case.offer.file())
+fn compare_with_model(case: Case, deal: Bargain, subjects: [Subject]) {
   promised = read_guarantees(case.promises.file(), deal)
-  cohort = Cohort { grade: each(0, 1), hours: pick(edit rng, [4000, 2000]) }
-  subjects = rng.sample(cohort.subjects(deal), 60)
   modeled = subjects.map(subject => Modeled(case, subject.outlook.worker))
   passed = find_overtaking(deal, subjects)
   for index, subject in subjects {
@@ -272,6 +271,109 @@ test "rates and traps match the model's" {
     expect found.all(
       finding => finding.clauses.has(finding.trap.root) and finding.paid < finding.due
     )
+  }
+}
+
+test "the sample's steps, rates and traps match the model's" {
+  set_time_limit(120s)
+  var rng = random.new(each(0..150))
+  case = Case(edit rng)
+  deal = Bargain(case.current.file(), case.offer.file())
+  cohort = Cohort { grade: each(0, 1), hours: pick(edit rng, [4000, 2000]) }
+  subjects = rng.sample(cohort.subjects(deal), 60)
+  compare_with_model(case, deal, subjects)
+  for worker in subjects.map(subject => subject.outlook.worker) {
+    if worker.step is some(step) {
+      expect step == min(case.past_steps(worker.hired, worker.hours).size, top_step)
+    }
+  }
+}
+
+// Someone who spends time in the offer's `grade`, with any hire date, step and day of promotion.
+fn Case.invent_worker(self, edit rng: Rng, grade: Int, hours: Int) -> Worker {
+  today = pick<Int>(edit rng, if grade == 0 { [0, 2, 2] } else { [0, 1, 2] })
+  hired = rng.between(@offer.first - 2500, @offer.last - 1)
+  promotion = Promoted { day: rng.between(max(hired + 1, @offer.first), @offer.last), grade }
+  Worker {
+    job: Job { current_grade: today, offer_grade: today % 2 },
+    step: if hired < @offer.first { rng.below(3) } else { none },
+    hired,
+    hours,
+    promoted: if today % 2 != grade { promotion } else { none },
+  }
+}
+
+test "rates and traps match the model's for workers who aren't in the sample" {
+  set_time_limit(120s)
+  var rng = random.new(each(1000..1150))
+  case = Case(edit rng)
+  deal = Bargain(case.current.file(), case.offer.file())
+  (grade, hours) = (each(0, 1), pick(edit rng, [4000, 2000]))
+  var subjects = List<Subject>()
+  for _ in 0..60 {
+    worker = case.invent_worker(edit rng, grade, hours)
+    if subjects.any(subject => subject.outlook.worker == worker) { continue }
+    staying = worker.promoted.map(_ => Frozen.of(Worker { ..worker, promoted: none }.outlook(deal)))
+    subjects.push(Subject { outlook: worker.outlook(deal), if_not_promoted: staying })
+  }
+
+  compare_with_model(case, deal, subjects)
+}
+
+// The base pay for each month of the offer in which they're employed.
+fn Case.monthly_pay(self, rules: Rules, worker: Worker) -> List<Int> {
+  rates = @pay(rules, worker).rates
+  var sums = Map<(Int, Int), Int>()
+  for day in max(worker.hired, @offer.first)..=@offer.last {
+    date = Date.from_day_number(day)
+    sums.get_or_insert((date.year, date.month), 0) += rates[day - @offer.first + 1]
+  }
+
+  // What a full-time rate is multiplied by to give a year's pay.
+  times = match rules.basis[..] {
+    "hourly" => 40 * 52
+    "monthly" => 12
+    else => 1
+  }
+
+  sums.map((month, sum) => {
+    days = time.days_in_month(month.0, month.1)
+    rounded(sum * times * worker.hours, 4000 * 12 * days, rules.rounding)
+  })
+}
+
+fn cents_in(cell: Str) -> Int {
+  cell.replace(",", "").replace(".", "").to_int() else panic("{cell} is an amount")
+}
+
+test "follow prints the model's pay for every month, whatever the bonuses" {
+  var rng = random.new(each(2000..2300))
+  case = Case(edit rng)
+  bonus = pick<Text>(edit rng, ["", "500", "500 prorated", "2%"])
+  sweetener = if bonus.is_empty() { Text("") } else { "\nbonus {bonus} on 2028-03-01" }
+  deal = Bargain(case.current.file(), case.offer.file() + sweetener)
+  worker = case.invent_worker(edit rng, rng.below(2), pick(edit rng, [4000, 2000]))
+  person = Member {
+    grade: grade_names[try worker.job.current_grade],
+    offered: false,
+    hired: Date.from_day_number(worker.hired),
+    step: worker.step.map(step => step + 1),
+    hours: member.WeeklyHours.read("{worker.hours / 100}"),
+    promoted: worker.promoted.map(promotion => Date.from_day_number(promotion.day)),
+    to: worker.promoted.map(_ => Text("Lead")),
+  }
+
+  var columns: List<List<Int>> = [case.monthly_pay(case.offer, worker)]
+  if Modeled(case, worker).current is not none {
+    columns.push(case.monthly_pay(case.current, worker))
+  }
+
+  rows = person.report(deal).lines().map(line => line.words().map(word => Text(word)))
+  months = rows.filter(row => row.first() is some(label) and label.size == 7 and label.has('-'))
+  totals = rows.first_where(row => row.first() == "Total") else panic("there's a total")
+  for index, expected in columns {
+    expect months.map(row => cents_in(row[1 + columns.size + index])) == expected
+    expect cents_in(totals[3 + index]) == expected.sum()
   }
 }
 
