@@ -30,8 +30,8 @@
 ## Other rules
 - Anniversaries, hires and promotions are tried on the first of each month, and on and either side of
   each date on which a term, raise, freeze, hiring rule or common step starts, or a freeze lifts.
-  Promotions are also tried on and around the worker's own steps. Wherever February 29 is tried as an
-  anniversary, so is the 28th.
+  Hires and promotions are tried on those dates in the offer's earlier years too, and promotions on and
+  around the worker's own steps. Wherever February 29 is tried as an anniversary, so is the 28th.
 - Time on today's top step counts toward the wait for a step that the offer adds.
 - In `follow`, someone below the top step is taken to have last stepped on the latest day that today's
   rule gave a step, even if their service would have taken them higher.

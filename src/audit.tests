@@ -65,6 +65,13 @@ test "a freeze lets someone who was hired a day later slip past" {
   expect passed.map(found => found.trap.grade) == [0, 1]
 }
 
+test "a short freeze is found in a new grade, where every anniversary is a new hire's" {
+  offer = fair_offer + "grade Chief: 30 31\nfreeze steps 2028-09-10 to 2028-09-12"
+  passed = examples(:overtaking, offer).filter(found => found.trap.grade == 2)
+  expect passed.map(found => (found.worker.hired, found.spell.period))
+    == [(on("2027-09-10"), between("2028-09-13", "2029-06-30"))]
+}
+
 test "overtaking that happens today is marked" {
   rule = "hire Lead at step 3"
   passed = examples(:overtaking, fair_offer + rule, current_terms + rule)

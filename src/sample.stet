@@ -40,11 +40,12 @@ pub fn cohorts(deal: Bargain) -> List<Cohort> {
 pub fn Cohort.subjects(self, deal: Bargain) -> List<Subject> {
   var all =
     unpromoted(deal, @grade, @hours).map(worker => Subject { outlook: worker.outlook(deal) })
+  days = sampled_days(deal)
   for rule in deal.offer.rules.promotions {
     if rule.value.new_grade != @grade { continue }
     for worker in unpromoted(deal, rule.value.old_grade, @hours) {
       staying = Frozen.of(worker.outlook(deal))
-      for day in promotion_days(deal, staying) {
+      for day in promotion_days(deal, days, staying) {
         promoted = Worker { ..worker, promoted: Promoted { day, grade: @grade } }
         all.push(Subject { outlook: promoted.outlook(deal), if_not_promoted: staying })
       }
@@ -130,16 +131,29 @@ fn anniversaries(deal: Bargain) -> List<YearlyDate> {
 }
 
 // A promotion is also tried on and around each of the worker's own steps.
-fn promotion_days(deal: Bargain, staying: Outlook) -> List<Day> {
+fn promotion_days(deal: Bargain, sampled: List<Day>, staying: Outlook) -> List<Day> {
   step_days = staying.offer.entries.filter(entry => entry.cause is :stepped).map(entry => entry.day)
-  days = calendar.sorted_once_each(sampled_days(deal) + with_neighbors(step_days))
+  days = calendar.sorted_once_each(sampled + with_neighbors(step_days))
   days.filter(day => day > staying.worker.hired and deal.period().has(day))
 }
 
 fn sampled_days(deal: Bargain) -> List<Day> {
   month_starts = deal.period().months().map(month => month.first)
   named = with_neighbors(named_days(deal, deal.current) + named_days(deal, deal.offer))
-  calendar.sorted_once_each(month_starts + named).filter(day => deal.period().has(day))
+    .filter(day => deal.period().has(day))
+  earlier = named.flat_map(day => in_earlier_years(day, deal.period().first))
+  calendar.sorted_once_each(month_starts + named + earlier)
+}
+
+// Someone who's hired or promoted on one of these has an anniversary on `day`.
+fn in_earlier_years(day: Day, first: Day) -> List<Day> {
+  anniversary = calendar.anniversary_of(day)
+  var days = List<Day>()
+  for year in calendar.to_date(first).year..calendar.to_date(day).year {
+    if anniversary.in_year(year) is some(earlier) and earlier >= first { days.push(earlier) }
+  }
+
+  days
 }
 
 fn named_days(deal: Bargain, agreement: Terms) -> List<Day> {
