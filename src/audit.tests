@@ -72,6 +72,24 @@ test "a short freeze is found in a new grade, where every anniversary is a new h
     == [(on("2027-09-10"), between("2028-09-13", "2029-06-30"))]
 }
 
+test "an earlier step date costs a year to the few whose wait ends between the two dates" {
+  current = current_terms.replace("anniversary", "July 20 after 6 months")
+  offer = fair_offer.replace("anniversary", "July 10 after 6 months")
+  behind = examples(
+    :behind_current,
+    offer.replace("2029-06-30", each("2029-06-30", "2027-07-31")),
+    current,
+  )
+  expect behind.map(found => found.trap.grade) == [0, 1]
+  expect behind.all(found => between("2027-01-11", "2027-01-20").has(found.worker.hired))
+}
+
+test "a wait that began on today's step date can let a newer hire overtake" {
+  current = current_terms.replace("anniversary", "March 10 after 6 months")
+  offer = fair_offer.replace("anniversary", "anniversary after 6 months")
+  expect examples(:overtaking, offer, current).map(found => found.trap.grade) == [0, 1]
+}
+
 test "overtaking that happens today is marked" {
   rule = "hire Lead at step 3"
   passed = examples(:overtaking, fair_offer + rule, current_terms + rule)

@@ -46,6 +46,14 @@ pub fn YearlyDate.in_year(self, year: Int) -> Day? {
   (try Date.of(year, @month, 1)).with_day(@day).day_number()
 }
 
+pub fn YearlyDate.in_leap_year(self) -> Day { @in_year(2000) else panic("the calendar has 2000") }
+
+// A day that the month lacks falls on its last.
+pub fn YearlyDate.plus_months(self, months: Int) -> YearlyDate {
+  month = (@month - 1 + months).floor_mod(12) + 1
+  anniversary_of(YearlyDate { month, day: @day }.in_leap_year())
+}
+
 pub fn YearlyDate.next_after(self, day: Day) -> Day? {
   year = to_date(day).year
   this_year = try @in_year(year)

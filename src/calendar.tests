@@ -11,3 +11,9 @@ test "a leap day's anniversary is February 28 in other years" {
   expect leap_day.next_after(on("2027-02-28")) == on("2028-02-29")
   expect leap_day.next_after(on("9999-03-01")) is none
 }
+
+test "a yearly date moves by months, in either direction" {
+  last_of_august = YearlyDate { month: 8, day: 31 }
+  expect last_of_august.plus_months(each(6, -6, 18)) == YearlyDate { month: 2, day: 29 }
+  expect last_of_august.plus_months(-8) == YearlyDate { month: 12, day: 31 }
+}

@@ -122,6 +122,11 @@ fn anniversaries(deal: Bargain) -> List<YearlyDate> {
   for day in sampled_days(deal) { _ = all.push_unique(calendar.anniversary_of(day)) }
   _ = all.push_unique(calendar.anniversary_of(deal.period().first - 1))
 
+  // These shaped the service of today's workers, even if the offer is too short to include them.
+  for day in with_neighbors(common_step_dates(deal).map(date => date.in_leap_year())) {
+    _ = all.push_unique(calendar.anniversary_of(day))
+  }
+
   // February 29 brings in hires on the 28th in common years, so they're tried in leap years too.
   if all.has(YearlyDate { month: 2, day: 29 }) {
     _ = all.push_unique(YearlyDate { month: 2, day: 28 })
@@ -139,7 +144,7 @@ fn promotion_days(deal: Bargain, sampled: List<Day>, staying: Outlook) -> List<D
 
 fn sampled_days(deal: Bargain) -> List<Day> {
   month_starts = deal.period().months().map(month => month.first)
-  named = with_neighbors(named_days(deal, deal.current) + named_days(deal, deal.offer))
+  named = with_neighbors(named_days(deal.current) + named_days(deal.offer) + common_step_days(deal))
     .filter(day => deal.period().has(day))
   earlier = named.flat_map(day => in_earlier_years(day, deal.period().first))
   calendar.sorted_once_each(month_starts + named + earlier)
@@ -156,14 +161,33 @@ fn in_earlier_years(day: Day, first: Day) -> List<Day> {
   days
 }
 
-fn named_days(deal: Bargain, agreement: Terms) -> List<Day> {
+fn named_days(agreement: Terms) -> List<Day> {
   rules = agreement.rules
   var days: List<Day> = [agreement.term.value.first]
   for grade in rules.grades { days.append(grade.raises.map(raise => raise.day)) }
   for freeze in rules.freezes { days.extend([freeze.value.first, freeze.value.last + 1]) }
   for rule in rules.hiring { days.push(rule.value.since) }
-  for rule in rules.step_rules {
+  days
+}
+
+// Each date on which everyone steps, and those a wait before and after it, which decide who has
+// waited long enough. A wait under one agreement may have begun with a step under the other.
+fn common_step_dates(deal: Bargain) -> List<YearlyDate> {
+  rules = deal.current.rules.step_rules + deal.offer.rules.step_rules
+  var dates = List<YearlyDate>()
+  for rule in rules {
     :fixed(date) = rule.value.schedule.timing else continue
+    for wait in rules.map(other => other.value.schedule.wait_months) {
+      for months in [0, -wait, wait] { _ = dates.push_unique(date.plus_months(months)) }
+    }
+  }
+
+  dates
+}
+
+fn common_step_days(deal: Bargain) -> List<Day> {
+  var days = List<Day>()
+  for date in common_step_dates(deal) {
     var after = deal.period().first - 1
     while date.next_after(after) is some(day) and deal.period().has(day) {
       days.push(day)
