@@ -30,7 +30,8 @@
 ## Other rules
 - Anniversaries, hires and promotions are tried on the first of each month, and on and either side of
   each date on which a term, raise, freeze, hiring rule or common step starts, or a freeze lifts. So
-  are the dates that are either agreement's wait before or after a common step.
+  are the dates that are either agreement's wait before or after a common step. With steps on the
+  first of the month, the offer's first two such days count as common steps.
   Hires and promotions are tried on those dates in the offer's earlier years too, and promotions on and
   around the worker's own steps. Wherever February 29 is tried as an anniversary, so is the 28th.
 - Time on today's top step counts toward the wait for a step that the offer adds.

@@ -90,6 +90,19 @@ test "a wait that began on today's step date can let a newer hire overtake" {
   expect examples(:overtaking, offer, current).map(found => found.trap.grade) == [0, 1]
 }
 
+test "a reset early in a month can put off a step that today falls later in that month" {
+  current = current_terms.replace("21.50 22.50 23.50", "21.51 22.66 23.83")
+    + "promote Clerk to Lead: next higher rate"
+  offer = fair_offer
+      .replace("2029-06-30", "2028-09-30")
+      .replace("anniversary", "first of month")
+      .replace("20.00 21.00 22.00", "21.00 22.00 23.00")
+      .replace("21.50 22.50 23.50", "23.00 24.00 26.00")
+    + "promote Clerk to Lead: same step, reset anniversary"
+  behind = examples(:behind_current, offer, current)
+  expect behind.map(found => (found.trap.grade, found.paid, found.due)) == [(1, 2300, 2383)]
+}
+
 test "overtaking that happens today is marked" {
   rule = "hire Lead at step 3"
   passed = examples(:overtaking, fair_offer + rule, current_terms + rule)

@@ -185,8 +185,18 @@ fn common_step_dates(deal: Bargain) -> List<YearlyDate> {
   dates
 }
 
+// Naming every first of the month would make the sample nine times as large. The first two put a
+// day at each end of one month, in the year that leaves most time for a trap to show.
+fn first_monthly_step_days(deal: Bargain) -> List<Day> {
+  rules = deal.current.rules.step_rules + deal.offer.rules.step_rules
+  if not rules.any(rule => rule.value.schedule.timing is :month_start) { return [] }
+  first = calendar.month_start_on_or_after(deal.period().first)
+  if first > deal.period().last { return [] }
+  [first, first + calendar.days_in_month_of(first)]
+}
+
 fn common_step_days(deal: Bargain) -> List<Day> {
-  var days = List<Day>()
+  var days = first_monthly_step_days(deal)
   for date in common_step_dates(deal) {
     var after = deal.period().first - 1
     while date.next_after(after) is some(day) and deal.period().has(day) {
