@@ -190,12 +190,16 @@ fn Change.wording(self) -> Text {
   text
 }
 
-fn StepRule.wording(self) -> Text {
+pub fn month_name(month: Int) -> Text {
   months = "January February March April May June July August September October November December"
+  months.words().list()[month - 1]
+}
+
+fn StepRule.wording(self) -> Text {
   timing: Text = match @timing {
     :anniversary => "anniversary"
     :first_of_month => "first of month"
-    :every_year(month, day) => "{months.words().list()[month - 1]} {day}"
+    :every_year(month, day) => "{month_name(month)} {day}"
   }
 
   "steps on {timing}" + if @wait_months > 0 { " after {@wait_months} months" } else { "" }

@@ -1,0 +1,187 @@
+// Compares the sample with a workforce that's hired and promoted on every day, on generated terms.
+// model.tests checks that a worker's traps are found. This checks that the right workers are tried.
+import random { Rng }
+import time { Date }
+import ./audit { Audit }
+import ./bargain { Bargain }
+import ./findings { Finding }
+import ./fixtures { on }
+import ./guarantees { Guarantee, read_guarantees }
+import ./invented { Case, month_name, pick }
+import ./losses { find_losses }
+import ./overtaking { find_overtaking }
+import ./sample { Cohort, Subject }
+import ./shortfalls { find_shortfalls }
+import ./workers { Promoted, Worker }
+
+// Long enough to climb three steps, two years apart, and then wait on the top one.
+const days_of_service = 6 * 366
+
+// Every worker with every day of promotion would be millions, so this many pairs are drawn.
+const promotions_drawn = 3000
+
+// Someone for each day of hire, on the step that today's rule gives them.
+fn hired_daily(deal: Bargain, grade: Int, hours: Int) -> List<Worker> {
+  start = deal.period().first
+  schedule = deal.current.rules.schedule_for(hours).value
+  var all = List<Worker>()
+  for job in deal.jobs_in(grade) {
+    for hired in start..=deal.period().last { all.push(Worker { job, step: none, hired, hours }) }
+    top = deal.current.rules.grades[job.current_grade else continue].top_step()
+    for hired in start - days_of_service..start {
+      all.push(Worker { job, step: schedule.steps_earned(hired, start, top).size, hired, hours })
+    }
+  }
+
+  all
+}
+
+fn workforce(edit rng: Rng, deal: Bargain, cohort: Cohort) -> List<Subject> {
+  var all = hired_daily(deal, cohort.grade, cohort.hours)
+    .map(worker => Subject { outlook: worker.outlook(deal) })
+  for rule in deal.offer.rules.promotions {
+    if rule.value.new_grade != cohort.grade { continue }
+    candidates = hired_daily(deal, rule.value.old_grade, cohort.hours)
+    for _ in 0..promotions_drawn {
+      worker = pick(edit rng, candidates)
+      day = rng.between(deal.period().first, deal.period().last)
+      if day <= worker.hired { continue }
+      promoted = Worker { ..worker, promoted: Promoted { day, grade: cohort.grade } }
+      all.push(Subject {
+        outlook: promoted.outlook(deal),
+        if_not_promoted: Frozen.of(worker.outlook(deal)),
+      })
+    }
+  }
+
+  all
+}
+
+fn findings_among(deal: Bargain, promised: [Guarantee], subjects: [Subject]) -> List<Finding> {
+  find_overtaking(deal, subjects) + subjects.flat_map(subject => {
+    find_losses(deal, subject)
+      + promised.flat_map(guarantee => find_shortfalls(deal, subject, guarantee))
+  })
+}
+
+data Files { current: Text, offer: Text, promises: Text }
+
+// Describes a trap that the full-time or the part-time workforce meets, and `check` doesn't report.
+fn Files.missed_trap(self, edit rng: Rng) -> Text? {
+  deal = Bargain(@current, @offer)
+  promised = read_guarantees(@promises, deal)
+  reported = Set.of(Audit(deal, promised).traps.map(trap => trap.example.trap))
+  hours = pick(edit rng, deal.offer.hours.value)
+  for grade in 0..deal.offer.rules.grades.size {
+    everyone = workforce(edit rng, deal, Cohort { grade, hours })
+    for found in findings_among(deal, promised, everyone) {
+      if reported.has(found.trap) { continue }
+      what = "{found.trap.kind.title}: {found.worker.describe(deal)}, {found.spell.period}"
+      return [what, @current, @offer, @promises].join("\n\n")
+    }
+  }
+
+  none
+}
+
+// A day of the offer in the middle of `month`, or of the month half a year on. Such dates fall
+// between the same two firsts of a month, and so leave the narrowest gaps for a trap to hide in.
+fn date_near(edit rng: Rng, month: Int) -> Date {
+  loop {
+    date = Date.from_day_number(rng.between(on("2027-07-01"), on("2028-12-31")))
+    if (date.month - month) % 6 == 0 and 8 <= date.day <= 22 { return date }
+  }
+}
+
+fn invent_timing(edit rng: Rng, month: Int) -> Text {
+  date = date_near(edit rng, month)
+  pick<Text>(edit rng, [
+    "anniversary",
+    "first of month",
+    "{month_name(month)} {date.day}",
+    "{month_name(date.month)} {date.day}",
+  ])
+}
+
+fn invent_wait(edit rng: Rng) -> Text {
+  months = pick(edit rng, [0, 0, 6, 6, 6, 12, 18])
+  if months == 0 { "" } else { "after {months} months" }
+}
+
+fn invent_promotion(edit rng: Rng) -> Text {
+  pick<Text>(edit rng, ["same step", "step 2", "next higher rate", "at least 5% more"])
+    + pick<Text>(edit rng, ["", ", reset anniversary"])
+}
+
+fn invent_event(edit rng: Rng, month: Int, grade: Str) -> Text {
+  date = date_near(edit rng, month)
+  pick<Text>(edit rng, [
+    "",
+    "freeze steps {date} to {date}",
+    "freeze steps {date} to {Date.from_day_number(date.day_number() + 5)}",
+    "raise 3% on {date}",
+    "raise 1.00 on {date} for {grade}",
+    "hire {grade} at step 2 from {date}",
+  ])
+}
+
+fn terms_with(term: Str, step_rule: Str, promotion: Str) -> Text {
+  """
+    term {term}
+    pay hourly
+    hours 40
+    round half up to 0.01
+    order raise, step, promotion
+    grade Clerk: 20 21 22
+    grade Lead: 22 23 24
+    steps on {step_rule}
+    promote Clerk to Lead: {promotion}
+    """
+}
+
+// An offer that changes little. In a bad one, a trap that many meet would hide those that few do.
+fn invent_close_call(edit rng: Rng) -> Files {
+  month = rng.between(1, 12)
+  var timing = invent_timing(edit rng, month), wait = invent_wait(edit rng)
+  var promotion = invent_promotion(edit rng)
+  current = terms_with("2025-07-01 to 2027-06-30", "{timing} {wait}", promotion)
+
+  if rng.below(3) > 0 { timing = invent_timing(edit rng, month) }
+  if rng.below(4) == 0 { wait = invent_wait(edit rng) }
+  if rng.below(3) == 0 { promotion = invent_promotion(edit rng) }
+  last = pick<Text>(edit rng, ["2028-12-31", "2029-01-15"])
+  offer = [
+    terms_with("2027-07-01 to {last}", "{timing} {wait}", promotion),
+    "grade Chief: 30 31 32",
+    "raise {pick<Text>(edit rng, ["0", "0", "0.60", "1.00"])} on 2027-07-01",
+    invent_event(edit rng, month, "Clerk"),
+    invent_event(edit rng, month, pick<Text>(edit rng, ["Lead", "Chief"])),
+  ]
+
+  promises = """
+    raise of at least 2% by {date_near(edit rng, month)}
+    minimum rate 20.50 from {date_near(edit rng, month)}
+    promotion gains at least 5%
+    """
+  Files { current, offer: offer.join("\n"), promises }
+}
+
+test "no day of hire or promotion meets a trap that isn't reported, in a close call" {
+  set_time_limit(120s)
+  var rng = random.new(each(0..80))
+  files = invent_close_call(edit rng)
+  expect files.missed_trap(edit rng) is none
+}
+
+test "no day of hire or promotion meets a trap that isn't reported, in the model's offers" {
+  set_time_limit(120s)
+  var rng = random.new(each(0..8))
+  case = Case(edit rng)
+  files = Files {
+    current: case.current.file(),
+    offer: case.offer.file(),
+    promises: case.promises.file(),
+  }
+
+  expect files.missed_trap(edit rng) is none
+}
