@@ -47,8 +47,14 @@ pub fn Career.entries_on(self, day: Day) -> List<Entry> {
 
 // The last day before anything more happens, or `limit` if that's sooner.
 pub fn Career.steady_until(self, day: Day, limit: Day) -> Day {
+  claim result <= limit and (limit < day or day <= result)
+  claim every entry in @entries { entry.day <= day or entry.day > result }
+
   var last = limit
-  for entry in @entries {
+  for done, entry in @entries {
+    invariant last <= limit and (limit < day or day <= last)
+    invariant every seen in @entries[..done] { seen.day <= day or seen.day > last }
+
     if day < entry.day <= last { last = entry.day - 1 }
   }
 

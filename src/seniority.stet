@@ -19,6 +19,14 @@ pub data Standing {
 pub data Passing { junior: Standing, senior: Standing }
 
 pub fn overtakes(junior: Standing, senior: Standing) -> Bool {
+  // It takes a newer hire on higher pay, who wasn't already paid more.
+  claim if result {
+    is_inversion(junior, senior)
+      and not (junior.rate_before is some(junior_before)
+        and senior.rate_before is some(senior_before)
+        and junior_before > senior_before)
+  }
+
   // A newer hire who goes from behind to ahead is never excused, nor is one who's hired ahead.
   claim if is_inversion(junior, senior) and senior.rate_before is some(senior_before) {
     result or (junior.rate_before is some(junior_before) and junior_before >= senior_before)

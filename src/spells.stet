@@ -20,11 +20,39 @@ pub fn gap_on(history: Career, benchmark: Benchmark, day: Day) -> Int? {
   (try benchmark.rate_on(day)) - (try history.rate_on(day))
 }
 
+pub spec fn is_below(history: Career, benchmark: Benchmark, day: Int) -> Bool {
+  paid = history.closing_rate(day) else return false
+  match benchmark {
+    :career(other) => other.closing_rate(day) is some(due) and paid < due
+    :old_rate(due) | :promised(due) => paid < due
+  }
+}
+
+pub spec fn covers(spells: [Spell], day: Int) -> Bool {
+  any spell in spells { spell.period.first <= day <= spell.period.last }
+}
+
 pub fn spells_below(history: Career, benchmark: Benchmark, within: Period) -> List<Spell> {
+  // The spells have every day of lower pay, and no other.
+  claim every day: Int {
+    covers(result, day)
+      == (within.first <= day <= within.last and is_below(history, benchmark, day))
+  }
+
   var found = List<Spell>(), day = within.first
   while day <= within.last {
+    invariant within.first <= day and (day <= within.last + 1 or day == within.first)
+    invariant every spell in found { spell.period.first <= spell.period.last }
+    invariant every past: Int {
+      covers(found, past) == (within.first <= past < day and is_below(history, benchmark, past))
+    }
+
     var last = history.steady_until(day, within.last)
     if benchmark is :career(other) { last = other.steady_until(day, last) }
+    prove every later in day..=last {
+      is_below(history, benchmark, later) == is_below(history, benchmark, day)
+    }
+
     if gap_on(history, benchmark, day) is some(gap) and gap > 0 {
       add_days(edit found, Period { first: day, last }, gap)
     }
@@ -36,6 +64,13 @@ pub fn spells_below(history: Career, benchmark: Benchmark, within: Period) -> Li
 }
 
 fn add_days(edit found: List<Spell>, period: Period, gap: Int) {
+  proved require period.first <= period.last
+  proved require every spell in found { spell.period.first <= spell.period.last }
+  claim every spell in found { spell.period.first <= spell.period.last }
+  claim every day: Int {
+    covers(found, day) == (covers(old found, day) or period.first <= day <= period.last)
+  }
+
   shortfall = i128(gap) * period.length()
   if edit found.last() is some(previous) and previous.period.last + 1 == period.first {
     previous.period.last = period.last
