@@ -1,7 +1,7 @@
 // Follows the whole sample through the offer, and gathers the traps.
 import parallel
 import ./bargain { Bargain, differ_only_in_bonuses }
-import ./findings { Tally, Trap }
+import ./findings { Tally, Trap, TrapId, lists }
 import ./guarantees { Guarantee }
 import ./losses { find_losses }
 import ./overtaking { find_overtaking }
@@ -25,10 +25,25 @@ fn audit_cohorts(deal: Bargain, promised: [Guarantee]) -> List<Audit> {
 }
 
 fn merged(parts: [Audit]) -> Audit {
+  claim every id: TrapId {
+    lists(result.traps, id) == any part in parts { lists(part.traps, id) }
+  }
+
   var tally = Tally(), careers = 0
-  for part in parts {
+  for done, part in parts {
+    invariant every id: TrapId {
+      tally.has(id) == any seen in parts[..done] { lists(seen.traps, id) }
+    }
+
     careers += part.careers
-    for trap in part.traps { tally.merge(trap) }
+    for at, trap in part.traps {
+      invariant every id: TrapId {
+        tally.has(id)
+          == (lists(part.traps[..at], id) or any seen in parts[..done] { lists(seen.traps, id) })
+      }
+
+      tally.merge(trap)
+    }
   }
 
   Audit { careers, traps: tally.sorted() }

@@ -33,10 +33,20 @@ pub data Finding {
 pub data Trap { example: Finding, careers: Int, clauses: Set<ClauseId> }
 
 pub type Tally { traps: Map<TrapId, Trap> = Map(), counted: Set<(TrapId, Worker)> = Set() }
+  claim every id, trap in @traps { trap.example.trap == id }
 
 pub fn Tally.new() -> Tally { Tally {} }
 
+pub spec fn Tally.has(self, id: TrapId) -> Bool { @traps.has(id) }
+
+pub spec fn lists(traps: [Trap], id: TrapId) -> Bool {
+  any trap in traps { trap.example.trap == id }
+}
+
 pub fn Tally.add(edit self, take finding: Finding) {
+  // No finding is dropped, and no trap is made up.
+  claim every id: TrapId { @has(id) == ((old self).has(id) or id == (old finding).trap) }
+
   is_first = not @counted.has((finding.trap, finding.worker))
   @counted.add((finding.trap, finding.worker))
   @merge(Trap { clauses: finding.clauses, careers: if is_first { 1 } else { 0 }, example: finding })
@@ -44,6 +54,10 @@ pub fn Tally.add(edit self, take finding: Finding) {
 
 // Adds what was found among other workers.
 pub fn Tally.merge(edit self, take trap: Trap) {
+  claim every id: TrapId {
+    @has(id) == ((old self).has(id) or id == (old trap).example.trap)
+  }
+
   id = trap.example.trap
   if edit @traps.get(id) is some(known) {
     known.careers += trap.careers
@@ -58,6 +72,8 @@ pub fn Tally.merge(edit self, take trap: Trap) {
 fn Finding.severity(self) -> (Bool, i128) { (not @happens_today, @spell.shortfall * @worker.hours) }
 
 pub fn Tally.sorted(self) -> List<Trap> {
+  claim every id: TrapId { lists(result, id) == @has(id) }
+
   @traps.values().sorted_by(trap => {
     id = trap.example.trap
     (Int(id.kind), trap.example.happens_today, id.grade, id.root.line_number)
