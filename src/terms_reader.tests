@@ -1,4 +1,6 @@
+import random
 import ./fixtures { on }
+import ./invented { Case }
 
 const plain = """
   term 2027-07-01 to 2029-06-30
@@ -97,4 +99,60 @@ test "career rules that make no sense are refused" {
   expect refusal("promote Lead to Lead: step 1\n{plain}")
     == "1: a promotion has to be to another grade"
   expect refusal("hire Lead at step 2\n{plain}") == `1: expected a step from 1 to 1, but found "2"`
+}
+
+test "a clause with a word that isn't known is refused, and says what would do" {
+  (old_words, new_words, message) = each(
+    ("hourly", "weekly", `2: expected hourly, monthly or yearly, but found "weekly"`),
+    ("half up", "nearest", `4: expected half up, half even, down or up, but found "nearest"`),
+    ("step,", "bonus,", `5: expected raise, step, promotion or move, but found "bonus"`),
+    ("Clerk:", "Clerk", "6: expected a name, and a colon after it"),
+    (
+      "anniversary",
+      "merit",
+      `8: expected "anniversary", "first of month" or a date such as "July 1", but found "merit"`,
+    ),
+    (
+      "anniversary",
+      "anniversary\npromote Clerk to Lead: step 1, on trial",
+      `9: expected "reset anniversary" or "protect pay", but found "on"`,
+    ),
+    ("2029-06-30", "2027-06-30", "1: the second date is before the first"),
+    ("grade", "# grade", `0: there's no "grade" clause`),
+    ("order", "order move,", "5: only the offer can move workers"),
+  )
+
+  expect refusal(plain.replace(old_words, new_words)) == message
+}
+
+test "a move can't come after a step or a promotion" {
+  order = each("raise, step, move, promotion", "promotion, move, raise, step")
+  expect read_terms(plain.replace("raise, step, promotion", order), :offer) fails Problem {
+    line_number: 5,
+    message: "move has to come before step and promotion",
+    ..,
+  }
+}
+
+test "a stray word anywhere in any clause is refused, on its own line" {
+  var rng = random.new(each(0..20))
+  case = Case(edit rng)
+  grades = read_terms(case.current.file(), :current).rules.grades
+  lines = "{case.offer.file()}\nbonus 500 prorated on 2028-03-01 for Lead".lines()
+  for index, line in lines {
+    words = line.words().list()
+    for at in 0..=words.size {
+      // A grade's name can have any words.
+      if words[0] == "grade" and at == 1 { continue }
+      damaged = "{words[..at].join(" ")} perhaps {words[at..].join(" ")}"
+      text = "{lines[..index].join("\n")}\n{damaged}\n{lines[index + 1..].join("\n")}"
+      refused_line = refused_line_of(text.trim_start(), grades)
+      expect refused_line == index + 1
+    }
+  }
+}
+
+fn refused_line_of(offer: Str, current_grades: [Grade]) -> Int? {
+  _ = read_terms(offer, :offer, current_grades) catch problem { return problem.line_number }
+  none
 }
