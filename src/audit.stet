@@ -31,10 +31,6 @@ fn merged(parts: [Audit]) -> Audit {
 
   var tally = Tally(), careers = 0
   for done, part in parts {
-    invariant every id: TrapId {
-      tally.has(id) == any seen in parts[..done] { lists(seen.traps, id) }
-    }
-
     careers += part.careers
     for at, trap in part.traps {
       invariant every id: TrapId {
@@ -70,10 +66,5 @@ pub proof fn bonuses_change_no_finding(a: Bargain, b: Bargain, promised: [Guaran
 
   claim if Audit(a, promised) returns plain {
     if Audit(b, promised) returns sweetened { identical(plain, sweetened) }
-  }
-
-  prove sample.cohorts(a) == sample.cohorts(b)
-  prove if audit_cohorts(a, promised) returns plain {
-    if audit_cohorts(b, promised) returns sweetened { identical(plain, sweetened) }
   }
 }

@@ -51,10 +51,7 @@ pub fn Career.steady_until(self, day: Day, limit: Day) -> Day {
   claim every entry in @entries { entry.day <= day or entry.day > result }
 
   var last = limit
-  for done, entry in @entries {
-    invariant last <= limit and (limit < day or day <= last)
-    invariant every seen in @entries[..done] { seen.day <= day or seen.day > last }
-
+  for entry in @entries {
     if day < entry.day <= last { last = entry.day - 1 }
   }
 

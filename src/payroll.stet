@@ -65,16 +65,6 @@ pub proof fn steady_salary_is_paid_exactly(
   require every day in month.first..=month.last { history.closing_rate(day) == rate }
 
   claim if base_pay(agreement, history, agreement.full_time(), month) returns pay { pay == rate }
-
-  steady_sum(history, month.first, month.last + 1, rate)
-}
-
-proof fn steady_sum(history: Career, first: Int, end: Int, rate: Rate) {
-  require first <= end, every day in first..end { history.closing_rate(day) == rate }
-  claim sum_of_rates(history, first, end) == (end - first) * rate
-  decreases end - first
-
-  if first < end { steady_sum(history, first, end - 1, rate) }
 }
 
 // No bonus is part of a month's base pay.

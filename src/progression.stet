@@ -139,9 +139,6 @@ fn Walk.apply_raises(edit self) {
   // Someone who arrives after today's raises joins a scale that already has them.
   if @raised_through < @today and not @career.entries.is_empty() {
     for raise in @rules.grades[@grade].raises {
-      invariant if (old self).has_reached(turn) { @has_reached(turn) }
-      invariant if (old self).pays_in_turn(turn) { @pays_in_turn(turn) }
-
       if raise.day == @today { @record(:raised, raise.clause, raise.scale[@step]) }
     }
   }

@@ -42,16 +42,12 @@ pub fn spells_below(history: Career, benchmark: Benchmark, within: Period) -> Li
   var found = List<Spell>(), day = within.first
   while day <= within.last {
     invariant within.first <= day and (day <= within.last + 1 or day == within.first)
-    invariant every spell in found { spell.period.first <= spell.period.last }
     invariant every past: Int {
       covers(found, past) == (within.first <= past < day and is_below(history, benchmark, past))
     }
 
     var last = history.steady_until(day, within.last)
     if benchmark is :career(other) { last = other.steady_until(day, last) }
-    prove every later in day..=last {
-      is_below(history, benchmark, later) == is_below(history, benchmark, day)
-    }
 
     if gap_on(history, benchmark, day) is some(gap) and gap > 0 {
       add_days(edit found, Period { first: day, last }, gap)
