@@ -5,7 +5,7 @@ import ./clauses { ClauseId }
 import ./money { Rate }
 import ./placement { Scale, Step }
 import ./steps { Schedule, StepClock }
-import ./terms { BaseRules, GradeId, Event, Hours, Order, Stated, Transfer }
+import ./terms { BaseRules, Event, GradeId, Hours, Order, Stated, Transfer }
 
 // Someone who's already employed, and the move that brings them under these rules.
 pub data Incumbent { step: Step, rate: Rate, clock: StepClock, move: Stated<Transfer> }
@@ -30,6 +30,7 @@ pub fn follow(rules: BaseRules, plan: Plan) -> Career {
     is_promoted(result.entries, promotion)
   }
 
+  // In the invariants, the day's four turns (0 to 3) are over.
   var walk = Walk(rules, plan)
   walk.apply_todays_events()
   while walk.next_eventful_day() is some(day) and day <= plan.period.last {
@@ -161,6 +162,15 @@ fn Walk.consider_step(edit self) {
 }
 
 fn Walk.transfer(edit self, cause: Cause, stated: Stated<Transfer>) {
+  // The step is chosen from the rate so far, on the scale with the raises that have had their turn.
+  claim (old @career).closing_rate(@today) is some(before)
+    and @step == stated.value.placement.new_step(
+      old @step,
+      before,
+      @rules.grades[stated.value.new_grade].scale_through(@raised_through),
+      @rules.rounding.value,
+    )
+
   rule = stated.value
   rate = @career.rate_on(@today) else panic("only someone who's employed changes grade")
   scale = @rules.grades[rule.new_grade].scale_on(@raised_through)
