@@ -104,7 +104,7 @@ fn invent_timing(edit rng: Rng, month: Int) -> Text {
 }
 
 fn invent_wait(edit rng: Rng) -> Text {
-  months = pick(edit rng, [0, 0, 6, 6, 6, 12, 18])
+  months = pick(edit rng, [0, 0, 4, 6, 6, 6, 12, 18])
   if months == 0 { "" } else { "after {months} months" }
 }
 

@@ -144,6 +144,10 @@ pub fn Case.new(edit rng: Rng) -> Case {
   // The current terms may still have raises to come when the offer replaces them.
   var current = invent_rules(edit rng, start - 730, start - 1 + 200 * rng.below(2), basis)
   current.raises.truncate(1)
+  if current.last >= start and rng.below(2) == 0 {
+    current.raises.push(Raise { day: start, gain: invent_gain(edit rng), only_clerks: false })
+  }
+
   current.scales.push([1900, 2000, 2150])
 
   var offer = invent_rules(edit rng, start, start + 457, basis)

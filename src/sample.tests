@@ -66,3 +66,20 @@ test "February 28 is tried in leap years, whenever February 29 is tried" {
   expect ["2024-02-29", "2025-02-28"].all(date => hires.has(on(date)))
   expect anniversaries(deal).has(calendar.anniversary_of(on("2024-02-28")))
 }
+
+test "anniversaries, hires and promotions are tried a wait before and after a common step" {
+  rule = "March 10 after 4 months"
+  promotion = "promote Clerk to Lead: step 1"
+  deal = if each(true, false) {
+    Bargain(current_terms.replace("anniversary", rule), fair_offer + promotion)
+  } else {
+    Bargain(current_terms, fair_offer.replace("anniversary", rule) + promotion)
+  }
+
+  all = Cohort { grade: 1, hours: 4000 }.subjects(deal).map(subject => subject.outlook.worker)
+  for date in ["07-09", "07-10", "07-11", "11-09", "11-10", "11-11"] {
+    expect all.any(worker => worker.hired == on("2026-{date}"))
+    expect all.any(worker => worker.hired == on("2027-{date}"))
+    expect all.any(worker => worker.promoted?.day == on("2028-{date}"))
+  }
+}
