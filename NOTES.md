@@ -26,14 +26,16 @@
 8. If I'm on the top step today and another top-step worker overtakes me, overtaking is reported in
    our grade, however long either of us has served, for the anniversaries that are tried.
 9. Every overtaking that's reported is one that `follow` shows for those two workers.
+10. If the new scale allows it, `next higher rate` pays me more, and `at least 4% more` gains me 4%.
 
 ## Other rules
 - Anniversaries, hires and promotions are tried on the first of each month, and on and either side of
-  each date on which a term, raise, freeze, hiring rule or common step starts, or a freeze lifts. So
-  are the dates that are either agreement's wait before or after a common step. With steps on the
-  first of the month, the offer's first two such days count as common steps.
-  Hires and promotions are tried on those dates in the offer's earlier years too, and promotions on and
-  around the worker's own steps. Wherever February 29 is tried as an anniversary, so is the 28th.
+  each date on which a term, raise, freeze, hiring rule or common step starts, or a freeze lifts. Hires
+  and promotions are tried on those dates in the offer's earlier years too.
+- The dates that are either agreement's wait before or after a common step are tried in the same way.
+  With steps on the first of the month, so are the offer's first two such days.
+- Promotions are also tried on and around the worker's own steps. Wherever February 29 is tried as an
+  anniversary, so is the 28th.
 - Time on today's top step counts toward the wait for a step that the offer adds.
 - In `follow`, someone below the top step is taken to have last stepped on the latest day that today's
   rule gave a step, even if their service would have taken them higher.

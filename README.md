@@ -80,21 +80,46 @@ A raise, a bonus or a guarantee can end with `for Clerk, Technician` to cover ju
 
 ## How far to trust it
 
-**Proved,** for every input:
-- Raising a rate gives the exact result, rounded in the stated direction to the stated unit. Rounding
-  to the cent never turns a raise into a cut.
-- `next higher rate`, `equal or higher rate` and `at least … more` never choose a lower rate, unless
-  the whole new scale is lower.
-- Given where workers stand on a day, one is only said to overtake another if they were hired later,
-  are paid more, and have the same grade and hours. The quick search finds everyone whom comparing all
-  pairs would find overtaken. Working out where they stand is only tested.
-- The rate that a promised increase calls for is less than a cent below the exact promise.
+**Proved,** for every input on which the program gives an answer. Each proof starts from the terms as
+they were read, and stops short of printing.
+- **Raises.** Raising a rate gives the exact result, rounded in the stated direction to the stated unit.
+  A raise does that to every step, on top of the raises before it. Rounding to the cent never turns a
+  raise into a cut.
+- **Monthly pay** is the exact pay for the month's days, rounded once to the cent in the stated
+  direction, whether pay is hourly, monthly or yearly. A steady full-time monthly salary is paid
+  exactly. Splitting the term into months, a month's length and the totals are only tested.
+- **A day's events** happen in the stated order. A step, a move or a promotion uses a scale that has
+  that day's raises only if raises come first, or the worker is hired that day. A promotion is never
+  left out. That no raise, step or move is left out is only tested. So is protected pay, apart from its
+  never being below the scale.
+- **Bonuses** change no base rate, no month's base pay and no finding. That reading a `bonus` line
+  changes nothing else in the terms, and the bonus's own amount, are only tested.
+- **Placement.** If any step of the new scale allows it, `next higher rate` pays strictly more, `equal
+  or higher rate` pays no less, and `at least … more` gains that much, to within less than a cent. None
+  of them passes over a step that would have done, though rounding up can make `at least` look higher.
+  `nearest rate` is the nearest. Placement by step number is only tested.
+- **Low pay.** Given a career and what it's compared with, the spells of lower pay have every such day
+  and no other. Grouping findings into traps drops none and invents none. Choosing what to compare, and
+  turning each spell into a finding, are only tested.
+- **Overtaking.** Given where workers stand on a day, one is only said to overtake another if they were
+  hired later, are paid more, weren't already paid more, and have the same grade and hours. The quick
+  search finds everyone whom comparing all pairs would find overtaken. Working out where they stand is
+  only tested.
+- **Promises.** The rate that a promised increase calls for is less than a cent below the exact promise.
 
-**Only tested:** reading the files, step dates, the order of a day's events, monthly pay, that bonuses
-change no finding, that every grade and step is sampled, finding the other traps, the verdicts, the
-choice of clauses, and that `follow` can show every sample worker. Rates and traps are also compared
-with a separate day-by-day model. That the sample stands for every length of service is tested against
-a workforce hired in every year since 1910.
+**Checked as it runs:** that amounts, percentages and hours are in range, and that the order names each
+event once.
+
+**Only tested,** besides those: reading the files, step dates, that every grade and step is sampled,
+the verdicts, the choice of clauses, that each trap is printed with its clauses and months, and that
+`follow` can show every sample worker. Three tests use generated agreements:
+- A separate day-by-day model gives the same daily rates, kinds of trap and monthly base pay, for sample
+  workers and for others. It draws every kind of step rule, rounding, raise, placement and guarantee of
+  an amount, with moves, waits, freezes and salaries. Its offers have two grades and last 15 months.
+- A workforce that's hired on every day, from six years before the offer to its end, and promoted on
+  days drawn from the whole term, meets no trap that isn't reported. That's evidence that the sampled
+  dates are enough, and not a proof. Its offers last up to 19 months.
+- The sample stands for every length of service in a workforce hired in every year since 1910.
 
 **Lengths of service.** Today's workers are on the step that today's rule would have taken them to from
 step 1. For each anniversary that's tried, there's one for every year of service below the top step.
@@ -105,7 +130,8 @@ is reported in that grade, however long either has served.
 
 **"Kept"** means that no sample career broke the guarantee. The sample leaves out:
 - anniversaries, hires and promotions on other days than the first of a month, or on and next to a date
-  that the agreements name (promotions are also tried around the worker's own steps)
+  that the agreements name or that follows from one, such as a wait before a common step (promotions
+  are also tried around the worker's own steps)
 - people whose step today doesn't match their service, as when they were hired above step 1, were
   promoted or lost a step to a freeze before the offer starts
 - a second promotion, a change of hours, and anything after the offer ends
