@@ -42,6 +42,8 @@ pub fn spells_below(history: Career, benchmark: Benchmark, within: Period) -> Li
   var found = List<Spell>(), day = within.first
   while day <= within.last {
     invariant within.first <= day and (day <= within.last + 1 or day == within.first)
+
+    // Neither rate changes from `day` to `last`, so one comparison settles all of those days.
     invariant every past: Int {
       covers(found, past) == (within.first <= past < day and is_below(history, benchmark, past))
     }
