@@ -114,3 +114,16 @@ test "passing someone with other hours, or in another grade, isn't overtaking" {
   slow = "steps on anniversary after 24 months for 20 hours"
   expect examples(:overtaking, fair_offer + slow, current_terms + slow).is_empty()
 }
+
+test "a freeze or a hiring rule before the offer lets newer hires overtake during it" {
+  past = each(
+    "freeze steps 2025-07-01 to 2027-06-30",
+    "freeze steps 2027-04-10 to 2027-04-10",
+    "hire Clerk at step 2 from 2027-01-01",
+  )
+
+  passed = examples(:overtaking, fair_offer, current_terms + past)
+  expect passed.any(found => {
+    found.trap.grade == 0 and found.clauses.any(id => id.source is :current and id.line_number == 9)
+  })
+}

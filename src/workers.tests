@@ -34,3 +34,21 @@ test "a promotion is compared with today's, through a renamed grade" {
   expect outlook.current?.rate_on(on("2028-01-01")) == 2350
   expect worker.outlook(Bargain(current_terms, offer)).current is none
 }
+
+// The first day on which the offer gives them a step, if each one takes two years.
+fn first_step(worker: Worker, current: Text) -> Day? {
+  rule = "anniversary after 24 months"
+  offer = fair_offer.replace("anniversary", rule).replace("22.00", "22.00 23.00")
+  deal = Bargain(current.replace("anniversary", rule), offer)
+  worker.outlook(deal).offer.entries.first_where(entry => entry.cause is :stepped)?.day
+}
+
+test "a step that was lost to a freeze doesn't restart the wait" {
+  current = current_terms + "freeze steps 2026-07-01 to 2027-06-30"
+  expect first_step(clerk(0, "2025-03-01"), current) == on("2028-03-01")
+}
+
+test "someone who was hired on the top step has been on it since then" {
+  current = current_terms.replace("2025-07-01", "2024-07-01") + "hire Clerk at step 3"
+  expect first_step(clerk(2, "2025-03-01"), current) == on("2028-03-01")
+}
