@@ -4,12 +4,14 @@ import random { Rng }
 import time { Date }
 import ./audit { Audit }
 import ./bargain { Bargain }
+import ./calendar { Period }
 import ./findings { Finding }
 import ./fixtures { on }
 import ./guarantees { Guarantee, read_guarantees }
 import ./invented { Case, month_name, pick }
 import ./losses { find_losses }
 import ./overtaking { find_overtaking }
+import ./progression { Plan }
 import ./sample { Cohort, Subject }
 import ./shortfalls { find_shortfalls }
 import ./workers { Promoted, Worker }
@@ -20,16 +22,22 @@ const days_of_service = 6 * 366
 // Every worker with every day of promotion would be millions, so this many pairs are drawn.
 const promotions_drawn = 3000
 
-// Someone for each day of hire, on the step that today's rule gives them.
+// Follows them from their first day, just as a new hire is followed through the offer.
+fn step_today(deal: Bargain, grade: Int, hired: Int, hours: Int) -> Int {
+  period = Period { first: hired, last: deal.period().first - 1 }
+  plan = Plan { period, arrival: :new_hire(grade), hours, promotion: none }
+  progression.follow(deal.current.rules, plan).position_on(period.last).step
+}
+
+// Someone for each day of hire, on the step that today's terms give them.
 fn hired_daily(deal: Bargain, grade: Int, hours: Int) -> List<Worker> {
   start = deal.period().first
-  schedule = deal.current.rules.schedule_for(hours).value
   var all = List<Worker>()
   for job in deal.jobs_in(grade) {
     for hired in start..=deal.period().last { all.push(Worker { job, step: none, hired, hours }) }
-    top = deal.current.rules.grades[job.current_grade else continue].top_step()
+    today = job.current_grade else continue
     for hired in start - days_of_service..start {
-      all.push(Worker { job, step: schedule.steps_earned(hired, start, top).size, hired, hours })
+      all.push(Worker { job, step: step_today(deal, today, hired, hours), hired, hours })
     }
   }
 
@@ -170,6 +178,27 @@ test "no day of hire or promotion meets a trap that isn't reported, in a close c
   set_time_limit(120s)
   var rng = random.new(each(0..80))
   files = invent_close_call(edit rng)
+  expect files.missed_trap(edit rng) is none
+}
+
+// A clause of the current terms that did its work before the offer starts.
+fn invent_past_event(edit rng: Rng) -> Text {
+  first = Date.from_day_number(rng.between(on("2025-07-01"), on("2027-06-30")))
+  last =
+    Date.from_day_number(min(first.day_number() + pick(edit rng, [0, 9, 400]), on("2027-06-30")))
+  pick<Text>(edit rng, [
+    "freeze steps {first} to {last}",
+    "freeze steps {first} to {last}",
+    "hire Clerk at step 2 from {first}",
+    "hire Lead at step 3 from {first}",
+  ])
+}
+
+test "no day of hire or promotion meets a trap that isn't reported, whatever happened before" {
+  set_time_limit(120s)
+  var rng = random.new(each(100..130))
+  var files = invent_close_call(edit rng)
+  files.current += "\n{invent_past_event(edit rng)}"
   expect files.missed_trap(edit rng) is none
 }
 

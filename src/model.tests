@@ -115,15 +115,28 @@ fn StepRule.gives_step(self, wait: Wait, day: Int) -> Bool {
   day >= day_in(since.year + months / 12, months % 12 + 1, since.day)
 }
 
+fn Rules.is_frozen(self, day: Int) -> Bool {
+  @freeze is some((first, last)) and first <= day <= last
+}
+
+fn Rules.first_step(self, grade: Int, hired: Int) -> Int {
+  if grade == 1 and hired >= @hiring_from { @hiring_step } else { 0 }
+}
+
 // The days before the offer on which today's rule gave a step, if the scale had no top.
 fn Case.past_steps(self, hired: Int, hours: Int) -> List<Int> {
   rule = @current.step_rule(hours)
   var days = List<Int>()
   for day in hired..@offer.first {
+    if @current.is_frozen(day) { continue }
     if rule.gives_step(Wait { began: hired, since: days.last() else hired }, day) { days.push(day) }
   }
 
   days
+}
+
+fn Case.step_today(self, grade: Int, hired: Int, hours: Int) -> Int {
+  min(@current.first_step(grade, hired) + @past_steps(hired, hours).size, top_step)
 }
 
 data Position { grade: Int, step: Int, rate: Int, wait: Wait, floor: Int = 0 }
@@ -140,13 +153,16 @@ fn Case.opening(self, rules: Rules, worker: Worker) -> Position {
   wait = Wait { began: worker.hired, since: worker.hired }
   if worker.step is some(step) {
     var earned = @past_steps(worker.hired, worker.hours)
-    if step == top_step { earned.truncate(top_step) }
+    if step == top_step {
+      earned.truncate(top_step - @current.first_step(grade, worker.hired))
+    }
+
     since = earned.last() else worker.hired
     rate = @current.scales_before(@offer.first)[grade][step]
     return Position { grade, step, rate, wait: Wait { ..wait, since } }
   }
 
-  step = if grade == 1 and worker.hired >= rules.hiring_from { rules.hiring_step } else { 0 }
+  step = rules.first_step(grade, worker.hired)
   Position { grade: grade % rules.scales.size, step, rate: 0, wait }
 }
 
@@ -162,7 +178,7 @@ fn Case.pay(self, rules: Rules, worker: Worker) -> Pay {
   var pay = Pay { rates: [at.rate] }
   var awaits_move = worker.step is not none and rules.order.has("move")
   for day in start..=@offer.last {
-    is_frozen = rules.freeze is some((first, last)) and first <= day <= last
+    is_frozen = rules.is_frozen(day)
     for event in rules.order {
       is_promotion = event == "promotion" and worker.promoted?.day == day
       if event == "raise" {
@@ -283,9 +299,13 @@ test "the sample's steps, rates and traps match the model's" {
   subjects = rng.sample(cohort.subjects(deal), 60)
   compare_with_model(case, deal, subjects)
   for worker in subjects.map(subject => subject.outlook.worker) {
-    if worker.step is some(step) {
-      expect step == min(case.past_steps(worker.hired, worker.hours).size, top_step)
-    }
+    step = worker.step else continue
+    grade = try worker.job.current_grade
+    if step == case.step_today(grade, worker.hired, worker.hours) { continue }
+
+    // Every step has to be tried, even one that today's hiring rule leaves empty.
+    expect step == case.past_steps(worker.hired, worker.hours).size
+    expect step < case.current.first_step(grade, worker.hired)
   }
 }
 
