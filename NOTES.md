@@ -8,7 +8,7 @@
   below what the current terms would have paid on that day.
 - **When does a promotion lose money?** Taken as: on any day it pays less than staying put would have,
   even if it pays more in the end.
-- **Who is on the top step today?** Taken as: those whom today's step rule took there from step 1.
+- **Who is on the top step today?** Taken as: those whom today's terms took there from their hire.
   `follow` also accepts someone who got there sooner, and they can overtake even when everyone steps
   on July 1. `check` doesn't try them, since such an offer is meant to pass.
 - **Does rounding apply to `at least 4% more`?** Taken as: the agreement's rounding can push up the
@@ -37,10 +37,12 @@
 - Promotions are also tried on and around the worker's own steps. Wherever February 29 is tried as an
   anniversary, so is the 28th.
 - Time on today's top step counts toward the wait for a step that the offer adds.
+- Today's freezes and hiring rules apply to the time before the offer, and anniversaries are tried
+  around their dates. A hiring rule with no date begins with its term, and earlier hires began on step 1.
 - In `follow`, someone below the top step is taken to have last stepped on the latest day that today's
-  rule gave a step, even if their service would have taken them higher.
-- The longest service that's tried is 15 years more than it takes to climb today's longest scale and
-  sit out the longer of the two waits. No service is too long to count, so a wait of decades can give
+  terms gave a step, even if their service would have taken them higher.
+- The longest service that's tried is 15 years more than it takes to climb today's longest scale,
+  with its freezes, and sit out the longer of the two waits. No service is too long to count, so a wait of decades can give
   an example who was hired a lifetime ago.
 - Findings with the same kind, grade and leading clause are one trap. Its example is the costliest
   that was examined, preferring one that the current terms wouldn't also give.

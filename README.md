@@ -121,8 +121,9 @@ the verdicts, the choice of clauses, that each trap is printed with its clauses 
   dates are enough, and not a proof. Its offers last up to 19 months.
 - The sample stands for every length of service in a workforce hired in every year since 1910.
 
-**Lengths of service.** Today's workers are on the step that today's rule would have taken them to from
-step 1. For each anniversary that's tried, there's one for every year of service below the top step.
+**Lengths of service.** Today's workers are on the step that today's terms would have taken them to,
+with their freezes and hiring rules. For each anniversary that's tried, there's one for every year of
+service below the top step. A step that a hiring rule leaves empty is tried too.
 On the top step, service matters until the wait for another step is over. So it's tried from those who
 have just arrived to well past that point, and where several years of service give the same pay, the
 newest and the longest-serving are followed. If one such top-step worker overtakes another, overtaking
@@ -132,8 +133,8 @@ is reported in that grade, however long either has served.
 - anniversaries, hires and promotions on other days than the first of a month, or on and next to a date
   that the agreements name or that follows from one, such as a wait before a common step (promotions
   are also tried around the worker's own steps)
-- people whose step today doesn't match their service, as when they were hired above step 1, were
-  promoted or lost a step to a freeze before the offer starts
+- people whose step today doesn't follow from the current terms, as when they were promoted before the
+  offer starts. If an older agreement froze steps, add its `freeze` line to the current terms
 - a second promotion, a change of hours, and anything after the offer ends
 
 `follow` can show a worker with any hire date and step. [NOTES.md](NOTES.md) has the finer rules.

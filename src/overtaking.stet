@@ -91,5 +91,17 @@ fn describe(deal: Bargain, senior: Subject, junior: Outlook, day: Day, root: Cla
   var finding = losses.finding(deal, senior, :overtaking, :career(junior.offer), spell)
   finding.trap.root = root
   finding.junior = junior.worker
+  finding.clauses.extend(earlier_causes(deal, senior.outlook.worker, junior.worker))
   finding
+}
+
+// The current clauses that closed the gap between the two before the offer started.
+fn earlier_causes(deal: Bargain, senior: Worker, junior: Worker) -> List<ClauseId> {
+  var causes: List<ClauseId> = if senior.step is none { [] } else { senior.past(deal).freezes }
+  if junior.step is not none and junior.job.current_grade is some(grade) {
+    start = deal.current.rules.starting_step(grade, junior.hired)
+    if start.value > 0 { causes.push(start.clause) }
+  }
+
+  causes
 }

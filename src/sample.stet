@@ -3,6 +3,7 @@
 import ./bargain { Bargain, Job }
 import ./calendar { Day, Period, YearlyDate }
 import ./career { Entry }
+import ./past { Past }
 import ./steps { StepClock }
 import ./terms { GradeId, Hours, Terms }
 import ./workers { Outlook, Promoted, Worker }
@@ -66,28 +67,33 @@ fn unpromoted(deal: Bargain, grade: GradeId, hours: Hours) -> List<Worker> {
   Set.of(all).keys()
 }
 
-// A worker for each year of service, on the step that today's rule would have taken them to. So on
-// the eve of the offer, nobody is on a higher step than a longer-serving colleague.
+// A worker for each year of service, on the step that today's terms would have taken them to.
 fn incumbents(deal: Bargain, job: Job, hours: Hours, anniversary: YearlyDate) -> List<Worker> {
-  grade = deal.current.rules.grades[job.current_grade else return []]
-  top = grade.top_step()
-  schedule = deal.current.rules.schedule_for(hours)
+  grade = job.current_grade else return []
+  rules = deal.current.rules
+  top = rules.grades[grade].top_step()
   start = deal.period().first
-  var climbing = List<Worker>(), at_top = List<Worker>()
+  var served = List<Worker>(), from_bottom = List<Worker>()
   for service in 0..=longest_service(deal, hours) {
     hired = anniversary.in_year(calendar.to_date(start).year - service) else break
     if hired >= start { continue }
-    step = schedule.value.steps_earned(hired, start, top).size
-    worker = Worker { job, step, hired, hours }
-    if step < top { climbing.push(worker) } else { at_top.push(worker) }
+    first_step = rules.starting_step(grade, hired).value
+    served.push(Worker { job, step: Past(deal, hired, hours, first_step, top).step, hired, hours })
+    from_bottom.push(Worker { job, step: Past(deal, hired, hours, 0, top).step, hired, hours })
   }
 
+  at_top = served.filter(worker => worker.step == top)
   if at_top.is_empty() {
-    fail schedule.clause.problem("nobody can have served long enough to reach the top step")
+    fail rules.schedule_for(hours).clause
+      .problem("nobody can have served long enough to reach the top step")
   }
 
-  groups = at_top.group_by(worker => prospects(deal, worker.opening_clock(deal, grade), hours))
-  climbing + groups.values().flat_map(alike => newest_and_oldest(alike))
+  // Every step is tried, even one that a hiring rule has left empty.
+  on_empty_steps = from_bottom.filter(worker => served.all(other => other.step != worker.step))
+  groups = at_top.group_by(worker => prospects(deal, worker.past(deal).clock, hours))
+  on_empty_steps
+    + served.filter(worker => worker.step != top)
+    + groups.values().flat_map(alike => newest_and_oldest(alike))
 }
 
 // Of workers who are paid alike, the newest overtakes anyone that the others do, and the
@@ -96,14 +102,24 @@ fn newest_and_oldest(alike: [Worker]) -> List<Worker> {
   if alike is [newest, .., oldest] { [newest, oldest] } else { copy alike }
 }
 
-// Enough years to climb today's longest scale and then sit out any wait, after which more service
-// changes nobody's pay. It's the same for every grade, since moves and promotions mix them.
+// Enough years to climb today's longest scale despite past freezes, and then sit out any wait,
+// after which more service changes nobody's pay. It's the same for every grade, since moves and
+// promotions mix them.
 fn longest_service(deal: Bargain, hours: Hours) -> Int {
   today = deal.current.rules.schedule_for(hours).value.years_per_step()
   offered = deal.offer.rules.schedule_for(hours).value.years_per_step()
   steps = deal.current.rules.grades.map(grade => grade.top_step()).max()
     else panic("the reader insists on a grade")
-  steps * today + max(today, offered) + spare_years
+  frozen = past_freezes(deal).sum(freeze => freeze.length().ceil_div(365))
+  steps * today + frozen + max(today, offered) + spare_years
+}
+
+// The parts of today's freezes that come before the offer.
+fn past_freezes(deal: Bargain) -> List<Period> {
+  eve = deal.period().first - 1
+  deal.current.rules.freezes
+    .map(freeze => Period { ..freeze.value, last: min(freeze.value.last, eve) })
+    .filter(freeze => freeze.first <= eve)
 }
 
 // All that service decides about the pay of someone on a given step, under either set of terms.
@@ -123,7 +139,10 @@ fn anniversaries(deal: Bargain) -> List<YearlyDate> {
   _ = all.push_unique(calendar.anniversary_of(deal.period().first - 1))
 
   // These shaped the service of today's workers, even if the offer is too short to include them.
-  for day in with_neighbors(common_step_dates(deal).map(date => date.in_leap_year())) {
+  past_days = past_freezes(deal).flat_map(freeze => [freeze.first, freeze.last + 1])
+    + deal.current.rules.hiring.map(rule => rule.value.since)
+  dates = common_step_dates(deal) + past_days.map(day => calendar.anniversary_of(day))
+  for day in with_neighbors(dates.map(date => date.in_leap_year())) {
     _ = all.push_unique(calendar.anniversary_of(day))
   }
 

@@ -5,6 +5,7 @@ import ./bargain { Bargain }
 import ./calendar { Day, Period, YearlyDate }
 import ./career { Career }
 import ./fixtures { on }
+import ./past { Past }
 import ./sample { Cohort }
 import ./workers { Promoted, Worker }
 
@@ -36,7 +37,7 @@ fn invent_terms(edit rng: random.Rng, term: Str, step_counts: [(Str, Int)]) -> T
 }
 
 // The offer may add steps, and merges Pages into Clerks, who have a scale of another length.
-fn invent_deal(edit rng: random.Rng) -> Bargain {
+fn invent_deal(edit rng: random.Rng, was_frozen: Bool) -> Bargain {
   (clerk, lead, page) = (1 + rng.below(3), 1 + rng.below(3), 1 + rng.below(6))
   current = invent_terms(edit rng, "2024-07-01 to 2027-06-30", [
     ("Clerk", clerk),
@@ -53,18 +54,19 @@ fn invent_deal(edit rng: random.Rng) -> Bargain {
     "freeze steps 2027-07-01 to 2028-02-28",
   ])
 
-  Bargain(current, "{offer}\nmove Page to Clerk: {placement}\n{event}")
+  freeze = pick(edit rng, ["2026-01-01 to 2026-12-31", "2005-03-15 to 2027-06-30"])
+  today = if was_frozen { "{current}\nfreeze steps {freeze}" } else { current }
+  Bargain(today, "{offer}\nmove Page to Clerk: {placement}\n{event}")
 }
 
-// Today's workers who spend time in the grade, each on the step that today's rule gives them.
+// Today's workers who spend time in the grade, each on the step that today's terms give them.
 fn workforce(deal: Bargain, grade: Int, anniversaries: Set<YearlyDate>) -> List<Worker> {
-  schedule = deal.current.rules.schedule_for(4000).value
   var all = List<Worker>()
   for anniversary in anniversaries {
     for year in 1910..=2027 {
       hired = anniversary.in_year(year) else panic("the calendar has this year")
       if hired >= start { continue }
-      earned = schedule.steps_earned(hired, start).size
+      earned = Past(deal, hired, 4000, 0, none).step
       for id, today in deal.current.rules.grades {
         step = min(earned, today.top_step())
         worker = Worker { job: deal.job_of(id), step, hired, hours: 4000 }
@@ -131,8 +133,9 @@ fn hires_by_pay(deal: Bargain, people: [Worker]) -> Map<Pay, Period> {
 
 test "no length of service has pay, or is overtaken, in a way that the sample lacks" {
   set_time_limit(120s)
-  var rng = random.new(each(0..40))
-  deal = invent_deal(edit rng)
+  seed = each(0..50)
+  var rng = random.new(seed)
+  deal = invent_deal(edit rng, was_frozen: seed >= 40)
   grade = each(0, 1)
   tried = Cohort { grade, hours: 4000 }.subjects(deal).map(subject => subject.outlook.worker)
   anniversaries = Set.of(tried.map(worker => calendar.anniversary_of(worker.hired)))

@@ -50,18 +50,3 @@ pub fn Schedule.first_step_in(self, clock: StepClock, period: Period) -> Day? {
 
 // Step dates come once a year, so the wait is rounded up.
 pub fn Schedule.years_per_step(self) -> Int { max(1, @wait_months.ceil_div(12)) }
-
-// The days on which a worker would have earned steps, stopping at the top if the scale has one.
-pub fn Schedule.steps_earned(self, hired: Day, before: Day, top: Int? = none) -> List<Day> {
-  var earned = List<Day>(), clock = clock_started_on(hired), day = hired
-  while earned.size != top and @next_date(clock, day) is some(due) and due < before {
-    if @has_waited(clock, due) {
-      earned.push(due)
-      clock.on_step_since = due
-    }
-
-    day = due
-  }
-
-  earned
-}

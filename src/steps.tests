@@ -1,7 +1,14 @@
 import ./fixtures { on }
 
 fn earned_before_2028(schedule: Schedule, hired: Text) -> List<Text> {
-  schedule.steps_earned(on(hired), on("2028-01-01")).map(day => "{calendar.to_date(day)}")
+  var earned = List<Text>(), clock = clock_started_on(on(hired))
+  period = Period { first: on(hired), last: on("2027-12-31") }
+  while schedule.first_step_in(clock, period) is some(day) {
+    earned.push("{calendar.to_date(day)}")
+    clock.on_step_since = day
+  }
+
+  earned
 }
 
 const july_first = Timing.fixed(YearlyDate { month: 7, day: 1 })

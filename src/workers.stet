@@ -2,10 +2,10 @@
 import ./bargain { Bargain, Job, differ_only_in_bonuses, same_step }
 import ./calendar { Day, Period }
 import ./career { Career }
+import ./past { Past }
 import ./placement { Step }
 import ./progression { Arrival, Incumbent, Plan, Promotion }
-import ./steps { StepClock }
-import ./terms { Grade, GradeId, Hours, Stated, Transfer }
+import ./terms { GradeId, Hours, Stated, Transfer }
 
 pub data Worker {
   job: Job,
@@ -69,15 +69,16 @@ fn Worker.plan(self, deal: Bargain, grade: GradeId, move: Stated<Transfer>?) -> 
 fn Worker.as_incumbent(self, deal: Bargain, step: Step, move: Stated<Transfer>) -> Incumbent {
   grade = deal.current.rules.grades[move.value.old_grade]
   rate = grade.scale_on(deal.period().first - 1)[step]
-  Incumbent { step, rate, clock: @opening_clock(deal, grade), move }
+  Incumbent { step, rate, clock: @past(deal).clock, move }
 }
 
-// Their wait for a step on the eve of the offer. `grade` is the one that they have today.
-pub fn Worker.opening_clock(self, deal: Bargain, grade: Grade) -> StepClock {
-  schedule = deal.current.rules.schedule_for(@hours).value
-  top = if @step == grade.top_step() { @step } else { none }
-  on_step_since = schedule.steps_earned(@hired, deal.period().first, top).last() else @hired
-  StepClock { anniversary: calendar.anniversary_of(@hired), on_step_since }
+// What today's terms did for them before the offer. Someone below the top step keeps the clock of a
+// worker who's still climbing, even if their service would have taken them to the top.
+pub fn Worker.past(self, deal: Bargain) -> Past {
+  grade = @job.current_grade else panic("an incumbent's job exists today")
+  top = deal.current.rules.grades[grade].top_step()
+  first_step = deal.current.rules.starting_step(grade, @hired).value
+  Past(deal, @hired, @hours, first_step, if @step == top { top } else { none })
 }
 
 // The part of the offer's term for which they're employed.
