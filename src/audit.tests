@@ -127,3 +127,12 @@ test "a freeze or a hiring rule before the offer lets newer hires overtake durin
     found.trap.grade == 0 and found.clauses.any(id => id.source is :current and id.line_number == 9)
   })
 }
+
+test "overtaking is found in the last weeks of an offer that runs for just over a year" {
+  rule = "promote Clerk to Lead: same step, reset anniversary"
+  offer = fair_offer.replace("2029-06-30", each("2028-07-22", "2028-07-31")) + rule
+  passed = examples(:overtaking, offer, current_terms + rule)
+
+  // One trap is the promotion's, and the other comes with the first step after it.
+  expect passed.map(found => found.trap.root.line_number) == [6, 9]
+}
