@@ -214,3 +214,21 @@ test "no day of hire or promotion meets a trap that isn't reported, in the model
 
   expect files.missed_trap(edit rng) is none
 }
+
+// With the same terms before and after, it's only the offer's length that decides what can show.
+test "no day of hire or promotion meets a trap that isn't reported, whenever the offer ends" {
+  set_time_limit(120s)
+  var rng = random.new(each(200..240))
+  first = on("2027-07-01") + pick(edit rng, [0, rng.below(366)])
+  last = first + pick(edit rng, [0, 366, 366]) + rng.below(40)
+  timing = pick<Text>(edit rng, ["anniversary", invent_timing(edit rng, rng.between(1, 12))])
+  (step_rule, promotion) = ("{timing} {invent_wait(edit rng)}", invent_promotion(edit rng))
+  term = "{Date.from_day_number(first)} to {Date.from_day_number(last)}"
+  files = Files {
+    current: terms_with("2025-07-01 to 2027-06-30", step_rule, promotion),
+    offer: terms_with(term, step_rule, promotion),
+    promises: "promotion gains at least 5%",
+  }
+
+  expect files.missed_trap(edit rng) is none
+}
