@@ -30,8 +30,8 @@
 
 ## Other rules
 - Anniversaries, hires and promotions are tried on the first of each month, and on and either side of
-  each date on which a term, raise, freeze, hiring rule or common step starts, or a freeze lifts. Hires
-  and promotions are tried on those dates in the offer's earlier years too.
+  each date on which a term, raise, freeze, hiring rule or common step starts, or a freeze lifts, and
+  on the offer's last day. Hires and promotions are tried on those dates in its earlier years too.
 - The dates that are either agreement's wait before or after a common step are tried in the same way.
   With steps on the first of the month, so are the offer's first two such days.
 - Promotions are also tried on and around the worker's own steps. Wherever February 29 is tried as an

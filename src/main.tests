@@ -87,7 +87,7 @@ test "a fair offer passes, and a promotion that it drops is named" with scenario
   scenarios.run(main, autostart: false, files: files.map(file => (file.0[..], file.1[..])), () => {
     expect run_command("check now offer") == CommandResult {
       stdout: """
-        Followed 244 sample careers from 2027-07-01 to 2027-10-31.
+        Followed 264 sample careers from 2027-07-01 to 2027-10-31.
         Not followed, since the offer has no such promotion:
           current [9] promote Clerk to Lead: step 1
 
@@ -105,11 +105,11 @@ test "a trap comes with its clauses and its months" with scenarios {
       result = run_command("check now offer")
       expect result.exit_code == 1
       expect result.stdout == """
-        Followed 284 sample careers from 2027-07-01 to 2027-10-31.
+        Followed 304 sample careers from 2027-07-01 to 2027-10-31.
 
         Found 1 trap:
               Trap     Grade  Clause  Careers
-          1.  Pay cut  Lead   [8]         134
+          1.  Pay cut  Lead   [8]         142
 
         Trap 1: Pay cut (Lead)
           Worker: Lead step 3, hired 2025-01-01, 40 hours a week

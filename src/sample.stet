@@ -163,8 +163,8 @@ fn promotion_days(deal: Bargain, sampled: List<Day>, staying: Outlook) -> List<D
 
 fn sampled_days(deal: Bargain) -> List<Day> {
   month_starts = deal.period().months().map(month => month.first)
-  named = with_neighbors(named_days(deal.current) + named_days(deal.offer) + common_step_days(deal))
-    .filter(day => deal.period().has(day))
+  edges = named_days(deal.current) + named_days(deal.offer) + common_step_days(deal)
+  named = with_neighbors(edges + [deal.period().last + 1]).filter(day => deal.period().has(day))
   earlier = named.flat_map(day => in_earlier_years(day, deal.period().first))
   calendar.sorted_once_each(month_starts + named + earlier)
 }
