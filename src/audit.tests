@@ -136,3 +136,12 @@ test "overtaking is found in the last weeks of an offer that runs for just over 
   // One trap is the promotion's, and the other comes with the first step after it.
   expect passed.map(found => found.trap.root.line_number) == [6, 9]
 }
+
+test "each of today's promotions is compared when the offer merges the grades that they lead to" {
+  (to_lead, to_chief) = ("promote Clerk to Lead: same step\n", "promote Clerk to Chief: step 1\n")
+  current = current_terms + "grade Chief: 23.50\n" + each(to_lead + to_chief, to_chief + to_lead)
+  offer = fair_offer + "move Chief to Lead: step 3\n[up] {to_lead}"
+  deal = Bargain(current, offer)
+  behind = examples(:behind_current, offer, current)
+  expect behind.any(found => deal.clause(found.trap.root).label == "up" and found.due == 2350)
+}
