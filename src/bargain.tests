@@ -1,3 +1,7 @@
+import random { Rng }
+import ./audit { Audit }
+import ./invented { pick }
+import ./sample
 import ./fixtures { current_terms, fair_offer }
 
 fn refusal(offer: Text) -> Text {
@@ -20,4 +24,66 @@ test "merged and new grades" {
   merged = Bargain(current_terms, fair_offer + "move Clerk to Lead: step 1")
   expect merged.jobs_in(0) == [Job { current_grade: none, offer_grade: 0 }]
   expect merged.jobs_in(1).filter_map(job => job.current_grade) == [0, 1]
+}
+
+const grade_names: List<Text> = ["Clerk", "Lead", "Chief"]
+
+// Three grades, with promotions between any of them.
+fn invent_lines(edit rng: Rng, agreement: Str) -> List<Text> {
+  var lines = "{agreement}grade Chief: 23 24 25".lines().map(line => Text(line))
+  for from in grade_names {
+    for to in grade_names {
+      if from == to or rng.below(4) == 0 { continue }
+      lines.push("promote {from} to {to}: step {rng.between(1, 3)}")
+    }
+  }
+
+  lines
+}
+
+// The offer moves each grade to any of them, so it often merges two.
+fn invent_merger(edit rng: Rng) -> (List<Text>, List<Text>) {
+  current = invent_lines(edit rng, current_terms)
+  var offer = invent_lines(edit rng, fair_offer.replace("2029-06-30", "2027-07-31"))
+  for name in grade_names {
+    offer.push("move {name} to {pick(edit rng, grade_names)}: same step")
+  }
+
+  (current, offer)
+}
+
+test "each of today's promotions is either followed or named as dropped" {
+  var rng = random.new(each(0..20))
+  (current, offer) = invent_merger(edit rng)
+  deal = Bargain(current.join("\n"), offer.join("\n"))
+  var followed = Set<ClauseId>()
+  for cohort in sample.cohorts(deal) {
+    for subject in cohort.subjects(deal) {
+      today = subject.outlook.current else continue
+      followed.extend(today.entries.map(entry => entry.clause))
+    }
+  }
+
+  for rule in deal.current.rules.promotions {
+    expect followed.has(rule.clause) != deal.dropped_promotions().has(rule.clause)
+  }
+}
+
+// Each trap's kind, grade and clause, with its number of careers and its cost.
+fn traps_in(current: [Text], offer: [Text]) -> Set<Text> {
+  deal = Bargain(current.join("\n"), offer.join("\n"))
+  Set.of(Audit(deal).traps.map(trap => {
+    id = trap.example.trap
+    place = "{deal.offer.rules.grades[id.grade].name}, {deal.clause(id.root).wording}"
+    "{id.kind.title}: {place}, {trap.careers}, {trap.example.spell.shortfall}"
+  }))
+}
+
+test "the order of the lines changes no trap" {
+  var rng = random.new(each(0..10))
+  var (current, offer) = invent_merger(edit rng)
+  before = traps_in(current, offer)
+  rng.shuffle(edit current)
+  rng.shuffle(edit offer)
+  expect traps_in(current, offer) == before
 }
