@@ -57,6 +57,8 @@
   the top, and a tie for `nearest rate` goes to the higher.
 - A job or a promotion that only the offer has isn't compared with the current terms. A promotion that
   only the current terms have is named in the report, and isn't followed.
+- A promotion into grades that the offer merges is compared with each of today's promotions to them, as
+  a career of its own. `follow` prints a table for each.
 - Raises, bonuses, hiring rules and guarantees have to be dated within their term. For a backdated
   offer, start the term on the backdated day. Back pay isn't worked out.
 - So that the arithmetic stays exact, an amount is at most a billion, and a percentage is from -100%

@@ -85,9 +85,10 @@ pub fn Bargain.offered_promotion(self, job: Job, target: GradeId) -> Stated<Tran
   })
 }
 
-// Today's rule for the promotion that would take this job to the offer's grade `target`.
-pub fn Bargain.current_promotion(self, job: Job, target: GradeId) -> Stated<Transfer>? {
-  @current.rules.promotions.first_where(rule => {
+// Today's rules for the promotions that would take this job to the offer's grade `target`. There
+// can be several, if the offer merges grades.
+pub fn Bargain.current_promotions(self, job: Job, target: GradeId) -> List<Stated<Transfer>> {
+  @current.rules.promotions.filter(rule => {
     rule.value.old_grade == job.current_grade
       and @job_of(rule.value.new_grade).offer_grade == target
   })

@@ -69,13 +69,15 @@ test "each of today's promotions is either followed or named as dropped" {
   }
 }
 
-// Each trap's kind, grade and clause, with its number of careers and its cost.
+// Each trap's kind, grade and clause, with its number of careers and its cost. Overtaking has no
+// fixed cost, since only the first of the newer hires who pass a worker is examined.
 fn traps_in(current: [Text], offer: [Text]) -> Set<Text> {
   deal = Bargain(current.join("\n"), offer.join("\n"))
   Set.of(Audit(deal).traps.map(trap => {
     id = trap.example.trap
     place = "{deal.offer.rules.grades[id.grade].name}, {deal.clause(id.root).wording}"
-    "{id.kind.title}: {place}, {trap.careers}, {trap.example.spell.shortfall}"
+    cost = if id.kind is :overtaking { 0 } else { trap.example.spell.shortfall }
+    "{id.kind.title}: {place}, {trap.careers}, {cost}"
   }))
 }
 

@@ -308,3 +308,23 @@ test "follow shows overtaking in a new grade that takes an old one's name" with 
     },
   )
 }
+
+test "follow compares a promotion with each of today's that it replaces" with scenarios {
+  with_offer(short_offer + "move Chief to Lead: step 3\npromote Clerk to Lead: step 1", () => {
+    scenarios.write_file(
+      "now",
+      current_terms + """
+        grade Chief: 23.50
+        promote Clerk to Lead: step 1
+        promote Clerk to Chief: step 1
+        """,
+    )
+    worker = "--grade Clerk --hired 2027-09-01 --promoted 2027-10-01 --to Lead"
+    printed = run_command("follow now offer {worker}").stdout
+    [_, as_lead, as_chief] = printed.split_text("New Clerk").list() else panic("it has two tables")
+    expect as_lead.contains("to Lead on 2027-10-01 (to Lead under the current terms)")
+    expect as_lead.contains("2027-10         21.50    21.50")
+    expect as_chief.contains("to Lead on 2027-10-01 (to Chief under the current terms)")
+    expect as_chief.contains("2027-10         21.50    23.50")
+  })
+}

@@ -24,22 +24,28 @@ pub Member is cli.Cli { grade as "--grade GRADE", to as "--to GRADE" }
 pub data BadMember { message: Text }
 
 pub fn Member.report(self, deal: Bargain) -> Text {
-  worker = @worker(deal)
+  @workers(deal).map(worker => compare(deal, worker)).join("\n")
+}
+
+fn compare(deal: Bargain, worker: Worker) -> Text {
   months = comparison.against_current_terms(deal, worker.outlook(deal))
   note = if months.columns.size == 1 { "The current terms have no such career.\n" } else { "" }
   "{worker.describe(deal)}\n{note}\n{months.render(deal, :every_month)}"
 }
 
-fn Member.worker(self, deal: Bargain) -> Worker {
+// There's more than one if their promotion takes the place of several of today's.
+fn Member.workers(self, deal: Bargain) -> List<Worker> {
   if @hired.day_number() > deal.period().last { fail bad("--hired is after the offer ends") }
   job = @job(deal)
-  Worker {
+  worker = Worker {
     job,
     step: @checked_step(deal, job),
     hired: @hired.day_number(),
     hours: @checked_hours(deal.offer),
-    promoted: @promotion(deal, job),
   }
+
+  promotion = @promotion(deal, job) else return [worker]
+  worker.promoted_on(deal, promotion.day, promotion.grade)
 }
 
 fn Member.job(self, deal: Bargain) -> Job {

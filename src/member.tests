@@ -13,9 +13,9 @@ fn options_for(description: Str) -> Text {
   "--grade {named}"
 }
 
-fn worker_named_by(deal: Bargain, options: Str) -> Worker? {
-  person = cli.parse<Member>("follow", options.words().list()) catch _ { return none }
-  person.worker(deal) catch _ { return none }
+fn workers_named_by(deal: Bargain, options: Str) -> List<Worker> {
+  person = cli.parse<Member>("follow", options.words().list()) catch _ { return [] }
+  person.workers(deal) catch _ { return [] }
 }
 
 test "follow can be asked about every sample worker, however the grades are moved" {
@@ -30,8 +30,8 @@ test "follow can be asked about every sample worker, however the grades are move
     for subject in cohort.subjects(deal) {
       worker = subject.outlook.worker
       options = options_for(worker.describe(deal))
-      expect worker_named_by(deal, options) == worker
-        or worker_named_by(deal, "{options} --offered") == worker
+      expect workers_named_by(deal, options) == [worker]
+        or workers_named_by(deal, "{options} --offered") == [worker]
     }
   }
 }

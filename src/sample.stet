@@ -6,7 +6,7 @@ import ./career { Entry }
 import ./past { Past }
 import ./steps { StepClock }
 import ./terms { GradeId, Hours, Terms }
-import ./workers { Outlook, Promoted, Worker }
+import ./workers { Outlook, Worker }
 
 // Among those whose waits are long over, every anniversary needs both an earlier and a later hire.
 // It can take 12 years to find two February 29s, and the rest allows for parts of a year.
@@ -47,8 +47,9 @@ pub fn Cohort.subjects(self, deal: Bargain) -> List<Subject> {
     for worker in unpromoted(deal, rule.value.old_grade, @hours) {
       staying = Frozen.of(worker.outlook(deal))
       for day in promotion_days(deal, days, staying) {
-        promoted = Worker { ..worker, promoted: Promoted { day, grade: @grade } }
-        all.push(Subject { outlook: promoted.outlook(deal), if_not_promoted: staying })
+        for promoted in worker.promoted_on(deal, day, @grade) {
+          all.push(Subject { outlook: promoted.outlook(deal), if_not_promoted: staying })
+        }
       }
     }
   }

@@ -15,13 +15,29 @@ pub data Worker {
   promoted: Promoted? = none,
 }
 
-// `grade` is one of the offer's.
-pub data Promoted { day: Day, grade: GradeId }
+pub data Promoted {
+  day: Day,
+  grade: GradeId,                  // one of the offer's
+  current_grade: GradeId? = none,  // the one that it would be today, if there's a choice
+}
 
 pub data Outlook {
   worker: Worker,
   offer: Career,
   current: Career?,  // none if the job or the promotion doesn't exist today
+}
+
+// The worker with this promotion, once for each of today's promotions that it takes the place of.
+pub fn Worker.promoted_on(self, deal: Bargain, day: Day, grade: GradeId) -> List<Worker> {
+  rules = deal.current_promotions(@job, grade)
+  if rules.size <= 1 {
+    return [Worker { ..self, promoted: Promoted { day, grade } }]
+  }
+
+  rules.map(rule => Worker {
+    ..self,
+    promoted: Promoted { day, grade, current_grade: rule.value.new_grade },
+  })
 }
 
 pub fn Worker.outlook(self, deal: Bargain) -> Outlook {
@@ -49,7 +65,10 @@ fn Worker.under_current_terms(self, deal: Bargain) -> Career? {
   grade = try @job.current_grade
   var plan = @plan(deal, grade, same_step(grade, grade, deal.current.rules.grades[grade].clause))
   if @promoted is some(promoted) {
-    rule = try deal.current_promotion(@job, promoted.grade)
+    rules = deal.current_promotions(@job, promoted.grade)
+    rule = try rules.first_where(
+      rule => promoted.current_grade is none or rule.value.new_grade == promoted.current_grade
+    )
     plan.promotion = Promotion { day: promoted.day, rule }
   }
 
@@ -103,6 +122,9 @@ pub fn Worker.describe(self, deal: Bargain) -> Text {
   if @promoted is some(promoted) {
     new_grade = deal.offer.rules.grades[promoted.grade].name
     text += ", promoted to {new_grade} on {calendar.to_date(promoted.day)}"
+    if promoted.current_grade is some(id) {
+      text += " (to {deal.current.rules.grades[id].name} under the current terms)"
+    }
   }
 
   text
