@@ -145,3 +145,17 @@ test "each of today's promotions is compared when the offer merges the grades th
   behind = examples(:behind_current, offer, current)
   expect behind.any(found => deal.clause(found.trap.root).label == "up" and found.due == 2350)
 }
+
+test "a raise is cited when it sets one scale below another" {
+  cut_first = fair_offer.replace("raise, step", "raise, move, step") + "raise -5% on 2027-07-01"
+  for_clerks = fair_offer + "raise 10% on 2027-07-01 for Clerk\npromote Clerk to Lead: same step"
+  found = examples(each(Kind.pay_cut, Kind.losing_promotion), for_clerks)
+    + examples(each(Kind.pay_cut, Kind.behind_current), cut_first)
+  expect found.size == 3 and found.all(trap => trap.clauses.any(id => id.line_number == 9))
+}
+
+test "rounding is cited when it turns a raise into a cut" {
+  offer = fair_offer.replace("half up to 0.01", "down to 1.00") + "raise 1% on 2027-10-01"
+  [cut] = examples(:pay_cut, offer) else panic("only Leads lose")
+  expect cut.clauses.any(id => id.line_number == 4)
+}
