@@ -1,5 +1,15 @@
+import random
 import ./bargain { Bargain, Job }
+import ./clauses { Clause }
+import ./findings { Finding }
 import ./fixtures { current_terms, fair_offer, on }
+import ./guarantees { read_guarantees }
+import ./invented { Case, pick }
+import ./losses { find_losses }
+import ./money
+import ./overtaking { find_overtaking }
+import ./sample { Cohort }
+import ./shortfalls { find_shortfalls }
 import ./workers { Promoted, Worker }
 
 // Why a Clerk on step 1 first falls behind the current terms.
@@ -41,4 +51,95 @@ test "the order is blamed when a promotion cancels that day's step" {
   spell = spells.spells_below(low, :career(high), deal.period())[0]
   rules = deal.offer.rules
   expect responsible(rules, low, 4000, :career(high), spell.period).has(rules.order.clause)
+}
+
+// How far the worker is behind on the spell's first day, under these terms.
+fn gap_under(deal: Bargain, found: Finding) -> Int {
+  day = found.spell.period.first
+  outlook = found.worker.outlook(deal)
+  due: Int? = match found.trap.kind {
+    :pay_cut => outlook.offer.rate_on(day - 1)
+    :behind_current => outlook.current?.rate_on(day)
+    :losing_promotion => Worker { ..found.worker, promoted: none }.outlook(deal).offer.rate_on(day)
+    :overtaking => found.junior?.outlook(deal).offer.rate_on(day)
+    :below_guarantee => found.due
+    :small_promotion => {
+      entries = outlook.offer.entries
+      at = entries.find_where(entry => entry.cause is :promoted) else panic("they're promoted")
+      return money.promised_rate(entries[at - 1].rate, :percent(40_000)) - entries[at].rate
+    }
+  }
+
+  (due else panic("it was compared on this day")) - outlook.offer.position_on(day).rate
+}
+
+// The offer with one line rewritten so that it does no harm.
+fn disarmed(offer: Text, clause: Clause) -> Text? {
+  var lines = offer.lines().map(line => Text(line))
+  lines[clause.id.line_number - 1] = match clause.wording.cut(' ').0 {
+    "raise" | "freeze" | "hire" => ""
+    "round" => "round half up to 0.01"
+    else => return none
+  }
+
+  lines.join("\n")
+}
+
+// A raise needn't be blamed if it lifted the worker's own scale, or is in both that are compared.
+fn is_innocent_raise(clause: Clause, found: Finding) -> Bool {
+  if not clause.wording.starts_with("raise") { return false }
+  is_for_all = not clause.wording.ends_with("for Clerk")
+  is_theirs = is_for_all or found.trap.grade == 0
+  if is_theirs and not clause.wording.starts_with("raise -") { return true }
+  day = found.spell.period.first
+  match found.trap.kind {
+    :overtaking => is_theirs
+    :losing_promotion | :small_promotion => is_for_all
+    :pay_cut if found.worker.promoted?.day == day => is_for_all
+    :pay_cut => not clause.wording.contains("{calendar.to_date(day)}")
+    :behind_current | :below_guarantee => false
+  }
+}
+
+// A raise, its rounding or a step that the newer hire lost may only tip someone onto another step
+// of a new grade. The placement is blamed for that.
+fn tips_placement(clause: Clause, found: Finding, deal: Bargain, without: Bargain) -> Bool {
+  day = found.spell.period.first
+  placed: List<Worker> = match clause.wording.cut(' ').0 {
+    "raise" | "round" => [found.worker, found.junior else Worker { ..found.worker, promoted: none }]
+    "freeze" if found.junior is some(junior) and junior.promoted is not none => [junior]
+    else => []
+  }
+
+  placed.any(worker => {
+    worker.outlook(deal).offer.position_on(day).step
+      != worker.outlook(without).offer.position_on(day).step
+  })
+}
+
+test "a clause is cited if the worker wouldn't be behind without it" {
+  set_time_limit(120s)
+  var rng = random.new(each(0..200))
+  case = Case(edit rng)
+  (current, offer) = (case.current.file(), case.offer.file())
+  deal = Bargain(current, offer)
+  promised = read_guarantees("minimum rate 21.00\npromotion gains at least 4%", deal)
+  cohort = Cohort { grade: rng.below(2), hours: pick(edit rng, [4000, 2000]) }
+  subjects = rng.sample(cohort.subjects(deal), 40)
+  findings = find_overtaking(deal, subjects) + subjects.flat_map(subject => {
+    find_losses(deal, subject)
+      + promised.flat_map(guarantee => find_shortfalls(deal, subject, guarantee))
+  })
+
+  for clause in deal.offer.clauses {
+    without = Bargain(current, disarmed(offer, clause) else continue)
+    for found in findings {
+      if gap_under(without, found) > 0 { continue }
+      if is_innocent_raise(clause, found) or tips_placement(clause, found, deal, without) {
+        continue
+      }
+
+      expect found.clauses.has(clause.id)
+    }
+  }
 }
