@@ -46,6 +46,9 @@
   an example who was hired a lifetime ago.
 - Findings with the same kind, grade and leading clause are one trap. Its example is the costliest
   that was examined, preferring one that the current terms wouldn't also give.
+- A raise is cited if it sets the worker's scale below the one that they're compared with, even before
+  they reach the grade. Rounding is cited if the gap is at most one unit for each raise. What only tips
+  a placement onto another step is left to the move or the promotion.
 - "Also under current terms" is said of the example. Such a trap still breaks a guarantee.
 - A guarantee that no sample career touches, such as one on promotions in an offer with none, is kept.
 - A promise that's missed by less than a cent is kept. The offer's own rounding excuses no more.

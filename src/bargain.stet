@@ -104,8 +104,12 @@ pub fn Bargain.dropped_promotions(self) -> List<ClauseId> {
   dropped.map(rule => rule.clause)
 }
 
+// The agreement that has this clause.
+pub fn Bargain.terms_of(self, id: ClauseId) -> read Terms {
+  if id.source is :current { @current } else { @offer }
+}
+
 pub fn Bargain.clause(self, id: ClauseId) -> read Clause {
-  agreement = if id.source is :current { @current } else { @offer }
-  agreement.clauses.first_where(clause => clause.id == id)
+  @terms_of(id).clauses.first_where(clause => clause.id == id)
     else panic("it's in one of the agreements")
 }

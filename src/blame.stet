@@ -1,19 +1,21 @@
 // Picks out the clauses that are responsible for a spell of low pay.
+import ./bargain { Bargain }
 import ./calendar { Day, Period }
 import ./career { Career, Entry }
 import ./clauses { ClauseId }
 import ./spells { Benchmark, gap_on }
 import ./terms { BaseRules, Hours }
 
-// `history` is a career under `rules` that's below the benchmark throughout `spell`.
+// `history` is a career under the offer that's below the benchmark throughout `spell`.
 pub fn responsible(
-  rules: BaseRules,
+  deal: Bargain,
   history: Career,
   hours: Hours,
   benchmark: Benchmark,
   spell: Period,
 ) -> Set<ClauseId> {
-  so_far = history.entries.filter(entry => entry.day <= spell.last)
+  rules = deal.offer.rules
+  so_far = history.entries_through(spell.last)
 
   // When a worker is waiting for what they're due, whatever ends the wait came late.
   late = history.entries_on(spell.last + 1)
@@ -34,7 +36,70 @@ pub fn responsible(
   involved = so_far + causes
   if lasting.any(entry => order_matters(rules, involved, entry)) { blamed.add(rules.order.clause) }
 
+  blamed.extend(unequal_raises(deal, history, benchmark, spell.first))
+  blamed.extend(roundings(deal, history, benchmark, spell.first))
   blamed
+}
+
+// What a raise added to one step of a scale.
+data Effect { clause: ClauseId, change: Int }
+
+// The raises since the offer's start that went into the scale's rate for this entry. Those that
+// came before the worker reached the grade aren't in their career.
+fn raises_in(deal: Bargain, entry: Entry) -> List<Effect> {
+  grade = deal.terms_of(entry.clause).rules.grades[entry.grade]
+  var effects = List<Effect>(), rate = grade.printed[entry.step]
+  for raise in grade.raises {
+    if raise.day > entry.day { break }
+    change = raise.scale[entry.step] - rate
+    if raise.day >= deal.period().first { effects.push(Effect { clause: raise.clause, change }) }
+    rate += change
+  }
+
+  effects
+}
+
+// The raises that set the worker's scale below the one that they're compared with.
+fn unequal_raises(
+  deal: Bargain,
+  history: Career,
+  benchmark: Benchmark,
+  day: Day,
+) -> List<ClauseId> {
+  own = history.entries_through(day)
+  compared = match benchmark {
+    :promised(_) => return own.flat_map(entry => raises_in(deal, entry)).map(raise => raise.clause)
+    :career(other) => other.entries_through(day)
+    :old_rate(_) => {
+      // Earlier raises only play a part in a cut if it comes with a new scale.
+      arrival = own.find_last_where(entry => entry.day == day and entry.cause is :moved | :promoted)
+      copy own[..arrival else return []]
+    }
+  }
+
+  cuts = raises_apart(deal, own, compared).filter(raise => raise.change <= 0)
+  gains = raises_apart(deal, compared, own).filter(raise => raise.change > 0)
+  (cuts + gains).map(raise => raise.clause)
+}
+
+// The raises behind any of `entries` that aren't in the scale that `others` end on.
+fn raises_apart(deal: Bargain, entries: [Entry], others: [Entry]) -> List<Effect> {
+  shared = others.last_items(1).flat_map(entry => raises_in(deal, entry))
+  entries
+    .flat_map(entry => raises_in(deal, entry))
+    .filter(raise => shared.all(other => other.clause != raise.clause))
+}
+
+// A raise can be rounded by up to one unit, so rounding is blamed for a gap that's no more than
+// that.
+fn roundings(deal: Bargain, history: Career, benchmark: Benchmark, day: Day) -> List<ClauseId> {
+  gap = gap_on(history, benchmark, day) else panic("a spell compares two rates")
+  var entries = history.entries_through(day)
+  if benchmark is :career(other) { entries.append(other.entries_through(day)) }
+  entries.filter_map(entry => {
+    rounding = deal.terms_of(entry.clause).rules.rounding
+    if gap <= rounding.value.unit * raises_in(deal, entry).size { rounding.clause } else { none }
+  })
 }
 
 // Whether a change of grade shares its day with a raise or a step.

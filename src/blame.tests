@@ -19,7 +19,7 @@ fn blamed(current: Text, offer: Text) -> List<Text> {
   outlook = Worker { job, step: 0, hired: on("2027-03-15"), hours: 4000 }.outlook(deal)
   today = outlook.current else panic("Clerks exist today")
   spell = spells.spells_below(outlook.offer, :career(today), deal.period())[0]
-  ids = responsible(deal.offer.rules, outlook.offer, 4000, :career(today), spell.period)
+  ids = responsible(deal, outlook.offer, 4000, :career(today), spell.period)
   ids.map(id => "{id.source.name} {deal.clause(id).label}").sorted()
 }
 
@@ -50,7 +50,7 @@ test "the order is blamed when a promotion cancels that day's step" {
   high = worker.outlook(deal).offer
   spell = spells.spells_below(low, :career(high), deal.period())[0]
   rules = deal.offer.rules
-  expect responsible(rules, low, 4000, :career(high), spell.period).has(rules.order.clause)
+  expect responsible(deal, low, 4000, :career(high), spell.period).has(rules.order.clause)
 }
 
 // How far the worker is behind on the spell's first day, under these terms.

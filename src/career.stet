@@ -45,6 +45,10 @@ pub fn Career.entries_on(self, day: Day) -> List<Entry> {
   @entries.filter(entry => entry.day == day)
 }
 
+pub fn Career.entries_through(self, day: Day) -> List<Entry> {
+  @entries.filter(entry => entry.day <= day)
+}
+
 // The last day before anything more happens, or `limit` if that's sooner.
 pub fn Career.steady_until(self, day: Day, limit: Day) -> Day {
   claim result <= limit and (limit < day or day <= result)

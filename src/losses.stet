@@ -29,7 +29,7 @@ pub fn finding(
     spell,
     paid: history.position_on(spell.period.first).rate,
     due: benchmark.rate_on(spell.period.first) else panic("a spell compares two rates"),
-    clauses: blame.responsible(deal.offer.rules, history, worker.hours, benchmark, spell.period),
+    clauses: blame.responsible(deal, history, worker.hours, benchmark, spell.period),
   }
 }
 
