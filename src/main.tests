@@ -328,3 +328,16 @@ test "follow compares a promotion with each of today's that it replaces" with sc
     expect as_chief.contains("2027-10         21.50    23.50")
   })
 }
+
+test "a table lists a day's events in the agreement's order" with scenarios {
+  offer = short_offer.replace("raise, step", "step, raise") + """
+    raise 1% on 2027-09-01
+    freeze steps 2027-08-31 to 2027-08-31
+    """
+  with_offer(offer, () => {
+    [_, overtaking, ..] = run_command("check now offer").stdout.split_text("\nTrap ").list()
+      else panic("there are traps")
+    events = overtaking.lines().filter_map(line => line.cut_text(" 2027-09-01 ").1)
+    expect events.last_items(2) == ["Junior: step 2 [steps]", "Both: raise [line 9]"]
+  })
+}
