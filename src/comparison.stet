@@ -91,21 +91,28 @@ fn Row.repeats(self, previous: Row) -> Bool {
   @changes.is_empty() and @rates == previous.rates and @pay == previous.pay
 }
 
-// What happens alike in both columns is listed once.
+// What happens alike in both columns is listed once, after all that comes before it in either.
 fn Comparison.changes(self, deal: Bargain, month: Period) -> List<Text> {
-  by_column = @columns.map(column => column.changes(@hours, month))
-  var lines = List<(Day, Text)>()
-  for index, column in @columns {
-    for change in by_column[index] {
-      is_shared = by_column.count(changes => changes.has(change)) > 1
-      if is_shared and index > 0 { continue }
-      who = if is_shared { "Both" } else { column.title }
-      label = deal.clause(change.clause).label
-      lines.push((change.day, "{who}: {change.description} [{label}]"))
+  var listed = List<(Text, Change)>()
+  var unlisted = List<(Text, Change)>()
+  for column in @columns[1..] {
+    unlisted.append(column.changes(@hours, month).map(change => (column.title, change)))
+  }
+
+  for change in @columns[0].changes(@hours, month) {
+    if unlisted.find_where(other => other.1 == change) is some(at) {
+      listed.extend(unlisted[..at])
+      unlisted.remove_range(0, at + 1)
+      listed.push(("Both", change))
+    } else {
+      listed.push((@columns[0].title, change))
     }
   }
 
-  lines.sorted_by(line => line.0).map(((day, text)) => "{calendar.to_date(day)} {text}")
+  (listed + unlisted).sorted_by(line => line.1.day).map(((who, change)) => {
+    label = deal.clause(change.clause).label
+    "{calendar.to_date(change.day)} {who}: {change.description} [{label}]"
+  })
 }
 
 fn Column.changes(self, hours: Hours, month: Period) -> List<Change> {
