@@ -1,7 +1,7 @@
 // The current terms and the offer side by side, and how their grades correspond.
 import ./calendar { Period }
 import ./clauses { Clause, ClauseId, Problem }
-import ./terms { Grade, GradeId, Stated, Terms, Transfer }
+import ./terms { BaseRules, Grade, GradeId, Stated, Terms, Transfer }
 import ./terms_reader { read_terms }
 
 pub type Bargain {
@@ -104,12 +104,13 @@ pub fn Bargain.dropped_promotions(self) -> List<ClauseId> {
   dropped.map(rule => rule.clause)
 }
 
-// The agreement that has this clause.
-pub fn Bargain.terms_of(self, id: ClauseId) -> read Terms {
-  if id.source is :current { @current } else { @offer }
+// The rules of the agreement that has this clause.
+pub fn Bargain.rules_of(self, id: ClauseId) -> read BaseRules {
+  if id.source is :current { @current.rules } else { @offer.rules }
 }
 
 pub fn Bargain.clause(self, id: ClauseId) -> read Clause {
-  @terms_of(id).clauses.first_where(clause => clause.id == id)
+  agreement = if id.source is :current { @current } else { @offer }
+  agreement.clauses.first_where(clause => clause.id == id)
     else panic("it's in one of the agreements")
 }

@@ -47,7 +47,7 @@ data Effect { clause: ClauseId, change: Int }
 // The raises since the offer's start that went into the scale's rate for this entry. Those that
 // came before the worker reached the grade aren't in their career.
 fn raises_in(deal: Bargain, entry: Entry) -> List<Effect> {
-  grade = deal.terms_of(entry.clause).rules.grades[entry.grade]
+  grade = deal.rules_of(entry.clause).grades[entry.grade]
   var effects = List<Effect>(), rate = grade.printed[entry.step]
   for raise in grade.raises {
     if raise.day > entry.day { break }
@@ -97,7 +97,7 @@ fn roundings(deal: Bargain, history: Career, benchmark: Benchmark, day: Day) -> 
   var entries = history.entries_through(day)
   if benchmark is :career(other) { entries.append(other.entries_through(day)) }
   entries.filter_map(entry => {
-    rounding = deal.terms_of(entry.clause).rules.rounding
+    rounding = deal.rules_of(entry.clause).rounding
     if gap <= rounding.value.unit * raises_in(deal, entry).size { rounding.clause } else { none }
   })
 }
