@@ -32,6 +32,11 @@ pub fn overtakes(junior: Standing, senior: Standing) -> Bool {
     result or (junior.rate_before is some(junior_before) and junior_before >= senior_before)
   }
 
+  // Nor is one who pulls ahead from equal pay, unless they were in the grade first.
+  claim if is_inversion(junior, senior) and senior.joined_grade <= junior.joined_grade {
+    result or junior.rate_before != senior.rate_before
+  }
+
   junior.rate > senior.rate
     and junior.hired > senior.hired
     and junior.grade == senior.grade
@@ -69,6 +74,13 @@ pub fn passings(standings: [Standing]) -> List<Passing> {
   // Only a newer hire on higher pay, in the same grade with the same hours, is reported.
   claim every passing in result { is_inversion(passing.junior, passing.senior) }
 
+  // Nobody is reported who wasn't overtaken today, by someone who's really there.
+  claim every passing in result {
+    overtakes(passing.junior, passing.senior)
+      and standings.has(passing.junior)
+      and standings.has(passing.senior)
+  }
+
   // Nobody who is overtaken is missed.
   claim every senior in standings { is_listed_if_passed(senior, standings, result) }
 
@@ -90,6 +102,8 @@ fn newest_of_each_kind(standings: [Standing]) -> List<Standing> {
   claim every standing in standings {
     any kept in result { stands_for(kept, standing) }
   }
+
+  claim every kept in result { standings.has(kept) }
 
   var newest = List<Standing>()
   for standing in standings {

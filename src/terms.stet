@@ -141,6 +141,11 @@ pub fn Grade.add_raise(
       and every step, rate in before { after[step] == money.increased(rate, increase, rounding) }
   }
 
+  // Nobody gets it early.
+  claim every earlier: Int {
+    earlier >= day or @scale_through(earlier) == (old self).scale_through(earlier)
+  }
+
   var scale = List<Rate>()
   for rate in @scale_on(day) {
     raised = Rate.of(money.increased(rate, increase, rounding))
