@@ -1,6 +1,20 @@
 # Notes
 
 ## Open questions about the spec
+- **Whose promotions does a guarantee `for Clerk` cover?** Taken as: those into Clerk. So `no losing
+  promotions for Clerk` is kept even if Clerks lose by becoming Leads. It could cover both directions.
+- **Should a career have a second promotion?** Taken as: no. So if only the offer has Leads, and
+  promotes Clerks to Lead step 2, a losing promotion from that step is missed unless a newly hired Lead
+  gets there within the term. Trying it would multiply the sample by the number of promotion dates.
+- **Should people who were promoted before the offer be tried?** Taken as: no, since the files don't say
+  when they were. A long-serving Lead on step 1 can be overtaken under almost any anniversary rule, so
+  trying them would break `no overtaking` for most offers.
+- **When did a current `hire` line with no date begin?** Taken as: with its term, so earlier hires began
+  on step 1, and those hired just after can overtake them. It could be taken to have always applied.
+- **Should a freeze that's wholly outside the offer's term be refused?** Taken as: no. It has no effect,
+  so a mistyped year hides the freeze. A raise that's dated outside the term is refused.
+- **Should a very long offer be refused?** Taken as: no limit. examples/ with a 30-year term takes
+  about 750 MB, which grows with the term, so an end date such as 9999-12-31 can't be checked.
 - **What is overtaking?** Taken as: a later hire starts to be paid more than an earlier one, on a day
   when they share a grade and hours. Someone who was already paid more hasn't overtaken anyone, and
   nor has someone who was in the grade first and pulls ahead from equal pay.
@@ -38,18 +52,19 @@
   anniversary, so is the 28th.
 - Time on today's top step counts toward the wait for a step that the offer adds.
 - Today's freezes and hiring rules apply to the time before the offer, and anniversaries are tried
-  around their dates. A hiring rule with no date begins with its term, and earlier hires began on step 1.
+  around their dates.
 - In `follow`, someone below the top step is taken to have last stepped on the latest day that today's
   terms gave a step, even if their service would have taken them higher.
 - The longest service that's tried is 15 years more than it takes to climb today's longest scale,
-  with its freezes, and sit out the longer of the two waits. No service is too long to count, so a wait of decades can give
-  an example who was hired a lifetime ago.
+  with its freezes, and sit out the longer of the two waits. No service is too long to count, so a wait
+  of decades can give an example who was hired a lifetime ago.
 - Findings with the same kind, grade and leading clause are one trap. Its example is the costliest
   that was examined, preferring one that the current terms wouldn't also give.
 - A raise is cited if it sets the worker's scale below the one that they're compared with, even before
   they reach the grade. Rounding is cited if the gap is at most one unit for each raise. What only tips
   a placement onto another step is left to the move or the promotion.
-- "Also under current terms" is said of the example. Such a trap still breaks a guarantee.
+- "Also under current terms" is said of the example, if those terms give them that kind of trap on any
+  day. Such a trap still breaks a guarantee.
 - A guarantee that no sample career touches, such as one on promotions in an offer with none, is kept.
 - A promise that's missed by less than a cent is kept. The offer's own rounding excuses no more.
 - A day is paid at the rate that it ends with. A month is a twelfth of a 52-week year, shared equally
@@ -64,5 +79,6 @@
   a career of its own. `follow` prints a table for each.
 - Raises, bonuses, hiring rules and guarantees have to be dated within their term. For a backdated
   offer, start the term on the backdated day. Back pay isn't worked out.
+- Any space separates two amounts, even a no-break one, so `52 500` is read as two steps.
 - So that the arithmetic stays exact, an amount is at most a billion, and a percentage is from -100%
   to 100,000% with up to four decimal places.

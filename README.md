@@ -76,15 +76,17 @@ The guarantees go in a file of their own:
 | `minimum rate 20.00 from 2028-01-01` | The date is optional. |
 | `promotion gains at least 4%` | Or an amount. Another raise or step on that day doesn't count. |
 
-A raise, a bonus or a guarantee can end with `for Clerk, Technician` to cover just those grades.
+A raise, a bonus or a guarantee can end with `for Clerk, Technician` to cover just those grades. A
+promotion counts toward the grade that it leads to, so one from Clerk to Technician is covered by
+`for Technician`, and not by `for Clerk`.
 
 ## How far to trust it
 
 **Proved,** for every input on which the program gives an answer. Each proof starts from the terms as
 they were read, and stops short of printing.
 - **Raises.** Raising a rate gives the exact result, rounded in the stated direction to the stated unit.
-  A raise does that to every step, on top of the raises before it. Rounding to the cent never turns a
-  raise into a cut.
+  A raise does that to every step, on top of the raises before it, and changes no earlier day's scale.
+  Rounding to the cent never turns a raise into a cut.
 - **Monthly pay** is the exact pay for the month's days, rounded once to the cent in the stated
   direction, whether pay is hourly, monthly or yearly. A steady full-time monthly salary is paid
   exactly. Splitting the term into months, a month's length and the totals are only tested.
@@ -102,9 +104,10 @@ they were read, and stops short of printing.
   and no other. Grouping findings into traps drops none and invents none. Choosing what to compare, and
   turning each spell into a finding, are only tested.
 - **Overtaking.** Given where workers stand on a day, one is only said to overtake another if they were
-  hired later, are paid more, weren't already paid more, and have the same grade and hours. The quick
-  search finds everyone whom comparing all pairs would find overtaken. Working out where they stand is
-  only tested.
+  hired later, are paid more, weren't already paid more, and have the same grade and hours. Passing
+  from behind always counts, and so does passing from equal pay, unless the newer hire was in the grade
+  first. The quick search finds everyone whom comparing all pairs would find overtaken. Working out
+  where they stand is only tested.
 - **Promises.** The rate that a promised increase calls for is less than a cent below the exact promise.
 
 **Checked as it runs:** that amounts, percentages and hours are in range, and that the order names each
@@ -112,14 +115,19 @@ event once.
 
 **Only tested,** besides those: reading the files, step dates, that every grade and step is sampled,
 the verdicts, the choice of clauses, that each trap is printed with its clauses and months, and that
-`follow` can show every sample worker. Three tests use generated agreements:
+`follow` can show every sample worker. The main tests use generated agreements:
 - A separate day-by-day model gives the same daily rates, kinds of trap and monthly base pay, for sample
   workers and for others. It draws every kind of step rule, rounding, raise, placement and guarantee of
   an amount, with moves, waits, freezes and salaries. Its offers have two grades and last 15 months.
 - A workforce that's hired on every day, from six years before the offer to its end, and promoted on
   days drawn from the whole term, meets no trap that isn't reported. That's evidence that the sampled
-  dates are enough, and not a proof. Its offers last up to 19 months.
+  dates are enough, and not a proof. Its offers last up to 19 months, and some follow a freeze or a
+  hiring rule in the current terms.
 - The sample stands for every length of service in a workforce hired in every year since 1910.
+- If a worker wouldn't be behind without one of the offer's raises, freezes or hiring rules, or its
+  rounding, that clause is cited. This leaves out raises that helped them or are in both scales, and
+  what only tips a placement onto another step.
+- Each of today's promotions is followed or named as dropped, however the offer merges grades.
 
 **Lengths of service.** Today's workers are on the step that today's terms would have taken them to,
 with their freezes and hiring rules. For each anniversary that's tried, there's one for every year of
