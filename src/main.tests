@@ -341,3 +341,63 @@ test "a table lists a day's events in the agreement's order" with scenarios {
     expect events.last_items(2) == ["Junior: step 2 [steps]", "Both: raise [line 9]"]
   })
 }
+
+// `check` on terms that the offer only renews, with these promises.
+fn check_renewal(clauses: Str, promises: Str) -> CommandResult {
+  shared = "pay hourly\nhours 40\nround half up to 0.01\norder raise, step, promotion\n{clauses}"
+  scenarios.write_file("now", "term 2024-07-01 to 2027-06-30\n{shared}")
+  scenarios.write_file("offer", "term 2027-07-01 to 2030-06-30\n{shared}")
+  scenarios.write_file("promises", promises)
+  run_command("check now offer promises")
+}
+
+const ladder = """
+  grade Aide: 17.00 18.00 19.00
+  grade Clerk: 20.00 21.00 22.00
+  grade Lead: 21.00 22.00 23.00
+  steps on July 1
+  promote Aide to Clerk: same step
+  promote Clerk to Lead: same step
+  """
+
+test "a promised gain covers promotions out of the grade, and none between others" with scenarios {
+  scenarios.run(main, autostart: false, () => {
+    clerks = check_renewal(ladder, "promotion gains at least 10% for Clerk")
+    expect clerks.exit_code == 1
+    expect clerks.stdout.contains("""
+        BROKEN  [line 1] promotion gains at least 10% for Clerk  see trap 1
+
+      Trap 1: Promotion gains too little (Lead)
+        Breaks guarantee [line 1] promotion gains at least 10% for Clerk
+      """)
+
+    aides = check_renewal(ladder, "promotion gains at least 10% for Aide")
+    expect aides.exit_code == 0
+    expect aides.stdout.contains("kept  [line 1] promotion gains at least 10% for Aide")
+  })
+}
+
+test "a losing promotion breaks the promise to the grades at both of its ends" with scenarios {
+  scenarios.run(main, autostart: false, () => {
+    result = check_renewal(ladder.replace("Lead: same step", "Lead: step 1"), """
+      no losing promotions for Aide
+      no losing promotions for Clerk
+      no losing promotions for Lead
+      no pay cuts for Clerk
+      no pay cuts for Lead
+      """)
+    expect result.stdout.contains("""
+      Guarantees, in the sample careers:
+        kept    [line 1] no losing promotions for Aide
+        BROKEN  [line 2] no losing promotions for Clerk  see trap 2
+        BROKEN  [line 3] no losing promotions for Lead   see trap 2
+        kept    [line 4] no pay cuts for Clerk
+        BROKEN  [line 5] no pay cuts for Lead            see trap 1
+      """)
+    expect result.stdout.contains("""
+      Trap 2: Promotion loses money (Lead)
+        Breaks guarantee [line 2] no losing promotions for Clerk
+        Breaks guarantee [line 3] no losing promotions for Lead
+      """)
+  })
+}
