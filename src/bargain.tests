@@ -1,6 +1,6 @@
-import random { Rng }
+import random
 import ./audit { Audit }
-import ./invented { pick }
+import ./invented { invent_merger }
 import ./sample
 import ./fixtures { current_terms, fair_offer }
 
@@ -24,32 +24,6 @@ test "merged and new grades" {
   merged = Bargain(current_terms, fair_offer + "move Clerk to Lead: step 1")
   expect merged.jobs_in(0) == [Job { current_grade: none, offer_grade: 0 }]
   expect merged.jobs_in(1).filter_map(job => job.current_grade) == [0, 1]
-}
-
-const grade_names: List<Text> = ["Clerk", "Lead", "Chief"]
-
-// Three grades, with promotions between any of them.
-fn invent_lines(edit rng: Rng, agreement: Str) -> List<Text> {
-  var lines = "{agreement}grade Chief: 23 24 25".lines().map(line => Text(line))
-  for from in grade_names {
-    for to in grade_names {
-      if from == to or rng.below(4) == 0 { continue }
-      lines.push("promote {from} to {to}: step {rng.between(1, 3)}")
-    }
-  }
-
-  lines
-}
-
-// The offer moves each grade to any of them, so it often merges two.
-fn invent_merger(edit rng: Rng) -> (List<Text>, List<Text>) {
-  current = invent_lines(edit rng, current_terms)
-  var offer = invent_lines(edit rng, fair_offer.replace("2029-06-30", "2027-07-31"))
-  for name in grade_names {
-    offer.push("move {name} to {pick(edit rng, grade_names)}: same step")
-  }
-
-  (current, offer)
 }
 
 test "each of today's promotions is either followed or named as dropped" {

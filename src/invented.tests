@@ -2,7 +2,7 @@
 // It uses none of the program's types, so that a model can be built on it.
 import random { Rng }
 import time { Date }
-import ./fixtures { on }
+import ./fixtures { current_terms, fair_offer, on }
 
 // Only the current terms have Pages.
 pub const grade_names: List<Text> = ["Clerk", "Lead", "Page"]
@@ -242,4 +242,30 @@ pub fn Promises.file(self) -> Text {
     minimum rate {amount(@minimum)} from {date(@minimum_from)}
     promotion gains at least {@promotion_gain.wording()}
     """
+}
+
+pub const merger_names: List<Text> = ["Clerk", "Lead", "Chief"]
+
+// Three grades, with promotions between any of them.
+fn invent_lines(edit rng: Rng, agreement: Str) -> List<Text> {
+  var lines = "{agreement}grade Chief: 23 24 25".lines().map(line => Text(line))
+  for from in merger_names {
+    for to in merger_names {
+      if from == to or rng.below(4) == 0 { continue }
+      lines.push("promote {from} to {to}: step {rng.between(1, 3)}")
+    }
+  }
+
+  lines
+}
+
+// The offer moves each grade to any of them, so it often merges two.
+pub fn invent_merger(edit rng: Rng) -> (List<Text>, List<Text>) {
+  current = invent_lines(edit rng, current_terms)
+  var offer = invent_lines(edit rng, fair_offer.replace("2029-06-30", "2027-07-31"))
+  for name in merger_names {
+    offer.push("move {name} to {pick(edit rng, merger_names)}: same step")
+  }
+
+  (current, offer)
 }

@@ -2,8 +2,9 @@
 import random
 import ./findings { Kind }
 import ./guarantees { read_guarantees }
-import ./invented { Case }
+import ./invented { Case, invent_merger, merger_names }
 import ./payroll
+import ./sample { Subject }
 
 // The words after `label`, in the first line that starts with it.
 fn words_after(text: Str, label: Str) -> List<Text> {
@@ -84,10 +85,56 @@ test "a guarantee is called broken just when there's a trap of its kind in its g
   for index, meaning in meanings {
     is_broken = everywhere.any(trap => {
       id = trap.example.trap
-      id.grade == grade and (id.kind, id.guarantee?.line_number) == meaning
+
+      // The one promotion is from Clerk to Lead, so it concerns both grades.
+      (id.grade == grade or id.kind is :losing_promotion | :small_promotion)
+        and (id.kind, id.guarantee?.line_number) == meaning
     })
 
     expect printed[index].words().first() == if is_broken { "BROKEN" } else { "kept" }
     expect printed[index].contains(scoped[index])
   }
+}
+
+// A sample promotion between two of the offer's grades.
+data Promoted { ends: List<Text>, loses: Bool, gain: Int }
+
+// It's read from the daily rates, in an offer with no raises.
+fn Promoted.new(deal: Bargain, subject: Subject) -> Promoted? {
+  history = subject.outlook.offer
+  staying = (try subject.if_not_promoted).offer
+  day = (try subject.outlook.worker.promoted).day
+  (before, after) = (staying.position_on(day), history.position_on(day))
+  days = List.filled_by(deal.period().last - day + 1, later => day + later)
+  Promoted {
+    ends: [before.grade, after.grade].map(grade => deal.offer.rules.grades[grade].name),
+    loses: days.any(later => history.position_on(later).rate < staying.position_on(later).rate),
+    gain: after.rate - before.rate,
+  }
+}
+
+test "a promise about promotions is broken just when one into or out of its grades breaks it" {
+  set_time_limit(120s)
+  var rng = random.new(each(0..40))
+  var (current, offer) = invent_merger(edit rng)
+
+  // With few promotions, some grades have none that does harm.
+  offer.retain(line => not line.starts_with("promote") or rng.below(2) == 0)
+  deal = Bargain(current.join("\n"), offer.join("\n"))
+  promotions = sample.cohorts(deal)
+    .flat_map(cohort => cohort.subjects(deal))
+    .filter_map(subject => Promoted(deal, subject))
+
+  var wordings = List<Text>(), expected = List<Bool>()
+  for named in merger_names.map(name => copy [name][..]) + [rng.sample(merger_names, 2)] {
+    theirs = promotions.filter(promotion => promotion.ends.any(name => named.has(name)))
+    wordings.push("no losing promotions for {named.join(", ")}")
+    expected.push(theirs.any(promotion => promotion.loses))
+    wordings.push("promotion gains at least 1.00 for {named.join(", ")}")
+    expected.push(theirs.any(promotion => promotion.gain < 100))
+  }
+
+  promised = read_guarantees(wordings.join("\n"), deal)
+  printed = verdicts(Audit(deal, promised), promised).lines()[2..]
+  expect printed.map(line => line.words().first() == "BROKEN") == expected
 }

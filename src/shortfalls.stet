@@ -7,8 +7,15 @@ import ./losses
 import ./money { Increase, promised_rate }
 import ./sample { Subject }
 import ./spells { Spell, spells_below }
+import ./terms { GradeId }
 
 pub fn find_shortfalls(deal: Bargain, subject: Subject, guarantee: Guarantee) -> List<Finding> {
+  // A promotion that gains too little breaks the promise to the grades at both of its ends.
+  claim if guarantee.promise is :promotion_gain(increase)
+      and gains_too_little(subject, guarantee.grades, increase) {
+    any finding in result { guarantee.is_broken_by(finding.trap) }
+  }
+
   if not guarantee.grades.has(subject.arrival().grade) { return [] }
   var found: List<Finding> = match guarantee.promise {
     :free_of(_) => []  // These are settled by the traps that are found anyway.
@@ -42,4 +49,13 @@ fn small_promotion(deal: Bargain, subject: Subject, increase: Increase) -> List<
   spell = Spell { period, shortfall: due - promotion.rate }
   finding = losses.finding(deal, subject, :small_promotion, :promised(due), spell)
   [Finding { ..finding, paid: promotion.rate }]
+}
+
+// Whether they're promoted out of or into one of these grades, for less than this increase.
+spec fn gains_too_little(subject: Subject, grades: [GradeId], increase: Increase) -> Bool {
+  entries = subject.outlook.offer.entries
+  at = entries.find_where(entry => entry.cause is :promoted) else return false
+  before = entries.get(at - 1) else return false
+  (grades.has(subject.outlook.worker.job.offer_grade) or grades.has(entries[at].grade))
+    and entries[at].rate < promised_rate(before.rate, increase)
 }
