@@ -1,8 +1,6 @@
 # Notes
 
 ## Open questions about the spec
-- **Whose promotions does a guarantee `for Clerk` cover?** Taken as: those into Clerk. So `no losing
-  promotions for Clerk` is kept even if Clerks lose by becoming Leads. It could cover both directions.
 - **Should a career have a second promotion?** Taken as: no. So if only the offer has Leads, and
   promotes Clerks to Lead step 2, a losing promotion from that step is missed unless a newly hired Lead
   gets there within the term. Trying it would multiply the sample by the number of promotion dates.
@@ -41,6 +39,8 @@
    our grade, however long either of us has served, for the anniversaries that are tried.
 9. Every overtaking that's reported is one that `follow` shows for those two workers.
 10. If the new scale allows it, `next higher rate` pays me more, and `at least 4% more` gains me 4%.
+11. A promise about my grade's promotions is never called kept if a sample promotion into or out of my
+    grade breaks it. One between two other grades never breaks it.
 
 ## Other rules
 - Anniversaries, hires and promotions are tried on the first of each month, and on and either side of

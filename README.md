@@ -77,8 +77,9 @@ The guarantees go in a file of their own:
 | `promotion gains at least 4%` | Or an amount. Another raise or step on that day doesn't count. |
 
 A raise, a bonus or a guarantee can end with `for Clerk, Technician` to cover just those grades. A
-promotion counts toward the grade that it leads to, so one from Clerk to Technician is covered by
-`for Technician`, and not by `for Clerk`.
+guarantee uses the offer's names. `no losing promotions` and `promotion gains` cover promotions out of
+a named grade as well as into it, though a trap is listed under the grade that the promotion leads to.
+The other guarantees go by the grade that's held on the day.
 
 ## How far to trust it
 

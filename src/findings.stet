@@ -15,7 +15,13 @@ pub table Kind     | title: Str {
 }
 
 // `root` is the clause that took the worker into the trap, and `grade` is one of the offer's.
-pub data TrapId { kind: Kind, grade: GradeId, root: ClauseId, guarantee: ClauseId? = none }
+pub data TrapId {
+  kind: Kind,
+  grade: GradeId,
+  root: ClauseId,
+  guarantee: ClauseId? = none,
+  promoted_from: GradeId? = none,  // for a promotion that loses money or gains too little
+}
 
 // One worker's spell of low pay. On its first day they get `paid`, and are compared with `due`.
 pub data Finding {

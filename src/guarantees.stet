@@ -16,9 +16,16 @@ pub type Promise =
   | minimum_from(Rate, Day)
   | promotion_gain(Increase)
 
+// Whether it applies to someone in `grade`. A promise about promotions also follows a worker out of
+// the grade that it names.
+pub fn Guarantee.covers(self, grade: GradeId, came_from: GradeId?) -> Bool {
+  is_about_promotions = @promise is :promotion_gain(_) | :free_of(:losing_promotion)
+  @grades.has(grade) or (is_about_promotions and came_from is some(left) and @grades.has(left))
+}
+
 pub fn Guarantee.is_broken_by(self, trap: TrapId) -> Bool {
-  if @promise is :free_of(kind) { return trap.kind == kind and @grades.has(trap.grade) }
-  trap.guarantee == @clause.id
+  :free_of(kind) = @promise else return trap.guarantee == @clause.id
+  trap.kind == kind and @covers(trap.grade, trap.promoted_from)
 }
 
 pub fn read_guarantees(text: Str, deal: Bargain) -> List<Guarantee> {

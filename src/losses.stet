@@ -7,6 +7,7 @@ import ./clauses { ClauseId }
 import ./findings { Finding, Kind, TrapId }
 import ./sample { Subject }
 import ./spells { Benchmark, Spell, spells_below }
+import ./terms { GradeId }
 
 pub fn find_losses(deal: Bargain, subject: Subject) -> List<Finding> {
   pay_cuts(deal, subject) + promotion_losses(deal, subject) + behind_current(deal, subject)
@@ -23,8 +24,14 @@ pub fn finding(
   history = subject.outlook.offer
   worker = subject.outlook.worker
   arrival = subject.arrival()
+  promoted_from: GradeId? = if kind is :losing_promotion | :small_promotion {
+    worker.job.offer_grade
+  } else {
+    none
+  }
+
   Finding {
-    trap: TrapId { kind, grade: arrival.grade, root: arrival.clause },
+    trap: TrapId { kind, grade: arrival.grade, root: arrival.clause, promoted_from },
     worker,
     spell,
     paid: history.position_on(spell.period.first).rate,

@@ -16,7 +16,8 @@ pub fn find_shortfalls(deal: Bargain, subject: Subject, guarantee: Guarantee) ->
     any finding in result { guarantee.is_broken_by(finding.trap) }
   }
 
-  if not guarantee.grades.has(subject.arrival().grade) { return [] }
+  first_grade = subject.outlook.worker.job.offer_grade
+  if not guarantee.covers(subject.arrival().grade, first_grade) { return [] }
   var found: List<Finding> = match guarantee.promise {
     :free_of(_) => []  // These are settled by the traps that are found anyway.
     :minimum_from(rate, day) => below(deal, subject, rate, day)
