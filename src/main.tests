@@ -342,13 +342,16 @@ test "a table lists a day's events in the agreement's order" with scenarios {
   })
 }
 
-// `check` on terms that the offer only renews, with these promises.
-fn check_renewal(clauses: Str, promises: Str) -> CommandResult {
-  shared = "pay hourly\nhours 40\nround half up to 0.01\norder raise, step, promotion\n{clauses}"
-  scenarios.write_file("now", "term 2024-07-01 to 2027-06-30\n{shared}")
-  scenarios.write_file("offer", "term 2027-07-01 to 2030-06-30\n{shared}")
+fn check_change(current_clauses: Str, offered_clauses: Str, promises: Str) -> CommandResult {
+  shared = "pay hourly\nhours 40\nround half up to 0.01\norder raise, step, promotion"
+  scenarios.write_file("now", "term 2024-07-01 to 2027-06-30\n{shared}\n{current_clauses}")
+  scenarios.write_file("offer", "term 2027-07-01 to 2030-06-30\n{shared}\n{offered_clauses}")
   scenarios.write_file("promises", promises)
   run_command("check now offer promises")
+}
+
+fn check_renewal(clauses: Str, promises: Str) -> CommandResult {
+  check_change(clauses, clauses, promises)
 }
 
 const ladder = """
@@ -399,5 +402,27 @@ test "a losing promotion breaks the promise to the grades at both of its ends" w
         Breaks guarantee [line 2] no losing promotions for Clerk
         Breaks guarantee [line 3] no losing promotions for Lead
       """)
+  })
+}
+
+const hired_midway = """
+  grade Clerk: 20.00 21.00 22.00 23.00 24.00
+  steps on July 1
+  hire Clerk at step 3
+  """
+
+test "nobody is overtaken on a step that a hiring rule leaves empty" with scenarios {
+  scenarios.run(main, autostart: false, () => {
+    result = check_renewal(hired_midway, "no overtaking")
+    expect result.exit_code == 0
+    expect result.stdout.contains("kept  [line 1] no overtaking")
+  })
+}
+
+test "a step that a hiring rule leaves empty is still tried for other traps" with scenarios {
+  scenarios.run(main, autostart: false, () => {
+    result = check_change(hired_midway, hired_midway.replace("21.00", "19.50"), "no pay cuts")
+    expect result.exit_code == 1
+    expect result.stdout.contains("BROKEN  [line 1] no pay cuts")
   })
 }
