@@ -202,6 +202,40 @@ test "no day of hire or promotion meets a trap that isn't reported, whatever hap
   expect files.missed_trap(edit rng) is none
 }
 
+// Today's terms hire above the first step, from the start of their term or a later day.
+fn invent_early_starts(edit rng: Rng) -> Files {
+  var files = invent_close_call(edit rng)
+  for grade in ["Clerk", "Lead"] {
+    rule = "\nhire {grade} at step {rng.between(2, 3)}"
+    since = Date.from_day_number(rng.between(on("2025-07-01"), on("2027-06-30")))
+    files.current += pick<Text>(edit rng, [rule, "{rule} from {since}"])
+    if rng.below(2) == 0 and not files.offer.contains("hire {grade}") { files.offer += rule }
+  }
+
+  files
+}
+
+test "whoever is in an overtaking is on the step that today's terms gave them" {
+  set_time_limit(120s)
+  var rng = random.new(each(300..320))
+  files = invent_early_starts(edit rng)
+  deal = Bargain(files.current, files.offer)
+  subjects = Cohort { grade: each(0, 1), hours: 4000 }.subjects(deal)
+  for found in find_overtaking(deal, subjects) {
+    for worker in [found.worker, try found.junior] {
+      step = worker.step else continue
+      expect step == step_today(deal, try worker.job.current_grade, worker.hired, worker.hours)
+    }
+  }
+}
+
+test "no day of hire or promotion meets a trap that isn't reported, when steps are left empty" {
+  set_time_limit(120s)
+  var rng = random.new(each(300..320))
+  files = invent_early_starts(edit rng)
+  expect files.missed_trap(edit rng) is none
+}
+
 test "no day of hire or promotion meets a trap that isn't reported, in the model's offers" {
   set_time_limit(120s)
   var rng = random.new(each(0..8))

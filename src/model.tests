@@ -267,9 +267,11 @@ fn Modeled.is_passed_by(self, other: Modeled, at: Int) -> Bool {
     and (lead > 0 or (lead == 0 and @joined <= other.joined))
 }
 
-fn compare_with_model(case: Case, deal: Bargain, subjects: [Subject]) {
+// `stand_ins` are only there to fill an empty step, so they neither overtake nor are overtaken.
+fn compare_with_model(case: Case, deal: Bargain, subjects: [Subject], stand_ins: [Worker]) {
   promised = read_guarantees(case.promises.file(), deal)
   modeled = subjects.map(subject => Modeled(case, subject.outlook.worker))
+  colleagues = modeled.filter(other => not stand_ins.has(other.worker))
   passed = find_overtaking(deal, subjects)
   for index, subject in subjects {
     expected = modeled[index]
@@ -283,7 +285,7 @@ fn compare_with_model(case: Case, deal: Bargain, subjects: [Subject]) {
       + promised.flat_map(guarantee => find_shortfalls(deal, subject, guarantee))
       + passed.filter(finding => finding.worker == expected.worker)
     expect Set.of(found.map(finding => (finding.trap.kind, finding.trap.guarantee?.line_number)))
-      == expected.traps(case, modeled)
+      == expected.traps(case, if stand_ins.has(expected.worker) { [] } else { colleagues })
     expect found.all(
       finding => finding.clauses.has(finding.trap.root) and finding.paid < finding.due
     )
@@ -297,7 +299,7 @@ test "the sample's steps, rates and traps match the model's" {
   deal = Bargain(case.current.file(), case.offer.file())
   cohort = Cohort { grade: each(0, 1), hours: pick(edit rng, [4000, 2000]) }
   subjects = rng.sample(cohort.subjects(deal), 60)
-  compare_with_model(case, deal, subjects)
+  var stand_ins = List<Worker>()
   for worker in subjects.map(subject => subject.outlook.worker) {
     step = worker.step else continue
     grade = try worker.job.current_grade
@@ -306,7 +308,10 @@ test "the sample's steps, rates and traps match the model's" {
     // Every step has to be tried, even one that today's hiring rule leaves empty.
     expect step == case.past_steps(worker.hired, worker.hours).size
     expect step < case.current.first_step(grade, worker.hired)
+    stand_ins.push(worker)
   }
+
+  compare_with_model(case, deal, subjects, stand_ins)
 }
 
 // Someone who spends time in the offer's `grade`, with any hire date, step and day of promotion.
@@ -337,7 +342,7 @@ test "rates and traps match the model's for workers who aren't in the sample" {
     subjects.push(Subject { outlook: worker.outlook(deal), if_not_promoted: staying })
   }
 
-  compare_with_model(case, deal, subjects)
+  compare_with_model(case, deal, subjects, stand_ins: [])
 }
 
 // The base pay for each month of the offer in which they're employed.
