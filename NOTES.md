@@ -41,6 +41,9 @@
 10. If the new scale allows it, `next higher rate` pays me more, and `at least 4% more` gains me 4%.
 11. A promise about my grade's promotions is never called kept if a sample promotion into or out of my
     grade breaks it. One between two other grades never breaks it.
+12. If one of today's workers is in a reported overtaking, today's terms could have put them on their
+    step. Someone who's only tried because a hiring rule leaves their step empty is still tried for
+    every other trap.
 
 ## Other rules
 - Anniversaries, hires and promotions are tried on the first of each month, and on and either side of

@@ -132,7 +132,8 @@ the verdicts, the choice of clauses, that each trap is printed with its clauses 
 
 **Lengths of service.** Today's workers are on the step that today's terms would have taken them to,
 with their freezes and hiring rules. For each anniversary that's tried, there's one for every year of
-service below the top step. A step that a hiring rule leaves empty is tried too.
+service below the top step. A step that a hiring rule leaves empty is tried too, for every trap but
+overtaking: nobody on it overtakes or is overtaken.
 On the top step, service matters until the wait for another step is over. So it's tried from those who
 have just arrived to well past that point, and where several years of service give the same pay, the
 newest and the longest-serving are followed. If one such top-step worker overtakes another, overtaking

@@ -105,8 +105,11 @@ test "a reset early in a month can put off a step that today falls later in that
 
 test "overtaking that happens today is marked" {
   rule = "hire Lead at step 3"
-  passed = examples(:overtaking, fair_offer + rule, current_terms + rule)
+  passed = examples(:overtaking, fair_offer + rule, current_terms + "{rule} from 2027-01-01")
   expect passed.map(found => found.happens_today) == [true]
+
+  // After two years of that rule, every Lead is on step 3.
+  expect examples(:overtaking, fair_offer + rule, current_terms + rule).is_empty()
 }
 
 test "passing someone with other hours, or in another grade, isn't overtaking" {

@@ -38,10 +38,11 @@ fn eventful_days(subjects: [Subject]) -> List<Day> {
   days.keys().sorted()
 }
 
+// A stand-in's step doesn't follow from their service, so they can't be ranked by seniority.
 fn standings_on(day: Day, subjects: [Subject]) -> List<Standing> {
   var all = List<Standing>()
   for index, subject in subjects {
-    if subject.arrival().day > day { continue }
+    if subject.is_stand_in or subject.arrival().day > day { continue }
     all.push(standing(index, subject.outlook.worker, subject.outlook.offer, day))
   }
 

@@ -15,8 +15,11 @@ const spare_years = 15
 // Everyone who spends time in one of the offer's grades, with the same hours.
 pub data Cohort { grade: GradeId, hours: Hours }
 
-// For a promoted worker, `if_not_promoted` is what staying put would have brought.
-pub data Subject { outlook: Outlook, if_not_promoted: Frozen<Outlook>? = none }
+pub data Subject {
+  outlook: Outlook,
+  if_not_promoted: Frozen<Outlook>? = none,  // for a promoted worker, what staying put would bring
+  is_stand_in: Bool = false,                 // only tried because a hiring rule left a step empty
+}
 
 // The hire, move or promotion that brings them into their cohort's grade.
 pub fn Subject.arrival(self) -> Entry {
@@ -39,16 +42,21 @@ pub fn cohorts(deal: Bargain) -> List<Cohort> {
 }
 
 pub fn Cohort.subjects(self, deal: Bargain) -> List<Subject> {
-  var all =
-    unpromoted(deal, @grade, @hours).map(worker => Subject { outlook: worker.outlook(deal) })
+  var all = unpromoted(deal, @grade, @hours).map(worker => Subject {
+    outlook: worker.outlook(deal),
+    is_stand_in: not worker.is_on_earned_step(deal),
+  })
+
   days = sampled_days(deal)
   for rule in deal.offer.rules.promotions {
     if rule.value.new_grade != @grade { continue }
     for worker in unpromoted(deal, rule.value.old_grade, @hours) {
       staying = Frozen.of(worker.outlook(deal))
+      is_stand_in = not worker.is_on_earned_step(deal)
       for day in promotion_days(deal, days, staying) {
         for promoted in worker.promoted_on(deal, day, @grade) {
-          all.push(Subject { outlook: promoted.outlook(deal), if_not_promoted: staying })
+          outlook = promoted.outlook(deal)
+          all.push(Subject { outlook, if_not_promoted: staying, is_stand_in })
         }
       }
     }

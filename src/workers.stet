@@ -100,6 +100,11 @@ pub fn Worker.past(self, deal: Bargain) -> Past {
   Past(deal, @hired, @hours, first_step, if @step == top { top } else { none })
 }
 
+// Whether today's terms would have taken them to their step. A later hire's is set by the rules.
+pub fn Worker.is_on_earned_step(self, deal: Bargain) -> Bool {
+  @step is none or @step == @past(deal).step
+}
+
 // The part of the offer's term for which they're employed.
 pub fn Worker.employed(self, deal: Bargain) -> Period {
   Period { first: max(@hired, deal.period().first), last: deal.period().last }
