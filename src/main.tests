@@ -426,3 +426,14 @@ test "a step that a hiring rule leaves empty is still tried for other traps" wit
     expect result.stdout.contains("BROKEN  [line 1] no pay cuts")
   })
 }
+
+const common_step = "grade Clerk: 20.00 21.00 22.00\nsteps on July 1\n"
+
+test "both commands refuse an offer's freeze with a mistyped year" with scenarios {
+  scenarios.run(main, autostart: false, () => {
+    offered = common_step + "freeze steps 2017-07-01 to 2018-06-30"
+    refusal = refused("offer:8: the freeze is outside the term, 2027-07-01 to 2030-06-30")
+    expect check_change(common_step, offered, "no less than current terms") == refusal
+    expect run_command("follow now offer --grade Clerk --hired 2027-08-01") == refusal
+  })
+}
