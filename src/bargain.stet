@@ -9,6 +9,10 @@ pub type Bargain {
   pub readonly offer: Terms,
   pub readonly moves: List<Stated<Transfer>>,  // one for each current grade
 }
+  // Each of the offer's freezes has a day on which careers are followed.
+  claim every freeze in @offer.rules.freezes {
+    any day in freeze.value.first..=freeze.value.last { @offer.term.value.has(day) }
+  }
 
 // The grade that a job has under each set of terms. One that the offer creates has no current
 // grade.

@@ -2,7 +2,7 @@ import random
 import ./audit { Audit }
 import ./invented { invent_merger }
 import ./sample
-import ./fixtures { current_terms, fair_offer }
+import ./fixtures { current_terms, fair_offer, on }
 
 fn refusal(offer: Text) -> Text {
   _ = Bargain(current_terms, offer) catch problem { return problem.message }
@@ -18,6 +18,37 @@ test "terms that can't be compared are refused" {
 test "nobody is left without a place" {
   expect refusal(fair_offer.replace("Lead", "Chief")).starts_with("the offer drops Lead")
   expect refusal(fair_offer.replace("20.00 ", "")).starts_with("the offer drops Clerk")
+}
+
+// Each end of the offer's term, the days next to them, and a slip of ten years either way.
+const edge_dates: List<Text> = [
+  "2017-07-01", "2027-06-30", "2027-07-01", "2027-07-02",
+  "2029-06-29", "2029-06-30", "2029-07-01", "2039-06-30",
+]
+
+test "an offer's clause is accepted just when one of its days is in the term" {
+  (first, last) = (each(edge_dates), each(edge_dates))
+  if last < first { return }
+  clause = if first < last {
+    "freeze steps {first} to {last}"
+  } else {
+    each<Text>(
+      "freeze steps {first} to {first}",
+      "raise 1% on {first}",
+      "bonus 500 on {first}",
+      "hire Clerk at step 2 from {first}",
+    )
+  }
+
+  days = List.filled_by(on(last) - on(first) + 1, later => on(first) + later)
+  if days.any(day => on("2027-07-01") <= day <= on("2029-06-30")) {
+    expect refusal(fair_offer + clause) == "accepted"
+  } else {
+    expect refusal(fair_offer + clause).ends_with("is outside the term, 2027-07-01 to 2029-06-30")
+  }
+
+  // Today's freezes can be from older agreements, or run on past this one.
+  _ = Bargain(current_terms + "freeze steps {first} to {last}", fair_offer)
 }
 
 test "merged and new grades" {
