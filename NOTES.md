@@ -9,8 +9,6 @@
   trying them would break `no overtaking` for most offers.
 - **When did a current `hire` line with no date begin?** Taken as: with its term, so earlier hires began
   on step 1, and those hired just after can overtake them. It could be taken to have always applied.
-- **Should a freeze that's wholly outside the offer's term be refused?** Taken as: no. It has no effect,
-  so a mistyped year hides the freeze. A raise that's dated outside the term is refused.
 - **Should a very long offer be refused?** Taken as: no limit. examples/ with a 30-year term takes
   about 750 MB, which grows with the term, so an end date such as 9999-12-31 can't be checked.
 - **What is overtaking?** Taken as: a later hire starts to be paid more than an earlier one, on a day
@@ -82,6 +80,8 @@
   a career of its own. `follow` prints a table for each.
 - Raises, bonuses, hiring rules and guarantees have to be dated within their term. For a backdated
   offer, start the term on the backdated day. Back pay isn't worked out.
+- An offer's freeze has to share a day with its term, so that a mistyped year can't hide it. Freezes in
+  the current terms may have any dates.
 - Any space separates two amounts, even a no-break one, so `52 500` is read as two steps.
 - So that the arithmetic stays exact, an amount is at most a billion, and a percentage is from -100%
   to 100,000% with up to four decimal places.

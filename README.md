@@ -57,7 +57,7 @@ Amounts have no currency sign or commas. The first seven clauses are required.
 | `steps on anniversary` | Or `on first of month` (on or after the anniversary), or `on July 1`. Add `after 24 months` for the least time on a step. Another such line can end with `for 20 hours`. |
 | `raise 3% on 2027-10-01` | Or `raise 0.50`, or a negative one. Raises on one day apply in the order written. |
 | `bonus 1000 on 2027-07-15` | Or `1000 prorated` by hours, or `2%` of a year's base pay. It's never base pay itself. |
-| `freeze steps 2027-07-01 to 2028-06-30` | Steps that fall due then are lost. |
+| `freeze steps 2027-07-01 to 2028-06-30` | Steps that fall due then are lost. An offer's freeze has to share a day with its term. |
 | `hire Clerk at step 3 from 2028-01-01` | The date is optional. Otherwise people start on step 1. |
 | `promote Clerk to Technician: PLACEMENT` | One line for each promotion to try. |
 | `move Page to Assistant: PLACEMENT` | Where the offer puts a current grade's workers. Without one, they keep their grade and step. |

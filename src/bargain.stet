@@ -22,6 +22,7 @@ pub fn Bargain.new(current_text: Str, offer_text: Str) -> Bargain {
   current = read_terms(current_text, :current)
   offer = read_terms(offer_text, :offer, current.rules.grades)
   refuse_mismatch(current, offer)
+  refuse_stray_freezes(offer)
   var moves = List<Stated<Transfer>>()
   for id, grade in current.rules.grades { moves.push(find_move(offer, id, grade)) }
   Bargain { current, offer, moves }
@@ -39,6 +40,16 @@ fn refuse_mismatch(current: Terms, offer: Terms) {
 
   if offer.term.value.first <= current.term.value.first {
     fail offer.term.clause.problem("the offer has to start later than the current terms did")
+  }
+}
+
+// A mistyped year would hide the freeze. Today's aren't checked, as they may be an old agreement's.
+fn refuse_stray_freezes(offer: Terms) {
+  term = offer.term.value
+  for freeze in offer.rules.freezes {
+    if not freeze.value.overlaps(term) {
+      fail freeze.clause.problem("the freeze is outside the term, {term}")
+    }
   }
 }
 

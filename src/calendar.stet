@@ -22,6 +22,10 @@ pub fn days_in_month_of(day: Day) -> Int {
 
 pub fn Period.has(self, day: Day) -> Bool { @first <= day <= @last }
 
+pub fn Period.overlaps(self, other: Period) -> Bool {
+  max(@first, other.first) <= min(@last, other.last)
+}
+
 pub fn Period.length(self) -> Int { @last - @first + 1 }
 
 pub Period is Shown {

@@ -151,6 +151,9 @@ pub fn Case.new(edit rng: Rng) -> Case {
   current.scales.push([1900, 2000, 2150])
 
   var offer = invent_rules(edit rng, start, start + 457, basis)
+
+  // An offer's freeze may begin before its term, but can't end before it.
+  if offer.freeze is some((first, last)) { offer.freeze = (first, max(last, start)) }
   offer.page_move = invent_change(edit rng)
   if rng.below(2) == 0 { offer.lead_move = invent_change(edit rng) }
   if rng.below(3) == 0 { offer.scales[1].push(2450) }
