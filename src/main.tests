@@ -437,3 +437,42 @@ test "both commands refuse an offer's freeze with a mistyped year" with scenario
     expect run_command("follow now offer --grade Clerk --hired 2027-08-01") == refusal
   })
 }
+
+test "follow lists a first-day raise that comes before the move" with scenarios {
+  rates = "20.00 21.00 22.00"
+  with_clerks(rates, "July 1", rates, "July 1", () => {
+    offer =
+      clerk_terms("2027-07-01 to 2027-09-30", rates, "July 1").replace("raise,", "raise, move,")
+    scenarios.write_file("offer", "{offer}\nraise 3% on 2027-07-01")
+    expect run_command("follow now offer --grade Clerk --step 3 --hired 2015-03-01")
+      == CommandResult {
+        stdout: """
+          Clerk step 3, hired 2015-03-01, 40 hours a week
+
+                          Offer  Current      Offer    Current
+          Month            rate     rate   base pay   base pay  Difference  What happened
+          2027-07         22.66    22.00   3,927.73   3,813.33     +114.40  2027-07-01 Offer: raise [line 8]
+          2027-08         22.66    22.00   3,927.73   3,813.33     +114.40
+          2027-09         22.66    22.00   3,927.73   3,813.33     +114.40
+          Total base pay                  11,783.19  11,439.99     +343.20
+
+          """,
+      }
+  })
+}
+
+test "check lists the first-day raises of the scale that a worker is moved to" with scenarios {
+  offer = short_offer.replace("raise, step", "raise, move, step") + """
+    [clerks] raise 5% on 2027-07-01 for Clerk
+    [leads] raise 0.10 on 2027-07-01 for Lead
+    [all] raise 1% on 2027-07-01
+    [move] move Clerk to Lead: step 1
+    """
+  with_offer(offer, () => {
+    [_, cut, ..] = run_command("check now offer").stdout.split_text("\nTrap ").list()
+      else panic("there are traps")
+    expect cut.starts_with("1: Pay cut (Lead)")
+    expect cut.lines().filter_map(line => line.cut_text(" 2027-07-01 Offer: ").1)
+      == ["raise [leads]", "raise [all]", "moved to Lead step 1 [move]"]
+  })
+}
