@@ -11,8 +11,19 @@ fn events_of(title: Str, printed: Str) -> List<Text> {
   })
 }
 
+// The first day's raises for the scale that one of today's workers is put on, if they come first.
+fn before_move(case: Case, deal: Bargain, history: Career) -> List<Text> {
+  if history.opening_rate is none or case.offer.order[..2] != ["raise", "move"] { return [] }
+  day = calendar.to_date(case.offer.first)
+  grade = invented.grade_names[history.entries[0].grade]
+  deal.offer.clauses
+    .filter(clause => clause.wording.starts_with("raise"))
+    .filter(clause => ["{day}", "{day} for {grade}"].any(end => clause.wording.ends_with(end)))
+    .map(clause => "{day} [{clause.label}]")
+}
+
 test "a table has all that happens in each career, in the order that it happens" {
-  var rng = random.new(each(0..20))
+  var rng = random.new(each(0..60))
   case = Case(edit rng)
   deal = Bargain(case.current.file(), case.offer.file())
   subjects = Cohort { grade: 1, hours: 4000 }.subjects(deal)
@@ -28,7 +39,35 @@ test "a table has all that happens in each career, in the order that it happens"
       happened = column.career.entries
         .filter(entry => entry.cause is not :moved or entry.changes_grade(deal.offer.rules))
         .map(entry => "{calendar.to_date(entry.day)} [{deal.clause(entry.clause).label}]")
-      expect events_of(column.title, printed) == happened
+      expect events_of(column.title, printed) == before_move(case, deal, column.career) + happened
+    }
+  }
+}
+
+test "every raise that changes a worker's rate has a line in their table" {
+  set_time_limit(120s)
+  var rng = random.new(each(100..160))
+  case = Case(edit rng)
+  deal = Bargain(case.current.file(), case.offer.file())
+  subjects = rng.sample(Cohort { grade: rng.below(2), hours: 4000 }.subjects(deal), 20)
+
+  // The raises are the file's last lines, in this order.
+  first_line = case.offer.file().lines().size - case.offer.raises.size + 1
+  for index, raise in case.offer.raises {
+    var offer = copy case.offer
+    _ = offer.raises.remove(index)
+    without = Bargain(case.current.file(), offer.file())
+    for outlook in subjects.map(subject => subject.outlook) {
+      worker = outlook.worker
+      if worker.hired >= raise.day { continue }
+      if worker.outlook(without).offer.rate_on(raise.day) == outlook.offer.rate_on(raise.day) {
+        continue
+      }
+
+      printed = against_current_terms(deal, outlook).render(deal, :merge_quiet_months)
+      expect printed.contains(
+        "{calendar.to_date(raise.day)} Offer: raise [line {first_line + index}]"
+      )
     }
   }
 }
