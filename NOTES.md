@@ -42,6 +42,7 @@
 12. If one of today's workers is in a reported overtaking, today's terms could have put them on their
     step. Someone who's only tried because a hiring rule leaves their step empty is still tried for
     every other trap.
+13. Every raise that changes my rate has a line in my table.
 
 ## Other rules
 - Anniversaries, hires and promotions are tried on the first of each month, and on and either side of
@@ -71,6 +72,9 @@
 - A day is paid at the rate that it ends with. A month is a twelfth of a 52-week year, shared equally
   among its days, and rounded once to the cent in the agreement's direction. Tables show the rate at
   the month's end, and `check` folds months that pay the same into one row.
+- With `order raise, move, …`, a table begins with the first day's raises for the scale that one of
+  today's workers is put on. Someone who's hired or promoted onto a scale isn't shown the raises that
+  it has already had, even that day's.
 - A February 29 anniversary falls on the 28th in other years. Nobody steps up on the day they're hired.
 - If no step pays what a placement looks for, the worker gets the best-paid one. `same step` stops at
   the top, and a tie for `nearest rate` goes to the higher.

@@ -118,8 +118,10 @@ fn Comparison.changes(self, deal: Bargain, month: Period) -> List<Text> {
 fn Column.changes(self, hours: Hours, month: Period) -> List<Change> {
   var changes = List<Change>()
   for entry in @career.entries {
+    if not month.has(entry.day) { continue }
+    if entry.cause is :moved { changes.append(@raises_before(entry)) }
     stays_put = entry.cause is :moved and not entry.changes_grade(@agreement.rules)
-    if month.has(entry.day) and not stays_put {
+    if not stays_put {
       changes.push(Change { day: entry.day, description: @describe(entry), clause: entry.clause })
     }
   }
@@ -130,6 +132,15 @@ fn Column.changes(self, hours: Hours, month: Period) -> List<Change> {
   }
 
   changes
+}
+
+// A career starts at the move, so it lacks the raises that the new scale had earlier that day.
+fn Column.raises_before(self, move: Entry) -> List<Change> {
+  rules = @agreement.rules
+  if rules.order.value[0] is not :raise { return [] }
+  rules.grades[move.grade].raises
+    .filter(raise => raise.day == move.day)
+    .map(raise => Change { day: raise.day, description: "raise", clause: raise.clause })
 }
 
 fn Column.describe(self, entry: Entry) -> Text {
