@@ -476,3 +476,28 @@ test "check lists the first-day raises of the scale that a worker is moved to" w
       == ["raise [leads]", "raise [all]", "moved to Lead step 1 [move]"]
   })
 }
+
+test "both commands refuse an offer that lasts more than 20 years" with scenarios {
+  rates = "20.00 21.00 22.00"
+  with_clerks(rates, "July 1", rates, "July 1", () => {
+    term = "2027-07-01 to {each("2047-07-01", "9999-12-31")}"
+    scenarios.write_file("offer", clerk_terms(term, rates, "July 1"))
+    refusal = refused("offer:1: an offer can last 20 years at most, so end it by 2047-06-30")
+    expect run_command("check now offer promises") == refusal
+    expect run_command("follow now offer --grade Clerk --hired 2027-08-01") == refusal
+  })
+}
+
+test "a 20-year offer is checked against open-ended terms, with a freeze at its end"
+    with scenarios {
+  rates = "20.00 21.00 22.00"
+  with_clerks(rates, "July 1", rates, "July 1", () => {
+    offer = clerk_terms("2027-07-01 to 2047-06-30", rates, "July 1")
+    scenarios.write_file("now", clerk_terms("2024-07-01 to 9999-12-31", rates, "July 1"))
+    scenarios.write_file("offer", "{offer}\nfreeze steps 2047-06-30 to 2048-06-30")
+    scenarios.write_file("promises", "no less than current terms")
+    result = run_command("check now offer promises")
+    expect result.exit_code == 0
+    expect result.stdout.contains("kept  [line 1] no less than current terms")
+  })
+}
