@@ -1,4 +1,5 @@
 import random
+import time { Date }
 import ./audit { Audit }
 import ./invented { invent_merger }
 import ./sample
@@ -49,6 +50,32 @@ test "an offer's clause is accepted just when one of its days is in the term" {
 
   // Today's freezes can be from older agreements, or run on past this one.
   _ = Bargain(current_terms + "freeze steps {first} to {last}", fair_offer)
+}
+
+test "an offer is accepted just when it ends before its twentieth anniversary" {
+  var rng = random.new(each(0..20))
+  first = Date.from_day_number(
+    each(
+      rng.between(on("2026-01-01"), on("9999-12-31")),
+      on("2028-02-29"),
+      on("2080-02-29"),  // 2100 isn't a leap year.
+      on("2028-03-01"),
+      on("9979-12-31"),
+      on("9980-01-01"),
+    )
+  )
+
+  // Twenty years have 7,304 or 7,305 days.
+  days_later = each(rng.below(7303), 7303, 7304, 7305, 7306 + rng.below(3_000_000))
+  last = Date.from_day_number(min(first.day_number() + days_later, on("9999-12-31")))
+  year = first.year + 20
+  anniversary = (year, first.month, min(first.day, time.days_in_month(year, first.month)))
+  answer = refusal(fair_offer.replace("2027-07-01 to 2029-06-30", "{first} to {last}"))
+  if (last.year, last.month, last.day) < anniversary {
+    expect answer == "accepted"
+  } else {
+    expect answer.contains("20 years")
+  }
 }
 
 test "merged and new grades" {
