@@ -9,8 +9,6 @@
   trying them would break `no overtaking` for most offers.
 - **When did a current `hire` line with no date begin?** Taken as: with its term, so earlier hires began
   on step 1, and those hired just after can overtake them. It could be taken to have always applied.
-- **Should a very long offer be refused?** Taken as: no limit. examples/ with a 30-year term takes
-  about 750 MB, which grows with the term, so an end date such as 9999-12-31 can't be checked.
 - **What is overtaking?** Taken as: a later hire starts to be paid more than an earlier one, on a day
   when they share a grade and hours. Someone who was already paid more hasn't overtaken anyone, and
   nor has someone who was in the grade first and pulls ahead from equal pay.
@@ -86,6 +84,8 @@
   offer, start the term on the backdated day. Back pay isn't worked out.
 - An offer's freeze has to share a day with its term, so that a mistyped year can't hide it. Freezes in
   the current terms may have any dates.
+- An offer has to end before the twentieth anniversary of its first day. The current terms have no such
+  limit.
 - Any space separates two amounts, even a no-break one, so `52 500` is read as two steps.
 - So that the arithmetic stays exact, an amount is at most a billion, and a percentage is from -100%
   to 100,000% with up to four decimal places.

@@ -38,7 +38,8 @@ job, add `--offered` to follow someone who's hired into the new one.
 
 The exit code is 0 if no trap was found, 1 if any was, 2 for a mistake in the input, and 3 if the
 output was lost. A five-year offer with 15 grades of 10 steps takes about 3 seconds. Time and memory
-grow steeply with the term, so give an open-ended offer the end date that you want to look as far as.
+grow steeply with the term: over 20 years, which is the limit, it takes over a minute and 800 MB. Give
+an open-ended offer the end date that you want to look as far as.
 
 ## Writing down the terms
 
@@ -48,7 +49,7 @@ Amounts have no currency sign or commas. The first seven clauses are required.
 
 | Clause | Meaning |
 |-|-|
-| `term 2027-07-01 to 2030-06-30` | Careers are followed for the offer's term. |
+| `term 2027-07-01 to 2030-06-30` | Careers are followed for the offer's term, which has to end before its twentieth anniversary. The current terms have no limit. |
 | `pay hourly` | Or `monthly` or `yearly`, for a full-time salary. Both files need the same. |
 | `hours 37.5, 20` | The weekly hours to try, full time first. Both files need the same. |
 | `round half up to 0.01` | Or `half even`, `down` or `up`, to any amount. Rates are rounded after each raise. |

@@ -4,6 +4,9 @@ import ./clauses { Clause, ClauseId, Problem }
 import ./terms { BaseRules, Grade, GradeId, Stated, Terms, Transfer }
 import ./terms_reader { read_terms }
 
+// The sample, and with it time and memory, grows steeply with the offer's term.
+const max_years = 20
+
 pub type Bargain {
   pub readonly current: Terms,
   pub readonly offer: Terms,
@@ -22,6 +25,7 @@ pub fn Bargain.new(current_text: Str, offer_text: Str) -> Bargain {
   current = read_terms(current_text, :current)
   offer = read_terms(offer_text, :offer, current.rules.grades)
   refuse_mismatch(current, offer)
+  refuse_long_term(offer.term)
   refuse_stray_freezes(offer)
   var moves = List<Stated<Transfer>>()
   for id, grade in current.rules.grades { moves.push(find_move(offer, id, grade)) }
@@ -40,6 +44,15 @@ fn refuse_mismatch(current: Terms, offer: Terms) {
 
   if offer.term.value.first <= current.term.value.first {
     fail offer.term.clause.problem("the offer has to start later than the current terms did")
+  }
+}
+
+fn refuse_long_term(term: Stated<Period>) {
+  // There's no such anniversary if the calendar ends first.
+  if calendar.months_after(term.value.first, 12 * max_years) is some(anniversary)
+      and term.value.last >= anniversary {
+    latest = calendar.to_date(anniversary - 1)
+    fail term.clause.problem("an offer can last {max_years} years at most, so end it by {latest}")
   }
 }
 

@@ -30,6 +30,14 @@ expect_text out 'BROKEN  [Letter 1] no pay cuts'
 expect_text out 'kept    [Letter 3] minimum rate'
 expect_text out 'On 2027-10-01 they get 19.31 an hour, but were guaranteed a base rate of 19.49.'
 
+# The longest offer that's allowed, and an open-ended one.
+sed 's/2030-06-30/2047-06-30/' "$examples/offer.txt" > longest
+expect_exit 1 "$PROGRAM" check "$examples/current.txt" longest "$examples/guarantees.txt"
+expect_text out 'sample careers from 2027-07-01 to 2047-06-30'
+sed 's/2030-06-30/9999-12-31/' "$examples/offer.txt" > endless
+expect_exit 2 "$PROGRAM" check "$examples/current.txt" endless
+expect_text err 'endless:2: an offer can last 20 years at most'
+
 expect_exit 2 "$PROGRAM" follow missing missing --grade Clerk --hired 2024-03-01
 expect_text err 'no such file or folder'
 
