@@ -501,3 +501,13 @@ test "a 20-year offer is checked against open-ended terms, with a freeze at its 
     expect result.stdout.contains("kept  [line 1] no less than current terms")
   })
 }
+
+test "the report says whom the sample leaves out, just under its count" with scenarios {
+  with_offer(short_offer + "promote Clerk to Lead: same step", () => {
+    scenarios.write_file("now", current_terms + "promote Lead to Clerk: step 3")
+    lines = run_command(each("check now offer", "check now offer --summary")).stdout.lines()
+    expect lines[0].starts_with("Followed ")
+    expect lines[1] == "Nobody in the sample is promoted twice, or before the offer starts."
+    expect lines[2] == "Not followed, since the offer has no such promotion:"
+  })
+}
