@@ -138,3 +138,19 @@ test "a promise about promotions is broken just when one into or out of its grad
   printed = verdicts(Audit(deal, promised), promised).lines()[2..]
   expect printed.map(line => line.words().first() == "BROKEN") == expected
 }
+
+test "the note on who is left out is true, and is there just when the offer has a promotion" {
+  set_time_limit(120s)
+  var rng = random.new(each(0..20))
+  var (current, offer) = invent_merger(edit rng)
+  offer.retain(line => not line.starts_with("promote") or rng.below(4) == 0)
+  deal = Bargain(current.join("\n"), offer.join("\n"))
+  note = "Nobody in the sample is promoted twice, or before the offer starts."
+  expected: Int? = if offer.any(line => line.starts_with("promote")) { 1 } else { none }
+  expect summary(deal, Audit(deal)).lines().find(note) == expected
+
+  for subject in sample.cohorts(deal).flat_map(cohort => cohort.subjects(deal)) {
+    promotions = subject.outlook.offer.entries.filter(entry => entry.cause is :promoted)
+    expect promotions.size <= 1 and promotions.all(entry => deal.period().has(entry.day))
+  }
+}
