@@ -1,12 +1,6 @@
 # Notes
 
 ## Open questions about the spec
-- **Should a career have a second promotion?** Taken as: no. So if only the offer has Leads, and
-  promotes Clerks to Lead step 2, a losing promotion from that step is missed unless a newly hired Lead
-  gets there within the term. Trying it would multiply the sample by the number of promotion dates.
-- **Should people who were promoted before the offer be tried?** Taken as: no, since the files don't say
-  when they were. A long-serving Lead on step 1 can be overtaken under almost any anniversary rule, so
-  trying them would break `no overtaking` for most offers.
 - **When did a current `hire` line with no date begin?** Taken as: with its term, so earlier hires began
   on step 1, and those hired just after can overtake them. It could be taken to have always applied.
 - **What is overtaking?** Taken as: a later hire starts to be paid more than an earlier one, on a day
@@ -50,6 +44,8 @@
   With steps on the first of the month, so are the offer's first two such days.
 - Promotions are also tried on and around the worker's own steps. Wherever February 29 is tried as an
   anniversary, so is the 28th.
+- Nobody in the sample is promoted twice, or before the offer starts. When the offer has any promotion,
+  `check` says so just under its count of careers.
 - Time on today's top step counts toward the wait for a step that the offer adds.
 - Today's freezes and hiring rules apply to the time before the offer, and anniversaries are tried
   around their dates.

@@ -148,4 +148,5 @@ is reported in that grade, however long either has served.
   offer starts. If an older agreement froze steps, add its `freeze` line to the current terms
 - a second promotion, a change of hours, and anything after the offer ends
 
-`follow` can show a worker with any hire date and step. [NOTES.md](NOTES.md) has the finer rules.
+When the offer has a promotion, the report says that second and earlier ones aren't tried. `follow` can
+show a worker with any hire date and step. [NOTES.md](NOTES.md) has the finer rules.

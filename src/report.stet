@@ -12,6 +12,10 @@ import ./workers { Worker }
 
 pub fn summary(deal: Bargain, results: Audit) -> Text {
   var text = "Followed {results.careers.with_commas()} sample careers from {deal.period()}.\n"
+  if not deal.offer.rules.promotions.is_empty() {
+    text += "Nobody in the sample is promoted twice, or before the offer starts.\n"
+  }
+
   text += unmatched_promotions(deal)
   if results.traps.is_empty() { return "{text}\nFound no traps.\n" }
   var rows: List<List<Text>> = [["", "Trap", "Grade", "Clause", "Careers"]]
