@@ -1,21 +1,9 @@
 # Notes
 
 ## Open questions about the spec
-- **When did a current `hire` line with no date begin?** Taken as: with its term, so earlier hires began
-  on step 1, and those hired just after can overtake them. It could be taken to have always applied.
-- **What is overtaking?** Taken as: a later hire starts to be paid more than an earlier one, on a day
-  when they share a grade and hours. Someone who was already paid more hasn't overtaken anyone, and
-  nor has someone who was in the grade first and pulls ahead from equal pay.
-- **What is a pay cut?** Both readings are reported, apart: a base rate that falls, and a base rate
-  below what the current terms would have paid on that day.
-- **When does a promotion lose money?** Taken as: on any day it pays less than staying put would have,
-  even if it pays more in the end.
-- **Who is on the top step today?** Taken as: those whom today's terms took there from their hire.
-  `follow` also accepts someone who got there sooner, and they can overtake even when everyone steps
-  on July 1. `check` doesn't try them, since such an offer is meant to pass.
-- **Does rounding apply to `at least 4% more`?** Taken as: the agreement's rounding can push up the
-  rate that's looked for, but can't take a cent or more off it.
-- **What do the current terms pay after they expire?** Taken as: their last scale, with yearly steps.
+- **Should a table list a raise that a scale had just before I'm promoted or hired onto it?** Taken as:
+  no, even on the same day, since it's the promotion or the hire that sets my rate. So a Clerk who
+  becomes a Lead just after a raise `for Lead` is only shown the promotion.
 
 ## Rules that must always hold
 1. My pay is worked out in whole cents, rounded the way the agreement says.
@@ -37,6 +25,21 @@
 13. Every raise that changes my rate has a line in my table.
 
 ## Other rules
+- Overtaking is when a later hire starts to be paid more than an earlier one, on a day when they share
+  a grade and hours. Someone who was already paid more hasn't overtaken anyone, and nor has someone who
+  was in the grade first and pulls ahead from equal pay.
+- Two kinds of pay cut are reported, apart: a base rate that falls, and a base rate below what the
+  current terms would have paid on that day.
+- A promotion loses money if on any day it pays less than staying put would have, even if it pays more
+  in the end.
+- The workers on the top step today are those whom today's terms took there from their hire. `follow`
+  also accepts someone who got there sooner, and they can overtake even when everyone steps on July 1.
+  `check` doesn't try them.
+- A current `hire` line with no date began with its term. So earlier hires began on step 1, and those
+  hired just after can overtake them.
+- For `at least 4% more`, the agreement's rounding can push up the rate that's looked for, but can't
+  take a cent or more off it.
+- After they expire, the current terms pay their last scale, with yearly steps.
 - Anniversaries, hires and promotions are tried on the first of each month, and on and either side of
   each date on which a term, raise, freeze, hiring rule or common step starts, or a freeze lifts, and
   on the offer's last day. Hires and promotions are tried on those dates in its earlier years too.
@@ -67,8 +70,7 @@
   among its days, and rounded once to the cent in the agreement's direction. Tables show the rate at
   the month's end, and `check` folds months that pay the same into one row.
 - With `order raise, move, …`, a table begins with the first day's raises for the scale that one of
-  today's workers is put on. Someone who's hired or promoted onto a scale isn't shown the raises that
-  it has already had, even that day's.
+  today's workers is put on.
 - A February 29 anniversary falls on the 28th in other years. Nobody steps up on the day they're hired.
 - If no step pays what a placement looks for, the worker gets the best-paid one. `same step` stops at
   the top, and a tie for `nearest rate` goes to the higher.
@@ -82,6 +84,6 @@
   the current terms may have any dates.
 - An offer has to end before the twentieth anniversary of its first day. The current terms have no such
   limit.
-- Any space separates two amounts, even a no-break one, so `52 500` is read as two steps.
+- A no-break space separates two amounts, like any other.
 - So that the arithmetic stays exact, an amount is at most a billion, and a percentage is from -100%
   to 100,000% with up to four decimal places.

@@ -45,7 +45,10 @@ an open-ended offer the end date that you want to look as far as.
 
 Start from the files in [examples/](examples). Each line is one clause. It can begin with the
 agreement's own label, such as `[Art. 12]`, which the report then cites. `# ` starts a comment.
-Amounts have no currency sign or commas. The first seven clauses are required.
+The first seven clauses are required.
+
+Amounts have no currency sign, commas or spaces. **A space inside an amount makes it two steps,** with no
+warning: `52 500` is read as a step of 52 and a step of 500, so write `52500`.
 
 | Clause | Meaning |
 |-|-|
