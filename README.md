@@ -114,13 +114,18 @@ they were read, and stops short of printing.
   first. The quick search finds everyone whom comparing all pairs would find overtaken. Working out
   where they stand is only tested.
 - **Promises.** The rate that a promised increase calls for is less than a cent below the exact promise.
+  Given a career whose promotion gains less than that, a finding breaks `promotion gains` for the grade
+  that it leaves, and for the one that it leads to. That `no losing promotions` covers both, and that
+  neither is broken by a promotion between other grades, are only tested.
+- **Freezes.** Every freeze in an offer that's accepted has a day in its term. That one such day is
+  enough is only tested.
 
 **Checked as it runs:** that amounts, percentages and hours are in range, and that the order names each
 event once.
 
-**Only tested,** besides those: reading the files, step dates, that every grade and step is sampled,
-the verdicts, the choice of clauses, that each trap is printed with its clauses and months, and that
-`follow` can show every sample worker. The main tests use generated agreements:
+**Only tested,** besides those: reading the files, the 20-year limit, step dates, that every grade and
+step is sampled, the verdicts, the choice of clauses, that each trap is printed with its clauses and
+months, and that `follow` can show every sample worker. The main tests use generated agreements:
 - A separate day-by-day model gives the same daily rates, kinds of trap and monthly base pay, for sample
   workers and for others. It draws every kind of step rule, rounding, raise, placement and guarantee of
   an amount, with moves, waits, freezes and salaries. Its offers have two grades and last 15 months.
@@ -132,6 +137,9 @@ the verdicts, the choice of clauses, that each trap is printed with its clauses 
 - If a worker wouldn't be behind without one of the offer's raises, freezes or hiring rules, or its
   rounding, that clause is cited. This leaves out raises that helped them or are in both scales, and
   what only tips a placement onto another step.
+- Both workers in an overtaking are on the steps that today's terms would have given them.
+- A guarantee about promotions is broken just when a sample promotion into or out of its grades breaks it.
+- If a raise changes a worker's rate on its day, their table has a line for it.
 - Each of today's promotions is followed or named as dropped, however the offer merges grades.
 
 **Lengths of service.** Today's workers are on the step that today's terms would have taken them to,
