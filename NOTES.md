@@ -1,9 +1,10 @@
 # Notes
 
 ## Open questions about the spec
-- **Should a table list a raise that a scale had just before I'm promoted or hired onto it?** Taken as:
-  no, even on the same day, since it's the promotion or the hire that sets my rate. So a Clerk who
-  becomes a Lead just after a raise `for Lead` is only shown the promotion.
+- **Should `--member` give a second trap of the same kind in full?** Taken as: no. It has one for each
+  of the member's lines in the report. A guarantee that only another trap of that kind breaks is listed
+  under it, with that trap's own day, rates and clauses.
+- **Are `Ada` and `ada` a repeated name?** Taken as: no, since `--member` goes by the exact name.
 
 ## Rules that must always hold
 1. My pay is worked out in whole cents, rounded the way the agreement says.
@@ -11,18 +12,23 @@
 3. A one-time bonus never counts as my base pay, so it can't hide a cut or keep a promise.
 4. I'm only said to be overtaken by a newer hire who has my grade and my hours.
 5. Every grade and step is tried, and no trap that a sample career meets goes unreported.
-6. Every trap comes with its monthly comparison and the clauses responsible.
+6. Every trap comes with its monthly comparison and the clauses responsible. For a roster, `--member`
+   gives them.
 7. A line that the checker doesn't understand is refused, never skipped or guessed at.
 8. If I'm on the top step today and another top-step worker overtakes me, overtaking is reported in
    our grade, however long either of us has served, for the anniversaries that are tried.
-9. Every overtaking that's reported is one that `follow` shows for those two workers.
+9. Every overtaking that's reported is one that `follow` shows for those two workers, with any `reset`
+   as their `--hired`.
 10. If the new scale allows it, `next higher rate` pays me more, and `at least 4% more` gains me 4%.
 11. A promise about my grade's promotions is never called kept if a sample promotion into or out of my
     grade breaks it. One between two other grades never breaks it.
-12. If one of today's workers is in a reported overtaking, today's terms could have put them on their
-    step. Someone who's only tried because a hiring rule leaves their step empty is still tried for
-    every other trap.
+12. If one of today's workers is in an overtaking that `check` reports, today's terms could have put
+    them on their step. Someone who's only tried because a hiring rule leaves their step empty is still
+    tried for every other trap. A member's step is taken as given.
 13. Every raise that changes my rate has a line in my table.
+14. Every member is counted once, with the pay that `follow` gives them, so the members and the years
+    both add up to the total, to the cent.
+15. If I'm on the roster, no kind of trap that I meet goes unlisted.
 
 ## Other rules
 - Overtaking is when a later hire starts to be paid more than an earlier one, on a day when they share
@@ -71,6 +77,8 @@
   the month's end, and `check` folds months that pay the same into one row.
 - With `order raise, move, …`, a table begins with the first day's raises for the scale that one of
   today's workers is put on.
+- A table doesn't list a raise that a scale had just before someone is promoted or hired onto it, even
+  on the same day, since it's the promotion or the hire that sets their rate.
 - A February 29 anniversary falls on the 28th in other years. Nobody steps up on the day they're hired.
 - If no step pays what a placement looks for, the worker gets the best-paid one. `same step` stops at
   the top, and a tie for `nearest rate` goes to the higher.
@@ -87,3 +95,13 @@
 - A no-break space separates two amounts, like any other.
 - So that the arithmetic stays exact, an amount is at most a billion, and a percentage is from -100%
   to 100,000% with up to four decimal places.
+- A member with a `reset` has been in their grade since that day. That decides who was there first, when
+  one of two members pulls ahead from equal pay.
+- A member's trap that starts before their promotion is in the grade that they leave. It lasts for as
+  long as their real career stays behind, but no longer than its guarantee covers them. An overtaking
+  lasts until either member is promoted, at most.
+- A promotion that ends a member's trap isn't cited as responsible for it.
+- A member's pay cut is "also under current terms" if those terms cut their pay on any day since they
+  came to the grade that it's in.
+- A roster's line number is the one on which the row starts. A quote inside an unquoted cell is refused,
+  and so is a column with no heading.
