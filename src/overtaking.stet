@@ -100,7 +100,7 @@ fn describe(deal: Bargain, senior: Subject, junior: Outlook, day: Day, root: Cla
 fn earlier_causes(deal: Bargain, senior: Worker, junior: Worker) -> List<ClauseId> {
   var causes: List<ClauseId> = if senior.step is none { [] } else { senior.past(deal).freezes }
   if junior.step is not none and junior.job.current_grade is some(grade) {
-    start = deal.current.rules.starting_step(grade, junior.hired)
+    start = deal.current.rules.starting_step(grade, junior.paid_from())
     if start.value > 0 { causes.push(start.clause) }
   }
 

@@ -1,4 +1,4 @@
-// An invented worker, and their career under each set of terms.
+// A worker, invented or real, and their career under each set of terms.
 import ./bargain { Bargain, Job, differ_only_in_bonuses, same_step }
 import ./calendar { Day, Period }
 import ./career { Career }
@@ -13,6 +13,7 @@ pub data Worker {
   hired: Day,
   hours: Hours,
   promoted: Promoted? = none,
+  reset: Day? = none,  // before the offer, when they joined their grade with a new anniversary
 }
 
 pub data Promoted {
@@ -91,13 +92,16 @@ fn Worker.as_incumbent(self, deal: Bargain, step: Step, move: Stated<Transfer>) 
   Incumbent { step, rate, clock: @past(deal).clock, move }
 }
 
+// They're paid as if they were hired on this day. Seniority still goes by `hired`.
+pub fn Worker.paid_from(self) -> Day { @reset else @hired }
+
 // What today's terms did for them before the offer. Someone below the top step keeps the clock of a
 // worker who's still climbing, even if their service would have taken them to the top.
 pub fn Worker.past(self, deal: Bargain) -> Past {
   grade = @job.current_grade else panic("an incumbent's job exists today")
   top = deal.current.rules.grades[grade].top_step()
-  first_step = deal.current.rules.starting_step(grade, @hired).value
-  Past(deal, @hired, @hours, first_step, if @step == top { top } else { none })
+  first_step = deal.current.rules.starting_step(grade, @paid_from()).value
+  Past(deal, @paid_from(), @hours, first_step, if @step == top { top } else { none })
 }
 
 // Whether today's terms would have taken them to their step. A later hire's is set by the rules.
@@ -112,7 +116,7 @@ pub fn Worker.employed(self, deal: Bargain) -> Period {
 
 // When they took the job that they have on this day.
 pub fn Worker.joined_grade_by(self, day: Day) -> Day {
-  if @promoted is some(promoted) and promoted.day <= day { promoted.day } else { @hired }
+  if @promoted is some(promoted) and promoted.day <= day { promoted.day } else { @paid_from() }
 }
 
 pub fn Worker.describe(self, deal: Bargain) -> Text {
@@ -123,7 +127,9 @@ pub fn Worker.describe(self, deal: Bargain) -> Text {
   }
 
   position = if @step is some(step) { "{grade} step {step + 1}" } else { "New {grade}" }
-  var text = "{position}, hired {calendar.to_date(@hired)}, {terms.show_hours(@hours)} hours a week"
+  var text = "{position}, hired {calendar.to_date(@hired)}"
+  if @reset is some(day) { text += ", anniversary reset on {calendar.to_date(day)}" }
+  text += ", {terms.show_hours(@hours)} hours a week"
   if @promoted is some(promoted) {
     new_grade = deal.offer.rules.grades[promoted.grade].name
     text += ", promoted to {new_grade} on {calendar.to_date(promoted.day)}"

@@ -52,3 +52,16 @@ test "someone who was hired on the top step has been on it since then" {
   current = current_terms.replace("2025-07-01", "2024-07-01") + "hire Clerk at step 3"
   expect first_step(clerk(2, "2025-03-01"), current) == on("2028-03-01")
 }
+
+test "someone whose anniversary was reset is paid as if they were hired that day" {
+  current = current_terms + each("", "hire Clerk at step 3 from 2026-01-01")
+  rule = each("anniversary", "first of month", "July 1 after 24 months")
+  deal = Bargain(current, fair_offer.replace("22.00", "22.00 23.00").replace("anniversary", rule))
+  step = each(0, 1, 2)
+  worker = Worker { ..clerk(step, "2010-08-20"), reset: on("2026-03-15") }
+  as_if = clerk(step, "2026-03-15").outlook(deal)
+  expect worker.outlook(deal) == Outlook { ..as_if, worker }
+  expect worker.joined_grade_by(on("2027-07-01")) == on("2026-03-15")
+  expect worker.describe(deal)
+    == "Clerk step {step + 1}, hired 2010-08-20, anniversary reset on 2026-03-15, 40 hours a week"
+}
