@@ -1,7 +1,7 @@
 // An input file is a list of clauses, one to a line, as in "[Art. 4] raise 3% on 2027-07-01".
 import unicode
 
-pub type Source = current | offer | guarantee
+pub type Source = current | offer | guarantee | roster
 
 pub data ClauseId { source: Source, line_number: Int }
 

@@ -34,7 +34,7 @@ fn compare(deal: Bargain, worker: Worker) -> Text {
 }
 
 // There's more than one if their promotion takes the place of several of today's.
-fn Member.workers(self, deal: Bargain) -> List<Worker> {
+pub fn Member.workers(self, deal: Bargain) -> List<Worker> {
   if @hired.day_number() > deal.period().last { fail bad("--hired is after the offer ends") }
   job = @job(deal)
   worker = Worker {
