@@ -40,6 +40,11 @@ pub fn Period.months(self) -> List<Period> {
   })
 }
 
+// Splits the period after every twelve of its months, of which the first may be a part month.
+pub fn Period.years(self) -> List<Period> {
+  @months().chunks(12).map(year => Period { first: year[0].first, last: year[year.size - 1].last })
+}
+
 pub fn anniversary_of(day: Day) -> YearlyDate {
   date = to_date(day)
   YearlyDate { month: date.month, day: date.day }

@@ -160,11 +160,11 @@ fn Comparison.base_pay(self, column: Column, month: Period) -> Int {
 }
 
 fn Comparison.total_base_pay(self, column: Column) -> i128 {
-  @period.months().sum(month => i128(@base_pay(column, month)))
+  payroll.total_base_pay(column.agreement, column.career, @hours, @period)
 }
 
 fn Comparison.total_bonuses(self, column: Column) -> i128 {
-  payroll.bonuses(column.agreement, column.career, @hours, @period).sum(bonus => i128(bonus.cents))
+  payroll.total_bonuses(column.agreement, column.career, @hours, @period)
 }
 
 fn Row.cells(self) -> List<Text> {

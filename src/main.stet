@@ -8,11 +8,14 @@ import ./clauses { Problem }
 import ./guarantees { Guarantee, read_guarantees }
 import ./member { BadMember, Member }
 import ./report
+import ./roster { read_roster }
+import ./roster_report
 
 // Finds the traps in a pay offer.
 type Command =
   | check(current: cli.File, offer: cli.File, guarantees: cli.File?, Check)  // find the traps
   | follow(current: cli.File, offer: cli.File, Member)                       // show one career
+  | roster(current: cli.File, offer: cli.File, roster: cli.File)             // follow real members
 
 data Check {
   summary: Bool,  // list the traps without their details
@@ -65,10 +68,16 @@ fn follow(deal: Bargain, person: Member) -> Answer {
   Answer { text, outcome: :done }
 }
 
+fn follow_roster(deal: Bargain, file: cli.File) -> Answer {
+  people = read_roster(read_file(file), deal) catch Problem(problem) { fail located(problem, file) }
+  Answer { text: roster_report.summary(deal, people), outcome: :done }
+}
+
 fn run(command: Command) -> Answer {
   match command {
     :check(current, offer, promises, options) => check(current, offer, promises, options)
     :follow(current, offer, person) => follow(read_bargain(current, offer), person)
+    :roster(current, offer, file) => follow_roster(read_bargain(current, offer), file)
   }
 }
 

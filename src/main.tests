@@ -511,3 +511,76 @@ test "the report says whom the sample leaves out, just under its count" with sce
     expect lines[2] == "Not followed, since the offer has no such promotion:"
   })
 }
+
+// The terms that most of the roster tests start from.
+const library_terms = """
+  term 2024-07-01 to 2027-06-30
+  pay hourly
+  hours 40, 20
+  round half up to 0.01
+  order raise, step, promotion
+  grade Aide: 15.00 16.50 18.00
+  grade Clerk: 21.00 22.50 24.00
+  grade Lead: 22.50 25.50 27.00
+  steps on anniversary
+
+  """
+
+const library_offer: Text = library_terms.replace("2024-07-01 to 2027", "2027-07-01 to 2028")
+
+fn with_roster(current: Text, offer: Text, members: Text, scene: fn()) {
+  with_offer(offer, () => {
+    scenarios.write_file("now", current)
+    scenarios.write_file("roster.csv", members)
+    scene()
+  })
+}
+
+test "a roster's years are twelve of follow's months, from the offer's first" with scenarios {
+  rules = """
+    pay monthly
+    hours 40
+    round half up to 0.01
+    order raise, step, promotion
+    grade Clerk: 3000.00 3300.00
+    steps on anniversary
+    """
+  current = "term 2024-09-16 to 2027-09-15\n{rules}"
+  offer = "term 2027-09-16 to 2028-09-15\n{rules}\nraise 2% on 2027-09-16"
+  with_roster(current, offer, "name,grade,step,hired\nAda,Clerk,1,2027-03-01\n", () => {
+    expect run_command("roster now offer roster.csv") == CommandResult {
+      exit_code: 0,
+      stdout: """
+        Followed 1 member from 2027-09-16 to 2028-09-15.
+
+        Year                Offer base pay  Current base pay  Difference  Bonuses
+        2027-09 to 2028-08       37,026.00         36,300.00     +726.00     0.00
+        2028-09 to 2028-09        1,683.00          1,650.00      +33.00     0.00
+        Total                    38,709.00         37,950.00     +759.00     0.00
+
+        Member  Offer base pay  Current base pay  Difference  Bonuses
+        Ada          38,709.00         37,950.00     +759.00     0.00
+
+        """,
+    }
+  })
+}
+
+test "a bad roster is refused with its file and line, and no report" with scenarios {
+  (members, message) = each<(Text, Text)>(
+    (
+      "name,grade,step,hired\nAda,Clerk,1,2027-01-01\nBen,Aide,3,2015-03-01\nAda,Aide,2,2026-02-01\n",
+      "roster.csv:4: Ada is already on line 2",
+    ),
+    (
+      "name,grade,step,hired,hour\nAda,Clerk,1,2027-01-01,20\n",
+      "roster.csv:1: expected a column (name, grade, step, hired, hours, promoted, to, reset), "
+        + "but found \"hour\"",
+    ),
+    ("", "roster.csv: there are no members in it"),
+  )
+
+  with_roster(library_terms, library_offer, members, () => {
+    expect run_command("roster now offer roster.csv") == refused(message)
+  })
+}

@@ -52,6 +52,10 @@ pub fn base_pay(agreement: Terms, history: Career, hours: Hours, month: Period) 
   to_cents(agreement, rate_days, share.numerator, denominator)
 }
 
+pub fn total_base_pay(agreement: Terms, history: Career, hours: Hours, period: Period) -> i128 {
+  period.months().sum(month => i128(base_pay(agreement, history, hours, month)))
+}
+
 // Nobody gains or loses by the length of a month: a steady full-time monthly salary is paid
 // exactly.
 pub proof fn steady_salary_is_paid_exactly(
@@ -90,6 +94,10 @@ pub fn bonuses(agreement: Terms, history: Career, hours: Hours, period: Period) 
     cents = bonus_amount(agreement, bonus.amount, entry.rate, hours)
     Payment { day: bonus.day, cents, clause: stated.clause }
   })
+}
+
+pub fn total_bonuses(agreement: Terms, history: Career, hours: Hours, period: Period) -> i128 {
+  bonuses(agreement, history, hours, period).sum(bonus => i128(bonus.cents))
 }
 
 fn bonus_amount(agreement: Terms, amount: BonusAmount, rate: Rate, hours: Hours) -> Int {

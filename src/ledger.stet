@@ -1,0 +1,61 @@
+// What the members are paid under each agreement, by year and by member.
+import parallel
+import ./bargain { Bargain }
+import ./calendar { Period }
+import ./payroll
+import ./roster { Person }
+import ./workers { Outlook }
+
+// `offer` and `current` are base pay. `bonuses` is the offer's less the current terms'.
+pub data Pay { offer: i128 = 0, current: i128 = 0, bonuses: i128 = 0 }
+
+pub fn Pay.difference(self) -> i128 { @offer - @current }
+
+fn Pay.plus(self, other: Pay) -> Pay {
+  Pay {
+    offer: @offer + other.offer,
+    current: @current + other.current,
+    bonuses: @bonuses + other.bonuses,
+  }
+}
+
+pub type Ledger {
+  pub readonly years: List<Pay>,
+  pub readonly members: List<Pay> = [],  // in the roster's order
+  pub readonly total: Pay = Pay {},
+}
+
+pub fn Ledger.new(deal: Bargain, people: [Person]) -> Ledger {
+  years = deal.period().years()
+  pay = parallel.map(people, person => years.map(year => pay_in(deal, person.outlook, year)))
+  var ledger = Ledger { years: List.filled(years.size, Pay {}) }
+  for by_year in pay { ledger.add_member(by_year) }
+  ledger
+}
+
+fn Ledger.add_member(edit self, by_year: [Pay]) {
+  var own = Pay {}
+  for year, pay in by_year {
+    @years[year] = @years[year].plus(pay)
+    own = own.plus(pay)
+  }
+
+  @members.push(own)
+  @total = @total.plus(own)
+}
+
+// Positions in the roster, with the lowest difference first and ties in the roster's order.
+pub fn Ledger.ranking(self) -> List<Int> {
+  List.filled_by(@members.size, at => at).sorted_by(at => @members[at].difference())
+}
+
+fn pay_in(deal: Bargain, outlook: Outlook, year: Period) -> Pay {
+  today = outlook.current else panic("the reader insists on a career under the current terms")
+  hours = outlook.worker.hours
+  Pay {
+    offer: payroll.total_base_pay(deal.offer, outlook.offer, hours, year),
+    current: payroll.total_base_pay(deal.current, today, hours, year),
+    bonuses: payroll.total_bonuses(deal.offer, outlook.offer, hours, year)
+      - payroll.total_bonuses(deal.current, today, hours, year),
+  }
+}
