@@ -17,8 +17,9 @@ pub fn responsible(
   rules = deal.offer.rules
   so_far = history.entries_through(spell.last)
 
-  // When a worker is waiting for what they're due, whatever ends the wait came late.
-  late = history.entries_on(spell.last + 1)
+  // When a worker is waiting for what they're due, whatever ends the wait came late. A promotion
+  // wasn't due to them.
+  late = history.entries_on(spell.last + 1).filter(entry => entry.cause is not :promoted)
   causes = match benchmark {
     :old_rate(_) => history.entries_on(spell.first)
     :promised(_) => so_far + late

@@ -42,8 +42,8 @@ pub fn finding(
 
 fn pay_cuts(deal: Bargain, subject: Subject) -> List<Finding> {
   history = subject.outlook.offer
-  period = subject.time_in_grade(deal)
-  cut_days(history, period).map(day => {
+  period = subject.time_since_arrival(deal)
+  cut_days(history, subject.time_in_grade(deal)).map(day => {
     old_rate = history.rate_on(day - 1) else panic("a cut is from an earlier rate")
     spell = spells_below(history, :old_rate(old_rate), Period { first: day, last: period.last })[0]
     var cut = finding(deal, subject, :pay_cut, :old_rate(old_rate), spell)
@@ -81,6 +81,7 @@ fn promotion_losses(deal: Bargain, subject: Subject) -> List<Finding> {
 
 fn behind_current(deal: Bargain, subject: Subject) -> List<Finding> {
   today = subject.outlook.current else return []
-  spells_below(subject.outlook.offer, :career(today), subject.time_in_grade(deal))
+  spells_below(subject.outlook.offer, :career(today), subject.time_since_arrival(deal))
+    .filter(spell => subject.time_in_grade(deal).has(spell.period.first))
     .map(spell => finding(deal, subject, :behind_current, :career(today), spell))
 }

@@ -7,6 +7,7 @@ import ./bargain { Bargain }
 import ./clauses { Problem }
 import ./guarantees { Guarantee, read_guarantees }
 import ./member { BadMember, Member }
+import ./member_traps { find_traps }
 import ./report
 import ./roster { read_roster }
 import ./roster_report
@@ -70,7 +71,9 @@ fn follow(deal: Bargain, person: Member) -> Answer {
 
 fn follow_roster(deal: Bargain, file: cli.File) -> Answer {
   people = read_roster(read_file(file), deal) catch Problem(problem) { fail located(problem, file) }
-  Answer { text: roster_report.summary(deal, people), outcome: :done }
+  met = find_traps(deal, people)
+  outcome: Outcome = if met.all(traps => traps.is_empty()) { :done } else { :traps_found }
+  Answer { text: roster_report.summary(deal, people, met), outcome }
 }
 
 fn run(command: Command) -> Answer {

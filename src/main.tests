@@ -561,6 +561,8 @@ test "a roster's years are twelve of follow's months, from the offer's first" wi
         Member  Offer base pay  Current base pay  Difference  Bonuses
         Ada          38,709.00         37,950.00     +759.00     0.00
 
+        Found no traps.
+
         """,
     }
   })
@@ -582,5 +584,37 @@ test "a bad roster is refused with its file and line, and no report" with scenar
 
   with_roster(library_terms, library_offer, members, () => {
     expect run_command("roster now offer roster.csv") == refused(message)
+  })
+}
+
+test "a member's promotion is compared with staying put, and with today's" with scenarios {
+  current = library_terms + "promote Clerk to Lead: at least 10% more"
+  offer = library_offer + "promote Clerk to Lead: equal or higher rate, reset anniversary"
+  members = """
+    name,grade,step,hired,promoted,to
+    Ada,Clerk,2,2026-01-01,2027-10-01,Lead
+    Ben,Clerk,2,2026-01-01,,
+    """
+  with_roster(current, offer, members, () => {
+    expect run_command("roster now offer roster.csv") == CommandResult {
+      exit_code: 1,
+      stdout: """
+        Followed 2 members from 2027-07-01 to 2028-06-30.
+
+        Year                Offer base pay  Current base pay  Difference  Bonuses
+        2027-07 to 2028-06       95,160.00        101,400.00   -6,240.00     0.00
+        Total                    95,160.00        101,400.00   -6,240.00     0.00
+
+        Member  Offer base pay  Current base pay  Difference  Bonuses
+        Ada          46,800.00         53,040.00   -6,240.00     0.00
+        Ben          48,360.00         48,360.00        0.00     0.00
+
+        Found 2 traps:
+          Member  Trap                     From         Rate  Against
+          Ada     Promotion loses money    2028-01-01  22.50    24.00
+          Ada     Less than current terms  2027-10-01  22.50    25.50
+
+        """,
+    }
   })
 }

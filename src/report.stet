@@ -152,6 +152,6 @@ fn citations(deal: Bargain, heading: Str, ids: [ClauseId]) -> Text {
   "{heading}\n" + indented(ordered.map(id => deal.clause(id).citation()).join("\n"))
 }
 
-fn indented(text: Str) -> Text {
+pub fn indented(text: Str) -> Text {
   text.lines().map(line => if line.is_empty() { Text("\n") } else { "  {line}\n" }).join("")
 }

@@ -3,15 +3,18 @@ import unicode
 import ./bargain { Bargain }
 import ./calendar { Period }
 import ./ledger { Ledger, Pay }
+import ./member_traps { Encounter, listed }
 import ./money { show_cents, show_difference }
+import ./report { indented }
 import ./roster { Person }
 
-pub fn summary(deal: Bargain, people: [Person]) -> Text {
+pub fn summary(deal: Bargain, people: [Person], met: [List<Encounter>]) -> Text {
   ledger = Ledger(deal, people)
   ranking = ledger.ranking()
   "Followed {people.size.with_noun("member")} from {deal.period()}.\n"
     + pay_table("Year", year_rows(deal, ledger))
     + pay_table("Member", ranking.map(at => pay_row(people[at].name, ledger.members[at])))
+    + trap_table(ranking.flat_map(at => listed(met[at]).map(one => trap_row(people[at].name, one))))
 }
 
 fn year_rows(deal: Bargain, ledger: Ledger) -> List<List<Text>> {
@@ -42,4 +45,26 @@ fn pay_table(heading: Str, rows: [List<Text>]) -> Text {
 
   lines.extend(rows)
   "\n" + unicode.format_table(lines, [:left, :right, :right, :right, :right])
+}
+
+fn trap_table(rows: [List<Text>]) -> Text {
+  if rows.is_empty() { return "\nFound no traps.\n" }
+  var lines: List<List<Text>> = [["Member", "Trap", "From", "Rate", "Against"]]
+  lines.extend(rows)
+  "\nFound {rows.size.with_noun("trap")}:\n"
+    + indented(unicode.format_table(lines, [:left, :left, :left, :right, :right]))
+}
+
+fn trap_row(name: Str, met: Encounter) -> List<Text> {
+  found = met.finding
+  var row: List<Text> = [
+    name,
+    found.trap.kind.title,
+    "{calendar.to_date(found.spell.period.first)}",
+    show_cents(found.paid),
+    show_cents(found.due),
+  ]
+
+  if found.happens_today { row.push("also under current terms") }
+  row
 }

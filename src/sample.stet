@@ -18,17 +18,25 @@ pub data Cohort { grade: GradeId, hours: Hours }
 pub data Subject {
   outlook: Outlook,
   if_not_promoted: Frozen<Outlook>? = none,  // for a promoted worker, what staying put would bring
-  is_stand_in: Bool = false,                 // only tried because a hiring rule left a step empty
+  is_stand_in: Bool = false,  // only tried because a hiring rule left a step empty
+  leaves_on: Day? = none,  // the promotion's day, if it's the time before that which is checked
 }
 
 // The hire, move or promotion that brings them into their cohort's grade.
 pub fn Subject.arrival(self) -> Entry {
   entries = @outlook.offer.entries
+  if @leaves_on is not none { return entries[0] }
   entries.first_where(entry => entry.cause is :promoted) else entries[0]
 }
 
-// The time before a promotion isn't checked again, since it's that of the worker who stays put.
+// The days on which their traps can start. The sample doesn't check the time before a promotion
+// again, since it's that of the worker who stays put.
 pub fn Subject.time_in_grade(self, deal: Bargain) -> Period {
+  Period { first: @arrival().day, last: @leaves_on.map(day => day - 1) else deal.period().last }
+}
+
+// A trap can last into the time after they leave the grade.
+pub fn Subject.time_since_arrival(self, deal: Bargain) -> Period {
   Period { first: @arrival().day, last: deal.period().last }
 }
 

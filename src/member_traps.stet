@@ -1,0 +1,36 @@
+// Finds the traps that the members on a roster meet, by the rules that `check` has for its sample.
+import parallel
+import ./bargain { Bargain }
+import ./findings { Finding, Kind }
+import ./losses { find_losses }
+import ./roster { Person }
+import ./sample { Subject }
+import ./workers { Outlook, Worker }
+
+pub data Encounter { finding: Finding }
+
+// All that each member meets, in the roster's order.
+pub fn find_traps(deal: Bargain, people: [Person]) -> List<List<Encounter>> {
+  parallel.map(people, person => stints(deal, person.outlook).flat_map(stint => {
+    find_losses(deal, stint).map(finding => Encounter { finding })
+  }))
+}
+
+// A subject for each grade in which the member spends a day of the offer.
+fn stints(deal: Bargain, outlook: Outlook) -> List<Subject> {
+  promoted = outlook.worker.promoted else return [Subject { outlook }]
+  staying = Worker { ..outlook.worker, promoted: none }.outlook(deal)
+  after = Subject { outlook, if_not_promoted: Frozen.of(staying) }
+  if promoted.day == deal.period().first { return [after] }
+  [Subject { outlook, leaves_on: promoted.day }, after]
+}
+
+// The one of each kind that the report shows.
+pub fn listed(met: [Encounter]) -> List<Encounter> {
+  Kind.all.filter_map(kind => earliest(met.filter(one => one.finding.trap.kind == kind)))
+}
+
+// Of those that start on one day, it's the one with the highest rate to compare against.
+fn earliest(met: [Encounter]) -> Encounter? {
+  met.min_by(one => (one.finding.spell.period.first, -one.finding.due))
+}

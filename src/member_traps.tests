@@ -1,0 +1,53 @@
+import ./fixtures { between, current_terms, fair_offer, on }
+import ./roster { read_roster }
+
+const promotion = "[up] promote Clerk to Lead: step 1\n"
+
+fn traps_of(current: Str, offer: Str, rows: Str) -> List<List<Encounter>> {
+  deal = Bargain(current, offer)
+  people = read_roster("name,grade,step,hired,hours,promoted,to,reset\n{rows}", deal)
+  find_traps(deal, people).map(met => listed(met))
+}
+
+// What the first member's line shows for this kind of trap.
+fn first_of(kind: Kind, current: Str, offer: Str, rows: Str) -> Finding? {
+  traps_of(current, offer, rows)[0].first_where(one => one.finding.trap.kind == kind)?.finding
+}
+
+fn promoted_on(date: Str) -> Text { "Ada,Clerk,1,2027-06-01,,{date},Lead," }
+
+test "a trap counts if it starts before the promotion, and not if the promotion escapes it" {
+  offer = "{fair_offer}{promotion}raise -1% on 2027-10-01 for Clerk"
+  current = current_terms + promotion
+  expect traps_of(current, offer, promoted_on(each("2027-07-01", "2027-10-01"))) == [[]]
+  [met] = traps_of(current, offer, promoted_on("2027-10-02")) else panic("there's one member")
+  expect met.map(one => one.finding.trap.kind) == [:pay_cut, :behind_current]
+  for one in met {
+    found = one.finding
+    expect (found.paid, found.due, found.trap.grade) == (1980, 2000, 0)
+    expect found.spell.period == between("2027-10-01", "2027-10-01")
+    expect not found.clauses.has(Bargain(current, offer).offer.rules.promotions[0].clause)
+  }
+}
+
+test "a trap lasts past a promotion that doesn't make up for it" {
+  offer = "{fair_offer}{promotion}raise -10% on 2027-10-01"
+  (current, ada) = (current_terms + promotion, promoted_on("2028-01-01"))
+  expect first_of(:pay_cut, current, offer, ada)?.spell.period
+    == between("2027-10-01", "2028-05-31")
+  expect first_of(:behind_current, current, offer, ada)?.spell.period
+    == between("2027-10-01", "2029-06-30")
+}
+
+test "a cut is marked if today's terms cut the member's own pay, once they're in that grade" {
+  current = current_terms.replace("2027-06-30", "2029-06-30") + promotion
+  (today, cut_on, is_marked) = each(
+    ("2028-02-01 for Lead", "2027-10-01", true),
+    ("2028-02-01 for Clerk", "2027-10-01", false),
+    ("2027-10-01 for Clerk", "2028-02-01", false),
+  )
+
+  offer = "{fair_offer}{promotion}raise -1% on {cut_on}"
+  cut = try first_of(:pay_cut, "{current}raise -1% on {today}", offer, promoted_on("2028-01-01"))
+  expect (cut.spell.period.first, cut.happens_today) == (on(cut_on), is_marked)
+}
