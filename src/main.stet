@@ -16,7 +16,8 @@ import ./roster_report
 type Command =
   | check(current: cli.File, offer: cli.File, guarantees: cli.File?, Check)  // find the traps
   | follow(current: cli.File, offer: cli.File, Member)                       // show one career
-  | roster(current: cli.File, offer: cli.File, roster: cli.File)             // follow real members
+  // follow real members
+  | roster(current: cli.File, offer: cli.File, roster: cli.File, guarantees: cli.File?)
 
 data Check {
   summary: Bool,  // list the traps without their details
@@ -69,18 +70,21 @@ fn follow(deal: Bargain, person: Member) -> Answer {
   Answer { text, outcome: :done }
 }
 
-fn follow_roster(deal: Bargain, file: cli.File) -> Answer {
+fn follow_roster(deal: Bargain, file: cli.File, promises: cli.File?) -> Answer {
   people = read_roster(read_file(file), deal) catch Problem(problem) { fail located(problem, file) }
-  met = find_traps(deal, people)
+  promised = read_promised(promises, deal)
+  met = find_traps(deal, people, promised)
   outcome: Outcome = if met.all(traps => traps.is_empty()) { :done } else { :traps_found }
-  Answer { text: roster_report.summary(deal, people, met), outcome }
+  text = roster_report.summary(deal, people, met) + roster_report.verdicts(met, promised)
+  Answer { text, outcome }
 }
 
 fn run(command: Command) -> Answer {
   match command {
     :check(current, offer, promises, options) => check(current, offer, promises, options)
     :follow(current, offer, person) => follow(read_bargain(current, offer), person)
-    :roster(current, offer, file) => follow_roster(read_bargain(current, offer), file)
+    :roster(current, offer, file, promises) =>
+      follow_roster(read_bargain(current, offer), file, promises)
   }
 }
 

@@ -587,7 +587,8 @@ test "a bad roster is refused with its file and line, and no report" with scenar
   })
 }
 
-test "a member's promotion is compared with staying put, and with today's" with scenarios {
+test "a member's promotion is held to staying put, today's terms and the guarantees"
+    with scenarios {
   current = library_terms + "promote Clerk to Lead: at least 10% more"
   offer = library_offer + "promote Clerk to Lead: equal or higher rate, reset anniversary"
   members = """
@@ -596,7 +597,15 @@ test "a member's promotion is compared with staying put, and with today's" with 
     Ben,Clerk,2,2026-01-01,,
     """
   with_roster(current, offer, members, () => {
-    expect run_command("roster now offer roster.csv") == CommandResult {
+    scenarios.write_file(
+      "promises",
+      """
+        no losing promotions for Clerk
+        promotion gains at least 4% for Clerk
+        promotion gains at least 4% for Aide
+        """,
+    )
+    expect run_command("roster now offer roster.csv promises") == CommandResult {
       exit_code: 1,
       stdout: """
         Followed 2 members from 2027-07-01 to 2028-06-30.
@@ -609,10 +618,73 @@ test "a member's promotion is compared with staying put, and with today's" with 
         Ada          46,800.00         53,040.00   -6,240.00     0.00
         Ben          48,360.00         48,360.00        0.00     0.00
 
-        Found 2 traps:
+        Found 3 traps:
+          Member  Trap                        From         Rate  Against
+          Ada     Promotion loses money       2028-01-01  22.50    24.00
+          Ada     Less than current terms     2027-10-01  22.50    25.50
+          Ada     Promotion gains too little  2027-10-01  22.50    23.40
+
+        Guarantees, for these members:
+          [line 1] no losing promotions for Clerk         broken for 1
+          [line 2] promotion gains at least 4% for Clerk  broken for 1
+          [line 3] promotion gains at least 4% for Aide   broken for nobody
+
+        """,
+    }
+  })
+}
+
+// The offer cuts the top step for Aides, and adds a bonus.
+fn with_cut_for_aides(scene: fn()) {
+  offer = library_offer.replace("2028-06-30", "2029-06-30").replace("18.00", "17.25")
+    + "raise 4% on 2028-07-01\nbonus 2000.00 prorated on 2027-07-15\n"
+  members = "\u{feff}Hired,Name,Grade,Step,Hours\r\n2027-01-01,\"Okafor, Ada\",Clerk,1,\r\n"
+    + "2015-03-01,Ben,Aide,3,40\r\n,,,,\r\n2019-09-01,Cy,Aide,3,20\r\n"
+  with_roster(library_terms, offer, members, () => {
+    scenarios.write_file(
+      "promises",
+      """
+        no pay cuts
+        no pay cuts for Clerk
+        minimum rate 17.50 from 2028-01-01
+        raise of at least 2% by 2028-01-01
+        """,
+    )
+    scene()
+  })
+}
+
+test "a guarantee counts each member it's broken for, whichever trap is shown" with scenarios {
+  with_cut_for_aides(() => {
+    expect run_command("roster now offer roster.csv promises") == CommandResult {
+      exit_code: 1,
+      stdout: """
+        Followed 3 members from 2027-07-01 to 2029-06-30.
+
+        Year                Offer base pay  Current base pay  Difference    Bonuses
+        2027-07 to 2028-06       99,060.00        101,400.00   -2,340.00  +5,000.00
+        2028-07 to 2029-06      106,267.20        104,520.00   +1,747.20       0.00
+        Total                   205,327.20        205,920.00     -592.80  +5,000.00
+
+        Member       Offer base pay  Current base pay  Difference    Bonuses
+        Ben               73,195.20         74,880.00   -1,684.80  +2,000.00
+        Cy                36,597.60         37,440.00     -842.40  +1,000.00
+        Okafor, Ada       95,534.40         93,600.00   +1,934.40  +2,000.00
+
+        Found 6 traps:
           Member  Trap                     From         Rate  Against
-          Ada     Promotion loses money    2028-01-01  22.50    24.00
-          Ada     Less than current terms  2027-10-01  22.50    25.50
+          Ben     Pay cut                  2027-07-01  17.25    18.00
+          Ben     Less than current terms  2027-07-01  17.25    18.00
+          Ben     Less than guaranteed     2028-01-01  17.25    18.36
+          Cy      Pay cut                  2027-07-01  17.25    18.00
+          Cy      Less than current terms  2027-07-01  17.25    18.00
+          Cy      Less than guaranteed     2028-01-01  17.25    18.36
+
+        Guarantees, for these members:
+          [line 1] no pay cuts                         broken for 2
+          [line 2] no pay cuts for Clerk               broken for nobody
+          [line 3] minimum rate 17.50 from 2028-01-01  broken for 2
+          [line 4] raise of at least 2% by 2028-01-01  broken for 2
 
         """,
     }

@@ -1,12 +1,15 @@
+import ./calendar { Period }
 import ./fixtures { between, current_terms, fair_offer, on }
+import ./guarantees { read_guarantees }
 import ./roster { read_roster }
 
 const promotion = "[up] promote Clerk to Lead: step 1\n"
 
+const header = "name,grade,step,hired,hours,promoted,to,reset\n"
+
 fn traps_of(current: Str, offer: Str, rows: Str) -> List<List<Encounter>> {
   deal = Bargain(current, offer)
-  people = read_roster("name,grade,step,hired,hours,promoted,to,reset\n{rows}", deal)
-  find_traps(deal, people).map(met => listed(met))
+  find_traps(deal, read_roster(header + rows, deal)).map(met => listed(met))
 }
 
 // What the first member's line shows for this kind of trap.
@@ -50,4 +53,22 @@ test "a cut is marked if today's terms cut the member's own pay, once they're in
   offer = "{fair_offer}{promotion}raise -1% on {cut_on}"
   cut = try first_of(:pay_cut, "{current}raise -1% on {today}", offer, promoted_on("2028-01-01"))
   expect (cut.spell.period.first, cut.happens_today) == (on(cut_on), is_marked)
+}
+
+test "a guarantee is only broken on the days that it covers the member's grade" {
+  deal = Bargain(current_terms + promotion, fair_offer + promotion)
+  (wording, days) = each<(Text, Period?)>(
+    ("minimum rate 22.00", between("2027-07-01", "2028-05-31")),
+    ("minimum rate 22.00 for Clerk", between("2027-07-01", "2027-12-31")),
+    ("minimum rate 22.00 for Lead", between("2028-01-01", "2028-05-31")),
+    ("minimum rate 22.00 from 2028-01-01 for Clerk", none),
+    ("promotion gains at least 10% for Clerk", between("2028-01-01", "2028-01-01")),
+  )
+
+  promised = read_guarantees(wording, deal)
+  met = find_traps(deal, read_roster(header + promoted_on("2028-01-01"), deal), promised)[0]
+  expect first_breach(met, promised[0])?.finding.spell.period == days
+  expect met.all(
+    one => one.finding.trap.kind is not :small_promotion or one.finding.trap.grade == 1
+  )
 }

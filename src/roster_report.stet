@@ -2,8 +2,9 @@
 import unicode
 import ./bargain { Bargain }
 import ./calendar { Period }
+import ./guarantees { Guarantee }
 import ./ledger { Ledger, Pay }
-import ./member_traps { Encounter, listed }
+import ./member_traps { Encounter, first_breach, listed }
 import ./money { show_cents, show_difference }
 import ./report { indented }
 import ./roster { Person }
@@ -67,4 +68,17 @@ fn trap_row(name: Str, met: Encounter) -> List<Text> {
 
   if found.happens_today { row.push("also under current terms") }
   row
+}
+
+// A guarantee is never called kept, since careers that aren't on the roster may break it.
+pub fn verdicts(met: [List<Encounter>], promised: [Guarantee]) -> Text {
+  if promised.is_empty() { return "" }
+  rows = promised.map(guarantee => verdict_row(met, guarantee))
+  "\nGuarantees, for these members:\n" + indented(unicode.format_table(rows, []))
+}
+
+fn verdict_row(met: [List<Encounter>], guarantee: Guarantee) -> List<Text> {
+  count = met.count(traps => first_breach(traps, guarantee) is not none)
+  whom: Text = if count == 0 { "nobody" } else { count.with_commas() }
+  ["[{guarantee.clause.label}] {guarantee.clause.wording}", "broken for {whom}"]
 }

@@ -12,6 +12,7 @@ import ./terms { GradeId }
 pub fn find_shortfalls(deal: Bargain, subject: Subject, guarantee: Guarantee) -> List<Finding> {
   // A promotion that gains too little breaks the promise to the grades at both of its ends.
   claim if guarantee.promise is :promotion_gain(increase)
+      and subject.leaves_on is none
       and gains_too_little(subject, guarantee.grades, increase) {
     any finding in result { guarantee.is_broken_by(finding.trap) }
   }
@@ -20,11 +21,11 @@ pub fn find_shortfalls(deal: Bargain, subject: Subject, guarantee: Guarantee) ->
   if not guarantee.covers(subject.arrival().grade, first_grade) { return [] }
   var found: List<Finding> = match guarantee.promise {
     :free_of(_) => []  // These are settled by the traps that are found anyway.
-    :minimum_from(rate, day) => below(deal, subject, rate, day)
+    :minimum_from(rate, day) => below(deal, subject, guarantee, rate, day)
     :promotion_gain(increase) => small_promotion(deal, subject, increase)
     :raise_by(increase, day) => {
       opening_rate = subject.outlook.offer.opening_rate else return []
-      below(deal, subject, promised_rate(opening_rate, increase), day)
+      below(deal, subject, guarantee, promised_rate(opening_rate, increase), day)
     }
   }
 
@@ -32,15 +33,26 @@ pub fn find_shortfalls(deal: Bargain, subject: Subject, guarantee: Guarantee) ->
   found
 }
 
-fn below(deal: Bargain, subject: Subject, due: Int, since: Day) -> List<Finding> {
+fn below(
+  deal: Bargain,
+  subject: Subject,
+  guarantee: Guarantee,
+  due: Int,
+  since: Day,
+) -> List<Finding> {
   in_grade = subject.time_in_grade(deal)
-  period = Period { first: max(since, in_grade.first), last: in_grade.last }
+  stays_covered =
+    subject.outlook.worker.promoted is some(promoted) and guarantee.grades.has(promoted.grade)
+  last = if stays_covered { deal.period().last } else { in_grade.last }
+  period = Period { first: max(since, in_grade.first), last }
   spells_below(subject.outlook.offer, :promised(due), period)
+    .filter(spell => in_grade.has(spell.period.first))
     .map(spell => losses.finding(deal, subject, :below_guarantee, :promised(due), spell))
 }
 
 // Only the promotion itself counts, and not a raise or a step that falls on the same day.
 fn small_promotion(deal: Bargain, subject: Subject, increase: Increase) -> List<Finding> {
+  if subject.leaves_on is not none { return [] }
   entries = subject.outlook.offer.entries
   index = entries.find_where(entry => entry.cause is :promoted) else return []
   promotion = entries[index]
