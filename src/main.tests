@@ -690,3 +690,82 @@ test "a guarantee counts each member it's broken for, whichever trap is shown" w
     }
   })
 }
+
+fn with_high_hiring_step(scene: fn()) {
+  promotion = "promote Clerk to Lead: step 2"
+  offer = "{library_offer}hire Clerk at step 3 from 2027-10-01\n{promotion}"
+  members = """
+    name,grade,step,hired,hours,promoted,to
+    Ada,Clerk,1,2027-01-01,,2028-04-01,Lead
+    Ben,Clerk,1,2027-01-01,20,,
+    Eve,Clerk,,2027-10-01,,,
+    Dee,Clerk,,2027-10-01,,,
+    """
+  with_roster(library_terms + promotion, offer, members, () => {
+    scenarios.write_file("promises", "no overtaking for Clerk\nno overtaking for Lead\n")
+    scene()
+  })
+}
+
+test "a member is overtaken before their promotion, by the first of two new hires" with scenarios {
+  with_high_hiring_step(() => {
+    expect run_command("roster now offer roster.csv promises") == CommandResult {
+      exit_code: 1,
+      stdout: """
+        Followed 4 members from 2027-07-01 to 2028-06-30.
+
+        Year                Offer base pay  Current base pay  Difference  Bonuses
+        2027-07 to 2028-06      144,300.00        134,940.00   +9,360.00     0.00
+        Total                   144,300.00        134,940.00   +9,360.00     0.00
+
+        Member  Offer base pay  Current base pay  Difference  Bonuses
+        Ada          46,800.00         46,800.00        0.00     0.00
+        Ben          22,620.00         22,620.00        0.00     0.00
+        Eve          37,440.00         32,760.00   +4,680.00     0.00
+        Dee          37,440.00         32,760.00   +4,680.00     0.00
+
+        Found 1 trap:
+          Member  Trap                  From         Rate  Against
+          Ada     Newer hire overtakes  2027-10-01  21.00    24.00  by Eve
+
+        Guarantees, for these members:
+          [line 1] no overtaking for Clerk  broken for 1
+          [line 2] no overtaking for Lead   broken for nobody
+
+        """,
+    }
+  })
+}
+
+test "a member's pay goes by their reset, and their seniority by their hire" with scenarios {
+  members = """
+    name,grade,step,hired,reset
+    Ada,Lead,1,2010-08-01,2026-04-01
+    Ben,Lead,1,2015-02-01,2026-10-01
+    Cy,Lead,3,2027-03-01,
+    Dee,Lead,1,2005-06-01,2026-09-01
+    """
+  with_roster(library_terms, library_offer + "raise 0.75 on 2027-07-01", members, () => {
+    expect run_command("roster now offer roster.csv") == CommandResult {
+      exit_code: 1,
+      stdout: """
+        Followed 4 members from 2027-07-01 to 2028-06-30.
+
+        Year                Offer base pay  Current base pay  Difference  Bonuses
+        2027-07 to 2028-06      214,240.00        208,000.00   +6,240.00     0.00
+        Total                   214,240.00        208,000.00   +6,240.00     0.00
+
+        Member  Offer base pay  Current base pay  Difference  Bonuses
+        Ada          49,920.00         48,360.00   +1,560.00     0.00
+        Ben          53,040.00         51,480.00   +1,560.00     0.00
+        Cy           57,720.00         56,160.00   +1,560.00     0.00
+        Dee          53,560.00         52,000.00   +1,560.00     0.00
+
+        Found 1 trap:
+          Member  Trap                  From         Rate  Against
+          Ada     Newer hire overtakes  2027-10-01  23.25    26.25  by Ben, also under current terms
+
+        """,
+    }
+  })
+}

@@ -4,23 +4,68 @@ import ./bargain { Bargain }
 import ./findings { Finding, Kind }
 import ./guarantees { Guarantee }
 import ./losses { find_losses }
+import ./overtaking { first_overtakings }
 import ./roster { Person }
-import ./sample { Subject }
+import ./sample { Cohort, Subject }
 import ./shortfalls { find_shortfalls }
 import ./workers { Outlook, Worker }
 
-pub data Encounter { finding: Finding }
+// `newer_hire` is the name of the member who overtakes them.
+pub data Encounter { finding: Finding, newer_hire: Text? = none }
 
-// All that each member meets, in the roster's order.
+// Everyone who spends time in one grade with the same hours, and their positions in the roster.
+data Colleagues { members: List<Size> = [], subjects: List<Subject> = [] }
+
+// What each member meets, in the roster's order.
 pub fn find_traps(
   deal: Bargain,
   people: [Person],
   promised: [Guarantee] = [],
 ) -> List<List<Encounter>> {
-  parallel.map(people, person => stints(deal, person.outlook).flat_map(stint => {
-    shortfalls = promised.flat_map(guarantee => find_shortfalls(deal, stint, guarantee))
-    (find_losses(deal, stint) + shortfalls).map(finding => Encounter { finding })
-  }))
+  var met = people.map(_ => List<Encounter>())
+  for found in parallel.map(by_cohort(deal, people), group => group.traps(deal, people, promised)) {
+    for (member, encounter) in found { met[member].push(encounter) }
+  }
+
+  met
+}
+
+fn by_cohort(deal: Bargain, people: [Person]) -> List<Colleagues> {
+  var groups = Map<Cohort, Colleagues>()
+  for member, person in people {
+    for stint in stints(deal, person.outlook) {
+      cohort = Cohort { grade: stint.arrival().grade, hours: person.outlook.worker.hours }
+      edit group = groups.get_or_insert(cohort, Colleagues {})
+      group.members.push(member)
+      group.subjects.push(stint)
+    }
+  }
+
+  groups.values()
+}
+
+// Only a member's first overtaking in the grade is needed, for their line and for the guarantees.
+fn Colleagues.traps(
+  self,
+  deal: Bargain,
+  people: [Person],
+  promised: [Guarantee],
+) -> List<(Size, Encounter)> {
+  overtaken = first_overtakings(deal, @subjects)
+  var found = List<(Size, Encounter)>()
+  for at, subject in @subjects {
+    shortfalls = promised.flat_map(guarantee => find_shortfalls(deal, subject, guarantee))
+    for finding in find_losses(deal, subject) + shortfalls {
+      found.push((@members[at], Encounter { finding }))
+    }
+
+    if overtaken[at] is some(passed) {
+      newer_hire = people[@members[passed.junior]].name
+      found.push((@members[at], Encounter { finding: passed.finding, newer_hire }))
+    }
+  }
+
+  found
 }
 
 // A subject for each grade in which the member spends a day of the offer.

@@ -72,3 +72,36 @@ test "a guarantee is only broken on the days that it covers the member's grade" 
     one => one.finding.trap.kind is not :small_promotion or one.finding.trap.grade == 1
   )
 }
+
+// When the first member is overtaken, at what rate and by whom.
+fn overtaking_of(offer: Str, rows: Str) -> (Period, Int, Text?)? {
+  met = traps_of(current_terms + promotion, offer, rows)[0]
+  one = try met.first_where(one => one.finding.trap.kind is :overtaking)
+  (one.finding.spell.period, one.finding.due, one.newer_hire)
+}
+
+test "of those who overtake on one day, the best paid is named, and then the first listed" {
+  offer = fair_offer + promotion + "hire Clerk at step 3 from 2027-10-01"
+  rows = """
+    Ada,Clerk,1,2026-06-01,,,,
+    Bo,Clerk,1,2026-10-01,,,,
+    Di,Clerk,,2027-10-01,,,,
+    Ed,Clerk,2,2026-10-01,,,,
+    Flo,Clerk,,2027-10-01,,,,
+    """
+  expect overtaking_of(offer, rows) == (between("2027-10-01", "2029-05-31"), 2200, "Di")
+}
+
+test "a member only overtakes while they share the grade" {
+  offer = fair_offer + promotion + "hire Clerk at step 3 from 2027-10-01"
+  rows = "Ada,Clerk,1,2027-06-01,,,,\nBo,Clerk,,2027-10-01,,2027-12-01,Lead,"
+  expect overtaking_of(offer, rows) == (between("2027-10-01", "2027-11-30"), 2200, "Bo")
+  expect overtaking_of(offer, "{promoted_on("2027-10-01")}\nBo,Clerk,,2027-10-01,,,,") is none
+}
+
+test "a member whose own pay falls is overtaken by someone whose pay stands still" {
+  offer = fair_offer + promotion
+  rows = "Ada,Clerk,3,2010-01-01,,2028-03-01,Lead,\nBo,Lead,2,2026-09-01,,,,"
+  frozen = "{offer.replace("22.00", "23.00")}freeze steps 2027-07-01 to 2029-06-30"
+  expect overtaking_of(frozen, rows) == (between("2028-03-01", "2029-06-30"), 2250, "Bo")
+}

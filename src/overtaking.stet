@@ -1,4 +1,5 @@
 // Finds the workers in a cohort who are overtaken by newer hires.
+import parallel
 import ./bargain { Bargain }
 import ./calendar { Day, Period }
 import ./career { Career }
@@ -6,7 +7,7 @@ import ./clauses { ClauseId }
 import ./findings { Finding }
 import ./losses
 import ./sample { Subject }
-import ./seniority { Passing, Standing }
+import ./seniority { Field, Passing, Standing }
 import ./spells { spells_below }
 import ./workers { Outlook, Worker }
 
@@ -19,14 +20,41 @@ pub fn find_overtaking(deal: Bargain, subjects: [Subject]) -> List<Finding> {
       key = (passing.senior.subject, root_clause(deal, passing))
       if found.get(key) is some(known) and not known.happens_today { continue }
       senior = subjects[passing.senior.subject]
-      junior = subjects[passing.junior.subject].outlook
-      happens_today = overtakes_today(junior, senior.outlook)
+      junior = subjects[passing.junior.subject]
+      happens_today = overtakes_today(junior.outlook, senior.outlook)
       if happens_today and found.has(key) { continue }
       found[key] = Finding { ..describe(deal, senior, junior, day, key.1), happens_today }
     }
   }
 
   found.values()
+}
+
+// `junior` is a position in the caller's list.
+pub data Overtaken { junior: Size, finding: Finding }
+
+// The first time that each subject is overtaken, if ever, and by the best-paid newer hire that day.
+pub fn first_overtakings(deal: Bargain, subjects: [Subject]) -> List<Overtaken?> {
+  var first: List<Overtaken?> = subjects.map(_ => none)
+  for day in eventful_days(subjects) {
+    field = Field(standings_on(day, subjects))
+    seniors = field.everyone.filter(senior => first[senior.subject] is none)
+    juniors = parallel.map(seniors, senior => field.best_overtaker(senior))
+    for at, senior in seniors {
+      junior = juniors[at] else continue
+      first[senior.subject] = overtaken(deal, subjects, Passing { junior, senior }, day)
+    }
+  }
+
+  first
+}
+
+fn overtaken(deal: Bargain, subjects: [Subject], passing: Passing, day: Day) -> Overtaken {
+  senior = subjects[passing.senior.subject]
+  junior = subjects[passing.junior.subject]
+  var finding = describe(deal, senior, junior, day, root_clause(deal, passing))
+  finding.happens_today = overtakes_today(junior.outlook, senior.outlook)
+  Overtaken { junior: passing.junior.subject, finding }
 }
 
 fn eventful_days(subjects: [Subject]) -> List<Day> {
@@ -43,6 +71,7 @@ fn standings_on(day: Day, subjects: [Subject]) -> List<Standing> {
   var all = List<Standing>()
   for index, subject in subjects {
     if subject.is_stand_in or subject.arrival().day > day { continue }
+    if subject.leaves_on is some(left) and left <= day { continue }
     all.push(standing(index, subject.outlook.worker, subject.outlook.offer, day))
   }
 
@@ -86,13 +115,14 @@ fn overtakes_today(junior: Outlook, senior: Outlook) -> Bool {
   })
 }
 
-fn describe(deal: Bargain, senior: Subject, junior: Outlook, day: Day, root: ClauseId) -> Finding {
-  rest = Period { first: day, last: deal.period().last }
-  spell = spells_below(senior.outlook.offer, :career(junior.offer), rest)[0]
-  var finding = losses.finding(deal, senior, :overtaking, :career(junior.offer), spell)
+fn describe(deal: Bargain, senior: Subject, junior: Subject, day: Day, root: ClauseId) -> Finding {
+  ahead = junior.outlook
+  last = min(senior.time_in_grade(deal).last, junior.time_in_grade(deal).last)
+  spell = spells_below(senior.outlook.offer, :career(ahead.offer), Period { first: day, last })[0]
+  var finding = losses.finding(deal, senior, :overtaking, :career(ahead.offer), spell)
   finding.trap.root = root
-  finding.junior = junior.worker
-  finding.clauses.extend(earlier_causes(deal, senior.outlook.worker, junior.worker))
+  finding.junior = ahead.worker
+  finding.clauses.extend(earlier_causes(deal, senior.outlook.worker, ahead.worker))
   finding
 }
 

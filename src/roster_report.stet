@@ -66,7 +66,10 @@ fn trap_row(name: Str, met: Encounter) -> List<Text> {
     show_cents(found.due),
   ]
 
-  if found.happens_today { row.push("also under current terms") }
+  var notes = List<Text>()
+  if met.newer_hire is some(junior) { notes.push("by {junior}") }
+  if found.happens_today { notes.push("also under current terms") }
+  if not notes.is_empty() { row.push(notes.join(", ")) }
   row
 }
 

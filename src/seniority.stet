@@ -53,6 +53,25 @@ fn was_ahead(junior: Standing, senior: Standing) -> Bool {
     or (junior_rate == senior_rate and junior.joined_grade < senior.joined_grade)
 }
 
+// Everyone's standing on one day. Few gain on most days, which keeps a search of them short.
+pub type Field { pub readonly everyone: List<Standing>, gainers: List<Standing> }
+
+pub fn Field.new(take everyone: List<Standing>) -> Field {
+  Field { gainers: everyone.filter(standing => standing.has_gained()), everyone }
+}
+
+// The best-paid of those who overtake `senior`, and of several, the first in the caller's list.
+pub fn Field.best_overtaker(self, senior: Standing) -> Standing? {
+  rivals = if senior.has_fallen() { @everyone[..] } else { @gainers[..] }
+  rivals
+    .filter(junior => overtakes(junior, senior))
+    .min_by(junior => (-junior.rate, junior.subject))
+}
+
+fn Standing.has_gained(self) -> Bool { @rate > (@rate_before else 0) }
+
+fn Standing.has_fallen(self) -> Bool { @rate < (@rate_before else 0) }
+
 spec fn is_inversion(junior: Standing, senior: Standing) -> Bool {
   junior.grade == senior.grade
     and junior.hours == senior.hours
