@@ -1,9 +1,9 @@
 # Notes
 
 ## Open questions about the spec
-- **Should `--member` give a second trap of the same kind in full?** Taken as: no. It has one for each
-  of the member's lines in the report. A guarantee that only another trap of that kind breaks is listed
-  under it, with that trap's own day, rates and clauses.
+- **Should `--member` give a second trap of the same kind?** Taken as: only if it breaks a guarantee
+  that the first doesn't. It's then headed "Another like trap 3", so that the numbered traps are the
+  member's lines in the report.
 - **Are `Ada` and `ada` a repeated name?** Taken as: no, since `--member` goes by the exact name.
 
 ## Rules that must always hold

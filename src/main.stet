@@ -6,6 +6,7 @@ import ./audit { Audit }
 import ./bargain { Bargain }
 import ./clauses { Problem }
 import ./guarantees { Guarantee, read_guarantees }
+import ./handout { handout }
 import ./member { BadMember, Member }
 import ./member_traps { find_traps }
 import ./report
@@ -17,13 +18,18 @@ type Command =
   | check(current: cli.File, offer: cli.File, guarantees: cli.File?, Check)  // find the traps
   | follow(current: cli.File, offer: cli.File, Member)                       // show one career
   // follow real members
-  | roster(current: cli.File, offer: cli.File, roster: cli.File, guarantees: cli.File?)
+  | roster(current: cli.File, offer: cli.File, roster: cli.File, guarantees: cli.File?, Roster)
 
 data Check {
   summary: Bool,  // list the traps without their details
 }
 
+data Roster {
+  member: Text?,  // print this member's months and traps in full, in place of the report
+}
+
 Check is cli.Cli
+Roster is cli.Cli { member as "--member NAME" }
 Command is cli.Cli
 
 table Outcome | code: u8 {
@@ -70,21 +76,27 @@ fn follow(deal: Bargain, person: Member) -> Answer {
   Answer { text, outcome: :done }
 }
 
-fn follow_roster(deal: Bargain, file: cli.File, promises: cli.File?) -> Answer {
+fn follow_roster(deal: Bargain, file: cli.File, promises: cli.File?, options: Roster) -> Answer {
   people = read_roster(read_file(file), deal) catch Problem(problem) { fail located(problem, file) }
   promised = read_promised(promises, deal)
   met = find_traps(deal, people, promised)
-  outcome: Outcome = if met.all(traps => traps.is_empty()) { :done } else { :traps_found }
+  if options.member is some(name) {
+    at = people.find_where(person => person.name == name)
+      else fail BadInput { message: "{file.text()}: there's no member named \"{name}\"" }
+    text = handout(deal, people[at], met[at], promised)
+    return Answer { text, outcome: if met[at].is_empty() { :done } else { :traps_found } }
+  }
+
   text = roster_report.summary(deal, people, met) + roster_report.verdicts(met, promised)
-  Answer { text, outcome }
+  Answer { text, outcome: if met.all(traps => traps.is_empty()) { :done } else { :traps_found } }
 }
 
 fn run(command: Command) -> Answer {
   match command {
     :check(current, offer, promises, options) => check(current, offer, promises, options)
     :follow(current, offer, person) => follow(read_bargain(current, offer), person)
-    :roster(current, offer, file, promises) =>
-      follow_roster(read_bargain(current, offer), file, promises)
+    :roster(current, offer, file, promises, options) =>
+      follow_roster(read_bargain(current, offer), file, promises, options)
   }
 }
 

@@ -769,3 +769,80 @@ test "a member's pay goes by their reset, and their seniority by their hire" wit
     }
   })
 }
+
+test "a member with no traps is handed their follow table, whatever others meet" with scenarios {
+  with_cut_for_aides(() => {
+    months = run_command("follow now offer --grade Clerk --step 1 --hired 2027-01-01").stdout
+    expect run_command("roster now offer roster.csv promises --member 'Okafor, Ada'")
+      == CommandResult { exit_code: 0, stdout: "Okafor, Ada\n{months}\nFound no traps.\n" }
+  })
+}
+
+test "a member is handed every guarantee that's broken for them, with its trap" with scenarios {
+  with_cut_for_aides(() => {
+    result = run_command("roster now offer roster.csv promises --member Ben")
+    expect result.exit_code == 1
+    starts = ["Trap ", "Another ", "  Breaks ", "  On "]
+    expect result.stdout.lines().filter(line => starts.any(start => line.starts_with(start))) == [
+      "Trap 1: Pay cut (Aide)",
+      "  Breaks guarantee [line 1] no pay cuts",
+      "  On 2027-07-01 they get 17.25 an hour, down from 18.00 the day before.",
+      "Trap 2: Less than current terms (Aide)",
+      "  On 2027-07-01 they get 17.25 an hour, but would get 18.00 under the current terms.",
+      "Trap 3: Less than guaranteed (Aide)",
+      "  Breaks guarantee [line 4] raise of at least 2% by 2028-01-01",
+      "  On 2028-01-01 they get 17.25 an hour, but were guaranteed a base rate of 18.36.",
+      "Another like trap 3: Less than guaranteed (Aide)",
+      "  Breaks guarantee [line 3] minimum rate 17.50 from 2028-01-01",
+      "  On 2028-01-01 they get 17.25 an hour, but were guaranteed a base rate of 17.50.",
+    ]
+
+    expect result.stdout.count("Clauses responsible:") == 4
+    expect result.stdout.count("Total base pay") == 5
+  })
+}
+
+test "a member's overtaking names the newer hire, and compares their real careers" with scenarios {
+  with_high_hiring_step(() => {
+    result = run_command("roster now offer roster.csv promises --member Ada")
+    expect result.exit_code == 1
+    expect result.stdout.cut_text("\nTrap 1: ").1 == """
+      Newer hire overtakes (Clerk)
+        Breaks guarantee [line 1] no overtaking for Clerk
+        Worker: Clerk step 1, hired 2027-01-01, 40 hours a week, promoted to Lead on 2028-04-01
+        Newer hire: Eve, New Clerk, hired 2027-10-01, 40 hours a week
+        On 2027-10-01 they get 21.00 an hour, but the newer hire gets 24.00.
+        They stay behind through 2028-03-31.
+
+        Clauses responsible:
+          offer [line 7] grade Clerk: 21.00 22.50 24.00
+          offer [line 10] hire Clerk at step 3 from 2027-10-01
+
+                                  Senior  Junior     Senior     Junior
+        Month                       rate    rate   base pay   base pay  Difference  What happened
+        2027-10 to 2027-12, each   21.00   24.00   3,640.00   4,160.00     -520.00  2027-10-01 Junior: hired on Clerk step 3 [line 10]
+        2028-01 to 2028-03, each   22.50   24.00   3,900.00   4,160.00     -260.00  2028-01-01 Senior: step 2 [line 9]
+        2028-04 to 2028-06, each   25.50   24.00   4,420.00   4,160.00     +260.00  2028-04-01 Senior: promoted to Lead step 2 [line 11]
+        Total base pay                            35,880.00  37,440.00   -1,560.00
+
+      """
+    expect run_command("roster now offer roster.csv promises --member Eve").exit_code == 0
+  })
+}
+
+test "a name that isn't exactly in the roster is refused" with scenarios {
+  name = each("ben", "Be", "Ben ", "Ada", "")
+  with_cut_for_aides(() => {
+    expect run_command("roster now offer roster.csv --member '{name}'")
+      == refused("roster.csv: there's no member named \"{name}\"")
+  })
+}
+
+test "a name can't put control characters in a report" with scenarios {
+  members = "name,grade,step,hired\n\"A\nda\",Clerk,1,2027-01-01\nE\u{1b}ve,Clerk,,2027-10-01"
+  with_roster(library_terms, library_offer + "hire Clerk at step 3", members, () => {
+    printed = run_command("roster now offer roster.csv{each("", " --member 'A\nda'")}").stdout
+    expect printed.contains("A\u{fffd}da") and printed.contains("E\u{fffd}ve")
+    expect not printed.contains("A\nda") and not printed.contains("\u{1b}")
+  })
+}

@@ -27,7 +27,7 @@ pub fn Member.report(self, deal: Bargain) -> Text {
   @workers(deal).map(worker => compare(deal, worker)).join("\n")
 }
 
-fn compare(deal: Bargain, worker: Worker) -> Text {
+pub fn compare(deal: Bargain, worker: Worker) -> Text {
   months = comparison.against_current_terms(deal, worker.outlook(deal))
   note = if months.columns.size == 1 { "The current terms have no such career.\n" } else { "" }
   "{worker.describe(deal)}\n{note}\n{months.render(deal, :every_month)}"

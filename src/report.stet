@@ -62,23 +62,36 @@ fn verdict_row(results: Audit, guarantee: Guarantee) -> List<Text> {
 
 pub fn details(deal: Bargain, results: Audit, promised: [Guarantee]) -> Text {
   var text = ""
-  for index, trap in results.traps {
-    id = trap.example.trap
-    text += "\nTrap {index + 1}: {id.kind.title} ({deal.offer.rules.grades[id.grade].name})\n"
-    for guarantee in promised {
-      if guarantee.is_broken_by(id) { text += indented("Breaks {guarantee.clause.citation()}") }
-    }
-
-    text += indented(explain(deal, trap))
-  }
+  for index, trap in results.traps { text += in_full(deal, "Trap {index + 1}", trap, promised) }
 
   text
 }
 
-fn explain(deal: Bargain, trap: Trap) -> Text {
+// The newer hire only has a name if they're on a roster.
+pub fn in_full(
+  deal: Bargain,
+  heading: Str,
+  trap: Trap,
+  promised: [Guarantee],
+  newer_hire: Text? = none,
+) -> Text {
+  id = trap.example.trap
+  var text = "\n{heading}: {id.kind.title} ({deal.offer.rules.grades[id.grade].name})\n"
+  for guarantee in promised {
+    if guarantee.is_broken_by(id) { text += indented("Breaks {guarantee.clause.citation()}") }
+  }
+
+  text + indented(explain(deal, trap, newer_hire))
+}
+
+fn explain(deal: Bargain, trap: Trap, newer_hire: Text?) -> Text {
   example = trap.example
   var text = "Worker: {example.worker.describe(deal)}\n"
-  if example.junior is some(junior) { text += "Newer hire: {junior.describe(deal)}\n" }
+  if example.junior is some(junior) {
+    name = newer_hire.map(name => "{name}, ") else ""
+    text += "Newer hire: {name}{junior.describe(deal)}\n"
+  }
+
   text += what_happens(deal, example)
   if example.happens_today { text += "The current terms have this trap for them too.\n" }
   text += "\n" + citations(deal, "Clauses responsible:", example.clauses.keys())

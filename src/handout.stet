@@ -1,0 +1,40 @@
+// What a steward hands to one member: their months, and their traps in full.
+import printf { replace_control_chars }
+import ./bargain { Bargain }
+import ./findings { Trap }
+import ./guarantees { Guarantee }
+import ./member
+import ./member_traps { Encounter, first_breach, listed }
+import ./report
+import ./roster { Person }
+
+pub fn handout(deal: Bargain, person: Person, met: [Encounter], promised: [Guarantee]) -> Text {
+  var text = "{replace_control_chars(person.name)}\n{member.compare(deal, person.outlook.worker)}"
+  if met.is_empty() { return "{text}\nFound no traps.\n" }
+  for index, shown in listed(met) {
+    text += in_full(deal, "Trap {index + 1}", shown, promised)
+    for other in other_breaches(shown, met, promised) {
+      text += in_full(deal, "Another like trap {index + 1}", other, promised)
+    }
+  }
+
+  text
+}
+
+// The traps of the same kind that it takes to show every guarantee that's broken for the member.
+fn other_breaches(shown: Encounter, met: [Encounter], promised: [Guarantee]) -> List<Encounter> {
+  alike = met.filter(one => one.finding.trap.kind == shown.finding.trap.kind)
+  var others = List<Encounter>()
+  for guarantee in promised {
+    if guarantee.is_broken_by(shown.finding.trap) { continue }
+    if first_breach(alike, guarantee) is some(breach) { others.push_unique(breach) }
+  }
+
+  others
+}
+
+fn in_full(deal: Bargain, heading: Str, met: Encounter, promised: [Guarantee]) -> Text {
+  trap = Trap { example: met.finding, careers: 1, clauses: met.finding.clauses }
+  newer_hire = met.newer_hire.map(name => replace_control_chars(name))
+  report.in_full(deal, heading, trap, promised, newer_hire)
+}
