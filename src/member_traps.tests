@@ -105,3 +105,10 @@ test "a member whose own pay falls is overtaken by someone whose pay stands stil
   frozen = "{offer.replace("22.00", "23.00")}freeze steps 2027-07-01 to 2029-06-30"
   expect overtaking_of(frozen, rows) == (between("2028-03-01", "2029-06-30"), 2250, "Bo")
 }
+
+test "two members who are promoted together are compared in their new grade that day" {
+  offer = fair_offer + "promote Clerk to Lead: same step"
+  rows = "Ada,Clerk,1,2026-06-01,,2027-10-01,Lead,\nBo,Clerk,1,2026-10-01,,2027-10-01,Lead,"
+  found = try first_of(:overtaking, current_terms + promotion, offer, rows)
+  expect (found.trap.grade, found.spell.period) == (1, between("2027-10-01", "2028-05-31"))
+}

@@ -31,7 +31,7 @@ fn rounded(numerator: Int, denominator: Int, direction: Str) -> Int {
 }
 
 // In thousandths of a cent.
-fn exactly(rate: Int, gain: Gain) -> Int {
+pub fn exactly(rate: Int, gain: Gain) -> Int {
   match gain {
     :tenths_of_percent(tenths) => rate * (1000 + tenths)
     :cents(cents) => (rate + cents) * 1000
@@ -166,18 +166,18 @@ fn Case.opening(self, rules: Rules, worker: Worker) -> Position {
   Position { grade: grade % rules.scales.size, step, rate: 0, wait }
 }
 
-data Pay {
+pub data Pay {
   rates: List<Int>,  // on each day from the eve of the offer, or 0 before the worker is hired
   promotion: (Int, Int)? = none,  // the rates just before and just after it
 }
 
-fn Case.pay(self, rules: Rules, worker: Worker) -> Pay {
-  start = @offer.first
+pub fn daily_pay(case: Case, rules: Rules, worker: Worker) -> Pay {
+  start = case.offer.first
   rule = rules.step_rule(worker.hours)
-  var scales = rules.scales_before(start), at = @opening(rules, worker)
+  var scales = rules.scales_before(start), at = case.opening(rules, worker)
   var pay = Pay { rates: [at.rate] }
   var awaits_move = worker.step is not none and rules.order.has("move")
-  for day in start..=@offer.last {
+  for day in start..=case.offer.last {
     is_frozen = rules.is_frozen(day)
     for event in rules.order {
       is_promotion = event == "promotion" and worker.promoted?.day == day
@@ -217,9 +217,9 @@ fn Modeled.new(case: Case, worker: Worker) -> Modeled {
   is_promoted_page = worker.job.current_grade == 2 and worker.promoted is not none
   Modeled {
     worker,
-    offer: case.pay(case.offer, worker),
-    current: if is_promoted_page { none } else { case.pay(case.current, worker) },
-    staying: case.pay(case.offer, Worker { ..worker, promoted: none }),
+    offer: daily_pay(case, case.offer, worker),
+    current: if is_promoted_page { none } else { daily_pay(case, case.current, worker) },
+    staying: daily_pay(case, case.offer, Worker { ..worker, promoted: none }),
     joined: worker.promoted?.day else worker.hired,
   }
 }
@@ -346,12 +346,12 @@ test "rates and traps match the model's for workers who aren't in the sample" {
 }
 
 // The base pay for each month of the offer in which they're employed.
-fn Case.monthly_pay(self, rules: Rules, worker: Worker) -> List<Int> {
-  rates = @pay(rules, worker).rates
+pub fn monthly_pay(case: Case, rules: Rules, worker: Worker) -> List<Int> {
+  rates = daily_pay(case, rules, worker).rates
   var sums = Map<(Int, Int), Int>()
-  for day in max(worker.hired, @offer.first)..=@offer.last {
+  for day in max(worker.hired, case.offer.first)..=case.offer.last {
     date = Date.from_day_number(day)
-    sums.get_or_insert((date.year, date.month), 0) += rates[day - @offer.first + 1]
+    sums.get_or_insert((date.year, date.month), 0) += rates[day - case.offer.first + 1]
   }
 
   // What a full-time rate is multiplied by to give a year's pay.
@@ -388,9 +388,9 @@ test "follow prints the model's pay for every month, whatever the bonuses" {
     to: worker.promoted.map(_ => Text("Lead")),
   }
 
-  var columns: List<List<Int>> = [case.monthly_pay(case.offer, worker)]
+  var columns: List<List<Int>> = [monthly_pay(case, case.offer, worker)]
   if Modeled(case, worker).current is not none {
-    columns.push(case.monthly_pay(case.current, worker))
+    columns.push(monthly_pay(case, case.current, worker))
   }
 
   rows = person.report(deal).lines().map(line => line.words().map(word => Text(word)))
