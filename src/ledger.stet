@@ -24,16 +24,36 @@ pub type Ledger {
   pub readonly members: List<Pay> = [],  // in the roster's order
   pub readonly total: Pay = Pay {},
 }
+  // The years and the members both add up to the total, to the cent.
+  claim adds_up(@years, @total) and adds_up(@members, @total)
+
+pub spec fn adds_up(parts: [Pay], whole: Pay) -> Bool {
+  parts.sum(part => part.offer) == whole.offer
+    and parts.sum(part => part.current) == whole.current
+    and parts.sum(part => part.bonuses) == whole.bonuses
+}
 
 pub fn Ledger.new(deal: Bargain, people: [Person]) -> Ledger {
-  years = deal.period().years()
-  pay = parallel.map(people, person => years.map(year => pay_in(deal, person.outlook, year)))
-  var ledger = Ledger { years: List.filled(years.size, Pay {}) }
-  for by_year in pay { ledger.add_member(by_year) }
+  // Every member is counted once, with their own pay in each year.
+  claim result.members.size == people.size and every at, person in people {
+    adds_up(yearly_pay(deal, person.outlook), result.members[at])
+  }
+
+  pay = parallel.map(people, person => yearly_pay(deal, person.outlook))
+  var ledger = Ledger { years: deal.period().years().map(_ => Pay {}) }
+  for done, by_year in pay {
+    invariant ledger.members.size == done
+    invariant every at in 0..done { adds_up(pay[at], ledger.members[at]) }
+
+    ledger.add_member(by_year)
+  }
+
   ledger
 }
 
 fn Ledger.add_member(edit self, by_year: [Pay]) {
+  claim @members.last() is some(own) and adds_up(by_year, own) and @members == old @members + [own]
+
   var own = Pay {}
   for year, pay in by_year {
     @years[year] = @years[year].plus(pay)
@@ -46,7 +66,13 @@ fn Ledger.add_member(edit self, by_year: [Pay]) {
 
 // Positions in the roster, with the lowest difference first and ties in the roster's order.
 pub fn Ledger.ranking(self) -> List<Int> {
+  claim result.size == @members.size and every at in 0..@members.size { result.has(at) }
+
   List.filled_by(@members.size, at => at).sorted_by(at => @members[at].difference())
+}
+
+fn yearly_pay(deal: Bargain, outlook: Outlook) -> List<Pay> {
+  deal.period().years().map(year => pay_in(deal, outlook, year))
 }
 
 fn pay_in(deal: Bargain, outlook: Outlook, year: Period) -> Pay {

@@ -79,15 +79,33 @@ fn stints(deal: Bargain, outlook: Outlook) -> List<Subject> {
 
 // The one of each kind that the report shows.
 pub fn listed(met: [Encounter]) -> List<Encounter> {
+  // No kind of trap goes unlisted, or is listed from a later day or against a lower rate.
+  claim every one in met {
+    any shown in result {
+      shown.finding.trap.kind == one.finding.trap.kind and ranks_first(shown, one)
+    }
+  }
+
+  claim every shown in result {
+    any one in met { identical(one, shown) }
+  }
+
   Kind.all.filter_map(kind => earliest(met.filter(one => one.finding.trap.kind == kind)))
 }
 
 // The member's first trap that breaks this guarantee, whether or not it's one that's listed.
 pub fn first_breach(met: [Encounter], guarantee: Guarantee) -> Encounter? {
+  claim (result is not none) == any one in met { guarantee.is_broken_by(one.finding.trap) }
+
   earliest(met.filter(one => guarantee.is_broken_by(one.finding.trap)))
 }
 
 // Of those that start on one day, it's the one with the highest rate to compare against.
 fn earliest(met: [Encounter]) -> Encounter? {
   met.min_by(one => (one.finding.spell.period.first, -one.finding.due))
+}
+
+spec fn ranks_first(shown: Encounter, other: Encounter) -> Bool {
+  (day, other_day) = (shown.finding.spell.period.first, other.finding.spell.period.first)
+  day < other_day or (day == other_day and shown.finding.due >= other.finding.due)
 }

@@ -55,13 +55,30 @@ fn was_ahead(junior: Standing, senior: Standing) -> Bool {
 
 // Everyone's standing on one day. Few gain on most days, which keeps a search of them short.
 pub type Field { pub readonly everyone: List<Standing>, gainers: List<Standing> }
+  claim @gainers == @everyone.filter(standing => standing.has_gained())
 
 pub fn Field.new(take everyone: List<Standing>) -> Field {
+  claim result.everyone == old everyone
+
   Field { gainers: everyone.filter(standing => standing.has_gained()), everyone }
 }
 
 // The best-paid of those who overtake `senior`, and of several, the first in the caller's list.
 pub fn Field.best_overtaker(self, senior: Standing) -> Standing? {
+  // Whoever is named is really there, and is a newer hire on more pay in the same grade and hours.
+  claim if result is some(best) {
+    @everyone.has(best) and overtakes(best, senior) and is_inversion(best, senior)
+  }
+
+  // The short search misses nobody.
+  claim every junior in @everyone {
+    if overtakes(junior, senior) {
+      result is some(best)
+        and (best.rate > junior.rate
+          or (best.rate == junior.rate and best.subject <= junior.subject))
+    }
+  }
+
   rivals = if senior.has_fallen() { @everyone[..] } else { @gainers[..] }
   rivals
     .filter(junior => overtakes(junior, senior))
