@@ -1,5 +1,6 @@
 #!/bin/sh
-# Checks a large agreement: 15 grades of 10 steps, with two sets of hours, over five years.
+# Checks a large agreement: 15 grades of 10 steps, with two sets of hours, over five years. Then
+# it follows 10,000 members through it.
 set -eu
 
 shared_clauses() {
@@ -35,3 +36,27 @@ code=0
 [ "$code" = 1 ]
 grep -q 'kept .* no pay cuts' out
 [ "$(grep -c '^Trap .*: Promotion loses money' out)" = 14 ]
+
+# They share a grade and hours, and have every anniversary, which is slowest for overtaking. Everyone
+# is on the step that their service earned, so only the last, who's hired on step 10, overtakes.
+echo 'hire G1 at step 10 from 2032-06-01' >> offer
+awk 'BEGIN {
+  print "name,grade,step,hired"
+  for (n = 1; n < 10000; n++) {
+    year = 2000 + n % 27; month = 1 + int(n / 27) % 12; day = 1 + int(n / 324) % 28
+    step = 2028 - year - (month >= 7)
+    printf "M%d,G1,%d,%d-%02d-%02d\n", n, (step > 10 ? 10 : step), year, month, day
+    if (year > 2023 || (year == 2023 && month * 100 + day > 601)) below_top++
+  }
+
+  print "Newest,G1,,2032-06-01"
+  print below_top > "below_top"
+}' > roster
+
+code=0
+timeout 60 "$PROGRAM" roster current offer roster guarantees > out || code=$?
+[ "$code" = 1 ]
+grep -q '^Followed 10,000 members' out
+grep -q 'no pay cuts  *broken for nobody' out
+[ "$(grep -c '^  M[0-9]' out)" = "$(cat below_top)" ]
+[ "$(grep -c 'Newer hire overtakes  2032-06-01 .* by Newest$' out)" = "$(cat below_top)" ]

@@ -30,6 +30,14 @@ expect_text out 'BROKEN  [Letter 1] no pay cuts'
 expect_text out 'kept    [Letter 3] minimum rate'
 expect_text out 'On 2027-10-01 they get 19.31 an hour, but were guaranteed a base rate of 19.49.'
 
+expect_exit 1 "$PROGRAM" roster "$examples/current.txt" "$examples/offer.txt" "$examples/roster.csv" \
+  "$examples/guarantees.txt"
+expect_text out 'Okafor, Ada  Pay cut'
+expect_text out 'by Dee Moss'
+expect_exit 0 "$PROGRAM" roster "$examples/current.txt" "$examples/offer.txt" "$examples/roster.csv" \
+  --member 'Dee Moss'
+expect_text out 'hired on Technician step 3 [14.2]'
+
 # The longest offer that's allowed, and an open-ended one.
 sed 's/2030-06-30/2047-06-30/' "$examples/offer.txt" > longest
 expect_exit 1 "$PROGRAM" check "$examples/current.txt" longest "$examples/guarantees.txt"
