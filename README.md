@@ -9,7 +9,8 @@ their anniversaries and promotion dates, and reports:
 - **newer hires who overtake** longer-serving colleagues with the same grade and hours
 - **broken guarantees**
 
-Each trap comes with an example worker, the clauses responsible and a monthly comparison.
+Each trap comes with an example worker, the clauses responsible and a monthly comparison. Give
+it [a roster](#your-real-members), and it shows what the offer does to your real members.
 
 ## Running it
 
@@ -40,6 +41,55 @@ The exit code is 0 if no trap was found, 1 if any was, 2 for a mistake in the in
 output was lost. A five-year offer with 15 grades of 10 steps takes about 3 seconds. Time and memory
 grow steeply with the term: over 20 years, which is the limit, it takes over a minute and 800 MB. Give
 an open-ended offer the end date that you want to look as far as.
+
+## Your real members
+
+    tmp/paytraps roster examples/current.txt examples/offer.txt examples/roster.csv examples/guarantees.txt
+
+The roster is a spreadsheet that's saved as CSV, in UTF-8 and with commas:
+
+    name,grade,step,hired,hours,promoted,to,reset
+    "Okafor, Ada",Page,3,2019-09-01,20,,,
+    Ben Ruiz,Clerk,4,2024-03-01,,2028-02-01,Technician,
+    Cy Tran,Technician,1,2012-05-14,,,,2027-02-01
+    Dee Moss,Technician,,2028-01-10,,,,
+
+The header names the columns, in any order or case. Rows of empty cells are skipped, and spaces around
+a value are ignored. An empty cell leaves out `follow`'s option of that name.
+
+| Column | Meaning |
+|-|-|
+| `name` | Any name that no other row has. |
+| `grade`, `hired` | As in `follow`. Write dates as 2027-07-01. |
+| `step` | Their step on the eve of the offer, which is taken as given. Leave it empty for a later hire. |
+| `hours` (optional) | Their weekly hours, if not full time. |
+| `promoted`, `to` (optional) | The day of one promotion during the offer, and the offer's grade that it leads to. |
+| `reset` (optional) | The day on which they joined their grade and restarted their anniversary. They're paid as if hired that day, but seniority still goes by `hired`. |
+
+The report has:
+1. **Years:** everyone's base pay under each agreement, and the Difference. A year is twelve of
+   `follow`'s months, from the offer's first, so the last may be shorter. Bonuses is the offer's less the
+   current terms', and is never part of Difference.
+2. **Members:** the same for each member over the term, with the lowest Difference first.
+3. **Traps:** a line for each kind that a member meets, before their promotion or after. It has the
+   earliest day, their rate and the one that it's compared with. If several start that day, it takes the
+   highest rate, and then the newer hire who's first in the roster. Only members overtake members.
+4. **Guarantees,** if you give them: how many members each is ever broken for. `broken for nobody`
+   doesn't mean kept, since other careers may break it. Run `check` for those.
+
+`--member 'Ben Ruiz'` prints instead what a steward would hand to that member: their `follow` table, and
+each of their traps in full. The name has to be exactly as in the roster. The exit code is 1 if any member
+meets a trap, or with `--member`, if that one does. Ten thousand members over five years take a second or
+two. If they all share a grade and hours, and there's a raise every month, it's nearer 15 seconds.
+
+**A roster is refused,** with exit code 2, the file and line, and no report, if it has:
+- an unknown, repeated or missing column, or a row with too many or too few cells
+- an empty or repeated name
+- a `reset` that isn't after the hire and before the offer
+- a row that `follow` would refuse
+- a row that `follow` wouldn't compare with the current terms exactly once: a job or a promotion that only
+  the offer has, or a promotion that takes the place of several of today's
+- no members
 
 ## Writing down the terms
 
@@ -99,7 +149,7 @@ they were read, and stops short of printing.
   that day's raises only if raises come first, or the worker is hired that day. A promotion is never
   left out. That no raise, step or move is left out is only tested. So is protected pay, apart from its
   never being below the scale.
-- **Bonuses** change no base rate, no month's base pay and no finding. That reading a `bonus` line
+- **Bonuses** change no base rate, no month's base pay and none of `check`'s findings. That reading a `bonus` line
   changes nothing else in the terms, and the bonus's own amount, are only tested.
 - **Placement.** If any step of the new scale allows it, `next higher rate` pays strictly more, `equal
   or higher rate` pays no less, and `at least … more` gains that much, to within less than a cent. None
@@ -119,6 +169,14 @@ they were read, and stops short of printing.
   neither is broken by a promotion between other grades, are only tested.
 - **Freezes.** Every freeze in an offer that's accepted has a day in its term. That one such day is
   enough is only tested.
+- **A roster's totals.** Each member who was read has one set of figures, which is the sum of their years,
+  and one place in the ranking. The members and the years both add up to the total, to the cent. That
+  the pay is what `follow` gives them, the split into years and the ranking's order are only tested.
+- **A member's traps.** Given what was found for a member, each kind in it is listed, from its earliest
+  day and against that day's highest rate, and nothing else is. A breach of a guarantee is picked out just
+  when there's one in it. Given where members stand on a day, the search names someone just when they
+  overtake, and it's the best paid, and then the first. Going through every day and both sides of a
+  promotion, and counting the members, are only tested.
 
 **Checked as it runs:** that amounts, percentages and hours are in range, and that the order names each
 event once.
@@ -137,10 +195,13 @@ months, and that `follow` can show every sample worker. The main tests use gener
 - If a worker wouldn't be behind without one of the offer's raises, freezes or hiring rules, or its
   rounding, that clause is cited. This leaves out raises that helped them or are in both scales, and
   what only tips a placement onto another step.
-- Both workers in an overtaking are on the steps that today's terms would have given them.
+- Both workers in an overtaking that `check` reports are on the steps that today's terms would have given them.
 - A guarantee about promotions is broken just when a sample promotion into or out of its grades breaks it.
 - If a raise changes a worker's rate on its day, their table has a line for it.
 - Each of today's promotions is followed or named as dropped, however the offer merges grades.
+- For rosters of up to 24 members, with resets and promotions, the day-by-day model gives the same pay,
+  order, trap lines and counts for guarantees, trying every pair for overtaking. Each member's handout
+  has as many numbered traps as they have lines, and every guarantee that's broken for them.
 
 **Lengths of service.** Today's workers are on the step that today's terms would have taken them to,
 with their freezes and hiring rules. For each anniversary that's tried, there's one for every year of
