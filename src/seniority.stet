@@ -124,6 +124,7 @@ pub fn passings(standings: [Standing]) -> List<Passing> {
   var found = List<Passing>()
   for done, senior in standings {
     for tried, junior in newest {
+      // The earlier seniors are settled, and so is this one against the juniors tried so far.
       invariant every earlier in standings[..done] { is_listed_if_passed(earlier, newest, found) }
       invariant is_listed_if_passed(senior, newest[..tried], found)
 
