@@ -1,16 +1,17 @@
 # Notes
 
 ## Open questions about the spec
-- **Should `--member` give a second trap of the same kind?** Taken as: only if it breaks a guarantee
-  that the first doesn't. It's then headed "Another like trap 3", so that the numbered traps are the
-  member's lines in the report.
-- **Are `Ada` and `ada` a repeated name?** Taken as: no, since `--member` goes by the exact name.
+- **Can a member on 25 hours be overtaken by one on 20, or on 22.5, under `hours 40, 20`?** Taken as: no.
+  Someone whose hours aren't listed is "treated as one of that group", which suggests yes. But SPEC.md and
+  rule 4 allow overtaking only with the same hours, and the change didn't name them, so they stand. The
+  cost is that a member whose hours nobody else in their grade shares is never reported as overtaken.
 
 ## Rules that must always hold
 1. My pay is worked out in whole cents, rounded the way the agreement says.
 2. Raises, steps and promotions on one day happen in the order that the agreement says.
 3. A one-time bonus never counts as my base pay, so it can't hide a cut or keep a promise.
-4. I'm only said to be overtaken by a newer hire who has my grade and my hours.
+4. I'm only said to be overtaken by a newer hire who has my grade and my hours: my own, and not just
+   my group's.
 5. Every grade and step is tried, and no trap that a sample career meets goes unreported.
 6. Every trap comes with its monthly comparison and the clauses responsible. For a roster, `--member`
    gives them.
@@ -29,6 +30,8 @@
 14. Every member is counted once, with the pay that `follow` gives them, so the members and the years
     both add up to the total, to the cent.
 15. If I'm on the roster, no kind of trap that I meet goes unlisted.
+16. I'm paid for the hours that I really work, to the cent.
+17. If everyone's hours are listed, the rule for unlisted hours changes no answer.
 
 ## Other rules
 - Overtaking is when a later hire starts to be paid more than an earlier one, on a day when they share
@@ -105,3 +108,9 @@
   came to the grade that it's in.
 - A roster's line number is the one on which the row starts. A quote inside an unquoted cell is refused,
   and so is a column with no heading.
+- Hours that aren't listed belong with the nearest that are, or halfway between two, with the higher. That
+  group decides which `steps` line applies and is cited, in each agreement, and nothing else.
+- Zeros after the second decimal place of someone's hours don't count, so `22.500` is 22.5.
+- `--member` gives a second trap of a kind only if it breaks a guarantee that the first doesn't. It's then
+  headed "Another like trap 3", so that the numbered traps are the member's lines in the report.
+- `Ada` and `ada` are different names.
