@@ -38,8 +38,8 @@ fn refuse_mismatch(current: Terms, offer: Terms) {
     fail offer.basis.clause.problem("pay is {current.basis.value.name} in the current terms")
   }
 
-  if offer.hours.value.sorted() != current.hours.value.sorted() {
-    fail offer.hours.clause.problem("the hours have to be the same as in the current terms")
+  if offer.rules.hours.value.sorted() != current.rules.hours.value.sorted() {
+    fail offer.rules.hours.clause.problem("the hours have to be the same as in the current terms")
   }
 
   if offer.term.value.first <= current.term.value.first {

@@ -79,7 +79,7 @@ fn Files.missed_trap(self, edit rng: Rng) -> Text? {
   deal = Bargain(@current, @offer)
   promised = read_guarantees(@promises, deal)
   reported = Set.of(Audit(deal, promised).traps.map(trap => trap.example.trap))
-  hours = pick(edit rng, deal.offer.hours.value)
+  hours = pick(edit rng, deal.offer.rules.hours.value)
   for grade in 0..deal.offer.rules.grades.size {
     everyone = workforce(edit rng, deal, Cohort { grade, hours })
     for found in findings_among(deal, promised, everyone) {

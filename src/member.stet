@@ -74,7 +74,7 @@ fn Member.checked_step(self, deal: Bargain, job: Job) -> Step? {
 
 fn Member.checked_hours(self, offer: Terms) -> Hours {
   wanted = @hours else return offer.full_time()
-  offer.hours.value.first_where(hours => hours == wanted.units)
+  offer.rules.hours.value.first_where(hours => hours == wanted.units)
     else fail bad("--hours has to be one that the agreements list")
 }
 

@@ -26,7 +26,7 @@ pub spec fn sum_of_rates(history: Career, first: Int, end: Int) -> Int {
 
 // Whether `cents` is the rounded pay for a month of `days` days, whose rates add up to `sum`.
 pub spec fn is_pay_for(cents: Int, agreement: Terms, hours: Hours, sum: Int, days: Int) -> Bool {
-  full_time = agreement.hours.value[0]
+  full_time = agreement.rules.hours.value[0]
   direction = agreement.rules.rounding.value.direction
   match agreement.basis.value {
     :hourly => is_rounded(cents, sum * hours * 52, days * 100 * 12, direction)

@@ -43,7 +43,7 @@ pub fn Subject.time_since_arrival(self, deal: Bargain) -> Period {
 pub fn cohorts(deal: Bargain) -> List<Cohort> {
   var all = List<Cohort>()
   for grade in 0..deal.offer.rules.grades.size {
-    for hours in deal.offer.hours.value { all.push(Cohort { grade, hours }) }
+    for hours in deal.offer.rules.hours.value { all.push(Cohort { grade, hours }) }
   }
 
   all

@@ -36,7 +36,6 @@ pub data Terms {
   clauses: List<Clause>,
   term: Stated<Period>,
   basis: Stated<Basis>,
-  hours: Stated<HoursList>,
   rules: BaseRules,
   bonuses: List<Stated<Bonus>>,
 }
@@ -50,6 +49,7 @@ pub type BonusAmount =
 
 // All that decides a base rate. Careers are worked out from this alone, so keep bonuses out of it.
 pub data BaseRules {
+  hours: Stated<HoursList>,
   rounding: Stated<Rounding>,
   order: Stated<Order>,
   grades: List<Grade>,
@@ -70,7 +70,7 @@ pub data Grade {
 // `scale` is the grade's scale after this raise.
 pub data Raise { day: Day, clause: ClauseId, scale: Scale }
 
-// A rule with no hours covers everyone who has no rule of their own.
+// A rule with no hours covers every group that has no rule of its own.
 pub data StepRule { hours: Hours?, schedule: Schedule }
 
 pub data HiringRule { since: Day, grade: GradeId, step: Step }
@@ -84,10 +84,18 @@ pub data Transfer {
   protects_pay: Bool = false,  // the old rate is kept until the scale catches up
 }
 
-pub fn Terms.full_time(self) -> Hours { @hours.value[0] }
+pub fn Terms.full_time(self) -> Hours { @rules.hours.value[0] }
 
+// The listed hours that someone belongs with: the nearest to theirs, and of two, the higher.
+fn BaseRules.group_of(self, hours: Hours) -> Hours {
+  @hours.value.min_by(listed => ((listed - hours).abs(), -listed))
+    else panic("full time is always listed")
+}
+
+// Steps go by a worker's group. Their money and their overtaking go by their own hours.
 pub fn BaseRules.schedule_for(self, hours: Hours) -> Stated<Schedule> {
-  rule = @step_rules.first_where(rule => rule.value.hours == hours)
+  group = @group_of(hours)
+  rule = @step_rules.first_where(rule => rule.value.hours == group)
     else @step_rules.first_where(rule => rule.value.hours is none)
     else panic("the reader insists on a rule for everyone")
   Stated { value: rule.value.schedule, clause: rule.clause }

@@ -39,6 +39,7 @@ pub fn read_terms(text: Str, source: Source, current_grades: [Grade] = []) -> Te
   order = document.one(:order, read_order)
   grades = read_grades(document, term.value, rounding.value)
   rules = BaseRules {
+    hours,
     rounding,
     order,
     grades,
@@ -51,7 +52,7 @@ pub fn read_terms(text: Str, source: Source, current_grades: [Grade] = []) -> Te
 
   bonuses =
     document.many(:bonus, (edit words) => read_bonus(edit words, term.value, rules.grade_names()))
-  Terms { clauses: document.clauses, term, basis, hours, rules, bonuses }
+  Terms { clauses: document.clauses, term, basis, rules, bonuses }
 }
 
 fn Document.new(text: Str, source: Source) -> Document {

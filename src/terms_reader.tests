@@ -69,6 +69,25 @@ test "part-time workers can have their own step rule" {
   expect rules.schedule_for(2000).value == Schedule { timing: :month_start, wait_months: 24 }
 }
 
+test "hours that aren't listed take the step rule of the nearest that are, or the higher of two" {
+  listed = each("37.5, 30, 15", "37.5, 15, 30")
+  text = plain.replace("37.5, 20", listed)
+    + "steps on anniversary after 30 months for 30 hours\n"
+    + "steps on anniversary after 15 months for 15 hours"
+  (hours, wait_months, line_number) = each<(Hours, Int, Int)>(
+    (1, 15, 10),
+    (1500, 15, 10),
+    (2249, 15, 10),
+    (2250, 30, 9),
+    (3374, 30, 9),
+    (3375, 0, 8),
+    (3750, 0, 8),
+  )
+
+  rule = read_terms(text, :current).rules.schedule_for(hours)
+  expect (rule.value.wait_months, rule.clause.line_number) == (wait_months, line_number)
+}
+
 test "the latest hiring rule applies" {
   text = plain + "hire Clerk at step 1 from 2028-01-01\nhire Clerk at step 2"
   rules = read_terms(text, :offer).rules
