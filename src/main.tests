@@ -41,6 +41,34 @@ test "follow says when there's nothing to compare with" with scenarios {
   })
 }
 
+test "follow takes any hours from a hundredth to full time, and shows them" with scenarios {
+  (hours, first_month) = each(("0.01", "0.87"), ("39.99", "3,465.80"), ("40", "3,466.67"))
+  with_offer(short_offer, () => {
+    printed =
+      run_command("follow now offer --grade Clerk --hired 2027-07-01 --hours {hours}").stdout
+    expect printed.lines()[0] == "New Clerk, hired 2027-07-01, {hours} hours a week"
+    expect printed.lines()[4].words().get(3) == first_month
+  })
+}
+
+test "follow refuses any other hours" with scenarios {
+  out_of_range = "--hours has to be above 0, and no more than the full-time 40"
+  unreadable = "--hours has to be a number with at most 2 decimal places (see --help)"
+  (hours, message) = each(
+    ("0", out_of_range),
+    ("-20", out_of_range),
+    ("40.01", out_of_range),
+    ("169", out_of_range),
+    ("22.499", unreadable),
+    ("half", unreadable),
+  )
+
+  with_offer(short_offer, () => {
+    expect run_command("follow now offer --grade Clerk --step 1 --hired 2027-03-01 --hours {hours}")
+      == refused(message)
+  })
+}
+
 test "follow refuses a worker who can't exist" with scenarios {
   (options, message) = each(
     ("Cook --hired 2027-08-01", "neither agreement has the grade Cook"),
@@ -54,7 +82,6 @@ test "follow refuses a worker who can't exist" with scenarios {
       "Clerk --hired 2027-08-01 --step 1",
       "the agreements set a new hire's step, so leave out --step",
     ),
-    ("Clerk --hired 2027-08-01 --hours 30", "--hours has to be one that the agreements list"),
     (
       "Clerk --hired 2027-08-01 --promoted 2028-01-01 --to Lead",
       "the offer has no promotion from Clerk to Lead",
@@ -579,6 +606,10 @@ test "a bad roster is refused with its file and line, and no report" with scenar
       "roster.csv:1: expected a column (name, grade, step, hired, hours, promoted, to, reset), "
         + "but found \"hour\"",
     ),
+    (
+      "name,grade,step,hired,hours\nAda,Clerk,1,2027-03-01,25\nBen,Aide,3,2015-03-01,40.01\n",
+      "roster.csv:3: hours has to be above 0, and no more than the full-time 40",
+    ),
     ("", "roster.csv: there are no members in it"),
   )
 
@@ -844,5 +875,213 @@ test "a name can't put control characters in a report" with scenarios {
     printed = run_command("roster now offer roster.csv{each("", " --member 'A\nda'")}").stdout
     expect printed.contains("A\u{fffd}da") and printed.contains("E\u{fffd}ve")
     expect not printed.contains("A\nda") and not printed.contains("\u{1b}")
+  })
+}
+
+// The offer slows the steps of the 20-hour staff.
+fn with_slow_part_time_steps(members: Text, scene: fn()) {
+  offer = library_offer.replace("steps on", "[14.1] steps on") + """
+    [14.2] steps on anniversary after 24 months for 20 hours
+    [13.1] raise 2% on 2028-01-01
+    [13.2] bonus 1000.00 prorated on 2027-07-15
+    """
+  with_roster(library_terms.replace("steps on", "[14.1] steps on"), offer, members, scene)
+}
+
+test "a part-timer takes their group's steps, and is paid for their own hours" with scenarios {
+  with_slow_part_time_steps("", () => {
+    result = run_command("follow now offer --grade Clerk --step 1 --hired 2026-10-01 --hours 22.5")
+    expect result == CommandResult {
+      exit_code: 0,
+      stdout: """
+        Clerk step 1, hired 2026-10-01, 22.5 hours a week
+
+                          Offer  Current      Offer    Current
+        Month              rate     rate   base pay   base pay  Difference  What happened
+        2027-07           21.00    21.00   2,047.50   2,047.50        0.00  2027-07-15 Offer: bonus of 562.50 [13.2]
+        2027-08           21.00    21.00   2,047.50   2,047.50        0.00
+        2027-09           21.00    21.00   2,047.50   2,047.50        0.00
+        2027-10           21.00    22.50   2,047.50   2,193.75     -146.25  2027-10-01 Offer: no step [14.2]
+                                                                            2027-10-01 Current: step 2 [14.1]
+        2027-11           21.00    22.50   2,047.50   2,193.75     -146.25
+        2027-12           21.00    22.50   2,047.50   2,193.75     -146.25
+        2028-01           21.42    22.50   2,088.45   2,193.75     -105.30  2028-01-01 Offer: raise [13.1]
+        2028-02           21.42    22.50   2,088.45   2,193.75     -105.30
+        2028-03           21.42    22.50   2,088.45   2,193.75     -105.30
+        2028-04           21.42    22.50   2,088.45   2,193.75     -105.30
+        2028-05           21.42    22.50   2,088.45   2,193.75     -105.30
+        2028-06           21.42    22.50   2,088.45   2,193.75     -105.30
+        Total base pay                    24,815.70  25,886.25   -1,070.55
+        One-time bonuses                     562.50       0.00     +562.50
+
+        """,
+    }
+  })
+}
+
+test "someone who's halfway between two groups steps with the higher" with scenarios {
+  with_slow_part_time_steps("", () => {
+    result = run_command("follow now offer --grade Clerk --step 1 --hired 2026-10-01 --hours 30")
+    expect result == CommandResult {
+      exit_code: 0,
+      stdout: """
+        Clerk step 1, hired 2026-10-01, 30 hours a week
+
+                          Offer  Current      Offer    Current
+        Month              rate     rate   base pay   base pay  Difference  What happened
+        2027-07           21.00    21.00   2,730.00   2,730.00        0.00  2027-07-15 Offer: bonus of 750.00 [13.2]
+        2027-08           21.00    21.00   2,730.00   2,730.00        0.00
+        2027-09           21.00    21.00   2,730.00   2,730.00        0.00
+        2027-10           22.50    22.50   2,925.00   2,925.00        0.00  2027-10-01 Offer: step 2 [14.1]
+                                                                            2027-10-01 Current: step 2 [14.1]
+        2027-11           22.50    22.50   2,925.00   2,925.00        0.00
+        2027-12           22.50    22.50   2,925.00   2,925.00        0.00
+        2028-01           22.95    22.50   2,983.50   2,925.00      +58.50  2028-01-01 Offer: raise [13.1]
+        2028-02           22.95    22.50   2,983.50   2,925.00      +58.50
+        2028-03           22.95    22.50   2,983.50   2,925.00      +58.50
+        2028-04           22.95    22.50   2,983.50   2,925.00      +58.50
+        2028-05           22.95    22.50   2,983.50   2,925.00      +58.50
+        2028-06           22.95    22.50   2,983.50   2,925.00      +58.50
+        Total base pay                    34,866.00  34,515.00     +351.00
+        One-time bonuses                     750.00       0.00     +750.00
+
+        """,
+    }
+  })
+}
+
+test "a roster takes each member's real hours" with scenarios {
+  members = """
+    name,grade,step,hired,hours
+    Ada,Clerk,1,2026-10-01,29.99
+    Ben,Clerk,3,2015-03-01,30
+    Cy,Aide,1,2026-09-01,8
+    Dee,Aide,3,2019-09-01,40
+    """
+  with_slow_part_time_steps(members, () => {
+    scenarios.write_file("promises", "no less than current terms\n")
+    expect run_command("roster now offer roster.csv promises") == CommandResult {
+      exit_code: 1,
+      stdout: """
+        Followed 4 members from 2027-07-01 to 2028-06-30.
+
+        Year                Offer base pay  Current base pay  Difference    Bonuses
+        2027-07 to 2028-06      115,007.76        116,143.54   -1,135.78  +2,699.75
+        Total                   115,007.76        116,143.54   -1,135.78  +2,699.75
+
+        Member  Offer base pay  Current base pay  Difference    Bonuses
+        Ada          33,076.56         34,503.54   -1,426.98    +749.75
+        Cy            6,302.40          6,760.00     -457.60    +200.00
+        Ben          37,814.40         37,440.00     +374.40    +750.00
+        Dee          37,814.40         37,440.00     +374.40  +1,000.00
+
+        Found 2 traps:
+          Member  Trap                     From         Rate  Against
+          Ada     Less than current terms  2027-10-01  21.00    22.50
+          Cy      Less than current terms  2027-09-01  15.00    16.50
+
+        Guarantees, for these members:
+          [line 1] no less than current terms  broken for 2
+
+        """,
+    }
+  })
+}
+
+test "a part-timer's handout shows their own hours, and cites their group's line" with scenarios {
+  with_slow_part_time_steps("name,grade,step,hired,hours\nAda,Clerk,1,2026-10-01,22.5", () => {
+    months = run_command("follow now offer --grade Clerk --step 1 --hired 2026-10-01 --hours 22.5")
+    (start, trap) =
+      run_command("roster now offer roster.csv --member Ada").stdout.cut_text("\nTrap 1")
+    expect start == "Ada\n{months.stdout}"
+    expect (try trap).lines().filter(line => line.contains("hours")) == [
+      "  Worker: Clerk step 1, hired 2026-10-01, 22.5 hours a week",
+      "    offer [14.2] steps on anniversary after 24 months for 20 hours",
+    ]
+  })
+}
+
+test "past steps go by the group, and salaries and bonuses by the member's own hours"
+    with scenarios {
+  rules = """
+    pay yearly
+    hours 37.5, 30, 15
+    round half up to 0.01
+    order raise, step, promotion
+    grade Aide: 31200.00 34320.00 37440.00
+    grade Clerk: 43680.00 46800.00 49920.00
+    steps on anniversary
+    steps on anniversary after 24 months for 15 hours
+    """
+  current = "term 2024-07-01 to 2027-06-30\n{rules}"
+  offer = "term 2027-07-01 to 2029-06-30\n{rules}\nraise 3% on 2027-07-01\n"
+    + "bonus 2% on 2027-07-15\nbonus 500.00 on 2028-07-15"
+  members = """
+    name,grade,step,hired,hours
+    Ada,Clerk,2,2024-10-01,22.49
+    Ben,Aide,2,2025-10-01,22.5
+    Cy,Aide,,2028-01-10,36
+    """
+  with_roster(current, offer, members, () => {
+    expect run_command("roster now offer roster.csv") == CommandResult {
+      exit_code: 0,
+      stdout: """
+        Followed 3 members from 2027-07-01 to 2029-06-30.
+
+        Year                Offer base pay  Current base pay  Difference    Bonuses
+        2027-07 to 2028-06       66,244.34         64,314.87   +1,929.47  +1,002.39
+        2028-07 to 2029-06       85,811.43         83,312.03   +2,499.40  +1,500.00
+        Total                   152,055.77        147,626.90   +4,428.87  +2,502.39
+
+        Member  Offer base pay  Current base pay  Difference    Bonuses
+        Ben          45,793.80         44,460.00   +1,333.80    +924.20
+        Cy           46,997.36         45,628.49   +1,368.87    +500.00
+        Ada          59,264.61         57,538.41   +1,726.20  +1,078.19
+
+        Found no traps.
+
+        """,
+    }
+  })
+}
+
+fn with_part_time_hire(senior_hours: Str, junior_hours: Str, scene: fn()) {
+  members = """
+    name,grade,step,hired,hours
+    Ada,Clerk,1,2027-03-01,{senior_hours}
+    Ben,Clerk,,2028-02-01,{junior_hours}
+    """
+  with_roster(library_terms, library_offer + "hire Clerk at step 3 from 2028-01-01", members, scene)
+}
+
+test "a part-timer is overtaken by a newer hire on the same hours" with scenarios {
+  with_part_time_hire("25", "25", () => {
+    expect run_command("roster now offer roster.csv") == CommandResult {
+      exit_code: 1,
+      stdout: """
+        Followed 2 members from 2027-07-01 to 2028-06-30.
+
+        Year                Offer base pay  Current base pay  Difference  Bonuses
+        2027-07 to 2028-06       40,950.00         39,325.00   +1,625.00     0.00
+        Total                    40,950.00         39,325.00   +1,625.00     0.00
+
+        Member  Offer base pay  Current base pay  Difference  Bonuses
+        Ada          27,950.00         27,950.00        0.00     0.00
+        Ben          13,000.00         11,375.00   +1,625.00     0.00
+
+        Found 1 trap:
+          Member  Trap                  From         Rate  Against
+          Ada     Newer hire overtakes  2028-02-01  21.00    24.00  by Ben
+
+        """,
+    }
+  })
+}
+
+test "nobody is overtaken by a newer hire who only shares their group" with scenarios {
+  (senior, junior) = each(("25", "20"), ("20", "25"), ("25", "24.99"), ("30", "40"), ("40", "30"))
+  with_part_time_hire(senior, junior, () => {
+    result = run_command("roster now offer roster.csv{each("", " --member Ada")}")
+    expect result.exit_code == 0 and result.stdout.ends_with("Found no traps.\n")
   })
 }

@@ -74,8 +74,9 @@ fn Member.checked_step(self, deal: Bargain, job: Job) -> Step? {
 
 fn Member.checked_hours(self, offer: Terms) -> Hours {
   wanted = @hours else return offer.full_time()
-  offer.rules.hours.value.first_where(hours => hours == wanted.units)
-    else fail bad("--hours has to be one that the agreements list")
+  if 0 < wanted.units <= offer.full_time() { return wanted.units }
+  full_time = terms.show_hours(offer.full_time())
+  fail bad("--hours has to be above 0, and no more than the full-time {full_time}")
 }
 
 fn Member.promotion(self, deal: Bargain, job: Job) -> Promoted? {

@@ -28,6 +28,7 @@ data Row { line_number: Int, cells: List<Text> }
 data Entry { row: read Row, columns: [Column] }
 
 const date_wanted = "a date such as 2027-07-01"
+const hours_wanted = "a number such as 37.5, with at most 2 decimal places"
 
 pub fn read_roster(text: Str, deal: Bargain) -> List<Person> {
   rows = filled_rows(text)
@@ -105,7 +106,7 @@ fn Entry.member(self) -> Member {
     offered: false,
     hired: @date(:hired) else fail @lacks(:hired),
     step: @parse(:step, "a whole number", cell => cell.to_int()),
-    hours: @parse(:hours, "a number such as 37.5", cell => WeeklyHours.read(cell)),
+    hours: @parse(:hours, hours_wanted, cell => WeeklyHours.read(cell)),
     promoted,
     to,
   }

@@ -69,6 +69,8 @@ test "a header with an unknown, repeated or missing column is refused" {
 
 test "a bad row is refused, with its line" {
   bad_reset = "reset has to be after hired, and before the offer starts"
+  bad_number = "hours has to be a number such as 37.5, with at most 2 decimal places"
+  bad_hours = "hours has to be above 0, and no more than the full-time 40"
   (row, message) = each<(Text, Text)>(
     ("Ben,Clerk,1,2020-05-01,,,", "expected 8 cells, but found 7"),
     ("Ben,Clerk,1,2020-05-01,,,,,", "expected 8 cells, but found 9"),
@@ -79,7 +81,8 @@ test "a bad row is refused, with its line" {
     ("Ben,Clerk,1,,,,,", "hired can't be empty"),
     ("Ben,Clerk,1,5/1/2020,,,,", "hired has to be a date such as 2027-07-01, not \"5/1/2020\""),
     ("Ben,Clerk,1.0,2020-05-01,,,,", "step has to be a whole number, not \"1.0\""),
-    ("Ben,Clerk,1,2020-05-01,all,,,", "hours has to be a number such as 37.5, not \"all\""),
+    ("Ben,Clerk,1,2020-05-01,all,,,", "{bad_number}, not \"all\""),
+    ("Ben,Clerk,1,2020-05-01,22.499,,,", "{bad_number}, not \"22.499\""),
     ("Ben,Clerk,1,2020-05-01,,,,yes", "reset has to be a date such as 2027-07-01, not \"yes\""),
     ("Ben,Clerk,1,2020-05-01,,,,2020-05-01", bad_reset),
     ("Ben,Clerk,1,2020-05-01,,,,2027-07-01", bad_reset),
@@ -88,7 +91,9 @@ test "a bad row is refused, with its line" {
     ("Ben,Clerk,1,2020-05-01,,,Lead,", "promoted and to go together"),
     ("Ben,Clerk,,2020-05-01,,,,", "someone who's already employed needs a step from 1 to 3"),
     ("Ben,Clerk,1,2027-07-01,,,,", "the agreements set a new hire's step, so leave out step"),
-    ("Ben,Clerk,1,2020-05-01,30,,,", "hours has to be one that the agreements list"),
+    ("Ben,Clerk,1,2020-05-01,0,,,", bad_hours),
+    ("Ben,Clerk,1,2020-05-01,-20,,,", bad_hours),
+    ("Ben,Clerk,1,2020-05-01,40.01,,,", bad_hours),
     ("Ben,Cook,,2027-08-01,,,,", "the current terms have no such career"),
     ("Ben,Lead,1,2020-05-01,,2028-01-01,Clerk,", "the current terms have no such career"),
     (
