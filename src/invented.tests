@@ -58,6 +58,11 @@ pub fn pick<T: Copy>(edit rng: Rng, choices: [T]) -> T {
   rng.choice(choices) else panic("there are choices")
 }
 
+// In hundredths. The agreements list 40 and 20, so it's often on or next to 30.
+pub fn invent_hours(edit rng: Rng) -> Int {
+  if rng.below(3) == 0 { rng.between(2999, 3001) } else { rng.between(1, 4000) }
+}
+
 // Round amounts are common, so that rates often tie and halves of a cent come up.
 fn invent_gain(edit rng: Rng) -> Gain {
   match rng.below(4) {
@@ -172,7 +177,7 @@ pub fn Case.new(edit rng: Rng) -> Case {
 
 fn date(day: Int) -> Date { Date.from_day_number(day) }
 
-fn amount(cents: Int) -> Text { "{cents / 100}.{(cents % 100).zero_pad(2)}" }
+pub fn amount(cents: Int) -> Text { "{cents / 100}.{(cents % 100).zero_pad(2)}" }
 
 fn Gain.wording(self) -> Text {
   match self {

@@ -5,8 +5,9 @@ import time { Date }
 import ./audit { Audit }
 import ./bargain { Bargain, Job }
 import ./findings { Kind }
+import ./fixtures { on }
 import ./guarantees { read_guarantees }
-import ./invented { Case, Change, Gain, Rules, StepRule, grade_names, pick }
+import ./invented { Case, Change, Gain, Rules, StepRule, amount, grade_names, invent_hours, pick }
 import ./losses { find_losses }
 import ./overtaking { find_overtaking }
 import ./member { Member }
@@ -82,8 +83,9 @@ fn Rules.new_step(self, change: Change, step: Int, rate: Int, scale: [Int]) -> I
   scale.find(wanted.first() else scale.sorted()[scale.size - 1]) else panic("it's on the scale")
 }
 
+// Under `hours 40, 20`, anyone below 30 counts as one of the 20-hour staff.
 fn Rules.step_rule(self, hours: Int) -> StepRule {
-  if hours == 2000 { @part_time_steps else @steps } else { @steps }
+  if hours < 3000 { @part_time_steps else @steps } else { @steps }
 }
 
 // A day that the month lacks falls on its last.
@@ -345,6 +347,15 @@ test "rates and traps match the model's for workers who aren't in the sample" {
   compare_with_model(case, deal, subjects, stand_ins: [])
 }
 
+// What a full-time rate is multiplied by to give a year's pay.
+fn Rules.times_a_year(self) -> Int {
+  match @basis[..] {
+    "hourly" => 40 * 52
+    "monthly" => 12
+    else => 1
+  }
+}
+
 // The base pay for each month of the offer in which they're employed.
 pub fn monthly_pay(case: Case, rules: Rules, worker: Worker) -> List<Int> {
   rates = daily_pay(case, rules, worker).rates
@@ -354,17 +365,24 @@ pub fn monthly_pay(case: Case, rules: Rules, worker: Worker) -> List<Int> {
     sums.get_or_insert((date.year, date.month), 0) += rates[day - case.offer.first + 1]
   }
 
-  // What a full-time rate is multiplied by to give a year's pay.
-  times = match rules.basis[..] {
-    "hourly" => 40 * 52
-    "monthly" => 12
-    else => 1
-  }
-
   sums.map((month, sum) => {
     days = time.days_in_month(month.0, month.1)
-    rounded(sum * times * worker.hours, 4000 * 12 * days, rules.rounding)
+    rounded(sum * rules.times_a_year() * worker.hours, 4000 * 12 * days, rules.rounding)
   })
+}
+
+const bonus_day = "2028-03-01"
+
+fn bonus_pay(case: Case, worker: Worker, bonus: Str) -> Int {
+  rules = case.offer
+  rate = daily_pay(case, rules, worker).rates[on(bonus_day) - rules.first + 1]
+  if rate == 0 { return 0 }
+  match bonus {
+    "500" => 50_000
+    "500 prorated" => rounded(50_000 * worker.hours, 4000, rules.rounding)
+    "2%" => rounded(2 * rate * rules.times_a_year() * worker.hours, 100 * 4000, rules.rounding)
+    else => 0
+  }
 }
 
 fn cents_in(cell: Str) -> Int {
@@ -372,18 +390,21 @@ fn cents_in(cell: Str) -> Int {
 }
 
 test "follow prints the model's pay for every month, whatever the bonuses" {
+  is_listed = each(true, false)
   var rng = random.new(each(2000..2300))
   case = Case(edit rng)
   bonus = pick<Text>(edit rng, ["", "500", "500 prorated", "2%"])
-  sweetener = if bonus.is_empty() { Text("") } else { "\nbonus {bonus} on 2028-03-01" }
+  sweetener = if bonus.is_empty() { Text("") } else { "\nbonus {bonus} on {bonus_day}" }
   deal = Bargain(case.current.file(), case.offer.file() + sweetener)
-  worker = case.invent_worker(edit rng, rng.below(2), pick(edit rng, [4000, 2000]))
+  grade = rng.below(2)
+  hours = if is_listed { pick(edit rng, [4000, 2000]) } else { invent_hours(edit rng) }
+  worker = case.invent_worker(edit rng, grade, hours)
   person = Member {
     grade: grade_names[try worker.job.current_grade],
     offered: false,
     hired: Date.from_day_number(worker.hired),
     step: worker.step.map(step => step + 1),
-    hours: member.WeeklyHours.read("{worker.hours / 100}"),
+    hours: member.WeeklyHours.read(amount(worker.hours)),
     promoted: worker.promoted.map(promotion => Date.from_day_number(promotion.day)),
     to: worker.promoted.map(_ => Text("Lead")),
   }
@@ -400,6 +421,9 @@ test "follow prints the model's pay for every month, whatever the bonuses" {
     expect months.map(row => cents_in(row[1 + columns.size + index])) == expected
     expect cents_in(totals[3 + index]) == expected.sum()
   }
+
+  bonuses = rows.first_where(row => row.first() == "One-time")
+  expect (bonuses.map(row => cents_in(row[2])) else 0) == bonus_pay(case, worker, bonus)
 }
 
 test "bonuses change no finding" {

@@ -7,7 +7,7 @@ import ./findings { Kind }
 import ./fixtures { on }
 import ./guarantees { read_guarantees }
 import ./handout { handout }
-import ./invented { Case, grade_names, pick }
+import ./invented { Case, amount, grade_names, invent_hours, pick }
 import ./member_traps { find_traps }
 import ./model { daily_pay, exactly, monthly_pay }
 import ./money { show_cents, show_difference }
@@ -25,7 +25,7 @@ fn invent_day(edit rng: Rng, first: Int, last: Int) -> Int {
   if rng.below(3) == 0 { max(first, last - last % 200) } else { rng.between(first, last) }
 }
 
-fn invent_member(edit rng: Rng, case: Case) -> Worker {
+fn invent_member(edit rng: Rng, case: Case, hours: [Int]) -> Worker {
   (first, last) = (case.offer.first, case.offer.last)
   today = pick<Int>(edit rng, [0, 0, 1, 2])
   hired = invent_day(edit rng, first - 1500, rng.between(first - 1500, last - 1))
@@ -33,7 +33,7 @@ fn invent_member(edit rng: Rng, case: Case) -> Worker {
     job: Job { current_grade: today, offer_grade: today % 2 },
     step: if hired < first { rng.below(3) } else { none },
     hired,
-    hours: pick(edit rng, [4000, 4000, 4000, 2000]),
+    hours: pick(edit rng, hours),
   }
 
   if worker.hired < first - 1 and rng.below(3) == 0 {
@@ -55,7 +55,8 @@ fn roster_file(workers: [Worker]) -> Text {
     step = worker.step.map(step => "{step + 1}") else ""
     promotion = worker.promoted.map(promoted => "{date(promoted.day)},Lead") else ","
     reset = worker.reset.map(day => date(day)) else ""
-    text += "M{at},{grade},{step},{date(worker.hired)},{worker.hours / 100},{promotion},{reset}\n"
+    hours = amount(worker.hours)
+    text += "M{at},{grade},{step},{date(worker.hired)},{hours},{promotion},{reset}\n"
   }
 
   text
@@ -209,10 +210,19 @@ fn section(report: Str, index: Int, headings: Int) -> List<Text> {
 
 test "a roster's report matches the model's, and a handout has the same traps and guarantees" {
   set_time_limit(120s)
-  var rng = random.new(each(0..200))
+  seed = each(0..300)
+  var rng = random.new(seed)
   case = Case(edit rng)
   deal = Bargain(case.current.file(), "{case.offer.file()}\nbonus 500 on {bonus_day} for Clerk")
-  workers = List.filled_by(rng.between(1, 24), _ => invent_member(edit rng, case))
+
+  // The last hundred rosters also have two figures that the agreements don't list.
+  hours: List<Int> = if seed < 200 {
+    [4000, 4000, 4000, 2000]
+  } else {
+    [4000, 2000, invent_hours(edit rng), invent_hours(edit rng)]
+  }
+
+  workers = List.filled_by(rng.between(1, 24), _ => invent_member(edit rng, case, hours))
   wordings = promise_wordings(case).flat_map(line => ["{line} for Clerk", "{line} for Lead"])
   promised = read_guarantees(wordings.join("\n"), deal)
   people = read_roster(roster_file(workers), deal)
