@@ -35,6 +35,11 @@ pub fn compare(deal: Bargain, worker: Worker) -> Text {
 
 // There's more than one if their promotion takes the place of several of today's.
 pub fn Member.workers(self, deal: Bargain) -> List<Worker> {
+  // They keep the hours that they really work, and never get their group's.
+  claim if succeeds {
+    every one in result { one.hours == (@hours?.units else deal.offer.full_time()) }
+  }
+
   if @hired.day_number() > deal.period().last { fail bad("--hired is after the offer ends") }
   job = @job(deal)
   worker = Worker {
@@ -73,6 +78,10 @@ fn Member.checked_step(self, deal: Bargain, job: Job) -> Step? {
 }
 
 fn Member.checked_hours(self, offer: Terms) -> Hours {
+  // Any hours above 0 and up to full time are taken, and no others.
+  claim succeeds == (@hours is none or (@hours is some(own) and 0 < own.units <= offer.full_time()))
+  claim if succeeds { result == (@hours?.units else offer.full_time()) }
+
   wanted = @hours else return offer.full_time()
   if 0 < wanted.units <= offer.full_time() { return wanted.units }
   full_time = terms.show_hours(offer.full_time())

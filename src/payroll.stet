@@ -100,7 +100,30 @@ pub fn total_bonuses(agreement: Terms, history: Career, hours: Hours, period: Pe
   bonuses(agreement, history, hours, period).sum(bonus => i128(bonus.cents))
 }
 
+// A flat bonus is paid in full. The others are exact for these hours, and rounded once.
+spec fn is_bonus_for(
+  cents: Int,
+  agreement: Terms,
+  amount: BonusAmount,
+  rate: Rate,
+  hours: Hours,
+) -> Bool {
+  full_time = agreement.rules.hours.value[0]
+  direction = agreement.rules.rounding.value.direction
+  match amount {
+    :flat(whole) => cents == whole
+    :prorated(whole) => whole < 0 or is_rounded(cents, whole * hours, full_time, direction)
+    :percent(share) => share < 0 or match agreement.basis.value {
+      :hourly => is_rounded(cents, rate * hours * 52 * share, 100 * 1_000_000, direction)
+      :monthly => is_rounded(cents, rate * hours * 12 * share, full_time * 1_000_000, direction)
+      :yearly => is_rounded(cents, rate * hours * share, full_time * 1_000_000, direction)
+    }
+  }
+}
+
 fn bonus_amount(agreement: Terms, amount: BonusAmount, rate: Rate, hours: Hours) -> Int {
+  claim is_bonus_for(result, agreement, amount, rate, hours)
+
   match amount {
     :flat(cents) => cents
     :prorated(cents) => to_cents(agreement, cents, hours, agreement.full_time())

@@ -86,14 +86,40 @@ pub data Transfer {
 
 pub fn Terms.full_time(self) -> Hours { @rules.hours.value[0] }
 
-// The listed hours that someone belongs with: the nearest to theirs, and of two, the higher.
+// Whether `group` is the nearest of the listed hours to `hours`, and of two, the higher.
+pub spec fn BaseRules.is_group_of(self, group: Int, hours: Hours) -> Bool {
+  @hours.value.has(group) and every other in @hours.value {
+    (other <= group or 2 * hours < group + other) and (other >= group or 2 * hours >= group + other)
+  }
+}
+
+// The listed hours that someone belongs with.
 fn BaseRules.group_of(self, hours: Hours) -> Hours {
+  claim @is_group_of(result, hours)
+
   @hours.value.min_by(listed => ((listed - hours).abs(), -listed))
     else panic("full time is always listed")
 }
 
+pub spec fn BaseRules.is_line_for(self, line: Stated<Schedule>, group: Hours) -> Bool {
+  has_own = any rule in @step_rules { rule.value.hours == group }
+  any rule in @step_rules {
+    rule.clause == line.clause
+      and rule.value.schedule == line.value
+      and if has_own { rule.value.hours == group } else { rule.value.hours is none }
+  }
+}
+
 // Steps go by a worker's group. Their money and their overtaking go by their own hours.
 pub fn BaseRules.schedule_for(self, hours: Hours) -> Stated<Schedule> {
+  // It's their group's line if there is one, and otherwise the line for everyone.
+  claim any nearest in @hours.value {
+    @is_group_of(nearest, hours) and @is_line_for(result, nearest)
+  }
+
+  // Nobody whose own hours are listed is given another group's line.
+  claim if @hours.value.has(hours) { @is_line_for(result, hours) }
+
   group = @group_of(hours)
   rule = @step_rules.first_where(rule => rule.value.hours == group)
     else @step_rules.first_where(rule => rule.value.hours is none)
