@@ -1,6 +1,6 @@
 #!/bin/sh
 # Checks a large agreement: 15 grades of 10 steps, with two sets of hours, over five years. Then
-# it follows 10,000 members through it.
+# it follows 10,000 members through it, on full time and on their real hours.
 set -eu
 
 shared_clauses() {
@@ -60,3 +60,17 @@ grep -q '^Followed 10,000 members' out
 grep -q 'no pay cuts  *broken for nobody' out
 [ "$(grep -c '^  M[0-9]' out)" = "$(cat below_top)" ]
 [ "$(grep -c 'Newer hire overtakes  2032-06-01 .* by Newest$' out)" = "$(cat below_top)" ]
+
+# Now they work every figure from 0.01 to 40 hours, and the newest works 25. That's in the 20-hour
+# group, but only those on exactly 25 are overtaken.
+awk -F, 'NR == 1 { print $0 ",hours"; next }
+  { printf "%s,%.2f\n", $0, ($1 == "Newest" || NR > 9000 ? 25 : (1 + NR % 4000) / 100) }' roster > real
+sed -n 's/^  \(M[0-9]*\) .*/\1/p' out > overtaken
+sed -n 's/,.*,25\.00$//p' real | grep -xFf overtaken | sort > expected
+[ -s expected ]
+
+code=0
+timeout 60 "$PROGRAM" roster current offer real guarantees > out || code=$?
+[ "$code" = 1 ]
+grep -q '^Followed 10,000 members' out
+sed -n 's/^  \(M[0-9]*\) .*/\1/p' out | sort | cmp - expected
