@@ -35,7 +35,8 @@ To see every month for a worker of your own choosing:
       --grade Clerk --step 4 --hired 2024-03-01 --promoted 2028-02-01 --to Technician
 
 `--grade` is the name that the job has today, if it has one. If the offer gives that name to a new
-job, add `--offered` to follow someone who's hired into the new one.
+job, add `--offered` to follow someone who's hired into the new one. `--hours` takes
+[their real hours](#part-timers-real-hours), if they aren't full time.
 
 The exit code is 0 if no trap was found, 1 if any was, 2 for a mistake in the input, and 3 if the
 output was lost. A five-year offer with 15 grades of 10 steps takes about 3 seconds. Time and memory
@@ -62,7 +63,7 @@ a value are ignored. An empty cell leaves out `follow`'s option of that name.
 | `name` | Any name that no other row has. |
 | `grade`, `hired` | As in `follow`. Write dates as 2027-07-01. |
 | `step` | Their step on the eve of the offer, which is taken as given. Leave it empty for a later hire. |
-| `hours` (optional) | Their weekly hours, if not full time. |
+| `hours` (optional) | [Their real weekly hours](#part-timers-real-hours), if not full time. |
 | `promoted`, `to` (optional) | The day of one promotion during the offer, and the offer's grade that it leads to. |
 | `reset` (optional) | The day on which they joined their grade and restarted their anniversary. They're paid as if hired that day, but seniority still goes by `hired`. |
 
@@ -91,6 +92,24 @@ two. If they all share a grade and hours, and there's a raise every month, it's 
   the offer has, or a promotion that takes the place of several of today's
 - no members
 
+## Part-timers' real hours
+
+`follow --hours` and the roster's `hours` column take any number above 0 and up to full time, with at most
+two decimal places. Anything else is refused with exit code 2.
+
+Someone whose hours the agreements don't list belongs with the listed hours that are nearest, or halfway
+between two, with the higher. Under `hours 40, 20`, 25 hours is in the 20-hour group, and 30 is in the 40.
+- **Steps go by the group.** They take its `steps` line in each agreement, for their past steps too, and
+  that's the line that is cited.
+- **Money goes by their own hours:** base pay, whether hourly, monthly or yearly, and prorated and
+  percentage bonuses. A flat bonus is paid in full. Their own hours are the ones that are shown.
+- **Overtaking still takes exactly the same hours.** A member on 25 hours is compared with others on 25,
+  and not with those on 20 or 22.5. So someone whose hours nobody in their grade shares is never
+  reported as overtaken, and never counts against `no overtaking`.
+
+`check` samples only the listed hours, and a `steps` line can name only those. If your agreement draws
+its line somewhere other than halfway, list a figure on each side of that line.
+
 ## Writing down the terms
 
 Start from the files in [examples/](examples). Each line is one clause. It can begin with the
@@ -104,11 +123,11 @@ warning: `52 500` is read as a step of 52 and a step of 500, so write `52500`.
 |-|-|
 | `term 2027-07-01 to 2030-06-30` | Careers are followed for the offer's term, which has to end before its twentieth anniversary. The current terms have no limit. |
 | `pay hourly` | Or `monthly` or `yearly`, for a full-time salary. Both files need the same. |
-| `hours 37.5, 20` | The weekly hours to try, full time first. Both files need the same. |
+| `hours 37.5, 20` | The weekly hours that `check` tries, full time first. Other hours belong with the nearest. Both files need the same. |
 | `round half up to 0.01` | Or `half even`, `down` or `up`, to any amount. Rates are rounded after each raise. |
 | `order raise, step, promotion` | What comes first on one day. A `move` comes before all three, unless you write `raise, move, …`. |
 | `grade Clerk: 19.00 19.75 20.50` | The rate for each step, before any of this file's raises. |
-| `steps on anniversary` | Or `on first of month` (on or after the anniversary), or `on July 1`. Add `after 24 months` for the least time on a step. Another such line can end with `for 20 hours`. |
+| `steps on anniversary` | Or `on first of month` (on or after the anniversary), or `on July 1`. Add `after 24 months` for the least time on a step. Another such line can end with `for 20 hours`, or any listed hours. |
 | `raise 3% on 2027-10-01` | Or `raise 0.50`, or a negative one. Raises on one day apply in the order written. |
 | `bonus 1000 on 2027-07-15` | Or `1000 prorated` by hours, or `2%` of a year's base pay. It's never base pay itself. |
 | `freeze steps 2027-07-01 to 2028-06-30` | Steps that fall due then are lost. An offer's freeze has to share a day with its term. |
@@ -149,8 +168,14 @@ they were read, and stops short of printing.
   that day's raises only if raises come first, or the worker is hired that day. A promotion is never
   left out. That no raise, step or move is left out is only tested. So is protected pay, apart from its
   never being below the scale.
-- **Bonuses** change no base rate, no month's base pay and none of `check`'s findings. That reading a `bonus` line
-  changes nothing else in the terms, and the bonus's own amount, are only tested.
+- **Bonuses** change no base rate, no month's base pay and none of `check`'s findings. Given a rate
+  and hours, a flat bonus is paid in full, and any other is exact and rounded once. Who gets a bonus, on
+  what rate, and that reading a `bonus` line changes nothing else in the terms, are only tested.
+- **Hours.** The check on a member's hours passes just those above 0 and up to full time, and the worker
+  who's followed has them unchanged. The `steps` line that's looked up for any hours is that of the nearest
+  listed hours, or the higher of two, and failing that, the line for everyone. Listed hours never get
+  another group's line. That this line is the one used and cited, and that a worker's own hours are the ones
+  passed on to be paid and shown, are only tested.
 - **Placement.** If any step of the new scale allows it, `next higher rate` pays strictly more, `equal
   or higher rate` pays no less, and `at least … more` gains that much, to within less than a cent. None
   of them passes over a step that would have done, though rounding up can make `at least` look higher.
@@ -187,6 +212,7 @@ months, and that `follow` can show every sample worker. The main tests use gener
 - A separate day-by-day model gives the same daily rates, kinds of trap and monthly base pay, for sample
   workers and for others. It draws every kind of step rule, rounding, raise, placement and guarantee of
   an amount, with moves, waits, freezes and salaries. Its offers have two grades and last 15 months.
+  It also gives the base pay and bonuses that `follow` prints, for listed hours and for any others.
 - A workforce that's hired on every day, from six years before the offer to its end, and promoted on
   days drawn from the whole term, meets no trap that isn't reported. That's evidence that the sampled
   dates are enough, and not a proof. Its offers last up to 19 months, and some follow a freeze or a
@@ -199,9 +225,9 @@ months, and that `follow` can show every sample worker. The main tests use gener
 - A guarantee about promotions is broken just when a sample promotion into or out of its grades breaks it.
 - If a raise changes a worker's rate on its day, their table has a line for it.
 - Each of today's promotions is followed or named as dropped, however the offer merges grades.
-- For rosters of up to 24 members, with resets and promotions, the day-by-day model gives the same pay,
-  order, trap lines and counts for guarantees, trying every pair for overtaking. Each member's handout
-  has as many numbered traps as they have lines, and every guarantee that's broken for them.
+- For rosters of up to 24 members, with resets, promotions and unlisted hours, the day-by-day model gives
+  the same pay, order, trap lines and counts for guarantees, trying every pair for overtaking. Each member's
+  handout has as many numbered traps as they have lines, and every guarantee that's broken for them.
 
 **Lengths of service.** Today's workers are on the step that today's terms would have taken them to,
 with their freezes and hiring rules. For each anniversary that's tried, there's one for every year of
@@ -218,6 +244,7 @@ is reported in that grade, however long either has served.
   are also tried around the worker's own steps)
 - people whose step today doesn't follow from the current terms, as when they were promoted before the
   offer starts. If an older agreement froze steps, add its `freeze` line to the current terms
+- hours that the agreements don't list
 - a second promotion, a change of hours, and anything after the offer ends
 
 When the offer has a promotion, the report says that second and earlier ones aren't tried. `follow` can
