@@ -107,8 +107,8 @@ between two, with the higher. Under `hours 40, 20`, 25 hours is in the 20-hour g
   and not with those on 20 or 22.5. So someone whose hours nobody in their grade shares is never
   reported as overtaken, and never counts against `no overtaking`.
 
-`check` samples only the listed hours, and a `steps` line can name only those. If your agreement draws
-its line somewhere other than halfway, list a figure on each side of that line.
+`check` samples only the listed hours, and a `steps` line can name only those. There's no clause for a
+threshold: groups always meet halfway between two listed figures.
 
 ## Writing down the terms
 
