@@ -156,8 +156,8 @@ The other guarantees go by the grade that's held on the day.
 
 ## How far to trust it
 
-**Proved,** for every input on which the program gives an answer. Each proof starts from the terms as
-they were read, and stops short of printing.
+**Proved,** for every input on which the program gives an answer. Each proof covers one calculation.
+Reading the files, handing each calculation the right worker and clauses, and printing are only tested.
 - **Raises.** Raising a rate gives the exact result, rounded in the stated direction to the stated unit.
   A raise does that to every step, on top of the raises before it, and changes no earlier day's scale.
   Rounding to the cent never turns a raise into a cut.
@@ -165,49 +165,46 @@ they were read, and stops short of printing.
   direction, whether pay is hourly, monthly or yearly. A steady full-time monthly salary is paid
   exactly. Splitting the term into months, a month's length and the totals are only tested.
 - **A day's events** happen in the stated order. A step, a move or a promotion uses a scale that has
-  that day's raises only if raises come first, or the worker is hired that day. A promotion is never
-  left out. That no raise, step or move is left out is only tested. So is protected pay, apart from its
-  never being below the scale.
-- **Bonuses** change no base rate, no month's base pay and none of `check`'s findings. Given a rate
-  and hours, a flat bonus is paid in full, and any other is exact and rounded once. Who gets a bonus, on
-  what rate, and that reading a `bonus` line changes nothing else in the terms, are only tested.
-- **Hours.** The check on a member's hours passes just those above 0 and up to full time, and the worker
-  who's followed has them unchanged. The `steps` line that's looked up for any hours is that of the nearest
-  listed hours, or the higher of two, and failing that, the line for everyone. Listed hours never get
-  another group's line. That this line is the one used and cited, and that a worker's own hours are the ones
-  passed on to be paid and shown, are only tested.
+  that day's raises only if raises come first, or the worker is hired that day. A promotion that's planned
+  for a career happens on its day. That no raise, step or move is left out is only tested. So is
+  protected pay, apart from its never being below the scale.
+- **Bonuses** change no base rate, no month's base pay and none of `check`'s findings. A flat bonus is
+  paid in full, and any other is exact and rounded once. Who gets a bonus, and on what rate, are only tested.
+- **Hours** are accepted just when they're above 0 and no more than full time, and are kept as given. The
+  `steps` line that's looked up is the one for the nearest listed hours, or the higher of two. If those hours
+  have no line, it's the line for everyone. That this line is then used and cited, and that a worker is
+  paid for and shown with their own hours, are only tested.
 - **Placement.** If any step of the new scale allows it, `next higher rate` pays strictly more, `equal
-  or higher rate` pays no less, and `at least … more` gains that much, to within less than a cent. None
-  of them passes over a step that would have done, though rounding up can make `at least` look higher.
+  or higher rate` pays no less, and `at least … more` gains that much, to within less than a cent. Each
+  takes the first step that will do, though rounding up can raise the rate that `at least` asks for.
   `nearest rate` is the nearest. Placement by step number is only tested.
-- **Low pay.** Given a career and what it's compared with, the spells of lower pay have every such day
-  and no other. Grouping findings into traps drops none and invents none. Choosing what to compare, and
-  turning each spell into a finding, are only tested.
-- **Overtaking.** Given where workers stand on a day, one is only said to overtake another if they were
-  hired later, are paid more, weren't already paid more, and have the same grade and hours. Passing
-  from behind always counts, and so does passing from equal pay, unless the newer hire was in the grade
-  first. The quick search finds everyone whom comparing all pairs would find overtaken. Working out
-  where they stand is only tested.
-- **Promises.** The rate that a promised increase calls for is less than a cent below the exact promise.
-  Given a career whose promotion gains less than that, a finding breaks `promotion gains` for the grade
-  that it leaves, and for the one that it leads to. That `no losing promotions` covers both, and that
-  neither is broken by a promotion between other grades, are only tested.
-- **Freezes.** Every freeze in an offer that's accepted has a day in its term. That one such day is
+- **Low pay.** When a career is compared with another, or with a fixed rate, every day of lower pay is
+  found, and no other. Grouping the findings into traps drops none and invents none. Spotting a pay cut,
+  choosing what to compare, and making findings of those days are only tested.
+- **Overtaking.** One worker is only said to overtake another if they were hired later, are paid more,
+  weren't already paid more, and have the same grade and hours. Passing from behind always counts, and so
+  does passing from equal pay, unless the newer hire was in the grade first. On a day that's searched,
+  nobody who is overtaken is missed. Choosing the days, and working out each worker's pay and who was in the
+  grade first, are only tested.
+- **Promises.** A promised increase calls for the exact rate, less any fraction of a cent. A promotion
+  that gains less than that is found to break `promotion gains`, both for the grade that it leaves and for
+  the one that it leads to. That nothing else breaks it, and what breaks the other guarantees, are only tested.
+- **Freezes.** An offer is only accepted if each of its freezes has a day in its term. That one such day is
   enough is only tested.
-- **A roster's totals.** Each member who was read has one set of figures, which is the sum of their years,
-  and one place in the ranking. The members and the years both add up to the total, to the cent. That
-  the pay is what `follow` gives them, the split into years and the ranking's order are only tested.
-- **A member's traps.** Given what was found for a member, each kind in it is listed, from its earliest
-  day and against that day's highest rate, and nothing else is. A breach of a guarantee is picked out just
-  when there's one in it. Given where members stand on a day, the search names someone just when they
-  overtake, and it's the best paid, and then the first. Going through every day and both sides of a
-  promotion, and counting the members, are only tested.
+- **A roster's totals.** Each member has one set of figures, which is the sum of their years, and one
+  place in the ranking. The members and the years both add up to the total, to the cent. That the pay is
+  what `follow` gives them, the split into years and the ranking's order are only tested.
+- **A member's traps.** Of the traps that were found for a member, every kind is listed, from its earliest
+  day and against that day's highest rate. Nothing is listed that wasn't found, and no trap that was found
+  is overlooked for a guarantee. Of those who overtake them on one day, the best paid is named, and then the
+  first in the roster. Finding the traps, before and after a promotion, and counting the members for
+  each guarantee, are only tested.
 
 **Checked as it runs:** that amounts, percentages and hours are in range, and that the order names each
 event once.
 
-**Only tested,** besides those: reading the files, the 20-year limit, step dates, that every grade and
-step is sampled, the verdicts, the choice of clauses, that each trap is printed with its clauses and
+**Only tested,** besides those: the 20-year limit, step dates, that every grade and step is
+sampled, the verdicts, the choice of clauses, that each trap is printed with its clauses and
 months, and that `follow` can show every sample worker. The main tests use generated agreements:
 - A separate day-by-day model gives the same daily rates, kinds of trap and monthly base pay, for sample
   workers and for others. It draws every kind of step rule, rounding, raise, placement and guarantee of
