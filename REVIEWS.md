@@ -88,3 +88,87 @@ Each of these is documented or looks deliberate, and could still hurt someone.
   clause that it cites as responsible ends at 18.20.
 - **A grade's name can hide a promotion.** With grades `Assistant`, `Director` and `Assistant to Director`,
   `promote Assistant to Director: step 1` is refused. The longest name wins, which neither page says.
+
+## 2027-01-09, second review, at 184a037
+
+The code is as it was for the review above, so its two bugs stand. This one looked at what that one didn't:
+the details of each trap, the handouts and the clauses that are cited.
+
+**Tried,** on the built program:
+- `check` on 800 random pairs of agreements, and `--member` for 6,400 members under 800 more, against a
+  day-by-day model written for this review. The rates, last days and table totals of the traps agreed, and so
+  did the counts and `Breaks` lines for guarantees that name one grade (all but `no overtaking` and
+  `promotion gains`).
+- For each trap that doesn't name an amount, undoing the offer's uncited changes one at a time, to see
+  whether the trap went away. That found bug 3.
+- Long scales, 150 grades, many broken guarantees, freezes and waits, for time. Most took 2 to 11 s. With 15
+  grades of 10 steps over five years, common step dates and four different waits took 24 s and 1.3 GB, which
+  is worth timing along with bug 2.
+- Files that are swapped, joined, cut short, linked, piped or in UTF-16, a report given back as input, and
+  odd options. Each was read rightly or refused. Nothing panicked.
+
+### Bug 3. A trap can leave out the one clause that causes it
+SPEC.md and rule 6 promise the clauses responsible. In both cases below, the trap comes from the offer's only
+change, and every clause that's cited is the same in both agreements. A committee would be sent to bargain
+over the wrong lines. All four files have these:
+
+    pay hourly
+    hours 40, 20
+    round half up to 0.01
+    steps on anniversary
+
+The current terms add `term 2024-07-01 to 2027-06-30`, and the offers `term 2027-07-01 to 2029-06-30`.
+
+**The order.** Both agreements add the lines below. The current terms have `order raise, promotion, step`, and
+the offer has `order raise, step, promotion`.
+
+    grade Clerk: 22.00 23.00
+    grade Technician: 21.50 22.50 23.50
+    promote Clerk to Technician: next higher rate, reset anniversary
+
+Run `roster --member Ada` on:
+
+    name,grade,step,hired,promoted,to
+    Ada,Technician,2,2026-03-01,,
+    Ben,Clerk,1,2026-10-01,2027-10-01,Technician
+
+- **Right:** the offer's `order` line is cited. Ben steps and is then promoted, to 23.50 against Ada's 22.50.
+  With today's order in the offer, he lands on 22.50 and nobody is overtaken.
+- **It cited** only `steps`, `grade Technician` and `promote`. `check` reports the same overtaking as its
+  trap 2, and the `order` line is nowhere in its report, even under "In other careers, also".
+
+**A move.** Both agreements add `order raise, step, promotion` and `grade Clerk: 20.00 21.00 22.00 23.00`. The
+current terms add `grade Page: 21.00 22.00`, and the offer `move Page to Clerk: nearest rate`. Run
+`roster --member Ada` on:
+
+    name,grade,step,hired
+    Ada,Clerk,3,2025-03-01
+    Ben,Page,2,2025-09-01
+
+- **Right:** the `move` is cited. Without it, Ben stays on a Page's top step of 22.00, and never shares Ada's
+  grade. With it, he steps to 23.00 on 2027-09-01, while she's on 22.00.
+- **It cited** only `steps` and `grade Clerk`. Nor does `check` cite the move in its trap 2, where a new Page
+  is hired as a Clerk on 20.00 in place of 21.00.
+
+### For the owner to decide
+Each of these is documented or looks deliberate, and could still hurt someone.
+- **A newer hire who's promoted later, onto a higher step, may never be reported.** With the examples, take two
+  Clerks on step 2. Ada was hired on 2025-09-01 and is promoted on 2029-08-01, and Ben on 2025-09-15 and
+  2029-10-01. From then to the end they're both Technicians, Ben on 24.98 and Ada on 23.97, and `no overtaking`
+  is `broken for nobody`. He was "already paid more", by a Clerk's step that she missed by being promoted.
+- **"Also under current terms" can excuse something far worse.** A promotion that loses 0.01 an hour today and
+  5.00 under the offer gets that note.
+- **A member's old trap hides a new one of its kind.** Ada and Ben are Clerks on step 1, hired on 2015-03-01 and
+  2026-09-01, and the offer adds `hire Clerk at step 4`. Her line and her handout only say that Ben passes her,
+  as he would today. They don't mention Cy, who's hired on step 4 on 2027-10-01. If Cy is hired on 2027-08-01,
+  she's shown as passed by Cy without the note, though NOTES.md gives it for "that kind of trap on any day".
+- **Clauses that did nothing are called responsible.** An offer with no raises that breaks `minimum rate 25.00`
+  has its `round` line cited. The examples' trap 9 cites it too, with all three raises.
+- **A promotion keeps a promised raise.** With the examples, a Page on step 3 is denied the promised 3%. If
+  they're promoted on 2027-09-01, it's `broken for nobody`. README.md only says that steps count.
+- **`#7 freeze steps …` is skipped as a comment,** and `check` finds no traps. README.md says that it takes `# `,
+  with a space.
+- **A scale that repeats a rate sends people back.** On `20.00 21.00 21.00 21.00 22.00`, a move by `nearest rate`
+  puts step 4 on step 2, which delays 22.00 by two years. NOTES.md says that a tie goes to the higher.
+- **Names that look the same count as two members:** `Al B` with a space and with a no-break space, or `José`
+  with its accent encoded in two ways.
