@@ -1085,3 +1085,104 @@ test "nobody is overtaken by a newer hire who only shares their group" with scen
     expect result.exit_code == 0 and result.stdout.ends_with("Found no traps.\n")
   })
 }
+
+// Today's terms, with these lines from the sixth on.
+fn today_with(lines: Str) -> Text {
+  """
+    term 2024-07-01 to 2027-06-30
+    pay hourly
+    hours 40, 20
+    round half up to 0.01
+    order raise, step, promotion
+    {lines}
+    """
+}
+
+fn offer_until(last: Str, lines: Str) -> Text {
+  today_with(lines).replace("2024-07-01 to 2027-06-30", "2027-07-01 to {last}")
+}
+
+const all_columns = "name,grade,step,hired,hours,promoted,to,reset\n"
+
+fn with_pages_made_clerks(placement: Str, rows: Str, scene: fn()) {
+  clerks = "grade Clerk: 20.00 21.00 22.00\nsteps on anniversary"
+  current = today_with("{clerks}\ngrade Page: 19.00 20.00")
+  offer = offer_until("2029-06-30", "{clerks}\nmove Page to Clerk: {placement}")
+  with_roster(current, offer, all_columns + rows, () => {
+    scenarios.write_file("promises", "no overtaking\n")
+    scene()
+  })
+}
+
+test "a newer hire who's moved into a grade overtakes from equal pay" with scenarios {
+  rows = "Ada,Clerk,1,2015-03-01,40,,,2027-02-01\nBen,Page,2,2025-09-01,40,,,"
+  with_pages_made_clerks("nearest rate", rows, () => {
+    expect run_command("roster now offer roster.csv promises") == CommandResult {
+      exit_code: 1,
+      stdout: """
+        Followed 2 members from 2027-07-01 to 2029-06-30.
+
+        Year                Offer base pay  Current base pay  Difference  Bonuses
+        2027-07 to 2028-06       85,800.03         84,066.73   +1,733.30     0.00
+        2028-07 to 2029-06       89,959.95         86,146.69   +3,813.26     0.00
+        Total                   175,759.98        170,213.42   +5,546.56     0.00
+
+        Member  Offer base pay  Current base pay  Difference  Bonuses
+        Ada          87,013.34         87,013.34        0.00     0.00
+        Ben          88,746.64         83,200.08   +5,546.56     0.00
+
+        Found 1 trap:
+          Member  Trap                  From         Rate  Against
+          Ada     Newer hire overtakes  2027-09-01  20.00    21.00  by Ben
+
+        Guarantees, for these members:
+          [line 1] no overtaking  broken for 1
+
+        """,
+    }
+  })
+}
+
+test "a member who's moved in isn't overtaken by those who were there first" with scenarios {
+  rows = """
+    Cy,Page,2,2015-03-01,40,,,
+    Dee,Clerk,1,2026-09-01,40,,,
+    Eve,Page,2,2010-01-01,20,,,2026-02-01
+    Fay,Page,2,2025-09-01,20,,,
+    """
+  with_pages_made_clerks("nearest rate", rows, () => {
+    expect run_command("roster now offer roster.csv promises") == CommandResult {
+      exit_code: 0,
+      stdout: """
+        Followed 4 members from 2027-07-01 to 2029-06-30.
+
+        Year                Offer base pay  Current base pay  Difference  Bonuses
+        2027-07 to 2028-06      128,526.67        126,533.30   +1,993.37     0.00
+        2028-07 to 2029-06      134,766.67        128,613.26   +6,153.41     0.00
+        Total                   263,293.34        255,146.56   +8,146.78     0.00
+
+        Member  Offer base pay  Current base pay  Difference  Bonuses
+        Dee          88,746.64         88,746.64        0.00     0.00
+        Eve          43,506.66         41,599.92   +1,906.74     0.00
+        Fay          44,373.36         41,599.92   +2,773.44     0.00
+        Cy           86,666.68         83,200.08   +3,466.60     0.00
+
+        Found no traps.
+
+        Guarantees, for these members:
+          [line 1] no overtaking  broken for nobody
+
+        """,
+    }
+  })
+}
+
+test "check doesn't say that a grade's own workers overtake those who are moved in" with scenarios {
+  with_pages_made_clerks("step 1, reset anniversary", "", () => {
+    scenarios.write_file(
+      "now",
+      today_with("grade Clerk: 20.00 21.00 22.00\nsteps on anniversary\ngrade Page: 20.00"),
+    )
+    expect run_command("check now offer promises").stdout.contains("kept  [line 1] no overtaking")
+  })
+}
