@@ -266,7 +266,19 @@ fn Modeled.is_passed_by(self, other: Modeled, at: Int) -> Bool {
   lead = @offer.rates[at - 1] - other.offer.rates[at - 1]
   other.worker.hired > @worker.hired
     and other.offer.rates[at] > @offer.rates[at]
-    and (lead > 0 or (lead == 0 and @joined <= other.joined))
+    and (lead > 0 or (lead == 0 and not was_there_first(other.worker, @worker)))
+}
+
+// Of two who share a grade. Those who keep it were in it before anyone who's moved in from another,
+// and only Pages are. Otherwise it goes by the day of a promotion, a reset or a hire.
+pub fn was_there_first(one: Worker, other: Worker) -> Bool {
+  if [one, other].all(worker => worker.step is not none and worker.promoted is none)
+      and one.job.current_grade != other.job.current_grade {
+    return other.job.current_grade == 2
+  }
+
+  (one.promoted?.day else one.reset else one.hired)
+    < (other.promoted?.day else other.reset else other.hired)
 }
 
 // `stand_ins` are only there to fill an empty step, so they neither overtake nor are overtaken.

@@ -9,7 +9,7 @@ import ./guarantees { read_guarantees }
 import ./handout { handout }
 import ./invented { Case, amount, grade_names, invent_hours, pick }
 import ./member_traps { find_traps }
-import ./model { daily_pay, exactly, monthly_pay }
+import ./model { daily_pay, exactly, monthly_pay, was_there_first }
 import ./money { show_cents, show_difference }
 import ./roster { read_roster }
 import ./roster_report
@@ -84,11 +84,20 @@ fn Modeled.new(case: Case, worker: Worker) -> Modeled {
   Modeled { worker, as_paid, offer, current }
 }
 
-fn Path.is_passed_by(self, other: Path, at: Int) -> Bool {
+// The member as they are by this day, without a promotion that's still to come.
+fn Modeled.so_far(self, at: Int) -> Worker {
+  if @offer.grades[at] == @worker.job.offer_grade {
+    Worker { ..@worker, promoted: none }
+  } else {
+    @worker
+  }
+}
+
+fn Path.is_passed_by(self, other: Path, at: Int, other_came_first: Bool) -> Bool {
   lead = @rates[at - 1] - other.rates[at - 1]
   other.rates[at] > @rates[at]
     and other.grades[at] == @grades[at]
-    and (lead > 0 or (lead == 0 and @joined[at] <= other.joined[at]))
+    and (lead > 0 or (lead == 0 and not other_came_first))
 }
 
 // A day on which a member is in a trap. `promise` is its place in `promise_wordings`.
@@ -121,7 +130,8 @@ fn Modeled.hits(self, case: Case, everyone: [Modeled]) -> List<Hit> {
     for (kind, promise, due) in dues { hits.push(Hit { kind, promise, at, paid: rates[at], due }) }
     for junior, other in everyone {
       if other.worker.hired <= @worker.hired or other.worker.hours != @worker.hours { continue }
-      if not @offer.is_passed_by(other.offer, at) { continue }
+      came_first = was_there_first(other.so_far(at), @so_far(at))
+      if not @offer.is_passed_by(other.offer, at, came_first) { continue }
       due = other.offer.rates[at]
       hits.push(Hit { kind: :overtaking, promise: 2, at, paid: rates[at], due, junior })
     }
@@ -143,8 +153,10 @@ fn Modeled.meets_today(self, hit: Hit, everyone: [Modeled]) -> Bool {
     is_met = match hit.kind {
       :pay_cut => rates[at] < rates[at - 1] and @offer.joined[at] >= @offer.joined[hit.at]
       :losing_promotion => rates[at] < @current.staying[at]
-      :overtaking =>
-        hit.junior is some(junior) and @current.is_passed_by(everyone[junior].current, at)
+      :overtaking => {
+        other = everyone[hit.junior else panic("it takes two")]
+        @current.is_passed_by(other.current, at, was_there_first(other.so_far(at), @so_far(at)))
+      }
       :behind_current | :below_guarantee | :small_promotion => false
     }
 

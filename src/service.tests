@@ -96,7 +96,7 @@ fn rates_of(history: Career) -> Rates {
 }
 
 // What `follow` shows for a worker.
-data Pay { offer: Rates, current: Rates?, promoted: Day? }
+data Pay { offer: Rates, current: Rates?, promoted: Day?, is_moved_in: Bool }
 
 fn Pay.on(self, day: Day) -> Int {
   @offer.last_where(change => change.0 <= day)?.1 else panic("it isn't before the eve")
@@ -105,7 +105,8 @@ fn Pay.on(self, day: Day) -> Int {
 // Whether someone with this pay is overtaken by a newer hire with the other.
 fn Pay.is_passed_by(self, junior: Pay) -> Bool {
   both_in_grade = max(@promoted else start, junior.promoted else start)
-  junior_came_first = @promoted is not none and junior.promoted is none
+  junior_came_first =
+    junior.promoted is none and (@promoted is not none or (@is_moved_in and not junior.is_moved_in))
   (@offer + junior.offer).any(((day, _)) => {
     if day < both_in_grade or junior.on(day) <= @on(day) { return false }
     lead = @on(day - 1) - junior.on(day - 1)
@@ -122,6 +123,7 @@ fn hires_by_pay(deal: Bargain, people: [Worker]) -> Map<Pay, Period> {
       offer: rates_of(outlook.offer),
       current: outlook.current.map(history => rates_of(history)),
       promoted: worker.promoted?.day,
+      is_moved_in: worker.job.current_grade != worker.job.offer_grade,
     }
 
     edit span = hires.get_or_insert(pay, Period { first: worker.hired, last: worker.hired })
