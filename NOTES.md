@@ -37,6 +37,8 @@
 - Overtaking is when a later hire starts to be paid more than an earlier one, on a day when they share
   a grade and hours. Someone who was already paid more hasn't overtaken anyone, and nor has someone who
   was in the grade first and pulls ahead from equal pay.
+- Those who keep their grade were in it before anyone who's moved in from another. A `move` to the grade
+  of the same name keeps it. Otherwise, who was first goes by the day of their promotion, `reset` or hire.
 - Two kinds of pay cut are reported, apart: a base rate that falls, and a base rate below what the
   current terms would have paid on that day.
 - A promotion loses money if on any day it pays less than staying put would have, even if it pays more
@@ -98,8 +100,6 @@
 - A no-break space separates two amounts, like any other.
 - So that the arithmetic stays exact, an amount is at most a billion, and a percentage is from -100%
   to 100,000% with up to four decimal places.
-- A member with a `reset` has been in their grade since that day. That decides who was there first, when
-  one of two members pulls ahead from equal pay.
 - A member's trap that starts before their promotion is in the grade that they leave. It lasts for as
   long as their real career stays behind, but no longer than its guarantee covers them. An overtaking
   lasts until either member is promoted, at most.

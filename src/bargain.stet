@@ -101,6 +101,12 @@ pub fn Bargain.job_of(self, current_grade: GradeId) -> Job {
   Job { current_grade, offer_grade: @moves[current_grade].value.new_grade }
 }
 
+// A move to the grade of the same name only changes the step.
+pub fn Bargain.changes_grade_of(self, job: Job) -> Bool {
+  today = @current.rules.grades[job.current_grade else return false]
+  not today.name.equals_no_case_ascii(@offer.rules.grades[job.offer_grade].name)
+}
+
 pub fn Bargain.jobs_in(self, offer_grade: GradeId) -> List<Job> {
   moves = @moves.filter(move => move.value.new_grade == offer_grade)
   if moves.is_empty() { return [Job { current_grade: none, offer_grade }] }

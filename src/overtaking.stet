@@ -16,12 +16,12 @@ import ./workers { Outlook, Worker }
 pub fn find_overtaking(deal: Bargain, subjects: [Subject]) -> List<Finding> {
   var found = Map<(Size, ClauseId), Finding>()
   for day in eventful_days(subjects) {
-    for passing in seniority.passings(standings_on(day, subjects)) {
+    for passing in seniority.passings(standings_on(deal, day, subjects)) {
       key = (passing.senior.subject, root_clause(deal, passing))
       if found.get(key) is some(known) and not known.happens_today { continue }
       senior = subjects[passing.senior.subject]
       junior = subjects[passing.junior.subject]
-      happens_today = overtakes_today(junior.outlook, senior.outlook)
+      happens_today = overtakes_today(deal, junior.outlook, senior.outlook)
       if happens_today and found.has(key) { continue }
       found[key] = Finding { ..describe(deal, senior, junior, day, key.1), happens_today }
     }
@@ -37,7 +37,7 @@ pub data Overtaken { junior: Size, finding: Finding }
 pub fn first_overtakings(deal: Bargain, subjects: [Subject]) -> List<Overtaken?> {
   var first: List<Overtaken?> = subjects.map(_ => none)
   for day in eventful_days(subjects) {
-    field = Field(standings_on(day, subjects))
+    field = Field(standings_on(deal, day, subjects))
     seniors = field.everyone.filter(senior => first[senior.subject] is none)
     juniors = parallel.map(seniors, senior => field.best_overtaker(senior))
     for at, senior in seniors {
@@ -53,7 +53,7 @@ fn overtaken(deal: Bargain, subjects: [Subject], passing: Passing, day: Day) -> 
   senior = subjects[passing.senior.subject]
   junior = subjects[passing.junior.subject]
   var finding = describe(deal, senior, junior, day, root_clause(deal, passing))
-  finding.happens_today = overtakes_today(junior.outlook, senior.outlook)
+  finding.happens_today = overtakes_today(deal, junior.outlook, senior.outlook)
   Overtaken { junior: passing.junior.subject, finding }
 }
 
@@ -67,18 +67,18 @@ fn eventful_days(subjects: [Subject]) -> List<Day> {
 }
 
 // A stand-in's step doesn't follow from their service, so they can't be ranked by seniority.
-fn standings_on(day: Day, subjects: [Subject]) -> List<Standing> {
+fn standings_on(deal: Bargain, day: Day, subjects: [Subject]) -> List<Standing> {
   var all = List<Standing>()
   for index, subject in subjects {
     if subject.is_stand_in or subject.arrival().day > day { continue }
     if subject.leaves_on is some(left) and left <= day { continue }
-    all.push(standing(index, subject.outlook.worker, subject.outlook.offer, day))
+    all.push(standing(deal, index, subject.outlook.worker, subject.outlook.offer, day))
   }
 
   all
 }
 
-fn standing(subject: Size, worker: Worker, history: Career, day: Day) -> Standing {
+fn standing(deal: Bargain, subject: Size, worker: Worker, history: Career, day: Day) -> Standing {
   position = history.position_on(day)
   placing = history.entries.last_where(
     entry => entry.day == day and entry.cause is not :raised | :held_back
@@ -88,7 +88,7 @@ fn standing(subject: Size, worker: Worker, history: Career, day: Day) -> Standin
     grade: position.grade,
     hours: worker.hours,
     hired: worker.hired,
-    joined_grade: worker.joined_grade_by(day),
+    joined_grade: worker.joined_grade_by(deal, day),
     rate: position.rate,
     rate_before: history.rate_on(day - 1),
     placed_by: placing?.clause,
@@ -103,14 +103,14 @@ fn root_clause(deal: Bargain, passing: Passing) -> ClauseId {
 }
 
 // Whether the junior would overtake the senior at any time under the current terms.
-fn overtakes_today(junior: Outlook, senior: Outlook) -> Bool {
+fn overtakes_today(deal: Bargain, junior: Outlook, senior: Outlook) -> Bool {
   junior_career = junior.current else return false
   senior_career = senior.current else return false
   (junior_career.entries + senior_career.entries).any(entry => {
     entry.day >= junior.worker.hired
       and seniority.overtakes(
-        standing(0, junior.worker, junior_career, entry.day),
-        standing(1, senior.worker, senior_career, entry.day),
+        standing(deal, 0, junior.worker, junior_career, entry.day),
+        standing(deal, 1, senior.worker, senior_career, entry.day),
       )
   })
 }

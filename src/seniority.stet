@@ -4,13 +4,19 @@ import ./clauses { ClauseId }
 import ./money { Rate }
 import ./terms { GradeId, Hours }
 
+// Orders a grade's workers by who was in it first. Today's workers who keep it come before all
+// newcomers, who are moved in, hired or promoted. A move doesn't change someone's `day`.
+pub data Joining { is_newcomer: Bool, day: Day }
+
+pub Joining is Ordered
+
 // Where one worker stands at the end of the day.
 pub data Standing {
   subject: Size,  // a position in the caller's list
   grade: GradeId,
   hours: Hours,
   hired: Day,
-  joined_grade: Day,
+  joined_grade: Joining,
   rate: Rate,
   rate_before: Rate?,    // on the day before, or none for someone who's hired today
   placed_by: ClauseId?,  // the clause that put them on their step, if that happened today

@@ -3,7 +3,7 @@ const senior = Standing {
   grade: 0,
   hours: 4000,
   hired: 10,
-  joined_grade: 50,
+  joined_grade: Joining { is_newcomer: true, day: 50 },
   rate: 2100,
   rate_before: 2100,
   placed_by: none,
@@ -25,6 +25,8 @@ test "overtaking takes a later hire, more pay, and the same grade and hours" {
 }
 
 test "someone who was in the grade first only overtakes from behind" {
-  expect not overtakes(Standing { ..junior, joined_grade: 49 }, senior)
-  expect overtakes(Standing { ..junior, joined_grade: 49, rate_before: 2099 }, senior)
+  joined_grade =
+    each(Joining { is_newcomer: true, day: 49 }, Joining { is_newcomer: false, day: 51 })
+  expect not overtakes(Standing { ..junior, joined_grade }, senior)
+  expect overtakes(Standing { ..junior, joined_grade, rate_before: 2099 }, senior)
 }

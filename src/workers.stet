@@ -5,6 +5,7 @@ import ./career { Career }
 import ./past { Past }
 import ./placement { Step }
 import ./progression { Arrival, Incumbent, Plan, Promotion }
+import ./seniority { Joining }
 import ./terms { GradeId, Hours, Stated, Transfer }
 
 pub data Worker {
@@ -115,8 +116,12 @@ pub fn Worker.employed(self, deal: Bargain) -> Period {
 }
 
 // When they took the job that they have on this day.
-pub fn Worker.joined_grade_by(self, day: Day) -> Day {
-  if @promoted is some(promoted) and promoted.day <= day { promoted.day } else { @paid_from() }
+pub fn Worker.joined_grade_by(self, deal: Bargain, day: Day) -> Joining {
+  if @promoted is some(promoted) and promoted.day <= day {
+    return Joining { is_newcomer: true, day: promoted.day }
+  }
+
+  Joining { is_newcomer: @step is none or deal.changes_grade_of(@job), day: @paid_from() }
 }
 
 pub fn Worker.describe(self, deal: Bargain) -> Text {

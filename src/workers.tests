@@ -61,7 +61,7 @@ test "someone whose anniversary was reset is paid as if they were hired that day
   worker = Worker { ..clerk(step, "2010-08-20"), reset: on("2026-03-15") }
   as_if = clerk(step, "2026-03-15").outlook(deal)
   expect worker.outlook(deal) == Outlook { ..as_if, worker }
-  expect worker.joined_grade_by(on("2027-07-01")) == on("2026-03-15")
+  expect worker.joined_grade_by(deal, on("2027-07-01")).day == on("2026-03-15")
   expect worker.describe(deal)
     == "Clerk step {step + 1}, hired 2010-08-20, anniversary reset on 2026-03-15, 40 hours a week"
 }
