@@ -1186,3 +1186,102 @@ test "check doesn't say that a grade's own workers overtake those who are moved 
     expect run_command("check now offer promises").stdout.contains("kept  [line 1] no overtaking")
   })
 }
+
+const today_mark = "also under current terms"
+const today_sentence = "The current terms have this trap for them too."
+
+test "a cut isn't excused by one that today's terms give on another day" with scenarios {
+  rest = "grade Lead: 21.50 23.00 24.00\nsteps on anniversary\npromote Clerk to Lead:"
+  current = today_with("grade Clerk: 20.00 21.00 22.00\n{rest} step 1")
+  offer = offer_until("2028-06-30", "grade Clerk: 20.00 21.00 21.00\n{rest} next higher rate")
+  rows = "Ada,Clerk,3,2015-03-01,40,,,\nBen,Clerk,3,2015-03-01,40,2028-03-01,Lead,"
+  with_roster(current, offer, all_columns + rows, () => {
+    expect run_command("roster now offer roster.csv") == CommandResult {
+      exit_code: 1,
+      stdout: """
+        Followed 2 members from 2027-07-01 to 2028-06-30.
+
+        Year                Offer base pay  Current base pay  Difference  Bonuses
+        2027-07 to 2028-06       87,706.68         91,173.28   -3,466.60     0.00
+        Total                    87,706.68         91,173.28   -3,466.60     0.00
+
+        Member  Offer base pay  Current base pay  Difference  Bonuses
+        Ada          43,680.00         45,759.96   -2,079.96     0.00
+        Ben          44,026.68         45,413.32   -1,386.64     0.00
+
+        Found 4 traps:
+          Member  Trap                     From         Rate  Against
+          Ada     Pay cut                  2027-07-01  21.00    22.00
+          Ada     Less than current terms  2027-07-01  21.00    22.00
+          Ben     Pay cut                  2027-07-01  21.00    22.00
+          Ben     Less than current terms  2027-07-01  21.00    22.00
+
+        """,
+    }
+
+    handed = run_command("roster now offer roster.csv --member Ben").stdout
+    expect handed.contains("Trap 1: Pay cut") and not handed.contains(today_sentence)
+  })
+}
+
+fn with_lower_pay_for_leads(clerk_rates: Str, rows: Str, scene: fn()) {
+  lines = """
+    grade Clerk: {clerk_rates}
+    grade Lead: 22.00
+    steps on anniversary
+    promote Clerk to Lead: step 1
+    """
+  offer = offer_until("2028-06-30", lines.replace("Lead: 22.00", "Lead: 21.00"))
+  with_roster(today_with(lines), offer, all_columns + rows, scene)
+}
+
+test "a trap is only excused by one that's at least half as large today" with scenarios {
+  rows = """
+    Ada,Clerk,1,2027-03-01,40,2027-10-01,Lead,
+    Ben,Clerk,2,2026-03-01,40,2027-10-01,Lead,
+    Cy,Clerk,3,2025-03-01,40,2027-10-01,Lead,
+    """
+  with_lower_pay_for_leads("22.01 22.99 23.00", rows, () => {
+    expect run_command("roster now offer roster.csv") == CommandResult {
+      exit_code: 1,
+      stdout: """
+        Followed 3 members from 2027-07-01 to 2028-06-30.
+
+        Year                Offer base pay  Current base pay  Difference  Bonuses
+        2027-07 to 2028-06      133,640.01        138,319.92   -4,679.91     0.00
+        Total                   133,640.01        138,319.92   -4,679.91     0.00
+
+        Member  Offer base pay  Current base pay  Difference  Bonuses
+        Ada          44,205.21         45,765.18   -1,559.97     0.00
+        Ben          44,714.79         46,274.76   -1,559.97     0.00
+        Cy           44,720.01         46,279.98   -1,559.97     0.00
+
+        Found 9 traps:
+          Member  Trap                     From         Rate  Against
+          Ada     Pay cut                  2027-10-01  21.00    22.01
+          Ada     Promotion loses money    2027-10-01  21.00    22.01
+          Ada     Less than current terms  2027-10-01  21.00    22.00
+          Ben     Pay cut                  2027-10-01  21.00    22.99
+          Ben     Promotion loses money    2027-10-01  21.00    22.99
+          Ben     Less than current terms  2027-10-01  21.00    22.00
+          Cy      Pay cut                  2027-10-01  21.00    23.00  also under current terms
+          Cy      Promotion loses money    2027-10-01  21.00    23.00  also under current terms
+          Cy      Less than current terms  2027-10-01  21.00    22.00
+
+        """,
+    }
+
+    expect ["Ada", "Ben", "Cy"].map(name => {
+      run_command("roster now offer roster.csv --member {name}").stdout.count(today_sentence)
+    }) == [0, 0, 2]
+  })
+}
+
+test "check only excuses a trap that's at least half as large today" with scenarios {
+  (rate, marks) = each(("22.01", 0), ("22.99", 0), ("23.00", 2))
+  with_lower_pay_for_leads(rate, "", () => {
+    lines = run_command("check now offer").stdout.lines()
+    expect lines.count(line => line.ends_with(today_mark)) == marks
+    expect lines.count(line => line.ends_with(today_sentence)) == marks
+  })
+}
