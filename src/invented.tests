@@ -175,6 +175,21 @@ pub fn Case.new(edit rng: Rng) -> Case {
   Case { current, offer, promises }
 }
 
+// The offer keeps today's rules and only changes rates, so most of its traps have a twin today.
+pub fn invent_renewal(edit rng: Rng) -> Case {
+  var case = Case(edit rng)
+  case.current = Rules {
+    ..case.offer,
+    first: case.current.first,
+    order: case.offer.order.filter(event => event != "move"),
+    scales: case.current.scales,
+    page_move: none,
+    lead_move: none,
+  }
+
+  case
+}
+
 fn date(day: Int) -> Date { Date.from_day_number(day) }
 
 pub fn amount(cents: Int) -> Text { "{cents / 100}.{(cents % 100).zero_pad(2)}" }

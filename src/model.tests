@@ -4,10 +4,12 @@ import random { Rng }
 import time { Date }
 import ./audit { Audit }
 import ./bargain { Bargain, Job }
-import ./findings { Kind }
+import ./findings { Finding, Kind }
 import ./fixtures { on }
 import ./guarantees { read_guarantees }
-import ./invented { Case, Change, Gain, Rules, StepRule, amount, grade_names, invent_hours, pick }
+import ./invented {
+  Case, Change, Gain, Rules, StepRule, amount, grade_names, invent_hours, invent_renewal, pick,
+}
 import ./losses { find_losses }
 import ./overtaking { find_overtaking }
 import ./member { Member }
@@ -281,6 +283,33 @@ pub fn was_there_first(one: Worker, other: Worker) -> Bool {
     < (other.promoted?.day else other.reset else other.hired)
 }
 
+// Whether today's terms give the same kind of trap from the same day, with at least half the gap.
+fn Modeled.meets_today(self, case: Case, found: Finding, everyone: [Modeled]) -> Bool {
+  rates = (@current else return false).rates
+  at = found.spell.period.first - case.offer.first + 1
+  due = match found.trap.kind {
+    :pay_cut => rates[at - 1]
+    :losing_promotion => {
+      staying = daily_pay(case, case.current, Worker { ..@worker, promoted: none }).rates
+      if rates[at - 1] < staying[at - 1] { return false }
+      staying[at]
+    }
+    :overtaking => {
+      junior = everyone.first_where(other => other.worker == found.junior) else panic("it's there")
+      theirs = (junior.current else return false).rates
+      lead = rates[at - 1] - theirs[at - 1]
+      if junior.grade_today() != @grade_today() { return false }
+      if lead < 0 or (lead == 0 and was_there_first(junior.worker, @worker)) { return false }
+      theirs[at]
+    }
+    :behind_current | :below_guarantee | :small_promotion => return false
+  }
+
+  2 * (due - rates[at]) >= found.due - found.paid
+}
+
+fn Modeled.grade_today(self) -> Int? { @worker.promoted?.grade else @worker.job.current_grade }
+
 // `stand_ins` are only there to fill an empty step, so they neither overtake nor are overtaken.
 fn compare_with_model(case: Case, deal: Bargain, subjects: [Subject], stand_ins: [Worker]) {
   promised = read_guarantees(case.promises.file(), deal)
@@ -303,6 +332,7 @@ fn compare_with_model(case: Case, deal: Bargain, subjects: [Subject], stand_ins:
     expect found.all(
       finding => finding.clauses.has(finding.trap.root) and finding.paid < finding.due
     )
+    expect found.all(one => one.happens_today == expected.meets_today(case, one, modeled))
   }
 }
 
@@ -344,8 +374,9 @@ fn Case.invent_worker(self, edit rng: Rng, grade: Int, hours: Int) -> Worker {
 
 test "rates and traps match the model's for workers who aren't in the sample" {
   set_time_limit(120s)
-  var rng = random.new(each(1000..1150))
-  case = Case(edit rng)
+  seed = each(1000..1200)
+  var rng = random.new(seed)
+  case = if seed < 1150 { Case(edit rng) } else { invent_renewal(edit rng) }
   deal = Bargain(case.current.file(), case.offer.file())
   (grade, hours) = (each(0, 1), pick(edit rng, [4000, 2000]))
   var subjects = List<Subject>()

@@ -7,7 +7,7 @@ import ./findings { Kind }
 import ./fixtures { on }
 import ./guarantees { read_guarantees }
 import ./handout { handout }
-import ./invented { Case, amount, grade_names, invent_hours, pick }
+import ./invented { Case, amount, grade_names, invent_hours, invent_renewal, pick }
 import ./member_traps { find_traps }
 import ./model { daily_pay, exactly, monthly_pay, was_there_first }
 import ./money { show_cents, show_difference }
@@ -63,7 +63,7 @@ fn roster_file(workers: [Worker]) -> Text {
 }
 
 // A member's grade and rate on each day from the eve of the offer, under one agreement.
-data Path { grades: List<Int>, rates: List<Int>, staying: List<Int>, joined: List<Int> }
+data Path { grades: List<Int>, rates: List<Int>, staying: List<Int> }
 
 data Modeled { worker: Worker, as_paid: Worker, offer: Path, current: Path }
 
@@ -77,7 +77,6 @@ fn Modeled.new(case: Case, worker: Worker) -> Modeled {
       grades: days.map(day => if day >= promoted_on { 1 } else { grade }),
       rates: daily_pay(case, rules, as_paid).rates,
       staying: daily_pay(case, rules, Worker { ..as_paid, promoted: none }).rates,
-      joined: days.map(day => if day >= promoted_on { promoted_on } else { as_paid.hired }),
     }
   }) else panic("there are two")
 
@@ -147,23 +146,22 @@ fn Modeled.hits(self, case: Case, everyone: [Modeled]) -> List<Hit> {
   hits.filter(hit => hit.paid < hit.due)
 }
 
+// The same kind of trap has to start on the same day, with at least half as large a gap.
 fn Modeled.meets_today(self, hit: Hit, everyone: [Modeled]) -> Bool {
-  rates = @current.rates
-  for at in 1..rates.size {
-    is_met = match hit.kind {
-      :pay_cut => rates[at] < rates[at - 1] and @offer.joined[at] >= @offer.joined[hit.at]
-      :losing_promotion => rates[at] < @current.staying[at]
-      :overtaking => {
-        other = everyone[hit.junior else panic("it takes two")]
-        @current.is_passed_by(other.current, at, was_there_first(other.so_far(at), @so_far(at)))
-      }
-      :behind_current | :below_guarantee | :small_promotion => false
+  (rates, at) = (@current.rates, hit.at)
+  due = match hit.kind {
+    :pay_cut => rates[at - 1]
+    :losing_promotion if rates[at - 1] >= @current.staying[at - 1] => @current.staying[at]
+    :overtaking => {
+      other = everyone[hit.junior else panic("it takes two")]
+      came_first = was_there_first(other.so_far(at), @so_far(at))
+      if not @current.is_passed_by(other.current, at, came_first) { return false }
+      other.current.rates[at]
     }
-
-    if is_met { return true }
+    :losing_promotion | :behind_current | :below_guarantee | :small_promotion => return false
   }
 
-  false
+  2 * (due - rates[at]) >= hit.due - hit.paid
 }
 
 fn Modeled.trap_lines(self, case: Case, hits: [Hit], everyone: [Modeled]) -> List<Text> {
@@ -222,12 +220,12 @@ fn section(report: Str, index: Int, headings: Int) -> List<Text> {
 
 test "a roster's report matches the model's, and a handout has the same traps and guarantees" {
   set_time_limit(120s)
-  seed = each(0..300)
+  seed = each(0..400)
   var rng = random.new(seed)
-  case = Case(edit rng)
+  case = if seed < 300 { Case(edit rng) } else { invent_renewal(edit rng) }
   deal = Bargain(case.current.file(), "{case.offer.file()}\nbonus 500 on {bonus_day} for Clerk")
 
-  // The last hundred rosters also have two figures that the agreements don't list.
+  // The later rosters also have two figures that the agreements don't list.
   hours: List<Int> = if seed < 200 {
     [4000, 4000, 4000, 2000]
   } else {
