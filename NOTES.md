@@ -73,8 +73,6 @@
 - A raise is cited if it sets the worker's scale below the one that they're compared with, even before
   they reach the grade. Rounding is cited if the gap is at most one unit for each raise. What only tips
   a placement onto another step is left to the move or the promotion.
-- "Also under current terms" is said of the example, if those terms give them that kind of trap on any
-  day. Such a trap still breaks a guarantee.
 - A guarantee that no sample career touches, such as one on promotions in an offer with none, is kept.
 - A promise that's missed by less than a cent is kept. The offer's own rounding excuses no more.
 - A day is paid at the rate that it ends with. A month is a twelfth of a 52-week year, shared equally
@@ -104,8 +102,6 @@
   long as their real career stays behind, but no longer than its guarantee covers them. An overtaking
   lasts until either member is promoted, at most.
 - A promotion that ends a member's trap isn't cited as responsible for it.
-- A member's pay cut is "also under current terms" if those terms cut their pay on any day since they
-  came to the grade that it's in.
 - A roster's line number is the one on which the row starts. A quote inside an unquoted cell is refused,
   and so is a column with no heading.
 - Hours that aren't listed belong with the nearest that are, or halfway between two, with the higher. That

@@ -43,6 +43,18 @@ output was lost. A five-year offer with 15 grades of 10 steps takes about 3 seco
 grow steeply with the term: over 20 years, which is the limit, it takes over a minute and 800 MB. Give
 an open-ended offer the end date that you want to look as far as.
 
+## "Also under current terms"
+
+A pay cut, a losing promotion or an overtaking has this mark only if the current terms give **that worker the
+same kind of trap, starting on the same day, with at least half as large a gap on that day.** For an overtaking,
+it has to be by the same newer hire. In a trap's details, it reads "The current terms have this trap for them
+too." The rule is the same for `check`, a roster and `--member`.
+
+**Its limit** is that it looks at one worker on one day. A marked trap can be twice as large under the offer,
+and can then grow or last longer. One that's not marked may have a twin today that starts a day later. In `check`,
+the mark is about the trap's example, who is someone without it if any was found. A marked trap still breaks a
+guarantee.
+
 ## Your real members
 
     tmp/paytraps roster examples/current.txt examples/offer.txt examples/roster.csv examples/guarantees.txt

@@ -36,6 +36,12 @@ pub fn Career.rate_on(self, day: Day) -> Rate? {
   if @entry_on(day) is some(entry) { entry.rate } else { @opening_rate }
 }
 
+// How far the rate falls on this day, if it does.
+pub fn Career.cut_on(self, day: Day) -> Int? {
+  fall = (try @rate_on(day - 1)) - (try @rate_on(day))
+  if fall > 0 { fall } else { none }
+}
+
 // Like `entry_on`, for a day of the offer on which the worker is known to be employed.
 pub fn Career.position_on(self, day: Day) -> Entry {
   @entry_on(day) else panic("the worker is employed on this day")

@@ -32,7 +32,13 @@ pub data Finding {
   paid: Rate,
   due: Int,
   clauses: Set<ClauseId>,
-  happens_today: Bool = false,  // the current terms do the same to this worker
+  happens_today: Bool = false,  // the current terms do much the same to this worker
+}
+
+// `gap_today` is there if the current terms start the same trap for the worker on the same day. A
+// far smaller one doesn't excuse the offer's.
+pub fn is_matched_today(gap: Int, gap_today: Int?) -> Bool {
+  gap_today is some(today) and 2 * today >= gap
 }
 
 // `clauses` has all that were blamed in any of its careers.

@@ -4,9 +4,9 @@ import ./blame
 import ./calendar { Day, Period }
 import ./career { Career }
 import ./clauses { ClauseId }
-import ./findings { Finding, Kind, TrapId }
+import ./findings { Finding, Kind, TrapId, is_matched_today }
 import ./sample { Subject }
-import ./spells { Benchmark, Spell, spells_below }
+import ./spells { Benchmark, Spell, opening_gap, spells_below }
 import ./terms { GradeId }
 
 pub fn find_losses(deal: Bargain, subject: Subject) -> List<Finding> {
@@ -48,19 +48,16 @@ fn pay_cuts(deal: Bargain, subject: Subject) -> List<Finding> {
     spell = spells_below(history, :old_rate(old_rate), Period { first: day, last: period.last })[0]
     var cut = finding(deal, subject, :pay_cut, :old_rate(old_rate), spell)
     cut.trap.root = first_to_cut(history, day, old_rate)
-    cut.happens_today =
-      subject.outlook.current is some(today) and not cut_days(today, period).is_empty()
+    cut.happens_today = subject.outlook.current is some(today)
+      and is_matched_today(cut.due - cut.paid, today.cut_on(day))
     cut
   })
 }
 
 // The days that are paid at a lower rate than the day before.
 fn cut_days(history: Career, period: Period) -> List<Day> {
-  calendar.sorted_once_each(history.entries.map(entry => entry.day).filter(day => {
-    period.has(day)
-      and history.rate_on(day - 1) is some(before)
-      and history.position_on(day).rate < before
-  }))
+  days = history.entries.map(entry => entry.day)
+  calendar.sorted_once_each(days.filter(day => period.has(day) and history.cut_on(day) is not none))
 }
 
 fn first_to_cut(history: Career, day: Day, old_rate: Int) -> ClauseId {
@@ -71,11 +68,14 @@ fn first_to_cut(history: Career, day: Day, old_rate: Int) -> ClauseId {
 fn promotion_losses(deal: Bargain, subject: Subject) -> List<Finding> {
   staying = subject.if_not_promoted else return []
   period = subject.time_in_grade(deal)
-  spells_below(subject.outlook.offer, :career(staying.offer), period).map(spell => Finding {
-    ..finding(deal, subject, :losing_promotion, :career(staying.offer), spell),
-    happens_today: subject.outlook.current is some(promoted)
-      and staying.current is some(stayed)
-      and not spells_below(promoted, :career(stayed), period).is_empty(),
+  spells_below(subject.outlook.offer, :career(staying.offer), period).map(spell => {
+    var loss = finding(deal, subject, :losing_promotion, :career(staying.offer), spell)
+    if subject.outlook.current is some(promoted) and staying.current is some(stayed) {
+      gap_today = opening_gap(promoted, :career(stayed), spell.period.first)
+      loss.happens_today = is_matched_today(loss.due - loss.paid, gap_today)
+    }
+
+    loss
   })
 }
 

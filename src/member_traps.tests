@@ -42,16 +42,19 @@ test "a trap lasts past a promotion that doesn't make up for it" {
     == between("2027-10-01", "2029-06-30")
 }
 
-test "a cut is marked if today's terms cut the member's own pay, once they're in that grade" {
+test "a cut is marked if today's terms cut the member's own pay that day, by at least half as much" {
   current = current_terms.replace("2027-06-30", "2029-06-30") + promotion
   (today, cut_on, is_marked) = each(
-    ("2028-02-01 for Lead", "2027-10-01", true),
-    ("2028-02-01 for Clerk", "2027-10-01", false),
-    ("2027-10-01 for Clerk", "2028-02-01", false),
+    ("-1% on 2027-10-01 for Clerk", "2027-10-01", true),
+    ("-0.10 on 2027-10-01", "2027-10-01", true),
+    ("-0.09 on 2027-10-01", "2027-10-01", false),
+    ("-1% on 2028-02-01 for Lead", "2027-10-01", false),
+    ("-1% on 2028-02-01 for Clerk", "2027-10-01", false),
+    ("-1% on 2027-10-01 for Clerk", "2028-02-01", false),
   )
 
   offer = "{fair_offer}{promotion}raise -1% on {cut_on}"
-  cut = try first_of(:pay_cut, "{current}raise -1% on {today}", offer, promoted_on("2028-01-01"))
+  cut = try first_of(:pay_cut, "{current}raise {today}", offer, promoted_on("2028-01-01"))
   expect (cut.spell.period.first, cut.happens_today) == (on(cut_on), is_marked)
 }
 

@@ -4,12 +4,12 @@ import ./bargain { Bargain }
 import ./calendar { Day, Period }
 import ./career { Career }
 import ./clauses { ClauseId }
-import ./findings { Finding }
+import ./findings { Finding, is_matched_today }
 import ./losses
 import ./sample { Subject }
 import ./seniority { Field, Passing, Standing }
 import ./spells { spells_below }
-import ./workers { Outlook, Worker }
+import ./workers { Worker }
 
 // A worker may be passed again and again for one reason. That gives one finding: the first that the
 // current terms wouldn't also give, or failing that, the first of all.
@@ -21,7 +21,7 @@ pub fn find_overtaking(deal: Bargain, subjects: [Subject]) -> List<Finding> {
       if found.get(key) is some(known) and not known.happens_today { continue }
       senior = subjects[passing.senior.subject]
       junior = subjects[passing.junior.subject]
-      happens_today = overtakes_today(deal, junior.outlook, senior.outlook)
+      happens_today = overtakes_today(deal, subjects, passing, day)
       if happens_today and found.has(key) { continue }
       found[key] = Finding { ..describe(deal, senior, junior, day, key.1), happens_today }
     }
@@ -53,7 +53,7 @@ fn overtaken(deal: Bargain, subjects: [Subject], passing: Passing, day: Day) -> 
   senior = subjects[passing.senior.subject]
   junior = subjects[passing.junior.subject]
   var finding = describe(deal, senior, junior, day, root_clause(deal, passing))
-  finding.happens_today = overtakes_today(deal, junior.outlook, senior.outlook)
+  finding.happens_today = overtakes_today(deal, subjects, passing, day)
   Overtaken { junior: passing.junior.subject, finding }
 }
 
@@ -102,17 +102,12 @@ fn root_clause(deal: Bargain, passing: Passing) -> ClauseId {
     else deal.offer.rules.grades[passing.senior.grade].clause
 }
 
-// Whether the junior would overtake the senior at any time under the current terms.
-fn overtakes_today(deal: Bargain, junior: Outlook, senior: Outlook) -> Bool {
-  junior_career = junior.current else return false
-  senior_career = senior.current else return false
-  (junior_career.entries + senior_career.entries).any(entry => {
-    entry.day >= junior.worker.hired
-      and seniority.overtakes(
-        standing(deal, 0, junior.worker, junior_career, entry.day),
-        standing(deal, 1, senior.worker, senior_career, entry.day),
-      )
-  })
+fn overtakes_today(deal: Bargain, subjects: [Subject], passing: Passing, day: Day) -> Bool {
+  (junior, senior) = (subjects[passing.junior.subject], subjects[passing.senior.subject])
+  ahead = standing(deal, 0, junior.outlook.worker, junior.outlook.current else return false, day)
+  behind = standing(deal, 1, senior.outlook.worker, senior.outlook.current else return false, day)
+  seniority.overtakes(ahead, behind)
+    and is_matched_today(passing.junior.rate - passing.senior.rate, ahead.rate - behind.rate)
 }
 
 fn describe(deal: Bargain, senior: Subject, junior: Subject, day: Day, root: ClauseId) -> Finding {

@@ -20,6 +20,16 @@ pub fn gap_on(history: Career, benchmark: Benchmark, day: Day) -> Int? {
   (try benchmark.rate_on(day)) - (try history.rate_on(day))
 }
 
+// The gap on this day, if a spell starts then.
+pub fn opening_gap(history: Career, benchmark: Benchmark, day: Day) -> Int? {
+  claim (result is not none)
+    == (is_below(history, benchmark, day) and not is_below(history, benchmark, day - 1))
+
+  if gap_on(history, benchmark, day - 1) is some(before) and before > 0 { return none }
+  gap = try gap_on(history, benchmark, day)
+  if gap > 0 { gap } else { none }
+}
+
 pub spec fn is_below(history: Career, benchmark: Benchmark, day: Int) -> Bool {
   paid = history.closing_rate(day) else return false
   match benchmark {
