@@ -1285,3 +1285,73 @@ test "check only excuses a trap that's at least half as large today" with scenar
     expect lines.count(line => line.ends_with(today_sentence)) == marks
   })
 }
+
+fn with_new_scale(rates: Str, more_lines: Str, scene: fn()) {
+  current = today_with("grade Clerk: 20.00 21.00 22.00\nsteps on anniversary")
+  lines = "[App. A] grade Clerk: {rates}\nsteps on anniversary\n{more_lines}"
+  members = "name,grade,step,hired\nAda,Clerk,3,2015-03-01"
+  with_roster(current, offer_until("2027-09-30", lines), members, scene)
+}
+
+test "a new scale has a line if it changes the worker's rate" with scenarios {
+  with_new_scale("20.00 21.00 21.50", "", () => {
+    expect run_command("follow now offer --grade Clerk --step 3 --hired 2015-03-01")
+      == CommandResult {
+        stdout: """
+          Clerk step 3, hired 2015-03-01, 40 hours a week
+
+                          Offer  Current      Offer    Current
+          Month            rate     rate   base pay   base pay  Difference  What happened
+          2027-07         21.50    22.00   3,726.67   3,813.33      -86.66  2027-07-01 Offer: new scale [App. A]
+          2027-08         21.50    22.00   3,726.67   3,813.33      -86.66
+          2027-09         21.50    22.00   3,726.67   3,813.33      -86.66
+          Total base pay                  11,180.01  11,439.99     -259.98
+
+          """,
+      }
+
+    for command in ["check now offer", "roster now offer roster.csv --member Ada"] {
+      printed = run_command(command).stdout
+      expect printed.count("2027-07-01 Offer: new scale [App. A]")
+        == printed.count("Total base pay")
+    }
+  })
+}
+
+test "a new scale has no line if the worker's rate is the same" with scenarios {
+  with_new_scale("20.00 21.00 21.50", "[13.1] raise 2% on 2027-08-01", () => {
+    expect run_command("follow now offer --grade Clerk --step 2 --hired 2026-03-01")
+      == CommandResult {
+        stdout: """
+          Clerk step 2, hired 2026-03-01, 40 hours a week
+
+                          Offer  Current      Offer    Current
+          Month            rate     rate   base pay   base pay  Difference  What happened
+          2027-07         21.00    21.00   3,640.00   3,640.00        0.00
+          2027-08         21.42    21.00   3,712.80   3,640.00      +72.80  2027-08-01 Offer: raise [13.1]
+          2027-09         21.42    21.00   3,712.80   3,640.00      +72.80
+          Total base pay                  11,065.60  10,920.00     +145.60
+
+          """,
+      }
+  })
+}
+
+test "a new scale goes by the rate before its raises, and comes where a move would" with scenarios {
+  (new_scale, raise) = ("new scale [App. A]", "raise [13.1]")
+  (top_rate, order, events) = each<(Text, Text, List<Str>)>(
+    ("22.50", "raise, step", [new_scale, raise]),
+    ("21.50", "raise, step", [new_scale, raise]),
+    ("21.50", "raise, move, step", [raise, new_scale]),
+    ("22.00", "raise, move, step", [raise]),
+  )
+
+  with_new_scale("20.00 21.00 {top_rate}", "[13.1] raise 0.50 on 2027-07-01", () => {
+    scenarios.write_file(
+      "offer",
+      (scenarios.read_file("offer") else panic("it's there")).replace("raise, step", order),
+    )
+    printed = run_command("follow now offer --grade Clerk --step 3 --hired 2015-03-01").stdout
+    expect printed.lines().filter_map(line => line.cut_text(" 2027-07-01 Offer: ").1) == events
+  })
+}
