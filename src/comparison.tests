@@ -22,6 +22,11 @@ fn before_move(case: Case, deal: Bargain, history: Career) -> List<Text> {
     .map(clause => "{day} [{clause.label}]")
 }
 
+// Whether the offer prints another rate for the step that a worker keeps, with no `move` line.
+fn is_new_scale(case: Case, history: Career, entry: Entry) -> Bool {
+  history.opening_rate != case.offer.scales[entry.grade][entry.step]
+}
+
 test "a table has all that happens in each career, in the order that it happens" {
   var rng = random.new(each(0..60))
   case = Case(edit rng)
@@ -37,7 +42,11 @@ test "a table has all that happens in each career, in the order that it happens"
       Comparison { columns, hours: 4000, period: deal.period() }.render(deal, :merge_quiet_months)
     for column in columns {
       happened = column.career.entries
-        .filter(entry => entry.cause is not :moved or entry.changes_grade(deal.offer.rules))
+        .filter(
+          entry => entry.cause is not :moved
+            or entry.changes_grade(deal.offer.rules)
+            or is_new_scale(case, column.career, entry)
+        )
         .map(entry => "{calendar.to_date(entry.day)} [{deal.clause(entry.clause).label}]")
       expect events_of(column.title, printed) == before_move(case, deal, column.career) + happened
     }
@@ -68,6 +77,25 @@ test "every raise that changes a worker's rate has a line in their table" {
       expect printed.contains(
         "{calendar.to_date(raise.day)} Offer: raise [line {first_line + index}]"
       )
+    }
+  }
+}
+
+test "every change in a worker's rate has a line in their table, under either agreement" {
+  var rng = random.new(each(200..260))
+  case = Case(edit rng)
+  deal = Bargain(case.current.file(), case.offer.file())
+  for subject in rng.sample(Cohort { grade: rng.below(2), hours: 4000 }.subjects(deal), 20) {
+    months = against_current_terms(deal, subject.outlook)
+    printed =
+      months.render(deal, if rng.below(2) == 0 { :every_month } else { :merge_quiet_months })
+    expect not printed.contains("Current: new scale")
+    for column in months.columns {
+      events = events_of(column.title, printed)
+      for day in case.offer.first..=case.offer.last {
+        if column.career.rate_on(day) == column.career.rate_on(day - 1) { continue }
+        expect events.any(event => event.starts_with("{calendar.to_date(day)} "))
+      }
     }
   }
 }
