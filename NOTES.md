@@ -26,7 +26,7 @@
 12. If one of today's workers is in an overtaking that `check` reports, today's terms could have put
     them on their step. Someone who's only tried because a hiring rule leaves their step empty is still
     tried for every other trap. A member's step is taken as given.
-13. Every raise that changes my rate has a line in my table.
+13. Every change in my rate has a line in my table, and so does every raise that changes it.
 14. Every member is counted once, with the pay that `follow` gives them, so the members and the years
     both add up to the total, to the cent.
 15. If I'm on the roster, no kind of trap that I meet goes unlisted.
@@ -80,6 +80,8 @@
   the month's end, and `check` folds months that pay the same into one row.
 - With `order raise, move, …`, a table begins with the first day's raises for the scale that one of
   today's workers is put on.
+- If one of today's workers has no `move` line, and the offer's scale, before its raises, has another rate
+  for their step, their tables say `new scale` where a move would come, with the `grade` line's label.
 - A table doesn't list a raise that a scale had just before someone is promoted or hired onto it, even
   on the same day, since it's the promotion or the hire that sets their rate.
 - A February 29 anniversary falls on the 28th in other years. Nobody steps up on the day they're hired.

@@ -232,7 +232,8 @@ months, and that `follow` can show every sample worker. The main tests use gener
   what only tips a placement onto another step.
 - Both workers in an overtaking that `check` reports are on the steps that today's terms would have given them.
 - A guarantee about promotions is broken just when a sample promotion into or out of its grades breaks it.
-- If a raise changes a worker's rate on its day, their table has a line for it.
+- Every day on which a worker's rate changes has a line in their table, and so does each raise or new
+  scale that changes it.
 - Each of today's promotions is followed or named as dropped, however the offer merges grades.
 - For rosters of up to 24 members, with resets, promotions and unlisted hours, the day-by-day model gives
   the same pay, order, trap lines and counts for guarantees, trying every pair for overtaking. Each member's

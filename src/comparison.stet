@@ -121,7 +121,7 @@ fn Column.changes(self, hours: Hours, month: Period) -> List<Change> {
     if not month.has(entry.day) { continue }
     if entry.cause is :moved { changes.append(@raises_before(entry)) }
     stays_put = entry.cause is :moved and not entry.changes_grade(@agreement.rules)
-    if not stays_put {
+    if not stays_put or @is_new_scale(entry) {
       changes.push(Change { day: entry.day, description: @describe(entry), clause: entry.clause })
     }
   }
@@ -132,6 +132,11 @@ fn Column.changes(self, hours: Hours, month: Period) -> List<Change> {
   }
 
   changes
+}
+
+// Whether the scale, before any of that day's raises, has another rate for the step that they keep.
+fn Column.is_new_scale(self, move: Entry) -> Bool {
+  @career.opening_rate != @agreement.rules.grades[move.grade].scale_on(move.day - 1)[move.step]
 }
 
 // A career starts at the move, so it lacks the raises that the new scale had earlier that day.
@@ -147,7 +152,8 @@ fn Column.describe(self, entry: Entry) -> Text {
   position = "{@agreement.rules.grades[entry.grade].name} step {entry.step + 1}"
   match entry.cause {
     :hired => "hired on {position}"
-    :moved => "moved to {position}"
+    :moved if entry.changes_grade(@agreement.rules) => "moved to {position}"
+    :moved => "new scale"
     :promoted => "promoted to {position}"
     :stepped => "step {entry.step + 1}"
     :held_back => "no step"
