@@ -1355,3 +1355,127 @@ test "a new scale goes by the rate before its raises, and comes where a move wou
     expect printed.lines().filter_map(line => line.cut_text(" 2027-07-01 Offer: ").1) == events
   })
 }
+
+// The lines under "Clauses responsible" in the first trap with this title.
+fn responsible_for(title: Str, printed: Str) -> List<Text> {
+  trap = printed.cut_text(": {title}\n").1 else panic("there's such a trap")
+  clauses = trap.cut_text("Clauses responsible:\n").1 else panic("every trap has its clauses")
+  lines = clauses.lines()
+  lines[..lines.find_where(line => not line.starts_with("    ")) else lines.size].map(
+    line => Text(line.trim())
+  )
+}
+
+// The offer only changes the order, so that a step comes before a promotion.
+fn with_steps_first(ben: Str, scene: fn()) {
+  lines = """
+    grade Clerk: 22.00 23.00
+    grade Technician: 21.50 22.50 23.50
+    steps on anniversary
+    promote Clerk to Technician: next higher rate, reset anniversary
+    """
+  current = today_with(lines).replace("step, promotion", "promotion, step")
+  rows = "Ada,Technician,2,2026-03-01,40,,,\nBen,{ben}"
+  with_roster(current, offer_until("2029-06-30", lines), all_columns + rows, scene)
+}
+
+test "the order is cited when it lets a newer hire overtake" with scenarios {
+  with_steps_first("Clerk,1,2026-10-01,40,2027-10-01,Technician,", () => {
+    months = run_command("follow now offer --grade Technician --step 2 --hired 2026-03-01").stdout
+    trap = """
+      Trap 1: Newer hire overtakes (Technician)
+        Worker: Technician step 2, hired 2026-03-01, 40 hours a week
+        Newer hire: Ben, Clerk step 1, hired 2026-10-01, 40 hours a week, promoted to Technician on 2027-10-01
+        On 2027-10-01 they get 22.50 an hour, but the newer hire gets 23.50.
+        They stay behind through 2028-02-29.
+
+        Clauses responsible:
+          offer [line 5] order raise, step, promotion
+          offer [line 7] grade Technician: 21.50 22.50 23.50
+          offer [line 8] steps on anniversary
+          offer [line 9] promote Clerk to Technician: next higher rate, reset anniversary
+
+                                  Senior  Junior     Senior     Junior
+        Month                       rate    rate   base pay   base pay  Difference  What happened
+        2027-07 to 2027-09, each   22.50   22.00   3,900.00   3,813.33      +86.67
+        2027-10 to 2028-02, each   22.50   23.50   3,900.00   4,073.33     -173.33  2027-10-01 Junior: step 2 [line 8]
+                                                                                    2027-10-01 Junior: promoted to Technician step 3 [line 9]
+        2028-03 to 2029-06, each   23.50   23.50   4,073.33   4,073.33        0.00  2028-03-01 Senior: step 3 [line 8]
+        Total base pay                            96,373.28  96,979.92     -606.64
+
+      """
+    expect run_command("roster now offer roster.csv --member Ada")
+      == CommandResult { exit_code: 1, stdout: "Ada\n{months}\n{trap}" }
+    expect run_command("check now offer").stdout
+      .split_text("\nTrap ")
+      .any(text => text.contains("Newer hire: ") and text.contains("offer [line 5] order raise"))
+  })
+}
+
+test "the order isn't cited when the newer hire would overtake anyway" with scenarios {
+  with_steps_first("Technician,2,2026-10-01,40,,,", () => {
+    printed = run_command("roster now offer roster.csv --member Ada").stdout
+    expect printed.contains("Trap 1: Newer hire overtakes") and not printed.contains("[line 5]")
+  })
+}
+
+const page_move = "offer [line 8] move Page to Clerk: nearest rate"
+
+fn with_pages_moved(more_lines: Str, rows: Str, scene: fn()) {
+  clerks = "grade Clerk: 20.00 21.00 22.00 23.00"
+  current = today_with("{clerks}\ngrade Page: 21.00 22.00\nsteps on anniversary")
+  lines = "{clerks}\nsteps on anniversary\nmove Page to Clerk: nearest rate\n{more_lines}"
+  with_roster(current, offer_until("2029-06-30", lines), all_columns + rows, scene)
+}
+
+test "a move is cited when it lets a newer hire overtake" with scenarios {
+  rows = "Ada,Clerk,3,2025-03-01,40,,,\nBen,Page,2,2025-09-01,40,,,"
+  with_pages_moved("", rows, () => {
+    months = run_command("follow now offer --grade Clerk --step 3 --hired 2025-03-01").stdout
+    trap = """
+      Trap 1: Newer hire overtakes (Clerk)
+        Worker: Clerk step 3, hired 2025-03-01, 40 hours a week
+        Newer hire: Ben, Page step 2, hired 2025-09-01, 40 hours a week
+        On 2027-09-01 they get 22.00 an hour, but the newer hire gets 23.00.
+        They stay behind through 2028-02-29.
+
+        Clauses responsible:
+          offer [line 6] grade Clerk: 20.00 21.00 22.00 23.00
+          offer [line 7] steps on anniversary
+          offer [line 8] move Page to Clerk: nearest rate
+
+                                  Senior  Junior     Senior     Junior
+        Month                       rate    rate   base pay   base pay  Difference  What happened
+        2027-07 to 2027-08, each   22.00   22.00   3,813.33   3,813.33        0.00  2027-07-01 Junior: moved to Clerk step 3 [line 8]
+        2027-09 to 2028-02, each   22.00   23.00   3,813.33   3,986.67     -173.34  2027-09-01 Junior: step 4 [line 7]
+        2028-03 to 2029-06, each   23.00   23.00   3,986.67   3,986.67        0.00  2028-03-01 Senior: step 4 [line 7]
+        Total base pay                            94,293.36  95,333.40   -1,040.04
+
+      """
+    expect run_command("roster now offer roster.csv --member Ada")
+      == CommandResult { exit_code: 1, stdout: "Ada\n{months}\n{trap}" }
+  })
+}
+
+test "a move is cited when it lowers a new hire's pay" with scenarios {
+  with_pages_moved("", "Cy,Page,,2027-09-01,40,,,", () => {
+    printed = run_command(each("check now offer", "roster now offer roster.csv --member Cy")).stdout
+    expect responsible_for("Less than current terms (Clerk)", printed).has(page_move)
+  })
+}
+
+test "a new hire's move is only cited if their old grade would escape the trap" with scenarios {
+  (more_lines, promise, is_cited) = each(
+    ("", "minimum rate 20.50", true),
+    ("", "minimum rate 21.50", false),
+    ("", "minimum rate 21.50 for Clerk", true),
+    ("raise 0.50 on 2027-07-01", "minimum rate 21.50", true),
+    ("raise 0.50 on 2027-07-01 for Clerk", "minimum rate 21.50", false),
+  )
+
+  with_pages_moved(more_lines, "Cy,Page,,2027-09-01,40,,,", () => {
+    scenarios.write_file("promises", promise)
+    printed = run_command("roster now offer roster.csv promises --member Cy").stdout
+    expect responsible_for("Less than guaranteed (Clerk)", printed).has(page_move) == is_cited
+  })
+}
