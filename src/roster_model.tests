@@ -25,7 +25,7 @@ fn invent_day(edit rng: Rng, first: Int, last: Int) -> Int {
   if rng.below(3) == 0 { max(first, last - last % 200) } else { rng.between(first, last) }
 }
 
-fn invent_member(edit rng: Rng, case: Case, hours: [Int]) -> Worker {
+pub fn invent_member(edit rng: Rng, case: Case, hours: [Int]) -> Worker {
   (first, last) = (case.offer.first, case.offer.last)
   today = pick<Int>(edit rng, [0, 0, 1, 2])
   hired = invent_day(edit rng, first - 1500, rng.between(first - 1500, last - 1))
@@ -48,7 +48,7 @@ fn invent_member(edit rng: Rng, case: Case, hours: [Int]) -> Worker {
   worker
 }
 
-fn roster_file(workers: [Worker]) -> Text {
+pub fn roster_file(workers: [Worker]) -> Text {
   var text = "name,grade,step,hired,hours,promoted,to,reset\n"
   for at, worker in workers {
     grade = grade_names[worker.job.current_grade else panic("every job exists today")]
