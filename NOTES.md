@@ -32,6 +32,7 @@
 15. If I'm on the roster, no kind of trap that I meet goes unlisted.
 16. I'm paid for the hours that I really work, to the cent.
 17. If everyone's hours are listed, the rule for unlisted hours changes no answer.
+18. If undoing the offer's `order` or `move` line would remove my trap, that line is cited.
 
 ## Other rules
 - Overtaking is when a later hire starts to be paid more than an earlier one, on a day when they share
@@ -73,6 +74,10 @@
 - A raise is cited if it sets the worker's scale below the one that they're compared with, even before
   they reach the grade. Rounding is cited if the gap is at most one unit for each raise. What only tips
   a placement onto another step is left to the move or the promotion.
+- An `order` or `move` line is undone by itself, and removes a trap if the worker would then not be in it on
+  its first day. Undoing the `order` puts today's in its place. Undoing a `move` keeps its workers and new
+  hires in the grade of their own name. If the offer drops that grade, it has today's rates, with the offer's
+  raises and guarantees that name no grade, and no promotion into or out of it.
 - A guarantee that no sample career touches, such as one on promotions in an offer with none, is kept.
 - A promise that's missed by less than a cent is kept. The offer's own rounding excuses no more.
 - A day is paid at the rate that it ends with. A month is a twelfth of a 52-week year, shared equally

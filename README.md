@@ -230,6 +230,8 @@ months, and that `follow` can show every sample worker. The main tests use gener
 - If a worker wouldn't be behind without one of the offer's raises, freezes or hiring rules, or its
   rounding, that clause is cited. This leaves out raises that helped them or are in both scales, and
   what only tips a placement onto another step.
+- If the offer's `order` line or one of its `move` lines is undone, and the worker is then out of the trap on
+  its first day, that line is cited, whichever worker it acts on. Lines are undone one at a time.
 - Both workers in an overtaking that `check` reports are on the steps that today's terms would have given them.
 - A guarantee about promotions is broken just when a sample promotion into or out of its grades breaks it.
 - Every day on which a worker's rate changes has a line in their table, and so does each raise or new

@@ -7,6 +7,7 @@ import ./losses { find_losses }
 import ./overtaking { find_overtaking }
 import ./sample { Cohort }
 import ./shortfalls { find_shortfalls }
+import ./undoing { Change, changes_in, with_causes }
 
 pub data Audit { careers: Int, traps: List<Trap> }
 
@@ -17,11 +18,13 @@ pub fn Audit.new(deal: Bargain, promised: [Guarantee] = []) -> Audit {
 fn audit_cohorts(deal: Bargain, promised: [Guarantee]) -> List<Audit> {
   claim if succeeds {
     result.size == sample.cohorts(deal).size and every at, cohort in sample.cohorts(deal) {
-      audit_cohort(deal, promised, cohort) returns part and identical(result[at], part)
+      audit_cohort(deal, promised, changes_in(deal, promised), cohort) returns part
+        and identical(result[at], part)
     }
   }
 
-  parallel.map(sample.cohorts(deal), cohort => audit_cohort(deal, promised, cohort))
+  changes = changes_in(deal, promised)
+  parallel.map(sample.cohorts(deal), cohort => audit_cohort(deal, promised, changes, cohort))
 }
 
 fn merged(parts: [Audit]) -> Audit {
@@ -46,17 +49,19 @@ fn merged(parts: [Audit]) -> Audit {
 }
 
 // Cohorts share no workers, so only a few have to be in memory at once.
-fn audit_cohort(deal: Bargain, promised: [Guarantee], cohort: Cohort) -> Audit {
+fn audit_cohort(deal: Bargain, promised: [Guarantee], changes: [Change], cohort: Cohort) -> Audit {
   subjects = cohort.subjects(deal)
   var tally = Tally()
   for subject in subjects {
-    for finding in find_losses(deal, subject) { tally.add(finding) }
+    for finding in find_losses(deal, subject) { tally.add(with_causes(finding, changes)) }
     for guarantee in promised {
-      for finding in find_shortfalls(deal, subject, guarantee) { tally.add(finding) }
+      for finding in find_shortfalls(deal, subject, guarantee) {
+        tally.add(with_causes(finding, changes))
+      }
     }
   }
 
-  for finding in find_overtaking(deal, subjects) { tally.add(finding) }
+  for finding in find_overtaking(deal, subjects) { tally.add(with_causes(finding, changes)) }
   Audit { careers: subjects.size, traps: tally.sorted() }
 }
 

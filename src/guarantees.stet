@@ -7,8 +7,8 @@ import ./money { Increase, Rate }
 import ./terms { GradeId }
 import ./words { Words }
 
-// `grades` are the offer's.
-pub data Guarantee { clause: Clause, promise: Promise, grades: List<GradeId> }
+// `grades` are the offer's, and are all of them if it's general, and so names none.
+pub data Guarantee { clause: Clause, promise: Promise, is_general: Bool, grades: List<GradeId> }
 
 pub type Promise =
   | free_of(Kind)
@@ -23,6 +23,13 @@ pub fn Guarantee.covers(self, grade: GradeId, came_from: GradeId?) -> Bool {
   @grades.has(grade) or (is_about_promotions and came_from is some(left) and @grades.has(left))
 }
 
+// As it would be if the offer had this grade too.
+pub fn Guarantee.extended_to(self, grade: GradeId?) -> Guarantee {
+  var extended = self
+  if @is_general and grade is some(added) { _ = extended.grades.push_unique(added) }
+  extended
+}
+
 pub fn Guarantee.is_broken_by(self, trap: TrapId) -> Bool {
   :free_of(kind) = @promise else return trap.guarantee == @clause.id
   trap.kind == kind and @covers(trap.grade, trap.promoted_from)
@@ -32,9 +39,10 @@ pub fn read_guarantees(text: Str, deal: Bargain) -> List<Guarantee> {
   all = clauses.split(text, :guarantee).map(clause => {
     var words = Words(clause)
     promise = read_promise(edit words, deal.period())
+    is_general = words.is_finished()
     grades = words.scope(deal.offer.rules.grade_names())
     words.finish()
-    Guarantee { clause, promise, grades }
+    Guarantee { clause, promise, is_general, grades }
   })
 
   if all.is_empty() {

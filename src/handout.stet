@@ -7,6 +7,7 @@ import ./member
 import ./member_traps { Encounter, first_breach, listed }
 import ./report
 import ./roster { Person }
+import ./undoing { changes_in, with_causes }
 
 pub fn handout(deal: Bargain, person: Person, met: [Encounter], promised: [Guarantee]) -> Text {
   var text = "{replace_control_chars(person.name)}\n{member.compare(deal, person.outlook.worker)}"
@@ -34,7 +35,8 @@ fn other_breaches(shown: Encounter, met: [Encounter], promised: [Guarantee]) -> 
 }
 
 fn in_full(deal: Bargain, heading: Str, met: Encounter, promised: [Guarantee]) -> Text {
-  trap = Trap { example: met.finding, careers: 1, clauses: met.finding.clauses }
+  example = with_causes(met.finding, changes_in(deal, promised))
+  trap = Trap { clauses: example.clauses, careers: 1, example }
   newer_hire = met.newer_hire.map(name => replace_control_chars(name))
   report.in_full(deal, heading, trap, promised, newer_hire)
 }

@@ -57,6 +57,19 @@ fn overtaken(deal: Bargain, subjects: [Subject], passing: Passing, day: Day) -> 
   Overtaken { junior: passing.junior.subject, finding }
 }
 
+// Whether the junior has overtaken the senior by this day, and is still ahead in the same grade.
+pub fn has_overtaken(deal: Bargain, junior: Worker, senior: Worker, day: Day) -> Bool {
+  (ahead, behind) = (junior.under_offer(deal), senior.under_offer(deal))
+  so_far = spells_below(behind, :career(ahead), Period { first: deal.period().first, last: day })
+  spell = (so_far.last() else return false).period
+  spell.last == day
+    and ahead.position_on(day).grade == behind.position_on(day).grade
+    and seniority.overtakes(
+      standing(deal, 0, junior, ahead, spell.first),
+      standing(deal, 1, senior, behind, spell.first),
+    )
+}
+
 fn eventful_days(subjects: [Subject]) -> List<Day> {
   var days = Set<Day>()
   for subject in subjects {

@@ -53,6 +53,7 @@ pub data BaseRules {
   rounding: Stated<Rounding>,
   order: Stated<Order>,
   grades: List<Grade>,
+  general_raises: List<Stated<GeneralRaise>>,  // by date, and already in each grade's scales
   step_rules: List<Stated<StepRule>>,
   freezes: List<Stated<Period>>,
   hiring: List<Stated<HiringRule>>,  // by date
@@ -69,6 +70,9 @@ pub data Grade {
 
 // `scale` is the grade's scale after this raise.
 pub data Raise { day: Day, clause: ClauseId, scale: Scale }
+
+// A raise that names no grades.
+pub data GeneralRaise { increase: Increase, day: Day }
 
 // A rule with no hours covers every group that has no rule of its own.
 pub data StepRule { hours: Hours?, schedule: Schedule }

@@ -5,8 +5,8 @@ import ./money { Direction, Increase, Rate, Rounding }
 import ./placement
 import ./steps { Schedule, Timing }
 import ./terms {
-  BaseRules, Basis, Bonus, BonusAmount, Event, Grade, GradeId, HiringRule, Hours, HoursList, Order,
-  Stated, StepRule, Terms, Transfer,
+  BaseRules, Basis, Bonus, BonusAmount, Event, GeneralRaise, Grade, GradeId, HiringRule, Hours,
+  HoursList, Order, Stated, StepRule, Terms, Transfer,
 }
 import ./words { Words }
 
@@ -37,12 +37,13 @@ pub fn read_terms(text: Str, source: Source, current_grades: [Grade] = []) -> Te
   hours = document.one(:hours, read_hours_list)
   rounding = document.one(:round, read_rounding)
   order = document.one(:order, read_order)
-  grades = read_grades(document, term.value, rounding.value)
+  (grades, general_raises) = read_grades(document, term.value, rounding.value)
   rules = BaseRules {
     hours,
     rounding,
     order,
     grades,
+    general_raises,
     step_rules: read_step_rules(document, hours.value),
     freezes: document.many(:freeze, read_freeze),
     hiring: read_hiring_rules(document, term.value, grades),
@@ -165,13 +166,17 @@ fn read_order(edit words: Words) -> Order {
   order
 }
 
-data RaiseClause { increase: Increase, day: Day, grades: List<GradeId> }
+data RaiseClause { increase: Increase, day: Day, is_general: Bool, grades: List<GradeId> }
 
-fn read_grades(document: Document, term: Period, rounding: Rounding) -> List<Grade> {
+fn read_grades(
+  document: Document,
+  term: Period,
+  rounding: Rounding,
+) -> (List<Grade>, List<Stated<GeneralRaise>>) {
   printed = document.many(:grade, read_grade)
   if printed.is_empty() { fail document.missing("\"grade\" clause") }
   refuse_repeats(printed, (a, b) => a.name.equals_no_case_ascii(b.name))
-  var grades = printed.map(grade => grade.value)
+  var grades = printed.map(grade => grade.value), general = List<Stated<GeneralRaise>>()
   names = grades.map(grade => grade.name)
 
   // The sort is stable, so raises on one day stay in the order that they're written.
@@ -181,9 +186,14 @@ fn read_grades(document: Document, term: Period, rounding: Rounding) -> List<Gra
     for id in raise.grades {
       grades[id].add_raise(raise.day, raise.increase, rounding, stated.clause)
     }
+
+    if raise.is_general {
+      value = GeneralRaise { increase: raise.increase, day: raise.day }
+      general.push(Stated { value, clause: stated.clause })
+    }
   }
 
-  grades
+  (grades, general)
 }
 
 fn read_grade(edit words: Words) -> Grade {
@@ -196,7 +206,9 @@ fn read_grade(edit words: Words) -> Grade {
 fn read_raise(edit words: Words, term: Period, names: [Text]) -> RaiseClause {
   increase = words.increase()
   words.demand("on")
-  RaiseClause { increase, day: words.date_in(term), grades: words.scope(names) }
+  day = words.date_in(term)
+  is_general = words.is_finished()
+  RaiseClause { increase, day, is_general, grades: words.scope(names) }
 }
 
 fn read_step_rules(document: Document, listed_hours: [Hours]) -> List<Stated<StepRule>> {

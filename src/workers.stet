@@ -53,7 +53,7 @@ pub proof fn bonuses_change_no_rate(a: Bargain, b: Bargain, worker: Worker) {
   claim worker.outlook(a) == worker.outlook(b)
 }
 
-fn Worker.under_offer(self, deal: Bargain) -> Career {
+pub fn Worker.under_offer(self, deal: Bargain) -> Career {
   var plan = @plan(deal, @job.offer_grade, @job.current_grade.map(grade => deal.moves[grade]))
   if @promoted is some(promoted) {
     rule = deal.offered_promotion(@job, promoted.grade) else panic("the offer has this promotion")
@@ -63,7 +63,7 @@ fn Worker.under_offer(self, deal: Bargain) -> Career {
   progression.follow(deal.offer.rules, plan)
 }
 
-fn Worker.under_current_terms(self, deal: Bargain) -> Career? {
+pub fn Worker.under_current_terms(self, deal: Bargain) -> Career? {
   grade = try @job.current_grade
   var plan = @plan(deal, grade, same_step(grade, grade, deal.current.rules.grades[grade].clause))
   if @promoted is some(promoted) {

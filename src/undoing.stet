@@ -1,0 +1,105 @@
+// Undoes the offer's `order` and `move` lines, one at a time, to see which of them a trap needs.
+// They act from afar: on the newer hire, on a job that someone is hired into, or by what they
+// prevent. So a career's entries can't tell, and the workers are followed again.
+import ./bargain { Bargain }
+import ./calendar { Day }
+import ./career { Career }
+import ./clauses { ClauseId }
+import ./findings { Finding }
+import ./guarantees { Guarantee }
+import ./overtaking { has_overtaken }
+import ./sample { Subject }
+import ./shortfalls { find_shortfalls }
+import ./spells { gap_on }
+import ./terms { GradeId }
+import ./workers { Worker }
+
+// One line of the offer, and the bargain as it would be without it.
+pub type Change {
+  pub readonly clause: ClauseId,
+  moves_into: GradeId? = none,
+  undone: Bargain?,  // none if the offer would be refused
+  promised: List<Guarantee>,
+}
+
+pub fn changes_in(deal: Bargain, promised: [Guarantee]) -> List<Change> {
+  var all = deal.offer.rules.moves.map(move => {
+    undone = deal.without_move(move)
+    Change {
+      clause: move.clause,
+      moves_into: move.value.new_grade,
+      promised: promised.map(guarantee => {
+        guarantee.extended_to(undone?.job_of(move.value.old_grade).offer_grade)
+      }),
+      undone,
+    }
+  })
+
+  order = deal.offer.rules.order
+  if order.value != deal.current.rules.order.value {
+    all.push(Change { clause: order.clause, undone: deal.with_todays_order(), promised })
+  }
+
+  all
+}
+
+// The finding, citing each change that it would go away without.
+pub fn with_causes(take found: Finding, changes: [Change]) -> Finding {
+  for change in changes {
+    if change.causes(found) { found.clauses.add(change.clause) }
+  }
+
+  found
+}
+
+// Whether undoing it would take the worker out of this trap on its first day.
+pub fn Change.causes(self, found: Finding) -> Bool {
+  if @moves_into is some(grade) and not involves(found, grade) { return false }
+  undone = @undone else return true
+  not is_met(undone, @promised, found)
+}
+
+fn involves(found: Finding, grade: GradeId) -> Bool {
+  found.trap.grade == grade
+    or found.worker.job.offer_grade == grade
+    or found.junior?.job.offer_grade == grade
+}
+
+fn is_met(deal: Bargain, promised: [Guarantee], found: Finding) -> Bool {
+  day = found.spell.period.first
+  worker = so_far(deal, found.worker, day) else return false
+  match found.trap.kind {
+    :pay_cut => worker.under_offer(deal).cut_on(day) is not none
+    :losing_promotion => {
+      staying = Worker { ..worker, promoted: none }.under_offer(deal)
+      is_behind(worker.under_offer(deal), staying, day)
+    }
+    :overtaking => {
+      junior = so_far(deal, found.junior else panic("it takes two to overtake"), day)
+      has_overtaken(deal, junior else return false, worker, day)
+    }
+    :behind_current => worker.under_current_terms(deal) is some(today)
+      and is_behind(worker.under_offer(deal), today, day)
+    :below_guarantee | :small_promotion => {
+      guarantee = promised.first_where(guarantee => guarantee.clause.id == found.trap.guarantee)
+        else panic("these traps come from a guarantee")
+      find_shortfalls(deal, Subject { outlook: worker.outlook(deal) }, guarantee)
+        .any(shortfall => shortfall.spell.period.has(day))
+    }
+  }
+}
+
+// The worker up to this day under another bargain, or none if it lacks the promotion that they had.
+fn so_far(deal: Bargain, worker: Worker, day: Day) -> Worker? {
+  job = if worker.job.current_grade is some(grade) { deal.job_of(grade) } else { worker.job }
+  if worker.promoted is some(promoted) and promoted.day <= day {
+    if deal.offered_promotion(job, promoted.grade) is none { return none }
+    return Worker { ..worker, job }
+  }
+
+  Worker { ..worker, job, promoted: none }
+}
+
+fn is_behind(history: Career, other: Career, day: Day) -> Bool {
+  gap_on(history, :career(other), day) is some(gap) and gap > 0
+}
