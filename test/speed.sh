@@ -1,0 +1,42 @@
+#!/bin/sh
+# Checks ordinary five-year offers with 15 grades of 10 steps. Each should take seconds, and the limit
+# only leaves room for a slow or busy machine.
+set -eu
+
+# Prints an agreement with the term $1, raises on the dates $2, and promotions by the placement $3.
+# They lead up to $4 grades higher.
+agreement() {
+  printf '%s\n' "term $1" 'pay yearly' 'hours 40, 20' 'round half up to 1.00' \
+    'order raise, step, promotion' 'steps on anniversary'
+  for grade in $(seq 1 15); do
+    first=$((30000 + grade * 4000))
+    echo "grade G$grade: $(seq -s ' ' "$first" 1300 $((first + 9 * 1300)))"
+    for higher in $(seq $((grade + 1)) $((grade + $4))); do
+      [ "$higher" -gt 15 ] || echo "promote G$grade to G$higher: $3"
+    done
+  done
+
+  for day in $2; do echo "raise 2% on $day"; done
+}
+
+# $1 and $2 are the dates of today's raises and the offer's, and $3 is how far promotions lead.
+write_terms() {
+  agreement '2023-07-01 to 2027-06-30' "$1" 'at least 4% more' "$3" > current
+  agreement '2027-07-01 to 2032-06-30' "$2" 'next higher rate, reset anniversary' "$3" > offer
+  echo 'raise 12% on 2027-07-01' >> offer
+}
+
+# The counts are those of a search that takes minutes, and looks at every career on every day.
+expect_quick() {
+  code=0
+  timeout 60 "$PROGRAM" check current offer > out || code=$?
+  [ "$code" = 1 ] || { echo "$1 careers: expected exit code 1 in time, but got $code"; exit 1; }
+  grep -q "^Followed $1 sample careers" out
+  grep -q "^Found $2 traps" out
+}
+
+past='2024-07-14 2025-07-13 2026-07-12'
+yearly='2027-07-11 2028-07-09 2029-07-08 2030-07-07 2031-07-06'
+
+write_terms "$past" "$yearly" 14
+expect_quick 5,884,560 107
