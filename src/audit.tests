@@ -1,5 +1,8 @@
+import random
 import ./findings { Finding, Kind }
 import ./fixtures { between, current_terms, fair_offer, on }
+import ./guarantees { read_guarantees }
+import ./invented { Case, invent_renewal }
 
 fn examples(kind: Kind, offer: Text, current: Text = current_terms) -> List<Finding> {
   Audit(Bargain(current, offer)).traps
@@ -161,4 +164,41 @@ test "rounding is cited when it turns a raise into a cut" {
   offer = fair_offer.replace("half up to 0.01", "down to 1.00") + "raise 1% on 2027-10-01"
   [cut] = examples(:pay_cut, offer) else panic("only Leads lose")
   expect cut.clauses.any(id => id.line_number == 4)
+}
+
+// What makes one finding a better example than another.
+fn weight(found: Finding) -> (Bool, i128) {
+  (not found.happens_today, found.spell.shortfall * found.worker.hours)
+}
+
+test "an audit has the careers, the clauses and the worst example of all its findings" {
+  set_time_limit(120s)
+  seed = each(0..16)
+  var rng = random.new(seed)
+  case = if seed % 2 == 0 { Case(edit rng) } else { invent_renewal(edit rng) }
+  deal = Bargain(case.current.file(), case.offer.file())
+  promised = read_guarantees(case.promises.file(), deal)
+  changes = changes_in(deal, promised)
+  var careers = 0, by_trap = Map<TrapId, List<Finding>>()
+  for cohort in sample.cohorts(deal) {
+    subjects = cohort.subjects(deal)
+    careers += subjects.size
+    findings = find_overtaking(deal, subjects) + subjects.flat_map(subject => {
+      find_losses(deal, subject)
+        + promised.flat_map(guarantee => find_shortfalls(deal, subject, guarantee))
+    })
+
+    for found in findings {
+      by_trap.get_or_insert(found.trap, []).push(with_causes(found, changes))
+    }
+  }
+
+  results = Audit(deal, promised)
+  expect (results.careers, results.traps.size) == (careers, by_trap.size)
+  for trap in results.traps {
+    all = by_trap[trap.example.trap]
+    expect trap.careers == Set.of(all.map(found => found.worker)).size
+    expect trap.clauses == Set.of(all.flat_map(found => found.clauses.keys()))
+    expect all.has(trap.example) and all.all(found => weight(found) <= weight(trap.example))
+  }
 }
