@@ -4,7 +4,7 @@ import ./bargain { Bargain, differ_only_in_bonuses }
 import ./findings { Tally, Trap, TrapId, lists }
 import ./guarantees { Guarantee }
 import ./losses { find_losses }
-import ./overtaking { find_overtaking }
+import ./rivals { Search }
 import ./sample { Cohort }
 import ./shortfalls { find_shortfalls }
 import ./undoing { Change, changes_in, with_causes }
@@ -48,21 +48,21 @@ fn merged(parts: [Audit]) -> Audit {
   Audit { careers, traps: tally.sorted() }
 }
 
-// Cohorts share no workers, so only a few have to be in memory at once.
 fn audit_cohort(deal: Bargain, promised: [Guarantee], changes: [Change], cohort: Cohort) -> Audit {
-  subjects = cohort.subjects(deal)
-  var tally = Tally()
-  for subject in subjects {
-    for finding in find_losses(deal, subject) { tally.add(with_causes(finding, changes)) }
-    for guarantee in promised {
-      for finding in find_shortfalls(deal, subject, guarantee) {
-        tally.add(with_causes(finding, changes))
-      }
-    }
-  }
+  var tally = Tally(), search = Search(), careers = 0
+  cohort.each_subject(deal, subject => {
+    careers += 1
+    search.add(deal, subject)
+    shortfalls = promised.flat_map(guarantee => find_shortfalls(deal, subject, guarantee))
+    findings = find_losses(deal, subject) + shortfalls
+    tally.add_career(findings.map(found => with_causes(found, changes)))
+  })
 
-  for finding in find_overtaking(deal, subjects) { tally.add(with_causes(finding, changes)) }
-  Audit { careers: subjects.size, traps: tally.sorted() }
+  search.each_overtaken(deal, findings => {
+    tally.add_career(findings.map(found => with_causes(found, changes)))
+  })
+
+  Audit { careers, traps: tally.sorted() }
 }
 
 // No bonus can hide a trap, keep a promise or change anything else that's found.

@@ -3,6 +3,7 @@ import ./findings { Finding, Kind }
 import ./fixtures { between, current_terms, fair_offer, on }
 import ./guarantees { read_guarantees }
 import ./invented { Case, invent_renewal }
+import ./whole_cohort { find_overtaking, subjects_of }
 
 fn examples(kind: Kind, offer: Text, current: Text = current_terms) -> List<Finding> {
   Audit(Bargain(current, offer)).traps
@@ -181,7 +182,7 @@ test "an audit has the careers, the clauses and the worst example of all its fin
   changes = changes_in(deal, promised)
   var careers = 0, by_trap = Map<TrapId, List<Finding>>()
   for cohort in sample.cohorts(deal) {
-    subjects = cohort.subjects(deal)
+    subjects = subjects_of(cohort, deal)
     careers += subjects.size
     findings = find_overtaking(deal, subjects) + subjects.flat_map(subject => {
       find_losses(deal, subject)

@@ -4,6 +4,7 @@ import ./audit { Audit }
 import ./invented { invent_merger }
 import ./sample
 import ./fixtures { current_terms, fair_offer, on }
+import ./whole_cohort { subjects_of }
 
 fn refusal(offer: Text) -> Text {
   _ = Bargain(current_terms, offer) catch problem { return problem.message }
@@ -90,7 +91,7 @@ test "each of today's promotions is either followed or named as dropped" {
   deal = Bargain(current.join("\n"), offer.join("\n"))
   var followed = Set<ClauseId>()
   for cohort in sample.cohorts(deal) {
-    for subject in cohort.subjects(deal) {
+    for subject in subjects_of(cohort, deal) {
       today = subject.outlook.current else continue
       followed.extend(today.entries.map(entry => entry.clause))
     }

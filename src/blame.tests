@@ -7,9 +7,9 @@ import ./guarantees { read_guarantees }
 import ./invented { Case, pick }
 import ./losses { find_losses }
 import ./money
-import ./overtaking { find_overtaking }
 import ./sample { Cohort }
 import ./shortfalls { find_shortfalls }
+import ./whole_cohort { find_overtaking, subjects_of }
 import ./workers { Promoted, Worker }
 
 // Why a Clerk on step 1 first falls behind the current terms.
@@ -125,7 +125,7 @@ test "a clause is cited if the worker wouldn't be behind without it" {
   deal = Bargain(current, offer)
   promised = read_guarantees("minimum rate 21.00\npromotion gains at least 4%", deal)
   cohort = Cohort { grade: rng.below(2), hours: pick(edit rng, [4000, 2000]) }
-  subjects = rng.sample(cohort.subjects(deal), 40)
+  subjects = rng.sample(subjects_of(cohort, deal), 40)
   findings = find_overtaking(deal, subjects) + subjects.flat_map(subject => {
     find_losses(deal, subject)
       + promised.flat_map(guarantee => find_shortfalls(deal, subject, guarantee))

@@ -1,6 +1,7 @@
 import random
 import ./invented { Case }
 import ./sample { Cohort }
+import ./whole_cohort { subjects_of }
 
 // The day and the clause of each event that a table gives to this column, alone or with the other.
 fn events_of(title: Str, printed: Str) -> List<Text> {
@@ -31,7 +32,7 @@ test "a table has all that happens in each career, in the order that it happens"
   var rng = random.new(each(0..60))
   case = Case(edit rng)
   deal = Bargain(case.current.file(), case.offer.file())
-  subjects = Cohort { grade: 1, hours: 4000 }.subjects(deal)
+  subjects = subjects_of(Cohort { grade: 1, hours: 4000 }, deal)
   for pair in rng.sample(subjects, 60).chunks(2) {
     columns: List<Column> = [
       Column { title: "Senior", agreement: deal.offer, career: pair[0].outlook.offer },
@@ -58,7 +59,7 @@ test "every raise that changes a worker's rate has a line in their table" {
   var rng = random.new(each(100..160))
   case = Case(edit rng)
   deal = Bargain(case.current.file(), case.offer.file())
-  subjects = rng.sample(Cohort { grade: rng.below(2), hours: 4000 }.subjects(deal), 20)
+  subjects = rng.sample(subjects_of(Cohort { grade: rng.below(2), hours: 4000 }, deal), 20)
 
   // The raises are the file's last lines, in this order.
   first_line = case.offer.file().lines().size - case.offer.raises.size + 1
@@ -85,7 +86,7 @@ test "every change in a worker's rate has a line in their table, under either ag
   var rng = random.new(each(200..260))
   case = Case(edit rng)
   deal = Bargain(case.current.file(), case.offer.file())
-  for subject in rng.sample(Cohort { grade: rng.below(2), hours: 4000 }.subjects(deal), 20) {
+  for subject in rng.sample(subjects_of(Cohort { grade: rng.below(2), hours: 4000 }, deal), 20) {
     months = against_current_terms(deal, subject.outlook)
     printed =
       months.render(deal, if rng.below(2) == 0 { :every_month } else { :merge_quiet_months })

@@ -10,10 +10,10 @@ import ./fixtures { on }
 import ./guarantees { Guarantee, read_guarantees }
 import ./invented { Case, month_name, pick }
 import ./losses { find_losses }
-import ./overtaking { find_overtaking }
 import ./progression { Plan }
 import ./sample { Cohort, Subject }
 import ./shortfalls { find_shortfalls }
+import ./whole_cohort { find_overtaking, subjects_of }
 import ./workers { Promoted, Worker }
 
 // Long enough to climb three steps, two years apart, and then wait on the top one.
@@ -220,7 +220,7 @@ test "whoever is in an overtaking is on the step that today's terms gave them" {
   var rng = random.new(each(300..320))
   files = invent_early_starts(edit rng)
   deal = Bargain(files.current, files.offer)
-  subjects = Cohort { grade: each(0, 1), hours: 4000 }.subjects(deal)
+  subjects = subjects_of(Cohort { grade: each(0, 1), hours: 4000 }, deal)
   for found in find_overtaking(deal, subjects) {
     for worker in [found.worker, try found.junior] {
       step = worker.step else continue

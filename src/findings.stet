@@ -44,7 +44,7 @@ pub fn is_matched_today(gap: Int, gap_today: Int?) -> Bool {
 // `clauses` has all that were blamed in any of its careers.
 pub data Trap { example: Finding, careers: Int, clauses: Set<ClauseId> }
 
-pub type Tally { traps: Map<TrapId, Trap> = Map(), counted: Set<(TrapId, Worker)> = Set() }
+pub type Tally { traps: Map<TrapId, Trap> = Map() }
   claim every id, trap in @traps { trap.example.trap == id }
 
 pub fn Tally.new() -> Tally { Tally {} }
@@ -55,13 +55,17 @@ pub spec fn lists(traps: [Trap], id: TrapId) -> Bool {
   any trap in traps { trap.example.trap == id }
 }
 
-pub fn Tally.add(edit self, take finding: Finding) {
+// One worker counts once toward a trap, however often they meet it.
+pub fn Tally.add_career(edit self, findings: [Finding]) {
   // No finding is dropped, and no trap is made up.
-  claim every id: TrapId { @has(id) == ((old self).has(id) or id == (old finding).trap) }
+  claim every id: TrapId {
+    @has(id) == ((old self).has(id) or any finding in findings { finding.trap == id })
+  }
 
-  is_first = not @counted.has((finding.trap, finding.worker))
-  @counted.add((finding.trap, finding.worker))
-  @merge(Trap { clauses: finding.clauses, careers: if is_first { 1 } else { 0 }, example: finding })
+  for at, finding in findings {
+    is_first = findings[..at].all(earlier => earlier.trap != finding.trap)
+    @merge(Trap { clauses: finding.clauses, careers: Int(is_first), example: finding })
+  }
 }
 
 // Adds what was found among other workers.
@@ -81,7 +85,11 @@ pub fn Tally.merge(edit self, take trap: Trap) {
 }
 
 // The best example is one that the offer itself brings about, and then the one that costs most.
-fn Finding.severity(self) -> (Bool, i128) { (not @happens_today, @spell.shortfall * @worker.hours) }
+// Of two overtakings that cost the same, it's the earlier.
+fn Finding.severity(self) -> (Bool, i128, Int) {
+  earliness = if @trap.kind is :overtaking { -@spell.period.first } else { 0 }
+  (not @happens_today, @spell.shortfall * @worker.hours, earliness)
+}
 
 pub fn Tally.sorted(self) -> List<Trap> {
   claim every id: TrapId { lists(result, id) == @has(id) }

@@ -1,5 +1,6 @@
 import ./fixtures { current_terms, fair_offer }
 import ./sample
+import ./whole_cohort { subjects_of }
 
 // The options for the worker whom a report describes in these words.
 fn options_for(description: Str) -> Text {
@@ -27,7 +28,7 @@ test "follow can be asked about every sample worker, however the grades are move
     """
   deal = Bargain(current_terms, offer)
   for cohort in sample.cohorts(deal) {
-    for subject in cohort.subjects(deal) {
+    for subject in subjects_of(cohort, deal) {
       worker = subject.outlook.worker
       options = options_for(worker.describe(deal))
       expect workers_named_by(deal, options) == [worker]

@@ -11,10 +11,10 @@ import ./invented {
   Case, Change, Gain, Rules, StepRule, amount, grade_names, invent_hours, invent_renewal, pick,
 }
 import ./losses { find_losses }
-import ./overtaking { find_overtaking }
 import ./member { Member }
 import ./sample { Cohort, Subject }
 import ./shortfalls { find_shortfalls }
+import ./whole_cohort { find_overtaking, subjects_of }
 import ./workers { Promoted, Worker }
 
 // Each of today's scales has three steps.
@@ -342,7 +342,7 @@ test "the sample's steps, rates and traps match the model's" {
   case = Case(edit rng)
   deal = Bargain(case.current.file(), case.offer.file())
   cohort = Cohort { grade: each(0, 1), hours: pick(edit rng, [4000, 2000]) }
-  subjects = rng.sample(cohort.subjects(deal), 60)
+  subjects = rng.sample(subjects_of(cohort, deal), 60)
   var stand_ins = List<Worker>()
   for worker in subjects.map(subject => subject.outlook.worker) {
     step = worker.step else continue

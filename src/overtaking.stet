@@ -1,4 +1,4 @@
-// Finds the workers in a cohort who are overtaken by newer hires.
+// Follows workers who are overtaken by newer hires. rivals.stet has the search for the sample.
 import parallel
 import ./bargain { Bargain }
 import ./calendar { Day, Period }
@@ -10,25 +10,6 @@ import ./sample { Subject }
 import ./seniority { Field, Passing, Standing }
 import ./spells { spells_below }
 import ./workers { Worker }
-
-// A worker may be passed again and again for one reason. That gives one finding: the first that the
-// current terms wouldn't also give, or failing that, the first of all.
-pub fn find_overtaking(deal: Bargain, subjects: [Subject]) -> List<Finding> {
-  var found = Map<(Size, ClauseId), Finding>()
-  for day in eventful_days(subjects) {
-    for passing in seniority.passings(standings_on(deal, day, subjects)) {
-      key = (passing.senior.subject, root_clause(deal, passing))
-      if found.get(key) is some(known) and not known.happens_today { continue }
-      senior = subjects[passing.senior.subject]
-      junior = subjects[passing.junior.subject]
-      happens_today = overtakes_today(deal, subjects, passing, day)
-      if happens_today and found.has(key) { continue }
-      found[key] = Finding { ..describe(deal, senior, junior, day, key.1), happens_today }
-    }
-  }
-
-  found.values()
-}
 
 // `junior` is a position in the caller's list.
 pub data Overtaken { junior: Size, finding: Finding }
@@ -53,7 +34,7 @@ fn overtaken(deal: Bargain, subjects: [Subject], passing: Passing, day: Day) -> 
   senior = subjects[passing.senior.subject]
   junior = subjects[passing.junior.subject]
   var finding = describe(deal, senior, junior, day, root_clause(deal, passing))
-  finding.happens_today = overtakes_today(deal, subjects, passing, day)
+  finding.happens_today = overtakes_today(deal, senior, junior, passing, day)
   Overtaken { junior: passing.junior.subject, finding }
 }
 
@@ -79,11 +60,10 @@ fn eventful_days(subjects: [Subject]) -> List<Day> {
   days.keys().sorted()
 }
 
-// A stand-in's step doesn't follow from their service, so they can't be ranked by seniority.
 fn standings_on(deal: Bargain, day: Day, subjects: [Subject]) -> List<Standing> {
   var all = List<Standing>()
   for index, subject in subjects {
-    if subject.is_stand_in or subject.arrival().day > day { continue }
+    if subject.arrival().day > day { continue }
     if subject.leaves_on is some(left) and left <= day { continue }
     all.push(standing(deal, index, subject.outlook.worker, subject.outlook.offer, day))
   }
@@ -91,7 +71,13 @@ fn standings_on(deal: Bargain, day: Day, subjects: [Subject]) -> List<Standing> 
   all
 }
 
-fn standing(deal: Bargain, subject: Size, worker: Worker, history: Career, day: Day) -> Standing {
+pub fn standing(
+  deal: Bargain,
+  subject: Size,
+  worker: Worker,
+  history: Career,
+  day: Day,
+) -> Standing {
   position = history.position_on(day)
   placing = history.entries.last_where(
     entry => entry.day == day and entry.cause is not :raised | :held_back
@@ -109,21 +95,32 @@ fn standing(deal: Bargain, subject: Size, worker: Worker, history: Career, day: 
 }
 
 // If neither changed step, then a raise took the scale past someone's protected pay.
-fn root_clause(deal: Bargain, passing: Passing) -> ClauseId {
+pub fn root_clause(deal: Bargain, passing: Passing) -> ClauseId {
   passing.junior.placed_by
     else passing.senior.placed_by
     else deal.offer.rules.grades[passing.senior.grade].clause
 }
 
-fn overtakes_today(deal: Bargain, subjects: [Subject], passing: Passing, day: Day) -> Bool {
-  (junior, senior) = (subjects[passing.junior.subject], subjects[passing.senior.subject])
+pub fn overtakes_today(
+  deal: Bargain,
+  senior: Subject,
+  junior: Subject,
+  passing: Passing,
+  day: Day,
+) -> Bool {
   ahead = standing(deal, 0, junior.outlook.worker, junior.outlook.current else return false, day)
   behind = standing(deal, 1, senior.outlook.worker, senior.outlook.current else return false, day)
   seniority.overtakes(ahead, behind)
     and is_matched_today(passing.junior.rate - passing.senior.rate, ahead.rate - behind.rate)
 }
 
-fn describe(deal: Bargain, senior: Subject, junior: Subject, day: Day, root: ClauseId) -> Finding {
+pub fn describe(
+  deal: Bargain,
+  senior: Subject,
+  junior: Subject,
+  day: Day,
+  root: ClauseId,
+) -> Finding {
   ahead = junior.outlook
   last = min(senior.time_in_grade(deal).last, junior.time_in_grade(deal).last)
   spell = spells_below(senior.outlook.offer, :career(ahead.offer), Period { first: day, last })[0]

@@ -1,6 +1,7 @@
 import random
 import ./invented { Case, invent_renewal, pick }
 import ./sample { Cohort }
+import ./whole_cohort { find_overtaking, subjects_of }
 
 test "the search finds each clause that lets anyone overtake, as trying every pair and day does" {
   set_time_limit(120s)
@@ -9,10 +10,11 @@ test "the search finds each clause that lets anyone overtake, as trying every pa
   case = if seed % 2 == 0 { Case(edit rng) } else { invent_renewal(edit rng) }
   deal = Bargain(case.current.file(), case.offer.file())
   cohort = Cohort { grade: rng.below(2), hours: pick(edit rng, [4000, 2000]) }
-  subjects = rng.sample(cohort.subjects(deal), 50)
+  subjects = rng.sample(subjects_of(cohort, deal), 50)
   var passed = Map<(Worker, ClauseId), List<(Day, Worker)>>()
   for day in case.offer.first..=case.offer.last {
-    standings = standings_on(deal, day, subjects)
+    standings =
+      standings_on(deal, day, subjects).filter(one => not subjects[one.subject].is_stand_in)
     for senior in standings {
       for junior in standings {
         if not seniority.overtakes(junior, senior) { continue }

@@ -5,6 +5,7 @@ import ./guarantees { read_guarantees }
 import ./invented { Case, invent_merger, merger_names }
 import ./payroll
 import ./sample { Subject }
+import ./whole_cohort { subjects_of }
 
 // The words after `label`, in the first line that starts with it.
 fn words_after(text: Str, label: Str) -> List<Text> {
@@ -122,7 +123,7 @@ test "a promise about promotions is broken just when one into or out of its grad
   offer.retain(line => not line.starts_with("promote") or rng.below(2) == 0)
   deal = Bargain(current.join("\n"), offer.join("\n"))
   promotions = sample.cohorts(deal)
-    .flat_map(cohort => cohort.subjects(deal))
+    .flat_map(cohort => subjects_of(cohort, deal))
     .filter_map(subject => Promoted(deal, subject))
 
   var wordings = List<Text>(), expected = List<Bool>()
@@ -149,7 +150,7 @@ test "the note on who is left out is true, and is there just when the offer has 
   expected: Int? = if offer.any(line => line.starts_with("promote")) { 1 } else { none }
   expect summary(deal, Audit(deal)).lines().find(note) == expected
 
-  for subject in sample.cohorts(deal).flat_map(cohort => cohort.subjects(deal)) {
+  for subject in sample.cohorts(deal).flat_map(cohort => subjects_of(cohort, deal)) {
     promotions = subject.outlook.offer.entries.filter(entry => entry.cause is :promoted)
     expect promotions.size <= 1 and promotions.all(entry => deal.period().has(entry.day))
   }

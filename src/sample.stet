@@ -49,11 +49,14 @@ pub fn cohorts(deal: Bargain) -> List<Cohort> {
   all
 }
 
-pub fn Cohort.subjects(self, deal: Bargain) -> List<Subject> {
-  var all = unpromoted(deal, @grade, @hours).map(worker => Subject {
-    outlook: worker.outlook(deal),
-    is_stand_in: not worker.is_on_earned_step(deal),
-  })
+// Passes them on one at a time, since there can be too many to keep.
+pub fn Cohort.each_subject(self, deal: Bargain, visit: fn(Subject)) {
+  for worker in unpromoted(deal, @grade, @hours) {
+    visit(Subject {
+      outlook: worker.outlook(deal),
+      is_stand_in: not worker.is_on_earned_step(deal),
+    })
+  }
 
   days = sampled_days(deal)
   for rule in deal.offer.rules.promotions {
@@ -63,14 +66,11 @@ pub fn Cohort.subjects(self, deal: Bargain) -> List<Subject> {
       is_stand_in = not worker.is_on_earned_step(deal)
       for day in promotion_days(deal, days, staying) {
         for promoted in worker.promoted_on(deal, day, @grade) {
-          outlook = promoted.outlook(deal)
-          all.push(Subject { outlook, if_not_promoted: staying, is_stand_in })
+          visit(Subject { outlook: promoted.outlook(deal), if_not_promoted: staying, is_stand_in })
         }
       }
     }
   }
-
-  all
 }
 
 fn unpromoted(deal: Bargain, grade: GradeId, hours: Hours) -> List<Worker> {

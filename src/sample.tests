@@ -1,5 +1,6 @@
 import ./clauses { Problem }
 import ./fixtures { current_terms, fair_offer, on }
+import ./whole_cohort { subjects_of }
 
 test "every grade, step and set of hours is tried, whatever the step rule" {
   rule = each("anniversary", "first of month", "July 1", "June 30", "February 29")
@@ -12,7 +13,7 @@ test "every grade, step and set of hours is tried, whatever the step rule" {
 
   var tried = Set<(Int, Int, Int)>()
   for cohort in cohorts(deal) {
-    all = cohort.subjects(deal).map(subject => subject.outlook.worker)
+    all = subjects_of(cohort, deal).map(subject => subject.outlook.worker)
     for worker in all {
       step = worker.step else continue
       tried.add((try worker.job.current_grade, step, worker.hours))
@@ -27,7 +28,7 @@ test "every grade, step and set of hours is tried, whatever the step rule" {
 
 test "promotions are tried around each raise and each of the worker's steps" {
   offer = fair_offer + "raise 1% on 2028-05-17\npromote Clerk to Lead: step 1"
-  subjects = Cohort { grade: 1, hours: 4000 }.subjects(Bargain(current_terms, offer))
+  subjects = subjects_of(Cohort { grade: 1, hours: 4000 }, Bargain(current_terms, offer))
   all = subjects.map(subject => subject.outlook.worker)
   for date in ["2028-05-16", "2028-05-17", "2028-05-18", "2028-02-29", "2028-03-02", "2029-06-01"] {
     expect all.any(worker => worker.hired == on("2027-03-01") and worker.promoted?.day == on(date))
@@ -39,7 +40,7 @@ test "promotions are tried around each raise and each of the worker's steps" {
 
 test "a top step that nobody could have reached is refused" {
   deal = Bargain(current_terms.replace("anniversary", "anniversary after 99999 months"), fair_offer)
-  expect Cohort { grade: 0, hours: 4000 }.subjects(deal) fails Problem { line_number: 6, .. }
+  expect subjects_of(Cohort { grade: 0, hours: 4000 }, deal) fails Problem { line_number: 6, .. }
 }
 
 fn top_step_hires(deal: Bargain, hours: Hours = 4000) -> List<Text> {
@@ -76,7 +77,7 @@ test "anniversaries, hires and promotions are tried a wait before and after a co
     Bargain(current_terms, fair_offer.replace("anniversary", rule) + promotion)
   }
 
-  all = Cohort { grade: 1, hours: 4000 }.subjects(deal).map(subject => subject.outlook.worker)
+  all = subjects_of(Cohort { grade: 1, hours: 4000 }, deal).map(subject => subject.outlook.worker)
   for date in ["07-09", "07-10", "07-11", "11-09", "11-10", "11-11"] {
     expect all.any(worker => worker.hired == on("2026-{date}"))
     expect all.any(worker => worker.hired == on("2027-{date}"))

@@ -102,60 +102,56 @@ spec fn is_inversion(junior: Standing, senior: Standing) -> Bool {
     and senior.rate < junior.rate
 }
 
-spec fn is_listed_if_passed(senior: Standing, juniors: [Standing], listed: [Passing]) -> Bool {
-  every junior in juniors {
-    if overtakes(junior, senior) {
-      any passing in listed { passing.senior == senior }
-    }
-  }
+// All that a day does to a worker's pay.
+pub data Pay { rate: Rate, rate_before: Rate?, placed_by: ClauseId? }
+
+pub fn Standing.pay(self) -> Pay {
+  Pay { rate: @rate, rate_before: @rate_before, placed_by: @placed_by }
 }
+
+// The newer hires who could overtake a worker with this pay.
+pub data Threat { pay: Pay, juniors: List<Standing> }
 
 // Comparing every pair would be too slow. Workers whose day was the same differ only in service, so
 // only the newest of them are tried as the junior.
-pub fn passings(standings: [Standing]) -> List<Passing> {
-  // Only a newer hire on higher pay, in the same grade with the same hours, is reported.
-  claim every passing in result { is_inversion(passing.junior, passing.senior) }
-
-  // Nobody is reported who wasn't overtaken today, by someone who's really there.
-  claim every passing in result {
-    overtakes(passing.junior, passing.senior)
-      and standings.has(passing.junior)
-      and standings.has(passing.senior)
+pub fn threats(standings: [Standing]) -> List<Threat> {
+  // Nobody is named who isn't really there.
+  claim every threat in result {
+    every junior in threat.juniors { standings.has(junior) }
   }
 
-  // Nobody who is overtaken is missed.
-  claim every senior in standings { is_listed_if_passed(senior, standings, result) }
-
-  newest = newest_of_each_kind(standings)
-  var found = List<Passing>()
-  for done, senior in standings {
-    for tried, junior in newest {
-      // The earlier seniors are settled, and so is this one against the juniors tried so far.
-      invariant every earlier in standings[..done] { is_listed_if_passed(earlier, newest, found) }
-      invariant is_listed_if_passed(senior, newest[..tried], found)
-
-      if overtakes(junior, senior) { found.push(Passing { junior, senior }) }
+  // Nobody who is overtaken is missed, even if the standings only have a newer hire on their pay.
+  claim every senior: Standing {
+    if standings.any(alike => alike.pay() == senior.pay())
+        and standings.any(junior => overtakes(junior, senior)) {
+      any threat in result {
+        threat.pay == senior.pay() and threat.juniors.any(junior => overtakes(junior, senior))
+      }
     }
   }
 
-  found
+  var newest = List<Standing>()
+  for standing in standings { keep_if_newest(edit newest, standing) }
+  Set.of(newest.map(standing => standing.pay()))
+    .map(pay => Threat { pay, juniors: newest.filter(junior => could_pass(junior, pay)) })
 }
 
-fn newest_of_each_kind(standings: [Standing]) -> List<Standing> {
-  claim every standing in standings {
-    any kept in result { stands_for(kept, standing) }
+// Whether the rates allow it, whoever has served longer.
+fn could_pass(junior: Standing, senior: Pay) -> Bool {
+  junior.rate > senior.rate and (junior.rate_before else 0) <= (senior.rate_before else 0)
+}
+
+// Adds the standing unless another stands for it, and drops those that it stands for.
+pub fn keep_if_newest(edit newest: List<Standing>, standing: Standing) {
+  claim every other in old newest + [standing] {
+    any kept in newest { stands_for(kept, other) }
   }
 
-  claim every kept in result { standings.has(kept) }
+  claim every kept in newest { kept == standing or (old newest).has(kept) }
 
-  var newest = List<Standing>()
-  for standing in standings {
-    if newest.any(kept => stands_for(kept, standing)) { continue }
-    newest.retain(kept => not stands_for(standing, kept))
-    newest.push(standing)
-  }
-
-  newest
+  if newest.any(kept => stands_for(kept, standing)) { return }
+  newest.retain(kept => not stands_for(standing, kept))
+  newest.push(standing)
 }
 
 // If so, `newer` overtakes everyone that `other` does.
@@ -166,9 +162,5 @@ fn stands_for(newer: Standing, other: Standing) -> Bool {
 }
 
 fn had_same_day(a: Standing, b: Standing) -> Bool {
-  a.rate == b.rate
-    and a.rate_before == b.rate_before
-    and a.placed_by == b.placed_by
-    and a.grade == b.grade
-    and a.hours == b.hours
+  a.pay() == b.pay() and a.grade == b.grade and a.hours == b.hours
 }

@@ -11,6 +11,16 @@ const senior = Standing {
 
 const junior = Standing { ..senior, subject: 1, hired: 11, rate: 2101 }
 
+fn passings(standings: [Standing]) -> List<Passing> {
+  threats(standings).flat_map(threat => {
+    standings.filter(one => one.pay() == threat.pay).flat_map(low => {
+      threat.juniors
+        .filter(high => overtakes(high, low))
+        .map(high => Passing { junior: high, senior: low })
+    })
+  })
+}
+
 test "overtaking takes a later hire, more pay, and the same grade and hours" {
   expect passings([senior, junior]) == [Passing { junior, senior }]
   other = each(

@@ -7,6 +7,7 @@ import ./career { Career }
 import ./fixtures { on }
 import ./past { Past }
 import ./sample { Cohort }
+import ./whole_cohort { subjects_of }
 import ./workers { Promoted, Worker }
 
 const start = on("2027-07-01")
@@ -139,7 +140,7 @@ test "no length of service has pay, or is overtaken, in a way that the sample la
   var rng = random.new(seed)
   deal = invent_deal(edit rng, was_frozen: seed >= 40)
   grade = each(0, 1)
-  tried = Cohort { grade, hours: 4000 }.subjects(deal).map(subject => subject.outlook.worker)
+  tried = subjects_of(Cohort { grade, hours: 4000 }, deal).map(subject => subject.outlook.worker)
   anniversaries = Set.of(tried.map(worker => calendar.anniversary_of(worker.hired)))
   everyone = hires_by_pay(deal, workforce(deal, grade, anniversaries))
   sampled = hires_by_pay(
