@@ -49,6 +49,8 @@ fn merged(parts: [Audit]) -> Audit {
 }
 
 fn audit_cohort(deal: Bargain, promised: [Guarantee], changes: [Change], cohort: Cohort) -> Audit {
+  cohorts = cohort.stands_for(deal)
+  if cohorts == 0 { return Audit { careers: 0, traps: [] } }
   var tally = Tally(), search = Search(), careers = 0
   cohort.each_subject(deal, subject => {
     careers += 1
@@ -62,7 +64,8 @@ fn audit_cohort(deal: Bargain, promised: [Guarantee], changes: [Change], cohort:
     tally.add_career(findings.map(found => with_causes(found, changes)))
   })
 
-  Audit { careers, traps: tally.sorted() }
+  traps = tally.sorted().map(trap => Trap { ..trap, careers: trap.careers * cohorts })
+  Audit { careers: careers * cohorts, traps }
 }
 
 // No bonus can hide a trap, keep a promise or change anything else that's found.

@@ -49,6 +49,18 @@ pub fn cohorts(deal: Bargain) -> List<Cohort> {
   all
 }
 
+// Hours that have the same `steps` lines get the same rates, so only the highest of them need to be
+// followed, whose traps cost most. Returns how many cohorts this one stands for, which may be none.
+pub fn Cohort.stands_for(self, deal: Bargain) -> Int {
+  (current, offer) = (deal.current.rules, deal.offer.rules)
+  alike = offer.hours.value.filter(hours => {
+    current.schedule_for(hours) == current.schedule_for(@hours)
+      and offer.schedule_for(hours) == offer.schedule_for(@hours)
+  })
+
+  if alike.max() == @hours { alike.size } else { 0 }
+}
+
 // Passes them on one at a time, since there can be too many to keep.
 pub fn Cohort.each_subject(self, deal: Bargain, visit: fn(Subject)) {
   for worker in unpromoted(deal, @grade, @hours) {

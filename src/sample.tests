@@ -84,3 +84,19 @@ test "anniversaries, hires and promotions are tried a wait before and after a co
     expect all.any(worker => worker.promoted?.day == on("2028-{date}"))
   }
 }
+
+test "of the hours that share their steps lines in both agreements, the highest stand for all" {
+  (today, offered, counts) = each<(Text, Text, List<Int>)>(
+    ("", "", [3, 0, 0]),
+    ("", "steps on July 1 for 40 hours", [1, 0, 2]),
+    ("steps on July 1 for 30 hours", "", [2, 0, 1]),
+    ("steps on July 1 for 30 hours", "steps on July 1 for 20 hours", [1, 1, 1]),
+  )
+
+  deal = Bargain(
+    current_terms.replace("40, 20", "40, 20, 30") + today,
+    fair_offer.replace("40, 20", "40, 20, 30") + offered,
+  )
+
+  expect cohorts(deal)[..3].map(cohort => cohort.stands_for(deal)) == counts
+}
