@@ -47,12 +47,12 @@ pub fn Career.position_on(self, day: Day) -> Entry {
   @entry_on(day) else panic("the worker is employed on this day")
 }
 
-pub fn Career.entries_on(self, day: Day) -> List<Entry> {
-  @entries.filter(entry => entry.day == day)
+pub fn Career.entries_on(self, day: Day) -> [Entry] {
+  @entries_through(day)[@entries_through(day - 1).size..]
 }
 
-pub fn Career.entries_through(self, day: Day) -> List<Entry> {
-  @entries.filter(entry => entry.day <= day)
+pub fn Career.entries_through(self, day: Day) -> [Entry] {
+  @entries[..@entries.partition_point(entry => entry.day <= day)]
 }
 
 // The last day before anything more happens, or `limit` if that's sooner.
