@@ -70,6 +70,7 @@ pub fn YearlyDate.next_after(self, day: Day) -> Day? {
 }
 
 pub fn months_after(day: Day, months: Int) -> Day? {
+  if months == 0 { return day }  // Most steps have no wait, and this is much quicker.
   (try to_date(day).plus_months(months)).day_number()
 }
 

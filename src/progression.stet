@@ -55,6 +55,8 @@ type Walk {
   grade: GradeId,
   step: Step,
   clock: StepClock,
+  // when they're next considered for a step, kept since dates are slow to work out
+  next_step: Day?,
   protected_rate: Rate? = none,
   career: Career,
 }
@@ -72,10 +74,12 @@ fn Walk.new(rules: BaseRules, plan: Plan) -> Walk {
       grade: worker.move.value.new_grade,
       step: worker.step,
       clock: worker.clock,
+      next_step: schedule.value.next_date(worker.clock, today - 1),
       career: Career { opening_rate: worker.rate, entries: [] },
     }
     :new_hire(grade) => {
       start = rules.starting_step(grade, today)
+      clock = steps.clock_started_on(today)
       var walk = Walk {
         rules,
         plan,
@@ -84,7 +88,8 @@ fn Walk.new(rules: BaseRules, plan: Plan) -> Walk {
         raised_through: today,
         grade,
         step: start.value,
-        clock: steps.clock_started_on(today),
+        clock,
+        next_step: schedule.value.next_date(clock, today),
         career: Career { opening_rate: none, entries: [] },
       }
 
@@ -124,11 +129,12 @@ fn Walk.next_eventful_day(self) -> Day? {
   }
 
   next_raise = @rules.grades[@grade].raises.first_where(raise => raise.day > @today)?.day
-  next_step = @schedule.value.next_date(@clock, @today)
-  [next_raise, next_step, @plan.promotion?.day]
-    .filter_map(day => day)
-    .filter(day => day > @today)
-    .min()
+  var soonest: Day? = none
+  for candidate in [next_raise, @next_step, @plan.promotion?.day] {
+    if candidate is some(day) and @today < day <= (soonest else day) { soonest = day }
+  }
+
+  soonest
 }
 
 fn Walk.apply_raises(edit self) {
@@ -148,8 +154,12 @@ fn Walk.apply_raises(edit self) {
 }
 
 fn Walk.consider_step(edit self) {
-  is_due = @schedule.value.next_date(@clock, @today - 1) == @today
-  if not is_due or @step == @rules.grades[@grade].top_step() { return }
+  if @next_step != @today { return }
+  if @step < @rules.grades[@grade].top_step() { @step_if_allowed() }
+  @next_step = @schedule.value.next_date(@clock, @today)
+}
+
+fn Walk.step_if_allowed(edit self) {
   if not @schedule.value.has_waited(@clock, @today) {
     @record(:held_back, @schedule.clause, @scale_rate())
   } else if @rules.freeze_on(@today) is some(freeze) {
@@ -177,7 +187,11 @@ fn Walk.transfer(edit self, cause: Cause, stated: Stated<Transfer>) {
   @step = rule.placement.new_step(@step, rate, scale, @rules.rounding.value)
   @grade = rule.new_grade
   @protected_rate = if rule.protects_pay { rate } else { none }
-  if rule.resets_anniversary { @clock = steps.clock_started_on(@today) }
+  if rule.resets_anniversary {
+    @clock = steps.clock_started_on(@today)
+    @next_step = @schedule.value.next_date(@clock, @today)
+  }
+
   @record(cause, stated.clause, @scale_rate())
 }
 
