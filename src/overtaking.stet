@@ -7,7 +7,7 @@ import ./clauses { ClauseId }
 import ./findings { Finding, is_matched_today }
 import ./losses
 import ./sample { Subject }
-import ./seniority { Field, Passing, Standing }
+import ./seniority { Field, Passing, Pay, Standing }
 import ./spells { spells_below }
 import ./workers { Worker }
 
@@ -33,8 +33,10 @@ pub fn first_overtakings(deal: Bargain, subjects: [Subject]) -> List<Overtaken?>
 fn overtaken(deal: Bargain, subjects: [Subject], passing: Passing, day: Day) -> Overtaken {
   senior = subjects[passing.senior.subject]
   junior = subjects[passing.junior.subject]
-  var finding = describe(deal, senior, junior, day, root_clause(deal, passing))
-  finding.happens_today = overtakes_today(deal, senior, junior, passing, day)
+  root = root_clause(deal, passing.junior, passing.senior.pay())
+  var finding = describe(deal, senior, junior, day, root)
+  finding.happens_today =
+    overtakes_today(passing, standing_today(deal, junior, day), standing_today(deal, senior, day))
   Overtaken { junior: passing.junior.subject, finding }
 }
 
@@ -95,22 +97,20 @@ pub fn standing(
 }
 
 // If neither changed step, then a raise took the scale past someone's protected pay.
-pub fn root_clause(deal: Bargain, passing: Passing) -> ClauseId {
-  passing.junior.placed_by
-    else passing.senior.placed_by
-    else deal.offer.rules.grades[passing.senior.grade].clause
+pub fn root_clause(deal: Bargain, junior: Standing, senior: Pay) -> ClauseId {
+  junior.placed_by else senior.placed_by else deal.offer.rules.grades[junior.grade].clause
 }
 
-pub fn overtakes_today(
-  deal: Bargain,
-  senior: Subject,
-  junior: Subject,
-  passing: Passing,
-  day: Day,
-) -> Bool {
-  ahead = standing(deal, 0, junior.outlook.worker, junior.outlook.current else return false, day)
-  behind = standing(deal, 1, senior.outlook.worker, senior.outlook.current else return false, day)
-  seniority.overtakes(ahead, behind)
+// Where they'd stand under the current terms, if those have their career.
+pub fn standing_today(deal: Bargain, subject: Subject, day: Day) -> Standing? {
+  standing(deal, 0, subject.outlook.worker, try subject.outlook.current, day)
+}
+
+// `junior` and `senior` are where the two would stand that day under the current terms.
+pub fn overtakes_today(passing: Passing, junior: Standing?, senior: Standing?) -> Bool {
+  junior is some(ahead)
+    and senior is some(behind)
+    and seniority.overtakes(ahead, behind)
     and is_matched_today(passing.junior.rate - passing.senior.rate, ahead.rate - behind.rate)
 }
 

@@ -18,7 +18,7 @@ test "the search finds each clause that lets anyone overtake, as trying every pa
     for senior in standings {
       for junior in standings {
         if not seniority.overtakes(junior, senior) { continue }
-        root = root_clause(deal, Passing { junior, senior })
+        root = root_clause(deal, junior, senior.pay())
         passed.get_or_insert((subjects[senior.subject].outlook.worker, root), [])
           .push((day, subjects[junior.subject].outlook.worker))
       }

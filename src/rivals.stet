@@ -3,9 +3,10 @@
 // alike, and a second holds each career against the few of them who could pass it.
 import ./bargain { Bargain }
 import ./calendar { Day, Period }
+import ./career { Career }
 import ./clauses { ClauseId }
 import ./findings { Finding }
-import ./overtaking { describe, overtakes_today, root_clause, standing }
+import ./overtaking { describe, overtakes_today, root_clause, standing, standing_today }
 import ./sample { Subject }
 import ./seniority { Passing, Pay, Standing }
 import ./workers { Worker }
@@ -17,19 +18,22 @@ pub type Search { workers: List<Worker> = [], newest: Map<(Period, Pay), List<St
 data Stretch { period: Period, standing: Standing }
 
 // A newer hire who could pass a worker on this day, if the worker has served long enough.
-data Rival { day: Day, standing: Standing }
+data Rival { day: Day, standing: Standing, today: Standing? }
 
-// `by_pay` has the rivals of those who are paid that way, by date.
-data Rivals { by_pay: Map<Pay, List<Rival>> = Map(), subjects: Map<Size, Subject> = Map() }
+data Rivals {
+  // The rivals of those who are paid that way, under the clause that lets them pass, and by date.
+  by_pay: Map<Pay, Map<ClauseId, List<Rival>>> = Map(),
+  subjects: Map<Size, Subject> = Map(),
+}
 
-data Passed { root: ClauseId, day: Day, junior: Size, happens_today: Bool }
+data Passed { day: Day, junior: Size, happens_today: Bool }
 
 pub fn Search.new() -> Search { Search {} }
 
 // A stand-in's step doesn't follow from their service, so they can't be ranked by seniority.
 pub fn Search.add(edit self, deal: Bargain, subject: Subject) {
   if subject.is_stand_in { return }
-  for stretch in stretches(deal, @workers.size, subject) {
+  for stretch in stretches(deal, @workers.size, subject, subject.outlook.offer) {
     edit alike = @newest.get_or_insert((stretch.period, stretch.standing.pay()), [])
     seniority.keep_if_newest(edit alike, stretch.standing)
   }
@@ -50,11 +54,13 @@ fn Search.rivals(self, deal: Bargain) -> Rivals {
   for (day, standings) in @standings_by_day() {
     for threat in seniority.threats(standings) {
       for junior in threat.juniors {
-        rivals.by_pay.get_or_insert(threat.pay, []).push(Rival { day, standing: junior })
-        if rivals.subjects.has(junior.subject) { continue }
-        rivals.subjects[junior.subject] = Subject {
+        subject = rivals.subjects.get_or_insert_by(junior.subject, () => Subject {
           outlook: @workers[junior.subject].outlook(deal),
-        }
+        })
+
+        rival = Rival { day, standing: junior, today: standing_today(deal, subject, day) }
+        edit by_root = rivals.by_pay.get_or_insert(threat.pay, Map())
+        by_root.get_or_insert(root_clause(deal, junior, threat.pay), []).push(rival)
       }
     }
   }
@@ -83,41 +89,47 @@ fn Search.standings_by_day(self) -> List<(Day, List<Standing>)> {
 // A worker may be passed again and again for one reason. That gives one finding: the first that the
 // current terms wouldn't also give, or failing that, the first of all.
 fn Rivals.overtakings(self, deal: Bargain, index: Size, senior: Subject) -> List<Finding> {
-  var found = List<Passed>()
-  for stretch in stretches(deal, index, senior) {
-    for rival in @during(stretch) {
-      if not seniority.overtakes(rival.standing, stretch.standing) { continue }
-      passing = Passing { junior: rival.standing, senior: stretch.standing }
-      root = root_clause(deal, passing)
-      known = found.find_where(passed => passed.root == root)
-      if known is some(at) and not found[at].happens_today { continue }
-      junior = rival.standing.subject
-      happens_today = overtakes_today(deal, senior, @subjects[junior], passing, rival.day)
-      passed = Passed { root, day: rival.day, junior, happens_today }
+  today = senior.outlook.current.map(history => stretches(deal, index, senior, history)) else []
+  var found = List<(ClauseId, Passed)>()
+  for stretch in stretches(deal, index, senior, senior.outlook.offer) {
+    by_root = @by_pay.get(stretch.standing.pay()) else continue
+    for root, rivals in by_root {
+      known = found.find_where(one => one.0 == root)
+      if known is some(at) and not found[at].1.happens_today { continue }
+      passed = first_to_pass(rivals, stretch, today) else continue
       match known {
-        none => found.push(passed)
-        some(at) => if not happens_today { found[at] = passed }
+        none => found.push((root, passed))
+        some(at) => if not passed.happens_today { found[at].1 = passed }
       }
     }
   }
 
-  found.map(passed => Finding {
-    ..describe(deal, senior, @subjects[passed.junior], passed.day, passed.root),
+  found.map(((root, passed)) => Finding {
+    ..describe(deal, senior, @subjects[passed.junior], passed.day, root),
     happens_today: passed.happens_today,
   })
 }
 
-fn Rivals.during(self, stretch: Stretch) -> [Rival] {
-  from self
+// The same choice, within one stretch. `today` has the worker's stretches under the current terms.
+fn first_to_pass(rivals: [Rival], stretch: Stretch, today: [Stretch]) -> Passed? {
+  var first: Passed? = none, at = 0
+  for rival in rivals[rivals.partition_point(rival => rival.day < stretch.period.first)..] {
+    if rival.day > stretch.period.last { break }
+    if not seniority.overtakes(rival.standing, stretch.standing) { continue }
+    while at < today.size and today[at].period.last < rival.day { at += 1 }
+    passing = Passing { junior: rival.standing, senior: stretch.standing }
+    happens_today = overtakes_today(passing, rival.today, today.get(at)?.standing)
+    passed = Passed { day: rival.day, junior: rival.standing.subject, happens_today }
+    if not happens_today { return passed }
+    if first is none { first = passed }
+  }
 
-  all = @by_pay.get(stretch.standing.pay()) else return []
-  first = all.partition_point(rival => rival.day < stretch.period.first)
-  all[first..all.partition_point(rival => rival.day <= stretch.period.last)]
+  first
 }
 
 // Each day in the grade on which something happens to them, and the quiet days that follow it.
-fn stretches(deal: Bargain, index: Size, subject: Subject) -> List<Stretch> {
-  (history, in_grade) = (subject.outlook.offer, subject.time_in_grade(deal))
+fn stretches(deal: Bargain, index: Size, subject: Subject, history: Career) -> List<Stretch> {
+  in_grade = subject.time_in_grade(deal)
   var all = List<Stretch>(), day = in_grade.first
   while day <= in_grade.last {
     eventful = standing(deal, index, subject.outlook.worker, history, day)

@@ -40,13 +40,16 @@ pub fn Subject.time_since_arrival(self, deal: Bargain) -> Period {
   Period { first: @arrival().day, last: deal.period().last }
 }
 
+// Those that most promotions lead to come first, so that no core is left with a long one at the
+// end.
 pub fn cohorts(deal: Bargain) -> List<Cohort> {
   var all = List<Cohort>()
   for grade in 0..deal.offer.rules.grades.size {
     for hours in deal.offer.rules.hours.value { all.push(Cohort { grade, hours }) }
   }
 
-  all
+  promotions = deal.offer.rules.promotions
+  all.sorted_by(cohort => -promotions.count(rule => rule.value.new_grade == cohort.grade))
 }
 
 // Hours that have the same `steps` lines get the same rates, so only the highest of them need to be
