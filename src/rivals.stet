@@ -52,15 +52,15 @@ pub fn Search.each_overtaken(self, deal: Bargain, visit: fn(take List<Finding>))
 fn Search.rivals(self, deal: Bargain) -> Rivals {
   var rivals = Rivals {}
   for (day, standings) in @standings_by_day() {
-    for threat in seniority.threats(standings) {
-      for junior in threat.juniors {
+    for pay, juniors in seniority.threats(standings) {
+      for junior in juniors {
         subject = rivals.subjects.get_or_insert_by(junior.subject, () => Subject {
           outlook: @workers[junior.subject].outlook(deal),
         })
 
         rival = Rival { day, standing: junior, today: standing_today(deal, subject, day) }
-        edit by_root = rivals.by_pay.get_or_insert(threat.pay, Map())
-        by_root.get_or_insert(root_clause(deal, junior, threat.pay), []).push(rival)
+        edit by_root = rivals.by_pay.get_or_insert(pay, Map())
+        by_root.get_or_insert(root_clause(deal, junior, pay), []).push(rival)
       }
     }
   }
@@ -112,6 +112,14 @@ fn Rivals.overtakings(self, deal: Bargain, index: Size, senior: Subject) -> List
 
 // The same choice, within one stretch. `today` has the worker's stretches under the current terms.
 fn first_to_pass(rivals: [Rival], stretch: Stretch, today: [Stretch]) -> Passed? {
+  // Whoever is named is really there, and overtakes them.
+  claim if result is some(passed) {
+    any rival in rivals {
+      (rival.day, rival.standing.subject) == (passed.day, passed.junior)
+        and seniority.overtakes(rival.standing, stretch.standing)
+    }
+  }
+
   var first: Passed? = none, at = 0
   for rival in rivals[rivals.partition_point(rival => rival.day < stretch.period.first)..] {
     if rival.day > stretch.period.last { break }

@@ -109,36 +109,65 @@ pub fn Standing.pay(self) -> Pay {
   Pay { rate: @rate, rate_before: @rate_before, placed_by: @placed_by }
 }
 
-// The newer hires who could overtake a worker with this pay.
-pub data Threat { pay: Pay, juniors: List<Standing> }
-
 // Comparing every pair would be too slow. Workers whose day was the same differ only in service, so
-// only the newest of them are tried as the junior.
-pub fn threats(standings: [Standing]) -> List<Threat> {
+// only the newest of them are tried as the junior. Returns those who could pass each pay.
+pub fn threats(standings: [Standing]) -> Map<Pay, List<Standing>> {
   // Nobody is named who isn't really there.
-  claim every threat in result {
-    every junior in threat.juniors { standings.has(junior) }
+  claim every _, juniors in result {
+    every junior in juniors { standings.has(junior) }
   }
 
   // Nobody who is overtaken is missed, even if the standings only have a newer hire on their pay.
   claim every senior: Standing {
-    if standings.any(alike => alike.pay() == senior.pay())
-        and standings.any(junior => overtakes(junior, senior)) {
-      any threat in result {
-        threat.pay == senior.pay() and threat.juniors.any(junior => overtakes(junior, senior))
-      }
+    if standings.any(alike => alike.pay() == senior.pay()) and is_passed(senior, standings) {
+      result.get(senior.pay()) is some(juniors) and is_passed(senior, juniors)
     }
   }
 
-  var newest = List<Standing>()
-  for standing in standings { keep_if_newest(edit newest, standing) }
-  Set.of(newest.map(standing => standing.pay()))
-    .map(pay => Threat { pay, juniors: newest.filter(junior => could_pass(junior, pay)) })
+  newest = newest_of_each_kind(standings)
+  prove every senior: Standing {
+    if is_passed(senior, standings) { is_passed(senior, newest) }
+  }
+
+  var found = Map<Pay, List<Standing>>()
+  for standing in newest {
+    invariant every senior: Standing {
+      if found.get(senior.pay()) is some(juniors) and is_passed(senior, newest) {
+        is_passed(senior, juniors)
+      }
+    }
+
+    found[standing.pay()] = rivals_for(standing.pay(), newest)
+  }
+
+  found
 }
 
-// Whether the rates allow it, whoever has served longer.
-fn could_pass(junior: Standing, senior: Pay) -> Bool {
-  junior.rate > senior.rate and (junior.rate_before else 0) <= (senior.rate_before else 0)
+spec fn is_passed(senior: Standing, juniors: [Standing]) -> Bool {
+  any junior in juniors { overtakes(junior, senior) }
+}
+
+// Those whose rates let them pass, whoever has served longer.
+fn rivals_for(pay: Pay, juniors: [Standing]) -> List<Standing> {
+  claim every senior: Standing {
+    if senior.pay() == pay and is_passed(senior, juniors) { is_passed(senior, result) }
+  }
+
+  juniors.filter(junior => {
+    junior.rate > pay.rate and (junior.rate_before else 0) <= (pay.rate_before else 0)
+  })
+}
+
+fn newest_of_each_kind(standings: [Standing]) -> List<Standing> {
+  claim every standing in standings {
+    any kept in result { stands_for(kept, standing) }
+  }
+
+  claim every kept in result { standings.has(kept) }
+
+  var newest = List<Standing>()
+  for standing in standings { keep_if_newest(edit newest, standing) }
+  newest
 }
 
 // Adds the standing unless another stands for it, and drops those that it stands for.

@@ -12,12 +12,10 @@ const senior = Standing {
 const junior = Standing { ..senior, subject: 1, hired: 11, rate: 2101 }
 
 fn passings(standings: [Standing]) -> List<Passing> {
-  threats(standings).flat_map(threat => {
-    standings.filter(one => one.pay() == threat.pay).flat_map(low => {
-      threat.juniors
-        .filter(high => overtakes(high, low))
-        .map(high => Passing { junior: high, senior: low })
-    })
+  standings.flat_map(low => {
+    threats(standings)[low.pay()]
+      .filter(high => overtakes(high, low))
+      .map(high => Passing { junior: high, senior: low })
   })
 }
 
