@@ -1,4 +1,5 @@
 // What goes wrong for sample workers. Many meet the same trap, so findings are grouped by cause.
+import ./calendar { Day }
 import ./clauses { ClauseId }
 import ./money { Rate }
 import ./spells { Spell }
@@ -27,7 +28,8 @@ pub data TrapId {
 pub data Finding {
   trap: TrapId,
   worker: Worker,
-  junior: Worker? = none,  // who overtakes them
+  junior: Worker? = none,     // who overtakes them
+  passed_since: Day? = none,  // in the sample, when this trap first lets anyone do so
   spell: Spell,
   paid: Rate,
   due: Int,
@@ -85,10 +87,9 @@ pub fn Tally.merge(edit self, take trap: Trap) {
 }
 
 // The best example is one that the offer itself brings about, and then the one that costs most.
-// Of two overtakings that cost the same, it's the earlier.
+// Of two overtakings that cost the same, it's that of the worker who was passed first.
 fn Finding.severity(self) -> (Bool, i128, Int) {
-  earliness = if @trap.kind is :overtaking { -@spell.period.first } else { 0 }
-  (not @happens_today, @spell.shortfall * @worker.hours, earliness)
+  (not @happens_today, @spell.shortfall * @worker.hours, -(@passed_since else 0))
 }
 
 pub fn Tally.sorted(self) -> List<Trap> {

@@ -31,6 +31,7 @@ test "the search finds each clause that lets anyone overtake, as trying every pa
   for found in findings {
     times = passed[(found.worker, found.trap.root)]
     expect times.has((found.spell.period.first, try found.junior))
+    expect found.passed_since == times[0].0
     expect not found.happens_today or found.spell.period.first == times[0].0
   }
 }

@@ -26,7 +26,8 @@ data Rivals {
   subjects: Map<Size, Subject> = Map(),
 }
 
-data Passed { day: Day, junior: Size, happens_today: Bool }
+// `since` is earlier than `day` if they were first passed in a way that happens today too.
+data Passed { day: Day, since: Day, junior: Size, happens_today: Bool }
 
 pub fn Search.new() -> Search { Search {} }
 
@@ -99,7 +100,9 @@ fn Rivals.overtakings(self, deal: Bargain, index: Size, senior: Subject) -> List
       passed = first_to_pass(rivals, stretch, today) else continue
       match known {
         none => found.push((root, passed))
-        some(at) => if not passed.happens_today { found[at].1 = passed }
+        some(at) => if not passed.happens_today {
+          found[at].1 = Passed { ..passed, since: found[at].1.since }
+        }
       }
     }
   }
@@ -107,6 +110,7 @@ fn Rivals.overtakings(self, deal: Bargain, index: Size, senior: Subject) -> List
   found.map(((root, passed)) => Finding {
     ..describe(deal, senior, @subjects[passed.junior], passed.day, root),
     happens_today: passed.happens_today,
+    passed_since: passed.since,
   })
 }
 
@@ -127,7 +131,8 @@ fn first_to_pass(rivals: [Rival], stretch: Stretch, today: [Stretch]) -> Passed?
     while at < today.size and today[at].period.last < rival.day { at += 1 }
     passing = Passing { junior: rival.standing, senior: stretch.standing }
     happens_today = overtakes_today(passing, rival.today, today.get(at)?.standing)
-    passed = Passed { day: rival.day, junior: rival.standing.subject, happens_today }
+    since = first?.day else rival.day
+    passed = Passed { day: rival.day, since, junior: rival.standing.subject, happens_today }
     if not happens_today { return passed }
     if first is none { first = passed }
   }
