@@ -2,7 +2,7 @@
 import parallel
 import ./bargain { Bargain }
 import ./calendar { Day, Period }
-import ./career { Career }
+import ./career { Career, Entry }
 import ./clauses { ClauseId }
 import ./findings { Finding, is_matched_today }
 import ./losses
@@ -81,9 +81,7 @@ pub fn standing(
   day: Day,
 ) -> Standing {
   position = history.position_on(day)
-  placing = history.entries.last_where(
-    entry => entry.day == day and entry.cause is not :raised | :held_back
-  )
+  happened: [Entry] = if position.day == day { history.entries_on(day) } else { [] }
   Standing {
     subject,
     grade: position.grade,
@@ -92,7 +90,7 @@ pub fn standing(
     joined_grade: worker.joined_grade_by(deal, day),
     rate: position.rate,
     rate_before: history.rate_on(day - 1),
-    placed_by: placing?.clause,
+    placed_by: happened.last_where(entry => entry.cause is not :raised | :held_back)?.clause,
   }
 }
 
