@@ -1,10 +1,7 @@
 # Notes
 
 ## Open questions about the spec
-- **Can a member on 25 hours be overtaken by one on 20, or on 22.5, under `hours 40, 20`?** Taken as: no.
-  Someone whose hours aren't listed is "treated as one of that group", which suggests yes. But SPEC.md and
-  rule 4 allow overtaking only with the same hours, and the change didn't name them, so they stand. The
-  cost is that a member whose hours nobody else in their grade shares is never reported as overtaken.
+None.
 
 ## Rules that must always hold
 1. My pay is worked out in whole cents, rounded the way the agreement says.
@@ -71,6 +68,8 @@
   of decades can give an example who was hired a lifetime ago.
 - Findings with the same kind, grade and leading clause are one trap. Its example is the costliest
   that was examined, preferring one that the current terms wouldn't also give.
+- Listed hours that have the same `steps` lines get the same rates, so `check` follows the highest of them,
+  and counts those careers for each.
 - A raise is cited if it sets the worker's scale below the one that they're compared with, even before
   they reach the grade. Rounding is cited if the gap is at most one unit for each raise. What only tips
   a placement onto another step is left to the move or the promotion.

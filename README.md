@@ -39,9 +39,35 @@ job, add `--offered` to follow someone who's hired into the new one. `--hours` t
 [their real hours](#part-timers-real-hours), if they aren't full time.
 
 The exit code is 0 if no trap was found, 1 if any was, 2 for a mistake in the input, and 3 if the
-output was lost. A five-year offer with 15 grades of 10 steps takes about 3 seconds. Time and memory
-grow steeply with the term: over 20 years, which is the limit, it takes over a minute and 800 MB. Give
-an open-ended offer the end date that you want to look as far as.
+output was lost.
+
+## How long `check` takes
+
+These were measured on 4 cores, for 15 grades of 10 steps and two sets of hours. Times vary by a third from
+run to run, and on one core they're about four times as long. `test/speed.sh` has most of the five-year offers.
+
+| Term | Raises | Promotions | Careers | Time | Memory |
+|-|-|-|-:|-:|-:|
+| 5 years | Each October 1 | To the next grade | 0.5 million | 0.6 s | 65 MB |
+| 5 years | Each October 1 | To any higher grade | 3.7 million | 4 s | 145 MB |
+| 5 years | Yearly, on pay-period dates | To the next grade | 0.8 million | 0.8 s | 80 MB |
+| 5 years | Twice a year, on pay-period dates | To the next grade | 1.4 million | 2 s | 90 MB |
+| 5 years | Yearly, on pay-period dates | To any higher grade | 5.9 million | 7 s | 190 MB |
+| 5 years, with two common step dates and four waits | Each October 1 | To the next grade | 2.6 million | 3 s | 55 MB |
+| 5 years, with four common step dates and four waits | Each October 1 | To the next grade | 13 million | 15 s | 185 MB |
+| 10 years | Five, on pay-period dates | To any higher grade | 11 million | 19 s | 360 MB |
+| 20 years, which is the limit | Each October 1 | To the next grade | 2.9 million | 8 s | 270 MB |
+
+The time goes with the number of careers, which is the `promote` lines, times the workers in a grade, times
+the days on which they're promoted. These make it grow:
+- **Promotions,** in proportion. Fifteen grades have 14 lines to the next grade, and 105 to any higher one.
+- **Dates,** by about their square, since each adds both workers and days of promotion. That's any new date of a
+  raise, a freeze, a hiring rule or a common step, and a wait before or after a common step.
+- **The term,** which adds days and makes each career longer. Give an open-ended offer the end date that you
+  want to look as far as.
+- **Hours with a `steps` line of their own,** which are followed apart from the rest.
+- **Traps that most careers meet.** The 7 s becomes 10 s if the offer also moves every grade and changes the
+  order, and 12 s if it keeps today's promotions, so that every overtaking is compared with today's.
 
 ## "Also under current terms"
 
@@ -195,9 +221,10 @@ Reading the files, handing each calculation the right worker and clauses, and pr
   choosing what to compare, and making findings of those days are only tested.
 - **Overtaking.** One worker is only said to overtake another if they were hired later, are paid more,
   weren't already paid more, and have the same grade and hours. Passing from behind always counts, and so
-  does passing from equal pay, unless the newer hire was in the grade first. On a day that's searched,
-  nobody who is overtaken is missed. Choosing the days, and working out each worker's pay and who was in the
-  grade first, are only tested.
+  does passing from equal pay, unless the newer hire was in the grade first. Among those who are
+  compared on one day, a newer hire is found for everyone who is overtaken. Choosing the days, cutting the sample
+  down to those who are compared, matching each career with them, and working out each worker's pay and who was
+  in the grade first, are only tested.
 - **Promises.** A promised increase calls for the exact rate, less any fraction of a cent. A promotion
   that gains less than that is found to break `promotion gains`, both for the grade that it leaves and for
   the one that it leads to. That nothing else breaks it, and what breaks the other guarantees, are only tested.
@@ -216,9 +243,9 @@ Reading the files, handing each calculation the right worker and clauses, and pr
 event once.
 
 **Only tested,** besides those: the 20-year limit, step dates, that every grade and step is
-sampled, the verdicts, the choice of clauses, that each trap is printed with its clauses and
-months, and that `follow` can show every sample worker. The main tests use generated agreements:
-- A separate day-by-day model gives the same daily rates, kinds of trap and monthly base pay, for sample
+sampled, the verdicts, the choice of clauses, "also under current terms", that each trap is printed with its
+clauses and months, and that `follow` can show every sample worker. The main tests use generated agreements:
+- A separate day-by-day model gives the same daily rates, kinds of trap, marks and monthly base pay, for sample
   workers and for others. It draws every kind of step rule, rounding, raise, placement and guarantee of
   an amount, with moves, waits, freezes and salaries. Its offers have two grades and last 15 months.
   It also gives the base pay and bonuses that `follow` prints, for listed hours and for any others.
@@ -232,6 +259,8 @@ months, and that `follow` can show every sample worker. The main tests use gener
   what only tips a placement onto another step.
 - If the offer's `order` line or one of its `move` lines is undone, and the worker is then out of the trap on
   its first day, that line is cited, whichever worker it acts on. Lines are undone one at a time.
+- `check`'s search finds the overtakings that trying every pair on every day does. A trap's count, clauses and
+  example are those of all its findings, with every set of hours followed apart.
 - Both workers in an overtaking that `check` reports are on the steps that today's terms would have given them.
 - A guarantee about promotions is broken just when a sample promotion into or out of its grades breaks it.
 - Every day on which a worker's rate changes has a line in their table, and so does each raise or new
