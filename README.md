@@ -66,8 +66,8 @@ the days on which they're promoted. These make it grow:
 - **The term,** which adds days and makes each career longer. Give an open-ended offer the end date that you
   want to look as far as.
 - **Hours with a `steps` line of their own,** which are followed apart from the rest.
-- **Traps that most careers meet.** The 7 s becomes 10 s if the offer also moves every grade and changes the
-  order, and 12 s if it keeps today's promotions, so that every overtaking is compared with today's.
+- **Traps that most careers meet,** since each is looked into. The 7 s becomes 10 s with a new `order` and a
+  `move` for every grade to undo, and 12 s with today's promotions, whose overtakings all happen today too.
 
 ## "Also under current terms"
 
