@@ -1479,3 +1479,320 @@ test "a new hire's move is only cited if their old grade would escape the trap" 
     expect responsible_for("Less than guaranteed (Clerk)", printed).has(page_move) == is_cited
   })
 }
+
+const example_current: [u8] = embed "../examples/current.txt"
+const example_offer: [u8] = embed "../examples/offer.txt"
+const example_guarantees: [u8] = embed "../examples/guarantees.txt"
+
+test "the example files have nine traps, and break three guarantees" with scenarios {
+  files = [("now", example_current), ("offer", example_offer), ("promises", example_guarantees)]
+  scenarios.run(main, autostart: false, files: files, () => {
+    result = run_command("check now offer promises --summary")
+    expect result == CommandResult {
+      exit_code: 1,
+      stdout: """
+        Followed 22,576 sample careers from 2027-07-01 to 2030-06-30.
+        Nobody in the sample is promoted twice, or before the offer starts.
+
+        Found 9 traps:
+              Trap                        Grade       Clause    Careers
+          1.  Pay cut                     Assistant   [App. B]       72
+          2.  Promotion loses money       Technician  [15.2]      1,558
+          3.  Newer hire overtakes        Clerk       [14.1]      7,014
+          4.  Newer hire overtakes        Technician  [14.1]      6,226
+          5.  Newer hire overtakes        Technician  [14.2]     12,764
+          6.  Less than current terms     Assistant   [App. B]       82
+          7.  Less than current terms     Technician  [15.2]      6,832
+          8.  Less than guaranteed        Assistant   [App. B]       72
+          9.  Promotion gains too little  Technician  [15.2]      7,534
+
+        Guarantees, in the sample careers:
+          BROKEN  [Letter 1] no pay cuts                         see trap 1
+          BROKEN  [Letter 2] raise of at least 3% by 2027-10-01  see trap 8
+          kept    [Letter 3] minimum rate 18.00 from 2028-01-01
+          BROKEN  [May 12] promotion gains at least 4%           see trap 9
+
+        """,
+    }
+  })
+}
+
+test "a trap lists the clauses of its other careers apart from its example's" with scenarios {
+  current = today_with("""
+    grade Clerk: 20.00 21.00
+    grade Lead: 25.00
+    steps on July 1
+    hire Clerk at step 2 from 2027-01-01
+    promote Clerk to Lead: step 1
+    """)
+  offer = offer_until(
+    "2027-09-30",
+    """
+      grade Clerk: 20.00 21.00
+      grade Lead: 25.00
+      steps on July 1
+      hire Clerk at step 2
+      raise -2% on 2027-09-01 for Lead
+      """,
+  )
+  with_roster(current, offer, "", () => {
+    result = run_command("check now offer")
+    expect result == CommandResult {
+      exit_code: 1,
+      stdout: """
+        Followed 218 sample careers from 2027-07-01 to 2027-09-30.
+        Not followed, since the offer has no such promotion:
+          current [line 10] promote Clerk to Lead: step 1
+
+        Found 2 traps:
+              Trap                     Grade  Clause     Careers
+          1.  Pay cut                  Lead   [line 10]       84
+          2.  Less than current terms  Lead   [line 7]        90
+
+        Trap 1: Pay cut (Lead)
+          Worker: Lead step 1, hired 2027-01-01, 40 hours a week
+          On 2027-09-01 they get 24.50 an hour, down from 25.00 the day before.
+          They stay behind through the end of the offer.
+
+          Clauses responsible:
+            offer [line 7] grade Lead: 25.00
+            offer [line 10] raise -2% on 2027-09-01 for Lead
+
+                                    Offer  Current      Offer    Current
+          Month                      rate     rate   base pay   base pay  Difference  What happened
+          2027-07 to 2027-08, each  25.00    25.00   4,333.33   4,333.33        0.00
+          2027-09                   24.50    25.00   4,246.67   4,333.33      -86.66  2027-09-01 Offer: raise [line 10]
+          Total base pay                            12,913.33  12,999.99      -86.66
+
+        Trap 2: Less than current terms (Lead)
+          Worker: Lead step 1, hired 2027-01-01, 40 hours a week
+          On 2027-09-01 they get 24.50 an hour, but would get 25.00 under the current terms.
+          They stay behind through the end of the offer.
+
+          Clauses responsible:
+            offer [line 7] grade Lead: 25.00
+            offer [line 10] raise -2% on 2027-09-01 for Lead
+          In other careers, also:
+            current [line 7] grade Lead: 25.00
+
+                                    Offer  Current      Offer    Current
+          Month                      rate     rate   base pay   base pay  Difference  What happened
+          2027-07 to 2027-08, each  25.00    25.00   4,333.33   4,333.33        0.00
+          2027-09                   24.50    25.00   4,246.67   4,333.33      -86.66  2027-09-01 Offer: raise [line 10]
+          Total base pay                            12,913.33  12,999.99      -86.66
+
+        """,
+    }
+  })
+}
+
+test "a raise is listed even while protected pay hides it" with scenarios {
+  current =
+    today_with("grade Page: 20.00 21.00\nsteps on anniversary").replace("half up", "half even")
+  offer = offer_until(
+    "2027-10-31",
+    """
+      grade Aide: 19.00 20.50
+      steps on anniversary
+      move Page to Aide: steps 1 2, protect pay
+      raise 1% on 2027-08-01
+      raise 2% on 2027-10-01
+      """,
+  ).replace("half up", "half even")
+  with_roster(current, offer, "", () => {
+    result = run_command("follow now offer --grade Page --step 2 --hired 2020-03-01")
+    expect result == CommandResult {
+      stdout: """
+        Page step 2, hired 2020-03-01, 40 hours a week
+
+                        Offer  Current      Offer    Current
+        Month            rate     rate   base pay   base pay  Difference  What happened
+        2027-07         21.00    21.00   3,640.00   3,640.00        0.00  2027-07-01 Offer: moved to Aide step 2 [line 8]
+        2027-08         21.00    21.00   3,640.00   3,640.00        0.00  2027-08-01 Offer: raise [line 9]
+        2027-09         21.00    21.00   3,640.00   3,640.00        0.00
+        2027-10         21.11    21.00   3,659.07   3,640.00      +19.07  2027-10-01 Offer: raise [line 10]
+        Total base pay                  14,579.07  14,560.00      +19.07
+
+        """,
+    }
+  })
+}
+
+test "a salary is rounded up to its unit, and a frozen step is listed" with scenarios {
+  lines = "grade Clerk: 3000 3150\nsteps on first of month"
+  changes = "freeze steps 2027-09-01 to 2027-09-30\nraise 1.01% on 2027-10-01"
+  [current, offer] = [today_with(lines), offer_until("2027-10-31", "{lines}\n{changes}")].map(
+    text => text.replace("hourly", "monthly").replace("half up to 0.01", "up to 1.00")
+  ) else panic("there are two")
+  with_roster(current, offer, "", () => {
+    result = run_command("follow now offer --grade Clerk --step 1 --hired 2026-08-15")
+    expect result == CommandResult {
+      stdout: """
+        Clerk step 1, hired 2026-08-15, 40 hours a week
+
+                           Offer   Current      Offer    Current
+        Month               rate      rate   base pay   base pay  Difference  What happened
+        2027-07         3,000.00  3,000.00   3,000.00   3,000.00        0.00
+        2027-08         3,000.00  3,000.00   3,000.00   3,000.00        0.00
+        2027-09         3,000.00  3,150.00   3,000.00   3,150.00     -150.00  2027-09-01 Offer: no step [line 8]
+                                                                              2027-09-01 Current: step 2 [line 7]
+        2027-10         3,031.00  3,150.00   3,031.00   3,150.00     -119.00  2027-10-01 Offer: raise [line 9]
+        Total base pay                      12,031.00  12,300.00     -269.00
+
+        """,
+    }
+  })
+}
+
+test "a new job that takes an old one's name has only the offer's columns" with scenarios {
+  current = today_with("grade Clerk: 20.00 21.00\nsteps on anniversary")
+  offer = offer_until(
+    "2027-09-30",
+    """
+      grade Clerk: 18.00 19.00
+      grade Officer: 20.00 21.00
+      steps on anniversary
+      move Clerk to Officer: same step
+      """,
+  )
+  with_roster(current, offer, "", () => {
+    result = run_command("follow now offer --grade Clerk --offered --hired 2027-08-16")
+    expect result == CommandResult {
+      stdout: """
+        New Clerk, hired 2027-08-16, 40 hours a week
+        The current terms have no such career.
+
+                        Offer     Offer
+        Month            rate  base pay  What happened
+        2027-08         18.00  1,610.32  2027-08-16 Offer: hired on Clerk step 1 [line 6]
+        2027-09         18.00  3,120.00
+        Total base pay         4,730.32
+
+        """,
+    }
+  })
+}
+
+test "one of today's workers gets a table for each promotion that's merged" with scenarios {
+  current = today_with("""
+    grade Clerk: 21.00
+    grade Lead: 22.50
+    grade Chief: 24.00
+    steps on anniversary
+    promote Clerk to Lead: step 1
+    promote Clerk to Chief: step 1
+    """)
+  offer = offer_until(
+    "2027-08-31",
+    """
+      grade Clerk: 21.00
+      grade Lead: 22.50 24.00
+      steps on anniversary
+      move Chief to Lead: step 2
+      promote Clerk to Lead: step 1
+      """,
+  )
+  with_roster(current, offer, "", () => {
+    worker = "--grade Clerk --step 1 --hired 2027-03-01 --promoted 2027-08-01 --to Lead"
+    result = run_command("follow now offer {worker}")
+    expect result == CommandResult {
+      stdout: """
+        Clerk step 1, hired 2027-03-01, 40 hours a week, promoted to Lead on 2027-08-01 (to Lead under the current terms)
+
+                        Offer  Current     Offer   Current
+        Month            rate     rate  base pay  base pay  Difference  What happened
+        2027-07         21.00    21.00  3,640.00  3,640.00        0.00
+        2027-08         22.50    22.50  3,900.00  3,900.00        0.00  2027-08-01 Offer: promoted to Lead step 1 [line 10]
+                                                                        2027-08-01 Current: promoted to Lead step 1 [line 10]
+        Total base pay                  7,540.00  7,540.00        0.00
+
+        Clerk step 1, hired 2027-03-01, 40 hours a week, promoted to Lead on 2027-08-01 (to Chief under the current terms)
+
+                        Offer  Current     Offer   Current
+        Month            rate     rate  base pay  base pay  Difference  What happened
+        2027-07         21.00    21.00  3,640.00  3,640.00        0.00
+        2027-08         22.50    24.00  3,900.00  4,160.00     -260.00  2027-08-01 Offer: promoted to Lead step 1 [line 10]
+                                                                        2027-08-01 Current: promoted to Chief step 1 [line 11]
+        Total base pay                  7,540.00  7,800.00     -260.00
+
+        """,
+    }
+  })
+}
+
+test "a grade that's kept by undoing a move only gets the raises that name no grade"
+    with scenarios {
+  current = today_with("""
+    grade Clerk: 21.00 22.50
+    grade Page: 21.00 22.00
+    steps on anniversary
+    """)
+  offer = offer_until(
+    "2027-09-30",
+    """
+      grade Clerk: 20.50 22.50
+      steps on anniversary
+      move Page to Clerk: nearest rate
+      raise 0.50 on 2027-07-01
+      """,
+  )
+  with_roster(current, offer, "name,grade,step,hired\nCy,Page,,2027-08-01\n", () => {
+    scenarios.write_file("promises", "minimum rate 21.50\nminimum rate 24.00 from 2027-09-01\n")
+    command = "roster now offer roster.csv promises --member Cy"
+    stdout = """
+      Cy
+      New Page, hired 2027-08-01, 40 hours a week
+
+                      Offer  Current     Offer   Current
+      Month            rate     rate  base pay  base pay  Difference  What happened
+      2027-08         21.00    21.00  3,640.00  3,640.00        0.00  2027-08-01 Offer: hired on Clerk step 1 [line 6]
+                                                                      2027-08-01 Current: hired on Page step 1 [line 7]
+      2027-09         21.00    21.00  3,640.00  3,640.00        0.00
+      Total base pay                  7,280.00  7,280.00        0.00
+
+      Trap 1: Less than guaranteed (Clerk)
+        Breaks guarantee [line 1] minimum rate 21.50
+        Worker: New Page, hired 2027-08-01, 40 hours a week
+        On 2027-08-01 they get 21.00 an hour, but were guaranteed a base rate of 21.50.
+        They stay behind through the end of the offer.
+
+        Clauses responsible:
+          offer [line 4] round half up to 0.01
+          offer [line 6] grade Clerk: 20.50 22.50
+          offer [line 8] move Page to Clerk: nearest rate
+          offer [line 9] raise 0.50 on 2027-07-01
+
+                                  Offer  Current     Offer   Current
+        Month                      rate     rate  base pay  base pay  Difference  What happened
+        2027-08 to 2027-09, each  21.00    21.00  3,640.00  3,640.00        0.00  2027-08-01 Offer: hired on Clerk step 1 [line 6]
+                                                                                  2027-08-01 Current: hired on Page step 1 [line 7]
+        Total base pay                            7,280.00  7,280.00        0.00
+
+      Another like trap 1: Less than guaranteed (Clerk)
+        Breaks guarantee [line 2] minimum rate 24.00 from 2027-09-01
+        Worker: New Page, hired 2027-08-01, 40 hours a week
+        On 2027-09-01 they get 21.00 an hour, but were guaranteed a base rate of 24.00.
+        They stay behind through the end of the offer.
+
+        Clauses responsible:
+          offer [line 4] round half up to 0.01
+          offer [line 6] grade Clerk: 20.50 22.50
+          offer [line 9] raise 0.50 on 2027-07-01
+
+                                  Offer  Current     Offer   Current
+        Month                      rate     rate  base pay  base pay  Difference  What happened
+        2027-08 to 2027-09, each  21.00    21.00  3,640.00  3,640.00        0.00  2027-08-01 Offer: hired on Clerk step 1 [line 6]
+                                                                                  2027-08-01 Current: hired on Page step 1 [line 7]
+        Total base pay                            7,280.00  7,280.00        0.00
+
+      """
+    expect run_command(command) == CommandResult { exit_code: 1, stdout }
+
+    raise = "raise 0.50 on 2027-07-01"
+    scenarios.write_file("offer", "{offer} for Clerk")
+    expect run_command(command) == CommandResult {
+      exit_code: 1,
+      stdout: stdout.replace("    {page_move}\n", "").replace(raise, "{raise} for Clerk"),
+    }
+  })
+}
