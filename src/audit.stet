@@ -4,8 +4,8 @@ import ./bargain { Bargain, differ_only_in_bonuses }
 import ./findings { Tally, Trap, TrapId, lists }
 import ./guarantees { Guarantee }
 import ./losses { find_losses }
-import ./rivals { Search }
 import ./sample { Cohort }
+import ./sample_search { Search }
 import ./shortfalls { find_shortfalls }
 import ./undoing { Change, changes_in, with_causes }
 

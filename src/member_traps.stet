@@ -4,8 +4,8 @@ import ./bargain { Bargain }
 import ./findings { Finding, Kind }
 import ./guarantees { Guarantee }
 import ./losses { find_losses }
-import ./overtaking { first_overtakings }
 import ./roster { Person }
+import ./roster_search { first_overtakings }
 import ./sample { Cohort, Subject }
 import ./shortfalls { find_shortfalls }
 import ./workers { Outlook, Worker }

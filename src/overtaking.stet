@@ -1,5 +1,5 @@
-// Follows workers who are overtaken by newer hires. rivals.stet has the search for the sample.
-import parallel
+// What the two searches for overtaking share: where a worker stands on a day, and the finding for
+// someone who's overtaken.
 import ./bargain { Bargain }
 import ./calendar { Day, Period }
 import ./career { Career, Entry }
@@ -7,71 +7,9 @@ import ./clauses { ClauseId }
 import ./findings { Finding, is_matched_today }
 import ./losses
 import ./sample { Subject }
-import ./seniority { Field, Passing, Pay, Standing }
+import ./seniority { Passing, Standing }
 import ./spells { spells_below }
 import ./workers { Worker }
-
-// `junior` is a position in the caller's list.
-pub data Overtaken { junior: Size, finding: Finding }
-
-// The first time that each subject is overtaken, if ever, and by the best-paid newer hire that day.
-pub fn first_overtakings(deal: Bargain, subjects: [Subject]) -> List<Overtaken?> {
-  var first: List<Overtaken?> = subjects.map(_ => none)
-  for day in eventful_days(subjects) {
-    field = Field(standings_on(deal, day, subjects))
-    seniors = field.everyone.filter(senior => first[senior.subject] is none)
-    juniors = parallel.map(seniors, senior => field.best_overtaker(senior))
-    for at, senior in seniors {
-      junior = juniors[at] else continue
-      first[senior.subject] = overtaken(deal, subjects, Passing { junior, senior }, day)
-    }
-  }
-
-  first
-}
-
-fn overtaken(deal: Bargain, subjects: [Subject], passing: Passing, day: Day) -> Overtaken {
-  senior = subjects[passing.senior.subject]
-  junior = subjects[passing.junior.subject]
-  root = root_clause(deal, passing.junior, passing.senior.pay())
-  var finding = describe(deal, senior, junior, day, root)
-  finding.happens_today =
-    overtakes_today(passing, standing_today(deal, junior, day), standing_today(deal, senior, day))
-  Overtaken { junior: passing.junior.subject, finding }
-}
-
-// Whether the junior has overtaken the senior by this day, and is still ahead in the same grade.
-pub fn has_overtaken(deal: Bargain, junior: Worker, senior: Worker, day: Day) -> Bool {
-  (ahead, behind) = (junior.under_offer(deal), senior.under_offer(deal))
-  so_far = spells_below(behind, :career(ahead), Period { first: deal.period().first, last: day })
-  spell = (so_far.last() else return false).period
-  spell.last == day
-    and ahead.position_on(day).grade == behind.position_on(day).grade
-    and seniority.overtakes(
-      standing(deal, 0, junior, ahead, spell.first),
-      standing(deal, 1, senior, behind, spell.first),
-    )
-}
-
-fn eventful_days(subjects: [Subject]) -> List<Day> {
-  var days = Set<Day>()
-  for subject in subjects {
-    for entry in subject.outlook.offer.entries { days.add(entry.day) }
-  }
-
-  days.keys().sorted()
-}
-
-fn standings_on(deal: Bargain, day: Day, subjects: [Subject]) -> List<Standing> {
-  var all = List<Standing>()
-  for index, subject in subjects {
-    if subject.arrival().day > day { continue }
-    if subject.leaves_on is some(left) and left <= day { continue }
-    all.push(standing(deal, index, subject.outlook.worker, subject.outlook.offer, day))
-  }
-
-  all
-}
 
 pub fn standing(
   deal: Bargain,
@@ -95,8 +33,8 @@ pub fn standing(
 }
 
 // If neither changed step, then a raise took the scale past someone's protected pay.
-pub fn root_clause(deal: Bargain, junior: Standing, senior: Pay) -> ClauseId {
-  junior.placed_by else senior.placed_by else deal.offer.rules.grades[junior.grade].clause
+pub fn root_clause(deal: Bargain, junior: Standing, senior_placed_by: ClauseId?) -> ClauseId {
+  junior.placed_by else senior_placed_by else deal.offer.rules.grades[junior.grade].clause
 }
 
 // Where they'd stand under the current terms, if those have their career.

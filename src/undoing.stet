@@ -2,17 +2,18 @@
 // They act from afar: on the newer hire, on a job that someone is hired into, or by what they
 // prevent. So a career's entries can't tell, and the workers are followed again.
 import ./bargain { Bargain }
-import ./calendar { Day }
+import ./calendar { Day, Period }
 import ./career { Career }
 import ./clauses { ClauseId }
 import ./findings { Finding }
 import ./guarantees { Guarantee }
-import ./overtaking { has_overtaken }
+import ./overtaking { standing }
 import ./sample { Subject }
 import ./shortfalls { find_shortfalls }
-import ./spells { gap_on }
+import ./spells { gap_on, spells_below }
 import ./terms { GradeId }
 import ./workers { Worker }
+import ./seniority
 
 // One line of the offer, and the bargain as it would be without it.
 pub type Change {
@@ -102,4 +103,17 @@ fn so_far(deal: Bargain, worker: Worker, day: Day) -> Worker? {
 
 fn is_behind(history: Career, other: Career, day: Day) -> Bool {
   gap_on(history, :career(other), day) is some(gap) and gap > 0
+}
+
+// Whether the junior has overtaken the senior by this day, and is still ahead in the same grade.
+fn has_overtaken(deal: Bargain, junior: Worker, senior: Worker, day: Day) -> Bool {
+  (ahead, behind) = (junior.under_offer(deal), senior.under_offer(deal))
+  so_far = spells_below(behind, :career(ahead), Period { first: deal.period().first, last: day })
+  spell = (so_far.last() else return false).period
+  spell.last == day
+    and ahead.position_on(day).grade == behind.position_on(day).grade
+    and seniority.overtakes(
+      standing(deal, 0, junior, ahead, spell.first),
+      standing(deal, 1, senior, behind, spell.first),
+    )
 }

@@ -1,8 +1,8 @@
 // The program takes a cohort one career at a time. Tests find it easier to have them all in a list.
 import ./bargain { Bargain }
 import ./findings { Finding }
-import ./rivals { Search }
 import ./sample { Cohort, Subject }
+import ./sample_search { Search }
 
 pub fn subjects_of(cohort: Cohort, deal: Bargain) -> List<Subject> {
   var all = List<Subject>()

@@ -1,7 +1,22 @@
 import random
 import ./invented { Case, invent_renewal, pick }
 import ./sample { Cohort }
+import ./standings
 import ./whole_cohort { find_overtaking, subjects_of }
+
+fn passings(all: [Standing]) -> List<Passing> {
+  all.flat_map(low => {
+    threats(all)[pay_of(low)]
+      .filter(high => overtakes(high, low))
+      .map(high => Passing { junior: high, senior: low })
+  })
+}
+
+test "the threats to a pay include whoever overtakes it" {
+  (senior, junior) = (standings.senior, standings.junior)
+  expect passings([senior, junior]) == [Passing { junior, senior }]
+  expect passings([senior, each(standings.near_misses)]).is_empty()
+}
 
 test "the search finds each clause that lets anyone overtake, as trying every pair and day does" {
   set_time_limit(120s)
@@ -13,14 +28,18 @@ test "the search finds each clause that lets anyone overtake, as trying every pa
   subjects = rng.sample(subjects_of(cohort, deal), 50)
   var passed = Map<(Worker, ClauseId), List<(Day, Worker)>>()
   for day in case.offer.first..=case.offer.last {
-    standings =
-      standings_on(deal, day, subjects).filter(one => not subjects[one.subject].is_stand_in)
-    for senior in standings {
-      for junior in standings {
-        if not seniority.overtakes(junior, senior) { continue }
-        root = root_clause(deal, junior, senior.pay())
-        passed.get_or_insert((subjects[senior.subject].outlook.worker, root), [])
-          .push((day, subjects[junior.subject].outlook.worker))
+    present = subjects
+      .filter(subject => not subject.is_stand_in and subject.arrival().day <= day)
+      .map(subject => {
+        worker = subject.outlook.worker
+        (worker, standing(deal, 0, worker, subject.outlook.offer, day))
+      })
+
+    for (worker, senior) in present {
+      for (newer_hire, junior) in present {
+        if not overtakes(junior, senior) { continue }
+        root = root_clause(deal, junior, senior.placed_by)
+        passed.get_or_insert((worker, root), []).push((day, newer_hire))
       }
     }
   }

@@ -8,8 +8,9 @@ import ./clauses { ClauseId }
 import ./findings { Finding }
 import ./overtaking { describe, overtakes_today, root_clause, standing, standing_today }
 import ./sample { Subject }
-import ./seniority { Passing, Pay, Standing }
+import ./seniority { Passing, Standing, overtakes }
 import ./workers { Worker }
+import ./money
 
 // A standing's `subject` is a position in `workers`.
 pub type Search { workers: List<Worker> = [], newest: Map<(Period, Pay), List<Standing>> = Map() }
@@ -31,12 +32,12 @@ data Passed { day: Day, since: Day, junior: Size, happens_today: Bool }
 
 pub fn Search.new() -> Search { Search {} }
 
-// A stand-in's step doesn't follow from their service, so they can't be ranked by seniority.
+// A stand-in's step doesn't follow from their service, so they can't be ranked by
 pub fn Search.add(edit self, deal: Bargain, subject: Subject) {
   if subject.is_stand_in { return }
   for stretch in stretches(deal, @workers.size, subject, subject.outlook.offer) {
-    edit alike = @newest.get_or_insert((stretch.period, stretch.standing.pay()), [])
-    seniority.keep_if_newest(edit alike, stretch.standing)
+    edit alike = @newest.get_or_insert((stretch.period, pay_of(stretch.standing)), [])
+    keep_if_newest(edit alike, stretch.standing)
   }
 
   @workers.push(subject.outlook.worker)
@@ -53,7 +54,7 @@ pub fn Search.each_overtaken(self, deal: Bargain, visit: fn(take List<Finding>))
 fn Search.rivals(self, deal: Bargain) -> Rivals {
   var rivals = Rivals {}
   for (day, standings) in @standings_by_day() {
-    for pay, juniors in seniority.threats(standings) {
+    for pay, juniors in threats(standings) {
       for junior in juniors {
         subject = rivals.subjects.get_or_insert_by(junior.subject, () => Subject {
           outlook: @workers[junior.subject].outlook(deal),
@@ -61,7 +62,7 @@ fn Search.rivals(self, deal: Bargain) -> Rivals {
 
         rival = Rival { day, standing: junior, today: standing_today(deal, subject, day) }
         edit by_root = rivals.by_pay.get_or_insert(pay, Map())
-        by_root.get_or_insert(root_clause(deal, junior, pay), []).push(rival)
+        by_root.get_or_insert(root_clause(deal, junior, pay.placed_by), []).push(rival)
       }
     }
   }
@@ -93,7 +94,7 @@ fn Rivals.overtakings(self, deal: Bargain, index: Size, senior: Subject) -> List
   today = senior.outlook.current.map(history => stretches(deal, index, senior, history)) else []
   var found = List<(ClauseId, Passed)>()
   for stretch in stretches(deal, index, senior, senior.outlook.offer) {
-    by_root = @by_pay.get(stretch.standing.pay()) else continue
+    by_root = @by_pay.get(pay_of(stretch.standing)) else continue
     for root, rivals in by_root {
       known = found.find_where(one => one.0 == root)
       if known is some(at) and not found[at].1.happens_today { continue }
@@ -120,14 +121,14 @@ fn first_to_pass(rivals: [Rival], stretch: Stretch, today: [Stretch]) -> Passed?
   claim if result is some(passed) {
     any rival in rivals {
       (rival.day, rival.standing.subject) == (passed.day, passed.junior)
-        and seniority.overtakes(rival.standing, stretch.standing)
+        and overtakes(rival.standing, stretch.standing)
     }
   }
 
   var first: Passed? = none, at = 0
   for rival in rivals[rivals.partition_point(rival => rival.day < stretch.period.first)..] {
     if rival.day > stretch.period.last { break }
-    if not seniority.overtakes(rival.standing, stretch.standing) { continue }
+    if not overtakes(rival.standing, stretch.standing) { continue }
     while at < today.size and today[at].period.last < rival.day { at += 1 }
     passing = Passing { junior: rival.standing, senior: stretch.standing }
     happens_today = overtakes_today(passing, rival.today, today.get(at)?.standing)
@@ -157,4 +158,96 @@ fn stretches(deal: Bargain, index: Size, subject: Subject, history: Career) -> L
   }
 
   all
+}
+
+// All that a day does to a worker's pay.
+data Pay { rate: money.Rate, rate_before: money.Rate?, placed_by: ClauseId? }
+
+fn pay_of(standing: Standing) -> Pay {
+  Pay { rate: standing.rate, rate_before: standing.rate_before, placed_by: standing.placed_by }
+}
+
+// Comparing every pair would be too slow. Workers whose day was the same differ only in service, so
+// only the newest of them are tried as the junior. Returns those who could pass each pay.
+fn threats(standings: [Standing]) -> Map<Pay, List<Standing>> {
+  // Nobody is named who isn't really there.
+  claim every _, juniors in result {
+    every junior in juniors { standings.has(junior) }
+  }
+
+  // Nobody who is overtaken is missed, even if the standings only have a newer hire on their pay.
+  claim every senior: Standing {
+    if standings.any(alike => pay_of(alike) == pay_of(senior)) and is_passed(senior, standings) {
+      result.get(pay_of(senior)) is some(juniors) and is_passed(senior, juniors)
+    }
+  }
+
+  newest = newest_of_each_kind(standings)
+  prove every senior: Standing {
+    if is_passed(senior, standings) { is_passed(senior, newest) }
+  }
+
+  var found = Map<Pay, List<Standing>>()
+  for standing in newest {
+    invariant every senior: Standing {
+      if found.get(pay_of(senior)) is some(juniors) and is_passed(senior, newest) {
+        is_passed(senior, juniors)
+      }
+    }
+
+    found[pay_of(standing)] = rivals_for(pay_of(standing), newest)
+  }
+
+  found
+}
+
+spec fn is_passed(senior: Standing, juniors: [Standing]) -> Bool {
+  any junior in juniors { overtakes(junior, senior) }
+}
+
+// Those whose rates let them pass, whoever has served longer.
+fn rivals_for(pay: Pay, juniors: [Standing]) -> List<Standing> {
+  claim every senior: Standing {
+    if pay_of(senior) == pay and is_passed(senior, juniors) { is_passed(senior, result) }
+  }
+
+  juniors.filter(junior => {
+    junior.rate > pay.rate and (junior.rate_before else 0) <= (pay.rate_before else 0)
+  })
+}
+
+fn newest_of_each_kind(standings: [Standing]) -> List<Standing> {
+  claim every standing in standings {
+    any kept in result { stands_for(kept, standing) }
+  }
+
+  claim every kept in result { standings.has(kept) }
+
+  var newest = List<Standing>()
+  for standing in standings { keep_if_newest(edit newest, standing) }
+  newest
+}
+
+// Adds the standing unless another stands for it, and drops those that it stands for.
+fn keep_if_newest(edit newest: List<Standing>, standing: Standing) {
+  claim every other in old newest + [standing] {
+    any kept in newest { stands_for(kept, other) }
+  }
+
+  claim every kept in newest { kept == standing or (old newest).has(kept) }
+
+  if newest.any(kept => stands_for(kept, standing)) { return }
+  newest.retain(kept => not stands_for(standing, kept))
+  newest.push(standing)
+}
+
+// If so, `newer` overtakes everyone that `other` does.
+fn stands_for(newer: Standing, other: Standing) -> Bool {
+  had_same_day(newer, other)
+    and newer.hired >= other.hired
+    and newer.joined_grade >= other.joined_grade
+}
+
+fn had_same_day(a: Standing, b: Standing) -> Bool {
+  pay_of(a) == pay_of(b) and a.grade == b.grade and a.hours == b.hours
 }

@@ -1,0 +1,93 @@
+// Finds when each of the members who share a grade and hours is first overtaken, and by whom.
+import parallel
+import ./bargain { Bargain }
+import ./calendar { Day }
+import ./findings { Finding }
+import ./overtaking { describe, overtakes_today, root_clause, standing, standing_today }
+import ./sample { Subject }
+import ./seniority { Passing, Standing, is_inversion, overtakes }
+
+// `junior` is a position in the caller's list.
+pub data Overtaken { junior: Size, finding: Finding }
+
+// The first time that each subject is overtaken, if ever, and by the best-paid newer hire that day.
+pub fn first_overtakings(deal: Bargain, subjects: [Subject]) -> List<Overtaken?> {
+  var first: List<Overtaken?> = subjects.map(_ => none)
+  for day in eventful_days(subjects) {
+    field = Field(standings_on(deal, day, subjects))
+    seniors = field.everyone.filter(senior => first[senior.subject] is none)
+    juniors = parallel.map(seniors, senior => field.best_overtaker(senior))
+    for at, senior in seniors {
+      junior = juniors[at] else continue
+      first[senior.subject] = overtaken(deal, subjects, Passing { junior, senior }, day)
+    }
+  }
+
+  first
+}
+
+fn overtaken(deal: Bargain, subjects: [Subject], passing: Passing, day: Day) -> Overtaken {
+  senior = subjects[passing.senior.subject]
+  junior = subjects[passing.junior.subject]
+  root = root_clause(deal, passing.junior, passing.senior.placed_by)
+  var finding = describe(deal, senior, junior, day, root)
+  finding.happens_today =
+    overtakes_today(passing, standing_today(deal, junior, day), standing_today(deal, senior, day))
+  Overtaken { junior: passing.junior.subject, finding }
+}
+
+fn eventful_days(subjects: [Subject]) -> List<Day> {
+  var days = Set<Day>()
+  for subject in subjects {
+    for entry in subject.outlook.offer.entries { days.add(entry.day) }
+  }
+
+  days.keys().sorted()
+}
+
+fn standings_on(deal: Bargain, day: Day, subjects: [Subject]) -> List<Standing> {
+  var all = List<Standing>()
+  for index, subject in subjects {
+    if subject.arrival().day > day { continue }
+    if subject.leaves_on is some(left) and left <= day { continue }
+    all.push(standing(deal, index, subject.outlook.worker, subject.outlook.offer, day))
+  }
+
+  all
+}
+
+// Everyone's standing on one day. Few gain on most days, which keeps a search of them short.
+type Field { everyone: List<Standing>, gainers: List<Standing> }
+  claim @gainers == @everyone.filter(standing => has_gained(standing))
+
+fn Field.new(take everyone: List<Standing>) -> Field {
+  claim result.everyone == old everyone
+
+  Field { gainers: everyone.filter(standing => has_gained(standing)), everyone }
+}
+
+// The best-paid of those who overtake `senior`, and of several, the first in the caller's list.
+fn Field.best_overtaker(self, senior: Standing) -> Standing? {
+  // Whoever is named is really there, and is a newer hire on more pay in the same grade and hours.
+  claim if result is some(best) {
+    @everyone.has(best) and overtakes(best, senior) and is_inversion(best, senior)
+  }
+
+  // The short search misses nobody.
+  claim every junior in @everyone {
+    if overtakes(junior, senior) {
+      result is some(best)
+        and (best.rate > junior.rate
+          or (best.rate == junior.rate and best.subject <= junior.subject))
+    }
+  }
+
+  rivals = if has_fallen(senior) { @everyone[..] } else { @gainers[..] }
+  rivals
+    .filter(junior => overtakes(junior, senior))
+    .min_by(junior => (-junior.rate, junior.subject))
+}
+
+fn has_gained(one: Standing) -> Bool { one.rate > (one.rate_before else 0) }
+
+fn has_fallen(one: Standing) -> Bool { one.rate < (one.rate_before else 0) }
