@@ -11,17 +11,10 @@ import ./seniority { Passing, Standing }
 import ./spells { spells_below }
 import ./workers { Worker }
 
-pub fn standing(
-  deal: Bargain,
-  subject: Size,
-  worker: Worker,
-  history: Career,
-  day: Day,
-) -> Standing {
+pub fn standing(deal: Bargain, worker: Worker, history: Career, day: Day) -> Standing {
   position = history.position_on(day)
   happened: [Entry] = if position.day == day { history.entries_on(day) } else { [] }
   Standing {
-    subject,
     grade: position.grade,
     hours: worker.hours,
     hired: worker.hired,
@@ -39,7 +32,7 @@ pub fn root_clause(deal: Bargain, junior: Standing, senior_placed_by: ClauseId?)
 
 // Where they'd stand under the current terms, if those have their career.
 pub fn standing_today(deal: Bargain, subject: Subject, day: Day) -> Standing? {
-  standing(deal, 0, subject.outlook.worker, try subject.outlook.current, day)
+  standing(deal, subject.outlook.worker, try subject.outlook.current, day)
 }
 
 // `junior` and `senior` are where the two would stand that day under the current terms.

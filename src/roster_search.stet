@@ -10,30 +10,39 @@ import ./seniority { Passing, Standing, is_inversion, overtakes }
 // `junior` is a position in the caller's list.
 pub data Overtaken { junior: Size, finding: Finding }
 
+// `at` is a position in the list of subjects.
+data Colleague { at: Size, standing: Standing }
+
 // The first time that each subject is overtaken, if ever, and by the best-paid newer hire that day.
 pub fn first_overtakings(deal: Bargain, subjects: [Subject]) -> List<Overtaken?> {
   var first: List<Overtaken?> = subjects.map(_ => none)
   for day in eventful_days(subjects) {
-    field = Field(standings_on(deal, day, subjects))
-    seniors = field.everyone.filter(senior => first[senior.subject] is none)
-    juniors = parallel.map(seniors, senior => field.best_overtaker(senior))
+    field = Field(colleagues_on(deal, day, subjects))
+    seniors = field.everyone.filter(senior => first[senior.at] is none)
+    juniors = parallel.map(seniors, senior => field.best_overtaker(senior.standing))
     for at, senior in seniors {
       junior = juniors[at] else continue
-      first[senior.subject] = overtaken(deal, subjects, Passing { junior, senior }, day)
+      first[senior.at] = overtaken(deal, subjects, junior, senior, day)
     }
   }
 
   first
 }
 
-fn overtaken(deal: Bargain, subjects: [Subject], passing: Passing, day: Day) -> Overtaken {
-  senior = subjects[passing.senior.subject]
-  junior = subjects[passing.junior.subject]
+fn overtaken(
+  deal: Bargain,
+  subjects: [Subject],
+  ahead: Colleague,
+  behind: Colleague,
+  day: Day,
+) -> Overtaken {
+  (junior, senior) = (subjects[ahead.at], subjects[behind.at])
+  passing = Passing { junior: ahead.standing, senior: behind.standing }
   root = root_clause(deal, passing.junior, passing.senior.placed_by)
   var finding = describe(deal, senior, junior, day, root)
   finding.happens_today =
     overtakes_today(passing, standing_today(deal, junior, day), standing_today(deal, senior, day))
-  Overtaken { junior: passing.junior.subject, finding }
+  Overtaken { junior: ahead.at, finding }
 }
 
 fn eventful_days(subjects: [Subject]) -> List<Day> {
@@ -45,47 +54,48 @@ fn eventful_days(subjects: [Subject]) -> List<Day> {
   days.keys().sorted()
 }
 
-fn standings_on(deal: Bargain, day: Day, subjects: [Subject]) -> List<Standing> {
-  var all = List<Standing>()
-  for index, subject in subjects {
+fn colleagues_on(deal: Bargain, day: Day, subjects: [Subject]) -> List<Colleague> {
+  var all = List<Colleague>()
+  for at, subject in subjects {
     if subject.arrival().day > day { continue }
     if subject.leaves_on is some(left) and left <= day { continue }
-    all.push(standing(deal, index, subject.outlook.worker, subject.outlook.offer, day))
+    outlook = subject.outlook
+    all.push(Colleague { at, standing: standing(deal, outlook.worker, outlook.offer, day) })
   }
 
   all
 }
 
 // Everyone's standing on one day. Few gain on most days, which keeps a search of them short.
-type Field { everyone: List<Standing>, gainers: List<Standing> }
-  claim @gainers == @everyone.filter(standing => has_gained(standing))
+type Field { everyone: List<Colleague>, gainers: List<Colleague> }
+  claim @gainers == @everyone.filter(one => has_gained(one.standing))
 
-fn Field.new(take everyone: List<Standing>) -> Field {
+fn Field.new(take everyone: List<Colleague>) -> Field {
   claim result.everyone == old everyone
 
-  Field { gainers: everyone.filter(standing => has_gained(standing)), everyone }
+  Field { gainers: everyone.filter(one => has_gained(one.standing)), everyone }
 }
 
-// The best-paid of those who overtake `senior`, and of several, the first in the caller's list.
-fn Field.best_overtaker(self, senior: Standing) -> Standing? {
+// The best-paid of those who overtake `senior`, and of several, the first in the list of subjects.
+fn Field.best_overtaker(self, senior: Standing) -> Colleague? {
   // Whoever is named is really there, and is a newer hire on more pay in the same grade and hours.
   claim if result is some(best) {
-    @everyone.has(best) and overtakes(best, senior) and is_inversion(best, senior)
+    @everyone.has(best) and overtakes(best.standing, senior) and is_inversion(best.standing, senior)
   }
 
   // The short search misses nobody.
   claim every junior in @everyone {
-    if overtakes(junior, senior) {
+    if overtakes(junior.standing, senior) {
       result is some(best)
-        and (best.rate > junior.rate
-          or (best.rate == junior.rate and best.subject <= junior.subject))
+        and (best.standing.rate > junior.standing.rate
+          or (best.standing.rate == junior.standing.rate and best.at <= junior.at))
     }
   }
 
   rivals = if has_fallen(senior) { @everyone[..] } else { @gainers[..] }
   rivals
-    .filter(junior => overtakes(junior, senior))
-    .min_by(junior => (-junior.rate, junior.subject))
+    .filter(junior => overtakes(junior.standing, senior))
+    .min_by(junior => (-junior.standing.rate, junior.at))
 }
 
 fn has_gained(one: Standing) -> Bool { one.rate > (one.rate_before else 0) }

@@ -10,16 +10,18 @@ import ./overtaking { describe, overtakes_today, root_clause, standing, standing
 import ./sample { Subject }
 import ./seniority { Passing, Standing, overtakes }
 import ./workers { Worker }
-import ./money
+import ./money { Rate }
 
-// A standing's `subject` is a position in `workers`.
-pub type Search { workers: List<Worker> = [], newest: Map<(Period, Pay), List<Standing>> = Map() }
+pub type Search { workers: List<Worker> = [], newest: Map<(Period, Pay), List<Candidate>> = Map() }
+
+// Someone who's kept as a possible newer hire. `at` is a position in the search's `workers`.
+data Candidate { at: Size, standing: Standing }
 
 // Days on which a worker's standing stays the same.
 data Stretch { period: Period, standing: Standing }
 
 // A newer hire who could pass a worker on this day, if the worker has served long enough.
-data Rival { day: Day, standing: Standing, today: Standing? }
+data Rival { day: Day, at: Size, standing: Standing, today: Standing? }
 
 data Rivals {
   // The rivals of those who are paid that way, under the clause that lets them pass, and by date.
@@ -35,9 +37,9 @@ pub fn Search.new() -> Search { Search {} }
 // A stand-in's step doesn't follow from their service, so they can't be ranked by
 pub fn Search.add(edit self, deal: Bargain, subject: Subject) {
   if subject.is_stand_in { return }
-  for stretch in stretches(deal, @workers.size, subject, subject.outlook.offer) {
+  for stretch in stretches(deal, subject, subject.outlook.offer) {
     edit alike = @newest.get_or_insert((stretch.period, pay_of(stretch.standing)), [])
-    keep_if_newest(edit alike, stretch.standing)
+    keep_if_newest(edit alike, Candidate { at: @workers.size, standing: stretch.standing })
   }
 
   @workers.push(subject.outlook.worker)
@@ -46,23 +48,24 @@ pub fn Search.add(edit self, deal: Bargain, subject: Subject) {
 // Passes on the findings for one worker at a time.
 pub fn Search.each_overtaken(self, deal: Bargain, visit: fn(take List<Finding>)) {
   rivals = @rivals(deal)
-  for index, worker in @workers {
-    visit(rivals.overtakings(deal, index, Subject { outlook: worker.outlook(deal) }))
+  for worker in @workers {
+    visit(rivals.overtakings(deal, Subject { outlook: worker.outlook(deal) }))
   }
 }
 
 fn Search.rivals(self, deal: Bargain) -> Rivals {
   var rivals = Rivals {}
-  for (day, standings) in @standings_by_day() {
-    for pay, juniors in threats(standings) {
+  for (day, candidates) in @candidates_by_day() {
+    for pay, juniors in threats(candidates) {
       for junior in juniors {
-        subject = rivals.subjects.get_or_insert_by(junior.subject, () => Subject {
-          outlook: @workers[junior.subject].outlook(deal),
+        subject = rivals.subjects.get_or_insert_by(junior.at, () => Subject {
+          outlook: @workers[junior.at].outlook(deal),
         })
 
-        rival = Rival { day, standing: junior, today: standing_today(deal, subject, day) }
+        today = standing_today(deal, subject, day)
+        rival = Rival { day, at: junior.at, standing: junior.standing, today }
         edit by_root = rivals.by_pay.get_or_insert(pay, Map())
-        by_root.get_or_insert(root_clause(deal, junior, pay.placed_by), []).push(rival)
+        by_root.get_or_insert(root_clause(deal, junior.standing, pay.placed_by), []).push(rival)
       }
     }
   }
@@ -71,17 +74,17 @@ fn Search.rivals(self, deal: Bargain) -> Rivals {
 }
 
 // For each day on which anyone's pay changes.
-fn Search.standings_by_day(self) -> List<(Day, List<Standing>)> {
+fn Search.candidates_by_day(self) -> List<(Day, List<Candidate>)> {
   all = @newest.entry_list()
-    .flat_map(entry => entry.value.map(standing => Stretch { period: entry.key.0, standing }))
-    .sorted_by(stretch => stretch.standing.subject)
-  changes = all.filter(stretch => stretch.standing.rate != stretch.standing.rate_before)
-  days = calendar.sorted_once_each(changes.map(stretch => stretch.period.first))
-  var by_day = days.map(day => (day, List<Standing>()))
-  for stretch in all {
-    first = days.partition_point(day => day < stretch.period.first)
-    for at in first..days.partition_point(day => day <= stretch.period.last) {
-      by_day[at].1.push(stretch.standing)
+    .flat_map(entry => entry.value.map(candidate => (entry.key.0, candidate)))
+    .sorted_by(((_, candidate)) => candidate.at)
+  changes = all.filter(((_, one)) => one.standing.rate != one.standing.rate_before)
+  days = calendar.sorted_once_each(changes.map(((period, _)) => period.first))
+  var by_day = days.map(day => (day, List<Candidate>()))
+  for (period, candidate) in all {
+    first = days.partition_point(day => day < period.first)
+    for at in first..days.partition_point(day => day <= period.last) {
+      by_day[at].1.push(candidate)
     }
   }
 
@@ -90,10 +93,10 @@ fn Search.standings_by_day(self) -> List<(Day, List<Standing>)> {
 
 // A worker may be passed again and again for one reason. That gives one finding: the first that the
 // current terms wouldn't also give, or failing that, the first of all.
-fn Rivals.overtakings(self, deal: Bargain, index: Size, senior: Subject) -> List<Finding> {
-  today = senior.outlook.current.map(history => stretches(deal, index, senior, history)) else []
+fn Rivals.overtakings(self, deal: Bargain, senior: Subject) -> List<Finding> {
+  today = senior.outlook.current.map(history => stretches(deal, senior, history)) else []
   var found = List<(ClauseId, Passed)>()
-  for stretch in stretches(deal, index, senior, senior.outlook.offer) {
+  for stretch in stretches(deal, senior, senior.outlook.offer) {
     by_root = @by_pay.get(pay_of(stretch.standing)) else continue
     for root, rivals in by_root {
       known = found.find_where(one => one.0 == root)
@@ -120,7 +123,7 @@ fn first_to_pass(rivals: [Rival], stretch: Stretch, today: [Stretch]) -> Passed?
   // Whoever is named is really there, and overtakes them.
   claim if result is some(passed) {
     any rival in rivals {
-      (rival.day, rival.standing.subject) == (passed.day, passed.junior)
+      (rival.day, rival.at) == (passed.day, passed.junior)
         and overtakes(rival.standing, stretch.standing)
     }
   }
@@ -133,7 +136,7 @@ fn first_to_pass(rivals: [Rival], stretch: Stretch, today: [Stretch]) -> Passed?
     passing = Passing { junior: rival.standing, senior: stretch.standing }
     happens_today = overtakes_today(passing, rival.today, today.get(at)?.standing)
     since = first?.day else rival.day
-    passed = Passed { day: rival.day, since, junior: rival.standing.subject, happens_today }
+    passed = Passed { day: rival.day, since, junior: rival.at, happens_today }
     if not happens_today { return passed }
     if first is none { first = passed }
   }
@@ -142,11 +145,11 @@ fn first_to_pass(rivals: [Rival], stretch: Stretch, today: [Stretch]) -> Passed?
 }
 
 // Each day in the grade on which something happens to them, and the quiet days that follow it.
-fn stretches(deal: Bargain, index: Size, subject: Subject, history: Career) -> List<Stretch> {
+fn stretches(deal: Bargain, subject: Subject, history: Career) -> List<Stretch> {
   in_grade = subject.time_in_grade(deal)
   var all = List<Stretch>(), day = in_grade.first
   while day <= in_grade.last {
-    eventful = standing(deal, index, subject.outlook.worker, history, day)
+    eventful = standing(deal, subject.outlook.worker, history, day)
     all.push(Stretch { period: Period { first: day, last: day }, standing: eventful })
     last = history.steady_until(day, in_grade.last)
     if last > day {
@@ -161,7 +164,7 @@ fn stretches(deal: Bargain, index: Size, subject: Subject, history: Career) -> L
 }
 
 // All that a day does to a worker's pay.
-data Pay { rate: money.Rate, rate_before: money.Rate?, placed_by: ClauseId? }
+data Pay { rate: Rate, rate_before: Rate?, placed_by: ClauseId? }
 
 fn pay_of(standing: Standing) -> Pay {
   Pay { rate: standing.rate, rate_before: standing.rate_before, placed_by: standing.placed_by }
@@ -169,76 +172,79 @@ fn pay_of(standing: Standing) -> Pay {
 
 // Comparing every pair would be too slow. Workers whose day was the same differ only in service, so
 // only the newest of them are tried as the junior. Returns those who could pass each pay.
-fn threats(standings: [Standing]) -> Map<Pay, List<Standing>> {
+fn threats(candidates: [Candidate]) -> Map<Pay, List<Candidate>> {
   // Nobody is named who isn't really there.
   claim every _, juniors in result {
-    every junior in juniors { standings.has(junior) }
+    every junior in juniors { candidates.has(junior) }
   }
 
-  // Nobody who is overtaken is missed, even if the standings only have a newer hire on their pay.
+  // Nobody who is overtaken is missed, even if the candidates only have a newer hire on their pay.
   claim every senior: Standing {
-    if standings.any(alike => pay_of(alike) == pay_of(senior)) and is_passed(senior, standings) {
+    if candidates.any(alike => pay_of(alike.standing) == pay_of(senior))
+        and is_passed(senior, candidates) {
       result.get(pay_of(senior)) is some(juniors) and is_passed(senior, juniors)
     }
   }
 
-  newest = newest_of_each_kind(standings)
+  newest = newest_of_each_kind(candidates)
   prove every senior: Standing {
-    if is_passed(senior, standings) { is_passed(senior, newest) }
+    if is_passed(senior, candidates) { is_passed(senior, newest) }
   }
 
-  var found = Map<Pay, List<Standing>>()
-  for standing in newest {
+  var found = Map<Pay, List<Candidate>>()
+  for candidate in newest {
     invariant every senior: Standing {
       if found.get(pay_of(senior)) is some(juniors) and is_passed(senior, newest) {
         is_passed(senior, juniors)
       }
     }
 
-    found[pay_of(standing)] = rivals_for(pay_of(standing), newest)
+    pay = pay_of(candidate.standing)
+    found[pay] = rivals_for(pay, newest)
   }
 
   found
 }
 
-spec fn is_passed(senior: Standing, juniors: [Standing]) -> Bool {
-  any junior in juniors { overtakes(junior, senior) }
+spec fn is_passed(senior: Standing, juniors: [Candidate]) -> Bool {
+  any junior in juniors { overtakes(junior.standing, senior) }
 }
 
 // Those whose rates let them pass, whoever has served longer.
-fn rivals_for(pay: Pay, juniors: [Standing]) -> List<Standing> {
+fn rivals_for(pay: Pay, juniors: [Candidate]) -> List<Candidate> {
   claim every senior: Standing {
     if pay_of(senior) == pay and is_passed(senior, juniors) { is_passed(senior, result) }
   }
 
   juniors.filter(junior => {
-    junior.rate > pay.rate and (junior.rate_before else 0) <= (pay.rate_before else 0)
+    own = junior.standing
+    own.rate > pay.rate and (own.rate_before else 0) <= (pay.rate_before else 0)
   })
 }
 
-fn newest_of_each_kind(standings: [Standing]) -> List<Standing> {
-  claim every standing in standings {
-    any kept in result { stands_for(kept, standing) }
+fn newest_of_each_kind(candidates: [Candidate]) -> List<Candidate> {
+  claim every candidate in candidates {
+    any kept in result { stands_for(kept.standing, candidate.standing) }
   }
 
-  claim every kept in result { standings.has(kept) }
+  claim every kept in result { candidates.has(kept) }
 
-  var newest = List<Standing>()
-  for standing in standings { keep_if_newest(edit newest, standing) }
+  var newest = List<Candidate>()
+  for candidate in candidates { keep_if_newest(edit newest, candidate) }
   newest
 }
 
-// Adds the standing unless another stands for it, and drops those that it stands for.
-fn keep_if_newest(edit newest: List<Standing>, standing: Standing) {
-  claim every other in old newest + [standing] {
-    any kept in newest { stands_for(kept, other) }
+// Adds the candidate unless another stands for them, and drops those whom they stand for.
+fn keep_if_newest(edit newest: List<Candidate>, candidate: Candidate) {
+  claim every other in old newest + [candidate] {
+    any kept in newest { stands_for(kept.standing, other.standing) }
   }
 
-  claim every kept in newest { kept == standing or (old newest).has(kept) }
+  claim every kept in newest { kept == candidate or (old newest).has(kept) }
 
-  if newest.any(kept => stands_for(kept, standing)) { return }
-  newest.retain(kept => not stands_for(standing, kept))
-  newest.push(standing)
+  if newest.any(kept => stands_for(kept.standing, candidate.standing)) { return }
+  newest.retain(kept => not stands_for(candidate.standing, kept.standing))
+  newest.push(candidate)
 }
 
 // If so, `newer` overtakes everyone that `other` does.

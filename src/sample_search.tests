@@ -5,8 +5,10 @@ import ./standings
 import ./whole_cohort { find_overtaking, subjects_of }
 
 fn passings(all: [Standing]) -> List<Passing> {
+  candidates = List.filled_by(all.size, at => Candidate { at, standing: all[at] })
   all.flat_map(low => {
-    threats(all)[pay_of(low)]
+    threats(candidates)[pay_of(low)]
+      .map(candidate => candidate.standing)
       .filter(high => overtakes(high, low))
       .map(high => Passing { junior: high, senior: low })
   })
@@ -32,7 +34,7 @@ test "the search finds each clause that lets anyone overtake, as trying every pa
       .filter(subject => not subject.is_stand_in and subject.arrival().day <= day)
       .map(subject => {
         worker = subject.outlook.worker
-        (worker, standing(deal, 0, worker, subject.outlook.offer, day))
+        (worker, standing(deal, worker, subject.outlook.offer, day))
       })
 
     for (worker, senior) in present {

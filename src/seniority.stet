@@ -13,7 +13,6 @@ pub Joining is Ordered
 
 // Where one worker stands at the end of the day.
 pub data Standing {
-  subject: Size,  // a position in the caller's list
   grade: GradeId,
   hours: Hours,
   hired: Day,

@@ -2,7 +2,6 @@
 import ./seniority { Joining, Standing }
 
 pub const senior = Standing {
-  subject: 0,
   grade: 0,
   hours: 4000,
   hired: 10,
@@ -12,7 +11,7 @@ pub const senior = Standing {
   placed_by: none,
 }
 
-pub const junior = Standing { ..senior, subject: 1, hired: 11, rate: 2101 }
+pub const junior = Standing { ..senior, hired: 11, rate: 2101 }
 
 // Each differs from `junior` in one way, and so doesn't overtake.
 pub const near_misses: List<Standing> = [

@@ -13,7 +13,7 @@ import ./shortfalls { find_shortfalls }
 import ./spells { gap_on, spells_below }
 import ./terms { GradeId }
 import ./workers { Worker }
-import ./seniority
+import ./seniority { overtakes }
 
 // One line of the offer, and the bargain as it would be without it.
 pub type Change {
@@ -112,8 +112,8 @@ fn has_overtaken(deal: Bargain, junior: Worker, senior: Worker, day: Day) -> Boo
   spell = (so_far.last() else return false).period
   spell.last == day
     and ahead.position_on(day).grade == behind.position_on(day).grade
-    and seniority.overtakes(
-      standing(deal, 0, junior, ahead, spell.first),
-      standing(deal, 1, senior, behind, spell.first),
+    and overtakes(
+      standing(deal, junior, ahead, spell.first),
+      standing(deal, senior, behind, spell.first),
     )
 }
