@@ -60,8 +60,9 @@ fn audit_cohort(deal: Bargain, promised: [Guarantee], changes: [Change], cohort:
     tally.add_career(findings.map(found => with_causes(found, changes)))
   })
 
-  search.each_overtaken(deal, findings => {
-    tally.add_career(findings.map(found => with_causes(found, changes)))
+  search.each_overtaken(deal, (take found, first_passed) => {
+    example = with_causes(found, changes)
+    tally.merge(Trap { clauses: example.clauses, careers: 1, first_passed, example })
   })
 
   traps = tally.sorted().map(trap => Trap { ..trap, careers: trap.careers * cohorts })

@@ -28,8 +28,7 @@ pub data TrapId {
 pub data Finding {
   trap: TrapId,
   worker: Worker,
-  junior: Worker? = none,     // who overtakes them
-  passed_since: Day? = none,  // in the sample, when this trap first lets anyone do so
+  junior: Worker? = none,  // who overtakes them
   spell: Spell,
   paid: Rate,
   due: Int,
@@ -43,8 +42,12 @@ pub fn is_matched_today(gap: Int, gap_today: Int?) -> Bool {
   gap_today is some(today) and 2 * today >= gap
 }
 
-// `clauses` has all that were blamed in any of its careers.
-pub data Trap { example: Finding, careers: Int, clauses: Set<ClauseId> }
+pub data Trap {
+  example: Finding,
+  careers: Int,
+  clauses: Set<ClauseId>,     // all that were blamed in any of its careers
+  first_passed: Day? = none,  // for an overtaking, when this trap first let anyone pass the example
+}
 
 pub type Tally { traps: Map<TrapId, Trap> = Map() }
   claim every id, trap in @traps { trap.example.trap == id }
@@ -80,7 +83,10 @@ pub fn Tally.merge(edit self, take trap: Trap) {
   if edit @traps.get(id) is some(known) {
     known.careers += trap.careers
     known.clauses.add_all(trap.clauses)
-    if trap.example.severity() > known.example.severity() { known.example = trap.example }
+    if trap.severity() > known.severity() {
+      known.example = trap.example
+      known.first_passed = trap.first_passed
+    }
   } else {
     @traps[id] = trap
   }
@@ -88,8 +94,9 @@ pub fn Tally.merge(edit self, take trap: Trap) {
 
 // The best example is one that the offer itself brings about, and then the one that costs most.
 // Of two overtakings that cost the same, it's that of the worker who was passed first.
-fn Finding.severity(self) -> (Bool, i128, Int) {
-  (not @happens_today, @spell.shortfall * @worker.hours, -(@passed_since else 0))
+fn Trap.severity(self) -> (Bool, i128, Int) {
+  cost = @example.spell.shortfall * @example.worker.hours
+  (not @example.happens_today, cost, -(@first_passed else 0))
 }
 
 pub fn Tally.sorted(self) -> List<Trap> {

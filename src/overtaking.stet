@@ -43,21 +43,23 @@ pub fn overtakes_today(passing: Passing, junior: Standing?, senior: Standing?) -
     and is_matched_today(passing.junior.rate - passing.senior.rate, ahead.rate - behind.rate)
 }
 
-pub fn describe(
-  deal: Bargain,
-  senior: Subject,
-  junior: Subject,
-  day: Day,
-  root: ClauseId,
-) -> Finding {
-  ahead = junior.outlook
+// The finding for a senior whom the junior overtakes on this day.
+pub fn finding(deal: Bargain, junior: Subject, senior: Subject, day: Day) -> Finding {
+  (ahead, behind) = (junior.outlook, senior.outlook)
+  passing = Passing {
+    junior: standing(deal, ahead.worker, ahead.offer, day),
+    senior: standing(deal, behind.worker, behind.offer, day),
+  }
+
   last = min(senior.time_in_grade(deal).last, junior.time_in_grade(deal).last)
-  spell = spells_below(senior.outlook.offer, :career(ahead.offer), Period { first: day, last })[0]
-  var finding = losses.finding(deal, senior, :overtaking, :career(ahead.offer), spell)
-  finding.trap.root = root
-  finding.junior = ahead.worker
-  finding.clauses.extend(earlier_causes(deal, senior.outlook.worker, ahead.worker))
-  finding
+  spell = spells_below(behind.offer, :career(ahead.offer), Period { first: day, last })[0]
+  var found = losses.finding(deal, senior, :overtaking, :career(ahead.offer), spell)
+  found.trap.root = root_clause(deal, passing.junior, passing.senior.placed_by)
+  found.junior = ahead.worker
+  found.clauses.extend(earlier_causes(deal, behind.worker, ahead.worker))
+  found.happens_today =
+    overtakes_today(passing, standing_today(deal, junior, day), standing_today(deal, senior, day))
+  found
 }
 
 // The current clauses that closed the gap between the two before the offer started.

@@ -3,9 +3,9 @@ import parallel
 import ./bargain { Bargain }
 import ./calendar { Day }
 import ./findings { Finding }
-import ./overtaking { describe, overtakes_today, root_clause, standing, standing_today }
+import ./overtaking { standing }
 import ./sample { Subject }
-import ./seniority { Passing, Standing, is_inversion, overtakes }
+import ./seniority { Standing, is_inversion, overtakes }
 
 // `junior` is a position in the caller's list.
 pub data Overtaken { junior: Size, finding: Finding }
@@ -22,27 +22,12 @@ pub fn first_overtakings(deal: Bargain, subjects: [Subject]) -> List<Overtaken?>
     juniors = parallel.map(seniors, senior => field.best_overtaker(senior.standing))
     for at, senior in seniors {
       junior = juniors[at] else continue
-      first[senior.at] = overtaken(deal, subjects, junior, senior, day)
+      finding = overtaking.finding(deal, subjects[junior.at], subjects[senior.at], day)
+      first[senior.at] = Overtaken { junior: junior.at, finding }
     }
   }
 
   first
-}
-
-fn overtaken(
-  deal: Bargain,
-  subjects: [Subject],
-  ahead: Colleague,
-  behind: Colleague,
-  day: Day,
-) -> Overtaken {
-  (junior, senior) = (subjects[ahead.at], subjects[behind.at])
-  passing = Passing { junior: ahead.standing, senior: behind.standing }
-  root = root_clause(deal, passing.junior, passing.senior.placed_by)
-  var finding = describe(deal, senior, junior, day, root)
-  finding.happens_today =
-    overtakes_today(passing, standing_today(deal, junior, day), standing_today(deal, senior, day))
-  Overtaken { junior: ahead.at, finding }
 }
 
 fn eventful_days(subjects: [Subject]) -> List<Day> {

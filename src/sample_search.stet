@@ -6,7 +6,7 @@ import ./calendar { Day, Period }
 import ./career { Career }
 import ./clauses { ClauseId }
 import ./findings { Finding }
-import ./overtaking { describe, overtakes_today, root_clause, standing, standing_today }
+import ./overtaking { overtakes_today, root_clause, standing, standing_today }
 import ./sample { Subject }
 import ./seniority { Passing, Standing, overtakes }
 import ./workers { Worker }
@@ -29,8 +29,9 @@ data Rivals {
   subjects: Map<Size, Subject> = Map(),
 }
 
-// `since` is earlier than `day` if they were first passed in a way that happens today too.
-data Passed { day: Day, since: Day, junior: Size, happens_today: Bool }
+// A worker may be passed again and again under one clause. `first_new` is the first time that the
+// current terms wouldn't also give.
+data Passed { root: ClauseId, first: Rival, first_new: Rival? = none }
 
 pub fn Search.new() -> Search { Search {} }
 
@@ -45,11 +46,20 @@ pub fn Search.add(edit self, deal: Bargain, subject: Subject) {
   @workers.push(subject.outlook.worker)
 }
 
-// Passes on the findings for one worker at a time.
-pub fn Search.each_overtaken(self, deal: Bargain, visit: fn(take List<Finding>)) {
+// Passes on one finding for each worker and each clause that lets them be passed: the first that
+// the current terms wouldn't also give, or failing that, the first of all. With it comes the day of
+// the first of all.
+pub fn Search.each_overtaken(self, deal: Bargain, visit: fn(take Finding, Day)) {
   rivals = @rivals(deal)
   for worker in @workers {
-    visit(rivals.overtakings(deal, Subject { outlook: worker.outlook(deal) }))
+    senior = Subject { outlook: worker.outlook(deal) }
+    for passed in rivals.times_passed(deal, senior) {
+      shown = passed.first_new else passed.first
+      visit(
+        overtaking.finding(deal, rivals.subjects[shown.at], senior, shown.day),
+        passed.first.day,
+      )
+    }
   }
 }
 
@@ -91,57 +101,42 @@ fn Search.candidates_by_day(self) -> List<(Day, List<Candidate>)> {
   by_day
 }
 
-// A worker may be passed again and again for one reason. That gives one finding: the first that the
-// current terms wouldn't also give, or failing that, the first of all.
-fn Rivals.overtakings(self, deal: Bargain, senior: Subject) -> List<Finding> {
+fn Rivals.times_passed(self, deal: Bargain, senior: Subject) -> List<Passed> {
   today = senior.outlook.current.map(history => stretches(deal, senior, history)) else []
-  var found = List<(ClauseId, Passed)>()
+  var found = List<Passed>()
   for stretch in stretches(deal, senior, senior.outlook.offer) {
     by_root = @by_pay.get(pay_of(stretch.standing)) else continue
     for root, rivals in by_root {
-      known = found.find_where(one => one.0 == root)
-      if known is some(at) and not found[at].1.happens_today { continue }
-      passed = first_to_pass(rivals, stretch, today) else continue
-      match known {
-        none => found.push((root, passed))
-        some(at) => if not passed.happens_today {
-          found[at].1 = Passed { ..passed, since: found[at].1.since }
-        }
+      at = found.find_where(passed => passed.root == root) else found.size
+      if at == found.size {
+        found.push(Passed { root, first: first_to_pass(rivals, stretch) else continue })
       }
+
+      if found[at].first_new is none { found[at].first_new = first_to_pass(rivals, stretch, today) }
     }
   }
 
-  found.map(((root, passed)) => Finding {
-    ..describe(deal, senior, @subjects[passed.junior], passed.day, root),
-    happens_today: passed.happens_today,
-    passed_since: passed.since,
-  })
+  found
 }
 
-// The same choice, within one stretch. `today` has the worker's stretches under the current terms.
-fn first_to_pass(rivals: [Rival], stretch: Stretch, today: [Stretch]) -> Passed? {
+// The first rival to overtake the worker in this stretch. Given `today`, the worker's stretches
+// under the current terms, it skips those who would do so under them too.
+fn first_to_pass(rivals: [Rival], stretch: Stretch, today: [Stretch] = []) -> Rival? {
   // Whoever is named is really there, and overtakes them.
-  claim if result is some(passed) {
-    any rival in rivals {
-      (rival.day, rival.at) == (passed.day, passed.junior)
-        and overtakes(rival.standing, stretch.standing)
-    }
+  claim if result is some(rival) {
+    rivals.has(rival) and overtakes(rival.standing, stretch.standing)
   }
 
-  var first: Passed? = none, at = 0
+  var at = 0
   for rival in rivals[rivals.partition_point(rival => rival.day < stretch.period.first)..] {
     if rival.day > stretch.period.last { break }
     if not overtakes(rival.standing, stretch.standing) { continue }
     while at < today.size and today[at].period.last < rival.day { at += 1 }
     passing = Passing { junior: rival.standing, senior: stretch.standing }
-    happens_today = overtakes_today(passing, rival.today, today.get(at)?.standing)
-    since = first?.day else rival.day
-    passed = Passed { day: rival.day, since, junior: rival.at, happens_today }
-    if not happens_today { return passed }
-    if first is none { first = passed }
+    if not overtakes_today(passing, rival.today, today.get(at)?.standing) { return rival }
   }
 
-  first
+  none
 }
 
 // Each day in the grade on which something happens to them, and the quiet days that follow it.

@@ -2,7 +2,7 @@ import random
 import ./invented { Case, invent_renewal, pick }
 import ./sample { Cohort }
 import ./standings
-import ./whole_cohort { find_overtaking, subjects_of }
+import ./whole_cohort { dated_overtakings, subjects_of }
 
 fn passings(all: [Standing]) -> List<Passing> {
   candidates = List.filled_by(all.size, at => Candidate { at, standing: all[at] })
@@ -46,13 +46,14 @@ test "the search finds each clause that lets anyone overtake, as trying every pa
     }
   }
 
-  findings = find_overtaking(deal, subjects)
+  findings = dated_overtakings(deal, subjects)
   expect findings.size == passed.size
-  expect Set.of(findings.map(found => (found.worker, found.trap.root))) == Set.of(passed.keys())
-  for found in findings {
+  expect Set.of(findings.map(((found, _)) => (found.worker, found.trap.root)))
+    == Set.of(passed.keys())
+  for (found, first_passed) in findings {
     times = passed[(found.worker, found.trap.root)]
     expect times.has((found.spell.period.first, try found.junior))
-    expect found.passed_since == times[0].0
+    expect first_passed == times[0].0
     expect not found.happens_today or found.spell.period.first == times[0].0
   }
 }

@@ -1,5 +1,6 @@
 // The program takes a cohort one career at a time. Tests find it easier to have them all in a list.
 import ./bargain { Bargain }
+import ./calendar { Day }
 import ./findings { Finding }
 import ./sample { Cohort, Subject }
 import ./sample_search { Search }
@@ -10,9 +11,14 @@ pub fn subjects_of(cohort: Cohort, deal: Bargain) -> List<Subject> {
   all
 }
 
-pub fn find_overtaking(deal: Bargain, subjects: [Subject]) -> List<Finding> {
-  var search = Search(), all = List<Finding>()
+// Each overtaking, with the day on which its clause first let anyone pass that worker.
+pub fn dated_overtakings(deal: Bargain, subjects: [Subject]) -> List<(Finding, Day)> {
+  var search = Search(), all = List<(Finding, Day)>()
   for subject in subjects { search.add(deal, subject) }
-  search.each_overtaken(deal, findings => all.append(findings))
+  search.each_overtaken(deal, (found, first_passed) => all.push((found, first_passed)))
   all
+}
+
+pub fn find_overtaking(deal: Bargain, subjects: [Subject]) -> List<Finding> {
+  dated_overtakings(deal, subjects).map(((found, _)) => found)
 }
