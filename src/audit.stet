@@ -4,9 +4,10 @@ import ./bargain { Bargain, differ_only_in_bonuses }
 import ./findings { Tally, Trap, TrapId, lists }
 import ./guarantees { Guarantee }
 import ./losses { find_losses }
-import ./sample { Cohort }
+import ./sample
 import ./sample_search { Search }
 import ./shortfalls { find_shortfalls }
+import ./subjects { Cohort }
 import ./undoing { Change, changes_in, with_causes }
 
 pub data Audit { careers: Int, traps: List<Trap> }
@@ -49,10 +50,10 @@ fn merged(parts: [Audit]) -> Audit {
 }
 
 fn audit_cohort(deal: Bargain, promised: [Guarantee], changes: [Change], cohort: Cohort) -> Audit {
-  cohorts = cohort.stands_for(deal)
+  cohorts = sample.stands_for(deal, cohort)
   if cohorts == 0 { return Audit { careers: 0, traps: [] } }
   var tally = Tally(), search = Search(), careers = 0
-  cohort.each_subject(deal, subject => {
+  sample.each_subject(deal, cohort, subject => {
     careers += 1
     search.add(deal, subject)
     shortfalls = promised.flat_map(guarantee => find_shortfalls(deal, subject, guarantee))

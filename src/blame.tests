@@ -7,8 +7,8 @@ import ./guarantees { read_guarantees }
 import ./invented { Case, pick }
 import ./losses { find_losses }
 import ./money
-import ./sample { Cohort }
 import ./shortfalls { find_shortfalls }
+import ./subjects { Cohort }
 import ./whole_cohort { find_overtaking, subjects_of }
 import ./workers { Promoted, Worker }
 

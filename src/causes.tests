@@ -13,8 +13,8 @@ import ./member_traps { find_traps, listed }
 import ./model { was_there_first }
 import ./roster { read_roster }
 import ./roster_model { invent_member, roster_file }
-import ./sample { Subject }
 import ./shortfalls { find_shortfalls }
+import ./subjects { Subject }
 import ./workers { Worker }
 
 data Undone { clause: Clause, deal: Bargain, promises: Text }
@@ -49,10 +49,10 @@ fn Undone.subject(self, worker: Worker, day: Int) -> Subject? {
   if worker.promoted is some(promoted) and promoted.day <= day {
     _ = try @deal.offered_promotion(staying.job, promoted.grade)
     outlook = Worker { ..staying, promoted }.outlook(@deal)
-    return Subject { outlook, if_not_promoted: Frozen.of(staying.outlook(@deal)) }
+    return Subject(@deal, outlook, Frozen.of(staying.outlook(@deal)))
   }
 
-  Subject { outlook: staying.outlook(@deal) }
+  Subject(@deal, staying.outlook(@deal))
 }
 
 // Whether the junior has passed the senior by this day, and has been ahead ever since.

@@ -1,6 +1,6 @@
 import random
 import ./invented { Case }
-import ./sample { Cohort }
+import ./subjects { Cohort }
 import ./whole_cohort { subjects_of }
 
 // The day and the clause of each event that a table gives to this column, alone or with the other.

@@ -11,8 +11,8 @@ import ./guarantees { Guarantee, read_guarantees }
 import ./invented { Case, month_name, pick }
 import ./losses { find_losses }
 import ./progression { Plan }
-import ./sample { Cohort, Subject }
 import ./shortfalls { find_shortfalls }
+import ./subjects { Cohort, Subject }
 import ./whole_cohort { find_overtaking, subjects_of }
 import ./workers { Promoted, Worker }
 
@@ -45,8 +45,8 @@ fn hired_daily(deal: Bargain, grade: Int, hours: Int) -> List<Worker> {
 }
 
 fn workforce(edit rng: Rng, deal: Bargain, cohort: Cohort) -> List<Subject> {
-  var all = hired_daily(deal, cohort.grade, cohort.hours)
-    .map(worker => Subject { outlook: worker.outlook(deal) })
+  var all =
+    hired_daily(deal, cohort.grade, cohort.hours).map(worker => Subject(deal, worker.outlook(deal)))
   for rule in deal.offer.rules.promotions {
     if rule.value.new_grade != cohort.grade { continue }
     candidates = hired_daily(deal, rule.value.old_grade, cohort.hours)
@@ -55,10 +55,7 @@ fn workforce(edit rng: Rng, deal: Bargain, cohort: Cohort) -> List<Subject> {
       day = rng.between(deal.period().first, deal.period().last)
       if day <= worker.hired { continue }
       promoted = Worker { ..worker, promoted: Promoted { day, grade: cohort.grade } }
-      all.push(Subject {
-        outlook: promoted.outlook(deal),
-        if_not_promoted: Frozen.of(worker.outlook(deal)),
-      })
+      all.push(Subject(deal, promoted.outlook(deal), Frozen.of(worker.outlook(deal))))
     }
   }
 

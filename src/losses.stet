@@ -5,8 +5,8 @@ import ./calendar { Day, Period }
 import ./career { Career }
 import ./clauses { ClauseId }
 import ./findings { Finding, Kind, TrapId, is_matched_today }
-import ./sample { Subject }
 import ./spells { Benchmark, Spell, opening_gap, spells_below }
+import ./subjects { Subject }
 import ./terms { GradeId }
 
 pub fn find_losses(deal: Bargain, subject: Subject) -> List<Finding> {
@@ -43,7 +43,7 @@ pub fn finding(
 fn pay_cuts(deal: Bargain, subject: Subject) -> List<Finding> {
   history = subject.outlook.offer
   period = subject.time_since_arrival(deal)
-  cut_days(history, subject.time_in_grade(deal)).map(day => {
+  cut_days(history, subject.time_in_grade()).map(day => {
     old_rate = history.rate_on(day - 1) else panic("a cut is from an earlier rate")
     spell = spells_below(history, :old_rate(old_rate), Period { first: day, last: period.last })[0]
     var cut = finding(deal, subject, :pay_cut, :old_rate(old_rate), spell)
@@ -67,7 +67,7 @@ fn first_to_cut(history: Career, day: Day, old_rate: Int) -> ClauseId {
 
 fn promotion_losses(deal: Bargain, subject: Subject) -> List<Finding> {
   staying = subject.if_not_promoted else return []
-  period = subject.time_in_grade(deal)
+  period = subject.time_in_grade()
   spells_below(subject.outlook.offer, :career(staying.offer), period).map(spell => {
     var loss = finding(deal, subject, :losing_promotion, :career(staying.offer), spell)
     if subject.outlook.current is some(promoted) and staying.current is some(stayed) {
@@ -82,6 +82,6 @@ fn promotion_losses(deal: Bargain, subject: Subject) -> List<Finding> {
 fn behind_current(deal: Bargain, subject: Subject) -> List<Finding> {
   today = subject.outlook.current else return []
   spells_below(subject.outlook.offer, :career(today), subject.time_since_arrival(deal))
-    .filter(spell => subject.time_in_grade(deal).has(spell.period.first))
+    .filter(spell => subject.time_in_grade().has(spell.period.first))
     .map(spell => finding(deal, subject, :behind_current, :career(today), spell))
 }

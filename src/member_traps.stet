@@ -6,8 +6,8 @@ import ./guarantees { Guarantee }
 import ./losses { find_losses }
 import ./roster { Person }
 import ./roster_search { first_overtakings }
-import ./sample { Cohort, Subject }
 import ./shortfalls { find_shortfalls }
+import ./subjects { Cohort, Subject }
 import ./workers { Outlook, Worker }
 
 // `newer_hire` is the name of the member who overtakes them.
@@ -34,8 +34,7 @@ fn by_cohort(deal: Bargain, people: [Person]) -> List<Colleagues> {
   var groups = Map<Cohort, Colleagues>()
   for member, person in people {
     for stint in stints(deal, person.outlook) {
-      cohort = Cohort { grade: stint.arrival().grade, hours: person.outlook.worker.hours }
-      edit group = groups.get_or_insert(cohort, Colleagues {})
+      edit group = groups.get_or_insert(stint.cohort(), Colleagues {})
       group.members.push(member)
       group.subjects.push(stint)
     }
@@ -70,11 +69,11 @@ fn Colleagues.traps(
 
 // A subject for each grade in which the member spends a day of the offer.
 fn stints(deal: Bargain, outlook: Outlook) -> List<Subject> {
-  promoted = outlook.worker.promoted else return [Subject { outlook }]
+  promoted = outlook.worker.promoted else return [Subject(deal, outlook)]
   staying = Worker { ..outlook.worker, promoted: none }.outlook(deal)
-  after = Subject { outlook, if_not_promoted: Frozen.of(staying) }
+  after = Subject(deal, outlook, Frozen.of(staying))
   if promoted.day == deal.period().first { return [after] }
-  [Subject { outlook, leaves_on: promoted.day }, after]
+  [Subject { ..after, last_day: promoted.day - 1, if_not_promoted: none }, after]
 }
 
 // The one of each kind that the report shows.

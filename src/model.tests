@@ -12,8 +12,8 @@ import ./invented {
 }
 import ./losses { find_losses }
 import ./member { Member }
-import ./sample { Cohort, Subject }
 import ./shortfalls { find_shortfalls }
+import ./subjects { Cohort, Subject }
 import ./whole_cohort { find_overtaking, subjects_of }
 import ./workers { Promoted, Worker }
 
@@ -384,7 +384,7 @@ test "rates and traps match the model's for workers who aren't in the sample" {
     worker = case.invent_worker(edit rng, grade, hours)
     if subjects.any(subject => subject.outlook.worker == worker) { continue }
     staying = worker.promoted.map(_ => Frozen.of(Worker { ..worker, promoted: none }.outlook(deal)))
-    subjects.push(Subject { outlook: worker.outlook(deal), if_not_promoted: staying })
+    subjects.push(Subject(deal, worker.outlook(deal), staying))
   }
 
   compare_with_model(case, deal, subjects, stand_ins: [])

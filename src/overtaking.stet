@@ -6,9 +6,9 @@ import ./career { Career, Entry }
 import ./clauses { ClauseId }
 import ./findings { Finding, is_matched_today }
 import ./losses
-import ./sample { Subject }
 import ./seniority { Passing, Standing }
 import ./spells { spells_below }
+import ./subjects { Subject }
 import ./workers { Worker }
 
 pub fn standing(deal: Bargain, worker: Worker, history: Career, day: Day) -> Standing {
@@ -51,7 +51,7 @@ pub fn finding(deal: Bargain, junior: Subject, senior: Subject, day: Day) -> Fin
     senior: standing(deal, behind.worker, behind.offer, day),
   }
 
-  last = min(senior.time_in_grade(deal).last, junior.time_in_grade(deal).last)
+  last = min(senior.last_day, junior.last_day)
   spell = spells_below(behind.offer, :career(ahead.offer), Period { first: day, last })[0]
   var found = losses.finding(deal, senior, :overtaking, :career(ahead.offer), spell)
   found.trap.root = root_clause(deal, passing.junior, passing.senior.placed_by)

@@ -4,7 +4,8 @@ import ./findings { Kind }
 import ./guarantees { read_guarantees }
 import ./invented { Case, invent_merger, merger_names }
 import ./payroll
-import ./sample { Subject }
+import ./sample
+import ./subjects { Subject }
 import ./whole_cohort { subjects_of }
 
 // The words after `label`, in the first line that starts with it.

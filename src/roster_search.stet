@@ -4,8 +4,8 @@ import ./bargain { Bargain }
 import ./calendar { Day }
 import ./findings { Finding }
 import ./overtaking { standing }
-import ./sample { Subject }
 import ./seniority { Standing, is_inversion, overtakes }
+import ./subjects { Subject }
 
 // `junior` is a position in the caller's list.
 pub data Overtaken { junior: Size, finding: Finding }
@@ -42,8 +42,7 @@ fn eventful_days(subjects: [Subject]) -> List<Day> {
 fn colleagues_on(deal: Bargain, day: Day, subjects: [Subject]) -> List<Colleague> {
   var all = List<Colleague>()
   for at, subject in subjects {
-    if subject.arrival().day > day { continue }
-    if subject.leaves_on is some(left) and left <= day { continue }
+    if not subject.time_in_grade().has(day) { continue }
     outlook = subject.outlook
     all.push(Colleague { at, standing: standing(deal, outlook.worker, outlook.offer, day) })
   }

@@ -2,43 +2,15 @@
 // sample has each of those, the days on either side, and the first of every month.
 import ./bargain { Bargain, Job }
 import ./calendar { Day, Period, YearlyDate }
-import ./career { Entry }
 import ./past { Past }
 import ./steps { StepClock }
+import ./subjects { Cohort, Subject }
 import ./terms { GradeId, Hours, Terms }
 import ./workers { Outlook, Worker }
 
 // Among those whose waits are long over, every anniversary needs both an earlier and a later hire.
 // It can take 12 years to find two February 29s, and the rest allows for parts of a year.
 const spare_years = 15
-
-// Everyone who spends time in one of the offer's grades, with the same hours.
-pub data Cohort { grade: GradeId, hours: Hours }
-
-pub data Subject {
-  outlook: Outlook,
-  if_not_promoted: Frozen<Outlook>? = none,  // for a promoted worker, what staying put would bring
-  is_stand_in: Bool = false,  // only tried because a hiring rule left a step empty
-  leaves_on: Day? = none,  // the promotion's day, if it's the time before that which is checked
-}
-
-// The hire, move or promotion that brings them into their cohort's grade.
-pub fn Subject.arrival(self) -> Entry {
-  entries = @outlook.offer.entries
-  if @leaves_on is not none { return entries[0] }
-  entries.first_where(entry => entry.cause is :promoted) else entries[0]
-}
-
-// The days on which their traps can start. The sample doesn't check the time before a promotion
-// again, since it's that of the worker who stays put.
-pub fn Subject.time_in_grade(self, deal: Bargain) -> Period {
-  Period { first: @arrival().day, last: @leaves_on.map(day => day - 1) else deal.period().last }
-}
-
-// A trap can last into the time after they leave the grade.
-pub fn Subject.time_since_arrival(self, deal: Bargain) -> Period {
-  Period { first: @arrival().day, last: deal.period().last }
-}
 
 // Those that most promotions lead to come first, so that no core is left with a long one at the
 // end.
@@ -54,34 +26,32 @@ pub fn cohorts(deal: Bargain) -> List<Cohort> {
 
 // Hours that have the same `steps` lines get the same rates, so only the highest of them need to be
 // followed, whose traps cost most. Returns how many cohorts this one stands for, which may be none.
-pub fn Cohort.stands_for(self, deal: Bargain) -> Int {
+pub fn stands_for(deal: Bargain, cohort: Cohort) -> Int {
   (current, offer) = (deal.current.rules, deal.offer.rules)
   alike = offer.hours.value.filter(hours => {
-    current.schedule_for(hours) == current.schedule_for(@hours)
-      and offer.schedule_for(hours) == offer.schedule_for(@hours)
+    current.schedule_for(hours) == current.schedule_for(cohort.hours)
+      and offer.schedule_for(hours) == offer.schedule_for(cohort.hours)
   })
 
-  if alike.max() == @hours { alike.size } else { 0 }
+  if alike.max() == cohort.hours { alike.size } else { 0 }
 }
 
-// Passes them on one at a time, since there can be too many to keep.
-pub fn Cohort.each_subject(self, deal: Bargain, visit: fn(Subject)) {
-  for worker in unpromoted(deal, @grade, @hours) {
-    visit(Subject {
-      outlook: worker.outlook(deal),
-      is_stand_in: not worker.is_on_earned_step(deal),
-    })
+// Passes them on one at a time, since there can be too many to keep. The time before a promotion
+// isn't checked again, since it's that of the worker who stays put.
+pub fn each_subject(deal: Bargain, cohort: Cohort, visit: fn(Subject)) {
+  for worker in unpromoted(deal, cohort.grade, cohort.hours) {
+    visit(Subject(deal, worker.outlook(deal), is_stand_in: not worker.is_on_earned_step(deal)))
   }
 
   days = sampled_days(deal)
   for rule in deal.offer.rules.promotions {
-    if rule.value.new_grade != @grade { continue }
-    for worker in unpromoted(deal, rule.value.old_grade, @hours) {
+    if rule.value.new_grade != cohort.grade { continue }
+    for worker in unpromoted(deal, rule.value.old_grade, cohort.hours) {
       staying = Frozen.of(worker.outlook(deal))
       is_stand_in = not worker.is_on_earned_step(deal)
       for day in promotion_days(deal, days, staying) {
-        for promoted in worker.promoted_on(deal, day, @grade) {
-          visit(Subject { outlook: promoted.outlook(deal), if_not_promoted: staying, is_stand_in })
+        for promoted in worker.promoted_on(deal, day, cohort.grade) {
+          visit(Subject(deal, promoted.outlook(deal), staying, is_stand_in))
         }
       }
     }

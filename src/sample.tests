@@ -98,5 +98,5 @@ test "of the hours that share their steps lines in both agreements, the highest 
     fair_offer.replace("40, 20", "40, 20, 30") + offered,
   )
 
-  expect cohorts(deal)[..3].map(cohort => cohort.stands_for(deal)) == counts
+  expect cohorts(deal)[..3].map(cohort => stands_for(deal, cohort)) == counts
 }

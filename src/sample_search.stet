@@ -7,8 +7,8 @@ import ./career { Career }
 import ./clauses { ClauseId }
 import ./findings { Finding }
 import ./overtaking { overtakes_today, root_clause, standing, standing_today }
-import ./sample { Subject }
 import ./seniority { Passing, Standing, overtakes }
+import ./subjects { Subject }
 import ./workers { Worker }
 import ./money { Rate }
 
@@ -52,7 +52,7 @@ pub fn Search.add(edit self, deal: Bargain, subject: Subject) {
 pub fn Search.each_overtaken(self, deal: Bargain, visit: fn(take Finding, Day)) {
   rivals = @rivals(deal)
   for worker in @workers {
-    senior = Subject { outlook: worker.outlook(deal) }
+    senior = Subject(deal, worker.outlook(deal))
     for passed in rivals.times_passed(deal, senior) {
       shown = passed.first_new else passed.first
       visit(
@@ -68,8 +68,8 @@ fn Search.rivals(self, deal: Bargain) -> Rivals {
   for (day, candidates) in @candidates_by_day() {
     for pay, juniors in threats(candidates) {
       for junior in juniors {
-        subject = rivals.subjects.get_or_insert_by(junior.at, () => Subject {
-          outlook: @workers[junior.at].outlook(deal),
+        subject = rivals.subjects.get_or_insert_by(junior.at, () => {
+          Subject(deal, @workers[junior.at].outlook(deal))
         })
 
         today = standing_today(deal, subject, day)
@@ -141,7 +141,7 @@ fn first_to_pass(rivals: [Rival], stretch: Stretch, today: [Stretch] = []) -> Ri
 
 // Each day in the grade on which something happens to them, and the quiet days that follow it.
 fn stretches(deal: Bargain, subject: Subject, history: Career) -> List<Stretch> {
-  in_grade = subject.time_in_grade(deal)
+  in_grade = subject.time_in_grade()
   var all = List<Stretch>(), day = in_grade.first
   while day <= in_grade.last {
     eventful = standing(deal, subject.outlook.worker, history, day)

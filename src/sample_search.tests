@@ -1,7 +1,7 @@
 import random
 import ./invented { Case, invent_renewal, pick }
-import ./sample { Cohort }
 import ./standings
+import ./subjects { Cohort }
 import ./whole_cohort { dated_overtakings, subjects_of }
 
 fn passings(all: [Standing]) -> List<Passing> {

@@ -6,7 +6,7 @@ import ./calendar { Day, Period, YearlyDate }
 import ./career { Career }
 import ./fixtures { on }
 import ./past { Past }
-import ./sample { Cohort }
+import ./subjects { Cohort }
 import ./whole_cohort { subjects_of }
 import ./workers { Promoted, Worker }
 

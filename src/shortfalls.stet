@@ -5,14 +5,13 @@ import ./findings { Finding }
 import ./guarantees { Guarantee }
 import ./losses
 import ./money { Increase, promised_rate }
-import ./sample { Subject }
 import ./spells { Spell, spells_below }
+import ./subjects { Subject }
 import ./terms { GradeId }
 
 pub fn find_shortfalls(deal: Bargain, subject: Subject, guarantee: Guarantee) -> List<Finding> {
   // A promotion that gains too little breaks the promise to the grades at both of its ends.
   claim if guarantee.promise is :promotion_gain(increase)
-      and subject.leaves_on is none
       and gains_too_little(subject, guarantee.grades, increase) {
     any finding in result { guarantee.is_broken_by(finding.trap) }
   }
@@ -40,7 +39,7 @@ fn below(
   due: Int,
   since: Day,
 ) -> List<Finding> {
-  in_grade = subject.time_in_grade(deal)
+  in_grade = subject.time_in_grade()
   stays_covered =
     subject.outlook.worker.promoted is some(promoted) and guarantee.grades.has(promoted.grade)
   last = if stays_covered { deal.period().last } else { in_grade.last }
@@ -52,10 +51,10 @@ fn below(
 
 // Only the promotion itself counts, and not a raise or a step that falls on the same day.
 fn small_promotion(deal: Bargain, subject: Subject, increase: Increase) -> List<Finding> {
-  if subject.leaves_on is not none { return [] }
   entries = subject.outlook.offer.entries
   index = entries.find_where(entry => entry.cause is :promoted) else return []
   promotion = entries[index]
+  if promotion.day > subject.last_day { return [] }
   due = promised_rate(entries[index - 1].rate, increase)
   if promotion.rate >= due { return [] }
   period = Period { first: promotion.day, last: promotion.day }
@@ -64,11 +63,13 @@ fn small_promotion(deal: Bargain, subject: Subject, increase: Increase) -> List<
   [Finding { ..finding, paid: promotion.rate }]
 }
 
-// Whether they're promoted out of or into one of these grades, for less than this increase.
+// Whether, by the subject's last day, they're promoted out of or into one of these grades for less
+// than this increase.
 spec fn gains_too_little(subject: Subject, grades: [GradeId], increase: Increase) -> Bool {
   entries = subject.outlook.offer.entries
   at = entries.find_where(entry => entry.cause is :promoted) else return false
   before = entries.get(at - 1) else return false
-  (grades.has(subject.outlook.worker.job.offer_grade) or grades.has(entries[at].grade))
+  entries[at].day <= subject.last_day
+    and (grades.has(subject.outlook.worker.job.offer_grade) or grades.has(entries[at].grade))
     and entries[at].rate < promised_rate(before.rate, increase)
 }

@@ -8,9 +8,9 @@ import ./clauses { ClauseId }
 import ./findings { Finding }
 import ./guarantees { Guarantee }
 import ./overtaking { standing }
-import ./sample { Subject }
 import ./shortfalls { find_shortfalls }
 import ./spells { gap_on, spells_below }
+import ./subjects { Subject }
 import ./terms { GradeId }
 import ./workers { Worker }
 import ./seniority { overtakes }
@@ -84,7 +84,7 @@ fn is_met(deal: Bargain, promised: [Guarantee], found: Finding) -> Bool {
     :below_guarantee | :small_promotion => {
       guarantee = promised.first_where(guarantee => guarantee.clause.id == found.trap.guarantee)
         else panic("these traps come from a guarantee")
-      find_shortfalls(deal, Subject { outlook: worker.outlook(deal) }, guarantee)
+      find_shortfalls(deal, Subject(deal, worker.outlook(deal)), guarantee)
         .any(shortfall => shortfall.spell.period.has(day))
     }
   }

@@ -2,12 +2,13 @@
 import ./bargain { Bargain }
 import ./calendar { Day }
 import ./findings { Finding }
-import ./sample { Cohort, Subject }
+import ./sample
 import ./sample_search { Search }
+import ./subjects { Cohort, Subject }
 
 pub fn subjects_of(cohort: Cohort, deal: Bargain) -> List<Subject> {
   var all = List<Subject>()
-  cohort.each_subject(deal, subject => all.push(subject))
+  sample.each_subject(deal, cohort, subject => all.push(subject))
   all
 }
 
