@@ -6,7 +6,6 @@ import ./guarantees { Guarantee }
 import ./losses { find_losses }
 import ./sample
 import ./sample_search { Search }
-import ./shortfalls { find_shortfalls }
 import ./subjects { Cohort }
 import ./undoing { Change, changes_in, with_causes }
 
@@ -56,9 +55,7 @@ fn audit_cohort(deal: Bargain, promised: [Guarantee], changes: [Change], cohort:
   sample.each_subject(deal, cohort, subject => {
     careers += 1
     search.add(deal, subject)
-    shortfalls = promised.flat_map(guarantee => find_shortfalls(deal, subject, guarantee))
-    findings = find_losses(deal, subject) + shortfalls
-    tally.add_career(findings.map(found => with_causes(found, changes)))
+    tally.add_career(find_losses(deal, subject, promised).map(found => with_causes(found, changes)))
   })
 
   search.each_overtaken(deal, (take found, first_passed) => {

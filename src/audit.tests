@@ -3,7 +3,7 @@ import ./findings { Finding, Kind }
 import ./fixtures { between, current_terms, fair_offer, on }
 import ./guarantees { read_guarantees }
 import ./invented { Case, invent_renewal }
-import ./whole_cohort { find_overtaking, subjects_of }
+import ./whole_cohort { findings_among, subjects_of }
 
 fn examples(kind: Kind, offer: Text, current: Text = current_terms) -> List<Finding> {
   Audit(Bargain(current, offer)).traps
@@ -184,12 +184,7 @@ test "an audit has the careers, the clauses and the worst example of all its fin
   for cohort in sample.cohorts(deal) {
     subjects = subjects_of(cohort, deal)
     careers += subjects.size
-    findings = find_overtaking(deal, subjects) + subjects.flat_map(subject => {
-      find_losses(deal, subject)
-        + promised.flat_map(guarantee => find_shortfalls(deal, subject, guarantee))
-    })
-
-    for found in findings {
+    for found in findings_among(deal, promised, subjects) {
       by_trap.get_or_insert(found.trap, []).push(with_causes(found, changes))
     }
   }

@@ -5,11 +5,9 @@ import ./findings { Finding }
 import ./fixtures { current_terms, fair_offer, on }
 import ./guarantees { read_guarantees }
 import ./invented { Case, pick }
-import ./losses { find_losses }
 import ./money
-import ./shortfalls { find_shortfalls }
 import ./subjects { Cohort }
-import ./whole_cohort { find_overtaking, subjects_of }
+import ./whole_cohort { findings_among, subjects_of }
 import ./workers { Promoted, Worker }
 
 // Why a Clerk on step 1 first falls behind the current terms.
@@ -126,11 +124,7 @@ test "a clause is cited if the worker wouldn't be behind without it" {
   promised = read_guarantees("minimum rate 21.00\npromotion gains at least 4%", deal)
   cohort = Cohort { grade: rng.below(2), hours: pick(edit rng, [4000, 2000]) }
   subjects = rng.sample(subjects_of(cohort, deal), 40)
-  findings = find_overtaking(deal, subjects) + subjects.flat_map(subject => {
-    find_losses(deal, subject)
-      + promised.flat_map(guarantee => find_shortfalls(deal, subject, guarantee))
-  })
-
+  findings = findings_among(deal, promised, subjects)
   for clause in deal.offer.clauses {
     without = Bargain(current, disarmed(offer, clause) else continue)
     for found in findings {

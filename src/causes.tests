@@ -13,7 +13,6 @@ import ./member_traps { find_traps, listed }
 import ./model { was_there_first }
 import ./roster { read_roster }
 import ./roster_model { invent_member, roster_file }
-import ./shortfalls { find_shortfalls }
 import ./subjects { Subject }
 import ./workers { Worker }
 
@@ -84,9 +83,7 @@ fn Undone.leaves(self, found: Finding) -> Bool {
   }
 
   promised = read_guarantees(@promises, @deal) catch _ { panic("they were read before") }
-  met = find_losses(@deal, subject)
-    + promised.flat_map(guarantee => find_shortfalls(@deal, subject, guarantee))
-  met.any(one => {
+  find_losses(@deal, subject, promised).any(one => {
     (one.trap.kind, one.trap.guarantee) == (found.trap.kind, found.trap.guarantee)
       and one.spell.period.has(day)
       and (one.trap.kind is not :pay_cut or one.spell.period.first == day)

@@ -5,15 +5,12 @@ import time { Date }
 import ./audit { Audit }
 import ./bargain { Bargain }
 import ./calendar { Period }
-import ./findings { Finding }
 import ./fixtures { on }
-import ./guarantees { Guarantee, read_guarantees }
+import ./guarantees { read_guarantees }
 import ./invented { Case, month_name, pick }
-import ./losses { find_losses }
 import ./progression { Plan }
-import ./shortfalls { find_shortfalls }
 import ./subjects { Cohort, Subject }
-import ./whole_cohort { find_overtaking, subjects_of }
+import ./whole_cohort { find_overtaking, findings_among, subjects_of }
 import ./workers { Promoted, Worker }
 
 // Long enough to climb three steps, two years apart, and then wait on the top one.
@@ -60,13 +57,6 @@ fn workforce(edit rng: Rng, deal: Bargain, cohort: Cohort) -> List<Subject> {
   }
 
   all
-}
-
-fn findings_among(deal: Bargain, promised: [Guarantee], subjects: [Subject]) -> List<Finding> {
-  find_overtaking(deal, subjects) + subjects.flat_map(subject => {
-    find_losses(deal, subject)
-      + promised.flat_map(guarantee => find_shortfalls(deal, subject, guarantee))
-  })
 }
 
 data Files { current: Text, offer: Text, promises: Text }

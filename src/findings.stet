@@ -1,8 +1,11 @@
 // What goes wrong for sample workers. Many meet the same trap, so findings are grouped by cause.
+import ./bargain { Bargain }
+import ./blame
 import ./calendar { Day }
 import ./clauses { ClauseId }
 import ./money { Rate }
-import ./spells { Spell }
+import ./spells { Benchmark, Spell }
+import ./subjects { Subject }
 import ./terms { GradeId }
 import ./workers { Worker }
 
@@ -34,6 +37,33 @@ pub data Finding {
   due: Int,
   clauses: Set<ClauseId>,
   happens_today: Bool = false,  // the current terms do much the same to this worker
+}
+
+// Describes a spell in which the subject's pay under the offer is below the benchmark.
+pub fn Finding.new(
+  deal: Bargain,
+  subject: Subject,
+  kind: Kind,
+  benchmark: Benchmark,
+  spell: Spell,
+) -> Finding {
+  history = subject.outlook.offer
+  worker = subject.outlook.worker
+  arrival = subject.arrival()
+  promoted_from: GradeId? = if kind is :losing_promotion | :small_promotion {
+    worker.job.offer_grade
+  } else {
+    none
+  }
+
+  Finding {
+    trap: TrapId { kind, grade: arrival.grade, root: arrival.clause, promoted_from },
+    worker,
+    spell,
+    paid: history.position_on(spell.period.first).rate,
+    due: benchmark.rate_on(spell.period.first) else panic("a spell compares two rates"),
+    clauses: blame.responsible(deal, history, worker.hours, benchmark, spell.period),
+  }
 }
 
 // `gap_today` is there if the current terms start the same trap for the worker on the same day. A

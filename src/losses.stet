@@ -1,43 +1,19 @@
-// The traps that show in a single career.
+// The traps that show in a single career, which is every kind but overtaking.
 import ./bargain { Bargain }
-import ./blame
 import ./calendar { Day, Period }
 import ./career { Career }
 import ./clauses { ClauseId }
-import ./findings { Finding, Kind, TrapId, is_matched_today }
-import ./spells { Benchmark, Spell, opening_gap, spells_below }
+import ./findings { Finding, is_matched_today }
+import ./guarantees { Guarantee }
+import ./shortfalls { find_shortfalls }
+import ./spells { opening_gap, spells_below }
 import ./subjects { Subject }
-import ./terms { GradeId }
 
-pub fn find_losses(deal: Bargain, subject: Subject) -> List<Finding> {
-  pay_cuts(deal, subject) + promotion_losses(deal, subject) + behind_current(deal, subject)
-}
-
-// Describes a spell in which the subject's pay under the offer is below the benchmark.
-pub fn finding(
-  deal: Bargain,
-  subject: Subject,
-  kind: Kind,
-  benchmark: Benchmark,
-  spell: Spell,
-) -> Finding {
-  history = subject.outlook.offer
-  worker = subject.outlook.worker
-  arrival = subject.arrival()
-  promoted_from: GradeId? = if kind is :losing_promotion | :small_promotion {
-    worker.job.offer_grade
-  } else {
-    none
-  }
-
-  Finding {
-    trap: TrapId { kind, grade: arrival.grade, root: arrival.clause, promoted_from },
-    worker,
-    spell,
-    paid: history.position_on(spell.period.first).rate,
-    due: benchmark.rate_on(spell.period.first) else panic("a spell compares two rates"),
-    clauses: blame.responsible(deal, history, worker.hours, benchmark, spell.period),
-  }
+pub fn find_losses(deal: Bargain, subject: Subject, promised: [Guarantee]) -> List<Finding> {
+  pay_cuts(deal, subject)
+    + promotion_losses(deal, subject)
+    + behind_current(deal, subject)
+    + promised.flat_map(guarantee => find_shortfalls(deal, subject, guarantee))
 }
 
 fn pay_cuts(deal: Bargain, subject: Subject) -> List<Finding> {
@@ -46,7 +22,7 @@ fn pay_cuts(deal: Bargain, subject: Subject) -> List<Finding> {
   cut_days(history, subject.time_in_grade()).map(day => {
     old_rate = history.rate_on(day - 1) else panic("a cut is from an earlier rate")
     spell = spells_below(history, :old_rate(old_rate), Period { first: day, last: period.last })[0]
-    var cut = finding(deal, subject, :pay_cut, :old_rate(old_rate), spell)
+    var cut = Finding(deal, subject, :pay_cut, :old_rate(old_rate), spell)
     cut.trap.root = first_to_cut(history, day, old_rate)
     cut.happens_today = subject.outlook.current is some(today)
       and is_matched_today(cut.due - cut.paid, today.cut_on(day))
@@ -69,7 +45,7 @@ fn promotion_losses(deal: Bargain, subject: Subject) -> List<Finding> {
   staying = subject.if_not_promoted else return []
   period = subject.time_in_grade()
   spells_below(subject.outlook.offer, :career(staying.offer), period).map(spell => {
-    var loss = finding(deal, subject, :losing_promotion, :career(staying.offer), spell)
+    var loss = Finding(deal, subject, :losing_promotion, :career(staying.offer), spell)
     if subject.outlook.current is some(promoted) and staying.current is some(stayed) {
       gap_today = opening_gap(promoted, :career(stayed), spell.period.first)
       loss.happens_today = is_matched_today(loss.due - loss.paid, gap_today)
@@ -83,5 +59,5 @@ fn behind_current(deal: Bargain, subject: Subject) -> List<Finding> {
   today = subject.outlook.current else return []
   spells_below(subject.outlook.offer, :career(today), subject.time_since_arrival(deal))
     .filter(spell => subject.time_in_grade().has(spell.period.first))
-    .map(spell => finding(deal, subject, :behind_current, :career(today), spell))
+    .map(spell => Finding(deal, subject, :behind_current, :career(today), spell))
 }

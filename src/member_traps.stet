@@ -6,7 +6,6 @@ import ./guarantees { Guarantee }
 import ./losses { find_losses }
 import ./roster { Person }
 import ./roster_search { first_overtakings }
-import ./shortfalls { find_shortfalls }
 import ./subjects { Cohort, Subject }
 import ./workers { Outlook, Worker }
 
@@ -53,8 +52,7 @@ fn Colleagues.traps(
   overtaken = first_overtakings(deal, @subjects)
   var found = List<(Size, Encounter)>()
   for at, subject in @subjects {
-    shortfalls = promised.flat_map(guarantee => find_shortfalls(deal, subject, guarantee))
-    for finding in find_losses(deal, subject) + shortfalls {
+    for finding in find_losses(deal, subject, promised) {
       found.push((@members[at], Encounter { finding }))
     }
 

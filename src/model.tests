@@ -12,7 +12,6 @@ import ./invented {
 }
 import ./losses { find_losses }
 import ./member { Member }
-import ./shortfalls { find_shortfalls }
 import ./subjects { Cohort, Subject }
 import ./whole_cohort { find_overtaking, subjects_of }
 import ./workers { Promoted, Worker }
@@ -324,8 +323,7 @@ fn compare_with_model(case: Case, deal: Bargain, subjects: [Subject], stand_ins:
       expect (subject.outlook.current?.rate_on(day) else 0) == (expected.current?.rates[at] else 0)
     }
 
-    found = find_losses(deal, subject)
-      + promised.flat_map(guarantee => find_shortfalls(deal, subject, guarantee))
+    found = find_losses(deal, subject, promised)
       + passed.filter(finding => finding.worker == expected.worker)
     expect Set.of(found.map(finding => (finding.trap.kind, finding.trap.guarantee?.line_number)))
       == expected.traps(case, if stand_ins.has(expected.worker) { [] } else { colleagues })

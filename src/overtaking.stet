@@ -5,7 +5,6 @@ import ./calendar { Day, Period }
 import ./career { Career, Entry }
 import ./clauses { ClauseId }
 import ./findings { Finding, is_matched_today }
-import ./losses
 import ./seniority { Passing, Standing }
 import ./spells { spells_below }
 import ./subjects { Subject }
@@ -53,7 +52,7 @@ pub fn finding(deal: Bargain, junior: Subject, senior: Subject, day: Day) -> Fin
 
   last = min(senior.last_day, junior.last_day)
   spell = spells_below(behind.offer, :career(ahead.offer), Period { first: day, last })[0]
-  var found = losses.finding(deal, senior, :overtaking, :career(ahead.offer), spell)
+  var found = Finding(deal, senior, :overtaking, :career(ahead.offer), spell)
   found.trap.root = root_clause(deal, passing.junior, passing.senior.placed_by)
   found.junior = ahead.worker
   found.clauses.extend(earlier_causes(deal, behind.worker, ahead.worker))

@@ -3,7 +3,6 @@ import ./bargain { Bargain }
 import ./calendar { Day, Period }
 import ./findings { Finding }
 import ./guarantees { Guarantee }
-import ./losses
 import ./money { Increase, promised_rate }
 import ./spells { Spell, spells_below }
 import ./subjects { Subject }
@@ -46,7 +45,7 @@ fn below(
   period = Period { first: max(since, in_grade.first), last }
   spells_below(subject.outlook.offer, :promised(due), period)
     .filter(spell => in_grade.has(spell.period.first))
-    .map(spell => losses.finding(deal, subject, :below_guarantee, :promised(due), spell))
+    .map(spell => Finding(deal, subject, :below_guarantee, :promised(due), spell))
 }
 
 // Only the promotion itself counts, and not a raise or a step that falls on the same day.
@@ -59,7 +58,7 @@ fn small_promotion(deal: Bargain, subject: Subject, increase: Increase) -> List<
   if promotion.rate >= due { return [] }
   period = Period { first: promotion.day, last: promotion.day }
   spell = Spell { period, shortfall: due - promotion.rate }
-  finding = losses.finding(deal, subject, :small_promotion, :promised(due), spell)
+  finding = Finding(deal, subject, :small_promotion, :promised(due), spell)
   [Finding { ..finding, paid: promotion.rate }]
 }
 

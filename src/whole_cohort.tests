@@ -2,6 +2,8 @@
 import ./bargain { Bargain }
 import ./calendar { Day }
 import ./findings { Finding }
+import ./guarantees { Guarantee }
+import ./losses { find_losses }
 import ./sample
 import ./sample_search { Search }
 import ./subjects { Cohort, Subject }
@@ -22,4 +24,9 @@ pub fn dated_overtakings(deal: Bargain, subjects: [Subject]) -> List<(Finding, D
 
 pub fn find_overtaking(deal: Bargain, subjects: [Subject]) -> List<Finding> {
   dated_overtakings(deal, subjects).map(((found, _)) => found)
+}
+
+pub fn findings_among(deal: Bargain, promised: [Guarantee], subjects: [Subject]) -> List<Finding> {
+  find_overtaking(deal, subjects)
+    + subjects.flat_map(subject => find_losses(deal, subject, promised))
 }
