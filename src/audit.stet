@@ -1,13 +1,14 @@
 // Follows the whole sample through the offer, and gathers the traps.
 import parallel
 import ./bargain { Bargain, differ_only_in_bonuses }
-import ./findings { Tally, Trap, TrapId, lists }
+import ./findings { TrapId }
 import ./guarantees { Guarantee }
 import ./losses { find_losses }
 import ./sample
 import ./sample_search { Search }
 import ./subjects { Cohort }
-import ./undoing { Change, changes_in, with_causes }
+import ./traps { Tally, Trap, lists }
+import ./undoing { Undoings }
 
 pub data Audit { careers: Int, traps: List<Trap> }
 
@@ -18,13 +19,13 @@ pub fn Audit.new(deal: Bargain, promised: [Guarantee] = []) -> Audit {
 fn audit_cohorts(deal: Bargain, promised: [Guarantee]) -> List<Audit> {
   claim if succeeds {
     result.size == sample.cohorts(deal).size and every at, cohort in sample.cohorts(deal) {
-      audit_cohort(deal, promised, changes_in(deal, promised), cohort) returns part
+      audit_cohort(deal, promised, Undoings(deal, promised), cohort) returns part
         and identical(result[at], part)
     }
   }
 
-  changes = changes_in(deal, promised)
-  parallel.map(sample.cohorts(deal), cohort => audit_cohort(deal, promised, changes, cohort))
+  undoings = Undoings(deal, promised)
+  parallel.map(sample.cohorts(deal), cohort => audit_cohort(deal, promised, undoings, cohort))
 }
 
 fn merged(parts: [Audit]) -> Audit {
@@ -48,19 +49,18 @@ fn merged(parts: [Audit]) -> Audit {
   Audit { careers, traps: tally.sorted() }
 }
 
-fn audit_cohort(deal: Bargain, promised: [Guarantee], changes: [Change], cohort: Cohort) -> Audit {
+fn audit_cohort(deal: Bargain, promised: [Guarantee], undoings: Undoings, cohort: Cohort) -> Audit {
   cohorts = sample.stands_for(deal, cohort)
   if cohorts == 0 { return Audit { careers: 0, traps: [] } }
   var tally = Tally(), search = Search(), careers = 0
   sample.each_subject(deal, cohort, subject => {
     careers += 1
     search.add(deal, subject)
-    tally.add_career(find_losses(deal, subject, promised).map(found => with_causes(found, changes)))
+    tally.add_career(find_losses(deal, subject, promised).map(found => Trap(deal, undoings, found)))
   })
 
   search.each_overtaken(deal, (take found, first_passed) => {
-    example = with_causes(found, changes)
-    tally.merge(Trap { clauses: example.clauses, careers: 1, first_passed, example })
+    tally.merge(Trap(deal, undoings, found, first_passed))
   })
 
   traps = tally.sorted().map(trap => Trap { ..trap, careers: trap.careers * cohorts })

@@ -5,10 +5,12 @@ import ./guarantees { read_guarantees }
 import ./invented { Case, invent_renewal }
 import ./whole_cohort { findings_among, subjects_of }
 
+fn traps_of(kind: Kind, offer: Text, current: Text = current_terms) -> List<Trap> {
+  Audit(Bargain(current, offer)).traps.filter(trap => trap.example.trap.kind == kind)
+}
+
 fn examples(kind: Kind, offer: Text, current: Text = current_terms) -> List<Finding> {
-  Audit(Bargain(current, offer)).traps
-    .map(trap => trap.example)
-    .filter(found => found.trap.kind == kind)
+  traps_of(kind, offer, current).map(trap => trap.example)
 }
 
 test "a fair offer has no traps" {
@@ -19,7 +21,7 @@ test "a fair offer has no traps" {
 test "a cut of one cent on one step is found, however large the bonus" {
   offer = fair_offer.replace("23.50", "23.49") + "bonus 90000 on 2027-07-01"
   [cut] = examples(:pay_cut, offer) else panic("there's one cut")
-  expect (cut.trap.grade, cut.worker.step, cut.paid, cut.due) == (1, 2, 2349, 2350)
+  expect (cut.trap.grade, cut.worker().step, cut.paid, cut.due) == (1, 2, 2349, 2350)
   expect cut.spell.period == between("2027-07-01", "2029-06-30")
 }
 
@@ -57,7 +59,7 @@ test "hiring above the first step passes those who are already there" {
   passed = examples(:overtaking, offer)
   expect passed.all(found => found.trap.grade == 1 and not found.happens_today)
   by_hiring = try passed.first_where(found => found.trap.root.line_number == 9)
-  expect (by_hiring.worker.hired, by_hiring.junior?.hired)
+  expect (by_hiring.worker().hired, by_hiring.junior()?.hired)
     == (on("2028-02-09"), some(on("2028-02-10")))
 
   // The senior draws level on their first anniversary.
@@ -72,7 +74,7 @@ test "a freeze lets someone who was hired a day later slip past" {
 test "a short freeze is found in a new grade, where every anniversary is a new hire's" {
   offer = fair_offer + "grade Chief: 30 31\nfreeze steps 2028-09-10 to 2028-09-12"
   passed = examples(:overtaking, offer).filter(found => found.trap.grade == 2)
-  expect passed.map(found => (found.worker.hired, found.spell.period))
+  expect passed.map(found => (found.worker().hired, found.spell.period))
     == [(on("2027-09-10"), between("2028-09-13", "2029-06-30"))]
 }
 
@@ -85,7 +87,7 @@ test "an earlier step date costs a year to the few whose wait ends between the t
     current,
   )
   expect behind.map(found => found.trap.grade) == [0, 1]
-  expect behind.all(found => between("2027-01-11", "2027-01-20").has(found.worker.hired))
+  expect behind.all(found => between("2027-01-11", "2027-01-20").has(found.worker().hired))
 }
 
 test "a wait that began on today's step date can let a newer hire overtake" {
@@ -129,9 +131,10 @@ test "a freeze or a hiring rule before the offer lets newer hires overtake durin
     "hire Clerk at step 2 from 2027-01-01",
   )
 
-  passed = examples(:overtaking, fair_offer, current_terms + past)
-  expect passed.any(found => {
-    found.trap.grade == 0 and found.clauses.any(id => id.source is :current and id.line_number == 9)
+  passed = traps_of(:overtaking, fair_offer, current_terms + past)
+  expect passed.any(trap => {
+    trap.example.trap.grade == 0
+      and trap.example_clauses.any(id => id.source is :current and id.line_number == 9)
   })
 }
 
@@ -156,20 +159,20 @@ test "each of today's promotions is compared when the offer merges the grades th
 test "a raise is cited when it sets one scale below another" {
   cut_first = fair_offer.replace("raise, step", "raise, move, step") + "raise -5% on 2027-07-01"
   for_clerks = fair_offer + "raise 10% on 2027-07-01 for Clerk\npromote Clerk to Lead: same step"
-  found = examples(each(Kind.pay_cut, Kind.losing_promotion), for_clerks)
-    + examples(each(Kind.pay_cut, Kind.behind_current), cut_first)
-  expect found.size == 3 and found.all(trap => trap.clauses.any(id => id.line_number == 9))
+  found = traps_of(each(Kind.pay_cut, Kind.losing_promotion), for_clerks)
+    + traps_of(each(Kind.pay_cut, Kind.behind_current), cut_first)
+  expect found.size == 3 and found.all(trap => trap.example_clauses.any(id => id.line_number == 9))
 }
 
 test "rounding is cited when it turns a raise into a cut" {
   offer = fair_offer.replace("half up to 0.01", "down to 1.00") + "raise 1% on 2027-10-01"
-  [cut] = examples(:pay_cut, offer) else panic("only Leads lose")
-  expect cut.clauses.any(id => id.line_number == 4)
+  [cut] = traps_of(:pay_cut, offer) else panic("only Leads lose")
+  expect cut.example_clauses.any(id => id.line_number == 4)
 }
 
 // What makes one finding a better example than another.
 fn weight(found: Finding) -> (Bool, i128) {
-  (not found.happens_today, found.spell.shortfall * found.worker.hours)
+  (not found.happens_today, found.spell.shortfall * found.worker().hours)
 }
 
 test "an audit has the careers, the clauses and the worst example of all its findings" {
@@ -179,13 +182,13 @@ test "an audit has the careers, the clauses and the worst example of all its fin
   case = if seed % 2 == 0 { Case(edit rng) } else { invent_renewal(edit rng) }
   deal = Bargain(case.current.file(), case.offer.file())
   promised = read_guarantees(case.promises.file(), deal)
-  changes = changes_in(deal, promised)
+  undoings = Undoings(deal, promised)
   var careers = 0, by_trap = Map<TrapId, List<Finding>>()
   for cohort in sample.cohorts(deal) {
     subjects = subjects_of(cohort, deal)
     careers += subjects.size
     for found in findings_among(deal, promised, subjects) {
-      by_trap.get_or_insert(found.trap, []).push(with_causes(found, changes))
+      by_trap.get_or_insert(found.trap, []).push(found)
     }
   }
 
@@ -193,8 +196,9 @@ test "an audit has the careers, the clauses and the worst example of all its fin
   expect (results.careers, results.traps.size) == (careers, by_trap.size)
   for trap in results.traps {
     all = by_trap[trap.example.trap]
-    expect trap.careers == Set.of(all.map(found => found.worker)).size
-    expect trap.clauses == Set.of(all.flat_map(found => found.clauses.keys()))
+    expect trap.careers == Set.of(all.map(found => found.worker())).size
+    expect trap.clauses == Set.of(all.flat_map(found => Trap(deal, undoings, found).clauses.keys()))
+    expect trap.example_clauses == Trap(deal, undoings, trap.example).clauses
     expect all.has(trap.example) and all.all(found => weight(found) <= weight(trap.example))
   }
 }

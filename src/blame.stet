@@ -4,11 +4,33 @@ import ./bargain { Bargain }
 import ./calendar { Day, Period }
 import ./career { Career, Entry }
 import ./clauses { ClauseId }
+import ./findings { Finding }
 import ./spells { Benchmark, gap_on }
 import ./terms { BaseRules, Grade, Hours, Raise }
+import ./workers { Worker }
+
+// Those that the careers themselves show. undoing.stet finds the ones that act from afar.
+pub fn responsible(deal: Bargain, found: Finding) -> Set<ClauseId> {
+  own = found.outlook
+  benchmark = found.against.benchmark(own)
+  var blamed = behind_spell(deal, own.offer, own.worker.hours, benchmark, found.spell.period)
+  if found.junior() is some(junior) { blamed.extend(earlier_causes(deal, own.worker, junior)) }
+  blamed
+}
+
+// The current clauses that closed the gap between the two before the offer started.
+fn earlier_causes(deal: Bargain, senior: Worker, junior: Worker) -> List<ClauseId> {
+  var causes: List<ClauseId> = if senior.step is none { [] } else { senior.past(deal).freezes }
+  if junior.step is not none and junior.job.current_grade is some(grade) {
+    start = deal.current.rules.starting_step(grade, junior.paid_from())
+    if start.value > 0 { causes.push(start.clause) }
+  }
+
+  causes
+}
 
 // `history` is a career under the offer that's below the benchmark throughout `spell`.
-pub fn responsible(
+fn behind_spell(
   deal: Bargain,
   history: Career,
   hours: Hours,

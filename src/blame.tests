@@ -1,14 +1,13 @@
 import random
 import ./bargain { Bargain, Job }
 import ./clauses { Clause }
-import ./findings { Finding }
 import ./fixtures { current_terms, fair_offer, on }
 import ./guarantees { read_guarantees }
 import ./invented { Case, pick }
 import ./money
 import ./subjects { Cohort }
 import ./whole_cohort { findings_among, subjects_of }
-import ./workers { Promoted, Worker }
+import ./workers { Promoted }
 
 // Why a Clerk on step 1 first falls behind the current terms.
 fn blamed(current: Text, offer: Text) -> List<Text> {
@@ -17,7 +16,7 @@ fn blamed(current: Text, offer: Text) -> List<Text> {
   outlook = Worker { job, step: 0, hired: on("2027-03-15"), hours: 4000 }.outlook(deal)
   today = outlook.current else panic("Clerks exist today")
   spell = spells.spells_below(outlook.offer, :career(today), deal.period())[0]
-  ids = responsible(deal, outlook.offer, 4000, :career(today), spell.period)
+  ids = behind_spell(deal, outlook.offer, 4000, :career(today), spell.period)
   ids.map(id => "{id.source.name} {deal.clause(id).label}").sorted()
 }
 
@@ -48,18 +47,19 @@ test "the order is blamed when a promotion cancels that day's step" {
   high = worker.outlook(deal).offer
   spell = spells.spells_below(low, :career(high), deal.period())[0]
   rules = deal.offer.rules
-  expect responsible(deal, low, 4000, :career(high), spell.period).has(rules.order.clause)
+  expect behind_spell(deal, low, 4000, :career(high), spell.period).has(rules.order.clause)
 }
 
 // How far the worker is behind on the spell's first day, under these terms.
 fn gap_under(deal: Bargain, found: Finding) -> Int {
   day = found.spell.period.first
-  outlook = found.worker.outlook(deal)
+  outlook = found.worker().outlook(deal)
   due: Int? = match found.trap.kind {
     :pay_cut => outlook.offer.rate_on(day - 1)
     :behind_current => outlook.current?.rate_on(day)
-    :losing_promotion => Worker { ..found.worker, promoted: none }.outlook(deal).offer.rate_on(day)
-    :overtaking => found.junior?.outlook(deal).offer.rate_on(day)
+    :losing_promotion =>
+      Worker { ..found.worker(), promoted: none }.outlook(deal).offer.rate_on(day)
+    :overtaking => found.junior()?.outlook(deal).offer.rate_on(day)
     :below_guarantee => found.due
     :small_promotion => {
       entries = outlook.offer.entries
@@ -93,7 +93,7 @@ fn is_innocent_raise(clause: Clause, found: Finding) -> Bool {
   match found.trap.kind {
     :overtaking => is_theirs
     :losing_promotion | :small_promotion => is_for_all
-    :pay_cut if found.worker.promoted?.day == day => is_for_all
+    :pay_cut if found.worker().promoted?.day == day => is_for_all
     :pay_cut => not clause.wording.contains("{calendar.to_date(day)}")
     :behind_current | :below_guarantee => false
   }
@@ -104,8 +104,11 @@ fn is_innocent_raise(clause: Clause, found: Finding) -> Bool {
 fn tips_placement(clause: Clause, found: Finding, deal: Bargain, without: Bargain) -> Bool {
   day = found.spell.period.first
   placed: List<Worker> = match clause.wording.cut(' ').0 {
-    "raise" | "round" => [found.worker, found.junior else Worker { ..found.worker, promoted: none }]
-    "freeze" if found.junior is some(junior) and junior.promoted is not none => [junior]
+    "raise" | "round" => [
+      found.worker(),
+      found.junior() else Worker { ..found.worker(), promoted: none },
+    ]
+    "freeze" if found.junior() is some(junior) and junior.promoted is not none => [junior]
     else => []
   }
 
@@ -133,7 +136,7 @@ test "a clause is cited if the worker wouldn't be behind without it" {
         continue
       }
 
-      expect found.clauses.has(clause.id)
+      expect responsible(deal, found).has(clause.id)
     }
   }
 }

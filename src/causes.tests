@@ -3,6 +3,7 @@
 import random
 import ./audit { Audit }
 import ./bargain { Bargain }
+import ./blame
 import ./clauses { Clause }
 import ./findings { Finding }
 import ./guarantees { read_guarantees }
@@ -77,8 +78,8 @@ fn has_passed(junior: Subject, senior: Subject, day: Int) -> Bool {
 // Whether the worker is still in this trap on its first day.
 fn Undone.leaves(self, found: Finding) -> Bool {
   day = found.spell.period.first
-  subject = @subject(found.worker, day) else return false
-  if found.junior is some(junior) {
+  subject = @subject(found.worker(), day) else return false
+  if found.junior() is some(junior) {
     return has_passed(@subject(junior, day) else return false, subject, day)
   }
 
@@ -115,7 +116,8 @@ test "a handout adds an order or a move to its clauses just when undoing it remo
       text = sections[index].cut_text("\nAnother like").0
       for undone in changes {
         expect text.contains("    {undone.clause.citation()}\n")
-          == (shown.finding.clauses.has(undone.clause.id) or not undone.leaves(shown.finding))
+          == (blame.responsible(deal, shown.finding).has(undone.clause.id)
+            or not undone.leaves(shown.finding))
       }
     }
   }
@@ -129,7 +131,7 @@ test "check cites an order or a move whenever undoing it removes the example's t
   changes = undo_each(case, deal, case.promises.file())
   for trap in Audit(deal, read_guarantees(case.promises.file(), deal)).traps {
     expect changes.all(
-      undone => trap.example.clauses.has(undone.clause.id) or undone.leaves(trap.example)
+      undone => trap.example_clauses.has(undone.clause.id) or undone.leaves(trap.example)
     )
   }
 }

@@ -71,7 +71,7 @@ fn Files.missed_trap(self, edit rng: Rng) -> Text? {
     everyone = workforce(edit rng, deal, Cohort { grade, hours })
     for found in findings_among(deal, promised, everyone) {
       if reported.has(found.trap) { continue }
-      what = "{found.trap.kind.title}: {found.worker.describe(deal)}, {found.spell.period}"
+      what = "{found.trap.kind.title}: {found.worker().describe(deal)}, {found.spell.period}"
       return [what, @current, @offer, @promises].join("\n\n")
     }
   }
@@ -209,7 +209,7 @@ test "whoever is in an overtaking is on the step that today's terms gave them" {
   deal = Bargain(files.current, files.offer)
   subjects = subjects_of(Cohort { grade: each(0, 1), hours: 4000 }, deal)
   for found in find_overtaking(deal, subjects) {
-    for worker in [found.worker, try found.junior] {
+    for worker in [found.worker(), try found.junior()] {
       step = worker.step else continue
       expect step == step_today(deal, try worker.job.current_grade, worker.hired, worker.hours)
     }

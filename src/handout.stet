@@ -1,21 +1,22 @@
 // What a steward hands to one member: their months, and their traps in full.
 import printf { replace_control_chars }
 import ./bargain { Bargain }
-import ./findings { Trap }
 import ./guarantees { Guarantee }
 import ./member
 import ./member_traps { Encounter, first_breach, listed }
 import ./report
 import ./roster { Person }
-import ./undoing { changes_in, with_causes }
+import ./traps { Trap }
+import ./undoing { Undoings }
 
 pub fn handout(deal: Bargain, person: Person, met: [Encounter], promised: [Guarantee]) -> Text {
   var text = "{replace_control_chars(person.name)}\n{member.compare(deal, person.outlook.worker)}"
   if met.is_empty() { return "{text}\nFound no traps.\n" }
+  undoings = Undoings(deal, promised)
   for index, shown in listed(met) {
-    text += in_full(deal, "Trap {index + 1}", shown, promised)
+    text += in_full(deal, undoings, "Trap {index + 1}", shown, promised)
     for other in other_breaches(shown, met, promised) {
-      text += in_full(deal, "Another like trap {index + 1}", other, promised)
+      text += in_full(deal, undoings, "Another like trap {index + 1}", other, promised)
     }
   }
 
@@ -34,9 +35,14 @@ fn other_breaches(shown: Encounter, met: [Encounter], promised: [Guarantee]) -> 
   others
 }
 
-fn in_full(deal: Bargain, heading: Str, met: Encounter, promised: [Guarantee]) -> Text {
-  example = with_causes(met.finding, changes_in(deal, promised))
-  trap = Trap { clauses: example.clauses, careers: 1, example }
+fn in_full(
+  deal: Bargain,
+  undoings: Undoings,
+  heading: Str,
+  met: Encounter,
+  promised: [Guarantee],
+) -> Text {
+  trap = Trap(deal, undoings, met.finding)
   newer_hire = met.newer_hire.map(name => replace_control_chars(name))
   report.in_full(deal, heading, trap, promised, newer_hire)
 }

@@ -11,7 +11,7 @@ import ./subjects { Subject }
 
 pub fn find_losses(deal: Bargain, subject: Subject, promised: [Guarantee]) -> List<Finding> {
   pay_cuts(deal, subject)
-    + promotion_losses(deal, subject)
+    + promotion_losses(subject)
     + behind_current(deal, subject)
     + promised.flat_map(guarantee => find_shortfalls(deal, subject, guarantee))
 }
@@ -22,7 +22,7 @@ fn pay_cuts(deal: Bargain, subject: Subject) -> List<Finding> {
   cut_days(history, subject.time_in_grade()).map(day => {
     old_rate = history.rate_on(day - 1) else panic("a cut is from an earlier rate")
     spell = spells_below(history, :old_rate(old_rate), Period { first: day, last: period.last })[0]
-    var cut = Finding(deal, subject, :pay_cut, :old_rate(old_rate), spell)
+    var cut = Finding(subject, :pay_cut, :old_rate(old_rate), spell)
     cut.trap.root = first_to_cut(history, day, old_rate)
     cut.happens_today = subject.outlook.current is some(today)
       and is_matched_today(cut.due - cut.paid, today.cut_on(day))
@@ -41,11 +41,11 @@ fn first_to_cut(history: Career, day: Day, old_rate: Int) -> ClauseId {
     else panic("the rate fell on this day")
 }
 
-fn promotion_losses(deal: Bargain, subject: Subject) -> List<Finding> {
+fn promotion_losses(subject: Subject) -> List<Finding> {
   staying = subject.if_not_promoted else return []
   period = subject.time_in_grade()
   spells_below(subject.outlook.offer, :career(staying.offer), period).map(spell => {
-    var loss = Finding(deal, subject, :losing_promotion, :career(staying.offer), spell)
+    var loss = Finding(subject, :losing_promotion, :staying_put(staying), spell)
     if subject.outlook.current is some(promoted) and staying.current is some(stayed) {
       gap_today = opening_gap(promoted, :career(stayed), spell.period.first)
       loss.happens_today = is_matched_today(loss.due - loss.paid, gap_today)
@@ -59,5 +59,5 @@ fn behind_current(deal: Bargain, subject: Subject) -> List<Finding> {
   today = subject.outlook.current else return []
   spells_below(subject.outlook.offer, :career(today), subject.time_since_arrival(deal))
     .filter(spell => subject.time_in_grade().has(spell.period.first))
-    .map(spell => Finding(deal, subject, :behind_current, :career(today), spell))
+    .map(spell => Finding(subject, :behind_current, :current_terms, spell))
 }

@@ -1,3 +1,4 @@
+import ./blame
 import ./calendar { Period }
 import ./fixtures { between, current_terms, fair_offer, on }
 import ./guarantees { read_guarantees }
@@ -25,11 +26,12 @@ test "a trap counts if it starts before the promotion, and not if the promotion 
   expect traps_of(current, offer, promoted_on(each("2027-07-01", "2027-10-01"))) == [[]]
   [met] = traps_of(current, offer, promoted_on("2027-10-02")) else panic("there's one member")
   expect met.map(one => one.finding.trap.kind) == [:pay_cut, :behind_current]
+  deal = Bargain(current, offer)
   for one in met {
     found = one.finding
     expect (found.paid, found.due, found.trap.grade) == (1980, 2000, 0)
     expect found.spell.period == between("2027-10-01", "2027-10-01")
-    expect not found.clauses.has(Bargain(current, offer).offer.rules.promotions[0].clause)
+    expect not blame.responsible(deal, found).has(deal.offer.rules.promotions[0].clause)
   }
 }
 

@@ -4,6 +4,7 @@ import random { Rng }
 import time { Date }
 import ./audit { Audit }
 import ./bargain { Bargain, Job }
+import ./blame
 import ./findings { Finding, Kind }
 import ./fixtures { on }
 import ./guarantees { read_guarantees }
@@ -294,7 +295,8 @@ fn Modeled.meets_today(self, case: Case, found: Finding, everyone: [Modeled]) ->
       staying[at]
     }
     :overtaking => {
-      junior = everyone.first_where(other => other.worker == found.junior) else panic("it's there")
+      junior =
+        everyone.first_where(other => other.worker == found.junior()) else panic("it's there")
       theirs = (junior.current else return false).rates
       lead = rates[at - 1] - theirs[at - 1]
       if junior.grade_today() != @grade_today() { return false }
@@ -324,11 +326,12 @@ fn compare_with_model(case: Case, deal: Bargain, subjects: [Subject], stand_ins:
     }
 
     found = find_losses(deal, subject, promised)
-      + passed.filter(finding => finding.worker == expected.worker)
+      + passed.filter(finding => finding.worker() == expected.worker)
     expect Set.of(found.map(finding => (finding.trap.kind, finding.trap.guarantee?.line_number)))
       == expected.traps(case, if stand_ins.has(expected.worker) { [] } else { colleagues })
     expect found.all(
-      finding => finding.clauses.has(finding.trap.root) and finding.paid < finding.due
+      finding => blame.responsible(deal, finding).has(finding.trap.root)
+        and finding.paid < finding.due
     )
     expect found.all(one => one.happens_today == expected.meets_today(case, one, modeled))
   }

@@ -52,22 +52,9 @@ pub fn finding(deal: Bargain, junior: Subject, senior: Subject, day: Day) -> Fin
 
   last = min(senior.last_day, junior.last_day)
   spell = spells_below(behind.offer, :career(ahead.offer), Period { first: day, last })[0]
-  var found = Finding(deal, senior, :overtaking, :career(ahead.offer), spell)
+  var found = Finding(senior, :overtaking, :newer_hire(ahead), spell)
   found.trap.root = root_clause(deal, passing.junior, passing.senior.placed_by)
-  found.junior = ahead.worker
-  found.clauses.extend(earlier_causes(deal, behind.worker, ahead.worker))
   found.happens_today =
     overtakes_today(passing, standing_today(deal, junior, day), standing_today(deal, senior, day))
   found
-}
-
-// The current clauses that closed the gap between the two before the offer started.
-fn earlier_causes(deal: Bargain, senior: Worker, junior: Worker) -> List<ClauseId> {
-  var causes: List<ClauseId> = if senior.step is none { [] } else { senior.past(deal).freezes }
-  if junior.step is not none and junior.job.current_grade is some(grade) {
-    start = deal.current.rules.starting_step(grade, junior.paid_from())
-    if start.value > 0 { causes.push(start.clause) }
-  }
-
-  causes
 }

@@ -5,9 +5,10 @@ import ./bargain { Bargain }
 import ./calendar
 import ./clauses { ClauseId }
 import ./comparison { Column, Comparison }
-import ./findings { Finding, Trap }
+import ./findings { Finding }
 import ./guarantees { Guarantee }
 import ./money { show_cents }
+import ./traps { Trap }
 import ./workers { Worker }
 
 pub fn summary(deal: Bargain, results: Audit) -> Text {
@@ -86,19 +87,19 @@ pub fn in_full(
 
 fn explain(deal: Bargain, trap: Trap, newer_hire: Text?) -> Text {
   example = trap.example
-  var text = "Worker: {example.worker.describe(deal)}\n"
-  if example.junior is some(junior) {
+  var text = "Worker: {example.worker().describe(deal)}\n"
+  if example.junior() is some(junior) {
     name = newer_hire.map(name => "{name}, ") else ""
     text += "Newer hire: {name}{junior.describe(deal)}\n"
   }
 
   text += what_happens(deal, example)
   if example.happens_today { text += "The current terms have this trap for them too.\n" }
-  text += "\n" + citations(deal, "Clauses responsible:", example.clauses.keys())
+  text += "\n" + citations(deal, "Clauses responsible:", trap.example_clauses.keys())
   text += citations(
     deal,
     "In other careers, also:",
-    trap.clauses.difference(example.clauses).keys(),
+    trap.clauses.difference(trap.example_clauses).keys(),
   )
   text + "\n" + months(deal, example).render(deal, :merge_quiet_months)
 }
@@ -129,14 +130,14 @@ fn what_happens(deal: Bargain, found: Finding) -> Text {
 fn months(deal: Bargain, found: Finding) -> Comparison {
   from deal
 
-  worker = found.worker
+  worker = found.worker()
   match found.trap.kind {
     :overtaking => {
-      junior = found.junior else panic("it takes two to overtake")
+      junior = found.junior() else panic("it takes two to overtake")
       both_under_offer(deal, "Senior", worker, "Junior", junior)
     }
     :pay_cut | :behind_current | :below_guarantee =>
-      comparison.against_current_terms(deal, worker.outlook(deal))
+      comparison.against_current_terms(deal, found.outlook)
     :losing_promotion | :small_promotion =>
       both_under_offer(deal, "Promoted", worker, "Stayed", Worker { ..worker, promoted: none })
   }

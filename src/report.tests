@@ -34,20 +34,20 @@ test "every trap has its worker, its clauses, and the months of the careers that
   expect sections.size == results.traps.size
   for index, trap in results.traps {
     (text, found) = (sections[index], trap.example)
-    worker = found.worker
+    worker = found.worker()
     expect text.contains("Worker: {worker.describe(deal)}\n")
     expect text.contains("{show_cents(found.paid)} {deal.offer.basis.value.unit}")
-    expect trap.clauses.has_all(found.clauses) and found.clauses.has(found.trap.root)
+    expect trap.clauses.has_all(trap.example_clauses) and trap.example_clauses.has(found.trap.root)
     expect trap.clauses.all(id => text.contains("    {deal.clause(id).citation()}\n"))
 
     totals = words_after(text, "Total base pay")
-    expect totals[0] == total_pay(deal, worker, found.junior else worker)
+    expect totals[0] == total_pay(deal, worker, found.junior() else worker)
     if found.trap.kind is :losing_promotion | :small_promotion {
       expect totals[1] == total_pay(deal, Worker { ..worker, promoted: none }, worker)
     }
 
-    expect (found.junior is not none) == (found.trap.kind is :overtaking)
-    junior = found.junior else continue
+    expect (found.junior() is not none) == (found.trap.kind is :overtaking)
+    junior = found.junior() else continue
     expect text.contains("Newer hire: {junior.describe(deal)}\n")
     expect totals[1] == total_pay(deal, junior, junior)
 

@@ -48,11 +48,11 @@ test "the search finds each clause that lets anyone overtake, as trying every pa
 
   findings = dated_overtakings(deal, subjects)
   expect findings.size == passed.size
-  expect Set.of(findings.map(((found, _)) => (found.worker, found.trap.root)))
+  expect Set.of(findings.map(((found, _)) => (found.worker(), found.trap.root)))
     == Set.of(passed.keys())
   for (found, first_passed) in findings {
-    times = passed[(found.worker, found.trap.root)]
-    expect times.has((found.spell.period.first, try found.junior))
+    times = passed[(found.worker(), found.trap.root)]
+    expect times.has((found.spell.period.first, try found.junior()))
     expect first_passed == times[0].0
     expect not found.happens_today or found.spell.period.first == times[0].0
   }

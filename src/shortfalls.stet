@@ -20,7 +20,7 @@ pub fn find_shortfalls(deal: Bargain, subject: Subject, guarantee: Guarantee) ->
   var found: List<Finding> = match guarantee.promise {
     :free_of(_) => []  // These are settled by the traps that are found anyway.
     :minimum_from(rate, day) => below(deal, subject, guarantee, rate, day)
-    :promotion_gain(increase) => small_promotion(deal, subject, increase)
+    :promotion_gain(increase) => small_promotion(subject, increase)
     :raise_by(increase, day) => {
       opening_rate = subject.outlook.offer.opening_rate else return []
       below(deal, subject, guarantee, promised_rate(opening_rate, increase), day)
@@ -45,11 +45,11 @@ fn below(
   period = Period { first: max(since, in_grade.first), last }
   spells_below(subject.outlook.offer, :promised(due), period)
     .filter(spell => in_grade.has(spell.period.first))
-    .map(spell => Finding(deal, subject, :below_guarantee, :promised(due), spell))
+    .map(spell => Finding(subject, :below_guarantee, :promised(due), spell))
 }
 
 // Only the promotion itself counts, and not a raise or a step that falls on the same day.
-fn small_promotion(deal: Bargain, subject: Subject, increase: Increase) -> List<Finding> {
+fn small_promotion(subject: Subject, increase: Increase) -> List<Finding> {
   entries = subject.outlook.offer.entries
   index = entries.find_where(entry => entry.cause is :promoted) else return []
   promotion = entries[index]
@@ -58,7 +58,7 @@ fn small_promotion(deal: Bargain, subject: Subject, increase: Increase) -> List<
   if promotion.rate >= due { return [] }
   period = Period { first: promotion.day, last: promotion.day }
   spell = Spell { period, shortfall: due - promotion.rate }
-  finding = Finding(deal, subject, :small_promotion, :promised(due), spell)
+  finding = Finding(subject, :small_promotion, :promised(due), spell)
   [Finding { ..finding, paid: promotion.rate }]
 }
 

@@ -10,7 +10,7 @@ pub data Cohort { grade: GradeId, hours: Hours }
 
 // A worker's time in the grade that they hold on `last_day`, up to that day.
 pub data Subject {
-  outlook: Outlook,
+  outlook: Frozen<Outlook>,  // shared with their findings
   last_day: Day,
   if_not_promoted: Frozen<Outlook>?,  // for a promoted worker, what staying put would bring
   is_stand_in: Bool,                  // only tried because a hiring rule left a step empty
@@ -23,7 +23,12 @@ pub fn Subject.new(
   take if_not_promoted: Frozen<Outlook>? = none,
   is_stand_in: Bool = false,
 ) -> Subject {
-  Subject { outlook, last_day: deal.period().last, if_not_promoted, is_stand_in }
+  Subject {
+    outlook: Frozen.of(outlook),
+    last_day: deal.period().last,
+    if_not_promoted,
+    is_stand_in,
+  }
 }
 
 // The hire, move or promotion that brings them into the grade.

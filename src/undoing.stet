@@ -15,18 +15,20 @@ import ./terms { GradeId }
 import ./workers { Worker }
 import ./seniority { overtakes }
 
+pub type Undoings { all: List<Undoing> }
+
 // One line of the offer, and the bargain as it would be without it.
-pub type Change {
-  pub readonly clause: ClauseId,
+data Undoing {
+  clause: ClauseId,
   moves_into: GradeId? = none,
   undone: Bargain?,  // none if the offer would be refused
   promised: List<Guarantee>,
 }
 
-pub fn changes_in(deal: Bargain, promised: [Guarantee]) -> List<Change> {
+pub fn Undoings.new(deal: Bargain, promised: [Guarantee]) -> Undoings {
   var all = deal.offer.rules.moves.map(move => {
     undone = deal.without_move(move)
-    Change {
+    Undoing {
       clause: move.clause,
       moves_into: move.value.new_grade,
       promised: promised.map(guarantee => {
@@ -38,23 +40,19 @@ pub fn changes_in(deal: Bargain, promised: [Guarantee]) -> List<Change> {
 
   order = deal.offer.rules.order
   if order.value != deal.current.rules.order.value {
-    all.push(Change { clause: order.clause, undone: deal.with_todays_order(), promised })
+    all.push(Undoing { clause: order.clause, undone: deal.with_todays_order(), promised })
   }
 
-  all
+  Undoings { all }
 }
 
-// The finding, citing each change that it would go away without.
-pub fn with_causes(take found: Finding, changes: [Change]) -> Finding {
-  for change in changes {
-    if change.causes(found) { found.clauses.add(change.clause) }
-  }
-
-  found
+// Each line that the trap would go away without.
+pub fn Undoings.causes_of(self, found: Finding) -> List<ClauseId> {
+  @all.filter_map(undoing => if undoing.removes(found) { undoing.clause } else { none })
 }
 
-// Whether undoing it would take the worker out of this trap on its first day.
-pub fn Change.causes(self, found: Finding) -> Bool {
+// Whether it would take the worker out of this trap on its first day.
+fn Undoing.removes(self, found: Finding) -> Bool {
   if @moves_into is some(grade) and not involves(found, grade) { return false }
   undone = @undone else return true
   not is_met(undone, @promised, found)
@@ -62,13 +60,13 @@ pub fn Change.causes(self, found: Finding) -> Bool {
 
 fn involves(found: Finding, grade: GradeId) -> Bool {
   found.trap.grade == grade
-    or found.worker.job.offer_grade == grade
-    or found.junior?.job.offer_grade == grade
+    or found.worker().job.offer_grade == grade
+    or found.junior()?.job.offer_grade == grade
 }
 
 fn is_met(deal: Bargain, promised: [Guarantee], found: Finding) -> Bool {
   day = found.spell.period.first
-  worker = so_far(deal, found.worker, day) else return false
+  worker = so_far(deal, found.worker(), day) else return false
   match found.trap.kind {
     :pay_cut => worker.under_offer(deal).cut_on(day) is not none
     :losing_promotion => {
@@ -76,7 +74,7 @@ fn is_met(deal: Bargain, promised: [Guarantee], found: Finding) -> Bool {
       is_behind(worker.under_offer(deal), staying, day)
     }
     :overtaking => {
-      junior = so_far(deal, found.junior else panic("it takes two to overtake"), day)
+      junior = so_far(deal, found.junior() else panic("it takes two to overtake"), day)
       has_overtaken(deal, junior else return false, worker, day)
     }
     :behind_current => worker.under_current_terms(deal) is some(today)
