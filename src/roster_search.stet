@@ -1,7 +1,7 @@
 // Finds when each of the members who share a grade and hours is first overtaken, and by whom.
 import parallel
 import ./bargain { Bargain }
-import ./calendar { Day }
+import ./calendar { Day, Period }
 import ./findings { Finding }
 import ./overtaking { standing }
 import ./seniority { Standing, is_inversion, overtakes }
@@ -16,8 +16,9 @@ data Colleague { at: Size, standing: Standing }
 // The first time that each subject is overtaken, if ever, and by the best-paid newer hire that day.
 pub fn first_overtakings(deal: Bargain, subjects: [Subject]) -> List<Overtaken?> {
   var first: List<Overtaken?> = subjects.map(_ => none)
+  stays = subjects.map(subject => subject.time_in_grade())
   for day in eventful_days(subjects) {
-    field = Field(colleagues_on(deal, day, subjects))
+    field = Field(colleagues_on(deal, day, subjects, stays))
     seniors = field.everyone.filter(senior => first[senior.at] is none)
     juniors = parallel.map(seniors, senior => field.best_overtaker(senior.standing))
     for at, senior in seniors {
@@ -39,10 +40,11 @@ fn eventful_days(subjects: [Subject]) -> List<Day> {
   days.keys().sorted()
 }
 
-fn colleagues_on(deal: Bargain, day: Day, subjects: [Subject]) -> List<Colleague> {
+// `stays` has each subject's time in the grade, which is too slow to work out for every day.
+fn colleagues_on(deal: Bargain, day: Day, subjects: [Subject], stays: [Period]) -> List<Colleague> {
   var all = List<Colleague>()
   for at, subject in subjects {
-    if not subject.time_in_grade().has(day) { continue }
+    if not stays[at].has(day) { continue }
     outlook = subject.outlook
     all.push(Colleague { at, standing: standing(deal, outlook.worker, outlook.offer, day) })
   }

@@ -48,19 +48,21 @@ pub fn Tally.add_career(edit self, met: [Trap]) {
 
   for at, trap in met {
     is_first = met[..at].all(earlier => earlier.example.trap != trap.example.trap)
-    @merge(Trap { ..trap, careers: Int(is_first) })
+    @add(trap, careers: Int(is_first))
   }
 }
 
 // Adds what was found among other workers.
-pub fn Tally.merge(edit self, take trap: Trap) {
-  claim every id: TrapId {
-    @has(id) == ((old self).has(id) or id == (old trap).example.trap)
-  }
+pub fn Tally.merge(edit self, trap: Trap) {
+  claim every id: TrapId { @has(id) == ((old self).has(id) or id == trap.example.trap) }
 
+  @add(trap, trap.careers)
+}
+
+fn Tally.add(edit self, trap: Trap, careers: Int) {
   id = trap.example.trap
   if edit @traps.get(id) is some(known) {
-    known.careers += trap.careers
+    known.careers += careers
     known.clauses.add_all(trap.clauses)
     if trap.severity() > known.severity() {
       known.example = trap.example
@@ -68,7 +70,7 @@ pub fn Tally.merge(edit self, take trap: Trap) {
       known.first_passed = trap.first_passed
     }
   } else {
-    @traps[id] = trap
+    @traps[id] = Trap { ..trap, careers }
   }
 }
 
