@@ -33,7 +33,7 @@ test "a delayed raise is blamed on both of its dates" {
 }
 
 test "a move on the day of a raise brings in the order" {
-  offer = fair_offer.replace("20.00", "19.00").replace("raise, step", "raise, move, step")
+  offer = fair_offer.replace("20.00", "19.00").replace("order raise,", "[order] order raise, move,")
     + "[move] move Clerk to Clerk: step 1\nraise 1% on 2027-07-01"
   expect blamed(current_terms, offer).has(each("offer move", "offer order"))
 }

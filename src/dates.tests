@@ -5,7 +5,7 @@ import time { Date }
 import ./audit { Audit }
 import ./bargain { Bargain }
 import ./calendar { Period }
-import ./fixtures { on }
+import ./fixtures { agreement, on }
 import ./guarantees { read_guarantees }
 import ./invented { Case, month_name, pick }
 import ./progression { Plan }
@@ -121,17 +121,13 @@ fn invent_event(edit rng: Rng, month: Int, grade: Str) -> Text {
 }
 
 fn terms_with(term: Str, step_rule: Str, promotion: Str) -> Text {
-  """
-    term {term}
-    pay hourly
-    hours 40
-    round half up to 0.01
-    order raise, step, promotion
+  lines = """
     grade Clerk: 20 21 22
     grade Lead: 22 23 24
     steps on {step_rule}
     promote Clerk to Lead: {promotion}
     """
+  agreement(term, lines, hours: "40")
 }
 
 // An offer that changes little. In a bad one, a trap that many meet would hide those that few do.

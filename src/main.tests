@@ -1,6 +1,6 @@
 // These tests run the real main on a simulated machine.
 import server/scenarios { CommandResult, run_command }
-import ./fixtures { current_terms, fair_offer }
+import ./fixtures { agreement, current_terms, fair_offer, offer_until, roster_header, today_with }
 
 fn with_offer(offer: Text, scene: fn()) {
   scenarios.run(main, autostart: false, files: [("now", current_terms), ("offer", offer)], scene)
@@ -181,15 +181,7 @@ test "each guarantee gets a verdict" with scenarios {
 }
 
 fn clerk_terms(term: Str, rates: Str, step_rule: Str) -> Text {
-  """
-    term {term}
-    pay hourly
-    hours 40
-    round half up to 0.01
-    order raise, step, promotion
-    grade Clerk: {rates}
-    steps on {step_rule}
-    """
+  agreement(term, "grade Clerk: {rates}\nsteps on {step_rule}", hours: "40")
 }
 
 fn with_clerks(rates: Str, rule: Str, new_rates: Str, new_rule: Str, scene: fn()) {
@@ -370,9 +362,8 @@ test "a table lists a day's events in the agreement's order" with scenarios {
 }
 
 fn check_change(current_clauses: Str, offered_clauses: Str, promises: Str) -> CommandResult {
-  shared = "pay hourly\nhours 40\nround half up to 0.01\norder raise, step, promotion"
-  scenarios.write_file("now", "term 2024-07-01 to 2027-06-30\n{shared}\n{current_clauses}")
-  scenarios.write_file("offer", "term 2027-07-01 to 2030-06-30\n{shared}\n{offered_clauses}")
+  scenarios.write_file("now", today_with(current_clauses, hours: "40"))
+  scenarios.write_file("offer", offer_until("2030-06-30", offered_clauses, hours: "40"))
   scenarios.write_file("promises", promises)
   run_command("check now offer promises")
 }
@@ -539,13 +530,7 @@ test "the report says whom the sample leaves out, just under its count" with sce
   })
 }
 
-// The terms that most of the roster tests start from.
-const library_terms = """
-  term 2024-07-01 to 2027-06-30
-  pay hourly
-  hours 40, 20
-  round half up to 0.01
-  order raise, step, promotion
+const library_lines = """
   grade Aide: 15.00 16.50 18.00
   grade Clerk: 21.00 22.50 24.00
   grade Lead: 22.50 25.50 27.00
@@ -553,7 +538,10 @@ const library_terms = """
 
   """
 
-const library_offer: Text = library_terms.replace("2024-07-01 to 2027", "2027-07-01 to 2028")
+// The terms that most of the roster tests start from.
+const library_terms: Text = today_with(library_lines)
+
+const library_offer: Text = offer_until("2028-06-30", library_lines)
 
 fn with_roster(current: Text, offer: Text, members: Text, scene: fn()) {
   with_offer(offer, () => {
@@ -564,16 +552,10 @@ fn with_roster(current: Text, offer: Text, members: Text, scene: fn()) {
 }
 
 test "a roster's years are twelve of follow's months, from the offer's first" with scenarios {
-  rules = """
-    pay monthly
-    hours 40
-    round half up to 0.01
-    order raise, step, promotion
-    grade Clerk: 3000.00 3300.00
-    steps on anniversary
-    """
-  current = "term 2024-09-16 to 2027-09-15\n{rules}"
-  offer = "term 2027-09-16 to 2028-09-15\n{rules}\nraise 2% on 2027-09-16"
+  lines = "grade Clerk: 3000.00 3300.00\nsteps on anniversary"
+  current = agreement("2024-09-16 to 2027-09-15", lines, hours: "40", pay: "monthly")
+  offer = agreement("2027-09-16 to 2028-09-15", lines, hours: "40", pay: "monthly")
+    + "\nraise 2% on 2027-09-16"
   with_roster(current, offer, "name,grade,step,hired\nAda,Clerk,1,2027-03-01\n", () => {
     expect run_command("roster now offer roster.csv") == CommandResult {
       exit_code: 0,
@@ -1003,19 +985,15 @@ test "a part-timer's handout shows their own hours, and cites their group's line
 
 test "past steps go by the group, and salaries and bonuses by the member's own hours"
     with scenarios {
-  rules = """
-    pay yearly
-    hours 37.5, 30, 15
-    round half up to 0.01
-    order raise, step, promotion
+  lines = """
     grade Aide: 31200.00 34320.00 37440.00
     grade Clerk: 43680.00 46800.00 49920.00
     steps on anniversary
     steps on anniversary after 24 months for 15 hours
     """
-  current = "term 2024-07-01 to 2027-06-30\n{rules}"
-  offer = "term 2027-07-01 to 2029-06-30\n{rules}\nraise 3% on 2027-07-01\n"
-    + "bonus 2% on 2027-07-15\nbonus 500.00 on 2028-07-15"
+  current = today_with(lines, hours: "37.5, 30, 15", pay: "yearly")
+  offer = offer_until("2029-06-30", lines, hours: "37.5, 30, 15", pay: "yearly")
+    + "\nraise 3% on 2027-07-01\nbonus 2% on 2027-07-15\nbonus 500.00 on 2028-07-15"
   members = """
     name,grade,step,hired,hours
     Ada,Clerk,2,2024-10-01,22.49
@@ -1086,29 +1064,11 @@ test "nobody is overtaken by a newer hire who only shares their group" with scen
   })
 }
 
-// Today's terms, with these lines from the sixth on.
-fn today_with(lines: Str) -> Text {
-  """
-    term 2024-07-01 to 2027-06-30
-    pay hourly
-    hours 40, 20
-    round half up to 0.01
-    order raise, step, promotion
-    {lines}
-    """
-}
-
-fn offer_until(last: Str, lines: Str) -> Text {
-  today_with(lines).replace("2024-07-01 to 2027-06-30", "2027-07-01 to {last}")
-}
-
-const all_columns = "name,grade,step,hired,hours,promoted,to,reset\n"
-
 fn with_pages_made_clerks(placement: Str, rows: Str, scene: fn()) {
   clerks = "grade Clerk: 20.00 21.00 22.00\nsteps on anniversary"
   current = today_with("{clerks}\ngrade Page: 19.00 20.00")
   offer = offer_until("2029-06-30", "{clerks}\nmove Page to Clerk: {placement}")
-  with_roster(current, offer, all_columns + rows, () => {
+  with_roster(current, offer, roster_header + rows, () => {
     scenarios.write_file("promises", "no overtaking\n")
     scene()
   })
@@ -1195,7 +1155,7 @@ test "a cut isn't excused by one that today's terms give on another day" with sc
   current = today_with("grade Clerk: 20.00 21.00 22.00\n{rest} step 1")
   offer = offer_until("2028-06-30", "grade Clerk: 20.00 21.00 21.00\n{rest} next higher rate")
   rows = "Ada,Clerk,3,2015-03-01,40,,,\nBen,Clerk,3,2015-03-01,40,2028-03-01,Lead,"
-  with_roster(current, offer, all_columns + rows, () => {
+  with_roster(current, offer, roster_header + rows, () => {
     expect run_command("roster now offer roster.csv") == CommandResult {
       exit_code: 1,
       stdout: """
@@ -1232,7 +1192,7 @@ fn with_lower_pay_for_leads(clerk_rates: Str, rows: Str, scene: fn()) {
     promote Clerk to Lead: step 1
     """
   offer = offer_until("2028-06-30", lines.replace("Lead: 22.00", "Lead: 21.00"))
-  with_roster(today_with(lines), offer, all_columns + rows, scene)
+  with_roster(today_with(lines), offer, roster_header + rows, scene)
 }
 
 test "a trap is only excused by one that's at least half as large today" with scenarios {
@@ -1376,7 +1336,7 @@ fn with_steps_first(ben: Str, scene: fn()) {
     """
   current = today_with(lines).replace("step, promotion", "promotion, step")
   rows = "Ada,Technician,2,2026-03-01,40,,,\nBen,{ben}"
-  with_roster(current, offer_until("2029-06-30", lines), all_columns + rows, scene)
+  with_roster(current, offer_until("2029-06-30", lines), roster_header + rows, scene)
 }
 
 test "the order is cited when it lets a newer hire overtake" with scenarios {
@@ -1425,7 +1385,7 @@ fn with_pages_moved(more_lines: Str, rows: Str, scene: fn()) {
   clerks = "grade Clerk: 20.00 21.00 22.00 23.00"
   current = today_with("{clerks}\ngrade Page: 21.00 22.00\nsteps on anniversary")
   lines = "{clerks}\nsteps on anniversary\nmove Page to Clerk: nearest rate\n{more_lines}"
-  with_roster(current, offer_until("2029-06-30", lines), all_columns + rows, scene)
+  with_roster(current, offer_until("2029-06-30", lines), roster_header + rows, scene)
 }
 
 test "a move is cited when it lets a newer hire overtake" with scenarios {
@@ -1621,9 +1581,9 @@ test "a raise is listed even while protected pay hides it" with scenarios {
 test "a salary is rounded up to its unit, and a frozen step is listed" with scenarios {
   lines = "grade Clerk: 3000 3150\nsteps on first of month"
   changes = "freeze steps 2027-09-01 to 2027-09-30\nraise 1.01% on 2027-10-01"
-  [current, offer] = [today_with(lines), offer_until("2027-10-31", "{lines}\n{changes}")].map(
-    text => text.replace("hourly", "monthly").replace("half up to 0.01", "up to 1.00")
-  ) else panic("there are two")
+  current = today_with(lines, pay: "monthly").replace("half up to 0.01", "up to 1.00")
+  offer = offer_until("2027-10-31", "{lines}\n{changes}", pay: "monthly")
+    .replace("half up to 0.01", "up to 1.00")
   with_roster(current, offer, "", () => {
     result = run_command("follow now offer --grade Clerk --step 1 --hired 2026-08-15")
     expect result == CommandResult {

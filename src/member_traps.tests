@@ -1,16 +1,14 @@
 import ./blame
 import ./calendar { Period }
-import ./fixtures { between, current_terms, fair_offer, on }
+import ./fixtures { between, current_terms, fair_offer, on, roster_header }
 import ./guarantees { read_guarantees }
 import ./roster { read_roster }
 
 const promotion = "[up] promote Clerk to Lead: step 1\n"
 
-const header = "name,grade,step,hired,hours,promoted,to,reset\n"
-
 fn traps_of(current: Str, offer: Str, rows: Str) -> List<List<Encounter>> {
   deal = Bargain(current, offer)
-  find_traps(deal, read_roster(header + rows, deal)).map(met => listed(met))
+  find_traps(deal, read_roster(roster_header + rows, deal)).map(met => listed(met))
 }
 
 // What the first member's line shows for this kind of trap.
@@ -71,7 +69,7 @@ test "a guarantee is only broken on the days that it covers the member's grade" 
   )
 
   promised = read_guarantees(wording, deal)
-  met = find_traps(deal, read_roster(header + promoted_on("2028-01-01"), deal), promised)[0]
+  met = find_traps(deal, read_roster(roster_header + promoted_on("2028-01-01"), deal), promised)[0]
   expect first_breach(met, promised[0])?.finding.spell.period == days
   expect met.all(
     one => one.finding.trap.kind is not :small_promotion or one.finding.trap.grade == 1

@@ -1,4 +1,4 @@
-import ./fixtures { current_terms, fair_offer, on }
+import ./fixtures { current_terms, fair_offer, on, roster_header }
 import ./workers { Promoted }
 
 // Both of today's promotions for a Clerk become one to Boss. Only the offer has Cooks, or promotes
@@ -34,8 +34,6 @@ test "a roster is read as a spreadsheet saves it" {
   expect members_in(text) == [("Okafor, Ada", ada)]
 }
 
-const header = "name,grade,step,hired,hours,promoted,to,reset\n"
-
 test "the optional columns give a member's hours, promotion and reset" {
   rows = "Ada,Clerk,1,2020-05-01,20.0,2028-01-01,lead,2027-06-30\nada,Lead,,2027-07-01,,,,"
   ada = Worker {
@@ -48,7 +46,7 @@ test "the optional columns give a member's hours, promotion and reset" {
   }
 
   namesake = Worker { job: bargain().job_of(1), step: none, hired: on("2027-07-01"), hours: 4000 }
-  expect members_in(header + rows) == [("Ada", ada), ("ada", namesake)]
+  expect members_in(roster_header + rows) == [("Ada", ada), ("ada", namesake)]
 }
 
 test "a header with an unknown, repeated or missing column is refused" {
@@ -104,10 +102,10 @@ test "a bad row is refused, with its line" {
 
   // A skipped row, and a line break inside a cell, both count as lines.
   above = "Ada,Clerk,1,2020-05-01,,,,\r\n,,,\n\"Cy\nLee\",Clerk,1,2020-05-01,,,,\n"
-  expect refusal_of(header + above + row) == (6, message)
+  expect refusal_of(roster_header + above + row) == (6, message)
 }
 
 test "a roster with no members is refused" {
   expect refusal_of(each("", "\u{feff}", ",,\n")) == (none, "there are no members in it")
-  expect refusal_of("{header},,,\n") == (1, "there are no members below this header")
+  expect refusal_of("{roster_header},,,\n") == (1, "there are no members below this header")
 }

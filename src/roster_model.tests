@@ -4,7 +4,7 @@ import random { Rng }
 import time { Date }
 import ./bargain { Bargain, Job }
 import ./findings { Kind }
-import ./fixtures { on }
+import ./fixtures { on, roster_header }
 import ./guarantees { read_guarantees }
 import ./handout { handout }
 import ./invented { Case, amount, grade_names, invent_hours, invent_renewal, pick }
@@ -49,7 +49,7 @@ pub fn invent_member(edit rng: Rng, case: Case, hours: [Int]) -> Worker {
 }
 
 pub fn roster_file(workers: [Worker]) -> Text {
-  var text = "name,grade,step,hired,hours,promoted,to,reset\n"
+  var text = Text(roster_header)
   for at, worker in workers {
     grade = grade_names[worker.job.current_grade else panic("every job exists today")]
     step = worker.step.map(step => "{step + 1}") else ""

@@ -4,7 +4,8 @@ import ./audit { Audit }
 import ./bargain { Bargain }
 import ./calendar { Day, Period, YearlyDate }
 import ./career { Career }
-import ./fixtures { on }
+import ./fixtures { agreement, on }
+import ./invented { pick }
 import ./past { Past }
 import ./subjects { Cohort }
 import ./whole_cohort { subjects_of }
@@ -13,28 +14,21 @@ import ./workers { Promoted, Worker }
 const start = on("2027-07-01")
 const promotion = Promoted { day: on("2027-09-01"), grade: 1 }
 
-fn pick(edit rng: random.Rng, choices: [Str]) -> Text {
-  rng.choice(choices) else panic("there are choices")
-}
-
 fn invent_terms(edit rng: random.Rng, term: Str, step_counts: [(Str, Int)]) -> Text {
-  timing = pick(edit rng, ["anniversary", "anniversary", "first of month", "July 1", "February 29"])
-  months = pick(edit rng, ["", "", "6", "12", "13", "24", "24", "30", "36", "60", "150"])
+  timing =
+    pick<Text>(edit rng, ["anniversary", "anniversary", "first of month", "July 1", "February 29"])
+  months = pick<Text>(edit rng, ["", "", "6", "12", "13", "24", "24", "30", "36", "60", "150"])
+  placement = pick<Text>(edit rng, ["same step", "step 1", "step 1, reset anniversary"])
   var text = """
-    term {term}
-    pay hourly
-    hours 40
-    round half up to 0.01
-    order raise, step, promotion
     steps on {timing}{if months.is_empty() { Text("") } else { " after {months} months" }}
-    promote Clerk to Lead: {pick(edit rng, ["same step", "step 1", "step 1, reset anniversary"])}
+    promote Clerk to Lead: {placement}
     """
   for (name, count) in step_counts {
     text += "\ngrade {name}:"
     for step in 0..count { text += " {20 + step}" }
   }
 
-  text
+  agreement(term, text, hours: "40")
 }
 
 // The offer may add steps, and merges Pages into Clerks, who have a scale of another length.
@@ -47,15 +41,15 @@ fn invent_deal(edit rng: random.Rng, was_frozen: Bool) -> Bargain {
   ])
   offered = [("Clerk", clerk + rng.below(3)), ("Lead", lead + rng.below(3))]
   offer = invent_terms(edit rng, "2027-07-01 to 2030-06-30", offered)
-  placement = pick(edit rng, ["same step", "step 1", "step 1, protect pay"])
-  event = pick(edit rng, [
+  placement = pick<Text>(edit rng, ["same step", "step 1", "step 1, protect pay"])
+  event = pick<Text>(edit rng, [
     "",
     "raise 1% on 2028-03-01",
     "raise 1% on 2028-06-15",
     "freeze steps 2027-07-01 to 2028-02-28",
   ])
 
-  freeze = pick(edit rng, ["2026-01-01 to 2026-12-31", "2005-03-15 to 2027-06-30"])
+  freeze = pick<Text>(edit rng, ["2026-01-01 to 2026-12-31", "2005-03-15 to 2027-06-30"])
   today = if was_frozen { "{current}\nfreeze steps {freeze}" } else { current }
   Bargain(today, "{offer}\nmove Page to Clerk: {placement}\n{event}")
 }
