@@ -3,32 +3,11 @@
 # it follows 10,000 members through it, on full time and on their real hours.
 set -eu
 
-shared_clauses() {
-  printf '%s\n' 'pay yearly' 'hours 40, 20' 'round half up to 1.00' \
-    'order raise, step, promotion' 'steps on anniversary'
-  for grade in $(seq 1 15); do
-    first=$((30000 + grade * 4000))
-    echo "grade G$grade: $(seq -s ' ' "$first" 1300 $((first + 9 * 1300)))"
-  done
-}
+. "$(dirname "$0")/agreements.sh"
 
-promotions() {
-  for grade in $(seq 1 14); do echo "promote G$grade to G$((grade + 1)): $1"; done
-}
-
-{
-  echo 'term 2024-07-01 to 2027-06-30'
-  shared_clauses
-  promotions 'at least 4% more'
-} > current
-
-{
-  echo 'term 2027-07-01 to 2032-06-30'
-  shared_clauses
-  promotions 'next higher rate, reset anniversary'
-  for year in $(seq 2027 2031); do echo "raise 2% on $year-10-01"; done
-} > offer
-
+october='2027-10-01 2028-10-01 2029-10-01 2030-10-01 2031-10-01'
+agreement '2024-07-01 to 2027-06-30' '' 'at least 4% more' 1 > current
+agreement '2027-07-01 to 2032-06-30' "$october" 'next higher rate, reset anniversary' 1 > offer
 printf '%s\n' 'no pay cuts' 'no losing promotions' > guarantees
 
 code=0
