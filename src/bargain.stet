@@ -110,7 +110,8 @@ pub fn Bargain.without_move(self, move: Stated<Transfer>) -> Bargain? {
 fn Bargain.carried_over(self, current_grade: GradeId, clause: ClauseId) -> Grade? {
   today = @current.rules.grades[current_grade]
   var grade = Grade { name: today.name, clause, printed: today.scale_on(@period().first - 1) }
-  for raise in @offer.rules.general_raises {
+  for raise in @offer.rules.raises {
+    if raise.value.scope is not :every_grade { continue }
     rounding = @offer.rules.rounding.value
     grade.add_raise(raise.value.day, raise.value.increase, rounding, raise.clause) catch _ {
       return none

@@ -6,7 +6,7 @@ import ./career { Career, Entry }
 import ./clauses { ClauseId }
 import ./findings { Finding }
 import ./spells { Benchmark, gap_on }
-import ./terms { BaseRules, Grade, Hours, Raise }
+import ./terms { BaseRules, Grade, Hours, RaisedScale }
 import ./workers { Worker }
 
 // Those that the careers themselves show. undoing.stet finds the ones that act from afar.
@@ -83,7 +83,7 @@ fn causes_of(history: Career, benchmark: Benchmark, spell: Period) -> List<Entry
 
 // The raises since the offer's start that went into the scale's rate for this entry. Those that
 // came before the worker reached the grade aren't in their career.
-fn raises_in(deal: Bargain, entry: Entry) -> [Raise] {
+fn raises_in(deal: Bargain, entry: Entry) -> [RaisedScale] {
   from deal
 
   raises = grade_of(deal, entry).raises[..]
@@ -129,7 +129,7 @@ fn add_raises_apart(
   others: [Entry],
   is_harmful: fn(Int) -> Bool,
 ) {
-  shared: [Raise] = if others.last() is some(last) { raises_in(deal, last) } else { [] }
+  shared: [RaisedScale] = if others.last() is some(last) { raises_in(deal, last) } else { [] }
   for entry in entries {
     var rate = grade_of(deal, entry).scale_on(deal.period().first - 1)[entry.step]
     for raise in raises_in(deal, entry) {

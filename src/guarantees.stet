@@ -4,11 +4,12 @@ import ./calendar { Day, Period }
 import ./clauses { Clause, Problem }
 import ./findings { Kind, TrapId }
 import ./money { Increase, Rate }
-import ./terms { GradeId }
+import ./terms { GradeId, Scope }
+import ./terms_reader { read_scope }
 import ./words { Words }
 
-// `grades` are the offer's, and are all of them if it's general, and so names none.
-pub data Guarantee { clause: Clause, promise: Promise, is_general: Bool, grades: List<GradeId> }
+// `scope` goes by the offer's grades.
+pub data Guarantee { clause: Clause, promise: Promise, scope: Scope }
 
 pub type Promise =
   | free_of(Kind)
@@ -20,14 +21,7 @@ pub type Promise =
 // the grade that it names.
 pub fn Guarantee.covers(self, grade: GradeId, came_from: GradeId?) -> Bool {
   is_about_promotions = @promise is :promotion_gain(_) | :free_of(:losing_promotion)
-  @grades.has(grade) or (is_about_promotions and came_from is some(left) and @grades.has(left))
-}
-
-// As it would be if the offer had this grade too.
-pub fn Guarantee.extended_to(self, grade: GradeId?) -> Guarantee {
-  var extended = self
-  if @is_general and grade is some(added) { _ = extended.grades.push_unique(added) }
-  extended
+  @scope.has(grade) or (is_about_promotions and came_from is some(left) and @scope.has(left))
 }
 
 pub fn Guarantee.is_broken_by(self, trap: TrapId) -> Bool {
@@ -39,10 +33,9 @@ pub fn read_guarantees(text: Str, deal: Bargain) -> List<Guarantee> {
   all = clauses.split(text, :guarantee).map(clause => {
     var words = Words(clause)
     promise = read_promise(edit words, deal.period())
-    is_general = words.is_finished()
-    grades = words.scope(deal.offer.rules.grade_names())
+    scope = read_scope(edit words, deal.offer.rules.grades)
     words.finish()
-    Guarantee { clause, promise, is_general, grades }
+    Guarantee { clause, promise, scope }
   })
 
   if all.is_empty() {

@@ -90,7 +90,7 @@ pub fn bonuses(agreement: Terms, history: Career, hours: Hours, period: Period) 
   agreement.bonuses.filter_map(stated => {
     bonus = stated.value
     entry = try history.entry_on(bonus.day)
-    if not period.has(bonus.day) or not bonus.grades.has(entry.grade) { return none }
+    if not period.has(bonus.day) or not bonus.scope.has(entry.grade) { return none }
     cents = bonus_amount(agreement, bonus.amount, entry.rate, hours)
     Payment { day: bonus.day, cents, clause: stated.clause }
   })

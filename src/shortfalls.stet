@@ -6,12 +6,12 @@ import ./guarantees { Guarantee }
 import ./money { Increase, promised_rate }
 import ./spells { Spell, spells_below }
 import ./subjects { Subject }
-import ./terms { GradeId }
+import ./terms { Scope }
 
 pub fn find_shortfalls(deal: Bargain, subject: Subject, guarantee: Guarantee) -> List<Finding> {
   // A promotion that gains too little breaks the promise to the grades at both of its ends.
   claim if guarantee.promise is :promotion_gain(increase)
-      and gains_too_little(subject, guarantee.grades, increase) {
+      and gains_too_little(subject, guarantee.scope, increase) {
     any finding in result { guarantee.is_broken_by(finding.trap) }
   }
 
@@ -40,7 +40,7 @@ fn below(
 ) -> List<Finding> {
   in_grade = subject.time_in_grade()
   stays_covered =
-    subject.outlook.worker.promoted is some(promoted) and guarantee.grades.has(promoted.grade)
+    subject.outlook.worker.promoted is some(promoted) and guarantee.scope.has(promoted.grade)
   last = if stays_covered { deal.period().last } else { in_grade.last }
   period = Period { first: max(since, in_grade.first), last }
   spells_below(subject.outlook.offer, :promised(due), period)
@@ -62,13 +62,19 @@ fn small_promotion(subject: Subject, increase: Increase) -> List<Finding> {
   [Finding { ..finding, paid: promotion.rate }]
 }
 
-// Whether, by the subject's last day, they're promoted out of or into one of these grades for less
-// than this increase.
-spec fn gains_too_little(subject: Subject, grades: [GradeId], increase: Increase) -> Bool {
+// Whether, by the subject's last day, they're promoted out of or into a grade in this scope for
+// less than this increase.
+spec fn gains_too_little(subject: Subject, scope: Scope, increase: Increase) -> Bool {
   entries = subject.outlook.offer.entries
   at = entries.find_where(entry => entry.cause is :promoted) else return false
   before = entries.get(at - 1) else return false
-  entries[at].day <= subject.last_day
-    and (grades.has(subject.outlook.worker.job.offer_grade) or grades.has(entries[at].grade))
+  is_covered = match scope {
+    :every_grade => true
+    :only(named) =>
+      named.has(subject.outlook.worker.job.offer_grade) or named.has(entries[at].grade)
+  }
+
+  is_covered
+    and entries[at].day <= subject.last_day
     and entries[at].rate < promised_rate(before.rate, increase)
 }

@@ -8,6 +8,15 @@ import ./steps { Schedule }
 // A position in an agreement's list of grades.
 pub type GradeId = Int
 
+// The grades that a raise, a bonus or a guarantee is for. One that names no grade would cover any
+// that were added, as when a move is undone.
+pub type Scope = every_grade | only(List<GradeId>)
+
+pub fn Scope.has(self, grade: GradeId) -> Bool {
+  :only(named) = self else return true
+  named.has(grade)
+}
+
 // Hundredths of an hour in a week.
 pub const max_hours = 168 * 100
 pub type Hours = Int where 1 <= it <= max_hours
@@ -40,7 +49,7 @@ pub data Terms {
   bonuses: List<Stated<Bonus>>,
 }
 
-pub data Bonus { amount: BonusAmount, day: Day, grades: List<GradeId> }
+pub data Bonus { amount: BonusAmount, day: Day, scope: Scope }
 
 pub type BonusAmount =
   | flat(Int)
@@ -53,7 +62,7 @@ pub data BaseRules {
   rounding: Stated<Rounding>,
   order: Stated<Order>,
   grades: List<Grade>,
-  general_raises: List<Stated<GeneralRaise>>,  // by date, and already in each grade's scales
+  raises: List<Stated<Raise>>,  // by date, and already in each grade's scales
   step_rules: List<Stated<StepRule>>,
   freezes: List<Stated<Period>>,
   hiring: List<Stated<HiringRule>>,  // by date
@@ -65,14 +74,13 @@ pub data Grade {
   name: Text,
   clause: ClauseId,
   printed: Scale,
-  raises: List<Raise> = [],  // in the order that they apply
+  raises: List<RaisedScale> = [],  // in the order that they apply
 }
 
-// `scale` is the grade's scale after this raise.
-pub data Raise { day: Day, clause: ClauseId, scale: Scale }
+pub data Raise { increase: Increase, day: Day, scope: Scope }
 
-// A raise that names no grades.
-pub data GeneralRaise { increase: Increase, day: Day }
+// A grade's scale just after one raise.
+pub data RaisedScale { day: Day, clause: ClauseId, scale: Scale }
 
 // A rule with no hours covers every group that has no rule of its own.
 pub data StepRule { hours: Hours?, schedule: Schedule }
@@ -141,8 +149,6 @@ pub fn BaseRules.starting_step(self, grade: GradeId, day: Day) -> Stated<Step> {
   Stated { value: rule.value.step, clause: rule.clause }
 }
 
-pub fn BaseRules.grade_names(self) -> List<Text> { @grades.map(grade => grade.name) }
-
 pub fn Grade.top_step(self) -> Step { @printed.size - 1 }
 
 pub spec fn Grade.scale_through(self, day: Int) -> Scale {
@@ -191,7 +197,7 @@ pub fn Grade.add_raise(
     scale.push(raised)
   }
 
-  @raises.push(Raise { day, clause, scale })
+  @raises.push(RaisedScale { day, clause, scale })
 }
 
 // As in 37.5.

@@ -1,12 +1,12 @@
 // Reads an agreement's file. README.md describes the clauses.
 import ./calendar { Day, Period }
 import ./clauses { Clause, Problem, Source }
-import ./money { Direction, Increase, Rate, Rounding }
+import ./money { Direction, Rate, Rounding }
 import ./placement
 import ./steps { Schedule, Timing }
 import ./terms {
-  BaseRules, Basis, Bonus, BonusAmount, Event, GeneralRaise, Grade, GradeId, HiringRule, Hours,
-  HoursList, Order, Stated, StepRule, Terms, Transfer,
+  BaseRules, Basis, Bonus, BonusAmount, Event, Grade, GradeId, HiringRule, Hours, HoursList, Order,
+  Raise, Scope, Stated, StepRule, Terms, Transfer,
 }
 import ./words { Words }
 
@@ -37,13 +37,15 @@ pub fn read_terms(text: Str, source: Source, current_grades: [Grade] = []) -> Te
   hours = document.one(:hours, read_hours_list)
   rounding = document.one(:round, read_rounding)
   order = document.one(:order, read_order)
-  (grades, general_raises) = read_grades(document, term.value, rounding.value)
+  var grades = read_grades(document)
+  raises = read_raises(document, term.value, grades)
+  apply_raises(edit grades, raises, rounding.value)
   rules = BaseRules {
     hours,
     rounding,
     order,
     grades,
-    general_raises,
+    raises,
     step_rules: read_step_rules(document, hours.value),
     freezes: document.many(:freeze, read_freeze),
     hiring: read_hiring_rules(document, term.value, grades),
@@ -51,8 +53,7 @@ pub fn read_terms(text: Str, source: Source, current_grades: [Grade] = []) -> Te
     moves: read_moves(document, current_grades, grades),
   }
 
-  bonuses =
-    document.many(:bonus, (edit words) => read_bonus(edit words, term.value, rules.grade_names()))
+  bonuses = document.many(:bonus, (edit words) => read_bonus(edit words, term.value, rules.grades))
   Terms { clauses: document.clauses, term, basis, rules, bonuses }
 }
 
@@ -166,34 +167,11 @@ fn read_order(edit words: Words) -> Order {
   order
 }
 
-data RaiseClause { increase: Increase, day: Day, is_general: Bool, grades: List<GradeId> }
-
-fn read_grades(
-  document: Document,
-  term: Period,
-  rounding: Rounding,
-) -> (List<Grade>, List<Stated<GeneralRaise>>) {
+fn read_grades(document: Document) -> List<Grade> {
   printed = document.many(:grade, read_grade)
   if printed.is_empty() { fail document.missing("\"grade\" clause") }
   refuse_repeats(printed, (a, b) => a.name.equals_no_case_ascii(b.name))
-  var grades = printed.map(grade => grade.value), general = List<Stated<GeneralRaise>>()
-  names = grades.map(grade => grade.name)
-
-  // The sort is stable, so raises on one day stay in the order that they're written.
-  raises = document.many(:raise, (edit words) => read_raise(edit words, term, names))
-  for stated in raises.sorted_by(raise => raise.value.day) {
-    raise = stated.value
-    for id in raise.grades {
-      grades[id].add_raise(raise.day, raise.increase, rounding, stated.clause)
-    }
-
-    if raise.is_general {
-      value = GeneralRaise { increase: raise.increase, day: raise.day }
-      general.push(Stated { value, clause: stated.clause })
-    }
-  }
-
-  (grades, general)
+  printed.map(grade => grade.value)
 }
 
 fn read_grade(edit words: Words) -> Grade {
@@ -203,12 +181,30 @@ fn read_grade(edit words: Words) -> Grade {
   Grade { name, clause: words.clause, printed }
 }
 
-fn read_raise(edit words: Words, term: Period, names: [Text]) -> RaiseClause {
-  increase = words.increase()
-  words.demand("on")
-  day = words.date_in(term)
-  is_general = words.is_finished()
-  RaiseClause { increase, day, is_general, grades: words.scope(names) }
+fn read_raises(document: Document, term: Period, grades: [Grade]) -> List<Stated<Raise>> {
+  raises = document.many(:raise, (edit words) => {
+    increase = words.increase()
+    words.demand("on")
+    Raise { increase, day: words.date_in(term), scope: read_scope(edit words, grades) }
+  })
+
+  // The sort is stable, so raises on one day stay in the order that they're written.
+  raises.sorted_by(raise => raise.value.day)
+}
+
+// Grades get a raise in the order that it names them, which decides the one that a refusal names.
+fn apply_raises(edit grades: List<Grade>, raises: [Stated<Raise>], rounding: Rounding) {
+  for stated in raises {
+    raise = stated.value
+    covered: List<GradeId> = match raise.scope {
+      :every_grade => List.filled_by(grades.size, id => id)
+      :only(named) => named
+    }
+
+    for id in covered {
+      grades[id].add_raise(raise.day, raise.increase, rounding, stated.clause)
+    }
+  }
 }
 
 fn read_step_rules(document: Document, listed_hours: [Hours]) -> List<Stated<StepRule>> {
@@ -254,6 +250,14 @@ fn read_freeze(edit words: Words) -> Period {
 
 fn read_grade_name(edit words: Words, grades: [Grade]) -> GradeId {
   words.known_name(grades.map(grade => grade.name))
+}
+
+// Reads "for Clerk, Typist", if that comes next.
+pub fn read_scope(edit words: Words, grades: [Grade]) -> Scope {
+  if not words.accept("for") { return :every_grade }
+  var named: List<GradeId> = [read_grade_name(edit words, grades)]
+  while words.accept(",") { _ = named.push_unique(read_grade_name(edit words, grades)) }
+  :only(named)
 }
 
 fn read_hiring_rules(
@@ -322,12 +326,12 @@ fn read_transfer(edit words: Words, old_grades: [Grade], new_grades: [Grade]) ->
   transfer
 }
 
-fn read_bonus(edit words: Words, term: Period, names: [Text]) -> Bonus {
+fn read_bonus(edit words: Words, term: Period, grades: [Grade]) -> Bonus {
   amount: BonusAmount = match words.gain() {
     :percent(millionths) => :percent(millionths)
     :flat(cents) => if words.accept("prorated") { :prorated(cents) } else { :flat(cents) }
   }
 
   words.demand("on")
-  Bonus { amount, day: words.date_in(term), grades: words.scope(names) }
+  Bonus { amount, day: words.date_in(term), scope: read_scope(edit words, grades) }
 }

@@ -42,6 +42,17 @@ test "raises apply by date, and each is rounded before the next" {
   expect scales_on("2028-07-01", raises) == [[3075, 3107], [3075]]
 }
 
+test "a clause is for the grades that it names, once each, or else for every grade" {
+  raises = """
+    grade Clerk II: 25.00
+    raise 1% on 2027-07-01 for clerk ii, Clerk, Clerk
+    raise 1% on 2027-07-01
+    """
+  expect read_terms(plain + raises, :current).rules.raises.map(raise => raise.value.scope)
+    == [:only([2, 0]), :every_grade]
+  expect refusal("raise -100% on 2027-07-01 for Lead, Clerk\n{plain}").contains("a rate in Lead")
+}
+
 test "rounding and order are never guessed" {
   expect refusal(plain.replace("round", "# round")) == `0: there's no "round" clause`
   expect refusal(plain.replace("order", "# order")) == `0: there's no "order" clause`

@@ -15,47 +15,40 @@ import ./terms { GradeId }
 import ./workers { Worker }
 import ./seniority { overtakes }
 
-pub type Undoings { all: List<Undoing> }
+pub type Undoings { all: List<Undoing>, promised: List<Guarantee> }
 
 // One line of the offer, and the bargain as it would be without it.
 data Undoing {
   clause: ClauseId,
   moves_into: GradeId? = none,
   undone: Bargain?,  // none if the offer would be refused
-  promised: List<Guarantee>,
 }
 
 pub fn Undoings.new(deal: Bargain, promised: [Guarantee]) -> Undoings {
-  var all = deal.offer.rules.moves.map(move => {
-    undone = deal.without_move(move)
-    Undoing {
-      clause: move.clause,
-      moves_into: move.value.new_grade,
-      promised: promised.map(guarantee => {
-        guarantee.extended_to(undone?.job_of(move.value.old_grade).offer_grade)
-      }),
-      undone,
-    }
+  var all = deal.offer.rules.moves.map(move => Undoing {
+    clause: move.clause,
+    moves_into: move.value.new_grade,
+    undone: deal.without_move(move),
   })
 
   order = deal.offer.rules.order
   if order.value != deal.current.rules.order.value {
-    all.push(Undoing { clause: order.clause, undone: deal.with_todays_order(), promised })
+    all.push(Undoing { clause: order.clause, undone: deal.with_todays_order() })
   }
 
-  Undoings { all }
+  Undoings { all, promised }
 }
 
 // Each line that the trap would go away without.
 pub fn Undoings.causes_of(self, found: Finding) -> List<ClauseId> {
-  @all.filter_map(undoing => if undoing.removes(found) { undoing.clause } else { none })
+  @all.filter_map(undoing => if undoing.removes(found, @promised) { undoing.clause } else { none })
 }
 
 // Whether it would take the worker out of this trap on its first day.
-fn Undoing.removes(self, found: Finding) -> Bool {
+fn Undoing.removes(self, found: Finding, promised: [Guarantee]) -> Bool {
   if @moves_into is some(grade) and not involves(found, grade) { return false }
   undone = @undone else return true
-  not is_met(undone, @promised, found)
+  not is_met(undone, promised, found)
 }
 
 fn involves(found: Finding, grade: GradeId) -> Bool {

@@ -152,11 +152,3 @@ pub fn Words.known_name(edit self, names: [Text]) -> Size {
   @demand(longest)
   names.find(longest) else panic("it came from this list")
 }
-
-// Reads "for Clerk, Typist". Without that, a clause covers all of the names.
-pub fn Words.scope(edit self, names: [Text]) -> List<Int> {
-  if not @accept("for") { return List.filled_by(names.size, index => index) }
-  var chosen: List<Int> = [@known_name(names)]
-  while @accept(",") { _ = chosen.push_unique(@known_name(names)) }
-  chosen
-}

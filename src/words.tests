@@ -16,9 +16,9 @@ test "anything but whole cents is refused" {
 }
 
 test "the longest name wins, whatever its case" {
-  var words = words_of("for clerk ii, Clerk, Clerk")
-  expect words.scope(["Clerk", "Clerk II", "Typist"]) == [1, 0]
-  expect words.scope(["Clerk", "Clerk II", "Typist"]) == [0, 1, 2]
+  var words = words_of("clerk ii Clerk")
+  expect words.known_name(["Clerk", "Clerk II", "Typist"]) == 1
+  expect words.known_name(["Clerk", "Clerk II", "Typist"]) == 0
 }
 
 test "a mistake says what was expected" {
