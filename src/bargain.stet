@@ -87,46 +87,15 @@ pub fn same_step(old_grade: GradeId, new_grade: GradeId, clause: ClauseId) -> St
   Stated { value: Transfer { old_grade, new_grade, placement: :same_step }, clause }
 }
 
-pub fn Bargain.with_todays_order(self) -> Bargain {
-  var undone = @base_pay_only()
-  undone.offer.rules.order.value = @current.rules.order.value
-  undone
-}
+// The bargain with other base rules in the offer. It has just enough to follow careers, so that
+// what's found with it can't depend on a bonus.
+pub fn Bargain.amended(self, take rules: BaseRules, take moves: List<Stated<Transfer>>) -> Bargain {
+  require rules.freezes == @offer.rules.freezes
 
-// The moved workers keep their step in the grade of their own name. Returns none if a raise would
-// take that grade's rates out of range.
-pub fn Bargain.without_move(self, move: Stated<Transfer>) -> Bargain? {
-  old_grade = move.value.old_grade
-  name = @current.rules.grades[old_grade].name
-  var undone = @base_pay_only()
-  edit grades = undone.offer.rules.grades
-  kept = grades.find_where(grade => grade.name.equals_no_case_ascii(name)) else grades.size
-  if kept == grades.size { grades.push(try @carried_over(old_grade, move.clause)) }
-  undone.moves[old_grade] = same_step(old_grade, kept, grades[kept].clause)
-  undone
-}
-
-// One of today's grades as the offer would have it: with today's rates, and everyone's raises.
-fn Bargain.carried_over(self, current_grade: GradeId, clause: ClauseId) -> Grade? {
-  today = @current.rules.grades[current_grade]
-  var grade = Grade { name: today.name, clause, printed: today.scale_on(@period().first - 1) }
-  for raise in @offer.rules.raises {
-    if raise.value.scope is not :every_grade { continue }
-    rounding = @offer.rules.rounding.value
-    grade.add_raise(raise.value.day, raise.value.increase, rounding, raise.clause) catch _ {
-      return none
-    }
-  }
-
-  grade
-}
-
-// Enough to follow careers, so that what's found with it can't depend on a bonus.
-fn Bargain.base_pay_only(self) -> Bargain {
   Bargain {
     current: Terms { ..@current, clauses: [], bonuses: [] },
-    offer: Terms { ..@offer, clauses: [], bonuses: [] },
-    moves: @moves,
+    offer: Terms { ..@offer, rules, clauses: [], bonuses: [] },
+    moves,
   }
 }
 

@@ -1,7 +1,7 @@
 // Undoes the offer's `order` and `move` lines, one at a time, to see which of them a trap needs.
 // They act from afar: on the newer hire, on a job that someone is hired into, or by what they
 // prevent. So a career's entries can't tell, and the workers are followed again.
-import ./bargain { Bargain }
+import ./bargain { Bargain, same_step }
 import ./calendar { Day, Period }
 import ./career { Career }
 import ./clauses { ClauseId }
@@ -11,7 +11,7 @@ import ./overtaking { standing }
 import ./shortfalls { find_shortfalls }
 import ./spells { gap_on, spells_below }
 import ./subjects { Subject }
-import ./terms { GradeId }
+import ./terms { Grade, GradeId, Stated, Transfer }
 import ./workers { Worker }
 import ./seniority { overtakes }
 
@@ -28,15 +28,48 @@ pub fn Undoings.new(deal: Bargain, promised: [Guarantee]) -> Undoings {
   var all = deal.offer.rules.moves.map(move => Undoing {
     clause: move.clause,
     moves_into: move.value.new_grade,
-    undone: deal.without_move(move),
+    undone: without_move(deal, move),
   })
 
   order = deal.offer.rules.order
   if order.value != deal.current.rules.order.value {
-    all.push(Undoing { clause: order.clause, undone: deal.with_todays_order() })
+    all.push(Undoing { clause: order.clause, undone: with_todays_order(deal) })
   }
 
   Undoings { all, promised }
+}
+
+fn with_todays_order(deal: Bargain) -> Bargain {
+  var rules = deal.offer.rules
+  rules.order.value = deal.current.rules.order.value
+  deal.amended(rules, deal.moves)
+}
+
+// The moved workers keep their step in the grade of their own name. Returns none if a raise would
+// take that grade's rates out of range.
+fn without_move(deal: Bargain, move: Stated<Transfer>) -> Bargain? {
+  old_grade = move.value.old_grade
+  today = deal.current.rules.grades[old_grade]
+  var rules = deal.offer.rules, moves = deal.moves
+  edit grades = rules.grades
+  kept = grades.find_where(grade => grade.name.equals_no_case_ascii(today.name)) else grades.size
+  if kept == grades.size { grades.push(try as_offered(deal, today, move.clause)) }
+  moves[old_grade] = same_step(old_grade, kept, grades[kept].clause)
+  deal.amended(rules, moves)
+}
+
+// One of today's grades as the offer would have it: with today's rates, and everyone's raises.
+fn as_offered(deal: Bargain, today: Grade, clause: ClauseId) -> Grade? {
+  var grade = Grade { name: today.name, clause, printed: today.scale_on(deal.period().first - 1) }
+  rounding = deal.offer.rules.rounding.value
+  for raise in deal.offer.rules.raises {
+    if raise.value.scope is not :every_grade { continue }
+    grade.add_raise(raise.value.day, raise.value.increase, rounding, raise.clause) catch _ {
+      return none
+    }
+  }
+
+  grade
 }
 
 // Each line that the trap would go away without.
