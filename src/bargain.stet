@@ -1,7 +1,7 @@
 // The current terms and the offer side by side, and how their grades correspond.
 import ./calendar { Period }
 import ./clauses { Clause, ClauseId, Problem }
-import ./terms { BaseRules, Grade, GradeId, Stated, Terms, Transfer }
+import ./terms { BaseRules, Carryover, Grade, GradeId, Stated, Terms, Transfer }
 import ./terms_reader { read_terms }
 
 // The sample, and with it time and memory, grows steeply with the offer's term.
@@ -10,7 +10,7 @@ const max_years = 20
 pub type Bargain {
   pub readonly current: Terms,
   pub readonly offer: Terms,
-  pub readonly moves: List<Stated<Transfer>>,  // one for each current grade
+  pub readonly carryovers: List<Carryover>,  // one for each current grade
 }
   // Each of the offer's freezes has a day on which careers are followed.
   claim every freeze in @offer.rules.freezes {
@@ -27,9 +27,9 @@ pub fn Bargain.new(current_text: Str, offer_text: Str) -> Bargain {
   refuse_mismatch(current, offer)
   refuse_long_term(offer.term)
   refuse_stray_freezes(offer)
-  var moves = List<Stated<Transfer>>()
-  for id, grade in current.rules.grades { moves.push(find_move(offer, id, grade)) }
-  Bargain { current, offer, moves }
+  var carryovers = List<Carryover>()
+  for id, grade in current.rules.grades { carryovers.push(find_carryover(offer, id, grade)) }
+  Bargain { current, offer, carryovers }
 }
 
 // Rates can only be compared if they pay for the same work.
@@ -67,14 +67,14 @@ fn refuse_stray_freezes(offer: Terms) {
 }
 
 // With no move clause, workers keep their step in the grade of the same name.
-fn find_move(offer: Terms, old_grade: GradeId, grade: Grade) -> Stated<Transfer> {
+fn find_carryover(offer: Terms, old_grade: GradeId, grade: Grade) -> Carryover {
   if offer.rules.moves.first_where(move => move.value.old_grade == old_grade) is some(move) {
-    return move
+    return :move(move)
   }
 
   for new_grade, offered in offer.rules.grades {
     if offered.name.equals_no_case_ascii(grade.name) and offered.top_step() >= grade.top_step() {
-      return same_step(old_grade, new_grade, offered.clause)
+      return :stay(new_grade)
     }
   }
 
@@ -83,19 +83,15 @@ fn find_move(offer: Terms, old_grade: GradeId, grade: Grade) -> Stated<Transfer>
   fail Problem { source: :offer, line_number: none, message }
 }
 
-pub fn same_step(old_grade: GradeId, new_grade: GradeId, clause: ClauseId) -> Stated<Transfer> {
-  Stated { value: Transfer { old_grade, new_grade, placement: :same_step }, clause }
-}
-
 // The bargain with other base rules in the offer. It has just enough to follow careers, so that
 // what's found with it can't depend on a bonus.
-pub fn Bargain.amended(self, take rules: BaseRules, take moves: List<Stated<Transfer>>) -> Bargain {
+pub fn Bargain.amended(self, take rules: BaseRules, take carryovers: List<Carryover>) -> Bargain {
   require rules.freezes == @offer.rules.freezes
 
   Bargain {
     current: Terms { ..@current, clauses: [], bonuses: [] },
     offer: Terms { ..@offer, rules, clauses: [], bonuses: [] },
-    moves,
+    carryovers,
   }
 }
 
@@ -103,26 +99,30 @@ pub fn Bargain.amended(self, take rules: BaseRules, take moves: List<Stated<Tran
 pub spec fn differ_only_in_bonuses(a: Bargain, b: Bargain) -> Bool {
   a.current == Terms { ..b.current, bonuses: a.current.bonuses, clauses: a.current.clauses }
     and a.offer == Terms { ..b.offer, bonuses: a.offer.bonuses, clauses: a.offer.clauses }
-    and a.moves == b.moves
+    and a.carryovers == b.carryovers
 }
 
 // Careers are followed for as long as the offer runs.
 pub fn Bargain.period(self) -> Period { @offer.term.value }
 
 pub fn Bargain.job_of(self, current_grade: GradeId) -> Job {
-  Job { current_grade, offer_grade: @moves[current_grade].value.new_grade }
+  Job { current_grade, offer_grade: @carryovers[current_grade].new_grade() }
 }
 
 // A move to the grade of the same name only changes the step.
 pub fn Bargain.changes_grade_of(self, job: Job) -> Bool {
-  today = @current.rules.grades[job.current_grade else return false]
-  not today.name.equals_no_case_ascii(@offer.rules.grades[job.offer_grade].name)
+  grade = job.current_grade else return false
+  @carryovers[grade] is :move(_)
+    and not @current.rules.grades[grade].name.equals_no_case_ascii(
+      @offer.rules.grades[job.offer_grade].name
+    )
 }
 
 pub fn Bargain.jobs_in(self, offer_grade: GradeId) -> List<Job> {
-  moves = @moves.filter(move => move.value.new_grade == offer_grade)
-  if moves.is_empty() { return [Job { current_grade: none, offer_grade }] }
-  moves.map(move => Job { current_grade: move.value.old_grade, offer_grade })
+  jobs = List
+    .filled_by(@carryovers.size, grade => @job_of(grade))
+    .filter(job => job.offer_grade == offer_grade)
+  if jobs.is_empty() { [Job { current_grade: none, offer_grade }] } else { jobs }
 }
 
 pub fn Bargain.offered_promotion(self, job: Job, target: GradeId) -> Stated<Transfer>? {

@@ -111,7 +111,9 @@ fn add_unequal_raises(
     :career(other) => other.entries_through(day)
     :old_rate(_) => {
       // Earlier raises only play a part in a cut if it comes with a new scale.
-      arrival = own.find_last_where(entry => entry.day == day and entry.cause is :moved | :promoted)
+      arrival = own.find_last_where(
+        entry => entry.day == day and entry.cause is :moved | :stayed | :promoted
+      )
       own[..arrival else return]
     }
   }
@@ -152,9 +154,9 @@ fn add_rounding(edit blamed: Set<ClauseId>, deal: Bargain, entries: [Entry], gap
   }
 }
 
-// Whether a change of grade shares its day with a raise or a step.
+// Whether a move or a promotion shares its day with a raise or a step.
 fn order_matters(rules: BaseRules, entries: [Entry], entry: Entry) -> Bool {
-  if not entry.changes_grade(rules) { return false }
+  if entry.cause is not :moved | :promoted { return false }
   entries.any(other => other.day == entry.day and other.cause is :raised | :stepped)
     or rules.grades[entry.grade].raises.any(raise => raise.day == entry.day)
 }

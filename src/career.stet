@@ -3,9 +3,11 @@ import ./calendar { Day }
 import ./clauses { ClauseId }
 import ./money { Rate }
 import ./placement { Step }
-import ./terms { BaseRules, GradeId }
+import ./terms { GradeId }
 
-pub type Cause = hired | moved | raised | stepped | held_back | promoted
+// One of today's workers has `moved` if a `move` line placed them, even in their own grade, and has
+// `stayed` if not.
+pub type Cause = hired | moved | stayed | raised | stepped | held_back | promoted
 
 // Something that a clause did to the worker, and where that left them.
 pub data Entry { day: Day, cause: Cause, clause: ClauseId, grade: GradeId, step: Step, rate: Rate }
@@ -13,11 +15,6 @@ pub data Entry { day: Day, cause: Cause, clause: ClauseId, grade: GradeId, step:
 pub data Career {
   opening_rate: Rate?,   // on the eve of the offer, or none for someone who's hired later
   entries: List<Entry>,  // in the order that they happened
-}
-
-// Someone who just stays on their step is "moved" by the grade's own clause, which doesn't count.
-pub fn Entry.changes_grade(self, rules: BaseRules) -> Bool {
-  @cause is :promoted or (@cause is :moved and @clause != rules.grades[@grade].clause)
 }
 
 // A day is paid at the rate that it ends with.

@@ -119,9 +119,8 @@ fn Column.changes(self, hours: Hours, month: Period) -> List<Change> {
   var changes = List<Change>()
   for entry in @career.entries {
     if not month.has(entry.day) { continue }
-    if entry.cause is :moved { changes.append(@raises_before(entry)) }
-    stays_put = entry.cause is :moved and not entry.changes_grade(@agreement.rules)
-    if not stays_put or @is_new_scale(entry) {
+    if entry.cause is :moved | :stayed { changes.append(@raises_before(entry)) }
+    if entry.cause is not :stayed or @is_new_scale(entry) {
       changes.push(Change { day: entry.day, description: @describe(entry), clause: entry.clause })
     }
   }
@@ -135,16 +134,17 @@ fn Column.changes(self, hours: Hours, month: Period) -> List<Change> {
 }
 
 // Whether the scale, before any of that day's raises, has another rate for the step that they keep.
-fn Column.is_new_scale(self, move: Entry) -> Bool {
-  @career.opening_rate != @agreement.rules.grades[move.grade].scale_on(move.day - 1)[move.step]
+fn Column.is_new_scale(self, stay: Entry) -> Bool {
+  @career.opening_rate != @agreement.rules.grades[stay.grade].scale_on(stay.day - 1)[stay.step]
 }
 
-// A career starts at the move, so it lacks the raises that the new scale had earlier that day.
-fn Column.raises_before(self, move: Entry) -> List<Change> {
+// A career starts when they move or stay, so it lacks the raises that their scale had earlier that
+// day.
+fn Column.raises_before(self, first: Entry) -> List<Change> {
   rules = @agreement.rules
   if rules.order.value[0] is not :raise { return [] }
-  rules.grades[move.grade].raises
-    .filter(raise => raise.day == move.day)
+  rules.grades[first.grade].raises
+    .filter(raise => raise.day == first.day)
     .map(raise => Change { day: raise.day, description: "raise", clause: raise.clause })
 }
 
@@ -152,8 +152,8 @@ fn Column.describe(self, entry: Entry) -> Text {
   position = "{@agreement.rules.grades[entry.grade].name} step {entry.step + 1}"
   match entry.cause {
     :hired => "hired on {position}"
-    :moved if entry.changes_grade(@agreement.rules) => "moved to {position}"
-    :moved => "new scale"
+    :moved => "moved to {position}"
+    :stayed => "new scale"
     :promoted => "promoted to {position}"
     :stepped => "step {entry.step + 1}"
     :held_back => "no step"

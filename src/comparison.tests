@@ -43,11 +43,7 @@ test "a table has all that happens in each career, in the order that it happens"
       Comparison { columns, hours: 4000, period: deal.period() }.render(deal, :merge_quiet_months)
     for column in columns {
       happened = column.career.entries
-        .filter(
-          entry => entry.cause is not :moved
-            or entry.changes_grade(deal.offer.rules)
-            or is_new_scale(case, column.career, entry)
-        )
+        .filter(entry => entry.cause is not :stayed or is_new_scale(case, column.career, entry))
         .map(entry => "{calendar.to_date(entry.day)} [{deal.clause(entry.clause).label}]")
       expect events_of(column.title, printed) == before_move(case, deal, column.career) + happened
     }

@@ -5,10 +5,10 @@ import ./clauses { ClauseId }
 import ./money { Rate }
 import ./placement { Scale, Step }
 import ./steps { Schedule, StepClock }
-import ./terms { BaseRules, Event, GradeId, Hours, Order, Stated, Transfer }
+import ./terms { BaseRules, Carryover, Event, GradeId, Hours, Order, Stated, Transfer }
 
-// Someone who's already employed, and the move that brings them under these rules.
-pub data Incumbent { step: Step, rate: Rate, clock: StepClock, move: Stated<Transfer> }
+// Someone who's already employed, and how they come under these rules.
+pub data Incumbent { step: Step, rate: Rate, clock: StepClock, carryover: Carryover }
 
 pub type Arrival = new_hire(GradeId) | incumbent(Incumbent)
 
@@ -71,7 +71,7 @@ fn Walk.new(rules: BaseRules, plan: Plan) -> Walk {
       schedule,
       today,
       raised_through: today - 1,
-      grade: worker.move.value.new_grade,
+      grade: worker.carryover.new_grade(),
       step: worker.step,
       clock: worker.clock,
       next_step: schedule.value.next_date(worker.clock, today - 1),
@@ -111,7 +111,10 @@ fn Walk.apply_todays_events(edit self) {
 
     match event {
       :move => if @plan.arrival is :incumbent(worker) and @today == @plan.period.first {
-        @transfer(:moved, worker.move)
+        match worker.carryover {
+          :stay(grade) => @stay_in(grade)
+          :move(rule) => @transfer(:moved, rule)
+        }
       }
       :raise => @apply_raises()
       :step => @consider_step()
@@ -171,6 +174,15 @@ fn Walk.step_if_allowed(edit self) {
   }
 }
 
+// The scale can only be too short for their step if a move has been undone.
+fn Walk.stay_in(edit self, grade: GradeId) {
+  claim @step == min(old @step, @rules.grades[grade].scale_through(@raised_through).size - 1)
+
+  @step = min(@step, @rules.grades[grade].scale_on(@raised_through).size - 1)
+  @grade = grade
+  @record(:stayed, @rules.grades[grade].clause, @scale_rate())
+}
+
 fn Walk.transfer(edit self, cause: Cause, stated: Stated<Transfer>) {
   // The step is chosen from the rate so far, on the scale with the raises that have had their turn.
   claim (old @career).closing_rate(@today) is some(before)
@@ -212,7 +224,7 @@ fn Walk.record(edit self, cause: Cause, clause: ClauseId, scale_rate: Rate) {
 pub spec fn turn_of(order: Order, cause: Cause) -> Int {
   event: Event = match cause {
     :hired => return -1
-    :moved => :move
+    :moved | :stayed => :move
     :raised => :raise
     :stepped | :held_back => :step
     :promoted => :promotion
@@ -249,7 +261,9 @@ pub spec fn raised_by(order: Order, plan: Plan, day: Int, turn: Int) -> Int {
 }
 
 pub spec fn protects_pay(plan: Plan) -> Bool {
-  (plan.arrival is :incumbent(worker) and worker.move.value.protects_pay)
+  (plan.arrival is :incumbent(worker)
+      and worker.carryover is :move(rule)
+      and rule.value.protects_pay)
     or (plan.promotion is some(promotion) and promotion.rule.value.protects_pay)
 }
 

@@ -15,7 +15,7 @@ fn clerk(text: Text, move: Text = "same step", promoted: Text? = none) -> List<T
   clock = steps.clock_started_on(on("2027-03-15"))
   outline(follow(rules, Plan {
     period: between("2027-07-01", "2029-06-30"),
-    arrival: :incumbent(Incumbent { step: 0, rate: 2000, clock, move: rules.moves[0] }),
+    arrival: :incumbent(Incumbent { step: 0, rate: 2000, clock, carryover: :move(rules.moves[0]) }),
     hours: 4000,
     promotion: promoted.map(date => Promotion { day: on(date), rule: rules.promotions[0] }),
   }))

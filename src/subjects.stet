@@ -31,7 +31,7 @@ pub fn Subject.new(
   }
 }
 
-// The hire, move or promotion that brings them into the grade.
+// The hire, move, stay or promotion that brings them into the grade.
 pub fn Subject.arrival(self) -> Entry {
   entries = @outlook.offer.entries
   promotion = entries.first_where(entry => entry.cause is :promoted) else return entries[0]

@@ -31,7 +31,8 @@ pub table Basis | unit: Str {
   yearly        | "a year"
 }
 
-// The things that can change a worker's pay on one day. A move puts them on the offer's scale.
+// The things that can change a worker's pay on one day. Today's workers come onto the offer's scale
+// at the move's turn, whether they move or stay.
 pub type Event = move | raise | step | promotion
 
 // Each event, once, in the order that they happen on one day.
@@ -94,6 +95,17 @@ pub data Transfer {
   placement: Placement,
   resets_anniversary: Bool = false,
   protects_pay: Bool = false,  // the old rate is kept until the scale catches up
+}
+
+// What an agreement does with the workers in one of today's grades, on the offer's first day. They
+// stay on their step in this grade of its own, or a `move` line places them.
+pub type Carryover = stay(GradeId) | move(Stated<Transfer>)
+
+pub fn Carryover.new_grade(self) -> GradeId {
+  match self {
+    :stay(grade) => grade
+    :move(rule) => rule.value.new_grade
+  }
 }
 
 pub fn Terms.full_time(self) -> Hours { @rules.hours.value[0] }

@@ -1,7 +1,7 @@
 // Undoes the offer's `order` and `move` lines, one at a time, to see which of them a trap needs.
 // They act from afar: on the newer hire, on a job that someone is hired into, or by what they
 // prevent. So a career's entries can't tell, and the workers are followed again.
-import ./bargain { Bargain, same_step }
+import ./bargain { Bargain }
 import ./calendar { Day, Period }
 import ./career { Career }
 import ./clauses { ClauseId }
@@ -42,7 +42,7 @@ pub fn Undoings.new(deal: Bargain, promised: [Guarantee]) -> Undoings {
 fn with_todays_order(deal: Bargain) -> Bargain {
   var rules = deal.offer.rules
   rules.order.value = deal.current.rules.order.value
-  deal.amended(rules, deal.moves)
+  deal.amended(rules, deal.carryovers)
 }
 
 // The moved workers keep their step in the grade of their own name. Returns none if a raise would
@@ -50,12 +50,12 @@ fn with_todays_order(deal: Bargain) -> Bargain {
 fn without_move(deal: Bargain, move: Stated<Transfer>) -> Bargain? {
   old_grade = move.value.old_grade
   today = deal.current.rules.grades[old_grade]
-  var rules = deal.offer.rules, moves = deal.moves
+  var rules = deal.offer.rules, carryovers = deal.carryovers
   edit grades = rules.grades
   kept = grades.find_where(grade => grade.name.equals_no_case_ascii(today.name)) else grades.size
   if kept == grades.size { grades.push(try as_offered(deal, today, move.clause)) }
-  moves[old_grade] = same_step(old_grade, kept, grades[kept].clause)
-  deal.amended(rules, moves)
+  carryovers[old_grade] = :stay(kept)
+  deal.amended(rules, carryovers)
 }
 
 // One of today's grades as the offer would have it: with today's rates, and everyone's raises.

@@ -1,12 +1,12 @@
 // A worker, invented or real, and their career under each set of terms.
-import ./bargain { Bargain, Job, differ_only_in_bonuses, same_step }
+import ./bargain { Bargain, Job, differ_only_in_bonuses }
 import ./calendar { Day, Period }
 import ./career { Career }
 import ./past { Past }
 import ./placement { Step }
 import ./progression { Arrival, Incumbent, Plan, Promotion }
 import ./seniority { Joining }
-import ./terms { GradeId, Hours, Stated, Transfer }
+import ./terms { Carryover, GradeId, Hours }
 
 pub data Worker {
   job: Job,
@@ -54,7 +54,8 @@ pub proof fn bonuses_change_no_rate(a: Bargain, b: Bargain, worker: Worker) {
 }
 
 pub fn Worker.under_offer(self, deal: Bargain) -> Career {
-  var plan = @plan(deal, @job.offer_grade, @job.current_grade.map(grade => deal.moves[grade]))
+  carryover = @job.current_grade.map(grade => deal.carryovers[grade])
+  var plan = @plan(deal, @job.offer_grade, carryover)
   if @promoted is some(promoted) {
     rule = deal.offered_promotion(@job, promoted.grade) else panic("the offer has this promotion")
     plan.promotion = Promotion { day: promoted.day, rule }
@@ -65,7 +66,7 @@ pub fn Worker.under_offer(self, deal: Bargain) -> Career {
 
 pub fn Worker.under_current_terms(self, deal: Bargain) -> Career? {
   grade = try @job.current_grade
-  var plan = @plan(deal, grade, same_step(grade, grade, deal.current.rules.grades[grade].clause))
+  var plan = @plan(deal, grade, Carryover.stay(grade))
   if @promoted is some(promoted) {
     rules = deal.current_promotions(@job, promoted.grade)
     rule = try rules.first_where(
@@ -77,9 +78,9 @@ pub fn Worker.under_current_terms(self, deal: Bargain) -> Career? {
   progression.follow(deal.current.rules, plan)
 }
 
-fn Worker.plan(self, deal: Bargain, grade: GradeId, move: Stated<Transfer>?) -> Plan {
+fn Worker.plan(self, deal: Bargain, grade: GradeId, carryover: Carryover?) -> Plan {
   arrival = if @step is some(step) {
-    Arrival.incumbent(@as_incumbent(deal, step, move else panic("an incumbent's job exists today")))
+    Arrival.incumbent(@as_incumbent(deal, step, carryover))
   } else {
     Arrival.new_hire(grade)
   }
@@ -87,10 +88,11 @@ fn Worker.plan(self, deal: Bargain, grade: GradeId, move: Stated<Transfer>?) -> 
   Plan { period: @employed(deal), arrival, hours: @hours, promotion: none }
 }
 
-fn Worker.as_incumbent(self, deal: Bargain, step: Step, move: Stated<Transfer>) -> Incumbent {
-  grade = deal.current.rules.grades[move.value.old_grade]
-  rate = grade.scale_on(deal.period().first - 1)[step]
-  Incumbent { step, rate, clock: @past(deal).clock, move }
+fn Worker.as_incumbent(self, deal: Bargain, step: Step, carryover: Carryover?) -> Incumbent {
+  (some(grade), some(known)) =
+    (@job.current_grade, carryover) else panic("an incumbent's job exists today")
+  rate = deal.current.rules.grades[grade].scale_on(deal.period().first - 1)[step]
+  Incumbent { step, rate, clock: @past(deal).clock, carryover: known }
 }
 
 // They're paid as if they were hired on this day. Seniority still goes by `hired`.

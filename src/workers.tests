@@ -1,3 +1,4 @@
+import ./career { Cause }
 import ./fixtures { current_terms, fair_offer, on }
 
 fn clerk(step: Step, hired: Text) -> Worker {
@@ -11,6 +12,15 @@ test "both careers start from today's rate, with its earlier raises" {
   expect outlook.offer.opening_rate == 2140 and current.opening_rate == 2140
   expect outlook.offer.entries.map(entry => entry.rate) == [2100, 2200]
   expect current.entries.map(entry => entry.rate) == [2140, 2240]
+}
+
+test "today's workers stay unless a move line places them, even in their own grade" {
+  (line, cause) = each<(Text, Cause)>(("", :stayed), ("move Clerk to Clerk: same step", :moved))
+  deal = Bargain(current_terms, fair_offer + line)
+  worker = clerk(1, "2026-03-15")
+  expect worker.under_offer(deal).entries[0].cause == cause
+  expect worker.under_current_terms(deal)?.entries[0].cause == :stayed
+  expect not deal.changes_grade_of(worker.job)
 }
 
 test "years at the top count toward a step that the offer adds" {
