@@ -108,13 +108,13 @@ test "a handout adds an order or a move to its clauses just when undoing it remo
     case.promises.file().lines().map(line => line + pick<Text>(edit rng, ["", " for Clerk"]))
   promised = read_guarantees(promises.join("\n"), deal)
   workers = List.filled_by(20, _ => invent_member(edit rng, case, [4000]))
-  people = read_roster(roster_file(workers), deal)
-  changes = undo_each(case, deal, promises.join("\n"))
-  for at, met in find_traps(deal, people, promised) {
-    sections = handout(deal, people[at], met, promised).split_text("\nTrap ").list()[1..]
+  members = read_roster(roster_file(workers), deal)
+  undoings = undo_each(case, deal, promises.join("\n"))
+  for at, met in find_traps(deal, members, promised) {
+    sections = handout(deal, members[at], met, promised).split_text("\nTrap ").list()[1..]
     for index, shown in listed(met) {
       text = sections[index].cut_text("\nAnother like").0
-      for undone in changes {
+      for undone in undoings {
         expect text.contains("    {undone.clause.citation()}\n")
           == (blame.responsible(deal, shown.finding).has(undone.clause.id)
             or not undone.leaves(shown.finding))
@@ -128,9 +128,9 @@ test "check cites an order or a move whenever undoing it removes the example's t
   var rng = random.new(each(300..330))
   case = invent_case(edit rng)
   deal = Bargain(case.current.file(), case.offer.file())
-  changes = undo_each(case, deal, case.promises.file())
+  undoings = undo_each(case, deal, case.promises.file())
   for trap in Audit(deal, read_guarantees(case.promises.file(), deal)).traps {
-    expect changes.all(
+    expect undoings.all(
       undone => trap.example_clauses.has(undone.clause.id) or undone.leaves(trap.example)
     )
   }

@@ -3,7 +3,7 @@ import ./invented { Case }
 import ./subjects { Cohort }
 import ./whole_cohort { subjects_of }
 
-// The day and the clause of each event that a table gives to this column, alone or with the other.
+// The day and the clause of each event that a table gives to this side, alone or with the other.
 fn events_of(title: Str, printed: Str) -> List<Text> {
   printed.lines().filter_map(line => {
     words = line.words().list()
@@ -34,18 +34,18 @@ test "a table has all that happens in each career, in the order that it happens"
   deal = Bargain(case.current.file(), case.offer.file())
   subjects = subjects_of(Cohort { grade: 1, hours: 4000 }, deal)
   for pair in rng.sample(subjects, 60).chunks(2) {
-    columns: List<Column> = [
-      Column { title: "Senior", agreement: deal.offer, career: pair[0].outlook.offer },
-      Column { title: "Junior", agreement: deal.offer, career: pair[1].outlook.offer },
+    sides: List<Side> = [
+      Side { title: "Senior", agreement: deal.offer, career: pair[0].outlook.offer },
+      Side { title: "Junior", agreement: deal.offer, career: pair[1].outlook.offer },
     ]
 
     printed =
-      Comparison { columns, hours: 4000, period: deal.period() }.render(deal, :merge_quiet_months)
-    for column in columns {
-      happened = column.career.entries
-        .filter(entry => entry.cause is not :stayed or is_new_scale(case, column.career, entry))
+      Comparison { sides, hours: 4000, period: deal.period() }.render(deal, :merge_quiet_months)
+    for side in sides {
+      happened = side.career.entries
+        .filter(entry => entry.cause is not :stayed or is_new_scale(case, side.career, entry))
         .map(entry => "{calendar.to_date(entry.day)} [{deal.clause(entry.clause).label}]")
-      expect events_of(column.title, printed) == before_move(case, deal, column.career) + happened
+      expect events_of(side.title, printed) == before_move(case, deal, side.career) + happened
     }
   }
 }
@@ -87,10 +87,10 @@ test "every change in a worker's rate has a line in their table, under either ag
     printed =
       months.render(deal, if rng.below(2) == 0 { :every_month } else { :merge_quiet_months })
     expect not printed.contains("Current: new scale")
-    for column in months.columns {
-      events = events_of(column.title, printed)
+    for side in months.sides {
+      events = events_of(side.title, printed)
       for day in case.offer.first..=case.offer.last {
-        if column.career.rate_on(day) == column.career.rate_on(day - 1) { continue }
+        if side.career.rate_on(day) == side.career.rate_on(day - 1) { continue }
         expect events.any(event => event.starts_with("{calendar.to_date(day)} "))
       }
     }

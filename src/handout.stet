@@ -2,15 +2,15 @@
 import printf { replace_control_chars }
 import ./bargain { Bargain }
 import ./guarantees { Guarantee }
-import ./member
+import ./follow
 import ./member_traps { Encounter, first_breach, listed }
 import ./report
-import ./roster { Person }
+import ./roster { Member }
 import ./traps { Trap }
 import ./undoing { Undoings }
 
-pub fn handout(deal: Bargain, person: Person, met: [Encounter], promised: [Guarantee]) -> Text {
-  var text = "{replace_control_chars(person.name)}\n{member.compare(deal, person.outlook.worker)}"
+pub fn handout(deal: Bargain, member: Member, met: [Encounter], promised: [Guarantee]) -> Text {
+  var text = "{replace_control_chars(member.name)}\n{follow.compare(deal, member.outlook.worker)}"
   if met.is_empty() { return "{text}\nFound no traps.\n" }
   undoings = Undoings(deal, promised)
   for index, shown in listed(met) {

@@ -20,7 +20,7 @@ pub type Landing =
   | at_least(Gain)
 
 // A change of grade.
-pub data Change { landing: Landing, resets: Bool, protects: Bool }
+pub data Regrading { landing: Landing, resets: Bool, protects: Bool }
 
 pub type Timing = anniversary | first_of_month | every_year(month: Int, day: Int)
 pub data StepRule { timing: Timing, wait_months: Int }
@@ -39,9 +39,9 @@ pub data Rules {
   freeze: (Int, Int)?,
   hiring_step: Int,  // for a Lead who's hired from `hiring_from` on
   hiring_from: Int,
-  promotion: Change,          // from Clerk to Lead
-  page_move: Change? = none,  // to Clerk
-  lead_move: Change? = none,  // to the offer's scale for Leads
+  promotion: Regrading,          // from Clerk to Lead
+  page_move: Regrading? = none,  // to Clerk
+  lead_move: Regrading? = none,  // to the offer's scale for Leads
 }
 
 pub data Promises {
@@ -73,7 +73,7 @@ fn invent_gain(edit rng: Rng) -> Gain {
   }
 }
 
-fn invent_change(edit rng: Rng) -> Change {
+fn invent_regrading(edit rng: Rng) -> Regrading {
   landing: Landing = match rng.below(8) {
     0 => :same_step
     1 => :on_step(rng.below(3))
@@ -84,7 +84,7 @@ fn invent_change(edit rng: Rng) -> Change {
     else => :at_least(invent_gain(edit rng))
   }
 
-  Change { landing, resets: rng.below(2) == 0, protects: rng.below(2) == 0 }
+  Regrading { landing, resets: rng.below(2) == 0, protects: rng.below(2) == 0 }
 }
 
 // Events often share a day, and are otherwise on any day at all.
@@ -123,7 +123,7 @@ fn invent_rules(edit rng: Rng, first: Int, last: Int, basis: Text) -> Rules {
     freeze: if rng.below(2) == 0 { (frozen_from, frozen_from + rng.below(400)) } else { none },
     hiring_step: rng.below(2),
     hiring_from: invent_day(edit rng, first, last),
-    promotion: invent_change(edit rng),
+    promotion: invent_regrading(edit rng),
   }
 
   rng.shuffle(edit rules.order)
@@ -159,8 +159,8 @@ pub fn Case.new(edit rng: Rng) -> Case {
 
   // An offer's freeze may begin before its term, but can't end before it.
   if offer.freeze is some((first, last)) { offer.freeze = (first, max(last, start)) }
-  offer.page_move = invent_change(edit rng)
-  if rng.below(2) == 0 { offer.lead_move = invent_change(edit rng) }
+  offer.page_move = invent_regrading(edit rng)
+  if rng.below(2) == 0 { offer.lead_move = invent_regrading(edit rng) }
   if rng.below(3) == 0 { offer.scales[1].push(2450) }
   offer.order.insert(if offer.order[0] == "raise" { rng.below(2) } else { 0 }, "move")
 
@@ -201,7 +201,7 @@ fn Gain.wording(self) -> Text {
   }
 }
 
-fn Change.wording(self) -> Text {
+fn Regrading.wording(self) -> Text {
   var text: Text = match @landing {
     :same_step => "same step"
     :on_step(step) => "step {step + 1}"

@@ -7,7 +7,7 @@ import ./bargain { Bargain }
 import ./clauses { Problem }
 import ./guarantees { Guarantee, read_guarantees }
 import ./handout { handout }
-import ./member { BadMember, Member }
+import ./follow as member { BadOptions, FollowOptions }
 import ./member_traps { find_traps }
 import ./report
 import ./roster { read_roster }
@@ -15,21 +15,28 @@ import ./roster_report
 
 // Finds the traps in a pay offer.
 type Command =
-  | check(current: cli.File, offer: cli.File, guarantees: cli.File?, Check)  // find the traps
-  | follow(current: cli.File, offer: cli.File, Member)                       // show one career
+  // find the traps
+  | check(current: cli.File, offer: cli.File, guarantees: cli.File?, CheckOptions)
+  | follow(current: cli.File, offer: cli.File, FollowOptions)  // show one career
   // follow real members
-  | roster(current: cli.File, offer: cli.File, roster: cli.File, guarantees: cli.File?, Roster)
+  | roster(
+    current: cli.File,
+    offer: cli.File,
+    roster: cli.File,
+    guarantees: cli.File?,
+    RosterOptions,
+  )
 
-data Check {
+data CheckOptions {
   summary: Bool,  // list the traps without their details
 }
 
-data Roster {
+data RosterOptions {
   member: Text?,  // print this member's months and traps in full, in place of the report
 }
 
-Check is cli.Cli
-Roster is cli.Cli { member as "--member NAME" }
+CheckOptions is cli.Cli
+RosterOptions is cli.Cli { member as "--member NAME" }
 Command is cli.Cli
 
 table Outcome | code: u8 {
@@ -62,7 +69,7 @@ fn read_promised(file: cli.File?, deal: Bargain) -> List<Guarantee> {
   read_guarantees(read_file(named), deal) catch Problem(problem) { fail located(problem, named) }
 }
 
-fn check(current: cli.File, offer: cli.File, promises: cli.File?, options: Check) -> Answer {
+fn check(current: cli.File, offer: cli.File, promises: cli.File?, options: CheckOptions) -> Answer {
   deal = read_bargain(current, offer)
   promised = read_promised(promises, deal)
   results = Audit(deal, promised) catch problem { fail located(problem, current) }
@@ -71,30 +78,38 @@ fn check(current: cli.File, offer: cli.File, promises: cli.File?, options: Check
   Answer { text, outcome: if results.traps.is_empty() { :done } else { :traps_found } }
 }
 
-fn follow(deal: Bargain, person: Member) -> Answer {
-  text = person.report(deal) catch BadMember(e) { fail BadInput { message: e.message } }
+fn follow_worker(deal: Bargain, options: FollowOptions) -> Answer {
+  text = options.report(deal) catch BadOptions(e) { fail BadInput { message: e.message } }
   Answer { text, outcome: :done }
 }
 
-fn follow_roster(deal: Bargain, file: cli.File, promises: cli.File?, options: Roster) -> Answer {
-  people = read_roster(read_file(file), deal) catch Problem(problem) { fail located(problem, file) }
+fn follow_roster(
+  deal: Bargain,
+  file: cli.File,
+  promises: cli.File?,
+  options: RosterOptions,
+) -> Answer {
+  members = read_roster(read_file(file), deal) catch Problem(problem) {
+    fail located(problem, file)
+  }
+
   promised = read_promised(promises, deal)
-  met = find_traps(deal, people, promised)
+  met = find_traps(deal, members, promised)
   if options.member is some(name) {
-    at = people.find_where(person => person.name == name)
+    at = members.find_where(member => member.name == name)
       else fail BadInput { message: "{file.text()}: there's no member named \"{name}\"" }
-    text = handout(deal, people[at], met[at], promised)
+    text = handout(deal, members[at], met[at], promised)
     return Answer { text, outcome: if met[at].is_empty() { :done } else { :traps_found } }
   }
 
-  text = roster_report.summary(deal, people, met) + roster_report.verdicts(met, promised)
+  text = roster_report.summary(deal, members, met) + roster_report.verdicts(met, promised)
   Answer { text, outcome: if met.all(traps => traps.is_empty()) { :done } else { :traps_found } }
 }
 
 fn run(command: Command) -> Answer {
   match command {
     :check(current, offer, promises, options) => check(current, offer, promises, options)
-    :follow(current, offer, person) => follow(read_bargain(current, offer), person)
+    :follow(current, offer, options) => follow_worker(read_bargain(current, offer), options)
     :roster(current, offer, file, promises, options) =>
       follow_roster(read_bargain(current, offer), file, promises, options)
   }

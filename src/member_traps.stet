@@ -4,7 +4,7 @@ import ./bargain { Bargain }
 import ./findings { Finding, Kind }
 import ./guarantees { Guarantee }
 import ./losses { find_losses }
-import ./roster { Person }
+import ./roster { Member }
 import ./roster_search { first_overtakings }
 import ./subjects { Cohort, Subject }
 import ./workers { Outlook, Worker }
@@ -13,28 +13,31 @@ import ./workers { Outlook, Worker }
 pub data Encounter { finding: Finding, newer_hire: Text? = none }
 
 // Everyone who spends time in one grade with the same hours, and their positions in the roster.
-data Colleagues { members: List<Size> = [], subjects: List<Subject> = [] }
+data Colleagues { positions: List<Size> = [], subjects: List<Subject> = [] }
 
 // What each member meets, in the roster's order.
 pub fn find_traps(
   deal: Bargain,
-  people: [Person],
+  members: [Member],
   promised: [Guarantee] = [],
 ) -> List<List<Encounter>> {
-  var met = people.map(_ => List<Encounter>())
-  for found in parallel.map(by_cohort(deal, people), group => group.traps(deal, people, promised)) {
-    for (member, encounter) in found { met[member].push(encounter) }
+  var met = members.map(_ => List<Encounter>())
+  for found in parallel.map(
+    by_cohort(deal, members),
+    group => group.traps(deal, members, promised),
+  ) {
+    for (at, encounter) in found { met[at].push(encounter) }
   }
 
   met
 }
 
-fn by_cohort(deal: Bargain, people: [Person]) -> List<Colleagues> {
+fn by_cohort(deal: Bargain, members: [Member]) -> List<Colleagues> {
   var groups = Map<Cohort, Colleagues>()
-  for member, person in people {
-    for stint in stints(deal, person.outlook) {
+  for at, member in members {
+    for stint in stints(deal, member.outlook) {
       edit group = groups.get_or_insert(stint.cohort(), Colleagues {})
-      group.members.push(member)
+      group.positions.push(at)
       group.subjects.push(stint)
     }
   }
@@ -46,19 +49,19 @@ fn by_cohort(deal: Bargain, people: [Person]) -> List<Colleagues> {
 fn Colleagues.traps(
   self,
   deal: Bargain,
-  people: [Person],
+  members: [Member],
   promised: [Guarantee],
 ) -> List<(Size, Encounter)> {
   overtaken = first_overtakings(deal, @subjects)
   var found = List<(Size, Encounter)>()
   for at, subject in @subjects {
     for finding in find_losses(deal, subject, promised) {
-      found.push((@members[at], Encounter { finding }))
+      found.push((@positions[at], Encounter { finding }))
     }
 
     if overtaken[at] is some(passed) {
-      newer_hire = people[@members[passed.junior]].name
-      found.push((@members[at], Encounter { finding: passed.finding, newer_hire }))
+      newer_hire = members[@positions[passed.junior]].name
+      found.push((@positions[at], Encounter { finding: passed.finding, newer_hire }))
     }
   }
 

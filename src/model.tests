@@ -9,10 +9,10 @@ import ./findings { Finding, Kind }
 import ./fixtures { on }
 import ./guarantees { read_guarantees }
 import ./invented {
-  Case, Change, Gain, Rules, StepRule, amount, grade_names, invent_hours, invent_renewal, pick,
+  Case, Regrading, Gain, Rules, StepRule, amount, grade_names, invent_hours, invent_renewal, pick,
 }
 import ./losses { find_losses }
-import ./member { Member }
+import ./follow { FollowOptions }
 import ./subjects { Cohort, Subject }
 import ./whole_cohort { find_overtaking, subjects_of }
 import ./workers { Promoted, Worker }
@@ -64,7 +64,7 @@ fn Rules.scales_before(self, start: Int) -> List<List<Int>> {
   scales
 }
 
-fn Rules.new_step(self, change: Change, step: Int, rate: Int, scale: [Int]) -> Int {
+fn Rules.new_step(self, change: Regrading, step: Int, rate: Int, scale: [Int]) -> Int {
   wanted = match change.landing {
     :same_step => return min(step, scale.size - 1)
     :on_step(chosen) => return chosen
@@ -145,7 +145,7 @@ fn Case.step_today(self, grade: Int, hired: Int, hours: Int) -> Int {
 
 data Position { grade: Int, step: Int, rate: Int, wait: Wait, floor: Int = 0 }
 
-fn Position.change_grade(edit self, rules: Rules, change: Change, scale: [Int], day: Int) {
+fn Position.change_grade(edit self, rules: Rules, change: Regrading, scale: [Int], day: Int) {
   @step = rules.new_step(change, @step, @rate, scale)
   @floor = if change.protects { @rate } else { 0 }
   if change.resets { @wait = Wait { began: day, since: day } }
@@ -170,16 +170,16 @@ fn Case.opening(self, rules: Rules, worker: Worker) -> Position {
   Position { grade: grade % rules.scales.size, step, rate: 0, wait }
 }
 
-pub data Pay {
+pub data DailyPay {
   rates: List<Int>,  // on each day from the eve of the offer, or 0 before the worker is hired
   promotion: (Int, Int)? = none,  // the rates just before and just after it
 }
 
-pub fn daily_pay(case: Case, rules: Rules, worker: Worker) -> Pay {
+pub fn daily_pay(case: Case, rules: Rules, worker: Worker) -> DailyPay {
   start = case.offer.first
   rule = rules.step_rule(worker.hours)
   var scales = rules.scales_before(start), at = case.opening(rules, worker)
-  var pay = Pay { rates: [at.rate] }
+  var pay = DailyPay { rates: [at.rate] }
   var awaits_move = worker.step is not none and rules.order.has("move")
   for day in start..=case.offer.last {
     is_frozen = rules.is_frozen(day)
@@ -214,7 +214,7 @@ pub fn daily_pay(case: Case, rules: Rules, worker: Worker) -> Pay {
   pay
 }
 
-data Modeled { worker: Worker, offer: Pay, current: Pay?, staying: Pay, joined: Int }
+data Modeled { worker: Worker, offer: DailyPay, current: DailyPay?, staying: DailyPay, joined: Int }
 
 fn Modeled.new(case: Case, worker: Worker) -> Modeled {
   // Only the offer promotes Pages, once they're Clerks.
@@ -443,12 +443,12 @@ test "follow prints the model's pay for every month, whatever the bonuses" {
   grade = rng.below(2)
   hours = if is_listed { pick(edit rng, [4000, 2000]) } else { invent_hours(edit rng) }
   worker = case.invent_worker(edit rng, grade, hours)
-  person = Member {
+  options = FollowOptions {
     grade: grade_names[try worker.job.current_grade],
     offered: false,
     hired: Date.from_day_number(worker.hired),
     step: worker.step.map(step => step + 1),
-    hours: member.WeeklyHours.read(amount(worker.hours)),
+    hours: follow.WeeklyHours.read(amount(worker.hours)),
     promoted: worker.promoted.map(promotion => Date.from_day_number(promotion.day)),
     to: worker.promoted.map(_ => Text("Lead")),
   }
@@ -458,7 +458,7 @@ test "follow prints the model's pay for every month, whatever the bonuses" {
     columns.push(monthly_pay(case, case.current, worker))
   }
 
-  rows = person.report(deal).lines().map(line => line.words().map(word => Text(word)))
+  rows = options.report(deal).lines().map(line => line.words().map(word => Text(word)))
   months = rows.filter(row => row.first() is some(label) and label.size == 7 and label.has('-'))
   totals = rows.first_where(row => row.first() == "Total") else panic("there's a total")
   for index, expected in columns {

@@ -4,7 +4,7 @@ import ./audit { Audit }
 import ./bargain { Bargain }
 import ./calendar
 import ./clauses { ClauseId }
-import ./comparison { Column, Comparison }
+import ./comparison { Side, Comparison }
 import ./findings { Finding }
 import ./guarantees { Guarantee }
 import ./money { show_cents }
@@ -152,12 +152,12 @@ fn both_under_offer(
 ) -> Comparison {
   from deal
 
-  columns: List<Column> = [
-    Column { title, agreement: deal.offer, career: worker.outlook(deal).offer },
-    Column { title: other_title, agreement: deal.offer, career: other.outlook(deal).offer },
+  sides: List<Side> = [
+    Side { title, agreement: deal.offer, career: worker.outlook(deal).offer },
+    Side { title: other_title, agreement: deal.offer, career: other.outlook(deal).offer },
   ]
 
-  Comparison { columns, hours: worker.hours, period: other.employed(deal) }
+  Comparison { sides, hours: worker.hours, period: other.employed(deal) }
 }
 
 fn citations(deal: Bargain, heading: Str, ids: [ClauseId]) -> Text {

@@ -5,10 +5,10 @@ import unicode
 import ./bargain { Bargain }
 import ./calendar { Day }
 import ./clauses { Problem }
-import ./member { BadMember, Member, WeeklyHours }
+import ./follow { BadOptions, FollowOptions, WeeklyHours }
 import ./workers { Outlook, Worker }
 
-pub data Person { name: Text, outlook: Outlook }
+pub data Member { name: Text, outlook: Outlook }
 
 table Column | is_required: Bool {
   name       | true
@@ -25,12 +25,12 @@ table Column | is_required: Bool {
 data Row { line_number: Int, cells: List<Text> }
 
 // A member's row, with the column that each cell is in.
-data Entry { row: read Row, columns: [Column] }
+data MemberRow { row: read Row, columns: [Column] }
 
 const date_wanted = "a date such as 2027-07-01"
 const hours_wanted = "a number such as 37.5, with at most 2 decimal places"
 
-pub fn read_roster(text: Str, deal: Bargain) -> List<Person> {
+pub fn read_roster(text: Str, deal: Bargain) -> List<Member> {
   rows = filled_rows(text)
   header = rows.first() else fail problem(none, "there are no members in it")
   columns = header.columns()
@@ -38,20 +38,20 @@ pub fn read_roster(text: Str, deal: Bargain) -> List<Person> {
     fail header.problem("there are no members below this header")
   }
 
-  var people = List<Person>(), line_of = Map<Text, Int>()
+  var members = List<Member>(), line_of = Map<Text, Int>()
   for row in rows[1..] {
     if row.cells.size != columns.size {
       fail row.problem("expected {columns.size} cells, but found {row.cells.size}")
     }
 
-    entry = Entry { row, columns }
-    name = entry.cell(:name) else fail entry.lacks(:name)
+    cells = MemberRow { row, columns }
+    name = cells.cell(:name) else fail cells.lacks(:name)
     if line_of.get(name) is some(line) { fail row.problem("{name} is already on line {line}") }
     line_of[name] = row.line_number
-    people.push(Person { name, outlook: entry.outlook(deal) })
+    members.push(Member { name, outlook: cells.outlook(deal) })
   }
 
-  people
+  members
 }
 
 fn filled_rows(text: Str) -> List<Row> {
@@ -84,9 +84,9 @@ fn Row.columns(self) -> List<Column> {
 }
 
 // The totals compare everyone with the current terms, so each needs one career under them.
-fn Entry.outlook(self, deal: Bargain) -> Outlook {
+fn MemberRow.outlook(self, deal: Bargain) -> Outlook {
   // The columns are named after the options that these messages mention.
-  workers = @member().workers(deal) catch BadMember(e) {
+  workers = @options().workers(deal) catch BadOptions(e) {
     fail @row.problem(e.message.replace("--", ""))
   }
 
@@ -97,11 +97,11 @@ fn Entry.outlook(self, deal: Bargain) -> Outlook {
 }
 
 // What `follow` would be asked about them.
-fn Entry.member(self) -> Member {
+fn MemberRow.options(self) -> FollowOptions {
   promoted = @date(:promoted)
   to = @cell(:to).map(grade => Text(grade))
   if (promoted is none) != (to is none) { fail @row.problem("promoted and to go together") }
-  Member {
+  FollowOptions {
     grade: @cell(:grade) else fail @lacks(:grade),
     offered: false,
     hired: @date(:hired) else fail @lacks(:hired),
@@ -112,7 +112,7 @@ fn Entry.member(self) -> Member {
   }
 }
 
-fn Entry.reset(self, deal: Bargain, hired: Day) -> Day? {
+fn MemberRow.reset(self, deal: Bargain, hired: Day) -> Day? {
   day = (try @date(:reset)).day_number()
   if not (hired < day < deal.period().first) {
     fail @row.problem("reset has to be after hired, and before the offer starts")
@@ -122,22 +122,22 @@ fn Entry.reset(self, deal: Bargain, hired: Day) -> Day? {
 }
 
 // Returns none if the cell is empty, or there's no such column.
-fn Entry.cell(self, column: Column) -> Str? {
+fn MemberRow.cell(self, column: Column) -> Str? {
   cell = @row.cells[try @columns.find(column)]
   if cell.is_empty() { none } else { cell[..] }
 }
 
-fn Entry.date(self, column: Column) -> Date? {
+fn MemberRow.date(self, column: Column) -> Date? {
   @parse(column, date_wanted, cell => Date.read(cell))
 }
 
-fn Entry.parse<T: Plain>(self, column: Column, wanted: Str, read_cell: fn(Str) -> T?) -> T? {
+fn MemberRow.parse<T: Plain>(self, column: Column, wanted: Str, read_cell: fn(Str) -> T?) -> T? {
   cell = try @cell(column)
   value = read_cell(cell) else fail @row.problem("{column.name} has to be {wanted}, not \"{cell}\"")
   value
 }
 
-fn Entry.lacks(self, column: Column) -> Problem { @row.problem("{column.name} can't be empty") }
+fn MemberRow.lacks(self, column: Column) -> Problem { @row.problem("{column.name} can't be empty") }
 
 fn Row.problem(self, message: Str) -> Problem { problem(@line_number, message) }
 

@@ -13,7 +13,7 @@ fn bargain() -> Bargain {
 }
 
 fn members_in(text: Str) -> List<(Text, Worker)> {
-  read_roster(text, bargain()).map(person => (person.name, person.outlook.worker))
+  read_roster(text, bargain()).map(member => (member.name, member.outlook.worker))
 }
 
 fn refusal_of(text: Str) -> (Int?, Text) {

@@ -235,9 +235,9 @@ test "a roster's report matches the model's, and a handout has the same traps an
   workers = List.filled_by(rng.between(1, 24), _ => invent_member(edit rng, case, hours))
   wordings = promise_wordings(case).flat_map(line => ["{line} for Clerk", "{line} for Lead"])
   promised = read_guarantees(wordings.join("\n"), deal)
-  people = read_roster(roster_file(workers), deal)
-  met = find_traps(deal, people, promised)
-  printed = roster_report.summary(deal, people, met) + roster_report.verdicts(met, promised)
+  roster = read_roster(roster_file(workers), deal)
+  met = find_traps(deal, roster, promised)
+  printed = roster_report.summary(deal, roster, met) + roster_report.verdicts(met, promised)
 
   everyone = workers.map(worker => Modeled(case, worker))
   members = List.filled_by(workers.size, at => at)
@@ -255,7 +255,7 @@ test "a roster's report matches the model's, and a handout has the same traps an
   expect section(printed, 3, 2)
     == squeezed(ranking.flat_map(at => lines[at].map(line => "M{at} {line}")))
 
-  handouts = members.map(at => handout(deal, people[at], met[at], promised))
+  handouts = members.map(at => handout(deal, roster[at], met[at], promised))
   expect members.all(at => handouts[at].count("\nTrap ") == lines[at].size)
   for index, wording in wordings {
     broken = members.filter(at => everyone[at].has_broken(hits[at], index / 2, index % 2))

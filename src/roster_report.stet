@@ -3,19 +3,21 @@ import unicode
 import ./bargain { Bargain }
 import ./calendar { Period }
 import ./guarantees { Guarantee }
-import ./ledger { Ledger, Pay }
+import ./ledger { Ledger, Earnings }
 import ./member_traps { Encounter, first_breach, listed }
 import ./money { show_cents, show_difference }
 import ./report { indented }
-import ./roster { Person }
+import ./roster { Member }
 
-pub fn summary(deal: Bargain, people: [Person], met: [List<Encounter>]) -> Text {
-  ledger = Ledger(deal, people)
+pub fn summary(deal: Bargain, members: [Member], met: [List<Encounter>]) -> Text {
+  ledger = Ledger(deal, members)
   ranking = ledger.ranking()
-  "Followed {people.size.with_noun("member")} from {deal.period()}.\n"
+  "Followed {members.size.with_noun("member")} from {deal.period()}.\n"
     + pay_table("Year", year_rows(deal, ledger))
-    + pay_table("Member", ranking.map(at => pay_row(people[at].name, ledger.members[at])))
-    + trap_table(ranking.flat_map(at => listed(met[at]).map(one => trap_row(people[at].name, one))))
+    + pay_table("Member", ranking.map(at => pay_row(members[at].name, ledger.members[at])))
+    + trap_table(
+      ranking.flat_map(at => listed(met[at]).map(one => trap_row(members[at].name, one)))
+    )
 }
 
 fn year_rows(deal: Bargain, ledger: Ledger) -> List<List<Text>> {
@@ -29,7 +31,7 @@ fn year_label(year: Period) -> Text {
   "{calendar.to_date(year.first).year_month()} to {calendar.to_date(year.last).year_month()}"
 }
 
-fn pay_row(label: Str, pay: Pay) -> List<Text> {
+fn pay_row(label: Str, pay: Earnings) -> List<Text> {
   [
     label,
     show_cents(pay.offer),

@@ -3,8 +3,8 @@ import ./roster { read_roster }
 
 fn summary_of(current: Str, offer: Str, rows: Str) -> Text {
   deal = Bargain(current, offer)
-  people = read_roster("name,grade,step,hired\n{rows}", deal)
-  summary(deal, people, member_traps.find_traps(deal, people))
+  members = read_roster("name,grade,step,hired\n{rows}", deal)
+  summary(deal, members, member_traps.find_traps(deal, members))
 }
 
 test "members are ranked by base pay alone, and today's bonuses count against the offer's" {

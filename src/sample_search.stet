@@ -12,7 +12,10 @@ import ./subjects { Subject }
 import ./workers { Worker }
 import ./money { Rate }
 
-pub type Search { workers: List<Worker> = [], newest: Map<(Period, Pay), List<Candidate>> = Map() }
+pub type Search {
+  workers: List<Worker> = [],
+  newest: Map<(Period, PayOnDay), List<Candidate>> = Map(),
+}
 
 // Someone who's kept as a possible newer hire. `at` is a position in the search's `workers`.
 data Candidate { at: Size, standing: Standing }
@@ -25,7 +28,7 @@ data Rival { day: Day, at: Size, standing: Standing, today: Standing? }
 
 data Rivals {
   // The rivals of those who are paid that way, under the clause that lets them pass, and by date.
-  by_pay: Map<Pay, Map<ClauseId, List<Rival>>> = Map(),
+  by_pay: Map<PayOnDay, Map<ClauseId, List<Rival>>> = Map(),
   subjects: Map<Size, Subject> = Map(),
 }
 
@@ -159,15 +162,15 @@ fn stretches(deal: Bargain, subject: Subject, history: Career) -> List<Stretch> 
 }
 
 // All that a day does to a worker's pay.
-data Pay { rate: Rate, rate_before: Rate?, placed_by: ClauseId? }
+data PayOnDay { rate: Rate, rate_before: Rate?, placed_by: ClauseId? }
 
-fn pay_of(standing: Standing) -> Pay {
-  Pay { rate: standing.rate, rate_before: standing.rate_before, placed_by: standing.placed_by }
+fn pay_of(standing: Standing) -> PayOnDay {
+  PayOnDay { rate: standing.rate, rate_before: standing.rate_before, placed_by: standing.placed_by }
 }
 
 // Comparing every pair would be too slow. Workers whose day was the same differ only in service, so
 // only the newest of them are tried as the junior. Returns those who could pass each pay.
-fn threats(candidates: [Candidate]) -> Map<Pay, List<Candidate>> {
+fn threats(candidates: [Candidate]) -> Map<PayOnDay, List<Candidate>> {
   // Nobody is named who isn't really there.
   claim every _, juniors in result {
     every junior in juniors { candidates.has(junior) }
@@ -186,7 +189,7 @@ fn threats(candidates: [Candidate]) -> Map<Pay, List<Candidate>> {
     if is_passed(senior, candidates) { is_passed(senior, newest) }
   }
 
-  var found = Map<Pay, List<Candidate>>()
+  var found = Map<PayOnDay, List<Candidate>>()
   for candidate in newest {
     invariant every senior: Standing {
       if found.get(pay_of(senior)) is some(juniors) and is_passed(senior, newest) {
@@ -206,7 +209,7 @@ spec fn is_passed(senior: Standing, juniors: [Candidate]) -> Bool {
 }
 
 // Those whose rates let them pass, whoever has served longer.
-fn rivals_for(pay: Pay, juniors: [Candidate]) -> List<Candidate> {
+fn rivals_for(pay: PayOnDay, juniors: [Candidate]) -> List<Candidate> {
   claim every senior: Standing {
     if pay_of(senior) == pay and is_passed(senior, juniors) { is_passed(senior, result) }
   }

@@ -91,14 +91,14 @@ fn rates_of(history: Career) -> Rates {
 }
 
 // What `follow` shows for a worker.
-data Pay { offer: Rates, current: Rates?, promoted: Day?, is_moved_in: Bool }
+data ShownPay { offer: Rates, current: Rates?, promoted: Day?, is_moved_in: Bool }
 
-fn Pay.on(self, day: Day) -> Int {
+fn ShownPay.on(self, day: Day) -> Int {
   @offer.last_where(change => change.0 <= day)?.1 else panic("it isn't before the eve")
 }
 
 // Whether someone with this pay is overtaken by a newer hire with the other.
-fn Pay.is_passed_by(self, junior: Pay) -> Bool {
+fn ShownPay.is_passed_by(self, junior: ShownPay) -> Bool {
   both_in_grade = max(@promoted else start, junior.promoted else start)
   junior_came_first =
     junior.promoted is none and (@promoted is not none or (@is_moved_in and not junior.is_moved_in))
@@ -110,11 +110,11 @@ fn Pay.is_passed_by(self, junior: Pay) -> Bool {
 }
 
 // The first and last hire among those who get each pay.
-fn hires_by_pay(deal: Bargain, people: [Worker]) -> Map<Pay, Period> {
-  var hires = Map<Pay, Period>()
+fn hires_by_pay(deal: Bargain, people: [Worker]) -> Map<ShownPay, Period> {
+  var hires = Map<ShownPay, Period>()
   for worker in people {
     outlook = worker.outlook(deal)
-    pay = Pay {
+    pay = ShownPay {
       offer: rates_of(outlook.offer),
       current: outlook.current.map(history => rates_of(history)),
       promoted: worker.promoted?.day,

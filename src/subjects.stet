@@ -1,4 +1,4 @@
-// The stretch of a career that's searched for traps, for a sample worker or a roster's member.
+// The part of a career that's searched for traps, for a sample worker or a roster's member.
 import ./bargain { Bargain }
 import ./calendar { Day, Period }
 import ./career { Entry }

@@ -15,8 +15,8 @@ fn options_for(description: Str) -> Text {
 }
 
 fn workers_named_by(deal: Bargain, options: Str) -> List<Worker> {
-  person = cli.parse<Member>("follow", options.words().list()) catch _ { return [] }
-  person.workers(deal) catch _ { return [] }
+  parsed = cli.parse<FollowOptions>("follow", options.words().list()) catch _ { return [] }
+  parsed.workers(deal) catch _ { return [] }
 }
 
 test "follow can be asked about every sample worker, however the grades are moved" {

@@ -9,7 +9,7 @@ import ./workers { Promoted, Worker }
 
 pub type WeeklyHours = Decimal(2)
 
-pub data Member {
+pub data FollowOptions {
   grade: Text,          // their grade today, or a new one in the offer
   offered: Bool,        // GRADE is the offer's, even if another job has that name today
   hired: Date,          // the day that they were hired, or that their anniversary was last reset
@@ -19,22 +19,22 @@ pub data Member {
   to: Text?,            // the offer's grade that they're promoted to
 } where (promoted is none) == (to is none), "--promoted and --to go together"
 
-pub Member is cli.Cli { grade as "--grade GRADE", to as "--to GRADE" }
+pub FollowOptions is cli.Cli { grade as "--grade GRADE", to as "--to GRADE" }
 
-pub data BadMember { message: Text }
+pub data BadOptions { message: Text }
 
-pub fn Member.report(self, deal: Bargain) -> Text {
+pub fn FollowOptions.report(self, deal: Bargain) -> Text {
   @workers(deal).map(worker => compare(deal, worker)).join("\n")
 }
 
 pub fn compare(deal: Bargain, worker: Worker) -> Text {
   months = comparison.against_current_terms(deal, worker.outlook(deal))
-  note = if months.columns.size == 1 { "The current terms have no such career.\n" } else { "" }
+  note = if months.sides.size == 1 { "The current terms have no such career.\n" } else { "" }
   "{worker.describe(deal)}\n{note}\n{months.render(deal, :every_month)}"
 }
 
 // There's more than one if their promotion takes the place of several of today's.
-pub fn Member.workers(self, deal: Bargain) -> List<Worker> {
+pub fn FollowOptions.workers(self, deal: Bargain) -> List<Worker> {
   // They keep the hours that they really work, and never get their group's.
   claim if succeeds {
     every one in result { one.hours == (@hours?.units else deal.offer.full_time()) }
@@ -53,7 +53,7 @@ pub fn Member.workers(self, deal: Bargain) -> List<Worker> {
   worker.promoted_on(deal, promotion.day, promotion.grade)
 }
 
-fn Member.job(self, deal: Bargain) -> Job {
+fn FollowOptions.job(self, deal: Bargain) -> Job {
   if not @offered and find_grade(deal.current, @grade) is some(grade) { return deal.job_of(grade) }
 
   lacking = if @offered { "the offer has no" } else { "neither agreement has the" }
@@ -62,7 +62,7 @@ fn Member.job(self, deal: Bargain) -> Job {
   job
 }
 
-fn Member.checked_step(self, deal: Bargain, job: Job) -> Step? {
+fn FollowOptions.checked_step(self, deal: Bargain, job: Job) -> Step? {
   if @hired.day_number() >= deal.period().first {
     if @step is not none {
       fail bad("the agreements set a new hire's step, so leave out --step")
@@ -77,7 +77,7 @@ fn Member.checked_step(self, deal: Bargain, job: Job) -> Step? {
   fail bad("someone who's already employed needs a --step from 1 to {count}")
 }
 
-fn Member.checked_hours(self, offer: Terms) -> Hours {
+fn FollowOptions.checked_hours(self, offer: Terms) -> Hours {
   // Any hours above 0 and up to full time are taken, and no others.
   claim succeeds == (@hours is none or (@hours is some(own) and 0 < own.units <= offer.full_time()))
   claim if succeeds { result == (@hours?.units else offer.full_time()) }
@@ -88,7 +88,7 @@ fn Member.checked_hours(self, offer: Terms) -> Hours {
   fail bad("--hours has to be above 0, and no more than the full-time {full_time}")
 }
 
-fn Member.promotion(self, deal: Bargain, job: Job) -> Promoted? {
+fn FollowOptions.promotion(self, deal: Bargain, job: Job) -> Promoted? {
   day = (try @promoted).day_number()
   name = try @to
   if not deal.period().has(day) or day <= @hired.day_number() {
@@ -107,4 +107,4 @@ fn find_grade(agreement: Terms, name: Str) -> GradeId? {
   agreement.rules.grades.find_where(grade => grade.name.equals_no_case_ascii(name))
 }
 
-fn bad(message: Str) -> BadMember { BadMember { message } }
+fn bad(message: Str) -> BadOptions { BadOptions { message } }
