@@ -118,10 +118,13 @@ pub fn Bargain.changes_grade_of(self, job: Job) -> Bool {
     )
 }
 
+// Calling `job_of` from a closure here would stop the proof that bonuses change no finding.
 pub fn Bargain.jobs_in(self, offer_grade: GradeId) -> List<Job> {
-  jobs = List
-    .filled_by(@carryovers.size, grade => @job_of(grade))
-    .filter(job => job.offer_grade == offer_grade)
+  var jobs = List<Job>()
+  for current_grade, carryover in @carryovers {
+    if carryover.new_grade() == offer_grade { jobs.push(Job { current_grade, offer_grade }) }
+  }
+
   if jobs.is_empty() { [Job { current_grade: none, offer_grade }] } else { jobs }
 }
 
