@@ -31,16 +31,12 @@ These are the ones that neither SPEC.md nor README.md gives.
 ### The files
 - Raises, bonuses, hiring rules and guarantees have to be dated within their term. Freezes in the current
   terms may have any dates.
-- For a backdated offer, start the term on the backdated day. Back pay isn't worked out.
 - A current `hire` line with no date began with its term. So earlier hires began on step 1, and those
   hired just after can overtake them.
 - A no-break space separates two amounts, like any other.
-- So that the arithmetic stays exact, an amount is at most a billion, and a percentage is from -100%
-  to 100,000% with up to four decimal places.
 - Zeros after the second decimal place of someone's hours don't count, so `22.500` is 22.5.
 - A roster's line number is the one on which the row starts. A quote inside an unquoted cell is refused,
   and so is a column with no heading.
-- `Ada` and `ada` are different names.
 
 ### Careers and pay
 - After they expire, the current terms pay their last scale, with yearly steps.
@@ -73,10 +69,6 @@ These are the ones that neither SPEC.md nor README.md gives.
   and counts those careers for each.
 
 ### Traps
-- Two kinds of pay cut are reported, apart: a base rate that falls, and a base rate below what the
-  current terms would have paid on that day.
-- A promotion loses money if on any day it pays less than staying put would have, even if it pays more
-  in the end.
 - Those who keep their grade were in it before anyone who's moved in from another. A `move` to the grade
   of the same name keeps it. Otherwise, who was first goes by the day of their promotion, `reset` or hire.
 - Findings with the same kind, grade and leading clause are one trap. Its example is the costliest

@@ -30,6 +30,10 @@ expect_text out 'BROKEN  [Letter 1] no pay cuts'
 expect_text out 'kept    [Letter 3] minimum rate'
 expect_text out 'On 2027-10-01 they get 19.31 an hour, but were guaranteed a base rate of 19.49.'
 
+# README.md shows every line of this summary.
+expect_exit 1 "$PROGRAM" check "$examples/current.txt" "$examples/offer.txt" "$examples/guarantees.txt" --summary
+while IFS= read -r line; do expect_text "$examples/../README.md" "$line"; done < out
+
 expect_exit 1 "$PROGRAM" roster "$examples/current.txt" "$examples/offer.txt" "$examples/roster.csv" \
   "$examples/guarantees.txt"
 expect_text out 'Okafor, Ada  Pay cut'
