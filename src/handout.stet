@@ -1,8 +1,8 @@
 // What a steward hands to one member: their months, and their traps in full.
 import printf { replace_control_chars }
 import ./bargain { Bargain }
-import ./guarantees { Guarantee }
 import ./follow
+import ./guarantees { Guarantee }
 import ./member_traps { Encounter, first_breach, listed }
 import ./report
 import ./roster { Member }

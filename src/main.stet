@@ -5,9 +5,9 @@ import system
 import ./audit { Audit }
 import ./bargain { Bargain }
 import ./clauses { Problem }
+import ./follow { BadOptions, FollowOptions }
 import ./guarantees { Guarantee, read_guarantees }
 import ./handout { handout }
-import ./follow as member { BadOptions, FollowOptions }
 import ./member_traps { find_traps }
 import ./report
 import ./roster { read_roster }

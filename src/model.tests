@@ -7,12 +7,12 @@ import ./bargain { Bargain, Job }
 import ./blame
 import ./findings { Finding, Kind }
 import ./fixtures { on }
+import ./follow { FollowOptions }
 import ./guarantees { read_guarantees }
 import ./invented {
   Case, Regrading, Gain, Rules, StepRule, amount, grade_names, invent_hours, invent_renewal, pick,
 }
 import ./losses { find_losses }
-import ./follow { FollowOptions }
 import ./subjects { Cohort, Subject }
 import ./whole_cohort { find_overtaking, subjects_of }
 import ./workers { Promoted, Worker }

@@ -6,11 +6,11 @@ import ./calendar { Day, Period }
 import ./career { Career }
 import ./clauses { ClauseId }
 import ./findings { Finding }
+import ./money { Rate }
 import ./overtaking { overtakes_today, root_clause, standing, standing_today }
 import ./seniority { Passing, Standing, overtakes }
 import ./subjects { Subject }
 import ./workers { Worker }
-import ./money { Rate }
 
 pub type Search {
   workers: List<Worker> = [],
@@ -38,7 +38,7 @@ data Passed { root: ClauseId, first: Rival, first_new: Rival? = none }
 
 pub fn Search.new() -> Search { Search {} }
 
-// A stand-in's step doesn't follow from their service, so they can't be ranked by
+// A stand-in's step doesn't follow from their service, so they can't be ranked by seniority.
 pub fn Search.add(edit self, deal: Bargain, subject: Subject) {
   if subject.is_stand_in { return }
   for stretch in stretches(deal, subject, subject.outlook.offer) {
@@ -58,10 +58,8 @@ pub fn Search.each_overtaken(self, deal: Bargain, visit: fn(take Finding, Day)) 
     senior = Subject(deal, worker.outlook(deal))
     for passed in rivals.times_passed(deal, senior) {
       shown = passed.first_new else passed.first
-      visit(
-        overtaking.finding(deal, rivals.subjects[shown.at], senior, shown.day),
-        passed.first.day,
-      )
+      junior = rivals.subjects[shown.at]
+      visit(overtaking.finding(deal, junior, senior, shown.day), passed.first.day)
     }
   }
 }

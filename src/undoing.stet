@@ -8,13 +8,14 @@ import ./clauses { ClauseId }
 import ./findings { Finding }
 import ./guarantees { Guarantee }
 import ./overtaking { standing }
+import ./seniority { overtakes }
 import ./shortfalls { find_shortfalls }
 import ./spells { gap_on, spells_below }
 import ./subjects { Subject }
 import ./terms { Grade, GradeId, Stated, Transfer }
 import ./workers { Worker }
-import ./seniority { overtakes }
 
+// Each line that can be undone, and the guarantees to hold the undone offers to.
 pub type Undoings { all: List<Undoing>, promised: List<Guarantee> }
 
 // One line of the offer, and the bargain as it would be without it.
