@@ -112,10 +112,9 @@ pub fn Bargain.job_of(self, current_grade: GradeId) -> Job {
 // A move to the grade of the same name only changes the step.
 pub fn Bargain.changes_grade_of(self, job: Job) -> Bool {
   grade = job.current_grade else return false
-  @carryovers[grade] is :move(_)
-    and not @current.rules.grades[grade].name.equals_no_case_ascii(
-      @offer.rules.grades[job.offer_grade].name
-    )
+  if @carryovers[grade] is :stay(_) { return false }
+  today = @current.rules.grades[grade]
+  not today.name.equals_no_case_ascii(@offer.rules.grades[job.offer_grade].name)
 }
 
 // Calling `job_of` from a closure here would stop the proof that bonuses change no finding.

@@ -23,6 +23,9 @@ pub fn Subject.new(
   take if_not_promoted: Frozen<Outlook>? = none,
   is_stand_in: Bool = false,
 ) -> Subject {
+  // No promotion during the offer comes too late to be held to a guarantee.
+  claim result.last_day == deal.offer.term.value.last
+
   Subject {
     outlook: Frozen.of(outlook),
     last_day: deal.period().last,
