@@ -19,12 +19,14 @@ pub fn first_overtakings(deal: Bargain, subjects: [Subject]) -> List<Overtaken?>
   stays = subjects.map(subject => subject.time_in_grade())
   for day in eventful_days(subjects) {
     field = Field(colleagues_on(deal, day, subjects, stays))
-    seniors = field.everyone.filter(senior => first[senior.at] is none)
-    juniors = parallel.map(seniors, senior => field.best_overtaker(senior.standing))
-    for at, senior in seniors {
-      junior = juniors[at] else continue
-      finding = overtaking.finding(deal, subjects[junior.at], subjects[senior.at], day)
-      first[senior.at] = Overtaken { junior: junior.at, finding }
+    juniors = parallel.map(field.everyone, senior => {
+      if first[senior.at] is none { field.best_overtaker(senior.standing)?.at } else { none }
+    })
+
+    for index, senior in field.everyone {
+      junior = juniors[index] else continue
+      finding = overtaking.finding(deal, subjects[junior], subjects[senior.at], day)
+      first[senior.at] = Overtaken { junior, finding }
     }
   }
 
@@ -43,6 +45,7 @@ fn eventful_days(subjects: [Subject]) -> List<Day> {
 // `stays` has each subject's time in the grade, which is too slow to work out for every day.
 fn colleagues_on(deal: Bargain, day: Day, subjects: [Subject], stays: [Period]) -> List<Colleague> {
   var all = List<Colleague>()
+  all.reserve(subjects.size)
   for at, subject in subjects {
     if not stays[at].has(day) { continue }
     outlook = subject.outlook

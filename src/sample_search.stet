@@ -144,6 +144,7 @@ fn first_to_pass(rivals: [Rival], stretch: Stretch, today: [Stretch] = []) -> Ri
 fn stretches(deal: Bargain, subject: Subject, history: Career) -> List<Stretch> {
   in_grade = subject.time_in_grade()
   var all = List<Stretch>(), day = in_grade.first
+  all.reserve(2 * history.entries.size)
   while day <= in_grade.last {
     eventful = standing(deal, subject.outlook.worker, history, day)
     all.push(Stretch { period: Period { first: day, last: day }, standing: eventful })
